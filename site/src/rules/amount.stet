@@ -1,0 +1,57 @@
+// The ways in which a customer can say how much they want.
+import ./measure { Measure, Number, number_label, one }
+
+pub type Role =
+  | wrapper  // People use these loosely, and say "a carton of milk" when it comes in a jug.
+  | single   // A wrapper that may also be one piece of a multipack.
+  | exact    // This only means a package if the product comes that way.
+  | portion  // Nothing is sold this way.
+
+pub table Container | plural: Str | role: Role {
+  pack              | "packs"     | :wrapper
+  bag               | "bags"      | :wrapper
+  box               | "boxes"     | :wrapper
+  carton            | "cartons"   | :wrapper
+  jar               | "jars"      | :wrapper
+  jug               | "jugs"      | :wrapper
+  tub               | "tubs"      | :wrapper
+  block             | "blocks"    | :wrapper
+  bar               | "bars"      | :single
+  bottle            | "bottles"   | :single
+  can               | "cans"      | :single
+  roll              | "rolls"     | :single
+  stick             | "sticks"    | :single
+  bunch             | "bunches"   | :exact
+  case              | "cases"     | :exact
+  head              | "heads"     | :exact
+  loaf              | "loaves"    | :exact
+  clove             | "cloves"    | :portion
+  handful           | "handfuls"  | :portion
+  slice             | "slices"    | :portion
+  sprig             | "sprigs"    | :portion
+  stalk             | "stalks"    | :portion
+}
+
+pub type Amount =
+  | measured(Measure)          // "two pounds"
+  | packed(Number, Container)  // "two cans"
+  | bare(Number)               // "two"
+  | unstated                   // "some", or nothing at all
+  | vague                      // "a few", or a number that can't be right
+
+pub fn Amount.is_definite(self) -> Bool { self is not (:unstated | :vague) }
+
+pub fn Amount.container(self) -> Container? {
+  if self is :packed(_, container) { container } else { none }
+}
+
+pub fn Amount.label(self) -> Text {
+  match self {
+    :measured(asked) => asked.label()
+    :packed(number, container) if number > one => "{number_label(number)} {container.plural}"
+    :packed(number, container) => "{number_label(number)} {container.name}"
+    :bare(number) => number_label(number)
+    :unstated => "some"
+    :vague => "unclear amount"
+  }
+}
