@@ -1,0 +1,129 @@
+// Cuts a message into words, numbers and pauses. Each token remembers where it came from, so that
+// the customer's own words can be shown beside whatever is made of them.
+import text_search
+import ../rules/measure { fraction_signs }
+
+// `text` is in lower case, with no accents or apostrophes. It's "." for whatever ends a sentence,
+// and "," for any shorter pause. `start` and `end` count the message's bytes.
+pub data Token { text: Text, start: Size, end: Size }
+
+pub fn tokenize(message: Str) -> List<Token> {
+  var tokens = List<Token>(), offset = 0
+  for line in message.split_inclusive('\n') {
+    var at = line.size - without_list_number(without_sender(line)).size
+    while at < line.size {
+      (text, size) = next_token(line[..at], line[at..])
+      if not text.is_empty() {
+        tokens.push(Token { text, start: offset + at, end: offset + at + size })
+      }
+
+      at += size
+    }
+
+    offset += line.size
+  }
+
+  tokens
+}
+
+// Chat apps begin each copied line with something like "[10:32, 1/8/2027] Ana:".
+fn without_sender(line: Str) -> Str {
+  (stamp, some(rest)) = line.cut(']') else return line
+  if not stamp.starts_with("[") or not stamp.has(':') { return line }
+  rest.cut(':').1 else rest
+}
+
+// The "2." in "2. lemons" isn't an amount.
+fn without_list_number(line: Str) -> Str {
+  (marker, some(rest)) = line.trim_start().cut(' ') else return line
+  digits = marker.strip_suffix(".") else marker.strip_suffix(")") else return line
+  if digits.parse_digits(10) is none { line } else { rest }
+}
+
+// Returns the text of the token that `rest` begins with, which is empty for a space or the like,
+// and how many bytes it takes up.
+fn next_token(before: Str, rest: Str) -> (Text, Size) {
+  first = first_char(rest)
+  (previous, next) = (last_char(before), first_char(rest[first.utf8_size()..]))
+  if first.is_digit() or (first == '.' and next.is_digit() and previous.is_space()) {
+    size = number_size(rest)
+    return (rest[..size], size)
+  }
+
+  if is_letter(first) {
+    size = word_size(rest)
+    return (text_search.fold(rest[..size]).replace("'", "").replace("’", ""), size)
+  }
+
+  text = match first {
+    '-' | '–'
+      if last_char(before.trim()).is_digit()
+        and first_char(rest[first.utf8_size()..].trim()).is_digit() => "to"
+    '-' if not previous.is_space() and is_letter(next) => ""
+    '.' if ends_abbreviation(before, rest[1..]) => ""
+    else => sign_text(first)
+  }
+
+  (text, first.utf8_size())
+}
+
+fn sign_text(sign: Char) -> Text {
+  match sign {
+    '.' | '!' | '?' | '…' | '\n' => "."
+    ',' | ';' | ':' | '(' | ')' | '/' | '-' | '–' | '—' | '•' => ","
+    '&' => "and"
+    '+' => "plus"
+    '×' => "x"
+    '$' | '€' | '£' => "$"
+    else => if fraction_signs.any(((it, _)) => it == "{sign}") { "{sign}" } else { "" }
+  }
+}
+
+// The period in "2 lbs. onions" doesn't end a sentence.
+fn ends_abbreviation(before: Str, after: Str) -> Bool {
+  ending = before.last_bytes(3).lower_ascii()
+  ["lb", "lbs", "oz", "fl", "gal", "qt", "kg", "doz"].any(it => ending.ends_with(it))
+    and first_char(after.trim_start()) is not 'A'..='Z'
+}
+
+// A number may look like "1.5", "1/2", "1,000", "2%" or "10:30".
+fn number_size(text: Str) -> Size {
+  var size = 1
+  while text.get(size) is some(byte) {
+    is_inner_mark = byte is '.' | ',' | '/' | ':' and text.get(size + 1) is some('0'..='9')
+    if not byte.is_digit() and not is_inner_mark { break }
+    size += 1
+  }
+
+  if text.get(size) == '%' { size + 1 } else { size }
+}
+
+fn word_size(text: Str) -> Size {
+  var size = 0
+  for char in text.chars {
+    if not is_letter(char) and char is not ('\'' | '’') { break }
+    size += char.utf8_size()
+  }
+
+  size
+}
+
+// A picture of food counts as a word, since it may well be an order. Other emoji are skipped.
+fn is_letter(char: Char) -> Bool {
+  match char {
+    '×' | '÷' => false
+    'a'..='z' | 'A'..='Z' | 'À'..='\u{1fff}' | '\u{3040}'..='\u{d7a3}' => true
+    '🌭'..='🍿' | '🥐'..='🥯' | '🧀'..='🧋' | '🫐'..='🫛' => true
+    else => false
+  }
+}
+
+fn first_char(text: Str) -> Char {
+  var rest = text
+  rest.next_char() else ' '
+}
+
+fn last_char(text: Str) -> Char {
+  var rest = text
+  rest.next_back() else ' '
+}

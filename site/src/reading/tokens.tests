@@ -1,0 +1,18 @@
+fn cut(message: Str) -> Text { tokenize(message).map(token => token.text).join(" ") }
+
+expect cut("Don’t forget JALAPEÑOS!") == "dont forget jalapenos ."
+expect cut("2lbs. onions & 1½ gal 2% milk 🙏") == "2 lbs onions and 1 ½ gal 2% milk"
+expect cut("onions 2 lb. Milk") == "onions 2 lb . milk"
+expect cut("2-3 apples - a 6-pack, .5 kg") == "2 to 3 apples , a 6 pack , .5 kg"
+expect cut("1. eggs\n2) 4 🥑") == "eggs . 4 🥑"
+expect cut("[10:32, 1/8/2027] Ana Ruiz: 3 limes") == "3 limes"
+expect cut("") == ""
+
+test "tokens are pieces of the message, in order" (message: Text) {
+  var done = 0
+  for token in tokenize(message) {
+    expect done <= token.start < token.end
+    expect message.slice(token.start, token.end) is not none
+    done = token.end
+  }
+}
