@@ -1,0 +1,35 @@
+import ../sample { sample_store }
+
+test "an exported store reads back the same" {
+  expect with_csv(Store(), to_csv(sample_store())) == sample_store()
+}
+
+test "a sheet needs only three columns, and updates products by name" {
+  before = sample_store()
+  after = with_csv(before, "name\taisle\tsize\ncarrots\tProduce\t3 lb\nTofu\tChilled\t14 oz\n")
+  expect after.products.size == before.products.size + 1
+  expect after.product_named("Carrots")?.id == before.product_named("Carrots")?.id
+  expect after.product_named("Carrots")?.size.label() == "3 lb"
+  expect after.aisles.last() == "Chilled"
+}
+
+test "a bad row is named" {
+  expect with_csv(Store(), "name,aisle,size\nTofu,Chilled,big\n") fails BadSheet {
+    reason: "Product 1 (Tofu): Write the package size like 2 lb, 500 ml or 12 ct.",
+  }
+}
+
+test "a sheet that makes no sense is refused" {
+  text = each(
+    "",
+    "hello",
+    "a,b\n1,2\n",
+    "name,aisle\n\"",
+    "name,aisle,size\nTofu,,1 lb",
+    "name,aisle,size,piece_size\nTofu,A,1 lb,3",
+    "name,aisle,size,piece_size\nTofu,A,1 lb,1 cup",
+    "name,aisle,size,container\nTofu,A,1 lb,barrel",
+    "name,aisle,size,counted_by\nTofu,A,1 lb,eye",
+  )
+  expect with_csv(Store(), text) fails BadSheet { .. }
+}
