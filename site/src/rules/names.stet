@@ -1,0 +1,33 @@
+// What a customer calls an item, and how two such names are compared.
+import ../reading/tokens { tokenize }
+
+// `label` is for showing, and `stems` are for comparing.
+pub data Name { label: Text, stems: List<Text> }
+
+pub fn Name.new(label: Str) -> Name {
+  words = tokenize(label).filter(token => token.text is not ("," | "." | "and" | "of" | "the"))
+  Name { label, stems: words.map(token => stem(token.text)) }
+}
+
+// Whether every word of this name is in the other, as "onions" is in "red onion".
+pub fn Name.is_within(self, other: Name) -> Bool { @stems.all(it => other.stems.has(it)) }
+
+pub fn Name.is_same(self, other: Name) -> Bool { @is_within(other) and other.is_within(self) }
+
+// A word and its plural have the same stem, though that needn't be a word itself.
+pub fn stem(word: Str) -> Text {
+  if word.size <= 2 or word.ends_with("ss") { return word }
+
+  trimmed = word.trim_suffix("s").trim_suffix("e")
+  if trimmed.strip_suffix("y") is some(root) { "{root}i" } else { trimmed }
+}
+
+// Whether two stems are the same but for one letter that's added, changed or swapped.
+pub fn are_alike(first: Str, second: Str) -> Bool {
+  if min(first.size, second.size) < 4 { return first == second }
+
+  start = first.common_prefix(second).size
+  end = first[start..].common_suffix(second[start..]).size
+  (left, right) = (first[start..first.size - end], second[start..second.size - end])
+  max(left.size, right.size) <= 1 or (left.size == 2 and left.bytes.reversed() == right.bytes)
+}
