@@ -18,7 +18,7 @@ pub fn Match.candidates(self) -> List<Int> {
 // A product with its names ready to compare. `stems` has those of all its names.
 data Entry { product: Product, names: List<Name>, stems: List<Text> }
 
-pub type Catalog { entries: List<Entry> }
+pub type Catalog { entries: List<Entry>, spellings: Set<List<Text>> }
 
 const most_suggestions = 4
 
@@ -36,7 +36,8 @@ pub fn Catalog.new(products: [Product]) -> Catalog {
     }
   })
 
-  Catalog { entries }
+  names = entries.flat_map(it => it.names)
+  Catalog { entries, spellings: Set.of(names.map(it => it.spelling())) }
 }
 
 pub fn Catalog.product(self, id: Int) -> Product? {
@@ -44,6 +45,12 @@ pub fn Catalog.product(self, id: Int) -> Product? {
 }
 
 pub fn Catalog.knows_word(self, stem: Text) -> Bool { @entries.any(it => it.stems.has(stem)) }
+
+// Whether these stems are one of a product's names, word for word.
+pub fn Catalog.has_spelling(self, stems: List<Text>) -> Bool { @spellings.has(stems) }
+
+// Whether a name, such as "nice ripe", has nothing in it that could be bought.
+pub fn is_only_preference(name: Name) -> Bool { name.is_within(preferences) }
 
 pub fn Catalog.find(self, name: Name) -> Match {
   var named = @ids_where(entry => entry.names.any(it => it.is_same(name)))

@@ -9,6 +9,9 @@ pub fn Name.new(label: Str) -> Name {
   Name { label, stems: words.map(token => stem(token.text)) }
 }
 
+// The stem of each word, including the small ones that comparisons leave out.
+pub fn Name.spelling(self) -> List<Text> { tokenize(@label).map(token => stem(token.text)) }
+
 // Whether every word of this name is in the other, as "onions" is in "red onion".
 pub fn Name.is_within(self, other: Name) -> Bool { @stems.all(it => other.stems.has(it)) }
 

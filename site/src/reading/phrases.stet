@@ -1,0 +1,86 @@
+// Splits a message into phrases, each of which is about one item at most.
+import ./terms { Term, has_content, has_cue }
+
+// How a phrase follows the one before it.
+pub type Link = new_sentence | pause | joined
+
+pub data Phrase { terms: List<Term> = [], link: Link }
+
+pub fn split_phrases(terms: [Term]) -> List<Phrase> {
+  var phrases = List<Phrase>(), current = Phrase { link: :new_sentence }
+  for at, term in terms {
+    ahead = up_to_break(terms[at + 1..])
+
+    // "Limes, not lemons" is one thought.
+    if term.is_cue(:pause)
+        and has_content(current.terms)
+        and ahead.first()?.kind == :cue(:instead_of) {
+      continue
+    }
+
+    separator = link_made_by(term, current.terms)
+    if separator is not none or begins_phrase(term, current.terms, ahead) {
+      link = separator else Link.pause
+      if not current.terms.is_empty() {
+        phrases.push(replace(edit current, Phrase { link }))
+      } else if current.link != :new_sentence {
+        current.link = link
+      }
+    }
+
+    if separator is none { current.terms.push(term) }
+  }
+
+  if not current.terms.is_empty() { phrases.push(current) }
+  phrases
+}
+
+fn up_to_break(terms: [Term]) -> [Term] {
+  terms[..terms.find_where(it => it.kind is :cue(:stop | :pause | :join)) else terms.size]
+}
+
+fn link_made_by(term: Term, so_far: [Term]) -> Link? {
+  match term.kind {
+    :cue(:stop) => :new_sentence
+    :cue(:pause) => :pause
+    :cue(:join) => :joined
+    // "No milk or eggs" is about both, where "apples or pears" is a choice to ask about.
+    else => if term.text == "or" and (has_cue(so_far, :cancel) or has_cue(so_far, :no)) {
+      :joined
+    } else {
+      none
+    }
+  }
+}
+
+// People often leave out the commas, as in "2 lb onions 3 lemons actually 4".
+fn begins_phrase(term: Term, so_far: [Term], ahead: [Term]) -> Bool {
+  is_in_aside = has_cue(so_far, :aside) and not has_cue(so_far, :swap)
+  match term.kind {
+    :cue(:fallback) => true
+    :cue(:ask | :also | :more | :change | :redo | :swap | :cancel | :no) =>
+      has_content(before_aside(ahead)) and (is_in_aside or is_complete(so_far, term))
+    :amount(:measured(_) | :packed(_, _), _) if is_in_aside => true
+    :amount(_, _) if is_in_aside =>
+      term.text is not ("a" | "an") and ahead.first()?.kind == :word(true)
+    :amount(_, _) => begins_next_item(term, so_far, ahead)
+    else => false
+  }
+}
+
+// An amount by itself is a whole request in "3 no 4", but not in "3 more lemons".
+fn is_complete(so_far: [Term], next: Term) -> Bool {
+  if next.is_cue(:more) { so_far.any(it => it.is_word()) } else { has_content(so_far) }
+}
+
+fn begins_next_item(amount: Term, so_far: [Term], ahead: [Term]) -> Bool {
+  if so_far.any(it => it.kind is :cue(:swap | :instead_of | :remark | :fallback)) { return false }
+  if not so_far.any(it => it.is_word()) { return false }
+  before_aside(ahead).any(it => it.is_word())
+    or (amount.is_firm_amount() and so_far.any(it => it.is_firm_amount()))
+}
+
+// Leaves out "for the soup", which says why and not what.
+pub fn before_aside(terms: [Term]) -> [Term] {
+  terms[..terms.find_where(it => it.is_cue(:aside)) else terms.size]
+}

@@ -1,0 +1,74 @@
+// Sorts a message's words into amounts, cues and the words that are left to name items.
+import ../rules/amount { Amount, Container }
+import ../rules/matching { Catalog }
+import ../rules/names { stem }
+import ./amounts { read_amount }
+import ./cues { Cue, read_cue }
+import ./tokens { tokenize }
+
+// A word `is_known` if it's part of some product's name.
+pub type Kind = word(is_known: Bool) | amount(Amount, Container?) | cue(Cue)
+
+// One or more tokens that mean one thing.
+pub data Term { kind: Kind, text: Text, start: Size, end: Size }
+
+const longest_name = 6
+
+pub fn Term.is_word(self) -> Bool { @kind is :word(_) }
+pub fn Term.is_known_word(self) -> Bool { @kind is :word(true) }
+pub fn Term.is_amount(self) -> Bool { @kind is :amount(_, _) }
+pub fn Term.is_cue(self, cue: Cue) -> Bool { @kind == :cue(cue) }
+
+// "A" and "some" are everywhere in small talk, so they're only amounts in front of an item.
+pub fn Term.is_firm_amount(self) -> Bool { @is_amount() and @text is not ("a" | "an" | "some") }
+
+pub fn Term.is_content(self) -> Bool { @is_word() or @is_firm_amount() }
+
+pub fn has_cue(terms: [Term], cue: Cue) -> Bool { terms.any(it => it.is_cue(cue)) }
+pub fn has_content(terms: [Term]) -> Bool { terms.any(it => it.is_content()) }
+
+pub fn read_terms(message: Str, catalog: Catalog) -> List<Term> {
+  found = tokenize(message)
+  words = found.map(token => token.text)
+  masked = without_product_names(words, catalog)
+
+  var terms = List<Term>(), at = 0
+  while at < found.size {
+    (kind, size) = read_kind(masked[at..]) else (Kind.word(catalog.knows_word(stem(words[at]))), 1)
+    text = words[at..at + size].join(" ")
+    terms.push(Term { kind, text, start: found[at].start, end: found[at + size - 1].end })
+    at += size
+  }
+
+  terms
+}
+
+// Blanks out the store's own names, so that "pound cake" isn't read as a pound of cake.
+fn without_product_names(words: [Text], catalog: Catalog) -> List<Text> {
+  stems = words.map(word => stem(word))
+  var masked: List<Text> = words
+  for from in 0..words.size {
+    for to in from + 1..=min(from + longest_name, words.size) {
+      // A store may sell rolls, but "rolls of foil" aren't those.
+      if words.get(to) != "of" and catalog.has_spelling(stems[from..to]) {
+        masked[from..to].fill("")
+      }
+    }
+  }
+
+  masked
+}
+
+// The longer reading wins, so "can" is a filler in "can you" but an amount in "can of beans".
+fn read_kind(words: [Text]) -> (Kind, Size)? {
+  if words[0] == "some" { return (:amount(:unstated, none), 1) }
+
+  idiom = read_cue(words)
+  if read_amount(words) is some(found)
+      and (found.size > (idiom?.1 else 0) or found.container is not none) {
+    return (:amount(found.amount, found.container), found.size)
+  }
+
+  (cue, size) = try idiom
+  (if cue == :literal { :word(false) } else { :cue(cue) }, size)
+}
