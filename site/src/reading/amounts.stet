@@ -44,7 +44,7 @@ pub fn read_amount(words: [Text]) -> AmountWords? {
   if vague_size(words) is some(size) { return AmountWords { amount: :vague, size } }
   if read_multiple(words) is some(found) { return found }
   if read_number(words) is some(numeral) { return read_after_number(words, numeral) }
-  if words is ["a" | "an", ..] {
+  if has_article(words) {
     return read_after_number(words, Numeral { number: one, size: 1 })
   }
 
@@ -54,6 +54,8 @@ pub fn read_amount(words: [Text]) -> AmountWords? {
   number: Number? = if words[0].ends_with("s") { none } else { one }
   read_after_number(words, Numeral { number, size: 0 })
 }
+
+fn has_article(words: [Text]) -> Bool { words is ["a" | "an" | "another", ..] }
 
 fn vague_size(words: [Text]) -> Size? {
   match words {
@@ -71,19 +73,17 @@ fn noun_size(words: [Text]) -> Size {
 
 // Reads "two 14 oz cans", "2 x 500 g", "two half gallons" or "a 6 pack".
 fn read_multiple(words: [Text]) -> AmountWords? {
-  times = if words is ["a" | "an", ..] {
-    Numeral { number: one, size: 1 }
-  } else {
-    try read_whole(words)
-  }
+  times = if has_article(words) { Numeral { number: one, size: 1 } } else { try read_whole(words) }
 
   from = if words[times.size..] is ["x", ..] { times.size + 1 } else { times.size }
   is_mixed_number = from == times.size and read_fraction(words[from..]) is not none
-  if is_mixed_number and words[from] is not ("half" | "quarter") and words[0] != "a" { return none }
+  if is_mixed_number and words[from] is not ("half" | "quarter") and not has_article(words) {
+    return none
+  }
 
   each = read_after_number(words[from..], try read_number(words[from..]))
   size = from + each.size
-  if words[0] is "a" | "an" { return AmountWords { ..each, size } }
+  if has_article(words) { return AmountWords { ..each, size } }
   :measured(single) = each.amount else return none
   AmountWords { ..each, amount: measured(multiply(times.number, single.number), single.unit), size }
 }

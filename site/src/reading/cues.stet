@@ -31,15 +31,16 @@ fn idioms_of(cue: Cue) -> Str {
       get | grab | buy | need | needs | want | add | bring | pick up | throw in | id like |
       would like | id love | would love | dont forget | do not forget | remember | forgot | out of |
       ran out of | low on | running low on | have no | dont have | if they have | if you see |
-      ill take | ill have | can i have | could i have | can we have | lets do
+      ill take | ill have | can i have | could i have | can we have | lets do | lets go with |
+      make sure | meant to
       """
     :also => "also | plus | too | as well"
-    :more => "more | another | extra | an extra | additional | an additional"
+    :more => "more | extra | additional"
     :change => """
       actually | wait | sorry | oops | whoops | correction | only | total | in total | in all |
-      altogether | should be | on second thought | second thought
+      altogether | should be | on second thought | second thought | make the | make my
       """
-    :redo => "make | instead | i mean | meant | rather | go with"
+    :redo => "make that | make it | make those | make them | instead | i mean | meant | rather"
     :swap => "swap | switch | change | replace | bump | increase | reduce | cut the | up the"
     :instead_of => "instead of | rather than | in place of | not"
     :adjust => "less | fewer | double | triple | twice | halve | half the | half as | half that"
@@ -51,7 +52,7 @@ fn idioms_of(cue: Cue) -> Str {
     :no => "no | nope | zero | 0"
     :aside => """
       for | if | because | since | unless | when | from | at | by | in the | so i | so we | to make |
-      preferably | ideally | without | whatever | whichever | not too | as long as
+      preferably | ideally | without | whatever | whichever | not too | as long as | to go with
       """
     :fallback => """
       if not | if no | if they dont | if they do not | if they have no | if theyre out |
@@ -61,7 +62,7 @@ fn idioms_of(cue: Cue) -> Str {
     :remark => """
       is | are | was | isnt | arent | wasnt | werent | be | been | has | had | hope | hoping | im |
       youre | theyre | hes | shes | were | loves | loved | likes | liked | making | having |
-      coming | leave | call | text | ring | each
+      coming | leave | call | text | ring | each | make
       """
     :greeting => """
       hi | hey | hello | morning | good morning | good afternoon | good evening | thanks |

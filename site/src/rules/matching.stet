@@ -53,6 +53,13 @@ pub fn Catalog.has_spelling(self, stems: List<Text>) -> Bool { @spellings.has(st
 pub fn is_only_preference(name: Name) -> Bool { name.is_within(preferences) }
 
 pub fn Catalog.find(self, name: Name) -> Match {
+  if not name.is_canned { return @find_by_words(name) }
+
+  canned = @find_by_words(Name("canned {name.label}"))
+  if canned is :unknown(_) { @find_by_words(Name(name.label)) } else { canned }
+}
+
+fn Catalog.find_by_words(self, name: Name) -> Match {
   var named = @ids_where(entry => entry.names.any(it => it.is_same(name)))
   if named.is_empty() { named = @ids_where(entry => entry.is_described_by(name)) }
   if named is [id] { return :certain(id) }

@@ -1,8 +1,9 @@
 // What a customer calls an item, and how two such names are compared.
 import ../reading/tokens { tokenize }
 
-// `label` is for showing, and `stems` are for comparing.
-pub data Name { label: Text, stems: List<Text> }
+// `label` is for showing, and `stems` are for comparing. `is_canned` tells "a can of tomatoes" from
+// the fresh ones.
+pub data Name { label: Text, stems: List<Text>, is_canned: Bool = false }
 
 pub fn Name.new(label: Str) -> Name {
   words = tokenize(label).filter(token => token.text is not ("," | "." | "and" | "of" | "the"))
@@ -15,7 +16,9 @@ pub fn Name.spelling(self) -> List<Text> { tokenize(@label).map(token => stem(to
 // Whether every word of this name is in the other, as "onions" is in "red onion".
 pub fn Name.is_within(self, other: Name) -> Bool { @stems.all(it => other.stems.has(it)) }
 
-pub fn Name.is_same(self, other: Name) -> Bool { @is_within(other) and other.is_within(self) }
+pub fn Name.is_same(self, other: Name) -> Bool {
+  @is_within(other) and other.is_within(self) and @is_canned == other.is_canned
+}
 
 // A word and its plural have the same stem, though that needn't be a word itself.
 pub fn stem(word: Str) -> Text {

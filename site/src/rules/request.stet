@@ -1,0 +1,33 @@
+// What one phrase of a message asks for.
+import json { Json }
+import ./amount { Amount }
+import ./names { Name }
+
+// A customer's own words, with the id of their message and the byte that they start at.
+pub data Quote is Json { message: Int, start: Size, words: Text }
+
+pub type Intent =
+  | want              // "two pounds of onions"
+  | also              // "also oat milk"
+  | more              // "another pound"
+  | change            // "actually three pounds"
+  | redo              // "make that limes", which may change the item too.
+  | swap(from: Name)  // "limes instead of lemons"
+  | cancel            // "skip the milk"
+  | cancel_if_listed  // The "eggs" in "skip the milk, eggs and bread".
+  | mention           // "the last bananas were green", which may or may not be an order.
+  | note              // "leave it on the porch"
+  | chat              // "thanks!"
+
+pub data Request {
+  quote: Quote,
+  intent: Intent,
+  name: Name? = none,
+  amount: Amount = :unstated,
+  // "Three onions" counts onions, but "make the onions three" may mean three pounds.
+  is_amount_first: Bool = false,
+  // "The bread" is one that's been mentioned already.
+  refers_back: Bool = false,
+}
+
+pub fn Request.is_correction(self) -> Bool { @intent is :change | :redo | :swap(_) }
