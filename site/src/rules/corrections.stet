@@ -1,0 +1,45 @@
+// What a request does to the line that it's about.
+import ./amount { Amount }
+import ./line { Change, Line }
+import ./measure { Measure, Number, one }
+import ./request { Request }
+
+pub fn change_for(line: Line, request: Request) -> Change {
+  // A correction's amount replaces the earlier one. A bare number may take on the earlier unit.
+  claim if request.is_correction() and request.amount != :unstated {
+    result is :set(amount) and (amount == request.amount or request.amount is :bare(_))
+  }
+
+  // Nobody gets two amounts added together unless they asked for more.
+  claim if result is :add(_) { request.intent == :more }
+  claim (result == :cancel) == (request.intent is :cancel | :cancel_if_listed)
+
+  amount = amount_in_context(line, request)
+  match request.intent {
+    :cancel | :cancel_if_listed => :cancel
+    :more if not line.is_canceled => :add(if amount == :unstated { :vague } else { amount })
+    else => if amount == :unstated { :keep } else { :set(amount) }
+  }
+}
+
+// After "two pounds", "make that three" means three pounds.
+pub fn amount_in_context(line: Line, request: Request) -> Amount {
+  :bare(number) = request.amount else return request.amount
+  if request.is_amount_first { return request.amount }
+
+  match line.latest_amount() {
+    :measured(earlier) => in_unit_of(earlier, number)
+    :packed(_, container) => :packed(number, container)
+    else => request.amount
+  }
+}
+
+fn in_unit_of(earlier: Measure, number: Number) -> Amount {
+  match earlier.unit {
+    // After a dozen eggs, "make that two" is two dozen, but "make that six" is six eggs.
+    :dozen if number >= 6 * one => :bare(number)
+    // After an 8 oz block, "make that two" is hardly two ounces, so it has to be asked about.
+    :gram | :ounce | :milliliter | :fluid_ounce | :piece if number * 2 < earlier.number => :vague
+    else => :measured(Measure { number, unit: earlier.unit })
+  }
+}

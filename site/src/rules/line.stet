@@ -1,0 +1,52 @@
+// One item in a customer's order, and the ways in which later words can change it.
+import ./amount { Amount }
+import ./matching { Match }
+import ./names { Name }
+import ./request { Quote }
+
+// What's wanted, and the words that named it.
+pub data Item { name: Name, found: Match, quote: Quote }
+
+// How much is wanted, and the words that said so.
+pub data Want { amount: Amount, quote: Quote }
+
+pub type Change = set(Amount) | add(Amount) | keep | cancel
+
+// One thing that the customer said about an item. `label` is what the item was called after it.
+pub data Mention { quote: Quote, change: Change, label: Text }
+
+// `wants` are the amounts that stand now, which add up. `history` is never shortened.
+pub data Line { item: Item, wants: List<Want>, is_canceled: Bool = false, history: List<Mention> }
+  where history.size > 0
+
+pub fn Line.new(take item: Item, amount: Amount) -> Line {
+  first = Mention { quote: item.quote, change: :set(amount), label: item.name.label }
+  Line { item, wants: [Want { amount, quote: first.quote }], history: [first] }
+}
+
+// A line is known by the words that began it, which later messages can't change.
+pub fn Line.first_quote(self) -> Quote { @history[0].quote }
+
+pub fn Line.latest(self) -> Mention { @history[@history.size - 1] }
+
+pub fn Line.latest_amount(self) -> Amount { @wants.last()?.amount else :unstated }
+
+pub fn Line.amount_label(self) -> Text { @wants.map(it => it.amount.label()).join(" + ") }
+
+pub fn Line.revise(edit self, change: Change, quote: Quote) {
+  // Nothing is left of the earlier amounts.
+  claim if change is :set(amount) { @wants == [Want { amount, quote }] }
+  claim if change is :add(amount) { @wants == old @wants + [Want { amount, quote }] }
+  claim if change is :keep | :cancel { @wants == old @wants }
+  claim @is_canceled == (change == :cancel)
+  claim @history == old @history + [Mention { quote, change, label: @item.name.label }]
+
+  match change {
+    :set(amount) => @wants = [Want { amount, quote }]
+    :add(amount) => @wants.push(Want { amount, quote })
+    :keep | :cancel => {}
+  }
+
+  @is_canceled = change == :cancel
+  @history.push(Mention { quote, change, label: @item.name.label })
+}
