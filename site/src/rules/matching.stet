@@ -8,10 +8,14 @@ pub type Match = certain(Int) | one_of(List<Int>) | unknown(similar: List<Int>)
 
 // The products that the name could stand for.
 pub fn Match.candidates(self) -> List<Int> {
+  if self is :unknown(_) { [] } else { @suggestions() }
+}
+
+// The same, or failing that the products that it's a little like.
+pub fn Match.suggestions(self) -> List<Int> {
   match self {
     :certain(id) => [id]
-    :one_of(ids) => ids
-    :unknown(_) => []
+    :one_of(ids) | :unknown(ids) => ids
   }
 }
 
@@ -45,6 +49,13 @@ pub fn Catalog.product(self, id: Int) -> Product? {
 }
 
 pub fn Catalog.knows_word(self, stem: Text) -> Bool { @entries.any(it => it.stems.has(stem)) }
+
+// Whether a product is one kind of what's named, as sourdough bread is of bread.
+pub fn Catalog.is_kind_of(self, id: Int, name: Name) -> Bool {
+  product = @product(id) else return false
+  own = Name(product.name)
+  own.ends_like(name) and not own.spelling().has("and")
+}
 
 // Whether these stems are one of a product's names, word for word.
 pub fn Catalog.has_spelling(self, stems: List<Text>) -> Bool { @spellings.has(stems) }

@@ -20,6 +20,9 @@ pub fn Name.is_same(self, other: Name) -> Bool {
   @is_within(other) and other.is_within(self) and @is_canned == other.is_canned
 }
 
+// The last word usually says what a thing is, so red onions and yellow onions end alike.
+pub fn Name.ends_like(self, other: Name) -> Bool { @stems.last() == other.stems.last() }
+
 // A word and its plural have the same stem, though that needn't be a word itself.
 pub fn stem(word: Str) -> Text {
   if word.size <= 2 or word.ends_with("ss") { return word }

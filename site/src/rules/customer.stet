@@ -1,0 +1,57 @@
+// All that's kept about one customer. Their order is worked out afresh from this, and from nothing
+// of any other customer's.
+import json { Json }
+import ./measure { largest }
+import ./request { Quote }
+
+pub data Message is Json { key id: Int, text: Text }
+
+pub type PackageCount = Int where 1 <= it <= largest, "Enter a whole number from 1 to 9999."
+
+// A count is of one product's packages, and doesn't carry over to a substitute.
+pub data Packages is Json { product: Int, count: PackageCount }
+
+// What some puzzling words turned out to be.
+pub type Placement = about(line: Quote) | new_item | just_a_note | in_all | on_top
+
+pub Placement is Json
+
+// What the shopper has settled about some words.
+pub data Answer is Json {
+  quote: Quote,
+  product: Int? = none,
+  packages: Packages? = none,
+  placement: Placement? = none,
+  is_left_off: Bool = false,
+}
+
+pub data Customer is Json {
+  key id: Int,
+  name: Text,
+  messages: List<Message> = [],
+  answers: List<Answer> = [],
+}
+
+pub fn Customer.answer_to(self, quote: Quote) -> Answer {
+  @answers.first_where(it => it.quote == quote) else Answer { quote }
+}
+
+// One thing that the shopper can settle.
+pub type Decision = product(Int) | packages(Packages) | placement(Placement) | leave_off
+
+pub fn Customer.decide(edit self, quote: Quote, decision: Decision) {
+  var answer = @answer_to(quote)
+  match decision {
+    :product(id) => answer.product = id
+    :packages(packages) => answer.packages = packages
+    :placement(placement) => answer.placement = placement
+    :leave_off => answer.is_left_off = true
+  }
+
+  @forget_answers([quote])
+  @answers.push(answer)
+}
+
+pub fn Customer.forget_answers(edit self, quotes: [Quote]) {
+  @answers.retain(it => not quotes.has(it.quote))
+}

@@ -1,0 +1,138 @@
+// The second stage, which hears one customer's requests in turn and applies their corrections.
+import ../reading/requests { read_requests }
+import ./corrections { change_for }
+import ./customer { Answer, Customer }
+import ./line { Item, Line }
+import ./matching { Catalog }
+import ./request { Quote, Request }
+import ./targets { Context, Target }
+
+// Words that haven't been acted on, and the positions of the lines that they may be about.
+pub data Doubt { request: Request, lines: List<Size> }
+
+// An item that was asked for again, with no sign of whether that's instead or as well.
+pub data Repeat { quote: Quote, earlier: Text }
+
+pub data Order {
+  lines: List<Line> = [],
+  doubts: List<Doubt> = [],
+  notes: List<Quote> = [],
+  repeats: List<Repeat> = [],
+  // These two are explained at `Context`.
+  recent: List<Size> = [],
+  topic: Size? = none,
+}
+
+pub fn order_of(customer: Customer, catalog: Catalog) -> Order {
+  var order = Order {}
+  for message in customer.messages {
+    for request in read_requests(message.id, message.text, customer.name, catalog) {
+      order.hear(request, customer.answer_to(request.quote), catalog)
+    }
+  }
+
+  order
+}
+
+fn Order.hear(edit self, take request: Request, answer: Answer, catalog: Catalog) {
+  if request.intent == :chat { return }
+  if answer.placement == :on_top { request.intent = :more }
+
+  item = item_of(request, answer, catalog)
+  target = @target_of(request, item, answer, catalog)
+  if target is :line(at) and answer.placement is none and is_repeat(@lines[at], request) {
+    @repeats.push(Repeat { quote: request.quote, earlier: @lines[at].amount_label() })
+  }
+
+  @apply(request, item, target)
+  if answer.is_left_off and @topic is some(at) { @lines[at].is_canceled = true }
+}
+
+fn item_of(request: Request, answer: Answer, catalog: Catalog) -> Item? {
+  name = try request.name
+  if answer.product is some(id) and catalog.product(id) is not none {
+    return Item { name, found: :certain(id), quote: request.quote }
+  }
+
+  Item { name, found: catalog.find(name), quote: request.quote }
+}
+
+fn Order.target_of(
+  self,
+  request: Request,
+  item: Item?,
+  answer: Answer,
+  catalog: Catalog,
+) -> Target {
+  if request.intent == :note or answer.placement == :just_a_note { return :nothing }
+  if answer.placement == :new_item { return :new_line }
+  if answer.placement is some(:about(quote))
+      and @lines.find_where(it => it.first_quote() == quote) is some(at) {
+    return :line(at)
+  }
+
+  Context { lines: @lines, recent: @recent, topic: @topic, catalog }.target_of(request, item)
+}
+
+fn is_repeat(line: Line, request: Request) -> Bool {
+  request.intent is :want | :also
+    and request.amount.is_definite()
+    and line.latest_amount().is_definite()
+    and not line.is_canceled
+}
+
+// How many of the customer's phrases the order accounts for.
+spec fn phrases_in(order: Order) -> Int {
+  order.lines.sum(line => line.history.size) + order.doubts.size + order.notes.size
+}
+
+// These claims hold whichever target is chosen.
+fn Order.apply(edit self, request: Request, item: Item?, target: Target) {
+  // No line is lost, and only the one that the request is about can change.
+  claim @lines.size >= old @lines.size
+  claim every at in 0..old @lines.size { target == :line(at) or @lines[at] == old @lines[at] }
+
+  // After a correction, its own amount is the only one that stands.
+  claim if target is :line(at) and request.is_correction() and request.amount != :unstated {
+    @lines[at].wants is [want]
+      and want.quote == request.quote
+      and (want.amount == request.amount or request.amount is :bare(_))
+  }
+
+  // The words aren't dropped.
+  claim phrases_in(self) == phrases_in(old self) + 1
+
+  @topic = none
+  match (target, item) {
+    (:line(at), _) => {
+      if item is some(named) and renames(@lines[at].item, named, request) {
+        @lines[at].item = named
+      }
+
+      @lines[at].revise(change_for(@lines[at], request), request.quote)
+      @turn_to(at)
+    }
+    (:new_line, some(named)) => {
+      @lines.push(Line(named, request.amount))
+      @turn_to(@lines.size - 1)
+    }
+    (:unsure(lines), _) => @doubts.push(Doubt { request, lines })
+    else => @notes.push(request.quote)
+  }
+}
+
+fn Order.turn_to(edit self, line: Size) {
+  @topic = line
+  @recent = [line] + @recent.filter(it => it != line)
+}
+
+// A line takes a later name if that says something new. "The bread" doesn't, after "sourdough".
+fn renames(earlier: Item, later: Item, request: Request) -> Bool {
+  if request.intent is :cancel | :cancel_if_listed | :mention { return false }
+  if later.name.is_same(earlier.name) { return false }
+  if later.name.is_within(earlier.name) and request.intent is not (:redo | :swap(_)) {
+    return false
+  }
+
+  not (earlier.found is :certain(id) and later.found.candidates().has(id))
+}

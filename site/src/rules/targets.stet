@@ -1,0 +1,196 @@
+// Works out which line of an order some words are about. Where a person could take them in two
+// ways, this doesn't choose.
+import ./amount { Amount }
+import ./line { Item, Line }
+import ./matching { Catalog }
+import ./product { Product }
+import ./request { Request }
+import ./rounding { bulk, need }
+
+// Lines are given by their positions.
+pub type Target = line(Size) | new_line | unsure(List<Size>) | nothing
+
+// The order so far. `recent` has the lines' positions, with the one that was last mentioned first.
+// `topic` is that line, unless the customer has gone on to something else since.
+pub data Context { lines: [Line], recent: [Size], topic: Size?, catalog: read Catalog }
+
+pub fn Context.target_of(self, request: Request, item: Item?) -> Target {
+  named = item else return @target_of_unnamed(request)
+  if request.intent is :swap(name) {
+    former = Item { name, found: @catalog.find(name), quote: request.quote }
+    target = @corrected_line(former, request)
+    if target != :nothing { return target }
+  }
+
+  match (request.intent, @corrected_line(named, request)) {
+    (:want | :also | :cancel_if_listed, _) => @repeated_line(named, request)
+    (:mention, _) => :unsure(@active().filter(at => are_related(@lines[at].item, named)))
+    (:redo, :nothing | :unsure(_)) => @replaced_line(named)
+    (:cancel, target) => target
+    (_, :nothing) => :new_line
+    (_, target) => target
+  }
+}
+
+fn Context.active(self) -> List<Size> { @recent.filter(at => not @lines[at].is_canceled) }
+
+fn Context.topic_within(self, message: Int) -> Size? {
+  at = try @topic
+  if @lines[at].latest().quote.message == message { at } else { none }
+}
+
+// The lines for just this item. A canceled one only counts if there's no other.
+fn Context.same_lines(self, item: Item) -> List<Size> {
+  same = @recent.filter(at => are_same(@lines[at].item, item))
+  standing = same.filter(at => not @lines[at].is_canceled)
+  if standing.is_empty() { same[..min(same.size, 1)] } else { standing }
+}
+
+fn only(positions: [Size]) -> Target {
+  if positions is [at] { :line(at) } else { :unsure(positions) }
+}
+
+// A plain request is new, unless it repeats an item or says which kind was meant.
+fn Context.repeated_line(self, item: Item, request: Request) -> Target {
+  same = @same_lines(item)
+  if not same.is_empty() { return only(same) }
+  if request.intent == :also { return :new_line }
+
+  close = @active().filter(at => could_be_same(@lines[at].item, item))
+  if close is [at] and (request.refers_back or @is_reply(item, @lines[at].item)) {
+    :line(at)
+  } else {
+    :new_line
+  }
+}
+
+// A later "sourdough" says which bread, but "chicken broth" doesn't say which chicken, and nor
+// does "mac and cheese" say which cheese.
+fn Context.is_reply(self, later: Item, earlier: Item) -> Bool {
+  if later.quote.message == earlier.quote.message or earlier.found is not :one_of(_) {
+    return false
+  }
+
+  later.found is :certain(id) and @catalog.is_kind_of(id, earlier.name)
+}
+
+fn Context.corrected_line(self, item: Item, request: Request) -> Target {
+  same = @same_lines(item)
+
+  // "The onions" may be a nickname of the yellow ones, but not if red ones were ordered too.
+  fuller = @active().filter(at => item.name.is_within(@lines[at].item.name))
+  if fuller.size > 1 and not same.any(at => @lines[at].item.name.is_same(item.name)) {
+    return :unsure(fuller)
+  }
+
+  if not same.is_empty() { return only(same) }
+
+  related = @active().filter(at => are_related(@lines[at].item, item))
+  if related is [at] and could_be_same(@lines[at].item, item) {
+    if request.refers_back or @lines[at].item.name.ends_like(item.name) { return :line(at) }
+  }
+
+  if related.is_empty() { :nothing } else { :unsure(related) }
+}
+
+// "Make that limes" replaces whatever was just asked for.
+fn Context.replaced_line(self, item: Item) -> Target {
+  related = @active().filter(at => are_related(@lines[at].item, item))
+  if @topic is some(at) and item.found is not :unknown(_) {
+    if related == [at] or (related.is_empty() and @topic_within(item.quote.message) == at) {
+      return :line(at)
+    }
+  }
+
+  if @lines.is_empty() {
+    :new_line
+  } else {
+    :unsure(if related.is_empty() { @active() } else { related })
+  }
+}
+
+fn Context.target_of_unnamed(self, request: Request) -> Target {
+  if request.intent == :mention { return :unsure(@active()) }
+  if request.intent == :cancel {
+    return if @topic is some(at) { :line(at) } else { :unsure(@active()) }
+  }
+
+  if request.intent is :want | :also {
+    @line_lacking_amount(request)
+  } else {
+    @line_for_amount(request.amount)
+  }
+}
+
+// An amount by itself fills a gap, as in "milk, two gallons" or in a reply to a question.
+fn Context.line_lacking_amount(self, request: Request) -> Target {
+  if @topic_within(request.quote.message) is some(at) {
+    if not @lines[at].latest_amount().is_definite() or @lines[at].latest().change == :keep {
+      return :line(at)
+    }
+  }
+
+  suited = @active().filter(at => @could_take(@lines[at], request.amount))
+  lacking = suited.filter(at => not @lines[at].latest_amount().is_definite())
+  if lacking is [at] and @topic is not none and @topic_within(request.quote.message) is none {
+    :line(at)
+  } else {
+    :unsure(suited)
+  }
+}
+
+// "Make that three pounds" reaches back to the last thing that was asked for by weight, past any
+// milk. If it passes something that could be weighed too, it may mean either.
+fn Context.line_for_amount(self, amount: Amount) -> Target {
+  var suited = List<Size>()
+  for at in @recent {
+    if @lines[at].is_canceled and @topic != at { continue }
+    is_alike = are_same_kind(@lines[at].latest_amount(), amount)
+    if is_alike or @could_take(@lines[at], amount) { suited.push(at) }
+    if is_alike { break }
+  }
+
+  // After "come at five", "make that six" needn't be about the groceries at all.
+  is_adrift = @topic is none and amount is :bare(_) | :vague
+  if suited.is_empty() or is_adrift { :unsure(@active()) } else { only(suited) }
+}
+
+fn are_same_kind(earlier: Amount, later: Amount) -> Bool {
+  match (earlier, later) {
+    (:measured(first), :measured(second)) => first.unit.dimension == second.unit.dimension
+    (:bare(_), :measured(second)) => second.unit.dimension == :count
+    (:packed(_, first), :packed(_, second)) => first == second
+    (_, :bare(_)) => earlier.is_definite()
+    else => false
+  }
+}
+
+fn Context.could_take(self, line: Line, amount: Amount) -> Bool {
+  products = line.item.found.candidates().filter_map(id => @catalog.product(id))
+  products.is_empty() or products.any(product => could_be_asked_as(product, amount))
+}
+
+// Nobody asks for milk by the pound or onions by the gallon.
+fn could_be_asked_as(product: Product, amount: Amount) -> Bool {
+  match amount {
+    :measured(asked) =>
+      (asked.unit.dimension == :volume) == (bulk(product, product.size).dimension == :volume)
+    :packed(_, _) => product.container is none or need(product, amount) is not none
+    else => true
+  }
+}
+
+fn are_same(first: Item, second: Item) -> Bool {
+  first.name.is_same(second.name) or (first.found is :certain(_) and first.found == second.found)
+}
+
+fn could_be_same(first: Item, second: Item) -> Bool {
+  first.found.candidates().any(id => second.found.candidates().has(id))
+}
+
+fn are_related(first: Item, second: Item) -> Bool {
+  first.name.ends_like(second.name)
+    or first.name.is_within(second.name)
+    or second.name.is_within(first.name)
+    or first.found.suggestions().any(id => second.found.suggestions().has(id))
+}
