@@ -36,6 +36,7 @@ pub type Amount =
   | measured(Measure)          // "two pounds"
   | packed(Number, Container)  // "two cans"
   | bare(Number)               // "two"
+  | packages(Number)           // Of whatever the store sells. Only the shopper speaks of these.
   | unstated                   // "some", or nothing at all
   | vague                      // "a few", or a number that can't be right
 
@@ -51,6 +52,8 @@ pub fn Amount.label(self) -> Text {
     :packed(number, container) if number > one => "{number_label(number)} {container.plural}"
     :packed(number, container) => "{number_label(number)} {container.name}"
     :bare(number) => number_label(number)
+    :packages(number) =>
+      "{number_label(number)} {if number > one { "packages" } else { "package" }}"
     :unstated => "some"
     :vague => "unclear amount"
   }

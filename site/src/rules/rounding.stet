@@ -47,6 +47,7 @@ pub fn need(product: Product, asked: Amount) -> i128? {
     :measured(wanted) => measured(product, wanted)
     :bare(number) => counted(product, number, product.counting)
     :packed(number, container) => counted(product, number, try meaning(product, container))
+    :packages(number) => counted(product, number, :packages)
     :unstated | :vague => none
   }
 }
@@ -68,7 +69,7 @@ fn meaning(product: Product, said: Container) -> Counting? {
   sold = try product.container
   if said == sold or said == :pack { return :packages }
   if said.role == :single and product.size.unit.dimension == :count { return :pieces }
-  if said.role is :wrapper | :single and sold.role is :wrapper | :single { return :packages }
+  if [said, sold].all(it => it.role == :wrapper or it == :bottle) { return :packages }
   none
 }
 

@@ -41,6 +41,7 @@ test "a container may be the package, a piece of it, or neither" {
   expect packages_for(seltzer, [:packed(6 * one, :can)]) == 1
   expect packages_for(sold_as(of(1, :gallon), :jug), [:packed(2 * one, :carton)]) == 2
   expect packages_for(sold_as(of(1, :gallon), :jug), [:packed(one, :case)]) is none
+  expect packages_for(sold_as(of(1, :pound), :box), [:packed(2 * one, :stick)]) is none
   expect packages_for(sold_as(of(1, :piece), :head), [:packed(4 * one, :clove)]) is none
   expect packages_for(sold_as(of(1, :piece), none), [:packed(one, :bunch)]) is none
 }
