@@ -58,7 +58,7 @@ pub fn Catalog.is_kind_of(self, id: Int, name: Name) -> Bool {
 }
 
 // Whether these stems are one of a product's names, word for word.
-pub fn Catalog.has_spelling(self, stems: List<Text>) -> Bool { @spellings.has(stems) }
+pub fn Catalog.has_spelling(self, stems: [Text]) -> Bool { @spellings.has(stems) }
 
 // Whether a name, such as "nice ripe", has nothing in it that could be bought.
 pub fn is_only_preference(name: Name) -> Bool { name.is_within(preferences) }

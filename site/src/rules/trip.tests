@@ -1,0 +1,85 @@
+import ./helpers { shop }
+import ./walk { by_aisle, walk_of }
+
+fn trip_of(messages: [Str]) -> Trip {
+  var trip = Trip { store: shop }
+  for text in messages { trip.add_message(trip.add_customer("Someone"), text) }
+  trip
+}
+
+fn walked(trip: Trip) -> List<Text> {
+  aisles = by_aisle(walk_of(trip.bags().flat_map(it => it.picks()), trip.store))
+  aisles.map(
+    aisle => "{aisle.name}: {aisle.stops.map(it => "{it.total()} {it.product.name}").join(", ")}"
+  )
+}
+
+test "two customers don't share a package, though one would hold enough" {
+  expect walked(trip_of(["1 lb onions", "1 lb onions"])) == ["Produce: 2 Yellow onions"]
+}
+
+test "a correction can't reach another customer's item" {
+  expect walked(trip_of(["2 lb onions", "make that 9 lb. No onions"]))
+    == ["Produce: 1 Yellow onions"]
+}
+
+test "the walk follows the order of the aisles" {
+  var trip = trip_of(["peas, 2 limes, milk", "eggs, carrots"])
+  expect walked(trip)
+    == ["Produce: 1 Carrots, 2 Limes", "Dairy: 1 Whole milk, 1 Large eggs", "Frozen: 1 Frozen peas"]
+  trip.store.move_aisle("Produce", none)
+  expect walked(trip).last() == "Produce: 1 Carrots, 2 Limes"
+}
+
+// The package sizes are copied by hand from the sample store.
+table Food | product: Str      | package_ounces: Int {
+  onions   | "Yellow onions"   | 32
+  potatoes | "Russet potatoes" | 80
+  bacon    | "Bacon"           | 12
+}
+
+type Verb = order | actually | make | change | more | skip
+type Few = Int where 1 <= it <= 40
+data Said { is_second: Bool, verb: Verb, food: Food, count: Few, is_pounds: Bool }
+
+fn Said.text(self) -> Text {
+  (amount, food) = ("{@count} {if @is_pounds { "pounds" } else { "oz" }}", @food.name)
+  match @verb {
+    :order => "Hi! Could you grab {amount} of {food} for the weekend?"
+    :actually => "actually {amount} {food}, sorry"
+    :make => "Oh wait, make the {food} {amount}"
+    :change => "please change the {food} to {amount}. Thanks!"
+    :more => "and another {amount} of {food}"
+    :skip => "I don't need the {food} after all"
+  }
+}
+
+test "interleaved conversations come to what a plain tally does" (conversation: List<Said>) {
+  var trip = Trip { store: shop }, ounces = Map<(Int, Food), Int>()
+  ids = [trip.add_customer("Ana"), trip.add_customer("Ben")]
+  for said in conversation {
+    id = ids[if said.is_second { 1 } else { 0 }]
+    trip.add_message(id, said.text())
+    asked = said.count * (if said.is_pounds { 16 } else { 1 })
+    edit tally = ounces.get_or_insert((id, said.food), 0)
+    tally = match said.verb {
+      :more => tally + asked
+      :skip => 0
+      else => asked
+    }
+  }
+
+  stops = walk_of(trip.bags().flat_map(it => it.picks()), trip.store)
+  for (id, food), asked in ounces {
+    picks = stops.filter(it => it.product.name == food.product).flat_map(it => it.picks)
+    expect picks.filter(it => it.customer == id).sum(it => it.purchase.count)
+      == asked.ceil_div(food.package_ounces)
+  }
+}
+
+const jumble_words = "2 half a lb dozen cans of x , . and or no not actually make that instead swap for more the skip if onions red milk bread saffron some few é 🥑 1/0 -"
+
+test "no jumble of words makes a stage panic" (choices: List<u8>) {
+  words = jumble_words.words().list()
+  _ = walked(trip_of([choices.map(it => words[Int(it) % words.size]).join(" ")]))
+}

@@ -1,0 +1,64 @@
+// The single list that the shopper walks through the store with.
+import ./bag { Pick }
+import ./product { Product }
+import ./store { Store }
+
+// One product to take off the shelf, and everyone that it's for.
+pub data Stop { product: Product, picks: List<Pick> }
+
+// Each customer's packages were rounded already, so nobody has to share one.
+pub fn Stop.total(self) -> i128 { @picks.sum(it => it.purchase.count) }
+
+pub fn walk_of(picks: [Pick], store: Store) -> List<Stop> {
+  // Every pick has a stop, and a stop has all of its product's picks and no others.
+  claim every pick in picks {
+    any stop in result { stop.product.id == pick.purchase.product.id }
+  }
+
+  claim every stop in result {
+    stop.picks == picks.filter(it => it.purchase.product.id == stop.product.id)
+  }
+
+  // No product comes up twice, and the walk never goes back to an earlier aisle.
+  claim every later in 0..result.size {
+    every earlier in 0..later {
+      result[earlier].product.id != result[later].product.id
+        and store.position_of(result[earlier].product.aisle)
+          <= store.position_of(result[later].product.aisle)
+    }
+  }
+
+  var products = products_in(picks)
+  products.sort_by(it => (store.position_of(it.aisle), it.id))
+  products.map(product => Stop {
+    product,
+    picks: picks.filter(it => it.purchase.product.id == product.id),
+  })
+}
+
+fn products_in(picks: [Pick]) -> List<Product> {
+  claim every pick in picks {
+    any product in result { product.id == pick.purchase.product.id }
+  }
+
+  claim every later in 0..result.size {
+    every earlier in 0..later { result[earlier].id != result[later].id }
+  }
+
+  var products = List<Product>()
+  for pick in picks {
+    if not products.any(it => it.id == pick.purchase.product.id) {
+      products.push(pick.purchase.product)
+    }
+  }
+
+  products
+}
+
+pub data Aisle { key name: Text, stops: List<Stop> }
+
+pub fn by_aisle(stops: [Stop]) -> List<Aisle> {
+  var aisles = Map<Text, List<Stop>>()
+  for stop in stops { aisles.get_or_insert(stop.product.aisle, []).push(stop) }
+  aisles.map((name, within) => Aisle { name, stops: within })
+}
