@@ -1,0 +1,195 @@
+// The questions to send back to a customer, and the answers that the shopper can give to each.
+import ./bag { Bag, Entry, Purchase }
+import ./customer { Decision, Packages }
+import ./line { Want }
+import ./matching { Catalog }
+import ./names { Name }
+import ./order { Doubt, Repeat }
+import ./product { Product }
+import ./request { Quote }
+
+// One answer, and the words that it settles.
+pub data Choice { label: Text, quotes: List<Quote>, decision: Decision }
+
+pub type Subject =
+  | product          // Any product in the store may be the answer.
+  | amount(Product)  // So may any count of packages.
+  | assumption(Product)
+  | meaning
+
+pub data Question { quote: Quote, text: Text, subject: Subject, choices: List<Choice> }
+
+pub fn questions_for(bag: Bag, catalog: Catalog, sold_out: [Int]) -> List<Question> {
+  var questions = bag.order.doubts.map(doubt => what_is_meant(doubt, bag))
+  for entry in bag.entries {
+    match entry.outcome {
+      :canceled => continue
+      :unmatched => questions.push(which_product(entry, catalog))
+      :sold_out(product) => questions.push(which_substitute(entry, product, catalog, sold_out))
+      :unmeasured(product, want) => questions.push(how_much(entry, product, want))
+      :buy(purchase) => questions += assumptions(entry, purchase, bag)
+    }
+
+    for repeat in bag.order.repeats {
+      if entry.wants().first_where(it => it.quote == repeat.quote) is some(want) {
+        questions.push(in_all_or_on_top(entry, want, repeat))
+      }
+    }
+  }
+
+  questions.sorted_by(it => (it.subject is :assumption(_), it.quote.message, it.quote.start))
+}
+
+fn which_product(entry: Entry, catalog: Catalog) -> Question {
+  item = entry.line.item
+  products = item.found.suggestions().filter_map(id => catalog.product(id))
+  text = match item.found {
+    :one_of([_]) => "By “{item.name.label}”, do you mean {names_of(products)}?"
+    :one_of(_) => "Which {item.name.label} would you like: {names_of(products)}?"
+    else => "I couldn't find “{item.name.label}”. {offer(products)}"
+  }
+
+  not_an_item = Choice {
+    label: "It's just a note",
+    quotes: [item.quote],
+    decision: :placement(:just_a_note),
+  }
+
+  Question {
+    quote: item.quote,
+    text,
+    subject: :product,
+    choices: product_choices(entry, products) + [not_an_item],
+  }
+}
+
+fn which_substitute(entry: Entry, product: Product, catalog: Catalog, sold_out: [Int]) -> Question {
+  similar = catalog.similar_to(Name(product.name)).filter_map(id => catalog.product(id))
+  products = similar.filter(it => it.aisle == product.aisle and not sold_out.has(it.id))
+  text = "They're out of {names_of([product])}. {offer(products)}"
+  Question {
+    quote: entry.line.item.quote,
+    text,
+    subject: :product,
+    choices: product_choices(entry, products),
+  }
+}
+
+fn offer(products: [Product]) -> Text {
+  if products.is_empty() { "Would something else do?" } else { "Would {names_of(products)} do?" }
+}
+
+fn product_choices(entry: Entry, products: [Product]) -> List<Choice> {
+  products.map(it => Choice {
+    label: it.name,
+    quotes: [entry.line.item.quote],
+    decision: :product(it.id),
+  }) + [leave_off(entry)]
+}
+
+pub fn leave_off(entry: Entry) -> Choice {
+  Choice {
+    label: "Leave it off",
+    quotes: entry.lines().map(it => it.latest().quote),
+    decision: :leave_off,
+  }
+}
+
+fn how_much(entry: Entry, product: Product, want: Want) -> Question {
+  name = names_of([product])
+  how_many = match product.container {
+    none if product.is_sold_singly() => "How many {name}"
+    none => "How much {name}"
+    some(container) if product.is_sold_singly() => "How many {container.plural} of {name}"
+    some(container) => "How many {product.size.label()} {container.plural} of {name}"
+  }
+
+  text = if want.amount.is_definite() {
+    "You asked for {want.amount.label()}, but the store doesn't sell {name} that way. {how_many} should I get?"
+  } else {
+    "{how_many} would you like?"
+  }
+
+  Question { quote: want.quote, text, subject: :amount(product), choices: [leave_off(entry)] }
+}
+
+fn assumptions(entry: Entry, purchase: Purchase, bag: Bag) -> List<Question> {
+  product = purchase.product
+  assumed = entry.wants().filter(
+    it => it.amount == :unstated
+      and bag.customer.answer_to(it.quote).packages?.product != product.id
+  )
+  assumed.map(want => Question {
+    quote: want.quote,
+    text: "For the {names_of([product])}, is {product.packages_label(1)} enough?",
+    subject: :assumption(product),
+    choices: [
+      Choice {
+        label: "One is enough",
+        quotes: [want.quote],
+        decision: :packages(Packages { product: product.id, count: 1 }),
+      },
+    ],
+  })
+}
+
+fn in_all_or_on_top(entry: Entry, want: Want, repeat: Repeat) -> Question {
+  (name, later) = (entry.line.item.name.label, want.amount.label())
+  Question {
+    quote: want.quote,
+    text: "You mentioned {name} twice. Is that {later} in all, or on top of the {repeat.earlier}?",
+    subject: :meaning,
+    choices: [
+      Choice { label: "{later} in all", quotes: [want.quote], decision: :placement(:in_all) },
+      Choice { label: "On top", quotes: [want.quote], decision: :placement(:on_top) },
+    ],
+  }
+}
+
+fn what_is_meant(doubt: Doubt, bag: Bag) -> Question {
+  quote = doubt.request.quote
+  lines = doubt.lines.sorted().map(at => bag.order.lines[at])
+  var choices = lines.map(line => Choice {
+    label: "The {line.item.name.label}",
+    quotes: [quote],
+    decision: :placement(:about(line.first_quote())),
+  })
+
+  if doubt.request.name is some(name) and doubt.request.intent != :cancel {
+    choices.push(Choice {
+      label: "Add {name.label}",
+      quotes: [quote],
+      decision: :placement(:new_item),
+    })
+  }
+
+  choices.push(Choice {
+    label: "It's just a note",
+    quotes: [quote],
+    decision: :placement(:just_a_note),
+  })
+
+  text = if 1 <= lines.size <= 3 {
+    "When you said “{quote.words}”, was that about {either(lines.map(it => "the {it.item.name.label}"))}?"
+  } else {
+    "You said “{quote.words}”. What should I add or change?"
+  }
+
+  Question { quote, text, subject: :meaning, choices }
+}
+
+fn names_of(products: [Product]) -> Text { either(products.map(it => it.name.lower_ascii())) }
+
+fn either(options: [Text]) -> Text {
+  if options.size < 2 { return options.join("") }
+  "{options[..options.size - 1].join(", ")} or {options[options.size - 1]}"
+}
+
+// The questions as one message, ready to paste into a chat.
+pub fn reply_to(name: Str, questions: [Question]) -> Text {
+  if questions is [only] { return "Hi {name}! One quick question. {only.text}" }
+
+  var reply = "Hi {name}! A few quick questions:"
+  for at, question in questions { reply += "\n{at + 1}. {question.text}" }
+  reply
+}
