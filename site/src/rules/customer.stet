@@ -55,3 +55,15 @@ pub fn Customer.decide(edit self, quote: Quote, decision: Decision) {
 pub fn Customer.forget_answers(edit self, quotes: [Quote]) {
   @answers.retain(it => not quotes.has(it.quote))
 }
+
+// The answers about a message go with its old words, since they may not suit the new ones.
+pub fn Customer.reword(edit self, id: Int, text: Str) {
+  at = @messages.find_where(it => it.id == id and it.text != text) else return
+  @messages[at].text = text
+  @answers.retain(it => it.quote.message != id)
+}
+
+pub fn Customer.remove_message(edit self, id: Int) {
+  @messages.retain(it => it.id != id)
+  @answers.retain(it => it.quote.message != id)
+}

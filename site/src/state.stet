@@ -1,0 +1,58 @@
+// What's saved in the browser, and all that follows from it. Every change can be undone.
+import json { Json }
+import storage
+import extra/undo { History }
+import ./rules/customer { Customer }
+import ./rules/matching { Catalog }
+import ./rules/trip { Trip }
+import ./sample { sample_trip }
+
+data Saved is Json { trip: Trip }
+
+var history = History<Saved>.new(max_steps: 100)
+
+// Undo mustn't erase what another tab has done since.
+live saved =
+  storage.slot("picklist", Saved { trip: sample_trip() }, on.outside_change: @history.clear())
+
+pub live trip = @saved.value.trip
+pub live catalog = Catalog(@trip.store.products)
+pub live bags = @trip.bags()
+pub live can_undo = @history.can_undo()
+pub live can_redo = @history.can_redo()
+
+fn change(make_change: pure fn(edit Saved)) {
+  before = copy @saved.value
+  @saved.change(it => make_change(edit it))
+  if @saved.value != before { @history.record(before) }
+}
+
+pub fn undo_change() {
+  var value = copy @saved.value
+  if @history.undo(edit value) { @saved.set(value) }
+}
+
+pub fn redo_change() {
+  var value = copy @saved.value
+  if @history.redo(edit value) { @saved.set(value) }
+}
+
+fn change_customer(id: Int, make_change: pure fn(edit Customer)) {
+  change(it => it.trip.change_customer(id, make_change))
+}
+
+pub fn add_customer(name: Str) { change(it => _ = it.trip.add_customer(name)) }
+
+pub fn rename_customer(id: Int, name: Str) { change_customer(id, it => it.name = name) }
+
+pub fn remove_customer(id: Int) {
+  change(it => it.trip.customers.retain(other => other.id != id))
+}
+
+pub fn add_message(sender: Int, text: Str) { change(it => it.trip.add_message(sender, text)) }
+
+pub fn reword_message(sender: Int, id: Int, text: Str) {
+  change_customer(sender, it => it.reword(id, text))
+}
+
+pub fn remove_message(sender: Int, id: Int) { change_customer(sender, it => it.remove_message(id)) }

@@ -1,0 +1,81 @@
+// One customer's messages, and the box to paste another into.
+import icons { Icon }
+import ../rules/bag { Bag }
+import ../rules/customer { Customer, Message }
+import ../state
+
+// What's been typed for each customer is kept while the shopper looks at something else.
+var drafts = Map<Int, Text>()
+
+pub fn forget_draft(customer: Int) { _ = @drafts.swap_remove(customer) }
+
+pub view Chat(bag: Bag) {
+  <div class="chat">
+    <ol aria-label="Messages so far" tabindex="-1">
+      for at, message in bag.customer.messages {
+        <Bubble bag={bag} message={message} number={at + 1}/>
+      }
+    </ol>
+    <Composer customer={bag.customer}/>
+  </div>
+}
+
+view Bubble(bag: Bag, message: Message, number: Int) {
+  var rewording: Text? = none
+
+  fn save() {
+    text = @rewording.take() else return
+    state.reword_message(bag.customer.id, message.id, text.trim())
+  }
+
+  <li>
+    if @rewording is some(text) {
+      <form on.submit={save()} on.keydown.escape={@rewording = none}>
+        <textarea aria-label="Message {number}" autofocus value={edit text}></textarea>
+        <footer>
+          <button type="button" on.click={@rewording = none}>"Cancel"</button>
+          <button disabled={text.is_blank()}>"Save"</button>
+        </footer>
+      </form>
+    } else {
+      <p class="bubble">{message.text}</p>
+      <div class="buttons">
+        <button
+          class="ghost icon small"
+          aria-label="Edit message {number}"
+          on.click={@rewording = message.text}
+        >
+          <Icon name={icons.pencil}/>
+        </button>
+        <button
+          class="ghost icon small"
+          aria-label="Delete message {number}"
+          on.click={state.remove_message(bag.customer.id, message.id)}
+        >
+          <Icon name={icons.trash_2}/>
+        </button>
+      </div>
+    }
+  </li>
+}
+
+view Composer(customer: Customer) {
+  live draft: Text = @drafts.get(customer.id) else ""
+
+  fn add() {
+    if @draft.is_blank() { return }
+    state.add_message(customer.id, @draft.trim())
+    forget_draft(customer.id)
+  }
+
+  <form on.submit={add()}>
+    <textarea
+      aria-label="New message"
+      placeholder="Paste a message from {customer.name}, or try “make that 3 pounds”"
+      value={@draft}
+      on.input={@drafts[customer.id] = value}
+      on.keydown.enter.prevent={add()}
+    ></textarea>
+    <footer><button class="primary" disabled={@draft.is_blank()}>"Add message"</button></footer>
+  </form>
+}
