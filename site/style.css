@@ -12,14 +12,24 @@
   --marker: light-dark(#ffe27a, #6b5510);
 }
 
-body { background: var(--paper) }
+html, body { background: var(--paper) }
+h1, h2, h3, p { margin: 0 }
+h2, h3 { font-family: var(--font-heading) }
 h2 { font-size: 1.7rem }
 h3 { font-size: 1.25rem }
 
 /* A customer's own words look the same wherever they're quoted. */
 q { font-family: var(--font-heading); font-size: 1.06em; font-style: italic; overflow-wrap: anywhere }
 
-.panel { background: var(--card); border: 1px solid var(--border); border-radius: 14px }
+.panel {
+  --background: var(--card);
+  margin: 0;
+  border: 1px solid var(--border);
+  border-radius: 14px;
+  background: var(--card);
+  overflow: clip;
+}
+
 .screen { display: grid; grid-template-columns: minmax(0, 1fr); gap: 1.25rem }
 .screen-title { display: flex; flex-wrap: wrap; align-items: center; gap: 0.5rem }
 .screen-title hgroup { flex: 1 1 18rem }

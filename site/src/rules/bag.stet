@@ -33,6 +33,14 @@ pub fn Entry.lines(self) -> List<Line> { [@line] + @twins }
 pub fn Entry.wants(self) -> List<Want> { @lines().flat_map(it => it.wants) }
 pub fn Entry.history(self) -> List<Mention> { @lines().flat_map(it => it.history) }
 
+pub fn Entry.product(self) -> Product? {
+  match @outcome {
+    :buy(purchase) => purchase.product
+    :sold_out(product) | :unmeasured(product, _) => product
+    :canceled | :unmatched => none
+  }
+}
+
 pub fn bag_of(customer: Customer, catalog: Catalog, sold_out: [Int]) -> Bag {
   heard = order_of(customer, catalog)
   var entries = List<Entry>()

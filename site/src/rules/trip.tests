@@ -1,4 +1,5 @@
 import ./helpers { shop }
+import ./trace { pieces_of }
 import ./walk { by_aisle, walk_of }
 
 fn trip_of(messages: [Str]) -> Trip {
@@ -79,7 +80,11 @@ test "interleaved conversations come to what a plain tally does" (conversation: 
 
 const jumble_words = "2 half a lb dozen cans of x , . and or no not actually make that instead swap for more the skip if onions red milk bread saffron some few é 🥑 1/0 -"
 
-test "no jumble of words makes a stage panic" (choices: List<u8>) {
+test "no jumble of words makes a stage panic, or is shown with any of it missing" (
+  choices: List<u8>,
+) {
   words = jumble_words.words().list()
-  _ = walked(trip_of([choices.map(it => words[Int(it) % words.size]).join(" ")]))
+  text = choices.map(it => words[Int(it) % words.size]).join(" ")
+  filled = trip_of([text]).bags()[0]
+  expect pieces_of(filled.customer.messages[0], filled).map(it => it.text).join("") == text
 }

@@ -2,6 +2,7 @@
 import icons { Icon }
 import ../rules/bag { Bag }
 import ../rules/customer { Customer, Message }
+import ../rules/trace { pieces_of }
 import ../state
 
 // What's been typed for each customer is kept while the shopper looks at something else.
@@ -9,18 +10,19 @@ var drafts = Map<Int, Text>()
 
 pub fn forget_draft(customer: Int) { _ = @drafts.swap_remove(customer) }
 
-pub view Chat(bag: Bag) {
+pub view Chat(bag: Bag, edit lit: Size?) {
   <div class="chat">
     <ol aria-label="Messages so far" tabindex="-1">
       for at, message in bag.customer.messages {
-        <Bubble bag={bag} message={message} number={at + 1}/>
+        <Bubble bag={bag} message={message} number={at + 1} lit={edit @lit}/>
       }
     </ol>
+    if not bag.customer.messages.is_empty() { <Legend/> }
     <Composer customer={bag.customer}/>
   </div>
 }
 
-view Bubble(bag: Bag, message: Message, number: Int) {
+view Bubble(bag: Bag, message: Message, number: Int, edit lit: Size?) {
   var rewording: Text? = none
 
   fn save() {
@@ -38,7 +40,22 @@ view Bubble(bag: Bag, message: Message, number: Int) {
         </footer>
       </form>
     } else {
-      <p class="bubble">{message.text}</p>
+      <p class="bubble">
+        for at, piece in pieces_of(message, bag) key at {
+          if piece.fate is some(fate) {
+            <mark
+              class={fate.name}
+              class.lit={@lit is not none and @lit == piece.entry}
+              on.pointerenter={@lit = piece.entry}
+              on.pointerleave={@lit = none}
+            >
+              {piece.text}
+            </mark>
+          } else {
+            {piece.text}
+          }
+        }
+      </p>
       <div class="buttons">
         <button
           class="ghost icon small"
@@ -57,6 +74,16 @@ view Bubble(bag: Bag, message: Message, number: Int) {
       </div>
     }
   </li>
+}
+
+view Legend() {
+  <p class="legend" aria-hidden="true">
+    <mark class="stands">"item"</mark>
+    <mark class="correction">"correction"</mark>
+    <mark class="superseded">"replaced"</mark>
+    <mark class="unclear">"to ask about"</mark>
+    <mark class="note">"note"</mark>
+  </p>
 }
 
 view Composer(customer: Customer) {

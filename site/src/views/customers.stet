@@ -1,5 +1,4 @@
 // The screen where each customer's messages are pasted.
-import avatar { Avatar }
 import icons { Icon }
 import text_search
 import unicode
@@ -10,6 +9,8 @@ import widgets/toasts
 import ../rules/bag { Bag }
 import ../state
 import ./chat { Chat, forget_draft }
+import ./person { Initials }
+import ./stages { Stages }
 
 var chosen: Int? = none
 
@@ -39,7 +40,7 @@ pub view Customers() {
         >
           view label(id) {
             name = state.trip.customers.first_where(it => it.id == id)?.name else ""
-            <Avatar name={name} aria-hidden="true"/>{name}
+            <Initials id={id}/>{name}
           }
         </tabs.Tabs>
         <button class="ghost" on.click={@is_adding = true}>
@@ -69,6 +70,7 @@ pub view Customers() {
 
 view Desk(bag: Bag) {
   var is_renaming = false
+  var lit: Size? = none
 
   fn remove() {
     toasts.show("{bag.customer.name} was removed. Undo brings them back.")
@@ -85,7 +87,11 @@ view Desk(bag: Bag) {
           <menus.MenuItem on.click={remove()}>"Remove customer"</menus.MenuItem>
         </menus.Menu>
       </header>
-      <Chat bag={bag}/>
+      <Chat bag={bag} lit={edit @lit}/>
+    </section>
+    <section class="panel">
+      <header><h2>"What that comes to"</h2></header>
+      <Stages bag={bag} lit={edit @lit}/>
     </section>
   </div>
   if @is_renaming {
