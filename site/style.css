@@ -38,3 +38,7 @@ q { font-family: var(--font-heading); font-size: 1.06em; font-style: italic; ove
   body { background: none }
   .no-print { display: none !important }
 }
+
+@media (width < 56rem) {
+  .toasts { --toasts-inset: auto 1rem 5rem auto }
+}

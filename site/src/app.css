@@ -27,3 +27,30 @@ h1 { display: flex; align-items: center; gap: 0.5rem; font-size: 1.6rem; color: 
 .tools > :global(button:disabled) { opacity: 0.35 }
 
 main { max-width: 84rem; margin-inline: auto; padding: 2rem 1rem 6rem }
+
+.screens { gap: 0.25rem; border: 0; box-shadow: none; overflow: visible }
+
+.screens :global([role=tab]) {
+  position: relative;
+  height: auto;
+  margin: 0;
+  padding: 0.5rem 0.9rem;
+  border: 0;
+  border-radius: 2rem;
+  box-shadow: none;
+  color: var(--cream);
+}
+
+.screens :global([role=tab]:hover) { background: #ffffff22 }
+.screens :global([role=tab][aria-selected=true]) { background: var(--cream); color: var(--awning) }
+.screens :global(:focus-visible), .tools > :global(:focus-visible) { outline: 2px solid #ffd75e; outline-offset: 1px }
+
+.count { min-width: 1.3rem; padding-inline: 0.3rem; border-radius: 1rem; background: #ffd75e; color: #3a2c00; font-size: 0.8rem; font-weight: 700; line-height: 1.3rem }
+
+/* On a phone, the tabs go where a thumb can reach them. */
+@media (width < 56rem) {
+  .screens { position: fixed; inset: auto 0 0; z-index: 10; gap: 0; padding: 0.4rem; background: var(--awning) }
+  .screens :global([role=tab]) { flex: 1; flex-direction: column; gap: 0.15rem; padding: 0.45rem 0; border-radius: 0.7rem; font-size: 0.75rem }
+  .screens :global(svg) { width: 1.25rem; height: 1.25rem }
+  .count { position: absolute; inset: 0 0.3rem auto auto }
+}

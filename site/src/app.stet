@@ -1,16 +1,46 @@
 // The frame of the page.
 import icons { Icon }
+import json { Json }
 import site
+import storage
+import widgets/tabs
 import widgets/toasts
 import widgets/tooltips
 import ./state
+import ./views/asking { Questions }
 import ./views/customers { Customers }
 
 const config = site.Config { base: "./" }
 
+table Screen | title: Str  | icon: icons.Drawing {
+  messages   | "Messages"  | icons.messages_square
+  questions  | "Questions" | icons.circle_question_mark
+}
+
+Screen is Json
+
+// A phone may reload the page in the middle of the store, so each tab remembers its screen.
+live screen = storage.slot("screen", Screen.messages, area: :session)
+
 view Page() {
   <header class="awning no-print">
     <h1><Icon name={icons.shopping_basket}/>"Picklist"</h1>
+    <tabs.Tabs
+      id="screens"
+      class="screens"
+      aria-label="Steps"
+      items={Screen.all}
+      selected={@screen.value}
+      on.select={@screen.set(value)}
+    >
+      view label(it) {
+        <Icon name={it.icon}/>
+        <span>{it.title}</span>
+        if it == :questions and state.question_count > 0 {
+          <span class="count">"{state.question_count}"</span>
+        }
+      }
+    </tabs.Tabs>
     <div class="tools">
       <button
         class="ghost icon"
@@ -32,7 +62,14 @@ view Page() {
       </button>
     </div>
   </header>
-  <main><Customers/></main>
+  <main>
+    <tabs.Panel id="screens">
+      match @screen.value {
+        :messages => <Customers/>
+        :questions => <Questions/>
+      }
+    </tabs.Panel>
+  </main>
   <toasts.ToastList/>
   <tooltips.Tooltips/>
 }

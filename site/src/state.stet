@@ -2,8 +2,11 @@
 import json { Json }
 import storage
 import extra/undo { History }
-import ./rules/customer { Customer }
+import ./rules/customer { Customer, Decision }
 import ./rules/matching { Catalog }
+import ./rules/product { Product }
+import ./rules/questions { questions_for }
+import ./rules/request { Quote }
 import ./rules/trip { Trip }
 import ./sample { sample_trip }
 
@@ -18,6 +21,11 @@ live saved =
 pub live trip = @saved.value.trip
 pub live catalog = Catalog(@trip.store.products)
 pub live bags = @trip.bags()
+
+pub live questions =
+  Map.of(@bags, bag => (bag.customer.id, questions_for(bag, @catalog, @trip.sold_out)))
+
+pub live question_count = @questions.values().sum(it => it.size)
 pub live can_undo = @history.can_undo()
 pub live can_redo = @history.can_redo()
 
@@ -56,3 +64,17 @@ pub fn reword_message(sender: Int, id: Int, text: Str) {
 }
 
 pub fn remove_message(sender: Int, id: Int) { change_customer(sender, it => it.remove_message(id)) }
+
+pub fn decide(sender: Int, quotes: [Quote], decision: Decision) {
+  change_customer(sender, it => for quote in quotes { it.decide(quote, decision) })
+}
+
+// A nickname lets the same words find the product by themselves from now on.
+pub fn choose_product(sender: Int, quote: Quote, id: Int, nickname: Text?) {
+  change(it => {
+    it.trip.change_customer(sender, customer => customer.decide(quote, :product(id)))
+    if nickname is some(name) and it.trip.store.product(id) is some(product) {
+      it.trip.store.save(Product { ..product, nicknames: product.nicknames + [name] })
+    }
+  })
+}

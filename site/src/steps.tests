@@ -1,5 +1,5 @@
 // Steps that the page tests share.
-import test_tabs { BrowserTab, open_tab }
+import test_tabs { BrowserTab, css, open_tab }
 
 // Opens the page with the sample store, and no customers.
 pub fn empty_trip() -> BrowserTab {
@@ -22,4 +22,20 @@ pub fn add_customer(tab: BrowserTab, name: Str, message: Str) {
 pub fn add_message(tab: BrowserTab, message: Str) {
   tab.type("New message", message)
   tab.click("Add message")
+}
+
+pub fn go_to(tab: BrowserTab, screen: Str) { tab.click(css(".screens span", text: screen)) }
+
+// Opens a screen of a trip that has one customer, called Cy.
+pub fn after_message(message: Str, screen: Str) -> BrowserTab {
+  tab = empty_trip()
+  add_customer(tab, "Cy", message)
+  go_to(tab, screen)
+  tab
+}
+
+// Reads the last stage of the order that's showing under Messages.
+pub fn packages(tab: BrowserTab) -> List<Text> {
+  go_to(tab, "Messages")
+  tab.texts(css(".rounded > :first-child"))
 }

@@ -1,7 +1,7 @@
 // The questions to send back to a customer, and the answers that the shopper can give to each.
 import ./bag { Bag, Entry, Purchase }
 import ./customer { Decision, Packages }
-import ./line { Want }
+import ./line { Item, Want }
 import ./matching { Catalog }
 import ./names { Name }
 import ./order { Doubt, Repeat }
@@ -11,11 +11,9 @@ import ./request { Quote }
 // One answer, and the words that it settles.
 pub data Choice { label: Text, quotes: List<Quote>, decision: Decision }
 
-pub type Subject =
-  | product          // Any product in the store may be the answer.
-  | amount(Product)  // So may any count of packages.
-  | assumption(Product)
-  | meaning
+// Besides its choices, a question about a product takes any product as its answer, and one about an
+// amount or an assumption takes any count.
+pub type Subject = product(Item) | amount(Product) | assumption(Product) | repeat | meaning
 
 pub data Question { quote: Quote, text: Text, subject: Subject, choices: List<Choice> }
 
@@ -58,7 +56,7 @@ fn which_product(entry: Entry, catalog: Catalog) -> Question {
   Question {
     quote: item.quote,
     text,
-    subject: :product,
+    subject: :product(entry.line.item),
     choices: product_choices(entry, products) + [not_an_item],
   }
 }
@@ -70,7 +68,7 @@ fn which_substitute(entry: Entry, product: Product, catalog: Catalog, sold_out: 
   Question {
     quote: entry.line.item.quote,
     text,
-    subject: :product,
+    subject: :product(entry.line.item),
     choices: product_choices(entry, products),
   }
 }
@@ -138,7 +136,7 @@ fn in_all_or_on_top(entry: Entry, want: Want, repeat: Repeat) -> Question {
   Question {
     quote: want.quote,
     text: "You mentioned {name} twice. Is that {later} in all, or on top of the {repeat.earlier}?",
-    subject: :meaning,
+    subject: :repeat,
     choices: [
       Choice { label: "{later} in all", quotes: [want.quote], decision: :placement(:in_all) },
       Choice { label: "On top", quotes: [want.quote], decision: :placement(:on_top) },

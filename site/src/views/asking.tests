@@ -1,0 +1,58 @@
+import test_tabs { css, open_tab }
+import ../steps { add_customer, after_message, go_to, packages }
+
+with test_tabs
+
+test "each customer's questions are copied by themselves" {
+  tab = open_tab("/")
+  expect tab.texts(css(".count")) == ["3"]
+  go_to(tab, "Questions")
+  tab.click("Copy for Ben")
+  expect tab.copied()
+    == "Hi Ben! One quick question. Which bread would you like: sourdough bread or whole wheat bread?"
+}
+
+test "a weight of something that's sold singly waits for a count" {
+  tab = after_message("2 lb of peaches", "Questions")
+  for mistake in ["", "0", "1.5", "lots"] {
+    tab.type("How many of Peaches", mistake)
+    expect tab.is_disabled("Get")
+  }
+
+  tab.type("How many of Peaches", "6")
+  tab.click("Get 6 loose")
+  expect tab.is_visible("Nothing to ask")
+  expect packages(tab) == ["6 loose"]
+}
+
+test "a doubtful correction is applied to the item that's chosen" {
+  tab = after_message("2 lb onions, 4 apples, make that 5 lb", "Questions")
+  tab.click("The onions")
+  expect packages(tab) == ["3 × 2 lb bag", "4 loose"]
+}
+
+test "a repeated item replaces the first, unless it's on top" {
+  tab = after_message("2 limes, rice, 3 limes", "Messages")
+  expect packages(tab)[0] == "3 loose"
+  go_to(tab, "Questions")
+  tab.click("On top")
+  expect packages(tab)[0] == "5 loose"
+}
+
+test "a chosen product is remembered only if the shopper says so" {
+  remembers = each(true, false)
+  tab = after_message("6 lb of spuds", "Questions")
+  tab.click("Another product")
+  if remembers { tab.click("Remember what “spuds” means, for every customer") }
+  tab.type("Find a product", "russ")
+  tab.press("enter")
+  expect packages(tab) == ["2 × 5 lb bag"]
+  add_customer(tab, "Di", "1 lb spuds")
+  expect packages(tab) == [if remembers { "1 × 5 lb bag" } else { "Which product?" }]
+}
+
+test "a double click answers only one question" {
+  tab = after_message("saffron, sumac", "Questions")
+  tab.double_click(css("li:first-child button", text: "Leave it off"))
+  expect packages(tab) == ["Taken off", "Which product?"]
+}
