@@ -71,12 +71,7 @@ view QuestionCard(customer: Int, question: Question) {
           <CountForm customer={customer} quote={question.quote} product={product}/>
         }
         for at, choice in question.choices key at {
-          // The second half of a double click would land on the next question.
-          <button
-            on.click={
-              if event.click_count < 2 { state.decide(customer, choice.quotes, choice.decision) }
-            }
-          >
+          <button on.click={state.decide(customer, choice.quotes, choice.decision)}>
             {choice.label}
           </button>
         }

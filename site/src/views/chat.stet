@@ -67,7 +67,7 @@ view Bubble(bag: Bag, message: Message, number: Int, edit lit: Size?) {
         <button
           class="ghost icon small"
           aria-label="Delete message {number}"
-          on.click={if event.click_count < 2 { state.remove_message(bag.customer.id, message.id) }}
+          on.click={state.remove_message(bag.customer.id, message.id)}
         >
           <Icon name={icons.trash_2}/>
         </button>
