@@ -9,12 +9,14 @@ import widgets/tooltips
 import ./state
 import ./views/asking { Questions }
 import ./views/customers { Customers }
+import ./views/walking { Walk }
 
 const config = site.Config { base: "./" }
 
 table Screen | title: Str  | icon: icons.Drawing {
   messages   | "Messages"  | icons.messages_square
   questions  | "Questions" | icons.circle_question_mark
+  walk       | "Walk"      | icons.footprints
 }
 
 Screen is Json
@@ -67,6 +69,7 @@ view Page() {
       match @screen.value {
         :messages => <Customers/>
         :questions => <Questions/>
+        :walk => <Walk on.questions={@screen.set(:questions)}/>
       }
     </tabs.Panel>
   </main>

@@ -2,15 +2,17 @@
 import json { Json }
 import storage
 import extra/undo { History }
+import ./rules/checklist { Checklist }
 import ./rules/customer { Customer, Decision }
 import ./rules/matching { Catalog }
 import ./rules/product { Product }
 import ./rules/questions { questions_for }
 import ./rules/request { Quote }
 import ./rules/trip { Trip }
+import ./rules/walk { walk_of }
 import ./sample { sample_trip }
 
-data Saved is Json { trip: Trip }
+data Saved is Json { trip: Trip, cart: Checklist = Checklist {} }
 
 var history = History<Saved>.new(max_steps: 100)
 
@@ -26,6 +28,9 @@ pub live questions =
   Map.of(@bags, bag => (bag.customer.id, questions_for(bag, @catalog, @trip.sold_out)))
 
 pub live question_count = @questions.values().sum(it => it.size)
+pub live picks = @bags.flat_map(bag => bag.picks())
+pub live stops = walk_of(@picks, @trip.store)
+pub live cart = @saved.value.cart
 pub live can_undo = @history.can_undo()
 pub live can_redo = @history.can_redo()
 
@@ -76,5 +81,14 @@ pub fn choose_product(sender: Int, quote: Quote, id: Int, nickname: Text?) {
     if nickname is some(name) and it.trip.store.product(id) is some(product) {
       it.trip.store.save(Product { ..product, nicknames: product.nicknames + [name] })
     }
+  })
+}
+
+pub fn set_in_cart(product: Int, count: i128?) { change(it => it.cart.set(product, count)) }
+
+pub fn set_sold_out(product: Int, is_sold_out: Bool) {
+  change(it => {
+    it.trip.sold_out.retain(id => id != product)
+    if is_sold_out { it.trip.sold_out.push(product) }
   })
 }

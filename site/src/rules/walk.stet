@@ -62,3 +62,15 @@ pub fn by_aisle(stops: [Stop]) -> List<Aisle> {
   for stop in stops { aisles.get_or_insert(stop.product.aisle, []).push(stop) }
   aisles.map((name, within) => Aisle { name, stops: within })
 }
+
+// The walk as plain text, to paste into a note or a chat.
+pub fn walk_text(stops: [Stop]) -> Text {
+  by_aisle(stops).map(aisle => "{aisle.name}\n{aisle.stops.map(stop_text).join("\n")}").join("\n\n")
+}
+
+fn stop_text(stop: Stop) -> Text {
+  shares = stop.picks.map(
+    pick => "\n  {pick.name} {pick.purchase.count}: {pick.history.map(it => "“{it.quote.words}”").join(" → ")}"
+  )
+  "- {stop.product.name}: {stop.product.packages_label(stop.total())}{shares.join("")}"
+}

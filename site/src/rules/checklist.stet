@@ -1,0 +1,45 @@
+// What the shopper has ticked off. A tick remembers how many packages it was for, so a correction
+// that comes afterward can't hide behind it.
+import json { Json }
+import ./bag { Pick }
+import ./walk { Stop }
+
+// The packages of each product that are in the cart, or in one customer's bag.
+pub data Checklist is Json { counts: Map<Int, i128> = Map() }
+
+pub type Progress = not_yet | done | short(i128) | over(i128)
+
+pub fn Checklist.progress(self, product: Int, needed: i128) -> Progress {
+  claim (result == :done) == (@counts.get(product) == needed)
+
+  have = @counts.get(product) else return :not_yet
+  if have == needed {
+    :done
+  } else if have < needed {
+    :short(needed - have)
+  } else {
+    :over(have - needed)
+  }
+}
+
+pub fn Checklist.at_stop(self, stop: Stop) -> Progress { @progress(stop.product.id, stop.total()) }
+
+pub fn Checklist.of_pick(self, pick: Pick) -> Progress {
+  @progress(pick.purchase.product.id, pick.purchase.count)
+}
+
+// Ticks a product off, or with a count of none takes its tick away.
+pub fn Checklist.set(edit self, product: Int, count: i128?) {
+  if count is some(packages) {
+    @counts[product] = packages
+  } else {
+    _ = @counts.swap_remove(product)
+  }
+}
+
+// What's been ticked off that none of these picks wants any more, as products and counts.
+pub fn Checklist.strays(self, picks: [Pick]) -> List<(Int, i128)> {
+  @counts
+    .map((id, count) => (id, count))
+    .filter(((id, _)) => not picks.any(it => it.purchase.product.id == id))
+}

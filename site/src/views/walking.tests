@@ -1,0 +1,66 @@
+import test_tabs { css, open_tab }
+import ../steps { add_message, after_message, empty_trip, go_to }
+
+with test_tabs
+
+test "the sample's walk has everything once, aisle by aisle" {
+  tab = open_tab("/")
+  go_to(tab, "Walk")
+  expect tab.texts(css("h3"))
+    == ["Produce", "Bakery", "Meat & fish", "Aisle 3 · Pantry", "Dairy", "Frozen"]
+
+  expected: List<(Text, Text)> = [
+    ("Yellow onions", "3 × 2 lb bag"), ("Avocados", "4 loose"), ("Honeycrisp apples", "6 loose"),
+    ("Limes", "3 loose"), ("Plain bagels", "2 × 6 ct bag"), ("Ground beef", "2 × 1 lb pack"),
+    ("Spaghetti", "2 × 1 lb box"), ("Diced tomatoes", "2 × 14½ oz can"),
+    ("Whole milk", "1 × ½ gal jug"), ("Oat milk", "2 × ½ gal carton"),
+    ("Half and half", "1 × 1 pint carton"), ("Large eggs", "2 × 12 ct carton"),
+    ("Frozen peas", "3 × 12 oz bag"),
+  ]
+
+  expect tab.texts(css(".name")) == expected.map(it => it.0)
+  expect tab.texts(css(".total")) == expected.map(it => it.1)
+  expect tab.texts(css(".share"))[..2] == ["2 for Ana", "1 for Ben"]
+  expect tab.is_visible("3 questions could still change this list.")
+}
+
+test "ticks are counted, and outlast a reload" {
+  tab = after_message("2 limes, 1 lb beef", "Walk")
+  tab.click("Picked Limes")
+  tab.reload()
+  expect tab.texts(css(".tally")) == ["1 of 2 in the cart"] and tab.count(css(".finish")) == 0
+  tab.click("Picked Ground beef")
+  expect tab.count(css(".finish")) == 1
+}
+
+test "a correction that comes after the tick isn't missed" {
+  (correction, notice) = each(
+    ("make that 5", "Changed: 2 more"),
+    ("make that 2", "Changed: take 1 out"),
+    ("no limes", "Limes: no longer wanted. Take out 3 loose."),
+  )
+  tab = after_message("3 limes", "Walk")
+  tab.click("Picked Limes")
+  go_to(tab, "Messages")
+  add_message(tab, correction)
+  go_to(tab, "Walk")
+  expect tab.is_visible(notice) and tab.count(css(".picked")) == 0
+}
+
+test "a product that's sold out becomes a question, and its substitute is rounded afresh" {
+  tab = after_message("3 lb onions", "Walk")
+  tab.click("Yellow onions: sold out")
+  tab.click("See questions")
+  tab.click("Red onions")
+  go_to(tab, "Walk")
+  tab.click("Copy")
+
+  // It takes six onions of 9 oz to cover 48 oz.
+  expect tab.copied() == "Produce\n- Red onions: 6 loose\n  Cy 6: “3 lb onions”"
+}
+
+test "an empty walk says so" {
+  tab = empty_trip()
+  go_to(tab, "Walk")
+  expect tab.is_visible("Nothing to pick up yet")
+}
