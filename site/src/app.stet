@@ -8,6 +8,7 @@ import widgets/toasts
 import widgets/tooltips
 import ./state
 import ./views/asking { Questions }
+import ./views/bagging { Bags }
 import ./views/customers { Customers }
 import ./views/walking { Walk }
 
@@ -17,6 +18,7 @@ table Screen | title: Str  | icon: icons.Drawing {
   messages   | "Messages"  | icons.messages_square
   questions  | "Questions" | icons.circle_question_mark
   walk       | "Walk"      | icons.footprints
+  bags       | "Bags"      | icons.shopping_bag
 }
 
 Screen is Json
@@ -70,6 +72,7 @@ view Page() {
         :messages => <Customers/>
         :questions => <Questions/>
         :walk => <Walk on.questions={@screen.set(:questions)}/>
+        :bags => <Bags/>
       }
     </tabs.Panel>
   </main>

@@ -12,7 +12,12 @@ import ./rules/trip { Trip }
 import ./rules/walk { walk_of }
 import ./sample { sample_trip }
 
-data Saved is Json { trip: Trip, cart: Checklist = Checklist {} }
+// `packed` has a checklist for each customer's id.
+data Saved is Json {
+  trip: Trip,
+  cart: Checklist = Checklist {},
+  packed: Map<Int, Checklist> = Map(),
+}
 
 var history = History<Saved>.new(max_steps: 100)
 
@@ -31,6 +36,7 @@ pub live question_count = @questions.values().sum(it => it.size)
 pub live picks = @bags.flat_map(bag => bag.picks())
 pub live stops = walk_of(@picks, @trip.store)
 pub live cart = @saved.value.cart
+pub live packed = @saved.value.packed
 pub live can_undo = @history.can_undo()
 pub live can_redo = @history.can_redo()
 
@@ -91,4 +97,8 @@ pub fn set_sold_out(product: Int, is_sold_out: Bool) {
     it.trip.sold_out.retain(id => id != product)
     if is_sold_out { it.trip.sold_out.push(product) }
   })
+}
+
+pub fn set_packed(owner: Int, product: Int, count: i128?) {
+  change(it => it.packed.get_or_insert(owner, Checklist {}).set(product, count))
 }

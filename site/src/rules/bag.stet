@@ -122,3 +122,8 @@ pub fn Bag.picks(self) -> List<Pick> {
     some(Pick { customer: @customer.id, name: @customer.name, purchase, history: entry.history() })
   })
 }
+
+// The items that are wanted, but that have to wait for an answer.
+pub fn Bag.waiting(self) -> List<Entry> {
+  @entries.filter(it => it.outcome is not (:buy(_) | :canceled))
+}

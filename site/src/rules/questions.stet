@@ -120,7 +120,7 @@ fn assumptions(entry: Entry, purchase: Purchase, bag: Bag) -> List<Question> {
   assumed.map(want => Question {
     quote: want.quote,
     text: "For the {names_of([product])}, is {product.packages_label(1)} enough?",
-    subject: :assumption(product),
+    subject: :assumption(copy product),
     choices: [
       Choice {
         label: "One is enough",

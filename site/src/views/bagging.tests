@@ -1,0 +1,31 @@
+import test_tabs { css, open_tab }
+import ../steps { add_message, after_message, go_to }
+
+with test_tabs
+
+test "a correction changes only its own customer's bag" {
+  tab = open_tab("/")
+  add_message(tab, "make the onions 5 lb")
+  go_to(tab, "Bags")
+  expect tab.texts(css(".bag:nth-child(1) .total"))
+    == ["3 × 2 lb bag", "1 × ½ gal jug", "4 loose", "2 × 14½ oz can"]
+  expect tab.texts(css(".bag:nth-child(2) .name"))
+    == ["Yellow onions", "Limes", "Ground beef", "Large eggs"]
+  expect tab.texts(css(".bag:nth-child(2) .total"))
+    == ["1 × 2 lb bag", "3 loose", "2 × 1 lb pack", "2 × 12 ct carton"]
+  expect tab.texts(css(".bag:nth-child(2) .waiting q")) == ["a loaf of bread"]
+  expect tab.texts(css(".notes q")) == ["Leave it by the side door"]
+
+  tab.click("Packed Yellow onions for Ben")
+  expect tab.texts(css(".tally")) == ["0 of 4 packed", "1 of 4 packed", "0 of 6 packed"]
+}
+
+test "a bag is ready only until something else is asked for" {
+  tab = after_message("3 limes", "Bags")
+  tab.click("Packed Limes for Cy")
+  expect tab.texts(css(".tally")) == ["Ready"]
+  go_to(tab, "Messages")
+  add_message(tab, "and saffron")
+  go_to(tab, "Bags")
+  expect tab.texts(css(".tally")) == ["1 of 1 packed"]
+}
