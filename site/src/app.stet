@@ -10,6 +10,7 @@ import ./state
 import ./views/asking { Questions }
 import ./views/bagging { Bags }
 import ./views/customers { Customers }
+import ./views/products { Products }
 import ./views/walking { Walk }
 
 const config = site.Config { base: "./" }
@@ -19,6 +20,7 @@ table Screen | title: Str  | icon: icons.Drawing {
   questions  | "Questions" | icons.circle_question_mark
   walk       | "Walk"      | icons.footprints
   bags       | "Bags"      | icons.shopping_bag
+  store      | "Store"     | icons.store
 }
 
 Screen is Json
@@ -73,6 +75,7 @@ view Page() {
         :questions => <Questions/>
         :walk => <Walk on.questions={@screen.set(:questions)}/>
         :bags => <Bags/>
+        :store => <Products/>
       }
     </tabs.Panel>
   </main>

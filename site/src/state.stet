@@ -2,6 +2,7 @@
 import json { Json }
 import storage
 import extra/undo { History }
+import ./reading/spreadsheet
 import ./rules/checklist { Checklist }
 import ./rules/customer { Customer, Decision }
 import ./rules/matching { Catalog }
@@ -101,4 +102,19 @@ pub fn set_sold_out(product: Int, is_sold_out: Bool) {
 
 pub fn set_packed(owner: Int, product: Int, count: i128?) {
   change(it => it.packed.get_or_insert(owner, Checklist {}).set(product, count))
+}
+
+pub fn save_product(product: Product) { change(it => it.trip.store.save(product)) }
+
+pub fn remove_product(id: Int) { change(it => it.trip.store.remove(id)) }
+
+pub fn remove_all_products() { change(it => it.trip.store.clear()) }
+
+pub fn import_products(csv: Str) {
+  store = spreadsheet.with_csv(@trip.store, csv)
+  change(it => it.trip.store = store)
+}
+
+pub fn move_aisle(aisle: Text, before: Text?) {
+  change(it => it.trip.store.move_aisle(aisle, before))
 }

@@ -10,7 +10,7 @@ pub data ProductRow {
   aisle: Text = "",
   size: Text = "",
   container: Text = "",
-  counted_by: Text = "",
+  counted_by: Text = "pieces",
   piece_size: Text = "",
   nicknames: Text = "",
 }

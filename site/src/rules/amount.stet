@@ -5,7 +5,7 @@ pub type Role =
   | wrapper  // People use these loosely, and say "a carton of milk" when it comes in a jug.
   | single   // A wrapper that may also be one piece of a multipack.
   | exact    // This only means a package if the product comes that way.
-  | portion  // Nothing is sold this way.
+  | portion  // Part of something, which is seldom sold by itself.
 
 pub table Container | plural: Str | role: Role {
   pack              | "packs"     | :wrapper

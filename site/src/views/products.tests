@@ -1,0 +1,62 @@
+import test_tabs { css, role }
+import ../steps { after_message, go_to, packages }
+
+with test_tabs
+
+test "a weight becomes a count once the size of a piece is known" {
+  tab = after_message("2 lb of limes", "Store")
+  tab.type(css("input[type=search]"), "limes")
+  tab.click("Edit Limes")
+  tab.type("Size of one piece", "3")
+  tab.click("Save")
+  expect tab.is_visible("Write the size of one piece like 6 oz or 330 ml, or leave it blank.")
+  tab.click("Cancel")
+  expect packages(tab) == ["How many?"]
+
+  go_to(tab, "Store")
+  tab.type(css("input[type=search]"), "limes")
+  tab.click("Edit Limes")
+  tab.type("Size of one piece", "3 oz")
+  tab.click("Save")
+  expect packages(tab) == ["11 loose"]
+}
+
+test "a new product is matched at once, but can't take another's name" {
+  tab = after_message("1 lb tofu", "Store")
+  tab.click("Add a product")
+  tab.type("Product name", "limes")
+  tab.type("In aisle", "Chilled")
+  tab.type("Package size", "14 oz")
+  tab.type("Comes in", "a block")
+  tab.click("Save")
+  expect tab.is_visible("The store already has Limes.")
+  tab.type("Product name", "Tofu")
+  tab.click("Save")
+  expect packages(tab) == ["2 × 14 oz block"]
+}
+
+test "deleting a product turns its orders into questions" {
+  tab = after_message("2 avocados", "Store")
+  tab.click("Delete Avocados")
+  expect packages(tab) == ["Which product?"]
+}
+
+test "dragging an aisle changes the walk" {
+  tab = after_message("2 limes, 2 bagels", "Store")
+  tab.resize(1300, 900)
+  tab.drag(css(".aisle", text: "Produce"), css(".aisle", text: "Meat & fish"))
+  go_to(tab, "Walk")
+  expect tab.texts(css("h3")) == ["Bakery", "Produce"]
+}
+
+test "a spreadsheet is imported whole or not at all" {
+  (last_size, outcome) = each(("1 lb", "2 × 14 oz loose"), ("big", "Which product?"))
+  tab = after_message("1 lb tofu", "Store")
+  tab.add_file(
+    "mine.csv",
+    "text/csv",
+    "name,aisle,size\nTofu,Chilled,14 oz\nMiso,Chilled,{last_size}".bytes,
+  )
+  tab.type(css("input[type=file]"), "mine.csv")
+  expect packages(tab) == [outcome]
+}
