@@ -1,5 +1,7 @@
 .awning {
-  position: relative;
+  position: sticky;
+  top: 0;
+  z-index: 10;
   display: flex;
   align-items: center;
   gap: 1.5rem;
@@ -49,7 +51,7 @@ main { max-width: 84rem; margin-inline: auto; padding: 2rem 1rem 6rem }
 
 /* On a phone, the tabs go where a thumb can reach them. */
 @media (width < 56rem) {
-  .screens { position: fixed; inset: auto 0 0; z-index: 10; gap: 0; padding: 0.4rem; background: var(--awning) }
+  .screens { position: fixed; inset: auto 0 0; gap: 0; padding: 0.4rem; background: var(--awning) }
   .screens :global([role=tab]) { flex: 1; flex-direction: column; gap: 0.15rem; padding: 0.45rem 0; border-radius: 0.7rem; font-size: 0.75rem }
   .screens :global(svg) { width: 1.25rem; height: 1.25rem }
   .count { position: absolute; inset: 0 0.3rem auto auto }

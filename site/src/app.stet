@@ -3,6 +3,7 @@ import icons { Icon }
 import json { Json }
 import site
 import storage
+import widgets/dialog
 import widgets/tabs
 import widgets/toasts
 import widgets/tooltips
@@ -11,6 +12,7 @@ import ./views/asking { Questions }
 import ./views/bagging { Bags }
 import ./views/customers { Customers }
 import ./views/products { Products }
+import ./views/tools { Tools }
 import ./views/walking { Walk }
 
 const config = site.Config { base: "./" }
@@ -28,7 +30,13 @@ Screen is Json
 // A phone may reload the page in the middle of the store, so each tab remembers its screen.
 live screen = storage.slot("screen", Screen.messages, area: :session)
 
+fn show(next: Screen) {
+  @screen.set(next)
+  Window.scroll_to("top")
+}
+
 view Page() {
+  <div id="top"></div>
   <header class="awning no-print">
     <h1><Icon name={icons.shopping_basket}/>"Picklist"</h1>
     <tabs.Tabs
@@ -37,7 +45,7 @@ view Page() {
       aria-label="Steps"
       items={Screen.all}
       selected={@screen.value}
-      on.select={@screen.set(value)}
+      on.select={show(value)}
     >
       view label(it) {
         <Icon name={it.icon}/>
@@ -47,38 +55,20 @@ view Page() {
         }
       }
     </tabs.Tabs>
-    <div class="tools">
-      <button
-        class="ghost icon"
-        aria-label="Undo"
-        data-tip="Undo"
-        disabled={not state.can_undo}
-        on.click={state.undo_change()}
-      >
-        <Icon name={icons.undo_2}/>
-      </button>
-      <button
-        class="ghost icon"
-        aria-label="Redo"
-        data-tip="Redo"
-        disabled={not state.can_redo}
-        on.click={state.redo_change()}
-      >
-        <Icon name={icons.redo_2}/>
-      </button>
-    </div>
+    <div class="tools"><Tools/></div>
   </header>
   <main>
     <tabs.Panel id="screens">
       match @screen.value {
         :messages => <Customers/>
         :questions => <Questions/>
-        :walk => <Walk on.questions={@screen.set(:questions)}/>
+        :walk => <Walk on.questions={show(:questions)}/>
         :bags => <Bags/>
         :store => <Products/>
       }
     </tabs.Panel>
   </main>
+  <dialog.ConfirmDialog/>
   <toasts.ToastList/>
   <tooltips.Tooltips/>
 }

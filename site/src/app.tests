@@ -1,5 +1,5 @@
 import test_tabs { css, open_tab }
-import ./steps { add_customer, add_message, empty_trip }
+import ./steps { add_customer, add_message, empty_trip, go_to }
 
 with test_tabs
 
@@ -23,4 +23,33 @@ test "two tabs keep each other's work, and neither can undo past it" {
   expect first.is_disabled("Undo")
   first.click("Add message")
   expect second.texts(css(".bubble")) == ["2 limes", "rice", "eggs"]
+}
+
+test "a new trip keeps the store, and drops the ticks" {
+  tab = open_tab("/")
+  go_to(tab, "Store")
+  tab.click("Delete Bacon")
+  go_to(tab, "Walk")
+  tab.click("Picked Limes")
+  tab.click("More")
+  tab.click("Start a new trip")
+  tab.click("Clear this trip")
+  go_to(tab, "Messages")
+  add_customer(tab, "Cy", "3 limes, bacon")
+  go_to(tab, "Walk")
+  expect tab.texts(css(".tally")) == ["0 of 1 in the cart"]
+}
+
+test "every screen fits a phone" {
+  tab = open_tab("/")
+  tab.resize(360, 740)
+  for it in Screen.all {
+    go_to(tab, it.title)
+    expect not tab.overflows_horizontally(css("html"))
+  }
+}
+
+test "random clicking and typing never panics" {
+  set_time_limit(120s)
+  open_tab("/").run_random_steps(60)
 }

@@ -18,13 +18,17 @@ data Saved is Json {
   trip: Trip,
   cart: Checklist = Checklist {},
   packed: Map<Int, Checklist> = Map(),
+  is_sample: Bool = false,
 }
 
 var history = History<Saved>.new(max_steps: 100)
 
 // Undo mustn't erase what another tab has done since.
-live saved =
-  storage.slot("picklist", Saved { trip: sample_trip() }, on.outside_change: @history.clear())
+live saved = storage.slot(
+  "picklist",
+  Saved { trip: sample_trip(), is_sample: true },
+  on.outside_change: @history.clear(),
+)
 
 pub live trip = @saved.value.trip
 pub live catalog = Catalog(@trip.store.products)
@@ -38,6 +42,7 @@ pub live picks = @bags.flat_map(bag => bag.picks())
 pub live stops = walk_of(@picks, @trip.store)
 pub live cart = @saved.value.cart
 pub live packed = @saved.value.packed
+pub live is_sample = @saved.value.is_sample
 pub live can_undo = @history.can_undo()
 pub live can_redo = @history.can_redo()
 
@@ -81,6 +86,10 @@ pub fn decide(sender: Int, quotes: [Quote], decision: Decision) {
   change_customer(sender, it => for quote in quotes { it.decide(quote, decision) })
 }
 
+pub fn forget_answers(sender: Int, quotes: [Quote]) {
+  change_customer(sender, it => it.forget_answers(quotes))
+}
+
 // A nickname lets the same words find the product by themselves from now on.
 pub fn choose_product(sender: Int, quote: Quote, id: Int, nickname: Text?) {
   change(it => {
@@ -117,4 +126,9 @@ pub fn import_products(csv: Str) {
 
 pub fn move_aisle(aisle: Text, before: Text?) {
   change(it => it.trip.store.move_aisle(aisle, before))
+}
+
+// The store is kept from one trip to the next.
+pub fn start_new_trip() {
+  change(it => it = Saved { trip: Trip { store: it.trip.store, next_id: it.trip.next_id } })
 }

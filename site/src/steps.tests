@@ -4,11 +4,8 @@ import test_tabs { BrowserTab, css, open_tab }
 // Opens the page with the sample store, and no customers.
 pub fn empty_trip() -> BrowserTab {
   tab = open_tab("/")
-  for name in ["Ana", "Ben", "Priya"] {
-    tab.click("More for {name}")
-    tab.click("Remove customer")
-  }
-
+  tab.click("Start my own trip")
+  tab.click("Clear this trip")
   tab
 }
 

@@ -10,6 +10,11 @@ pub fn Name.new(label: Str) -> Name {
   Name { label, stems: words.map(token => stem(token.text)) }
 }
 
+pub fn Name.title(self) -> Text {
+  initial = @label.first_chars(1)
+  "{initial.upper_ascii()}{@label[initial.size..]}"
+}
+
 // The stem of each word, including the small ones that comparisons leave out.
 pub fn Name.spelling(self) -> List<Text> { tokenize(@label).map(token => stem(token.text)) }
 

@@ -1,5 +1,6 @@
 // The screen of questions to send back, where their answers are also entered.
 import icons { Icon }
+import ../reading/product_row { ProductRow }
 import ../rules/customer { Customer, PackageCount, Packages }
 import ../rules/line { Item }
 import ../rules/product { Product }
@@ -8,6 +9,7 @@ import ../rules/request { Quote }
 import ../state
 import ./clipboard
 import ./person { Initials }
+import ./product_form { ProductForm }
 import ./product_picker { ProductPicker }
 
 pub view Questions() {
@@ -106,10 +108,24 @@ view CountForm(customer: Int, quote: Quote, product: Product) {
 
 view OtherProduct(customer: Int, item: Item) {
   var is_picking = false
+  var is_adding = false
 
   <button class="ghost" on.click={@is_picking = true}>
     <Icon name={icons.search}/>"Another product"
   </button>
+  if item.found is not :certain(_) {
+    <button class="ghost" on.click={@is_adding = true}>
+      <Icon name={icons.plus}/>"Add to the store"
+    </button>
+  }
+  if @is_adding {
+    <ProductForm
+      key="new"
+      id={none}
+      first={ProductRow { name: item.name.title() }}
+      on.close={@is_adding = false}
+    />
+  }
   if @is_picking {
     <ProductPicker customer={customer} item={item} on.close={@is_picking = false}/>
   }

@@ -56,3 +56,12 @@ test "a double click answers only one question" {
   tab.double_click(css("li:first-child button", text: "Leave it off"))
   expect packages(tab) == ["Taken off", "Which product?"]
 }
+
+test "an unknown item can be added to the store from its question" {
+  tab = after_message("3 mangoes", "Questions")
+  tab.click("Add to the store")
+  tab.type("In aisle", "Produce")
+  tab.type("Package size", "1")
+  tab.click("Save")
+  expect packages(tab) == ["3 loose"]
+}

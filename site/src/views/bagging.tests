@@ -5,7 +5,7 @@ with test_tabs
 
 test "a correction changes only its own customer's bag" {
   tab = open_tab("/")
-  add_message(tab, "make the onions 5 lb")
+  add_message(tab, "actually 5 lb of onions")
   go_to(tab, "Bags")
   expect tab.texts(css(".bag:nth-child(1) .total"))
     == ["3 × 2 lb bag", "1 × ½ gal jug", "4 loose", "2 × 14½ oz can"]

@@ -98,7 +98,7 @@ view Composer(customer: Customer) {
   <form on.submit={add()}>
     <textarea
       aria-label="New message"
-      placeholder="Paste a message from {customer.name}, or try “make that 3 pounds”"
+      placeholder="Paste a message from {customer.name}"
       value={@draft}
       on.input={@drafts[customer.id] = value}
       on.keydown.enter.prevent={add()}

@@ -11,6 +11,7 @@ import ../state
 import ./chat { Chat, forget_draft }
 import ./person { Initials }
 import ./stages { Stages }
+import ./tools
 
 var chosen: Int? = none
 
@@ -29,6 +30,7 @@ pub view Customers() {
   var is_adding = false
 
   <div class="screen">
+    if state.is_sample { <Welcome/> }
     if @shown is some(bag) {
       <div class="people">
         <tabs.Tabs
@@ -66,6 +68,18 @@ pub view Customers() {
       on.close={@is_adding = false}
     />
   }
+}
+
+view Welcome() {
+  <div class="screen-title">
+    <hgroup>
+      <h2>"Chatty messages in, one tidy list out"</h2>
+      <p>
+        "This is an example trip. Add “actually 5 lb of onions” to Ana's messages, and see what changes."
+      </p>
+    </hgroup>
+    <button on.click={tools.ask_to_start_over()}>"Start my own trip"</button>
+  </div>
 }
 
 view Desk(bag: Bag) {

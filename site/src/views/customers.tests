@@ -1,4 +1,4 @@
-import test_tabs { css, role }
+import test_tabs { css, open_tab, role }
 import ../steps { add_customer, add_message, empty_trip }
 
 with test_tabs
@@ -38,6 +38,15 @@ test "a half-typed message stays with its own customer" {
   expect tab.value("New message") == ""
   tab.click(role(:tab, "Di"))
   expect tab.value("New message") == "make that"
+}
+
+test "removing a customer leaves the others, and can be undone" {
+  tab = open_tab("/")
+  tab.click("More for Ana")
+  tab.click("Remove customer")
+  expect tab.is_visible("What Ben said")
+  tab.click("Undo")
+  expect tab.is_visible("What Ana said")
 }
 
 test "a name can't be blank or someone else's" {

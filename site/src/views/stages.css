@@ -1,7 +1,7 @@
-.stages { margin-bottom: -1px }
+.stages { margin: 0 1rem -1px }
 .stages :global(tr.lit) { --row-background: var(--selected) }
-.stages :global(:is(td, th):first-child) { padding-inline-start: 1rem }
 
 .cell { display: grid; justify-items: start; gap: 0.1rem; padding-block: 0.25rem; font-weight: 400 }
 small, del { color: var(--muted-foreground) }
 .bought { color: var(--primary-text) }
+.leftover { display: flex; flex-wrap: wrap; justify-content: space-between; gap: 0.5rem; padding: 0.8rem 1rem; border-top: 1px solid var(--border) }

@@ -1,8 +1,15 @@
 // A table that follows each item from the customer's words to whole packages.
 import fields
+import icons { Icon }
 import extra/data_table
+import widgets/menus
 import ../rules/bag { Bag, Entry }
+import ../rules/customer { Customer }
+import ../rules/order { Order }
+import ../rules/questions { leave_off }
 import ../rules/trace { fate_of, replaced_amounts, working }
+import ../state
+import ./product_picker { ProductPicker }
 
 // A row is an entry's position in the bag.
 data Row { at: Size }
@@ -12,7 +19,7 @@ Row is fields.Fields
 pub view Stages(bag: Bag, edit lit: Size?) {
   live columns = [
     stage("words", "Their words"), stage("corrected", "After corrections"),
-    stage("product", "Product"), stage("packages", "Packages"),
+    stage("product", "Product"), stage("packages", "Packages"), data_table.actions_column("Change"),
   ]
   live rows = List.filled_by(bag.entries.size, at => Row { at })
   live table = data_table.table(@rows, row => "{row.at}", @columns, is_paged: false)
@@ -38,12 +45,14 @@ pub view Stages(bag: Bag, edit lit: Size?) {
             "words" => <Words entry={entry}/>
             "corrected" => <Corrected entry={entry}/>
             "product" => <Matched entry={entry}/>
-            else => <Rounded entry={entry}/>
+            "packages" => <Rounded entry={entry}/>
+            else => <ItemMenu customer={bag.customer} entry={entry}/>
           }
         }
       </data_table.TableRow>
     }
   </data_table.Table>
+  <Leftovers order={bag.order}/>
 }
 
 fn stage(field: Str, label: Str) -> data_table.Column {
@@ -98,4 +107,45 @@ view Rounded(entry: Entry) {
       :unmeasured(_, _) => <span class="badge warning">"How many?"</span>
     }
   </div>
+}
+
+// Lets the shopper overrule the page, or herself.
+view ItemMenu(customer: Customer, entry: Entry) {
+  var is_picking = false
+  live quotes = entry.history().map(it => it.quote)
+
+  <menus.Menu class="ghost icon small" aria-label="Change {entry.line.item.name.label}">
+    view label() { <Icon name={icons.ellipsis}/> }
+    <menus.MenuItem disabled={entry.line.is_canceled} on.click={@is_picking = true}>
+      "Choose the product"
+    </menus.MenuItem>
+    <menus.MenuItem
+      disabled={entry.line.is_canceled}
+      on.click={state.decide(customer.id, leave_off(entry).quotes, :leave_off)}
+    >
+      "Leave it off"
+    </menus.MenuItem>
+    <menus.MenuItem
+      disabled={not customer.answers.any(it => @quotes.has(it.quote))}
+      on.click={state.forget_answers(customer.id, @quotes)}
+    >
+      "Forget my answers"
+    </menus.MenuItem>
+  </menus.Menu>
+  if @is_picking {
+    <ProductPicker customer={customer.id} item={entry.line.item} on.close={@is_picking = false}/>
+  }
+}
+
+// The words that have no row in the table.
+view Leftovers(order: Order) {
+  for at, doubt in order.doubts key at {
+    <p class="leftover">
+      <q>{doubt.request.quote.words}</q>
+      <span class="badge warning">"Not applied: see Questions"</span>
+    </p>
+  }
+  for at, note in order.notes key at {
+    <p class="leftover"><q>{note.words}</q><span class="badge">"Kept as a note"</span></p>
+  }
 }

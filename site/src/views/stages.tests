@@ -1,4 +1,5 @@
 import test_tabs { css, open_tab, role }
+import ../steps { after_message, packages }
 
 with test_tabs
 
@@ -31,4 +32,24 @@ test "the messages are marked with what became of each phrase" {
   expect tab.texts(css(".bubble .unclear")) == ["2 lb of peaches if they look good"]
   tab.hover(css("mark", text: "Skip the eggs"))
   expect tab.texts(css("tr.lit q")) == ["Also a dozen eggs", "Skip the eggs"]
+}
+
+test "the shopper can overrule a match, and take that back" {
+  tab = after_message("a gallon of milk", "Messages")
+  tab.click("Change milk")
+  tab.click("Choose the product")
+  tab.type("Find a product", "2%")
+  tab.press("enter")
+  expect packages(tab) == ["1 × 1 gal jug"]
+  tab.click("Change milk")
+  tab.click("Leave it off")
+  expect packages(tab) == ["Taken off"]
+  tab.click("Change milk")
+  tab.click("Forget my answers")
+  expect packages(tab) == ["2 × ½ gal jug"]
+}
+
+test "words that come to no item are still shown" {
+  tab = after_message("Make that 3 lb. Leave it on the porch", "Messages")
+  expect tab.texts(css(".leftover q")) == ["Make that 3 lb", "Leave it on the porch"]
 }
