@@ -113,11 +113,18 @@ fn read_after_number(words: [Text], numeral: Numeral) -> AmountWords {
   AmountWords { amount: numeral.number.map(it => Amount.bare(it)) else :vague, size: numeral.size }
 }
 
-// A unit may be followed by "and a half", or by what it comes in.
+// A unit may be followed by "and a half", by the ounces of "1 lb 4 oz", or by what it comes in.
 fn read_after_unit(words: [Text], number: Number?, unit: Unit, size: Size) -> AmountWords {
   rest = words[size..]
   if rest is ["and", "a", "half", ..] and noun_size(rest[3..]) == 0 {
     return AmountWords { amount: measured(add(number, one / 2), unit), size: size + 3 }
+  }
+
+  if unit == :pound
+      and read_whole(rest) is some(extra)
+      and read_unit(rest[extra.size..]) is some((:ounce, _)) {
+    ounces = add(multiply(number, 16 * one), extra.number)
+    return AmountWords { amount: measured(ounces, :ounce), size: size + extra.size + 1 }
   }
 
   if rest.first() is some(word) and container_named(word) is some(container) {

@@ -11,6 +11,8 @@ test "numbers are read in words and in digits" {
   expect split("1,000 g flour") == "1000 g | flour"
   expect split("1,5kg flour") == "1½ kg | flour"
   expect split("a couple of limes") == "2 | of limes"
+  expect split("two hundred grams") == "200 g |"
+  expect split("1 lb 4 oz of beef") == "20 oz | of beef"
   expect split("an onion") == "1 | onion"
 }
 

@@ -32,7 +32,7 @@ fn idioms_of(cue: Cue) -> Str {
       would like | id love | would love | dont forget | do not forget | remember | forgot | out of |
       ran out of | low on | running low on | have no | dont have | if they have | if you see |
       ill take | ill have | can i have | could i have | can we have | lets do | lets go with |
-      make sure | meant to
+      make sure | meant to | i have no | we have no | may i have | could we have
       """
     :also => "also | plus | too | as well"
     :more => "more | extra | additional"
@@ -49,7 +49,7 @@ fn idioms_of(cue: Cue) -> Str {
       never mind | nevermind | nvm | dont | do not | wont need | no need | no need for | no longer |
       leave out | take out | dont worry about | dont bother with | already have | already got | found
       """
-    :no => "no | nope | zero | 0"
+    :no => "no | nope | none | zero | 0"
     :aside => """
       for | if | because | since | unless | when | from | at | by | in the | so i | so we | to make |
       preferably | ideally | without | whatever | whichever | not too | as long as | to go with
@@ -62,7 +62,8 @@ fn idioms_of(cue: Cue) -> Str {
     :remark => """
       is | are | was | isnt | arent | wasnt | werent | be | been | has | had | hope | hoping | im |
       youre | theyre | hes | shes | were | loves | loved | likes | liked | making | having |
-      coming | leave | call | text | ring | each | make
+      coming | leave | call | text | ring | each | make | i have | we have | we still have | drop off |
+      drop it off | drop them off | everything
       """
     :greeting => """
       hi | hey | hello | morning | good morning | good afternoon | good evening | thanks |

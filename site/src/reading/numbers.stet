@@ -72,7 +72,11 @@ pub fn read_whole(words: [Text]) -> Numeral? {
 
   word = try words.first()
   if word == "couple" { return Numeral { number: 2 * one, size: 1 } }
-  if number_words.find(word) is some(at) { return Numeral { number: (at + 1) * one, size: 1 } }
+  if number_words.find(word) is some(at) {
+    if words.get(1) == "hundred" { return Numeral { number: (at + 1) * 100 * one, size: 2 } }
+    return Numeral { number: (at + 1) * one, size: 1 }
+  }
+
   if tens_words.find(word) is some(at) {
     tens = (at + 2) * 10
     if words.get(1) is some(next) and number_words[..9].find(next) is some(ones) {

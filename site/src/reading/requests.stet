@@ -13,8 +13,15 @@ pub fn read_requests(id: Int, message: Str, sender: Str, catalog: Catalog) -> Li
     (start, end) = (phrase.terms[0].start, phrase.terms[phrase.terms.size - 1].end)
     var next = read_phrase(phrase.terms, Quote { message: id, start, words: message[start..end] })
     if is_signature(next, phrase.terms, sender) { next.intent = :chat }
-    if at > 0 {
-      next.intent = intent_after(found[at - 1], requests[at - 1], phrase, next)
+    if at > 0 and requests.last() is some(previous) {
+      next.intent = intent_after(found[at - 1], previous, phrase, next)
+
+      // "No wait, 8" is quoted whole, since "8" says little by itself.
+      if next.is_correction() and is_retraction(found[at - 1], previous) {
+        from = previous.quote.start
+        next.quote = Quote { message: id, start: from, words: message[from..end] }
+        _ = requests.pop()
+      }
     }
 
     requests.push(next)
@@ -49,9 +56,14 @@ fn intent_after(earlier: Phrase, previous: Request, phrase: Phrase, request: Req
     }
   }
 
-  is_retraction =
-    previous.intent == :chat and earlier.terms.any(it => it.kind is :cue(:change | :redo | :no))
-  if is_retraction { :change } else { :want }
+  goes_on_correcting =
+    phrase.link == :joined and previous.intent == :change and request.name is not none
+  if goes_on_correcting or is_retraction(earlier, previous) { :change } else { :want }
+}
+
+// Whether a phrase only warns that a correction is coming, as "no wait" does.
+fn is_retraction(phrase: Phrase, request: Request) -> Bool {
+  request.intent == :chat and phrase.terms.any(it => it.kind is :cue(:change | :redo | :no))
 }
 
 fn read_phrase(all: [Term], quote: Quote) -> Request {
@@ -59,9 +71,7 @@ fn read_phrase(all: [Term], quote: Quote) -> Request {
   if read_swap(all, quote) is some(swap) { return swap }
 
   terms = before_aside(all)
-  if not has_content(terms) {
-    return Request { quote, intent: intent_without_content(all) }
-  }
+  if not has_content(terms) { return read_without_item(all, quote) }
 
   if is_greeting(terms) { return Request { quote, intent: :chat } }
   if has_cue(terms, :remark) { return read_remark(terms, quote) }
@@ -74,12 +84,25 @@ fn read_phrase(all: [Term], quote: Quote) -> Request {
   }
 }
 
-fn intent_without_content(all: [Term]) -> Intent {
-  if has_content(all) { return :note }
-  if has_cue(all, :cancel) { return :cancel }
+fn read_without_item(all: [Term], quote: Quote) -> Request {
+  // "For breakfast bagels" may be an order that's missing its comma.
+  if all.last()?.kind == :word(true) { return read_remark(all, quote) }
+  if has_content(all) or has_cue(all, :remark) and not has_cue(all, :cancel) {
+    return Request { quote, intent: :note }
+  }
 
-  // "Double that" has to be asked about.
-  if has_cue(all, :adjust) or has_cue(all, :more) { :mention } else { :chat }
+  // "Double that" and "cancel my order" have to be asked about.
+  if has_cue(all, :adjust) or has_cue(all, :more) {
+    return Request { quote, intent: :mention, amount: :vague }
+  }
+
+  if has_cue(all, :cancel) {
+    is_sweeping = all.any(it => it.text is "all" | "order" | "list" or it.is_cue(:remark))
+    return Request { quote, intent: if is_sweeping { :mention } else { :cancel } }
+  }
+
+  is_made_none = has_cue(all, :redo) and all.last()?.kind == :cue(:no)
+  Request { quote, intent: if is_made_none { :cancel } else { :chat } }
 }
 
 // A single unknown word straight after "hi" or "thanks" is the shopper's name.

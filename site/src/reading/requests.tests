@@ -39,7 +39,9 @@ test "small talk is told from items" {
 }
 
 test "corrections" {
-  expect heard("Sorry, 3 lb of onions") == "chat; change 3 lb onions"
+  expect heard("Sorry, 3 lb of onions") == "change 3 lb onions"
+  expect requests_in("6 bagels, no wait, 8")[1].quote.words == "no wait, 8"
+  expect heard("actually 4 lemons and 5 limes") == "change 4 lemons; change 5 limes"
   expect heard("no wait 4") == "change 4 _"
   expect heard("3 lb, not 2") == "change 3 lb _"
   expect heard("change the onions to 3 lb") == "change 3 lb onions"
@@ -73,6 +75,20 @@ test "there are many ways to cancel" {
     "we already have milk",
   )
   expect heard(message) == "cancel milk"
+}
+
+test "only a clear 'scratch that' cancels the last item" {
+  expect heard("scratch that") == "cancel _"
+  expect heard("make that 0") == "cancel _"
+  expect heard("can you drop them off") == "note"
+  expect heard("cancel my order") == "mention some _"
+  expect heard("cancel everything") == "mention some _"
+}
+
+test "a product that may not be wanted is asked about" {
+  expect heard("I have eggs") == "mention some eggs"
+  expect heard("for breakfast bagels") == "mention some bagels"
+  expect heard("we have no eggs") == "some eggs"
 }
 
 test "a cancellation may cover several items" {
