@@ -52,3 +52,7 @@ test "an item that was left off comes back if it's asked for again" {
   customer.messages.push(Message { id: 9, text: "3 limes" })
   expect contents(customer) == "3 Limes"
 }
+
+test "a substitute is added to what was ordered of it anyway" {
+  expect contents(deciding("3 lemons, 2 limes", :product(id_of("Limes")))) == "5 Limes"
+}

@@ -12,7 +12,13 @@ pub type PackageCount = Int where 1 <= it <= largest, "Enter a whole number from
 pub data Packages is Json { product: Int, count: PackageCount }
 
 // What some puzzling words turned out to be.
-pub type Placement = about(line: Quote) | new_item | just_a_note | in_all | on_top
+pub type Placement =
+  | about(line: Quote)
+  | cancels(line: Quote)
+  | new_item
+  | just_a_note
+  | in_all
+  | on_top
 
 pub Placement is Json
 

@@ -4,8 +4,8 @@ import ./matching { Match }
 import ./names { Name }
 import ./request { Quote }
 
-// What's wanted, and the words that named it.
-pub data Item { name: Name, found: Match, quote: Quote }
+// What's wanted, and the words that named it. It `is_chosen` if the shopper picked the product.
+pub data Item { name: Name, found: Match, quote: Quote, is_chosen: Bool = false }
 
 // How much is wanted, and the words that said so.
 pub data Want { amount: Amount, quote: Quote }

@@ -37,6 +37,7 @@ pub fn order_of(customer: Customer, catalog: Catalog) -> Order {
 fn Order.hear(edit self, take request: Request, answer: Answer, catalog: Catalog) {
   if request.intent == :chat { return }
   if answer.placement == :on_top { request.intent = :more }
+  if answer.placement is some(:cancels(_)) { request.intent = :cancel }
 
   item = item_of(request, answer, catalog)
   target = @target_of(request, item, answer, catalog)
@@ -51,7 +52,7 @@ fn Order.hear(edit self, take request: Request, answer: Answer, catalog: Catalog
 fn item_of(request: Request, answer: Answer, catalog: Catalog) -> Item? {
   name = try request.name
   if answer.product is some(id) and catalog.product(id) is not none {
-    return Item { name, found: :certain(id), quote: request.quote }
+    return Item { name, found: :certain(id), quote: request.quote, is_chosen: true }
   }
 
   Item { name, found: catalog.find(name), quote: request.quote }
@@ -66,7 +67,7 @@ fn Order.target_of(
 ) -> Target {
   if request.intent == :note or answer.placement == :just_a_note { return :nothing }
   if answer.placement == :new_item { return :new_line }
-  if answer.placement is some(:about(quote))
+  if answer.placement is some(:about(quote) | :cancels(quote))
       and @lines.find_where(it => it.first_quote() == quote) is some(at) {
     return :line(at)
   }

@@ -1,12 +1,12 @@
 // The questions to send back to a customer, and the answers that the shopper can give to each.
 import ./bag { Bag, Entry, Purchase }
 import ./customer { Decision, Packages }
-import ./line { Item, Want }
+import ./line { Item, Line, Want }
 import ./matching { Catalog }
 import ./names { Name }
 import ./order { Doubt, Repeat }
 import ./product { Product }
-import ./request { Quote }
+import ./request { Quote, Request }
 
 // One answer, and the words that it settles.
 pub data Choice { label: Text, quotes: List<Quote>, decision: Decision }
@@ -147,12 +147,7 @@ fn in_all_or_on_top(entry: Entry, want: Want, repeat: Repeat) -> Question {
 fn what_is_meant(doubt: Doubt, bag: Bag) -> Question {
   quote = doubt.request.quote
   lines = doubt.lines.sorted().map(at => bag.order.lines[at])
-  var choices = lines.map(line => Choice {
-    label: "The {line.item.name.label}",
-    quotes: [quote],
-    decision: :placement(:about(line.first_quote())),
-  })
-
+  var choices = lines.map(line => line_choice(doubt.request, line))
   if doubt.request.name is some(name) and doubt.request.intent != :cancel {
     choices.push(Choice {
       label: "Add {name.label}",
@@ -174,6 +169,21 @@ fn what_is_meant(doubt: Doubt, bag: Bag) -> Question {
   }
 
   Question { quote, text, subject: :meaning, choices }
+}
+
+// A remark with no amount, such as "we have eggs", can only matter by taking something off.
+fn line_choice(request: Request, line: Line) -> Choice {
+  name = line.item.name.label
+  quotes: List<Quote> = [request.quote]
+  if request.intent == :cancel or (request.intent == :mention and request.amount == :unstated) {
+    return Choice {
+      label: "Take off the {name}",
+      quotes,
+      decision: :placement(:cancels(line.first_quote())),
+    }
+  }
+
+  Choice { label: "The {name}", quotes, decision: :placement(:about(line.first_quote())) }
 }
 
 fn names_of(products: [Product]) -> Text { either(products.map(it => it.name.lower_ascii())) }

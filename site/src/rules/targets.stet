@@ -53,6 +53,14 @@ fn only(positions: [Size]) -> Target {
 // A plain request is new, unless it repeats an item or says which kind was meant.
 fn Context.repeated_line(self, item: Item, request: Request) -> Target {
   same = @same_lines(item)
+
+  // Limes that stand in for lemons come on top of the limes that were ordered anyway.
+  if request.amount != :unstated
+      and not same.is_empty()
+      and same.all(at => is_substitution(@lines[at].item, item)) {
+    return :new_line
+  }
+
   if not same.is_empty() { return only(same) }
   if request.intent == :also { return :new_line }
 
@@ -182,6 +190,10 @@ fn could_be_asked_as(product: Product, amount: Amount) -> Bool {
 
 fn are_same(first: Item, second: Item) -> Bool {
   first.name.is_same(second.name) or (first.found is :certain(_) and first.found == second.found)
+}
+
+fn is_substitution(first: Item, second: Item) -> Bool {
+  (first.is_chosen or second.is_chosen) and not first.name.is_same(second.name)
 }
 
 fn could_be_same(first: Item, second: Item) -> Bool {

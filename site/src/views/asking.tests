@@ -65,3 +65,9 @@ test "an unknown item can be added to the store from its question" {
   tab.click("Save")
   expect packages(tab) == ["3 loose"]
 }
+
+test "a remark can turn out to be a cancellation" {
+  tab = after_message("6 eggs, 2 limes. Oh, we have eggs", "Questions")
+  tab.click("Take off the eggs")
+  expect packages(tab) == ["Taken off", "2 loose"]
+}
