@@ -25,7 +25,10 @@ pub fn change_for(line: Line, request: Request) -> Change {
 // After "two pounds", "make that three" means three pounds.
 pub fn amount_in_context(line: Line, request: Request) -> Amount {
   :bare(number) = request.amount else return request.amount
-  if request.is_amount_first { return request.amount }
+
+  // A lone "6" is more likely the reply to "how many?" than six pounds.
+  is_reply = request.intent == :want and request.name is none and line.latest().change != :keep
+  if request.is_amount_first or is_reply { return request.amount }
 
   match line.latest_amount() {
     :measured(earlier) => in_unit_of(earlier, number)

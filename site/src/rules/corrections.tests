@@ -23,6 +23,7 @@ test "a correction replaces, and only more adds" {
 
 test "a bare number keeps the earlier unit where that makes sense" {
   expect after(of(2, :pound), :redo, :bare(3 * one)) == "3 lb"
+  expect after(of(2, :pound), :want, :bare(6 * one)) == "6"
   expect after(:packed(one, :can), :redo, :bare(3 * one)) == "3 cans"
   expect after(of(1, :dozen), :redo, :bare(2 * one)) == "2 dozen"
   expect after(of(1, :dozen), :redo, :bare(6 * one)) == "6"

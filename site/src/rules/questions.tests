@@ -23,7 +23,7 @@ test "questions about products" {
 
 test "questions about amounts" {
   expect asked("a few limes") == "How many limes would you like?"
-  expect asked("some milk") == "For the whole milk, is 1 × ½ gal jug enough?"
+  expect asked("some milk") == "For the whole milk, is one ½ gal jug enough?"
   expect asked("2 lb peaches")
     == "You asked for 2 lb, but the store doesn't sell peaches that way. How many peaches should I get?"
   expect asked("2 limes | 3 limes")
@@ -34,7 +34,7 @@ test "the reply numbers its questions" {
   expect reply_to("Ana", open_for(saying("2 lb onions, some cheddar, make that 3 lb"))) == """
     Hi Ana! A few quick questions:
     1. When you said “make that 3 lb”, was that about the onions or the cheddar?
-    2. For the cheddar cheese, is 1 × 8 oz block enough?
+    2. For the cheddar cheese, is one 8 oz block enough?
     """
 }
 

@@ -6,7 +6,7 @@ import ../state
 pub view Quotes(history: [Mention]) {
   <span class="muted quotes">
     for at, mention in history key at {
-      if at > 0 { " → " }
+      if mention.change is :add(_) { " + " } else if at > 0 { " → " }
       <q>{mention.quote.words}</q>
     }
   </span>

@@ -42,7 +42,7 @@ h3 {
 .total { color: var(--primary-text) }
 .picked .name { text-decoration: line-through }
 .picked :is(.name, .total, .shares) { opacity: 0.55 }
-.picked button { visibility: hidden }
+.stop button:disabled { visibility: hidden }
 
 .shares { display: grid; align-self: center; gap: 0.3rem; font-size: 0.9rem }
 .shares p { display: flex; gap: 0.7rem }

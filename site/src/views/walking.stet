@@ -97,7 +97,7 @@ view StopRow(stop: Stop) {
     <button
       class="ghost small no-print"
       aria-label="{stop.product.name}: sold out"
-      disabled={is_picked(stop)}
+      disabled={state.cart.at_stop(stop) != :not_yet}
       on.click={state.set_sold_out(stop.product.id, true)}
     >
       "Sold out?"
