@@ -41,7 +41,17 @@ pub fn Entry.product(self) -> Product? {
   }
 }
 
+// Whatever is bought covers all the amounts that stand, as far as they can be measured.
+spec fn is_covered(entry: Entry) -> Bool {
+  :buy(bought) = entry.outcome else return true
+  wants = entry.line.wants + entry.twins.flat_map(it => it.wants)
+  bought.count * capacity(bought.product) >= wants.sum(it => need(bought.product, it.amount) else 0)
+}
+
 pub fn bag_of(customer: Customer, catalog: Catalog, sold_out: [Int]) -> Bag {
+  claim result.customer == customer
+  claim every entry in result.entries { is_covered(entry) }
+
   heard = order_of(customer, catalog)
   var entries = List<Entry>()
   for at, line in heard.lines {

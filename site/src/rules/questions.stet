@@ -114,14 +114,15 @@ fn how_much(entry: Entry, product: Product, want: Want) -> Question {
 fn assumptions(entry: Entry, purchase: Purchase, bag: Bag) -> List<Question> {
   product = purchase.product
   one_package = product.packages_label(1).replace_first("1 × ", "one ")
+  text = "For the {names_of([product])}, is {one_package} enough?"
   assumed = entry.wants().filter(
     it => it.amount == :unstated
       and bag.customer.answer_to(it.quote).packages?.product != product.id
   )
   assumed.map(want => Question {
     quote: want.quote,
-    text: "For the {names_of([product])}, is {one_package} enough?",
-    subject: :assumption(copy product),
+    text,
+    subject: :assumption(product),
     choices: [
       Choice {
         label: "One is enough",
