@@ -7,6 +7,7 @@
   --font-size: 15px;
   --font-heading: "Iowan Old Style", "Palatino Linotype", Palatino, Georgia, "Liberation Serif", serif;
   --paper: light-dark(#f8f4ea, #161512);
+  --background: var(--card);
   --awning: #1f5139;
   --cream: #fbf3dc;
   --marker: light-dark(#ffe27a, #6b5510);
@@ -22,7 +23,6 @@ h3 { font-size: 1.25rem }
 q { font-family: var(--font-heading); font-size: 1.06em; font-style: italic; overflow-wrap: anywhere }
 
 .panel {
-  --background: var(--card);
   margin: 0;
   border: 1px solid var(--border);
   border-radius: 14px;

@@ -26,5 +26,6 @@ mark { padding: 0.1em 0.2em; border-radius: 0.3em; background: none; color: inhe
 .unclear { background: var(--marker) }
 .superseded { color: var(--muted-foreground); text-decoration: line-through }
 .note { text-decoration: underline dotted; text-underline-offset: 0.2em }
+.superseded, .note { padding-inline: 0 }
 .lit { outline: 2px solid var(--foreground) }
 .legend { display: flex; flex-wrap: wrap; gap: 0.4rem; font-size: 0.8rem }

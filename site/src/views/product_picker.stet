@@ -8,7 +8,9 @@ import ../state
 pub view ProductPicker(customer: Int, item: Item, on.close) {
   var query = ""
   var remembers = false
-  live matches = state.trip.store.products.filter(
+  live likely = state.catalog.similar_to(item.name)
+  live products = state.trip.store.products.sorted_by(it => (not @likely.has(it.id), copy it.name))
+  live matches = @products.filter(
     it => text_search.contains("{it.name} {it.nicknames.join(" ")}", @query.trim())
   )
 

@@ -1,4 +1,4 @@
-.stages { margin: 0 1rem -1px }
+.stages { margin: 0 0.4rem -1px }
 .stages :global(tr.lit) { --row-background: var(--selected) }
 
 .cell { display: grid; justify-items: start; gap: 0.1rem; padding-block: 0.25rem; font-weight: 400 }
