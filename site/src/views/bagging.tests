@@ -29,3 +29,17 @@ test "a bag is ready only until something else is asked for" {
   go_to(tab, "Bags")
   expect tab.texts(css(".tally")) == ["1 of 1 packed"]
 }
+
+test "a packed bag says what to take out after a correction" {
+  tab = after_message("3 limes, 2 lemons", "Bags")
+  tab.click("Packed Limes for Cy")
+  tab.click("Packed Lemons for Cy")
+  go_to(tab, "Messages")
+  add_message(tab, "no lemons, and only 1 lime")
+  go_to(tab, "Bags")
+  expect tab.texts(css(".changed")) == ["Changed: take 2 out"]
+  tab.click("Packed Limes for Cy")
+  expect tab.texts(css(".tally")) == ["1 of 1 packed"]
+  tab.click("Took out Lemons")
+  expect tab.texts(css(".tally")) == ["Ready"]
+}

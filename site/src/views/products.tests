@@ -60,3 +60,15 @@ test "a spreadsheet is imported whole or not at all" {
   tab.type(css("input[type=file]"), "mine.csv")
   expect packages(tab) == [outcome]
 }
+
+test "the table shows each size, and can be exported and emptied" {
+  tab = after_message("2 limes", "Store")
+  tab.type(css("input[type=search]"), "yellow")
+  expect tab.texts(css("tbody tr > *"))[1..4] == ["Produce", "2 lb bag", "8 oz"]
+  tab.click("Export")
+  expect tab.downloads().size == 1
+  tab.click("More")
+  tab.click("Empty the store")
+  tab.click("Remove them")
+  expect packages(tab) == ["Which product?"]
+}

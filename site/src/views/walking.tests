@@ -64,3 +64,13 @@ test "an empty walk says so" {
   go_to(tab, "Walk")
   expect tab.is_visible("Nothing to pick up yet")
 }
+
+test "a tick or a 'sold out' can be taken back" {
+  tab = after_message("3 limes", "Walk")
+  tab.click("Limes: sold out")
+  expect tab.count(css(".stop")) == 0
+  tab.click("Found Limes")
+  tab.click("Picked Limes")
+  tab.click("Picked Limes")
+  expect tab.texts(css(".tally")) == ["0 of 1 in the cart"]
+}
