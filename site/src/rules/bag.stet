@@ -30,8 +30,8 @@ pub data Entry { line: Line, twins: List<Line>, outcome: Outcome }
 pub data Bag { customer: Customer, order: Order, entries: List<Entry> }
 
 pub fn Entry.lines(self) -> List<Line> { [@line] + @twins }
-pub fn Entry.wants(self) -> List<Want> { @lines().flat_map(it => it.wants) }
-pub fn Entry.history(self) -> List<Mention> { @lines().flat_map(it => it.history) }
+pub fn Entry.wants(self) -> List<Want> { @line.wants + @twins.flat_map(it => it.wants) }
+pub fn Entry.history(self) -> List<Mention> { @line.history + @twins.flat_map(it => it.history) }
 
 pub fn Entry.product(self) -> Product? {
   match @outcome {

@@ -12,7 +12,8 @@ pub type Fate = stands | correction | superseded | unclear | note
 pub data Piece { text: Text, fate: Fate? = none, entry: Size? = none }
 
 pub fn fate_of(mention: Mention, entry: Entry) -> Fate {
-  is_first = entry.lines().any(it => it.first_quote() == mention.quote)
+  is_first = entry.line.first_quote() == mention.quote
+    or entry.twins.any(it => it.first_quote() == mention.quote)
   if entry.line.is_canceled {
     return if mention.change == :cancel { :correction } else { :superseded }
   }
