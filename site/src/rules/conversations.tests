@@ -31,3 +31,71 @@ test "an increase by some amount adds, and a reduction is asked about" {
   expect outcome("6 apples | increase the apples by 2") == "8 Honeycrisp apples"
   expect asked("6 apples | reduce the apples by 2") == "How many honeycrisp apples would you like?"
 }
+
+fn one_of(options: Str, choice: u8) -> Text {
+  parts = options.split('|').list()
+  parts[Int(choice) % parts.size]
+}
+
+// The chat that comes around a request, and makes no difference to it.
+data Manner { opening: u8, closing: u8 }
+
+fn Manner.around(self, request: Str) -> Text {
+  opening = one_of("|please |actually |Sorry, |Hi Dana! |oh and ", @opening)
+  "{opening}{request}{one_of("| please|, thanks!|. Thank you", @closing)}"
+}
+
+type Few = Int where 1 <= it <= 12
+
+test "a new amount takes effect, whatever is said of the old one" (
+  manner: Manner,
+  before: Few,
+  after: Few,
+  choices: [u8; 4],
+) {
+  verb = one_of("change|reduce|increase|decrease|bump|cut|up|lower|raise|drop|switch", choices[0])
+  from = one_of(
+    "| from {before}| from 7| from {before} limes| from a few| from 5-6| from what I said| {before}",
+    choices[1],
+  )
+  to = one_of("to|up to|down to", choices[2])
+  why = one_of("| for the party| if they're good", choices[3])
+  said = manner.around("{verb} the limes{from} {to} {after}{why}")
+  expect outcome("{before} limes, 1 lb beef | {said}") == "{after} Limes, 1 Ground beef"
+}
+
+test "a step up is like asking for more, and a step down is like taking some off" (
+  manner: Manner,
+  step: Few,
+  is_weighed: Bool,
+  verb: u8,
+) {
+  unit = if is_weighed { " lb" } else { "" }
+  order = "20{unit} apples, 3 limes"
+  up = manner.around("{one_of("increase|bump|up|raise", verb)} the apples by {step}{unit}")
+  down =
+    manner.around("{one_of("reduce|decrease|cut|lower|drop", verb)} the apples by {step}{unit}")
+  expect outcome("{order} | {up}") == outcome("{order} | {step}{unit} more apples")
+  expect asked("{order} | {down}") == asked("{order} | take {step}{unit} apples off")
+}
+
+test "however a correction is worded, the old amount never quietly stands" {
+  verb = each("change", "increase", "reduce", "drop", "make", "actually", "2 more limes and")
+  tail = each(
+    " from 6 to 10",
+    ", from 6 to 10",
+    " from 6-10",
+    " from 6 → 10",
+    " to 0",
+    " from 6 to none",
+    " by 2",
+    ", by 2",
+    " by half",
+    " by 50%",
+    " by 2x",
+    " by 2 to 8",
+    " for the pie to 10",
+  )
+  customer = saying("6 apples, 3 limes | {verb} the apples{tail}")
+  expect not outcome_for(customer).starts_with("6 ") or not open_for(customer).is_empty()
+}
