@@ -41,7 +41,10 @@ fn idioms_of(cue: Cue) -> Str {
       altogether | should be | on second thought | second thought | make the | make my
       """
     :redo => "make that | make it | make those | make them | instead | i mean | meant | rather"
-    :swap => "swap | switch | change | replace | bump | increase | reduce | cut the | up the"
+    :swap => """
+      swap | switch | change | replace | bump | increase | raise | up the | reduce | decrease |
+      lower the | cut the
+      """
     :instead_of => "instead of | rather than | in place of | not"
     :adjust => "less | fewer | double | triple | twice | halve | half the | half as | half that"
     :cancel => """
@@ -71,7 +74,7 @@ fn idioms_of(cue: Cue) -> Str {
       """
     :filler => """
       i | we | you | u | me | us | my | our | the | that | those | them | it | its | this | these |
-      thats | of | to | x | on | up | can | could | would | will | do | have | take | ill | id |
+      thats | of | to | x | on | up | down | can | could | would | will | do | have | take | ill | id |
       please | pls | plz | just | maybe | about | around | roughly | like | any | oh | ok | okay |
       um | hmm | well | yes | yeah | yep | sure | so | much | very | really | think | guess | still |
       now | today | again | there | all | after all | anymore | though | probably | definitely |

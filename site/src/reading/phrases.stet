@@ -1,5 +1,5 @@
 // Splits a message into phrases, each of which is about one item at most.
-import ./terms { Term, has_content, has_cue }
+import ./terms { Term, has_content, has_cue, refers_back }
 
 // How a phrase follows the one before it.
 pub type Link = new_sentence | pause | joined
@@ -10,13 +10,7 @@ pub fn split_phrases(terms: [Term]) -> List<Phrase> {
   var phrases = List<Phrase>(), current = Phrase { link: :new_sentence }
   for at, term in terms {
     ahead = up_to_break(terms[at + 1..])
-
-    // "Limes, not lemons" is one thought.
-    if term.is_cue(:pause)
-        and has_content(current.terms)
-        and ahead.first()?.kind == :cue(:instead_of) {
-      continue
-    }
+    if term.is_cue(:pause) and is_one_thought(current.terms, ahead) { continue }
 
     separator = link_made_by(term, current.terms)
     if separator is not none or begins_phrase(term, current.terms, ahead) {
@@ -36,7 +30,21 @@ pub fn split_phrases(terms: [Term]) -> List<Phrase> {
 }
 
 fn up_to_break(terms: [Term]) -> [Term] {
-  terms[..terms.find_where(it => it.kind is :cue(:stop | :pause | :join)) else terms.size]
+  terms[..terms.find_where(it => it.is_break()) else terms.size]
+}
+
+// The comma doesn't end "limes, not lemons" or "increase the limes, by 2".
+fn is_one_thought(so_far: [Term], ahead: [Term]) -> Bool {
+  first = ahead.first() else return false
+  gives_amount = ahead.first_where(it => it.is_content())?.kind is some(:amount(_, _))
+  if gives_amount and first.text.cut(' ').0 is "by" | "from" | "to" {
+    is_about_item = so_far.any(it => it.is_word())
+      and (refers_back(so_far) or has_cue(so_far, :change))
+      and not has_cue(so_far, :ask)
+    return is_about_item or so_far.any(it => it.can_resize())
+  }
+
+  has_content(so_far) and first.is_cue(:instead_of)
 }
 
 fn link_made_by(term: Term, so_far: [Term]) -> Link? {
@@ -56,10 +64,13 @@ fn link_made_by(term: Term, so_far: [Term]) -> Link? {
 // People often leave out the commas, as in "2 lb onions 3 lemons actually 4".
 fn begins_phrase(term: Term, so_far: [Term], ahead: [Term]) -> Bool {
   is_in_aside = has_cue(so_far, :aside) and not has_cue(so_far, :swap)
+  is_resizing =
+    so_far.last()?.text is some("from" | "to" | "by") and so_far.any(it => it.can_resize())
   match term.kind {
     :cue(:fallback) => true
     :cue(:ask | :also | :more | :change | :redo | :swap | :cancel | :no) =>
       has_content(before_aside(ahead)) and (is_in_aside or is_complete(so_far, term))
+    :amount(_, _) if is_resizing => false
     :amount(:measured(_) | :packed(_, _), _) if is_in_aside => true
     :amount(_, _) if is_in_aside =>
       term.text is not ("a" | "an") and ahead.first()?.kind == :word(true)

@@ -1,9 +1,11 @@
 // The first stage, which turns a message into a list of requests.
+import ../rules/amount { Amount }
 import ../rules/matching { Catalog, is_only_preference }
+import ../rules/measure { one }
 import ../rules/names { Name }
 import ../rules/request { Intent, Quote, Request }
 import ./phrases { Phrase, before_aside, split_phrases }
-import ./terms { Term, has_content, has_cue, read_terms }
+import ./terms { Term, has_content, has_cue, read_terms, refers_back }
 
 // `sender` is the customer's name, so that a signature isn't taken for an item.
 pub fn read_requests(id: Int, message: Str, sender: Str, catalog: Catalog) -> List<Request> {
@@ -68,7 +70,8 @@ fn is_retraction(phrase: Phrase, request: Request) -> Bool {
 
 fn read_phrase(all: [Term], quote: Quote) -> Request {
   if has_cue(all, :fallback) { return Request { quote, intent: :note } }
-  if read_swap(all, quote) is some(swap) { return swap }
+  correction = read_resize(all, quote) else read_step(all, quote) else read_swap(all, quote)
+  if correction is some(found) { return found }
 
   terms = before_aside(all)
   if not has_content(terms) { return read_without_item(all, quote) }
@@ -77,11 +80,30 @@ fn read_phrase(all: [Term], quote: Quote) -> Request {
   if has_cue(terms, :remark) { return read_remark(terms, quote) }
 
   item = read_item(terms, quote)
-  if item.name is none and item.amount == :unstated {
-    Request { quote, intent: :note }
-  } else {
-    item
+  if item.amount != :unstated { return item }
+  if item.name is none { return Request { quote, intent: :note } }
+
+  // A correction's amount may be in its aside, as in "make the apples for the pie 10".
+  if may_correct(item, terms) and stray_amount(all[terms.size..]) is some(amount) {
+    return Request { ..item, intent: :mention, amount }
   }
+
+  item
+}
+
+// "And the limes" may carry on from a correction.
+fn may_correct(item: Request, terms: [Term]) -> Bool {
+  item.is_correction() or (item.intent == :want and item.refers_back and not has_cue(terms, :ask))
+}
+
+// Finds an amount that the aside doesn't explain, as it does "for 4", "at 5" or "the 2 kids".
+fn stray_amount(aside: [Term]) -> Amount? {
+  at = try aside.find_last_where(it => it.is_firm_amount())
+  if aside[at - 1].text is "for" | "at" | "by" or aside.get(at + 1)?.kind == :word(false) {
+    return none
+  }
+
+  if aside[at].kind is :amount(amount, _) and amount.is_definite() { amount } else { none }
 }
 
 fn read_without_item(all: [Term], quote: Quote) -> Request {
@@ -117,6 +139,57 @@ fn read_remark(terms: [Term], quote: Quote) -> Request {
   Request { ..read_item(known, quote), intent: :mention }
 }
 
+// Reads "change the apples for the pie to 10" or "drop the apples to 0".
+fn read_resize(terms: [Term], quote: Quote) -> Request? {
+  verb = try terms.find_where(it => it.can_resize())
+  if has_cue(before_aside(terms), :instead_of) { return none }
+
+  for at in verb + 1..terms.size - 1 {
+    if terms[at].text != "to" { continue }
+
+    (former, latter) = (terms[..at], before_aside(terms[at + 1..]))
+    if terms[at + 1].is_cue(:no) and not has_content(latter) {
+      return Request { ..read_item(before_aside(former), quote), intent: :cancel }
+    }
+
+    if terms[at + 1].is_firm_amount() and before_aside(former).any(it => it.is_known_word()) {
+      return replacing(former, latter, quote)
+    }
+  }
+
+  none
+}
+
+// Reads "increase the apples by 2". Any step that doesn't plainly go up has to be asked about, and
+// that includes one with no verb of its own, as in "and the limes by 1".
+fn read_step(terms: [Term], quote: Quote) -> Request? {
+  at = try terms.find_where(it => it.text == "by")
+  (subject, step) = (before_aside(terms), before_aside(terms[at + 1..]))
+  size = try step.first()
+  if not size.is_firm_amount() and not size.text.ends_with("%") { return none }
+
+  item = read_item(subject, quote)
+  has_direction = subject.any(it => it.can_resize() or it.text is "up" | "down")
+  is_bare = may_correct(item, subject) and not has_cue(subject, :ask)
+  is_step = has_cue(subject, :swap) or (item.name is not none and (has_direction or is_bare))
+  if not is_step or has_cue(subject, :remark) { return none }
+
+  goes_up = subject.any(it => it.text is "increase" | "raise" | "bump" | "up" | "up the")
+    and not subject.any(it => it.text == "down")
+  if goes_up and plain_step(step) is some(amount) {
+    return Request { ..item, intent: :more, amount, is_amount_first: step.any(it => it.is_word()) }
+  }
+
+  Request { ..item, intent: :change, amount: :vague }
+}
+
+// "By half", "by 2x", "by 10 percent" and "by 2 to 8" don't say how much to add.
+fn plain_step(step: [Term]) -> Amount? {
+  :amount(amount, _) = step[0].kind else return none
+  is_share = amount is :bare(number) and (number < one or step[0].text.contains(" to "))
+  if is_share or step.any(it => it.text == "x" or it.kind == :word(false)) { none } else { amount }
+}
+
 // Reads "limes instead of lemons", "swap the lemons for limes" or "3 lb, not 2".
 fn read_swap(terms: [Term], quote: Quote) -> Request? {
   if terms.find_where(it => it.is_cue(:instead_of)) is some(at) {
@@ -133,6 +206,7 @@ fn replacing(former: [Term], latter: [Term], quote: Quote) -> Request? {
 
   wanted = read_item(before_aside(latter), quote)
   name = read_name(before_aside(former))
+    else name_after_from(former)
     else return Request { ..wanted, intent: if has_content(former) { :change } else { :redo } }
 
   if wanted.name is not none {
@@ -140,6 +214,13 @@ fn replacing(former: [Term], latter: [Term], quote: Quote) -> Request? {
   }
 
   Request { ..wanted, intent: :change, name, refers_back: refers_back(former) }
+}
+
+// "Change from 6 apples to 10" names its item nowhere else.
+fn name_after_from(terms: [Term]) -> Name? {
+  at = try terms.find_where(it => it.text == "from")
+  rest = before_aside(terms[at + 1..])
+  if rest.any(it => it.is_known_word() or it.is_firm_amount()) { read_name(rest) } else { none }
 }
 
 fn read_item(terms: [Term], quote: Quote) -> Request {
@@ -172,8 +253,6 @@ fn subtracts(terms: [Term]) -> Bool {
   terms.find_where(it => it.is_firm_amount()) is some(at) and not refers_back(terms[..at])
 }
 
-fn refers_back(terms: [Term]) -> Bool { terms.any(it => it.text is "the" | "those" | "my") }
-
 fn read_name(terms: [Term]) -> Name? {
   name = Name(terms.filter(it => it.is_word()).map(it => it.text).join(" "))
   if is_only_preference(name) { return none }
@@ -181,7 +260,7 @@ fn read_name(terms: [Term]) -> Name? {
 }
 
 fn read_intent(terms: [Term]) -> Intent {
-  if has_cue(terms, :cancel) or is_refusal(terms) { return :cancel }
+  if has_cue(terms, :cancel) or is_refusal(terms) or is_made_zero(terms) { return :cancel }
   if terms.any(adds_on) { return :more }
   if has_cue(terms, :redo) { return :redo }
   if has_cue(terms, :instead_of) { return :mention }
@@ -194,6 +273,14 @@ fn is_refusal(terms: [Term]) -> Bool {
   kept = terms.filter(it => it.kind is not :cue(:filler | :more))
   at = kept.find_where(it => it.is_content()) else return false
   at > 0 and kept[at].is_word() and kept[at - 1].kind is :cue(:no | :instead_of)
+}
+
+// "Make the apples 0" takes them off, but "actually coke zero" doesn't.
+fn is_made_zero(terms: [Term]) -> Bool {
+  at = terms.find_last_where(it => not it.is_cue(:filler)) else return false
+  terms[at].text is "0" | "zero" | "none"
+    and (terms[..at].last()?.text == "to"
+      or terms.any(it => it.text is "make the" | "make my" | "should be"))
 }
 
 fn adds_on(term: Term) -> Bool {

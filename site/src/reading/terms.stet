@@ -4,7 +4,7 @@ import ../rules/matching { Catalog }
 import ../rules/names { stem }
 import ./amounts { read_amount }
 import ./cues { Cue, read_cue }
-import ./tokens { tokenize }
+import ./tokens { Token, tokenize }
 
 // A word `is_known` if it's part of some product's name.
 pub type Kind = word(is_known: Bool) | amount(Amount, Container?) | cue(Cue)
@@ -24,8 +24,15 @@ pub fn Term.is_firm_amount(self) -> Bool { @is_amount() and @text is not ("a" | 
 
 pub fn Term.is_content(self) -> Bool { @is_word() or @is_firm_amount() }
 
+// "Drop" takes an item off, unless it's dropped to or by some amount.
+pub fn Term.can_resize(self) -> Bool { @is_cue(:swap) or @text == "drop" }
+
+pub fn Term.is_break(self) -> Bool { @kind is :cue(:stop | :pause | :join) }
+
 pub fn has_cue(terms: [Term], cue: Cue) -> Bool { terms.any(it => it.is_cue(cue)) }
 pub fn has_content(terms: [Term]) -> Bool { terms.any(it => it.is_content()) }
+
+pub fn refers_back(terms: [Term]) -> Bool { terms.any(it => it.text is "the" | "those" | "my") }
 
 pub fn read_terms(message: Str, catalog: Catalog) -> List<Term> {
   found = tokenize(message)
@@ -34,7 +41,9 @@ pub fn read_terms(message: Str, catalog: Catalog) -> List<Term> {
 
   var terms = List<Term>(), at = 0
   while at < found.size {
-    (kind, size) = read_kind(masked[at..]) else (Kind.word(catalog.knows_word(stem(words[at]))), 1)
+    (kind, size) = read_old_amount(terms, found[at..], masked[at..])
+      else read_kind(masked[at..])
+      else (Kind.word(catalog.knows_word(stem(words[at]))), 1)
     text = words[at..at + size].join(" ")
     terms.push(Term { kind, text, start: found[at].start, end: found[at + size - 1].end })
     at += size
@@ -57,6 +66,34 @@ fn without_product_names(words: [Text], catalog: Catalog) -> List<Text> {
   }
 
   masked
+}
+
+// "Change the apples from 6 to 10" has no range in it. The "from 6" only recalls the old amount,
+// so it's a filler.
+fn read_old_amount(so_far: [Term], tokens: [Token], words: [Text]) -> (Kind, Size)? {
+  from = if words[0] == "from" { 1 } else { 0 }
+  longest = from + (try read_amount(words[from..])).size
+
+  // The dash in "5-6" is read as "to" as well, but only the word takes up two bytes.
+  size = try tokens[..min(longest + 1, tokens.size)].find_where(
+    it => it.text is "to" | "up" | "down" and it.end - it.start == it.text.size
+  )
+  if words[size..] is not (["to", ..] | [_, "to", ..]) { return none }
+
+  clause = since(so_far, it => it.is_break())
+  is_correcting = if from == 0 {
+    clause.any(it => it.can_resize())
+      and not clause.any(it => it.text is "to" | "for" | "with" | "by")
+  } else {
+    clause.any(it => it.is_known_word())
+      or since(so_far, it => it.is_cue(:stop)).any(it => it.kind is :cue(:swap | :change | :redo))
+  }
+
+  if is_correcting and not has_cue(clause, :remark) { (:cue(:filler), size) } else { none }
+}
+
+fn since(terms: [Term], is_mark: fn(Term) -> Bool) -> [Term] {
+  if terms.find_last_where(is_mark) is some(at) { terms[at + 1..] } else { terms }
 }
 
 // The longer reading wins, so "can" is a filler in "can you" but an amount in "can of beans".

@@ -99,3 +99,22 @@ test "however a correction is worded, the old amount never quietly stands" {
   customer = saying("6 apples, 3 limes | {verb} the apples{tail}")
   expect not outcome_for(customer).starts_with("6 ") or not open_for(customer).is_empty()
 }
+
+test "a correction's item may come after 'from', and its amount may be none" {
+  expect outcome("6 lemons, 3 limes | change from 6 lemons to 10") == "10 Lemons, 3 Limes"
+  expect outcome("6 lemons, 3 limes | change from 6 to 4 lemons") == "4 Lemons, 3 Limes"
+  expect outcome("6 lemons | drop the lemons from 6 lemons to 1") == "1 Lemons"
+  expect outcome("6 lemons, 3 limes | change the lemons from 6 to 0") == "3 Limes"
+  expect outcome("6 lemons, 3 limes | make the lemons 0") == "3 Limes"
+}
+
+test "a step that doesn't say how much to add is asked about" {
+  step = each("by half", "by 50%", "by 10 percent", "by 2x", "by 2 to 8", "down by 2")
+  expect asked("6 limes | bump the limes {step}") == "How many limes would you like?"
+}
+
+test "a time or a range isn't a correction" {
+  expect outcome("3 limes | sorry, I'm out from 5 to 6") == "3 Limes"
+  expect outcome("3 limes | actually I need the limes by 5") == "3 Limes"
+  expect outcome("3 limes | get from 4 to 6 lemons") == "3 Limes, 6 Lemons"
+}
