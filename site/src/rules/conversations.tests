@@ -118,3 +118,16 @@ test "a time or a range isn't a correction" {
   expect outcome("3 limes | actually I need the limes by 5") == "3 Limes"
   expect outcome("3 limes | get from 4 to 6 lemons") == "3 Limes, 6 Lemons"
 }
+
+test "asking not to skip an item keeps it, or brings it back" {
+  for verb in ["skip", "cancel", "drop", "change"] {
+    expect outcome("a dozen eggs | please don't {verb} the eggs") == "1 Large eggs"
+  }
+
+  expect outcome("a dozen eggs | actually don't skip the eggs") == "1 Large eggs"
+  expect outcome("a dozen eggs | skip the eggs | actually don't skip the eggs") == "1 Large eggs"
+}
+
+test "skipping one item and not another takes off just the first" {
+  expect outcome("6 apples, 3 limes | skip the apples, not the limes") == "3 Limes"
+}
