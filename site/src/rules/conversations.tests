@@ -131,3 +131,42 @@ test "asking not to skip an item keeps it, or brings it back" {
 test "skipping one item and not another takes off just the first" {
   expect outcome("6 apples, 3 limes | skip the apples, not the limes") == "3 Limes"
 }
+
+test "an item that's to be kept ends up at the amount that it had" (
+  manner: Manner,
+  count: Few,
+  was_off: Bool,
+  choices: [u8; 2],
+) {
+  negation = one_of(
+    "don't|do not|never|don't ever|no need to|I don't want you to|I didn't mean to|make sure not to",
+    choices[0],
+  )
+  removal = one_of(
+    "skip _|cancel _|drop _|remove _|scratch _|leave out _|take _ off|take off _|change or cancel _",
+    choices[1],
+  )
+  said = manner.around("{negation} {removal.replace("_", "the limes")}")
+  between = if was_off { "skip the limes" } else { "thanks" }
+  expect outcome("{count} limes, 2 more limes, 4 lemons | {between} | {said}")
+    == "{count + 2} Limes, 4 Lemons"
+}
+
+test "a change that's not to be made isn't made" {
+  change = each(
+    "change the limes",
+    "change them",
+    "change the limes to 9",
+    "reduce the limes by 2",
+    "replace the limes",
+    "swap the limes for peaches",
+  )
+  expect outcome("4 lemons, 3 limes | don't {change}") == "4 Lemons, 3 Limes"
+}
+
+test "what a cancellation spares stays as it was, and the rest comes off" {
+  verb = each("skip", "cancel", "drop", "take off", "don't get", "never mind")
+  (items, left) = each(("the peaches", "4 Lemons, 3 Limes"), ("the peaches and lemons", "3 Limes"))
+  link = each(", not", " not", " but not", ", but not", " and not", ". Not", " instead of")
+  expect outcome("6 peaches, 4 lemons, 3 limes | {verb} {items}{link} the limes") == left
+}
