@@ -13,6 +13,8 @@ pub type Cue =
   | instead_of  // "limes INSTEAD OF lemons"
   | adjust      // "FEWER onions"
   | cancel      // "SKIP the milk"
+  | keep        // "DON'T SKIP the milk"
+  | as_is       // "DON'T CHANGE the milk"
   | no          // "NO milk", but also "NO, three"
   | aside       // "onions FOR the soup"
   | fallback    // "IF THEY'RE OUT, get limes"
@@ -52,10 +54,14 @@ fn idioms_of(cue: Cue) -> Str {
       never mind | nevermind | nvm | dont | do not | wont need | no need | no need for | no longer |
       leave out | take out | dont worry about | dont bother with | already have | already got | found
       """
+    // Most of these two are found by `read_negated`.
+    :keep => "uncancel"
+    :as_is => "no changes"
     :no => "no | nope | none | zero | 0"
     :aside => """
       for | if | because | since | unless | when | from | at | by | in the | so i | so we | to make |
-      preferably | ideally | without | whatever | whichever | not too | as long as | to go with
+      preferably | ideally | without | whatever | whichever | not too | as long as | to go with |
+      even if | except if
       """
     :fallback => """
       if not | if no | if they dont | if they do not | if they have no | if theyre out |
@@ -110,6 +116,44 @@ pub fn read_cue(words: [Text]) -> (Cue, Size)? {
   }
 
   none
+}
+
+// Reads a verb that's denied, as in "don't skip" or "I didn't mean to change".
+pub fn read_negated(words: [Text]) -> (Cue, Size)? {
+  var at: Size = match words {
+    ["no", "need", "to", ..] => 3
+    ["do" | "did", "not", ..] => 2
+    ["dont" | "didnt" | "shouldnt" | "never" | "not", ..] => 1
+    else => return none
+  }
+
+  while words[at..] is ["you", "to", ..]
+      | ["to" | "want" | "need" | "have" | "mean" | "say" | "ask" | "ever" | "actually" | "really", ..] {
+    at += 1
+  }
+
+  (cue, size) = try read_denied_verb(words[at..])
+  at += size
+  if words.get(at) == "or" and read_denied_verb(words[at + 1..]) is some((other, other_size)) {
+    return (if other == :keep { other } else { cue }, at + 1 + other_size)
+  }
+
+  (cue, at)
+}
+
+fn read_denied_verb(words: [Text]) -> (Cue, Size)? {
+  match words {
+    ["forget", ..] => (:ask, 1)
+    ["take" | "cross", "off", ..] => (:keep, 2)
+    ["take" | "cross", ..]
+      if words.first_where(it => it is "off" | "," | "." | "but") == "off" => (:keep, 1)
+    ["off" | "found", ..] => none
+    else => match try read_cue(words) {
+      (:cancel, size) => (:keep, size)
+      (:swap, size) => (:as_is, size)
+      else => none
+    }
+  }
 }
 
 test "no idiom is listed twice, or is too long to be found" {

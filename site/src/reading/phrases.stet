@@ -4,7 +4,10 @@ import ./terms { Term, has_content, has_cue, refers_back }
 // How a phrase follows the one before it.
 pub type Link = new_sentence | pause | joined
 
-pub data Phrase { terms: List<Term> = [], link: Link }
+// `lead` has the punctuation and the joining words that came before it.
+pub data Phrase { terms: List<Term> = [], link: Link, lead: List<Term> = [] }
+
+pub fn Phrase.is_led_by(self, text: Str) -> Bool { @lead.any(it => it.text == text) }
 
 pub fn split_phrases(terms: [Term]) -> List<Phrase> {
   var phrases = List<Phrase>(), current = Phrase { link: :new_sentence }
@@ -13,7 +16,9 @@ pub fn split_phrases(terms: [Term]) -> List<Phrase> {
     if term.is_cue(:pause) and is_one_thought(current.terms, ahead) { continue }
 
     separator = link_made_by(term, current.terms)
-    if separator is not none or begins_phrase(term, current.terms, ahead) {
+    if separator is not none
+        or begins_phrase(term, current.terms, ahead)
+        or begins_exception(term, current, phrases, ahead) {
       link = separator else Link.pause
       if not current.terms.is_empty() {
         phrases.push(replace(edit current, Phrase { link }))
@@ -22,7 +27,7 @@ pub fn split_phrases(terms: [Term]) -> List<Phrase> {
       }
     }
 
-    if separator is none { current.terms.push(term) }
+    if separator is none { current.terms.push(term) } else { current.lead.push(term) }
   }
 
   if not current.terms.is_empty() { phrases.push(current) }
@@ -44,7 +49,7 @@ fn is_one_thought(so_far: [Term], ahead: [Term]) -> Bool {
     return is_about_item or so_far.any(it => it.can_resize())
   }
 
-  has_content(so_far) and first.is_cue(:instead_of)
+  has_content(so_far) and first.is_cue(:instead_of) and not cancels(so_far)
 }
 
 fn link_made_by(term: Term, so_far: [Term]) -> Link? {
@@ -53,7 +58,8 @@ fn link_made_by(term: Term, so_far: [Term]) -> Link? {
     :cue(:pause) => :pause
     :cue(:join) => :joined
     // "No milk or eggs" is about both, where "apples or pears" is a choice to ask about.
-    else => if term.text == "or" and (has_cue(so_far, :cancel) or has_cue(so_far, :no)) {
+    else => if term.text == "or"
+        and so_far.any(it => it.kind is :cue(:cancel | :keep | :as_is | :no)) {
       :joined
     } else {
       none
@@ -61,16 +67,40 @@ fn link_made_by(term: Term, so_far: [Term]) -> Link? {
   }
 }
 
+// "Skip the apples, not the limes" is about two items, and swaps neither for the other.
+fn begins_exception(term: Term, current: Phrase, earlier: [Phrase], ahead: [Term]) -> Bool {
+  if not term.is_cue(:instead_of) { return false }
+  if cancels(current.terms) { return not current.terms.any(it => it.is_condition()) }
+
+  // The same goes for "skip the apples and lemons, not the limes".
+  current.link == :joined
+    and (term.text == "not" or not current.is_led_by(","))
+    and refers_back(ahead)
+    and is_only_name(current.terms)
+    and earlier.last_where(it => it.link == :new_sentence or not is_only_name(it.terms))
+      is some(first)
+    and cancels(first.terms)
+}
+
+// "Scratch that get limes" and "never mind get limes" go on to something else.
+fn cancels(terms: [Term]) -> Bool {
+  at = terms.find_last_where(it => it.is_cue(:cancel)) else return false
+  [next, ..] = terms[at + 1..] else return true
+  starts_over = next.text is "that" | "it"
+    or (next.kind is :cue(:ask | :redo) and terms[at].text is "never mind" | "nevermind" | "nvm")
+  not (starts_over and has_content(terms[at + 1..]))
+}
+
+fn is_only_name(terms: [Term]) -> Bool { terms.all(it => it.is_word() or it.is_cue(:filler)) }
+
 // People often leave out the commas, as in "2 lb onions 3 lemons actually 4".
 fn begins_phrase(term: Term, so_far: [Term], ahead: [Term]) -> Bool {
   is_in_aside = has_cue(so_far, :aside) and not has_cue(so_far, :swap)
-  is_resizing =
-    so_far.last()?.text is some("from" | "to" | "by") and so_far.any(it => it.can_resize())
   match term.kind {
     :cue(:fallback) => true
-    :cue(:ask | :also | :more | :change | :redo | :swap | :cancel | :no) =>
+    :cue(:ask | :also | :more | :change | :redo | :swap | :cancel | :keep | :as_is | :no) =>
       has_content(before_aside(ahead)) and (is_in_aside or is_complete(so_far, term))
-    :amount(_, _) if is_resizing => false
+    :amount(_, _) if awaits_amount(so_far) => false
     :amount(:measured(_) | :packed(_, _), _) if is_in_aside => true
     :amount(_, _) if is_in_aside =>
       term.text is not ("a" | "an") and ahead.first()?.kind == :word(true)
@@ -79,8 +109,17 @@ fn begins_phrase(term: Term, so_far: [Term], ahead: [Term]) -> Bool {
   }
 }
 
+fn awaits_amount(so_far: [Term]) -> Bool {
+  match so_far.last()?.text {
+    some("from" | "to" | "by") => so_far.any(it => it.can_resize() or it.is_cue(:as_is))
+    some("for" | "with") => has_cue(so_far, :as_is)
+    else => false
+  }
+}
+
 // An amount by itself is a whole request in "3 no 4", but not in "3 more lemons".
 fn is_complete(so_far: [Term], next: Term) -> Bool {
+  if so_far.any(it => it.kind is :cue(:keep | :as_is)) { return next.text != "off" }
   if next.is_cue(:more) { so_far.any(it => it.is_word()) } else { has_content(so_far) }
 }
 

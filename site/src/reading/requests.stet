@@ -44,9 +44,16 @@ fn intent_after(earlier: Phrase, previous: Request, phrase: Phrase, request: Req
 
   is_same_sentence = phrase.link != :new_sentence
   if is_same_sentence and has_cue(earlier.terms, :fallback) { return :mention }
+  if is_spared(earlier, previous, phrase, request) { return :keep }
   if request.intent != :want { return request.intent }
 
   is_bare_name = request.amount == :unstated and not has_cue(phrase.terms, :ask)
+  if is_same_sentence and is_bare_name and previous.intent is :keep | :as_is {
+    // "Don't skip the apples, just the limes" has to be asked about.
+    if phrase.terms[0].text == "just" { return :mention }
+    if phrase.link == :joined and request.refers_back { return previous.intent }
+  }
+
   if is_same_sentence
       and is_bare_name
       and previous.name is not none
@@ -63,6 +70,19 @@ fn intent_after(earlier: Phrase, previous: Request, phrase: Phrase, request: Req
   if goes_on_correcting or is_retraction(earlier, previous) { :change } else { :want }
 }
 
+// The limes stay in "skip the apples, not the limes" and "don't skip the apples or drop the limes".
+fn is_spared(earlier: Phrase, previous: Request, phrase: Phrase, request: Request) -> Bool {
+  if previous.intent is :keep | :as_is {
+    return request.intent == :cancel and (phrase.is_led_by("or") or phrase.is_led_by("nor"))
+  }
+
+  (previous.intent is :cancel | :cancel_if_listed or has_cue(earlier.terms, :cancel))
+    and not is_refusal(earlier.terms)
+    and phrase.terms[0].is_cue(:instead_of)
+    and request.name is not none
+    and not phrase.terms.any(it => it.text == "either")
+}
+
 // Whether a phrase only warns that a correction is coming, as "no wait" does.
 fn is_retraction(phrase: Phrase, request: Request) -> Bool {
   request.intent == :chat and phrase.terms.any(it => it.kind is :cue(:change | :redo | :no))
@@ -70,7 +90,10 @@ fn is_retraction(phrase: Phrase, request: Request) -> Bool {
 
 fn read_phrase(all: [Term], quote: Quote) -> Request {
   if has_cue(all, :fallback) { return Request { quote, intent: :note } }
-  correction = read_resize(all, quote) else read_step(all, quote) else read_swap(all, quote)
+  correction = read_keep(all, quote)
+    else read_resize(all, quote)
+    else read_step(all, quote)
+    else read_swap(all, quote)
   if correction is some(found) { return found }
 
   terms = before_aside(all)
@@ -119,12 +142,15 @@ fn read_without_item(all: [Term], quote: Quote) -> Request {
   }
 
   if has_cue(all, :cancel) {
-    is_sweeping = all.any(it => it.text is "all" | "order" | "list" or it.is_cue(:remark))
-    return Request { quote, intent: if is_sweeping { :mention } else { :cancel } }
+    return Request { quote, intent: if is_sweeping(all) { :mention } else { :cancel } }
   }
 
   is_made_none = has_cue(all, :redo) and all.last()?.kind == :cue(:no)
   Request { quote, intent: if is_made_none { :cancel } else { :chat } }
+}
+
+fn is_sweeping(terms: [Term]) -> Bool {
+  terms.any(it => it.text is "all" | "order" | "list" or it.is_cue(:remark))
 }
 
 // A single unknown word straight after "hi" or "thanks" is the shopper's name.
@@ -137,6 +163,18 @@ fn read_remark(terms: [Term], quote: Quote) -> Request {
   known = terms.filter(it => it.is_known_word() or it.is_firm_amount())
   if known.is_empty() { return Request { quote, intent: :note } }
   Request { ..read_item(known, quote), intent: :mention }
+}
+
+// Reads "don't skip the limes" or "don't change the limes to lemons".
+fn read_keep(all: [Term], quote: Quote) -> Request? {
+  verb = try all.find_where(it => it.kind is :cue(:keep | :as_is))
+  rest = before_aside(all[verb..])
+  terms = rest[..rest.find_where(it => it.text is "to" | "with") else rest.size]
+  if is_sweeping(terms) and not has_content(terms) { return Request { quote, intent: :mention } }
+  if has_cue(terms, :remark) { return read_remark(terms, quote) }
+
+  item = read_item(terms, quote)
+  Request { ..item, intent: if all[verb].is_cue(:keep) { :keep } else { :as_is } }
 }
 
 // Reads "change the apples for the pie to 10" or "drop the apples to 0".

@@ -19,6 +19,8 @@ fn describe(request: Request) -> Text {
     :swap(from) => "swap {from.label} for {item}"
     :cancel => "cancel {request.name?.label else "_"}"
     :cancel_if_listed => "cancel or want {request.name?.label else "_"}"
+    :keep => "keep {request.name?.label else "_"}"
+    :as_is => "leave {request.name?.label else "_"} as is"
     :mention => "mention {item}"
   }
 }

@@ -3,7 +3,7 @@ import ../rules/amount { Amount, Container }
 import ../rules/matching { Catalog }
 import ../rules/names { stem }
 import ./amounts { read_amount }
-import ./cues { Cue, read_cue }
+import ./cues { Cue, read_cue, read_negated }
 import ./tokens { Token, tokenize }
 
 // A word `is_known` if it's part of some product's name.
@@ -27,6 +27,11 @@ pub fn Term.is_content(self) -> Bool { @is_word() or @is_firm_amount() }
 // "Drop" takes an item off, unless it's dropped to or by some amount.
 pub fn Term.can_resize(self) -> Bool { @is_cue(:swap) or @text == "drop" }
 
+// Several idioms begin a condition, such as "if not" and "if they have".
+pub fn Term.is_condition(self) -> Bool {
+  @kind is :cue(_) and @text.words().any(it => it is "if" | "unless")
+}
+
 pub fn Term.is_break(self) -> Bool { @kind is :cue(:stop | :pause | :join) }
 
 pub fn has_cue(terms: [Term], cue: Cue) -> Bool { terms.any(it => it.is_cue(cue)) }
@@ -42,6 +47,7 @@ pub fn read_terms(message: Str, catalog: Catalog) -> List<Term> {
   var terms = List<Term>(), at = 0
   while at < found.size {
     (kind, size) = read_old_amount(terms, found[at..], masked[at..])
+      else read_denial(terms, masked[at..])
       else read_kind(masked[at..])
       else (Kind.word(catalog.knows_word(stem(words[at]))), 1)
     text = words[at..at + size].join(" ")
@@ -94,6 +100,12 @@ fn read_old_amount(so_far: [Term], tokens: [Token], words: [Text]) -> (Kind, Siz
 
 fn since(terms: [Term], is_mark: fn(Term) -> Bool) -> [Term] {
   if terms.find_last_where(is_mark) is some(at) { terms[at + 1..] } else { terms }
+}
+
+// "Why not skip the milk" only looks like a denial.
+fn read_denial(so_far: [Term], words: [Text]) -> (Kind, Size)? {
+  (cue, size) = try read_negated(words)
+  if so_far.last()?.text == "why" { none } else { (:cue(cue), size) }
 }
 
 // The longer reading wins, so "can" is a filler in "can you" but an amount in "can of beans".

@@ -170,3 +170,18 @@ test "what a cancellation spares stays as it was, and the rest comes off" {
   link = each(", not", " not", " but not", ", but not", " and not", ". Not", " instead of")
   expect outcome("6 peaches, 4 lemons, 3 limes | {verb} {items}{link} the limes") == left
 }
+
+test "where it isn't clear what's to come back, that's asked" {
+  said = each("don't change the limes", "4 lemons, don't cancel that", "don't skip the milk")
+  expect outcome("3 limes | skip the limes | {said}").trim_prefix("4 Lemons, ") == "?"
+}
+
+test "some words only look like a request to keep" {
+  said = each(
+    "don't get the limes",
+    "no, skip the limes",
+    "don't forget to skip the limes",
+    "skip the limes, not needed",
+  )
+  expect outcome("3 limes | {said}") == ""
+}

@@ -100,6 +100,13 @@ fn Order.apply(edit self, request: Request, item: Item?, target: Target) {
       and (want.amount == request.amount or request.amount is :bare(_))
   }
 
+  // An item that's to be kept is on the list, as the same item and at the amount that it had.
+  claim if target is :line(at) and request.intent is :keep | :as_is {
+    not @lines[at].is_canceled
+      and @lines[at].item == old @lines[at].item
+      and @lines[at].wants == old @lines[at].wants
+  }
+
   // The words aren't dropped.
   claim phrases_in(self) == phrases_in(old self) + 1
 
@@ -129,7 +136,7 @@ fn Order.turn_to(edit self, line: Size) {
 
 // A line takes a later name if that says something new. "The bread" doesn't, after "sourdough".
 fn renames(earlier: Item, later: Item, request: Request) -> Bool {
-  if request.intent is :cancel | :cancel_if_listed | :mention { return false }
+  if request.intent is :cancel | :cancel_if_listed | :keep | :as_is | :mention { return false }
   if later.name.is_same(earlier.name) { return false }
   if later.name.is_within(earlier.name) and request.intent is not (:redo | :swap(_)) {
     return false

@@ -15,6 +15,8 @@ pub type Intent =
   | swap(from: Name)  // "limes instead of lemons"
   | cancel            // "skip the milk"
   | cancel_if_listed  // The "eggs" in "skip the milk, eggs and bread".
+  | keep              // "don't skip the milk", which also brings it back.
+  | as_is             // "don't change the milk"
   | mention           // "the last bananas were green", which may or may not be an order.
   | note              // "leave it on the porch"
   | chat              // "thanks!"

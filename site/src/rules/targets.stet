@@ -15,6 +15,8 @@ pub type Target = line(Size) | new_line | unsure(List<Size>) | nothing
 pub data Context { lines: [Line], recent: [Size], topic: Size?, catalog: read Catalog }
 
 pub fn Context.target_of(self, request: Request, item: Item?) -> Target {
+  if request.intent is :keep | :as_is { return @kept_line(request, item) }
+
   named = item else return @target_of_unnamed(request)
   if request.intent is :swap(name) {
     former = Item { name, found: @catalog.find(name), quote: request.quote }
@@ -84,21 +86,40 @@ fn Context.is_reply(self, later: Item, earlier: Item) -> Bool {
 
 fn Context.corrected_line(self, item: Item, request: Request) -> Target {
   same = @same_lines(item)
+  among: List<Size> = if request.intent == :keep { @recent } else { @active() }
 
   // "The onions" may be a nickname of the yellow ones, but not if red ones were ordered too.
-  fuller = @active().filter(at => item.name.is_within(@lines[at].item.name))
+  fuller = among.filter(at => item.name.is_within(@lines[at].item.name))
   if fuller.size > 1 and not same.any(at => @lines[at].item.name.is_same(item.name)) {
     return :unsure(fuller)
   }
 
   if not same.is_empty() { return only(same) }
 
-  related = @active().filter(at => are_related(@lines[at].item, item))
+  related = among.filter(at => are_related(@lines[at].item, item))
   if related is [at] and could_be_same(@lines[at].item, item) {
     if request.refers_back or @lines[at].item.name.ends_like(item.name) { return :line(at) }
   }
 
   if related.is_empty() { :nothing } else { :unsure(related) }
+}
+
+fn Context.kept_line(self, request: Request, item: Item?) -> Target {
+  target = if item is some(named) { @corrected_line(named, request) } else { @kept_topic(request) }
+  match target {
+    // "Don't change the eggs" doesn't say whether they're to come back.
+    :line(at) if request.intent == :as_is and @lines[at].is_canceled => :unsure([at])
+    // The customer seems to think that they've ordered it.
+    :nothing if item?.found is some(:certain(_) | :one_of(_)) => :unsure([])
+    else => target
+  }
+}
+
+// "Don't cancel that" may be about anything that was taken off.
+fn Context.kept_topic(self, request: Request) -> Target {
+  off = @recent.filter(at => @lines[at].is_canceled)
+  if request.intent == :keep and off.any(at => @topic != at) { return :unsure(off) }
+  if @topic is some(at) { :line(at) } else { :nothing }
 }
 
 // "Make that limes" replaces whatever was just asked for.
