@@ -185,3 +185,18 @@ test "some words only look like a request to keep" {
   )
   expect outcome("3 limes | {said}") == ""
 }
+
+test "an item that's to be skipped on a condition stays, with a question" {
+  said = each(
+    "4 avocados | skip the avocados if they aren't ripe",
+    "4 avocados | don't get avocados unless they're ripe",
+    "4 avocados | if they're hard skip the avocados",
+    "4 avocados, skip if not ripe",
+    "4 avocados | skip the avocados if it's not too late",
+  )
+  expect outcome(said) == "4 Avocados, ?"
+}
+
+test "another item's condition doesn't hold a cancellation back" {
+  expect outcome("a dozen eggs | get 3 peaches if they look good, and skip the eggs") == "3 Peaches"
+}
