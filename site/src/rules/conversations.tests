@@ -200,3 +200,38 @@ test "an item that's to be skipped on a condition stays, with a question" {
 test "another item's condition doesn't hold a cancellation back" {
   expect outcome("a dozen eggs | get 3 peaches if they look good, and skip the eggs") == "3 Peaches"
 }
+
+test "nothing comes off on a condition, and the outright cancellation beside it still counts" (
+  manner: Manner,
+  count: Few,
+  choices: [u8; 4],
+) {
+  removal = one_of(
+    "skip the limes|cancel the limes|don't get limes|no limes|take the limes off|drop the limes",
+    choices[0],
+  )
+  condition = one_of(
+    "if they're hard|unless they're ripe|if not ripe|if they don't look good|if they have bruises"
+      + "|if they're more than $2 each|if they're hard or brown|if it's no trouble|if you can"
+      + "|only if they're small|if the limes don't look good|if you can't find ripe ones",
+    choices[1],
+  )
+  request = one_of("R C|R, C|R (C)|C R|C, R|C then R", choices[2])
+    .replace("R", removal)
+    .replace("C", condition)
+  said = one_of("_, and skip the rice|skip the rice, and _|_. No rice|No rice. _", choices[3])
+
+  customer = saying("{count} limes, 2 lb rice | {manner.around(said.replace("_", request))}")
+  expect outcome_for(customer) == "{count} Limes, ?"
+  shown = bag_of(customer, catalog, []).picks()[0].history[1].quote.words
+  expect shown.contains(removal) and shown.contains(condition)
+}
+
+test "an item isn't swapped for another on a condition either" {
+  said = each(
+    "swap the limes for lemons if they're hard",
+    "if they're hard, get lemons instead of limes",
+    "lemons instead if possible",
+  )
+  expect outcome("3 limes, {said}") == "3 Limes, ?"
+}
