@@ -72,7 +72,7 @@ fn idioms_of(cue: Cue) -> Str {
       is | are | was | isnt | arent | wasnt | werent | be | been | has | had | hope | hoping | im |
       youre | theyre | hes | shes | were | loves | loved | likes | liked | making | having |
       coming | leave | call | text | ring | each | make | i have | we have | we still have | drop off |
-      drop it off | drop them off | everything
+      drop it off | drop them off | everything | let me know
       """
     :greeting => """
       hi | hey | hello | morning | good morning | good afternoon | good evening | thanks |
@@ -127,8 +127,10 @@ pub fn read_negated(words: [Text]) -> (Cue, Size)? {
     else => return none
   }
 
-  while words[at..] is ["you", "to", ..]
-      | ["to" | "want" | "need" | "have" | "mean" | "say" | "ask" | "ever" | "actually" | "really", ..] {
+  while words[at..] is ["you", "to", ..] | [
+    "to" | "want" | "need" | "have" | "mean" | "say" | "ask" | "ever" | "actually" | "really",
+    ..,
+  ] {
     at += 1
   }
 
@@ -145,8 +147,8 @@ fn read_denied_verb(words: [Text]) -> (Cue, Size)? {
   match words {
     ["forget", ..] => (:ask, 1)
     ["take" | "cross", "off", ..] => (:keep, 2)
-    ["take" | "cross", ..]
-      if words.first_where(it => it is "off" | "," | "." | "but") == "off" => (:keep, 1)
+    ["take" | "cross", ..] if words.first_where(it => it is "off" | "," | "." | "but") == "off" =>
+      (:keep, 1)
     ["off" | "found", ..] => none
     else => match try read_cue(words) {
       (:cancel, size) => (:keep, size)

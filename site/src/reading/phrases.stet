@@ -1,5 +1,5 @@
 // Splits a message into phrases, each of which is about one item at most.
-import ./terms { Term, has_content, has_cue, refers_back }
+import ./terms { Term, has_condition, has_content, has_cue, refers_back }
 
 // How a phrase follows the one before it.
 pub type Link = new_sentence | pause | joined
@@ -7,27 +7,32 @@ pub type Link = new_sentence | pause | joined
 // `lead` has the punctuation and the joining words that came before it.
 pub data Phrase { terms: List<Term> = [], link: Link, lead: List<Term> = [] }
 
+pub fn Phrase.runs_on(self) -> Bool { @link != :new_sentence and @lead.is_empty() }
+pub fn Phrase.is_set_off(self) -> Bool { @lead.any(it => it.kind is :cue(:stop | :pause)) }
 pub fn Phrase.is_led_by(self, text: Str) -> Bool { @lead.any(it => it.text == text) }
 
 pub fn split_phrases(terms: [Term]) -> List<Phrase> {
-  var phrases = List<Phrase>(), current = Phrase { link: :new_sentence }
+  var phrases = List<Phrase>(), current = Phrase { link: :new_sentence }, is_in_condition = false
   for at, term in terms {
     ahead = up_to_break(terms[at + 1..])
     if term.is_cue(:pause) and is_one_thought(current.terms, ahead) { continue }
 
     separator = link_made_by(term, current.terms)
     if separator is not none
-        or begins_phrase(term, current.terms, ahead)
+        or (meets_condition(term, current.terms, ahead, is_in_condition)
+          else begins_phrase(term, current.terms, ahead))
         or begins_exception(term, current, phrases, ahead) {
       link = separator else Link.pause
       if not current.terms.is_empty() {
         phrases.push(replace(edit current, Phrase { link }))
-      } else if current.link != :new_sentence {
+      } else if separator is not none and current.link != :new_sentence {
         current.link = link
       }
     }
 
     if separator is none { current.terms.push(term) } else { current.lead.push(term) }
+    is_in_condition =
+      term.is_condition() or (is_in_condition and term.kind is not :cue(:stop | :pause))
   }
 
   if not current.terms.is_empty() { phrases.push(current) }
@@ -70,7 +75,7 @@ fn link_made_by(term: Term, so_far: [Term]) -> Link? {
 // "Skip the apples, not the limes" is about two items, and swaps neither for the other.
 fn begins_exception(term: Term, current: Phrase, earlier: [Phrase], ahead: [Term]) -> Bool {
   if not term.is_cue(:instead_of) { return false }
-  if cancels(current.terms) { return not current.terms.any(it => it.is_condition()) }
+  if cancels(current.terms) { return not has_condition(current.terms) }
 
   // The same goes for "skip the apples and lemons, not the limes".
   current.link == :joined
@@ -91,7 +96,7 @@ fn cancels(terms: [Term]) -> Bool {
   not (starts_over and has_content(terms[at + 1..]))
 }
 
-fn is_only_name(terms: [Term]) -> Bool { terms.all(it => it.is_word() or it.is_cue(:filler)) }
+pub fn is_only_name(terms: [Term]) -> Bool { terms.all(it => it.is_word() or it.is_cue(:filler)) }
 
 // People often leave out the commas, as in "2 lb onions 3 lemons actually 4".
 fn begins_phrase(term: Term, so_far: [Term], ahead: [Term]) -> Bool {
@@ -106,6 +111,24 @@ fn begins_phrase(term: Term, so_far: [Term], ahead: [Term]) -> Bool {
       term.text is not ("a" | "an") and ahead.first()?.kind == :word(true)
     :amount(_, _) => begins_next_item(term, so_far, ahead)
     else => false
+  }
+}
+
+// Says whether a cancellation begins here, if it's next to a condition. One does in "if they're
+// hard skip them" and in "4 limes skip if hard", but not in "if the limes don't look good".
+fn meets_condition(term: Term, so_far: [Term], ahead: [Term], is_in_condition: Bool) -> Bool? {
+  is_verb = term.is_cue(:cancel) and term.text is not ("off" | "found" | "dont" | "do not")
+  next = ahead.first_where(it => not it.is_cue(:filler))
+  if not is_in_condition {
+    if not term.is_cue(:cancel) or not (try next).is_condition() { return none }
+    return is_verb and has_content(so_far)
+  }
+
+  match term.text {
+    "dont" | "do not" => next?.kind == :cue(:ask)
+    "no" if next?.kind == :word(false) => false
+    "take" => ahead.any(it => it.text == "off")
+    else => if is_verb { true } else { none }
   }
 }
 

@@ -4,32 +4,31 @@ import ../rules/matching { Catalog, is_only_preference }
 import ../rules/measure { one }
 import ../rules/names { Name }
 import ../rules/request { Intent, Quote, Request }
+import ./conditions { Part, with_conditions }
 import ./phrases { Phrase, before_aside, split_phrases }
-import ./terms { Term, has_content, has_cue, read_terms, refers_back }
+import ./terms { Term, has_condition, has_content, has_cue, read_terms, refers_back }
 
 // `sender` is the customer's name, so that a signature isn't taken for an item.
 pub fn read_requests(id: Int, message: Str, sender: Str, catalog: Catalog) -> List<Request> {
-  found = split_phrases(read_terms(message, catalog))
-  var requests = List<Request>()
-  for at, phrase in found {
+  var parts = List<Part>()
+  for phrase in split_phrases(read_terms(message, catalog)) {
     (start, end) = (phrase.terms[0].start, phrase.terms[phrase.terms.size - 1].end)
     var next = read_phrase(phrase.terms, Quote { message: id, start, words: message[start..end] })
     if is_signature(next, phrase.terms, sender) { next.intent = :chat }
-    if at > 0 and requests.last() is some(previous) {
-      next.intent = intent_after(found[at - 1], previous, phrase, next)
+    if parts.last() is some(previous) {
+      next.intent = intent_after(previous.phrase, previous.request, phrase, next)
 
       // "No wait, 8" is quoted whole, since "8" says little by itself.
-      if next.is_correction() and is_retraction(found[at - 1], previous) {
-        from = previous.quote.start
-        next.quote = Quote { message: id, start: from, words: message[from..end] }
-        _ = requests.pop()
+      if next.is_correction() and is_retraction(previous.phrase, previous.request) {
+        next.quote = next.quote.through(previous.request.quote, message)
+        if not has_condition(previous.phrase.terms) { _ = parts.pop() }
       }
     }
 
-    requests.push(next)
+    parts.push(Part { phrase, request: next })
   }
 
-  requests
+  with_conditions(parts, message, catalog)
 }
 
 fn is_signature(request: Request, terms: [Term], sender: Str) -> Bool {
@@ -43,7 +42,15 @@ fn intent_after(earlier: Phrase, previous: Request, phrase: Phrase, request: Req
   if request.intent is :chat | :note { return request.intent }
 
   is_same_sentence = phrase.link != :new_sentence
-  if is_same_sentence and has_cue(earlier.terms, :fallback) { return :mention }
+  if is_same_sentence and has_cue(earlier.terms, :fallback) {
+    // "If not ripe, skip them" is left for `with_conditions`.
+    return if request.intent == :cancel and earlier.terms[0].is_condition() {
+      :cancel
+    } else {
+      :mention
+    }
+  }
+
   if is_spared(earlier, previous, phrase, request) { return :keep }
   if request.intent != :want { return request.intent }
 
@@ -54,8 +61,12 @@ fn intent_after(earlier: Phrase, previous: Request, phrase: Phrase, request: Req
     if phrase.link == :joined and request.refers_back { return previous.intent }
   }
 
+  // The "brown" in "skip the limes if they're hard or brown" isn't a second item.
+  ends_condition =
+    has_condition(earlier.terms) and not phrase.is_set_off() and not request.refers_back
   if is_same_sentence
       and is_bare_name
+      and not ends_condition
       and previous.name is not none
       and previous.intent is :cancel | :cancel_if_listed {
     return if phrase.link == :joined and previous.intent == :cancel {
@@ -90,6 +101,13 @@ fn is_retraction(phrase: Phrase, request: Request) -> Bool {
 
 fn read_phrase(all: [Term], quote: Quote) -> Request {
   if has_cue(all, :fallback) { return Request { quote, intent: :note } }
+
+  // Nothing in a condition changes what's to be taken off.
+  if all.find_where(it => it.is_condition()) is some(at) {
+    request = read_phrase(all[..at], quote)
+    if request.may_take_off() { return request }
+  }
+
   correction = read_keep(all, quote)
     else read_resize(all, quote)
     else read_step(all, quote)

@@ -35,6 +35,7 @@ pub fn Term.is_condition(self) -> Bool {
 pub fn Term.is_break(self) -> Bool { @kind is :cue(:stop | :pause | :join) }
 
 pub fn has_cue(terms: [Term], cue: Cue) -> Bool { terms.any(it => it.is_cue(cue)) }
+pub fn has_condition(terms: [Term]) -> Bool { terms.any(it => it.is_condition()) }
 pub fn has_content(terms: [Term]) -> Bool { terms.any(it => it.is_content()) }
 
 pub fn refers_back(terms: [Term]) -> Bool { terms.any(it => it.text is "the" | "those" | "my") }

@@ -198,7 +198,18 @@ test "an item that's to be skipped on a condition stays, with a question" {
 }
 
 test "another item's condition doesn't hold a cancellation back" {
-  expect outcome("a dozen eggs | get 3 peaches if they look good, and skip the eggs") == "3 Peaches"
+  said = each(
+    "get 3 peaches if they look good, and skip the eggs",
+    "get 3 peaches if they look good and skip the eggs",
+    "get 3 peaches if they have ripe ones, skip the eggs",
+    "if they look good get 3 peaches, and skip the eggs",
+    "skip the eggs, if they have peaches get 3",
+    "skip the eggs, but if they look good, get 3 peaches",
+    "3 peaches, skip the eggs, call me if there's a problem",
+    "3 peaches, skip the eggs and let me know if there's a problem",
+    "3 peaches, skip the eggs. If I'm out leave it by the door",
+  )
+  expect outcome("a dozen eggs | {said}") == "3 Peaches"
 }
 
 test "nothing comes off on a condition, and the outright cancellation beside it still counts" (
@@ -213,7 +224,8 @@ test "nothing comes off on a condition, and the outright cancellation beside it 
   condition = one_of(
     "if they're hard|unless they're ripe|if not ripe|if they don't look good|if they have bruises"
       + "|if they're more than $2 each|if they're hard or brown|if it's no trouble|if you can"
-      + "|only if they're small|if the limes don't look good|if you can't find ripe ones",
+      + "|only if they're small|if the limes don't look good|if you can't find ripe ones"
+      + "|if the total goes over 50 dollars|if they only have 2 limes|if the store is out of lemons",
     choices[1],
   )
   request = one_of("R C|R, C|R (C)|C R|C, R|C then R", choices[2])
@@ -234,4 +246,40 @@ test "an item isn't swapped for another on a condition either" {
     "lemons instead if possible",
   )
   expect outcome("3 limes, {said}") == "3 Limes, ?"
+}
+
+fn answering(texts: Str, label: Str) -> Customer {
+  var customer = saying(texts)
+  choice = open_for(customer).flat_map(it => it.choices).first_where(it => it.label == label)
+    else panic("no such choice")
+  for quote in choice.quotes { customer.decide(quote, choice.decision) }
+  customer
+}
+
+test "items that share a condition are each asked about, and settled apart" {
+  said = each(
+    "skip the lemons and limes if they're hard",
+    "if they're hard, no lemons or limes",
+    "skip the lemons if they're hard and the limes if they're soft",
+  )
+  texts = "4 lemons, 3 limes | {said}"
+  expect outcome(texts) == "4 Lemons, 3 Limes, ?, ?"
+  expect outcome_for(answering(texts, "Take off the lemons")) == "3 Limes, ?"
+  expect outcome_for(answering(texts, "Keep the limes")) == "4 Lemons, 3 Limes, ?"
+}
+
+test "a condition may name the item" {
+  expect asked("4 lemons, 3 limes | if the lemons are hard, skip them")
+    == "You said “if the lemons are hard, skip them”. Should I still get the lemons?"
+  expect asked("4 lemons, 3 limes | if they only have small lemons, skip them").ends_with("lemons?")
+  expect asked("1 bag of peas, 1 lb beef, if it's frozen skip it").ends_with("beef?")
+}
+
+test "a condition outlasts a new amount, but not an outright answer" {
+  texts = "3 limes | skip the limes if they're hard"
+  expect outcome("{texts} | make it 6") == "6 Limes, ?"
+  expect outcome_for(answering("{texts} | make it 6", "Take off the limes")) == ""
+  expect outcome("{texts} | skip the limes") == ""
+  expect outcome("{texts} | skip the limes | 2 limes") == "2 Limes"
+  expect outcome("{texts} | don't skip the limes") == "3 Limes"
 }

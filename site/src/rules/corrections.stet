@@ -12,12 +12,13 @@ pub fn change_for(line: Line, request: Request) -> Change {
 
   // Nobody gets two amounts added together unless they asked for more.
   claim if result is :add(_) { request.intent == :more }
-  claim (result == :cancel) == (request.intent is :cancel | :cancel_if_listed)
+  claim (result == :cancel)
+    == (request.intent is :cancel | :cancel_if_listed and not request.is_conditional)
   claim if request.intent is :keep | :as_is { result == :keep }
 
   amount = amount_in_context(line, request)
   match request.intent {
-    :cancel | :cancel_if_listed => :cancel
+    :cancel | :cancel_if_listed => if request.is_conditional { :keep } else { :cancel }
     :keep | :as_is => :keep
     :more if not line.is_canceled => :add(if amount == :unstated { :vague } else { amount })
     else => if amount == :unstated { :keep } else { :set(amount) }

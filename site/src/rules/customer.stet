@@ -19,6 +19,7 @@ pub type Placement =
   | just_a_note
   | in_all
   | on_top
+  | keeps(line: Quote)
 
 pub Placement is Json
 

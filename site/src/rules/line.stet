@@ -16,8 +16,14 @@ pub type Change = set(Amount) | add(Amount) | keep | cancel
 pub data Mention { quote: Quote, change: Change, label: Text }
 
 // `wants` are the amounts that stand now, which add up. `history` is never shortened.
-pub data Line { item: Item, wants: List<Want>, is_canceled: Bool = false, history: List<Mention> }
-  where history.size > 0
+// `condition` is a request to take it off, if that has an "if" and hasn't been settled.
+pub data Line {
+  item: Item,
+  wants: List<Want>,
+  is_canceled: Bool = false,
+  condition: Quote? = none,
+  history: List<Mention>,
+} where history.size > 0
 
 pub fn Line.new(take item: Item, amount: Amount) -> Line {
   first = Mention { quote: item.quote, change: :set(amount), label: item.name.label }

@@ -38,6 +38,8 @@ fn Order.hear(edit self, take request: Request, answer: Answer, catalog: Catalog
   if request.intent == :chat { return }
   if answer.placement == :on_top { request.intent = :more }
   if answer.placement is some(:cancels(_)) { request.intent = :cancel }
+  if answer.placement is some(:keeps(_)) { request.intent = :keep }
+  if answer.placement is not none { request.is_conditional = false }
 
   item = item_of(request, answer, catalog)
   target = @target_of(request, item, answer, catalog)
@@ -46,7 +48,10 @@ fn Order.hear(edit self, take request: Request, answer: Answer, catalog: Catalog
   }
 
   @apply(request, item, target)
-  if answer.is_left_off and @topic is some(at) { @lines[at].is_canceled = true }
+  if answer.is_left_off and @topic is some(at) {
+    @lines[at].is_canceled = true
+    @lines[at].condition = none
+  }
 }
 
 fn item_of(request: Request, answer: Answer, catalog: Catalog) -> Item? {
@@ -67,12 +72,18 @@ fn Order.target_of(
 ) -> Target {
   if request.intent == :note or answer.placement == :just_a_note { return :nothing }
   if answer.placement == :new_item { return :new_line }
-  if answer.placement is some(:about(quote) | :cancels(quote))
+  if answer.placement is some(:about(quote) | :cancels(quote) | :keeps(quote))
       and @lines.find_where(it => it.first_quote() == quote) is some(at) {
     return :line(at)
   }
 
-  Context { lines: @lines, recent: @recent, topic: @topic, catalog }.target_of(request, item)
+  target =
+    Context { lines: @lines, recent: @recent, topic: @topic, catalog }.target_of(request, item)
+  match (target, item) {
+    (:line(at), some(named))
+      if request.is_conditional and renames(@lines[at].item, named, request) => :unsure([at])
+    else => target
+  }
 }
 
 fn is_repeat(line: Line, request: Request) -> Bool {
@@ -118,6 +129,10 @@ fn Order.apply(edit self, request: Request, item: Item?, target: Target) {
       }
 
       @lines[at].revise(change_for(@lines[at], request), request.quote)
+      if request.is_cancellation() or request.intent == :keep {
+        @lines[at].condition = if request.is_conditional { request.quote } else { none }
+      }
+
       @turn_to(at)
     }
     (:new_line, some(named)) => {

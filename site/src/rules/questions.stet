@@ -13,7 +13,13 @@ pub data Choice { label: Text, quotes: List<Quote>, decision: Decision }
 
 // Besides its choices, a question about a product takes any product as its answer, and one about an
 // amount or an assumption takes any count.
-pub type Subject = product(Item) | amount(Product) | assumption(Product) | repeat | meaning
+pub type Subject =
+  | product(Item)
+  | amount(Product)
+  | assumption(Product)
+  | repeat
+  | condition
+  | meaning
 
 pub data Question { quote: Quote, text: Text, subject: Subject, choices: List<Choice> }
 
@@ -33,6 +39,10 @@ pub fn questions_for(bag: Bag, catalog: Catalog, sold_out: [Int]) -> List<Questi
         questions.push(in_all_or_on_top(entry, want, repeat))
       }
     }
+  }
+
+  for line in bag.order.lines {
+    if line.condition is some(quote) { questions.push(keep_or_take_off(line, quote)) }
   }
 
   questions.sorted_by(it => (it.subject is :assumption(_), it.quote.message, it.quote.start))
@@ -142,6 +152,24 @@ fn in_all_or_on_top(entry: Entry, want: Want, repeat: Repeat) -> Question {
     choices: [
       Choice { label: "{later} in all", quotes: [want.quote], decision: :placement(:in_all) },
       Choice { label: "On top", quotes: [want.quote], decision: :placement(:on_top) },
+    ],
+  }
+}
+
+// The item is taken off as of its latest words, or else those would bring it back.
+fn keep_or_take_off(line: Line, quote: Quote) -> Question {
+  name = line.item.name.label
+  Question {
+    quote,
+    text: "You said “{quote.words}”. Should I still get the {name}?",
+    subject: :condition,
+    choices: [
+      Choice { label: "Take off the {name}", quotes: [line.latest().quote], decision: :leave_off },
+      Choice {
+        label: "Keep the {name}",
+        quotes: [quote],
+        decision: :placement(:keeps(line.first_quote())),
+      },
     ],
   }
 }

@@ -6,6 +6,13 @@ import ./names { Name }
 // A customer's own words, with the id of their message and the byte that they start at.
 pub data Quote is Json { message: Int, start: Size, words: Text }
 
+// One quote that takes in both of these, and whatever the message has between them.
+pub fn Quote.through(self, other: Quote, text: Str) -> Quote {
+  start = min(@start, other.start)
+  end = max(@start + @words.size, other.start + other.words.size)
+  Quote { message: @message, start, words: text[start..end] }
+}
+
 pub type Intent =
   | want              // "two pounds of onions"
   | also              // "also oat milk"
@@ -30,6 +37,14 @@ pub data Request {
   is_amount_first: Bool = false,
   // "The bread" is one that's been mentioned already.
   refers_back: Bool = false,
+  // It would take an item off, but has its own "if" or "unless".
+  is_conditional: Bool = false,
 }
 
 pub fn Request.is_correction(self) -> Bool { @intent is :change | :redo | :swap(_) }
+pub fn Request.is_cancellation(self) -> Bool { @intent is :cancel | :cancel_if_listed }
+
+// "Limes instead" takes off whatever the limes replace.
+pub fn Request.may_take_off(self) -> Bool {
+  @is_cancellation() or (@intent is :swap(_) | :redo and @name is not none)
+}

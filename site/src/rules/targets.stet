@@ -86,7 +86,7 @@ fn Context.is_reply(self, later: Item, earlier: Item) -> Bool {
 
 fn Context.corrected_line(self, item: Item, request: Request) -> Target {
   same = @same_lines(item)
-  among: List<Size> = if request.intent == :keep { @recent } else { @active() }
+  among = @recent.filter(at => request.intent == :keep or not @lines[at].is_canceled)
 
   // "The onions" may be a nickname of the yellow ones, but not if red ones were ordered too.
   fuller = among.filter(at => item.name.is_within(@lines[at].item.name))
@@ -117,7 +117,7 @@ fn Context.kept_line(self, request: Request, item: Item?) -> Target {
 
 // "Don't cancel that" may be about anything that was taken off.
 fn Context.kept_topic(self, request: Request) -> Target {
-  off = @recent.filter(at => @lines[at].is_canceled)
+  off = @recent.filter(at => @lines[at].is_canceled or @lines[at].condition is not none)
   if request.intent == :keep and off.any(at => @topic != at) { return :unsure(off) }
   if @topic is some(at) { :line(at) } else { :nothing }
 }

@@ -22,7 +22,7 @@ pub fn fate_of(mention: Mention, entry: Entry) -> Fate {
     return :superseded
   }
 
-  if entry.outcome is not :buy(_) { return :unclear }
+  if entry.outcome is not :buy(_) or entry.line.condition == mention.quote { return :unclear }
   if is_first { :stands } else { :correction }
 }
 
@@ -40,9 +40,13 @@ pub fn pieces_of(message: Message, bag: Bag) -> List<Piece> {
   for (quote, fate, entry) in marks
       .filter(it => it.0.message == message.id)
       .sorted_by(it => it.0.start) {
-    pieces.push(Piece { text: message.text[done..quote.start] })
-    pieces.push(Piece { text: quote.words, fate, entry })
-    done = quote.start + quote.words.size
+    // Quotes overlap if they share a condition.
+    (start, end) = (max(done, quote.start), quote.start + quote.words.size)
+    if end <= start { continue }
+
+    pieces.push(Piece { text: message.text[done..start] })
+    pieces.push(Piece { text: message.text[start..end], fate, entry })
+    done = end
   }
 
   pieces + [Piece { text: message.text[done..] }]

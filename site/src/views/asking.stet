@@ -63,6 +63,7 @@ view QuestionCard(customer: Int, question: Question) {
         :product(_) | :amount(_) => <span class="badge warning">"Off the list until answered"</span>
         :meaning => <span class="badge warning">"Not applied yet"</span>
         :assumption(_) => <span class="badge">"One package for now"</span>
+        :condition => <span class="badge">"On the list for now"</span>
         :repeat => <span class="badge">"The later amount for now"</span>
       }
     </div>

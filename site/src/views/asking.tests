@@ -1,5 +1,5 @@
 import test_tabs { css, open_tab }
-import ../steps { add_customer, after_message, go_to, packages }
+import ../steps { add_customer, add_message, after_message, go_to, packages }
 
 with test_tabs
 
@@ -70,4 +70,20 @@ test "a remark can turn out to be a cancellation" {
   tab = after_message("6 eggs, 2 limes. Oh, we have eggs", "Questions")
   tab.click("Take off the eggs")
   expect packages(tab) == ["Taken off", "2 loose"]
+}
+
+test "an item that's skipped on a condition stays on the walk until it's taken off" {
+  tab = after_message("4 avocados", "Messages")
+  add_message(tab, "skip the avocados if they aren't ripe")
+  go_to(tab, "Walk")
+  expect tab.texts(css(".total")) == ["4 loose"]
+  expect tab.texts(css(".stop q")) == ["4 avocados", "skip the avocados if they aren't ripe"]
+  expect tab.is_visible("1 question could still change this list.")
+
+  tab.click("See questions")
+  expect tab.is_visible("On the list for now")
+  tab.click("Take off the avocados")
+  expect tab.is_visible("Nothing to ask")
+  go_to(tab, "Walk")
+  expect tab.is_visible("Nothing to pick up yet")
 }

@@ -1,0 +1,189 @@
+// Works out which requests to take an item off have an "if" or an "unless" of their own. Where a
+// condition could belong to either of two requests, it's given to both, so that they're asked
+// about.
+import ../rules/matching { Catalog }
+import ../rules/names { Name }
+import ../rules/request { Request }
+import ./phrases { Phrase, before_aside, is_only_name }
+import ./terms { has_cue }
+
+// A phrase, and what it has been read as.
+pub data Part { phrase: Phrase, request: Request }
+
+// A condition begins at term `mark` of part `first`, and runs to the end of part `last`.
+data Condition { first: Size, mark: Size, last: Size }
+
+const longest_afterthought = 5
+
+// Marks each such request, and quotes it together with its condition.
+pub fn with_conditions(parts: [Part], message: Str, catalog: Catalog) -> List<Request> {
+  var requests = parts.map(it => it.request)
+  for first, part in parts {
+    mark = part.phrase.terms.find_where(it => it.is_condition()) else continue
+    var last = first
+    while last + 1 < parts.size and extends_condition(parts[last], parts[last + 1]) { last += 1 }
+
+    condition = Condition { first, mark, last }
+    for owner in condition.earlier_owners(parts) + condition.later_owners(parts) {
+      // One condition is enough, and a second could give two requests the same quote.
+      if requests[owner].is_conditional { continue }
+
+      for at in first..=max(last, owner) {
+        if condition.takes_in(parts, at) { requests[at].intent = :chat }
+      }
+
+      edit request = requests[owner]
+      request.is_conditional = true
+      request.quote = request.quote
+        .through(part.request.quote, message)
+        .through(parts[last].request.quote, message)
+      if request.name is none and (owner > first or parts[..owner].all(it => it.is_talk())) {
+        request.name = condition.subject(parts, catalog)
+      }
+    }
+  }
+
+  requests
+}
+
+// Whether these words ask for nothing that the page can make out.
+fn Part.is_talk(self) -> Bool {
+  if @request.intent is :chat | :note | :mention { return true }
+  if @request.may_take_off() or (@request.name is not none and @request.amount.is_definite()) {
+    return false
+  }
+
+  not before_aside(@phrase.terms).any(
+    it => it.is_known_word() or (it.kind is :cue(:ask | :redo | :keep) and not it.is_condition())
+  )
+}
+
+// No condition ends as "if you" or "if there are" does.
+fn Part.is_unfinished(self) -> Bool {
+  last = @phrase.terms[@phrase.terms.size - 1].text
+  last is "you" | "they" | "theyre" | "theres" | "is" | "are" | "the" | "to" | "than" | "over"
+}
+
+// Whether this goes on with a list, as "and limes" or "not the limes" does after "skip the apples".
+fn Part.goes_on_with_list(self) -> Bool {
+  @phrase.link != :new_sentence
+    and @request.intent is :cancel | :cancel_if_listed | :keep | :chat
+    and not before_aside(@phrase.terms).any(it => it.kind is :cue(:cancel | :no | :keep))
+}
+
+// "If you | get limes" and "if they're hard | or brown" were cut as though they were two requests.
+fn extends_condition(earlier: Part, part: Part) -> Bool {
+  if part.request.may_take_off() { return false }
+  if part.phrase.runs_on() {
+    return part.is_talk() or earlier.is_unfinished() or earlier.phrase.terms.last()?.text == "can"
+  }
+
+  part.is_talk() and is_only_name(part.phrase.terms) and not part.phrase.is_set_off()
+}
+
+// Whether the condition has a phrase to itself, unlike the one in "3 peaches if they look good".
+fn Condition.is_free(self, parts: [Part]) -> Bool {
+  part = parts[@first]
+  part.request.intent == :chat
+    or part.phrase.terms[..@mark].all(it => it.kind is :cue(:filler | :also | :change | :greeting))
+}
+
+// Whether a part of the quote is only the condition's own words, and so isn't a request.
+fn Condition.takes_in(self, parts: [Part], at: Size) -> Bool {
+  if @first < at <= @last and parts[at - 1].is_unfinished() { return true }
+  if not parts[at].is_talk() { return false }
+  if at == @first { return @is_free(parts) }
+
+  terms = parts[at].phrase.terms
+  at <= @last or is_only_name(terms) or terms[0].is_condition()
+}
+
+// Finds the requests in "skip the apples and limes if they're soft".
+fn Condition.earlier_owners(self, parts: [Part]) -> List<Size> {
+  var at = @first
+  if @is_free(parts) {
+    if at == 0 or not @looks_back(parts) { return [] }
+    at -= 1
+  }
+
+  var owners: List<Size> = [at]
+  while at > 0 and parts[at].goes_on_with_list() {
+    at -= 1
+    owners.push(at)
+  }
+
+  owners.filter(it => parts[it].request.may_take_off())
+}
+
+// Whether a free condition may be about what came before it.
+fn Condition.looks_back(self, parts: [Part]) -> Bool {
+  phrase = parts[@first].phrase
+  if phrase.runs_on() { return true }
+
+  rest = parts[@last + 1..]
+  sentence = rest[..rest.find_where(it => it.phrase.link == :new_sentence) else rest.size]
+  if sentence.first_where(it => not it.is_talk()) is some(next) and next.phrase.link != :joined {
+    // "If they have mangoes, get 2" is whole by itself.
+    needs_condition =
+      next.phrase.runs_on() or (next.request.intent == :want and next.request.name is none)
+    return phrase.link == :pause and not phrase.is_led_by("but") and not needs_condition
+  }
+
+  // "If it's not too late." is an afterthought, but "If I'm out leave it by the door." isn't.
+  phrase.link == :pause
+    or phrase.terms[..=@mark].any(it => it.text is "only" | "unless" | "except if")
+    or (parts[@first..=@last].all(it => it.is_talk())
+      and sentence.all(it => it.request.intent == :chat)
+      and phrase.terms.size <= longest_afterthought)
+}
+
+// Finds the requests in "if they're soft, skip the apples and limes".
+fn Condition.later_owners(self, parts: [Part]) -> List<Size> {
+  own = parts[@first]
+  is_free = @is_free(parts)
+  host = if is_free and own.phrase.runs_on() { parts[@first - 1] } else { own }
+
+  // A condition that follows a request ends at the next break. One that comes first, as that of a
+  // second choice does, goes on past any comma until it has met a request for something else.
+  is_second_choice = has_cue(own.phrase.terms, :fallback) and not host.request.may_take_off()
+  follows_request = (not is_free or own.phrase.runs_on()) and not is_second_choice
+  var owners = List<Size>(), is_spent = false
+  for at in @last + 1..parts.size {
+    Part { phrase, request } = parts[at]
+    if phrase.link == :new_sentence { break }
+
+    is_new_clause = if follows_request {
+      not phrase.runs_on()
+    } else {
+      phrase.is_set_off() and (is_spent or phrase.link == :joined)
+    }
+
+    if is_new_clause and not parts[at].goes_on_with_list() and not parts[at].is_about(host) {
+      break
+    }
+
+    if request.may_take_off() {
+      owners.push(at)
+    } else if not parts[at].is_talk() and not is_only_name(phrase.terms) {
+      is_spent = true
+    }
+  }
+
+  owners
+}
+
+// The "skip them" in "4 avocados if they're hard, skip them" is about the same item.
+fn Part.is_about(self, earlier: Part) -> Bool {
+  if @phrase.link == :joined or has_cue(@phrase.terms, :change) { return false }
+  name = @request.name else return true
+  earlier.request.name is some(other) and name.is_within(other)
+}
+
+// "If the bread is stale" says what "skip it" is about, but "if it's frozen" doesn't.
+fn Condition.subject(self, parts: [Part], catalog: Catalog) -> Name? {
+  terms = parts[@first..=@last].flat_map(it => it.phrase.terms)
+  from = @mark + try terms[@mark..].find_where(it => it.is_known_word())
+  size = terms[from..].find_where(it => not it.is_known_word()) else (terms.size - from)
+  name = Name(terms[from..from + size].map(it => it.text).join(" "))
+  if terms[from - 1].text == "the" or catalog.find(name) is :certain(_) { name } else { none }
+}
