@@ -283,3 +283,26 @@ test "a condition outlasts a new amount, but not an outright answer" {
   expect outcome("{texts} | skip the limes | 2 limes") == "2 Limes"
   expect outcome("{texts} | don't skip the limes") == "3 Limes"
 }
+
+fn offered(texts: Str) -> List<Text> {
+  open_for(saying(texts)).flat_map(it => it.choices).map(it => it.label)
+}
+
+test "a correction 'for' another item on the list changes neither, and offers both" {
+  texts = "2 lb onions, 1 lb carrots | make it 5 lb for the onions"
+  expect outcome(texts) == "1 Yellow onions, 1 Carrots, ?"
+  expect offered(texts) == ["The onions", "The carrots", "It's just a note"]
+  expect outcome_for(answering(texts, "The onions")) == "3 Yellow onions, 1 Carrots"
+  expect outcome_for(answering(texts, "The carrots")) == "1 Yellow onions, 5 Carrots"
+}
+
+test "a correction 'for' anything else goes ahead" {
+  said = each(
+    "make it 5 for the party",
+    "make it 5 lb for the carrots",
+    "make it 5 lb for the spaghetti",
+    "make it 5 lb for the onion soup",
+    "make the carrots 5 lb for the onions",
+  )
+  expect outcome("2 lb onions, 1 lb carrots | {said}") == "1 Yellow onions, 5 Carrots"
+}
