@@ -306,3 +306,24 @@ test "a correction 'for' anything else goes ahead" {
   )
   expect outcome("2 lb onions, 1 lb carrots | {said}") == "1 Yellow onions, 5 Carrots"
 }
+
+test "a correction never quietly changes another item than the one it names" (
+  manner: Manner,
+  count: Few,
+  choices: [u8; 3],
+) {
+  correction = one_of(
+    "make it N lb|make that N|actually N pounds|no wait, N lb|change it to N lb|N lb instead of 2"
+      + "|change it from 2 to N lb|increase it by N lb|another N lb",
+    choices[0],
+  ).replace("N", "{count}")
+  item = one_of("the onions|onions|my red onions|the pasta|the 2 lb of onions", choices[1])
+  said = one_of("C for I|C, for I|for I C|for I, C|C for I tonight|C for I if you can", choices[2])
+    .replace("C", correction)
+    .replace("I", item)
+
+  texts = "2 lb red onions, 1 lb spaghetti, 1 lb carrots | {manner.around(said)}"
+  expect outcome(texts) == "4 Red onions, 1 Spaghetti, 1 Carrots, ?"
+  named = if item == "the pasta" { "The spaghetti" } else { "The red onions" }
+  expect offered(texts) == [named, "The carrots", "It's just a note"]
+}
