@@ -103,6 +103,7 @@ fn begins_phrase(term: Term, so_far: [Term], ahead: [Term]) -> Bool {
   is_in_aside = has_cue(so_far, :aside) and not has_cue(so_far, :swap)
   match term.kind {
     :cue(:fallback) => true
+    :cue(:swap) if ahead.any(it => it.text == "by") => is_in_aside or is_complete(so_far, term)
     :cue(:ask | :also | :more | :change | :redo | :swap | :cancel | :keep | :as_is | :no) =>
       has_content(before_aside(ahead)) and (is_in_aside or is_complete(so_far, term))
     :amount(_, _) if awaits_amount(so_far) => false
@@ -132,10 +133,13 @@ fn meets_condition(term: Term, so_far: [Term], ahead: [Term], is_in_condition: B
   }
 }
 
+// The amount isn't a new item in "drop the onions by 1 lb" or "make it 3 for the 2 lb of onions".
 fn awaits_amount(so_far: [Term]) -> Bool {
   match so_far.last()?.text {
     some("from" | "to" | "by") => so_far.any(it => it.can_resize() or it.is_cue(:as_is))
     some("for" | "with") => has_cue(so_far, :as_is)
+    some("the") =>
+      so_far is [.., before, _] and before.text == "for" and not so_far.any(it => it.is_word())
     else => false
   }
 }

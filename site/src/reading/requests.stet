@@ -6,6 +6,7 @@ import ../rules/names { Name }
 import ../rules/request { Intent, Quote, Request }
 import ./conditions { Part, with_conditions }
 import ./phrases { Phrase, before_aside, split_phrases }
+import ./purposes { add_purposes }
 import ./terms { Term, has_condition, has_content, has_cue, read_terms, refers_back }
 
 // `sender` is the customer's name, so that a signature isn't taken for an item.
@@ -28,6 +29,7 @@ pub fn read_requests(id: Int, message: Str, sender: Str, catalog: Catalog) -> Li
     parts.push(Part { phrase, request: next })
   }
 
+  add_purposes(edit parts, message)
   with_conditions(parts, message, catalog)
 }
 
@@ -249,7 +251,13 @@ fn plain_step(step: [Term]) -> Amount? {
 // Reads "limes instead of lemons", "swap the lemons for limes" or "3 lb, not 2".
 fn read_swap(terms: [Term], quote: Quote) -> Request? {
   if terms.find_where(it => it.is_cue(:instead_of)) is some(at) {
-    return replacing(terms[at + 1..], terms[..at], quote)
+    (latter, former) = (terms[..at], terms[at + 1..])
+
+    // The carrots aren't the item in "make it 5 lb for the onions, not the carrots".
+    rules_out = refers_back(former)
+      and latter.any(it => it.is_known_word())
+      and read_name(before_aside(latter)) is none
+    return replacing(if rules_out { former[..0] } else { former }, latter, quote)
   }
 
   from = try terms.find_where(it => it.is_cue(:swap))

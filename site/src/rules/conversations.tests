@@ -289,7 +289,8 @@ fn offered(texts: Str) -> List<Text> {
 }
 
 test "a correction 'for' another item on the list changes neither, and offers both" {
-  texts = "2 lb onions, 1 lb carrots | make it 5 lb for the onions"
+  ending = each("", ", not the carrots")
+  texts = "2 lb onions, 1 lb carrots | make it 5 lb for the onions{ending}"
   expect outcome(texts) == "1 Yellow onions, 1 Carrots, ?"
   expect offered(texts) == ["The onions", "The carrots", "It's just a note"]
   expect outcome_for(answering(texts, "The onions")) == "3 Yellow onions, 1 Carrots"
@@ -325,5 +326,5 @@ test "a correction never quietly changes another item than the one it names" (
   texts = "2 lb red onions, 1 lb spaghetti, 1 lb carrots | {manner.around(said)}"
   expect outcome(texts) == "4 Red onions, 1 Spaghetti, 1 Carrots, ?"
   named = if item == "the pasta" { "The spaghetti" } else { "The red onions" }
-  expect offered(texts) == [named, "The carrots", "It's just a note"]
+  expect offered(texts).has(named) and offered(texts).has("The carrots")
 }

@@ -3,8 +3,9 @@
 import ./amount { Amount }
 import ./line { Item, Line }
 import ./matching { Catalog }
+import ./names { Name }
 import ./product { Product }
-import ./request { Request }
+import ./request { Quote, Request }
 import ./rounding { bulk, need }
 
 // Lines are given by their positions.
@@ -14,7 +15,30 @@ pub type Target = line(Size) | new_line | unsure(List<Size>) | nothing
 // `topic` is that line, unless the customer has gone on to something else since.
 pub data Context { lines: [Line], recent: [Size], topic: Size?, catalog: read Catalog }
 
+// "Make it 3 lb for the spaghetti" may be about the spaghetti, or about the beef that goes with it.
 pub fn Context.target_of(self, request: Request, item: Item?) -> Target {
+  target = @plain_target(request, item)
+  lines: List<Size> = match target {
+    :line(at) => [at]
+    :unsure(several) => several
+    :new_line | :nothing => return target
+  }
+
+  named = request.purposes.flat_map(name => @lines_called(name, request.quote))
+  others = @recent.filter(at => named.has(at) and not lines.has(at))
+  if others.is_empty() { target } else { :unsure(lines + others) }
+}
+
+// "The onions" may be the red ones, but "the onion soup" isn't any of them.
+fn Context.lines_called(self, name: Name, quote: Quote) -> List<Size> {
+  item = Item { name, found: @catalog.find(name), quote }
+  same = @same_lines(item)
+  if not same.is_empty() { return same }
+
+  @recent.filter(at => could_be_same(@lines[at].item, item) or @lines[at].item.name.ends_like(name))
+}
+
+fn Context.plain_target(self, request: Request, item: Item?) -> Target {
   if request.intent is :keep | :as_is { return @kept_line(request, item) }
 
   named = item else return @target_of_unnamed(request)
