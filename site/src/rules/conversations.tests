@@ -328,3 +328,25 @@ test "a correction never quietly changes another item than the one it names" (
   named = if item == "the pasta" { "The spaghetti" } else { "The red onions" }
   expect offered(texts).has(named) and offered(texts).has("The carrots")
 }
+
+test "an item that's named only to be left alone is left alone" {
+  said = each(
+    "skip the lemons, but please not the limes",
+    "skip the lemons, just the limes please",
+    "not the limes, skip the lemons",
+    "no lemons, not the limes",
+    "don't take the lemons and limes off",
+    "don't you dare skip the limes",
+    "change the lemons from 6 to 10, not the limes",
+    "make the lemons 10, not the limes",
+  )
+  expect outcome("3 limes, 6 lemons | {said}").starts_with("3 Limes")
+}
+
+test "small words and word order don't change which item gets which amount" {
+  order = "6 lemons, 3 limes"
+  expect outcome("{order} | drop the lemons from 6 to just 4") == "4 Lemons, 3 Limes"
+  expect outcome("{order} | increase the lemons by about 2") == "8 Lemons, 3 Limes"
+  expect outcome("{order} | increase by 2 lemons") == "8 Lemons, 3 Limes"
+  expect outcome("{order} | change it to 0 for the lemons") == "6 Lemons, 3 Limes, ?"
+}
