@@ -58,7 +58,7 @@ test "a new amount takes effect, whatever is said of the old one" (
     "| from {before}| from 7| from {before} limes| from a few| from 5-6| from what I said| {before}",
     choices[1],
   )
-  to = one_of("to|up to|down to", choices[2])
+  to = one_of("to|up to|down to|to just|to about", choices[2])
   why = one_of("| for the party| if they're good", choices[3])
   said = manner.around("{verb} the limes{from} {to} {after}{why}")
   expect outcome("{before} limes, 1 lb beef | {said}") == "{after} Limes, 1 Ground beef"
@@ -167,7 +167,17 @@ test "a change that's not to be made isn't made" {
 test "what a cancellation spares stays as it was, and the rest comes off" {
   verb = each("skip", "cancel", "drop", "take off", "don't get", "never mind")
   (items, left) = each(("the peaches", "4 Lemons, 3 Limes"), ("the peaches and lemons", "3 Limes"))
-  link = each(", not", " not", " but not", ", but not", " and not", ". Not", " instead of")
+  link = each(
+    ", not",
+    " not",
+    " but not",
+    ", but not",
+    ", just not",
+    " but please not",
+    " and not",
+    ". Not",
+    " instead of",
+  )
   expect outcome("6 peaches, 4 lemons, 3 limes | {verb} {items}{link} the limes") == left
 }
 
