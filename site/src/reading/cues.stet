@@ -122,13 +122,14 @@ pub fn read_cue(words: [Text]) -> (Cue, Size)? {
 pub fn read_negated(words: [Text]) -> (Cue, Size)? {
   var at: Size = match words {
     ["no", "need", "to", ..] => 3
-    ["do" | "did", "not", ..] => 2
+    ["do" | "did" | "should", "not", ..] => 2
     ["dont" | "didnt" | "shouldnt" | "never" | "not", ..] => 1
     else => return none
   }
 
-  while words[at..] is ["you", "to", ..] | [
-    "to" | "want" | "need" | "have" | "mean" | "say" | "ask" | "ever" | "actually" | "really",
+  while words[at..] is ["you", "to" | "dare", ..] | [
+    "to" | "want" | "need" | "have" | "mean" | "say" | "ask" | "dare" | "ever" | "actually"
+      | "really",
     ..,
   ] {
     at += 1

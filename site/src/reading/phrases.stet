@@ -54,7 +54,7 @@ fn is_one_thought(so_far: [Term], ahead: [Term]) -> Bool {
     return is_about_item or so_far.any(it => it.can_resize())
   }
 
-  has_content(so_far) and first.is_cue(:instead_of) and not cancels(so_far)
+  has_content(so_far) and first.is_cue(:instead_of) and not takes_exception(so_far, ahead)
 }
 
 fn link_made_by(term: Term, so_far: [Term]) -> Link? {
@@ -75,7 +75,7 @@ fn link_made_by(term: Term, so_far: [Term]) -> Link? {
 // "Skip the apples, not the limes" is about two items, and swaps neither for the other.
 fn begins_exception(term: Term, current: Phrase, earlier: [Phrase], ahead: [Term]) -> Bool {
   if not term.is_cue(:instead_of) { return false }
-  if cancels(current.terms) { return not has_condition(current.terms) }
+  if takes_exception(current.terms, ahead) { return not has_condition(current.terms) }
 
   // The same goes for "skip the apples and lemons, not the limes".
   current.link == :joined
@@ -85,6 +85,21 @@ fn begins_exception(term: Term, current: Phrase, earlier: [Phrase], ahead: [Term
     and earlier.last_where(it => it.link == :new_sentence or not is_only_name(it.terms))
       is some(first)
     and cancels(first.terms)
+}
+
+// A "not" can't make a swap of "skip the apples", or of "make the apples 10".
+fn takes_exception(terms: [Term], ahead: [Term]) -> Bool {
+  cancels(terms)
+    or (changes_named_item(terms)
+      and refers_back(ahead)
+      and not ahead.any(it => it.is_firm_amount()))
+}
+
+pub fn changes_named_item(terms: [Term]) -> Bool {
+  verb =
+    terms.find_where(it => it.is_cue(:swap) or it.text is "make the" | "make my") else return false
+  terms[verb..].first_where(it => it.is_word() or it.text is "to" | "for" | "with")?.kind
+    is some(:word(_))
 }
 
 // "Scratch that get limes" and "never mind get limes" go on to something else.

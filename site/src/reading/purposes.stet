@@ -8,7 +8,7 @@ import ./terms { Term, has_content }
 pub fn add_purposes(edit parts: List<Part>, message: Str) {
   for at in 0..parts.size {
     request = parts[at].request
-    changes_amount = request.is_correction() or request.intent == :more
+    changes_amount = request.is_correction() or request.intent is :more | :cancel
     if not changes_amount or request.name is not none { continue }
 
     parts[at].request.purposes = purposes_in(parts[at].phrase.terms)

@@ -5,9 +5,9 @@ import ../rules/measure { one }
 import ../rules/names { Name }
 import ../rules/request { Intent, Quote, Request }
 import ./conditions { Part, with_conditions }
-import ./phrases { Phrase, before_aside, split_phrases }
+import ./phrases { Phrase, before_aside, changes_named_item, split_phrases }
 import ./purposes { add_purposes }
-import ./terms { Term, has_condition, has_content, has_cue, read_terms, refers_back }
+import ./terms { Term, has_condition, has_content, has_cue, read_terms, refers_back, after_fillers }
 
 // `sender` is the customer's name, so that a signature isn't taken for an item.
 pub fn read_requests(id: Int, message: Str, sender: Str, catalog: Catalog) -> List<Request> {
@@ -24,6 +24,16 @@ pub fn read_requests(id: Int, message: Str, sender: Str, catalog: Catalog) -> Li
         next.quote = next.quote.through(previous.request.quote, message)
         if not has_condition(previous.phrase.terms) { _ = parts.pop() }
       }
+    }
+
+    // "Not the limes, skip the apples" has its exception first.
+    if next.intent == :cancel
+        and has_cue(phrase.terms, :cancel)
+        and phrase.link == :pause
+        and edit parts.last() is some(before)
+        and before.request.intent == :cancel
+        and is_exception(before.phrase) {
+      before.request.intent = :keep
     }
 
     parts.push(Part { phrase, request: next })
@@ -53,7 +63,10 @@ fn intent_after(earlier: Phrase, previous: Request, phrase: Phrase, request: Req
     }
   }
 
-  if is_spared(earlier, previous, phrase, request) { return :keep }
+  if is_spared(earlier, previous, phrase, request) {
+    return if previous.is_correction() { :as_is } else { :keep }
+  }
+
   if request.intent != :want { return request.intent }
 
   is_bare_name = request.amount == :unstated and not has_cue(phrase.terms, :ask)
@@ -69,6 +82,7 @@ fn intent_after(earlier: Phrase, previous: Request, phrase: Phrase, request: Req
   if is_same_sentence
       and is_bare_name
       and not ends_condition
+      and phrase.terms[0].text != "just"
       and previous.name is not none
       and previous.intent is :cancel | :cancel_if_listed {
     return if phrase.link == :joined and previous.intent == :cancel {
@@ -86,13 +100,23 @@ fn intent_after(earlier: Phrase, previous: Request, phrase: Phrase, request: Req
 // The limes stay in "skip the apples, not the limes" and "don't skip the apples or drop the limes".
 fn is_spared(earlier: Phrase, previous: Request, phrase: Phrase, request: Request) -> Bool {
   if previous.intent is :keep | :as_is {
-    return request.intent == :cancel and (phrase.is_led_by("or") or phrase.is_led_by("nor"))
+    // "Don't take the apples and limes off" has just one verb.
+    shares_verb = phrase.link == :joined
+      and phrase.terms.first_where(it => it.text == "take" or it.is_cue(:cancel))?.text == "off"
+    return request.intent == :cancel
+      and (shares_verb or phrase.is_led_by("or") or phrase.is_led_by("nor"))
   }
 
-  (previous.intent is :cancel | :cancel_if_listed or has_cue(earlier.terms, :cancel))
+  (previous.is_cancellation()
+      or has_cue(earlier.terms, :cancel)
+      or changes_named_item(earlier.terms))
     and not is_refusal(earlier.terms)
-    and phrase.terms[0].is_cue(:instead_of)
+    and is_exception(phrase)
     and request.name is not none
+}
+
+fn is_exception(phrase: Phrase) -> Bool {
+  after_fillers(phrase.terms).first()?.kind == :cue(:instead_of)
     and not phrase.terms.any(it => it.text == "either")
 }
 
@@ -150,6 +174,11 @@ fn stray_amount(aside: [Term]) -> Amount? {
 }
 
 fn read_without_item(all: [Term], quote: Quote) -> Request {
+  terms = before_aside(all)
+  if is_made_none(terms) and all.get(terms.size)?.text == "for" {
+    return Request { quote, intent: :cancel }
+  }
+
   // "For breakfast bagels" may be an order that's missing its comma.
   if all.last()?.kind == :word(true) { return read_remark(all, quote) }
   if has_content(all) or has_cue(all, :remark) and not has_cue(all, :cancel) {
@@ -165,9 +194,10 @@ fn read_without_item(all: [Term], quote: Quote) -> Request {
     return Request { quote, intent: if is_sweeping(all) { :mention } else { :cancel } }
   }
 
-  is_made_none = has_cue(all, :redo) and all.last()?.kind == :cue(:no)
-  Request { quote, intent: if is_made_none { :cancel } else { :chat } }
+  Request { quote, intent: if is_made_none(all) { :cancel } else { :chat } }
 }
+
+fn is_made_none(terms: [Term]) -> Bool { has_cue(terms, :redo) and terms.last()?.kind == :cue(:no) }
 
 fn is_sweeping(terms: [Term]) -> Bool {
   terms.any(it => it.text is "all" | "order" | "list" or it.is_cue(:remark))
@@ -202,15 +232,16 @@ fn read_resize(terms: [Term], quote: Quote) -> Request? {
   verb = try terms.find_where(it => it.can_resize())
   if has_cue(before_aside(terms), :instead_of) { return none }
 
-  for at in verb + 1..terms.size - 1 {
+  for at in verb + 1..terms.size {
     if terms[at].text != "to" { continue }
 
     (former, latter) = (terms[..at], before_aside(terms[at + 1..]))
-    if terms[at + 1].is_cue(:no) and not has_content(latter) {
+    first = after_fillers(latter).first() else continue
+    if first.is_cue(:no) and not has_content(latter) {
       return Request { ..read_item(before_aside(former), quote), intent: :cancel }
     }
 
-    if terms[at + 1].is_firm_amount() and before_aside(former).any(it => it.is_known_word()) {
+    if first.is_firm_amount() and before_aside(former).any(it => it.is_known_word()) {
       return replacing(former, latter, quote)
     }
   }
@@ -222,11 +253,13 @@ fn read_resize(terms: [Term], quote: Quote) -> Request? {
 // that includes one with no verb of its own, as in "and the limes by 1".
 fn read_step(terms: [Term], quote: Quote) -> Request? {
   at = try terms.find_where(it => it.text == "by")
-  (subject, step) = (before_aside(terms), before_aside(terms[at + 1..]))
+  (subject, step) = (before_aside(terms), after_fillers(before_aside(terms[at + 1..])))
   size = try step.first()
   if not size.is_firm_amount() and not size.text.ends_with("%") { return none }
 
-  item = read_item(subject, quote)
+  var item = read_item(subject, quote)
+  if item.name is none and step.any(it => it.is_known_word()) { item.name = read_name(step) }
+
   has_direction = subject.any(it => it.can_resize() or it.text is "up" | "down")
   is_bare = may_correct(item, subject) and not has_cue(subject, :ask)
   is_step = has_cue(subject, :swap) or (item.name is not none and (has_direction or is_bare))
@@ -269,6 +302,12 @@ fn replacing(former: [Term], latter: [Term], quote: Quote) -> Request? {
   if has_cue(latter, :remark) or not has_content(before_aside(latter)) { return none }
 
   wanted = read_item(before_aside(latter), quote)
+
+  // "No limes, not the lemons" may be a swap or a cancellation.
+  if wanted.intent == :cancel and refers_back(former) {
+    return Request { ..wanted, intent: :mention }
+  }
+
   name = read_name(before_aside(former))
     else name_after_from(former)
     else return Request { ..wanted, intent: if has_content(former) { :change } else { :redo } }

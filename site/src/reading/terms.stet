@@ -40,6 +40,10 @@ pub fn has_content(terms: [Term]) -> Bool { terms.any(it => it.is_content()) }
 
 pub fn refers_back(terms: [Term]) -> Bool { terms.any(it => it.text is "the" | "those" | "my") }
 
+pub fn after_fillers(terms: [Term]) -> [Term] {
+  terms[(terms.find_where(it => not it.is_cue(:filler)) else terms.size)..]
+}
+
 pub fn read_terms(message: Str, catalog: Catalog) -> List<Term> {
   found = tokenize(message)
   words = found.map(token => token.text)

@@ -359,4 +359,6 @@ test "small words and word order don't change which item gets which amount" {
   expect outcome("{order} | increase the lemons by about 2") == "8 Lemons, 3 Limes"
   expect outcome("{order} | increase by 2 lemons") == "8 Lemons, 3 Limes"
   expect outcome("{order} | change it to 0 for the lemons") == "6 Lemons, 3 Limes, ?"
+  expect offered("{order} | make it 0 for the lemons")
+    == ["Take off the lemons", "Take off the limes", "It's just a note"]
 }
