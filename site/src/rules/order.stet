@@ -35,6 +35,31 @@ pub fn order_of(customer: Customer, catalog: Catalog) -> Order {
 }
 
 fn Order.hear(edit self, take request: Request, answer: Answer, catalog: Catalog) {
+  spec said = old request
+  spec is_unanswered = answer.placement is none and not answer.is_left_off
+
+  // A correction's amount either takes effect or is put in doubt.
+  claim if is_unanswered
+      and said.intent is :change | :redo | :swap(_)
+      and said.amount != :unstated {
+    (@topic is some(at)
+        and not @lines[at].is_canceled
+        and @lines[at].wants is [want]
+        and want.quote == said.quote)
+      or @doubts.last()?.request == said
+  }
+
+  // Unless the shopper says so, only an outright cancellation takes an item off.
+  claim if is_unanswered
+      and (said.is_conditional or said.intent is not (:cancel | :cancel_if_listed)) {
+    every at in 0..old @lines.size { old @lines[at].is_canceled or not @lines[at].is_canceled }
+  }
+
+  // Nor is an item swapped for another on a condition.
+  claim if is_unanswered and said.is_conditional {
+    every at in 0..old @lines.size { @lines[at].item == old @lines[at].item }
+  }
+
   if request.intent == :chat { return }
   if answer.placement == :on_top { request.intent = :more }
   if answer.placement is some(:cancels(_)) { request.intent = :cancel }
@@ -116,6 +141,11 @@ fn Order.apply(edit self, request: Request, item: Item?, target: Target) {
     not @lines[at].is_canceled
       and @lines[at].item == old @lines[at].item
       and @lines[at].wants == old @lines[at].wants
+  }
+
+  // One that's to be skipped on a condition keeps its amount, and is marked to be asked about.
+  claim if target is :line(at) and request.is_cancellation() and request.is_conditional {
+    @lines[at].wants == old @lines[at].wants and @lines[at].condition == request.quote
   }
 
   // The words aren't dropped.
