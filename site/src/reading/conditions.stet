@@ -24,7 +24,8 @@ pub fn with_conditions(parts: [Part], message: Str, catalog: Catalog) -> List<Re
     while last + 1 < parts.size and extends_condition(parts[last], parts[last + 1]) { last += 1 }
 
     condition = Condition { first, mark, last }
-    for owner in condition.earlier_owners(parts) + condition.later_owners(parts) {
+    earlier = condition.earlier_owners(parts)
+    for owner in earlier + condition.later_owners(parts) {
       // One condition is enough, and a second could give two requests the same quote.
       if requests[owner].is_conditional { continue }
 
@@ -37,6 +38,10 @@ pub fn with_conditions(parts: [Part], message: Str, catalog: Catalog) -> List<Re
       request.quote = request.quote
         .through(part.request.quote, message)
         .through(parts[last].request.quote, message)
+      if owner <= first and earlier.min() is some(head) {
+        request.lead_in = message[parts[head].request.quote.start..request.quote.start]
+      }
+
       if request.name is none and (owner > first or parts[..owner].all(it => it.is_talk())) {
         request.name = condition.subject(parts, catalog)
       }

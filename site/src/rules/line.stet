@@ -13,7 +13,9 @@ pub data Want { amount: Amount, quote: Quote }
 pub type Change = set(Amount) | add(Amount) | keep | cancel
 
 // One thing that the customer said about an item. `label` is what the item was called after it.
-pub data Mention { quote: Quote, change: Change, label: Text }
+pub data Mention { quote: Quote, change: Change, label: Text, lead_in: Text = "" }
+
+pub fn Mention.words(self) -> Text { "{@lead_in}{@quote.words}" }
 
 // `wants` are the amounts that stand now, which add up. `history` is never shortened.
 // `condition` is a request to take it off, if that has an "if" and hasn't been settled.
@@ -21,7 +23,7 @@ pub data Line {
   item: Item,
   wants: List<Want>,
   is_canceled: Bool = false,
-  condition: Quote? = none,
+  condition: Mention? = none,
   history: List<Mention>,
 } where history.size > 0
 
@@ -39,13 +41,13 @@ pub fn Line.latest_amount(self) -> Amount { @wants.last()?.amount else :unstated
 
 pub fn Line.amount_label(self) -> Text { @wants.map(it => it.amount.label()).join(" + ") }
 
-pub fn Line.revise(edit self, change: Change, quote: Quote) {
+pub fn Line.revise(edit self, change: Change, quote: Quote, lead_in: Str = "") {
   // Nothing is left of the earlier amounts.
   claim if change is :set(amount) { @wants == [Want { amount, quote }] }
   claim if change is :add(amount) { @wants == old @wants + [Want { amount, quote }] }
   claim if change is :keep | :cancel { @wants == old @wants }
   claim @is_canceled == (change == :cancel)
-  claim @history == old @history + [Mention { quote, change, label: @item.name.label }]
+  claim @history == old @history + [Mention { quote, change, label: @item.name.label, lead_in }]
 
   match change {
     :set(amount) => @wants = [Want { amount, quote }]
@@ -54,5 +56,5 @@ pub fn Line.revise(edit self, change: Change, quote: Quote) {
   }
 
   @is_canceled = change == :cancel
-  @history.push(Mention { quote, change, label: @item.name.label })
+  @history.push(Mention { quote, change, label: @item.name.label, lead_in })
 }

@@ -145,7 +145,7 @@ fn Order.apply(edit self, request: Request, item: Item?, target: Target) {
 
   // One that's to be skipped on a condition keeps its amount, and is marked to be asked about.
   claim if target is :line(at) and request.is_cancellation() and request.is_conditional {
-    @lines[at].wants == old @lines[at].wants and @lines[at].condition == request.quote
+    @lines[at].wants == old @lines[at].wants and @lines[at].condition?.quote == request.quote
   }
 
   // The words aren't dropped.
@@ -158,9 +158,9 @@ fn Order.apply(edit self, request: Request, item: Item?, target: Target) {
         @lines[at].item = named
       }
 
-      @lines[at].revise(change_for(@lines[at], request), request.quote)
+      @lines[at].revise(change_for(@lines[at], request), request.quote, request.lead_in)
       if request.is_cancellation() or request.intent == :keep {
-        @lines[at].condition = if request.is_conditional { request.quote } else { none }
+        @lines[at].condition = if request.is_conditional { @lines[at].latest() } else { none }
       }
 
       @turn_to(at)

@@ -1,7 +1,7 @@
 // The questions to send back to a customer, and the answers that the shopper can give to each.
 import ./bag { Bag, Entry, Purchase }
 import ./customer { Decision, Packages }
-import ./line { Item, Line, Want }
+import ./line { Item, Line, Mention, Want }
 import ./matching { Catalog }
 import ./names { Name }
 import ./order { Doubt, Repeat }
@@ -42,7 +42,7 @@ pub fn questions_for(bag: Bag, catalog: Catalog, sold_out: [Int]) -> List<Questi
   }
 
   for line in bag.order.lines {
-    if line.condition is some(quote) { questions.push(keep_or_take_off(line, quote)) }
+    if line.condition is some(said) { questions.push(keep_or_take_off(line, said)) }
   }
 
   questions.sorted_by(it => (it.subject is :assumption(_), it.quote.message, it.quote.start))
@@ -157,11 +157,11 @@ fn in_all_or_on_top(entry: Entry, want: Want, repeat: Repeat) -> Question {
 }
 
 // The item is taken off as of its latest words, or else those would bring it back.
-fn keep_or_take_off(line: Line, quote: Quote) -> Question {
-  name = line.item.name.label
+fn keep_or_take_off(line: Line, said: Mention) -> Question {
+  (name, quote) = (line.item.name.label, said.quote)
   Question {
     quote,
-    text: "You said “{quote.words}”. Should I still get the {name}?",
+    text: "You said “{said.words()}”. Should I still get the {name}?",
     subject: :condition,
     choices: [
       Choice { label: "Take off the {name}", quotes: [line.latest().quote], decision: :leave_off },
@@ -192,10 +192,11 @@ fn what_is_meant(doubt: Doubt, bag: Bag) -> Question {
     decision: :placement(:just_a_note),
   })
 
+  words = doubt.request.lead_in + quote.words
   text = if 1 <= lines.size <= 3 {
-    "When you said “{quote.words}”, was that about {either(lines.map(it => "the {it.item.name.label}"))}?"
+    "When you said “{words}”, was that about {either(lines.map(it => "the {it.item.name.label}"))}?"
   } else {
-    "You said “{quote.words}”. What should I add or change?"
+    "You said “{words}”. What should I add or change?"
   }
 
   Question { quote, text, subject: :meaning, choices }

@@ -41,6 +41,9 @@ pub data Request {
   purposes: List<Name> = [],
   // It would take an item off, but has its own "if" or "unless".
   is_conditional: Bool = false,
+  // Earlier words that the quote would mislead without, as "limes if they're hard" would without
+  // "skip the lemons and". They aren't part of it, since answers are found by their quotes.
+  lead_in: Text = "",
 }
 
 pub fn Request.is_correction(self) -> Bool { @intent is :change | :redo | :swap(_) }

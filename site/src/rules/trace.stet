@@ -22,7 +22,10 @@ pub fn fate_of(mention: Mention, entry: Entry) -> Fate {
     return :superseded
   }
 
-  if entry.outcome is not :buy(_) or entry.line.condition == mention.quote { return :unclear }
+  if entry.outcome is not :buy(_) or entry.line.condition?.quote == mention.quote {
+    return :unclear
+  }
+
   if is_first { :stands } else { :correction }
 }
 

@@ -70,7 +70,7 @@ pub fn walk_text(stops: [Stop]) -> Text {
 
 fn stop_text(stop: Stop) -> Text {
   shares = stop.picks.map(
-    pick => "\n  {pick.name} {pick.purchase.count}: {pick.history.map(it => "“{it.quote.words}”").join(" → ")}"
+    pick => "\n  {pick.name} {pick.purchase.count}: {pick.history.map(it => "“{it.words()}”").join(" → ")}"
   )
   "- {stop.product.name}: {stop.product.packages_label(stop.total())}{shares.join("")}"
 }

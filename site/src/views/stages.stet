@@ -62,7 +62,7 @@ fn stage(field: Str, label: Str) -> data_table.Column {
 view Words(entry: Entry) {
   <div class="cell words">
     for at, mention in entry.history() key at {
-      <q class.muted={fate_of(mention, entry) == :superseded}>{mention.quote.words}</q>
+      <q class.muted={fate_of(mention, entry) == :superseded}>{mention.words()}</q>
     }
   </div>
 }

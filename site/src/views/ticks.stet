@@ -7,7 +7,7 @@ pub view Quotes(history: [Mention]) {
   <span class="muted quotes">
     for at, mention in history key at {
       if mention.change is :add(_) { " + " } else if at > 0 { " → " }
-      <q>{mention.quote.words}</q>
+      <q>{mention.words()}</q>
     }
   </span>
 }

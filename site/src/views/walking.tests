@@ -74,3 +74,9 @@ test "a tick or a 'sold out' can be taken back" {
   tab.click("Picked Limes")
   expect tab.texts(css(".tally")) == ["0 of 1 in the cart"]
 }
+
+test "items that share a condition each show the whole request" {
+  request = "skip the lemons and limes if they're hard"
+  tab = after_message("4 lemons, 3 limes, {request}", "Walk")
+  expect tab.texts(css(".stop q")) == ["4 lemons", request, "3 limes", request]
+}
