@@ -14,7 +14,10 @@ pub fn read_requests(id: Int, message: Str, sender: Str, catalog: Catalog) -> Li
   var parts = List<Part>()
   for phrase in split_phrases(read_terms(message, catalog)) {
     (start, end) = (phrase.terms[0].start, phrase.terms[phrase.terms.size - 1].end)
-    var next = read_phrase(phrase.terms, Quote { message: id, start, words: message[start..end] })
+    quote = Quote { message: id, start, words: message[start..end] }
+    follows_change =
+      phrase.link != :new_sentence and parts.last()?.request.intent is some(:change | :redo | :more)
+    var next = read_phrase(phrase.terms, quote, follows_change)
     if is_signature(next, phrase.terms, sender) { next.intent = :chat }
     if parts.last() is some(previous) {
       next.intent = intent_after(previous.phrase, previous.request, phrase, next)
@@ -82,7 +85,7 @@ fn intent_after(earlier: Phrase, previous: Request, phrase: Phrase, request: Req
   if is_same_sentence
       and is_bare_name
       and not ends_condition
-      and phrase.terms[0].text != "just"
+      and (phrase.link == :joined or phrase.terms[0].text != "just")
       and previous.name is not none
       and previous.intent is :cancel | :cancel_if_listed {
     return if phrase.link == :joined and previous.intent == :cancel {
@@ -125,18 +128,20 @@ fn is_retraction(phrase: Phrase, request: Request) -> Bool {
   request.intent == :chat and phrase.terms.any(it => it.kind is :cue(:change | :redo | :no))
 }
 
-fn read_phrase(all: [Term], quote: Quote) -> Request {
+// A phrase that `follows_change` may carry it on with no verb of its own, as "and the limes by 1"
+// does.
+fn read_phrase(all: [Term], quote: Quote, follows_change: Bool) -> Request {
   if has_cue(all, :fallback) { return Request { quote, intent: :note } }
 
   // Nothing in a condition changes what's to be taken off.
   if all.find_where(it => it.is_condition()) is some(at) {
-    request = read_phrase(all[..at], quote)
+    request = read_phrase(all[..at], quote, follows_change)
     if request.may_take_off() { return request }
   }
 
   correction = read_keep(all, quote)
     else read_resize(all, quote)
-    else read_step(all, quote)
+    else read_step(all, quote, follows_change)
     else read_swap(all, quote)
   if correction is some(found) { return found }
 
@@ -151,16 +156,16 @@ fn read_phrase(all: [Term], quote: Quote) -> Request {
   if item.name is none { return Request { quote, intent: :note } }
 
   // A correction's amount may be in its aside, as in "make the apples for the pie 10".
-  if may_correct(item, terms) and stray_amount(all[terms.size..]) is some(amount) {
+  if may_correct(item, terms, follows_change) and stray_amount(all[terms.size..]) is some(amount) {
     return Request { ..item, intent: :mention, amount }
   }
 
   item
 }
 
-// "And the limes" may carry on from a correction.
-fn may_correct(item: Request, terms: [Term]) -> Bool {
-  item.is_correction() or (item.intent == :want and item.refers_back and not has_cue(terms, :ask))
+fn may_correct(item: Request, terms: [Term], follows_change: Bool) -> Bool {
+  item.is_correction()
+    or (follows_change and item.intent == :want and item.refers_back and not has_cue(terms, :ask))
 }
 
 // Finds an amount that the aside doesn't explain, as it does "for 4", "at 5" or "the 2 kids".
@@ -249,9 +254,8 @@ fn read_resize(terms: [Term], quote: Quote) -> Request? {
   none
 }
 
-// Reads "increase the apples by 2". Any step that doesn't plainly go up has to be asked about, and
-// that includes one with no verb of its own, as in "and the limes by 1".
-fn read_step(terms: [Term], quote: Quote) -> Request? {
+// Reads "increase the apples by 2". Any step that doesn't plainly go up has to be asked about.
+fn read_step(terms: [Term], quote: Quote, follows_change: Bool) -> Request? {
   at = try terms.find_where(it => it.text == "by")
   (subject, step) = (before_aside(terms), after_fillers(before_aside(terms[at + 1..])))
   size = try step.first()
@@ -261,7 +265,7 @@ fn read_step(terms: [Term], quote: Quote) -> Request? {
   if item.name is none and step.any(it => it.is_known_word()) { item.name = read_name(step) }
 
   has_direction = subject.any(it => it.can_resize() or it.text is "up" | "down")
-  is_bare = may_correct(item, subject) and not has_cue(subject, :ask)
+  is_bare = may_correct(item, subject, follows_change) and not has_cue(subject, :ask)
   is_step = has_cue(subject, :swap) or (item.name is not none and (has_direction or is_bare))
   if not is_step or has_cue(subject, :remark) { return none }
 

@@ -48,10 +48,12 @@ pub fn read_terms(message: Str, catalog: Catalog) -> List<Term> {
   found = tokenize(message)
   words = found.map(token => token.text)
   masked = without_product_names(words, catalog)
+  has_to = words.has("to")
 
   var terms = List<Term>(), at = 0
   while at < found.size {
-    (kind, size) = read_old_amount(terms, found[at..], masked[at..])
+    old_amount = if has_to { read_old_amount(terms, found[at..], masked[at..]) } else { none }
+    (kind, size) = old_amount
       else read_denial(terms, masked[at..])
       else read_kind(masked[at..])
       else (Kind.word(catalog.knows_word(stem(words[at]))), 1)

@@ -116,6 +116,8 @@ test "a step that doesn't say how much to add is asked about" {
 test "a time or a range isn't a correction" {
   expect outcome("3 limes | sorry, I'm out from 5 to 6") == "3 Limes"
   expect outcome("3 limes | actually I need the limes by 5") == "3 Limes"
+  expect outcome("3 limes | the limes by 5 please") == "3 Limes"
+  expect outcome("the butter for my party of 8") == "1 Butter, ?"
   expect outcome("3 limes | get from 4 to 6 lemons") == "3 Limes, 6 Lemons"
 }
 
