@@ -146,13 +146,14 @@ fn Condition.looks_back(self, parts: [Part]) -> Bool {
 fn Condition.later_owners(self, parts: [Part]) -> List<Size> {
   own = parts[@first]
   is_free = @is_free(parts)
-  host = if is_free and own.phrase.runs_on() { parts[@first - 1] } else { own }
+  host = if is_free and @first > 0 and own.phrase.runs_on() { parts[@first - 1] } else { own }
 
   // A condition that follows a request ends at the next break. One that comes first, as that of a
   // second choice does, goes on past any comma until it has met a request for something else.
   is_second_choice = has_cue(own.phrase.terms, :fallback) and not host.request.may_take_off()
   follows_request = (not is_free or own.phrase.runs_on()) and not is_second_choice
   var owners = List<Size>(), is_spent = false
+  if is_free and own.request.may_take_off() { owners.push(@first) }
   for at in @last + 1..parts.size {
     Part { phrase, request } = parts[at]
     if phrase.link == :new_sentence { break }

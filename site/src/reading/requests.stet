@@ -7,7 +7,7 @@ import ../rules/request { Intent, Quote, Request }
 import ./conditions { Part, with_conditions }
 import ./phrases { Phrase, before_aside, changes_named_item, split_phrases }
 import ./purposes { add_purposes }
-import ./terms { Term, has_condition, has_content, has_cue, read_terms, refers_back, after_fillers }
+import ./terms { Term, after_fillers, has_condition, has_content, has_cue, read_terms, refers_back }
 
 // `sender` is the customer's name, so that a signature isn't taken for an item.
 pub fn read_requests(id: Int, message: Str, sender: Str, catalog: Catalog) -> List<Request> {

@@ -114,3 +114,7 @@ test "each quote is the message's own words" (message: Text) {
     expect message[request.quote.start..].starts_with(request.quote.words)
   }
 }
+
+test "a condition may run on from a message's opening words" {
+  expect heard("actually when if they have limes") == "change some limes"
+}

@@ -364,3 +364,7 @@ test "small words and word order don't change which item gets which amount" {
   expect offered("{order} | make it 0 for the lemons")
     == ["Take off the lemons", "Take off the limes", "It's just a note"]
 }
+
+test "a condition that itself reads as a cancellation takes nothing off" {
+  expect outcome("3 limes | 2 lemons, if you see no limes") == "3 Limes, 2 Lemons, ?"
+}

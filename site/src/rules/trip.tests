@@ -78,7 +78,7 @@ test "interleaved conversations come to what a plain tally does" (conversation: 
   }
 }
 
-const jumble_words = "2 half a lb dozen cans of x , . and or no not actually make that instead swap for more the skip if unless don't off change drop from to by onions red milk bread saffron some few é 🥑 1/0 -"
+const jumble_words = "2 half a lb dozen cans of x , . and or no not actually make that instead swap for more the skip if unless don't off change drop from to by they have you take onions red milk bread saffron some few é 🥑 1/0 -"
 
 test "no jumble of words makes a stage panic, or is shown with any of it missing" (
   choices: List<u8>,
