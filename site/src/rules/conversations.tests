@@ -368,3 +368,14 @@ test "small words and word order don't change which item gets which amount" {
 test "a condition that itself reads as a cancellation takes nothing off" {
   expect outcome("3 limes | 2 lemons, if you see no limes") == "3 Limes, 2 Lemons, ?"
 }
+
+test "an answer about an item that has gone isn't used for another" {
+  (said, label) = each(
+    ("cancel my order", "Take off the limes"),
+    ("double that", "The limes"),
+    ("peaches instead if possible", "The limes"),
+  )
+  var customer = answering("3 limes | 4 lemons | {said}", label)
+  if each(true, false) { customer.remove_message(0) } else { customer.reword(0, "Hello") }
+  expect outcome_for(customer) == "4 Lemons, ?"
+}

@@ -23,6 +23,11 @@ pub type Placement =
 
 pub Placement is Json
 
+// The words that began the line which the answer is about, if it's about one.
+pub fn Placement.line(self) -> Quote? {
+  if self is :about(line) | :cancels(line) | :keeps(line) { line } else { none }
+}
+
 // What the shopper has settled about some words.
 pub data Answer is Json {
   quote: Quote,

@@ -34,9 +34,19 @@ pub fn order_of(customer: Customer, catalog: Catalog) -> Order {
   order
 }
 
-fn Order.hear(edit self, take request: Request, answer: Answer, catalog: Catalog) {
+// Whether the shopper has said what some words are about, and that's still in the order.
+spec fn is_placed(order: Order, answer: Answer) -> Bool {
+  match answer.placement {
+    none => false
+    some(:about(first) | :cancels(first) | :keeps(first)) =>
+      any line in order.lines { line.history[0].quote == first }
+    else => true
+  }
+}
+
+fn Order.hear(edit self, take request: Request, take answer: Answer, catalog: Catalog) {
   spec said = old request
-  spec is_unanswered = answer.placement is none and not answer.is_left_off
+  spec is_unanswered = not is_placed(old self, old answer) and not old answer.is_left_off
 
   // A correction's amount either takes effect or is put in doubt.
   claim if is_unanswered
@@ -61,6 +71,12 @@ fn Order.hear(edit self, take request: Request, answer: Answer, catalog: Catalog
   }
 
   if request.intent == :chat { return }
+
+  // An answer goes with its line, whose message may have been reworded or deleted since.
+  if answer.placement?.line() is some(first) and @line_begun_by(first) is none {
+    answer.placement = none
+  }
+
   if answer.placement == :on_top { request.intent = :more }
   if answer.placement is some(:cancels(_)) { request.intent = :cancel }
   if answer.placement is some(:keeps(_)) { request.intent = :keep }
@@ -77,6 +93,10 @@ fn Order.hear(edit self, take request: Request, answer: Answer, catalog: Catalog
     @lines[at].is_canceled = true
     @lines[at].condition = none
   }
+}
+
+fn Order.line_begun_by(self, quote: Quote) -> Size? {
+  @lines.find_where(it => it.first_quote() == quote)
 }
 
 fn item_of(request: Request, answer: Answer, catalog: Catalog) -> Item? {
@@ -97,8 +117,7 @@ fn Order.target_of(
 ) -> Target {
   if request.intent == :note or answer.placement == :just_a_note { return :nothing }
   if answer.placement == :new_item { return :new_line }
-  if answer.placement is some(:about(quote) | :cancels(quote) | :keeps(quote))
-      and @lines.find_where(it => it.first_quote() == quote) is some(at) {
+  if answer.placement?.line() is some(first) and @line_begun_by(first) is some(at) {
     return :line(at)
   }
 
