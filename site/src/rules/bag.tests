@@ -47,10 +47,17 @@ test "a count of one product isn't used for another" {
 }
 
 test "an item that was left off comes back if it's asked for again" {
-  var customer = deciding("2 limes", :leave_off)
+  var customer = deciding("2 limes", :leave_off(["limes"]))
   expect contents(customer) == "canceled"
   customer.messages.push(Message { id: 9, text: "3 limes" })
   expect contents(customer) == "3 Limes"
+}
+
+test "an item that was left off in an earlier release stays off" {
+  var customer = saying("2 limes")
+  quote = order_of(customer, catalog).lines[0].first_quote()
+  customer.answers.push(Answer { quote, is_left_off: true })
+  expect contents(customer) == "canceled"
 }
 
 test "a substitute is added to what was ordered of it anyway" {

@@ -1,7 +1,7 @@
 // Whole conversations, from a customer's words to what's bought and what's asked.
 import ./bag { bag_of }
 import ./customer { Customer }
-import ./helpers { catalog, saying }
+import ./helpers { catalog, id_of, saying }
 import ./questions { Question, questions_for }
 
 fn open_for(customer: Customer) -> List<Question> {
@@ -378,4 +378,21 @@ test "an answer about an item that has gone isn't used for another" {
   var customer = answering("3 limes | 4 lemons | {said}", label)
   if each(true, false) { customer.remove_message(0) } else { customer.reword(0, "Hello") }
   expect outcome_for(customer) == "4 Lemons, ?"
+}
+
+test "leaving an item off doesn't take off another that its words come to be about" {
+  var customer = answering("3 limes | 4 mangoes | make that 5", "Leave it off")
+  customer.reword(1, "6 mangoes")
+  expect outcome_for(customer) == "3 Limes"
+  customer.remove_message(1)
+  expect outcome_for(customer) == "5 Limes"
+}
+
+test "leaving off a product takes off each item that came to it" {
+  var customer = saying("2 lb peaches, 3 lemons | make that 4")
+  lemons = bag_of(customer, catalog, []).order.lines[1].first_quote()
+  customer.decide(lemons, :product(id_of("Peaches")))
+  choice = open_for(customer)[0].choices[0]
+  for quote in choice.quotes { customer.decide(quote, choice.decision) }
+  expect choice.quotes.size == 2 and outcome_for(customer) == ""
 }

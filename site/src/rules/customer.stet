@@ -35,6 +35,13 @@ pub data Answer is Json {
   packages: Packages? = none,
   placement: Placement? = none,
   is_left_off: Bool = false,
+  // What the items that she left off were called. Earlier releases didn't record this.
+  left_off_names: List<Text> = [],
+}
+
+// "Make that five" comes to be about another item if the message before it is deleted.
+pub fn Answer.leaves_off(self, name: Text) -> Bool {
+  @is_left_off and (@left_off_names.is_empty() or @left_off_names.has(name))
 }
 
 pub data Customer is Json {
@@ -49,7 +56,11 @@ pub fn Customer.answer_to(self, quote: Quote) -> Answer {
 }
 
 // One thing that the shopper can settle.
-pub type Decision = product(Int) | packages(Packages) | placement(Placement) | leave_off
+pub type Decision =
+  | product(Int)
+  | packages(Packages)
+  | placement(Placement)
+  | leave_off(names: List<Text>)
 
 pub fn Customer.decide(edit self, quote: Quote, decision: Decision) {
   var answer = @answer_to(quote)
@@ -57,7 +68,10 @@ pub fn Customer.decide(edit self, quote: Quote, decision: Decision) {
     :product(id) => answer.product = id
     :packages(packages) => answer.packages = packages
     :placement(placement) => answer.placement = placement
-    :leave_off => answer.is_left_off = true
+    :leave_off(names) => {
+      answer.is_left_off = true
+      answer.left_off_names = names
+    }
   }
 
   @forget_answers([quote])

@@ -38,8 +38,9 @@ pub fn order_of(customer: Customer, catalog: Catalog) -> Order {
 spec fn is_placed(order: Order, answer: Answer) -> Bool {
   match answer.placement {
     none => false
-    some(:about(first) | :cancels(first) | :keeps(first)) =>
-      any line in order.lines { line.history[0].quote == first }
+    some(:about(first) | :cancels(first) | :keeps(first)) => any line in order.lines {
+      line.history[0].quote == first
+    }
     else => true
   }
 }
@@ -89,7 +90,7 @@ fn Order.hear(edit self, take request: Request, take answer: Answer, catalog: Ca
   }
 
   @apply(request, item, target)
-  if answer.is_left_off and @topic is some(at) {
+  if @topic is some(at) and answer.leaves_off(@lines[at].item.name.label) {
     @lines[at].is_canceled = true
     @lines[at].condition = none
   }

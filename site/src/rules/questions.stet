@@ -99,7 +99,7 @@ pub fn leave_off(entry: Entry) -> Choice {
   Choice {
     label: "Leave it off",
     quotes: entry.lines().map(it => it.latest().quote),
-    decision: :leave_off,
+    decision: :leave_off(entry.lines().map(it => it.item.name.label)),
   }
 }
 
@@ -164,7 +164,11 @@ fn keep_or_take_off(line: Line, said: Mention) -> Question {
     text: "You said “{said.words()}”. Should I still get the {name}?",
     subject: :condition,
     choices: [
-      Choice { label: "Take off the {name}", quotes: [line.latest().quote], decision: :leave_off },
+      Choice {
+        label: "Take off the {name}",
+        quotes: [line.latest().quote],
+        decision: :leave_off([name]),
+      },
       Choice {
         label: "Keep the {name}",
         quotes: [quote],

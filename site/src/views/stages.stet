@@ -121,7 +121,7 @@ view ItemMenu(customer: Customer, entry: Entry) {
     </menus.MenuItem>
     <menus.MenuItem
       disabled={entry.line.is_canceled}
-      on.click={state.decide(customer.id, leave_off(entry).quotes, :leave_off)}
+      on.click={state.decide(customer.id, leave_off(entry).quotes, leave_off(entry).decision)}
     >
       "Leave it off"
     </menus.MenuItem>
