@@ -260,6 +260,19 @@ test "an item isn't swapped for another on a condition either" {
   expect outcome("3 limes, {said}") == "3 Limes, ?"
 }
 
+test "a swap on a condition waits even if what it replaces isn't on the list" {
+  said = each(
+    "swap the peaches for 2 lemons if they're hard",
+    "swap the peaches for 2 lb beef if they're hard",
+    "2 lemons instead of peaches if possible",
+  )
+  expect outcome("3 limes, 4 lemons | {said}") == "3 Limes, 4 Lemons, ?"
+}
+
+test "a new amount isn't a swap, though it names its item twice" {
+  expect outcome("3 limes | 5 limes instead of 3 limes if they're good") == "5 Limes"
+}
+
 fn answering(texts: Str, label: Str) -> Customer {
   var customer = saying(texts)
   choice = open_for(customer).flat_map(it => it.choices).first_where(it => it.label == label)

@@ -124,9 +124,14 @@ fn Order.target_of(
 
   target =
     Context { lines: @lines, recent: @recent, topic: @topic, catalog }.target_of(request, item)
-  match (target, item) {
-    (:line(at), some(named))
-      if request.is_conditional and renames(@lines[at].item, named, request) => :unsure([at])
+  named = item else return target
+  if not request.is_conditional { return target }
+
+  // A swap waits for an answer even if what it would replace isn't on the list.
+  is_swap = request.intent is :swap(former) and not former.is_same(named.name)
+  match target {
+    :line(at) if is_swap or renames(@lines[at].item, named, request) => :unsure([at])
+    :new_line if is_swap => :unsure([])
     else => target
   }
 }
