@@ -48,27 +48,112 @@ spec fn is_covered(entry: Entry) -> Bool {
   bought.count * capacity(bought.product) >= wants.sum(it => need(bought.product, it.amount) else 0)
 }
 
+// Whether a line is still wanted, and is known to be for this product.
+pub spec fn is_for(line: Line, product: Int) -> Bool {
+  not line.is_canceled and line.item.found == :certain(product)
+}
+
+// An item is held back only for a reason that's true, and otherwise its own product is bought.
+spec fn is_explained(entry: Entry, catalog: Catalog, sold_out: [Int]) -> Bool {
+  line = entry.line
+  match entry.outcome {
+    :canceled => line.is_canceled
+    :unmatched => not line.is_canceled
+      and if line.item.found is :certain(id) { catalog.product(id) is none }
+    :sold_out(product) => is_for(line, product.id) and sold_out.has(product.id)
+    :unmeasured(product, want) => is_for(line, product.id)
+      and (line.wants + entry.twins.flat_map(it => it.wants)).has(want)
+      and need(product, want.amount) is none
+    :buy(bought) => is_for(line, bought.product.id)
+      and catalog.product(bought.product.id) == bought.product
+      and not sold_out.has(bought.product.id)
+  }
+}
+
+// An entry for a product has each of the order's lines for it, once. Any other has just its own.
+spec fn has_its_lines(entry: Entry, lines: [Line]) -> Bool {
+  if not entry.line.is_canceled and entry.line.item.found is :certain(id) {
+    [entry.line] + entry.twins == lines.filter(it => is_for(it, id))
+  } else {
+    lines.has(entry.line) and entry.twins.is_empty()
+  }
+}
+
+// No line is lost, and none is made up or counted twice.
+pub spec fn accounts_for(entries: [Entry], lines: [Line]) -> Bool {
+  (every line in lines {
+    any entry in entries { entry.line == line or entry.twins.has(line) }
+  })
+    and (every entry in entries { has_its_lines(entry, lines) })
+    and has_each_product_once(entries)
+}
+
+spec fn has_each_product_once(entries: [Entry]) -> Bool {
+  every later in 0..entries.size {
+    every earlier in 0..later {
+      if entries[earlier].line.item.found is :certain(id) {
+        not (is_for(entries[earlier].line, id) and is_for(entries[later].line, id))
+      }
+    }
+  }
+}
+
 pub fn bag_of(customer: Customer, catalog: Catalog, sold_out: [Int]) -> Bag {
-  claim result.customer == customer
+  claim result.customer == customer and result.order == order_of(customer, catalog)
+  claim accounts_for(result.entries, result.order.lines)
+  claim every entry in result.entries { is_explained(entry, catalog, sold_out) }
   claim every entry in result.entries { is_covered(entry) }
 
   heard = order_of(customer, catalog)
   var entries = List<Entry>()
   for at, line in heard.lines {
-    if heard.lines[..at].any(it => are_twins(it, line)) { continue }
-
-    twins = heard.lines[at + 1..].filter(it => are_twins(it, line))
-    outcome: Outcome = match product_of(line, catalog) {
-      _ if line.is_canceled => :canceled
-      none => :unmatched
-      some(product) if sold_out.has(product.id) => :sold_out(product)
-      some(product) => round_up(product, line.wants + twins.flat_map(it => it.wants), customer)
+    invariant every entry in entries { is_explained(entry, catalog, sold_out) }
+    invariant every entry in entries { is_covered(entry) }
+    invariant every entry in entries { has_its_lines(entry, heard.lines) }
+    invariant every entry in entries { heard.lines[..at].has(entry.line) }
+    invariant has_each_product_once(entries)
+    invariant every done in 0..at {
+      any entry in entries {
+        entry.line == heard.lines[done] or are_twins(entry.line, heard.lines[done])
+      }
     }
 
-    entries.push(Entry { line, twins, outcome })
+    if heard.lines[..at].any(it => are_twins(it, line)) { continue }
+
+    entries.push(entry_at(heard.lines, at, customer, catalog, sold_out))
   }
 
   Bag { customer, order: heard, entries }
+}
+
+// The entry for a line that has no earlier twin.
+fn entry_at(
+  lines: [Line],
+  at: Size,
+  customer: Customer,
+  catalog: Catalog,
+  sold_out: [Int],
+) -> Entry {
+  proved require at < lines.size and not lines[..at].any(it => are_twins(it, lines[at]))
+  claim result.line == lines[at]
+  claim has_its_lines(result, lines)
+  claim every other in lines {
+    if are_twins(lines[at], other) { other == lines[at] or result.twins.has(other) }
+  }
+
+  claim is_explained(result, catalog, sold_out)
+  claim is_covered(result)
+
+  line = lines[at]
+  twins = lines[at + 1..].filter(it => are_twins(it, line))
+  outcome: Outcome = match product_of(line, catalog) {
+    _ if line.is_canceled => :canceled
+    none => :unmatched
+    some(product) if sold_out.has(product.id) => :sold_out(product)
+    some(product) => round_up(product, line.wants + twins.flat_map(it => it.wants), customer)
+  }
+
+  Entry { line, twins, outcome }
 }
 
 fn product_of(line: Line, catalog: Catalog) -> Product? {
@@ -86,6 +171,12 @@ fn round_up(product: Product, wants: [Want], customer: Customer) -> Outcome {
     bought.product == product
       and bought.count * capacity(product) >= wants.sum(it => need(product, it.amount) else 0)
   }
+
+  claim if result is :unmeasured(unsold, want) {
+    unsold == product and wants.has(want) and need(product, want.amount) is none
+  }
+
+  claim result is :buy(_) | :unmeasured(_, _)
 
   // Nothing is held back if every amount is clear.
   claim if every want in wants { need(product, want.amount) is not none } { result is :buy(_) }
@@ -124,8 +215,25 @@ fn amount_to_buy(product: Product, said: Amount, answer: Answer) -> Amount {
 // A purchase, with who it's for and the words that asked for it.
 pub data Pick { customer: Int, name: Text, purchase: Purchase, history: List<Mention> }
 
+spec fn purchase_in(entry: Entry) -> Purchase? {
+  if entry.outcome is :buy(bought) { bought } else { none }
+}
+
 pub fn Bag.picks(self) -> List<Pick> {
-  claim every pick in result { pick.customer == @customer.id }
+  // Each purchase is passed on once, as this customer's and with its words, and nothing else is.
+  claim result.map(it => it.purchase) == @entries.filter_map(purchase_in)
+  claim every pick in result {
+    pick.customer == @customer.id and pick.name == @customer.name
+  }
+
+  claim every entry in @entries {
+    if entry.outcome is :buy(bought) {
+      any pick in result {
+        pick.purchase == bought
+          and pick.history == entry.line.history + entry.twins.flat_map(it => it.history)
+      }
+    }
+  }
 
   @entries.filter_map(entry => {
     :buy(purchase) = entry.outcome else return none
@@ -135,5 +243,9 @@ pub fn Bag.picks(self) -> List<Pick> {
 
 // The items that are wanted, but that have to wait for an answer.
 pub fn Bag.waiting(self) -> List<Entry> {
+  claim every entry in @entries {
+    result.has(entry) == (entry.outcome is :unmatched | :sold_out(_) | :unmeasured(_, _))
+  }
+
   @entries.filter(it => it.outcome is not (:buy(_) | :canceled))
 }

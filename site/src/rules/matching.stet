@@ -45,6 +45,8 @@ pub fn Catalog.new(products: [Product]) -> Catalog {
 }
 
 pub fn Catalog.product(self, id: Int) -> Product? {
+  claim if result is some(product) { product.id == id }
+
   @entries.first_where(it => it.product.id == id)?.product
 }
 
