@@ -41,6 +41,37 @@ pub fn Entry.product(self) -> Product? {
   }
 }
 
+// How much of a product some words stand for, or none if they have to wait for the shopper's count.
+spec fn wanted(product: Product, want: Want, customer: Customer) -> Int? {
+  if need(product, want.amount) is some(size) { return Int(size) }
+  if customer.answer_to(want.quote).packages is some(given) and given.product == product.id {
+    return given.count * capacity(product)
+  }
+
+  if want.amount == :unstated and product.container is not none {
+    Int(capacity(product))
+  } else {
+    none
+  }
+}
+
+// These are the fewest packages that cover all the amounts, and none of those is a guess.
+spec fn is_just_enough(bought: Purchase, wants: [Want], customer: Customer) -> Bool {
+  (product, count) = (bought.product, bought.count)
+  total = wants.sum(it => wanted(product, it, customer) else 0)
+  (every want in wants { wanted(product, want, customer) is not none })
+    and (count - 1) * capacity(product) < total <= count * capacity(product)
+}
+
+spec fn is_rounded(entry: Entry, customer: Customer) -> Bool {
+  wants = entry.line.wants + entry.twins.flat_map(it => it.wants)
+  match entry.outcome {
+    :buy(bought) => is_just_enough(bought, wants, customer)
+    :unmeasured(product, want) => wanted(product, want, customer) is none
+    else => true
+  }
+}
+
 // Whatever is bought covers all the amounts that stand, as far as they can be measured.
 spec fn is_covered(entry: Entry) -> Bool {
   :buy(bought) = entry.outcome else return true
@@ -103,12 +134,14 @@ pub fn bag_of(customer: Customer, catalog: Catalog, sold_out: [Int]) -> Bag {
   claim accounts_for(result.entries, result.order.lines)
   claim every entry in result.entries { is_explained(entry, catalog, sold_out) }
   claim every entry in result.entries { is_covered(entry) }
+  claim every entry in result.entries { is_rounded(entry, customer) }
 
   heard = order_of(customer, catalog)
   var entries = List<Entry>()
   for at, line in heard.lines {
     invariant every entry in entries { is_explained(entry, catalog, sold_out) }
     invariant every entry in entries { is_covered(entry) }
+    invariant every entry in entries { is_rounded(entry, customer) }
     invariant every entry in entries { has_its_lines(entry, heard.lines) }
     invariant every entry in entries { heard.lines[..at].has(entry.line) }
     invariant has_each_product_once(entries)
@@ -143,6 +176,7 @@ fn entry_at(
 
   claim is_explained(result, catalog, sold_out)
   claim is_covered(result)
+  claim is_rounded(result, customer)
 
   line = lines[at]
   twins = lines[at + 1..].filter(it => are_twins(it, line))
@@ -176,7 +210,11 @@ fn round_up(product: Product, wants: [Want], customer: Customer) -> Outcome {
     unsold == product and wants.has(want) and need(product, want.amount) is none
   }
 
-  claim result is :buy(_) | :unmeasured(_, _)
+  claim match result {
+    :buy(bought) => is_just_enough(bought, wants, customer)
+    :unmeasured(_, want) => wanted(product, want, customer) is none
+    else => false
+  }
 
   // Nothing is held back if every amount is clear.
   claim if every want in wants { need(product, want.amount) is not none } { result is :buy(_) }
@@ -191,7 +229,10 @@ fn round_up(product: Product, wants: [Want], customer: Customer) -> Outcome {
   }
 
   var amounts = List<Amount>()
-  for want in wants {
+  for at, want in wants {
+    invariant amounts.sum(it => need(product, it) else 0)
+      == wants[..at].sum(it => wanted(product, it, customer) else 0)
+
     amount = amount_to_buy(product, want.amount, customer.answer_to(want.quote))
     if need(product, amount) is none { return :unmeasured(product, want) }
     amounts.push(amount)

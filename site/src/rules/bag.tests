@@ -39,6 +39,13 @@ test "the shopper's count stands until the customer corrects the amount" {
   expect contents(customer) == "unmeasured"
 }
 
+test "the shopper's count is added to the amounts that were clear" {
+  var customer = saying("2 lb peaches | 3 more peaches")
+  weight = order_of(customer, catalog).lines[0].first_quote()
+  customer.decide(weight, :packages(Packages { product: id_of("Peaches"), count: 6 }))
+  expect contents(customer) == "9 Peaches"
+}
+
 test "a count of one product isn't used for another" {
   expect contents(deciding("2 lb peaches", :packages(Packages {
     product: id_of("Limes"),

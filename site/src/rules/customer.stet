@@ -52,6 +52,14 @@ pub data Customer is Json {
 }
 
 pub fn Customer.answer_to(self, quote: Quote) -> Answer {
+  // An answer is never made up, or borrowed from other words.
+  claim result.quote == quote
+  claim if @answers.any(it => it.quote == quote) {
+    @answers.has(result)
+  } else {
+    result == Answer { quote }
+  }
+
   @answers.first_where(it => it.quote == quote) else Answer { quote }
 }
 

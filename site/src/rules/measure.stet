@@ -34,7 +34,7 @@ pub data Measure is Json { number: Number, unit: Unit }
 
 // Sizes can be compared only within one dimension.
 pub fn Measure.size(self) -> i128 {
-  claim result > 0
+  claim result > 0 and result == @number * @unit.steps
 
   i128(@number) * @unit.steps
 }

@@ -23,6 +23,7 @@ pub fn bulk(product: Product, of: Measure) -> Bulk {
 // What one package holds, on the scale that `need` uses.
 pub fn capacity(product: Product) -> i128 {
   claim result > 0
+  claim need(product, :measured(product.size)) == result
 
   bulk(product, product.size).size * one
 }
@@ -106,6 +107,11 @@ pub proof fn a_measure_is_never_short(product: Product, wanted: Measure) {
     bought is some(count) and count * product.size.size() >= wanted.size()
   }
 
+  // Nor does anyone pay for a package that they don't need.
+  claim if asked_by == sold_by and bought is some(count) {
+    (count - 1) * product.size.size() < wanted.size()
+  }
+
   claim if asked_by != sold_by and bought is some(count) {
     product.piece is some(piece)
       and if sold_by == :count {
@@ -123,4 +129,14 @@ pub proof fn packages_are_never_short(product: Product, number: Number, containe
   require product.container == container
   claim packages_for(product, [:packed(number, container)]) is some(count)
     and (count - 1) * one < number <= count * one
+}
+
+// A bare number is that many packages, or else a count of pieces like any other.
+pub proof fn a_count_is_never_short(product: Product, number: Number) {
+  spec bought = packages_for(product, [:bare(number)])
+  claim if product.counting == :packages {
+    bought is some(count) and (count - 1) * one < number <= count * one
+  } else {
+    bought == packages_for(product, [:measured(Measure { number, unit: :piece })])
+  }
 }
