@@ -1,6 +1,6 @@
 // The questions to send back to a customer, and the answers that the shopper can give to each.
 import ./bag { Bag, Entry, Purchase }
-import ./customer { Decision, Packages }
+import ./customer { Customer, Decision, Packages }
 import ./line { Item, Line, Mention, Want }
 import ./matching { Catalog }
 import ./names { Name }
@@ -23,29 +23,100 @@ pub type Subject =
 
 pub data Question { quote: Quote, text: Text, subject: Subject, choices: List<Choice> }
 
+// Whether one of the questions is about these words, in this way, and can be answered.
+pub spec fn asks(questions: [Question], quote: Quote, subject: Subject) -> Bool {
+  any question in questions {
+    question.quote == quote and question.subject == subject and question.choices.size > 0
+  }
+}
+
+// An item that's held back is asked about, and so is one that's bought on a guess at "some".
+pub spec fn asks_about(questions: [Question], entry: Entry, customer: Customer) -> Bool {
+  match entry.outcome {
+    :canceled => true
+    :unmatched | :sold_out(_) => asks(questions, entry.line.item.quote, :product(entry.line.item))
+    :unmeasured(product, want) => asks(questions, want.quote, :amount(product))
+    :buy(bought) => every want in entry.line.wants + entry.twins.flat_map(it => it.wants) {
+      want.amount != :unstated
+        or customer.answer_to(want.quote).packages?.product == bought.product.id
+        or asks(questions, want.quote, :assumption(bought.product))
+    }
+  }
+}
+
+// An amount that took an earlier one's place without a word of correction is asked about.
+spec fn asks_about_repeats(questions: [Question], entry: Entry, repeats: [Repeat]) -> Bool {
+  entry.outcome == :canceled or every repeat in repeats {
+    every want in entry.line.wants + entry.twins.flat_map(it => it.wants) {
+      want.quote != repeat.quote or asks(questions, repeat.quote, :repeat)
+    }
+  }
+}
+
+spec fn is_clear(bag: Bag) -> Bool {
+  bag.order.doubts.is_empty()
+    and bag.order.repeats.is_empty()
+    and (every line in bag.order.lines { line.condition is none })
+    and every entry in bag.entries {
+      entry.outcome == :canceled
+        or (entry.outcome is :buy(_)
+          and every want in entry.line.wants + entry.twins.flat_map(it => it.wants) {
+            want.amount != :unstated
+          })
+    }
+}
+
 pub fn questions_for(bag: Bag, catalog: Catalog, sold_out: [Int]) -> List<Question> {
+  // Nothing is held back or guessed at without a question.
+  claim every doubt in bag.order.doubts { asks(result, doubt.request.quote, :meaning) }
+  claim every line in bag.order.lines {
+    if line.condition is some(said) { asks(result, said.quote, :condition) }
+  }
+
+  claim every entry in bag.entries { asks_about(result, entry, bag.customer) }
+  claim every entry in bag.entries { asks_about_repeats(result, entry, bag.order.repeats) }
+
+  // A customer who left nothing open isn't bothered.
+  claim if is_clear(bag) { result.is_empty() }
+
   var questions = bag.order.doubts.map(doubt => what_is_meant(doubt, bag))
-  for entry in bag.entries {
-    match entry.outcome {
-      :canceled => continue
-      :unmatched => questions.push(which_product(entry, catalog))
-      :sold_out(product) => questions.push(which_substitute(entry, product, catalog, sold_out))
-      :unmeasured(product, want) => questions.push(how_much(entry, product, want))
-      :buy(purchase) => questions += assumptions(entry, purchase, bag)
+  for at, entry in bag.entries {
+    invariant every done in bag.entries[..at] {
+      asks_about_repeats(questions, done, bag.order.repeats)
     }
 
-    for repeat in bag.order.repeats {
-      if entry.wants().first_where(it => it.quote == repeat.quote) is some(want) {
-        questions.push(in_all_or_on_top(entry, want, repeat))
-      }
-    }
+    questions += questions_about(entry, bag, catalog, sold_out)
   }
 
   for line in bag.order.lines {
+    invariant every done in bag.entries { asks_about_repeats(questions, done, bag.order.repeats) }
+
     if line.condition is some(said) { questions.push(keep_or_take_off(line, said)) }
   }
 
   questions.sorted_by(it => (it.subject is :assumption(_), it.quote.message, it.quote.start))
+}
+
+fn questions_about(entry: Entry, bag: Bag, catalog: Catalog, sold_out: [Int]) -> List<Question> {
+  claim asks_about(result, entry, bag.customer)
+  claim asks_about_repeats(result, entry, bag.order.repeats)
+  claim if is_clear(bag) and bag.entries.has(entry) { result.is_empty() }
+
+  var questions: List<Question> = match entry.outcome {
+    :canceled => return []
+    :unmatched => [which_product(entry, catalog)]
+    :sold_out(product) => [which_substitute(entry, product, catalog, sold_out)]
+    :unmeasured(product, want) => [how_much(entry, product, want)]
+    :buy(purchase) => assumptions(entry, purchase, bag)
+  }
+
+  for repeat in bag.order.repeats {
+    if entry.wants().first_where(it => it.quote == repeat.quote) is some(want) {
+      questions.push(in_all_or_on_top(entry, want, repeat))
+    }
+  }
+
+  questions
 }
 
 fn which_product(entry: Entry, catalog: Catalog) -> Question {
@@ -230,6 +301,8 @@ fn either(options: [Text]) -> Text {
 
 // The questions as one message, ready to paste into a chat.
 pub fn reply_to(name: Str, questions: [Question]) -> Text {
+  claim every question in questions { result.contains(question.text) }
+
   if questions is [only] { return "Hi {name}! One quick question. {only.text}" }
 
   var reply = "Hi {name}! A few quick questions:"
