@@ -4,10 +4,21 @@ import ./line { Change, Line }
 import ./measure { Measure, Number, one }
 import ./request { Request }
 
+// A bare number may take on a unit, or be left unclear and asked about, but is never another
+// number.
+pub spec fn is_reading_of(amount: Amount, said: Amount) -> Bool {
+  :bare(number) = said else return amount == said
+  match amount {
+    :bare(kept) | :packed(kept, _) => kept == number
+    :measured(kept) => kept.number == number
+    else => amount == :vague
+  }
+}
+
 pub fn change_for(line: Line, request: Request) -> Change {
-  // A correction's amount replaces the earlier one. A bare number may take on the earlier unit.
+  // A correction's amount replaces the earlier one.
   claim if request.is_correction() and request.amount != :unstated {
-    result is :set(amount) and (amount == request.amount or request.amount is :bare(_))
+    result is :set(amount) and is_reading_of(amount, request.amount)
   }
 
   // Nobody gets two amounts added together unless they asked for more.

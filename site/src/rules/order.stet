@@ -1,8 +1,9 @@
 // The second stage, which hears one customer's requests in turn and applies their corrections.
 import ../reading/requests { read_requests }
-import ./corrections { change_for }
+import ./corrections { change_for, is_reading_of }
 import ./customer { Answer, Customer }
-import ./line { Item, Line }
+import ./landing { may_land_on, must_land_on, ranks_every_line }
+import ./line { Item, Line, Want }
 import ./matching { Catalog }
 import ./request { Quote, Request }
 import ./targets { Context, Target }
@@ -13,15 +14,16 @@ pub data Doubt { request: Request, lines: List<Size> }
 // An item that was asked for again, with no sign of whether that's instead or as well.
 pub data Repeat { quote: Quote, earlier: Text }
 
-pub data Order {
-  lines: List<Line> = [],
-  doubts: List<Doubt> = [],
-  notes: List<Quote> = [],
-  repeats: List<Repeat> = [],
+pub type Order {
+  pub readonly lines: List<Line> = [],
+  pub readonly doubts: List<Doubt> = [],
+  pub readonly notes: List<Quote> = [],
+  pub readonly repeats: List<Repeat> = [],
   // These two are explained at `Context`.
   recent: List<Size> = [],
   topic: Size? = none,
 }
+  claim ranks_every_line(@recent, @topic, @lines.size)
 
 pub fn order_of(customer: Customer, catalog: Catalog) -> Order {
   var order = Order {}
@@ -45,9 +47,44 @@ spec fn is_placed(order: Order, answer: Answer) -> Bool {
   }
 }
 
+spec fn has_taken_effect(said: Request, before: Line, after: Line) -> Bool {
+  match said.intent {
+    :cancel if said.is_conditional => not after.is_canceled and after.condition?.quote == said.quote
+    :cancel => after.is_canceled
+    _ if after.is_canceled => false
+    _ if said.amount == :unstated => true
+    :more if not before.is_canceled => after.wants.last() is some(want)
+      and is_from(want, said)
+      and after.wants == before.wants + [want]
+    else => after.wants is [want] and is_from(want, said)
+  }
+}
+
+spec fn is_from(want: Want, said: Request) -> Bool {
+  want.quote == said.quote and is_reading_of(want.amount, said.amount)
+}
+
 fn Order.hear(edit self, take request: Request, take answer: Answer, catalog: Catalog) {
   spec said = old request
   spec is_unanswered = not is_placed(old self, old answer) and not old answer.is_left_off
+  spec before = Context(old @lines, old @recent, old @topic, catalog)
+  spec named = item_of(said, old answer, catalog)
+
+  // The words change no line but one that they may be about.
+  claim if not is_placed(old self, old answer) {
+    every at in 0..old @lines.size {
+      @lines[at] == old @lines[at] or may_land_on(before, said, named, at)
+    }
+  }
+
+  // If they're plain, they take effect there and nothing is put in doubt.
+  claim if is_unanswered and (said.intent == :cancel or not said.is_conditional) {
+    every at in 0..old @lines.size {
+      if must_land_on(before, said, named, at) {
+        has_taken_effect(said, old @lines[at], @lines[at]) and @doubts == old @doubts
+      }
+    }
+  }
 
   // A correction's amount either takes effect or is put in doubt.
   claim if is_unanswered
@@ -56,7 +93,7 @@ fn Order.hear(edit self, take request: Request, take answer: Answer, catalog: Ca
     (@topic is some(at)
         and not @lines[at].is_canceled
         and @lines[at].wants is [want]
-        and want.quote == said.quote)
+        and is_from(want, said))
       or @doubts.last()?.request == said
   }
 
@@ -101,6 +138,12 @@ fn Order.line_begun_by(self, quote: Quote) -> Size? {
 }
 
 fn item_of(request: Request, answer: Answer, catalog: Catalog) -> Item? {
+  claim result?.name == request.name
+  claim if result is some(item) and answer.product is none { item.found == catalog.find(item.name) }
+  claim if result is some(item) and answer.product is some(id) and catalog.product(id) is not none {
+    item.found == :certain(id)
+  }
+
   name = try request.name
   if answer.product is some(id) and catalog.product(id) is not none {
     return Item { name, found: :certain(id), quote: request.quote, is_chosen: true }
@@ -122,8 +165,7 @@ fn Order.target_of(
     return :line(at)
   }
 
-  target =
-    Context { lines: @lines, recent: @recent, topic: @topic, catalog }.target_of(request, item)
+  target = Context(@lines, @recent, @topic, catalog).target_of(request, item)
   named = item else return target
   if not request.is_conditional { return target }
 
@@ -155,11 +197,25 @@ fn Order.apply(edit self, request: Request, item: Item?, target: Target) {
   claim every at in 0..old @lines.size { target == :line(at) or @lines[at] == old @lines[at] }
 
   // After a correction, its own amount is the only one that stands.
-  claim if target is :line(at) and request.is_correction() and request.amount != :unstated {
-    @lines[at].wants is [want]
-      and want.quote == request.quote
-      and (want.amount == request.amount or request.amount is :bare(_))
+  claim if target is :line(at)
+      and request.intent is :change | :redo | :swap(_)
+      and request.amount != :unstated {
+    @lines[at].wants is [want] and is_from(want, request)
   }
+
+  claim if target is :line(at) and request.intent is :change | :redo | :swap(_) | :more | :cancel {
+    has_taken_effect(request, old @lines[at], @lines[at]) and @doubts == old @doubts
+  }
+
+  // The line that was changed or begun is now the latest to be mentioned.
+  claim match (target, item) {
+    (:line(at), _) => @topic == at
+    (:new_line, some(_)) => @topic == old @lines.size
+    else => @topic is none
+  }
+
+  claim @recent
+    == if @topic is some(at) { [at] + (old @recent).filter(it => it != at) } else { old @recent }
 
   // An item that's to be kept is on the list, as the same item and at the amount that it had.
   claim if target is :line(at) and request.intent is :keep | :as_is {
@@ -169,7 +225,9 @@ fn Order.apply(edit self, request: Request, item: Item?, target: Target) {
   }
 
   // One that's to be skipped on a condition keeps its amount, and is marked to be asked about.
-  claim if target is :line(at) and request.is_cancellation() and request.is_conditional {
+  claim if target is :line(at)
+      and request.intent is :cancel | :cancel_if_listed
+      and request.is_conditional {
     @lines[at].wants == old @lines[at].wants and @lines[at].condition?.quote == request.quote
   }
 
@@ -188,20 +246,17 @@ fn Order.apply(edit self, request: Request, item: Item?, target: Target) {
         @lines[at].condition = if request.is_conditional { @lines[at].latest() } else { none }
       }
 
-      @turn_to(at)
+      @topic = at
     }
     (:new_line, some(named)) => {
       @lines.push(Line(named, request.amount))
-      @turn_to(@lines.size - 1)
+      @topic = @lines.size - 1
     }
     (:unsure(lines), _) => @doubts.push(Doubt { request, lines })
     else => @notes.push(request.quote)
   }
-}
 
-fn Order.turn_to(edit self, line: Size) {
-  @topic = line
-  @recent = [line] + @recent.filter(it => it != line)
+  if @topic is some(at) { @recent = [at] + @recent.filter(it => it != at) }
 }
 
 // A line takes a later name if that says something new. "The bread" doesn't, after "sourdough".

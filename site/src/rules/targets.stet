@@ -1,6 +1,7 @@
 // Works out which line of an order some words are about. Where a person could take them in two
 // ways, this doesn't choose.
 import ./amount { Amount }
+import ./landing
 import ./line { Item, Line }
 import ./matching { Catalog }
 import ./names { Name }
@@ -13,10 +14,27 @@ pub type Target = line(Size) | new_line | unsure(List<Size>) | nothing
 
 // The order so far. `recent` has the lines' positions, with the one that was last mentioned first.
 // `topic` is that line, unless the customer has gone on to something else since.
-pub data Context { lines: [Line], recent: [Size], topic: Size?, catalog: read Catalog }
+pub type Context {
+  pub readonly lines: [Line],
+  pub readonly recent: [Size],
+  pub readonly topic: Size?,
+  pub readonly catalog: read Catalog,
+}
+  claim landing.ranks_every_line(@recent, @topic, @lines.size)
+
+pub fn Context.new(lines: [Line], recent: [Size], topic: Size?, catalog: read Catalog) -> Context {
+  proved require landing.ranks_every_line(recent, topic, lines.size)
+
+  Context { lines, recent, topic, catalog }
+}
 
 // "Make it 3 lb for the spaghetti" may be about the spaghetti, or about the beef that goes with it.
 pub fn Context.target_of(self, request: Request, item: Item?) -> Target {
+  claim if result is :line(at) { landing.may_land_on(self, request, item, at) }
+  claim every at in 0..@lines.size {
+    if landing.must_land_on(self, request, item, at) { result == :line(at) }
+  }
+
   target = @plain_target(request, item)
   lines: List<Size> = match target {
     :line(at) => [at]
@@ -26,11 +44,33 @@ pub fn Context.target_of(self, request: Request, item: Item?) -> Target {
 
   named = request.purposes.flat_map(name => @lines_called(name, request.quote))
   others = @recent.filter(at => named.has(at) and not lines.has(at))
+  prove every other in named { other < @lines.size }
+  prove every other in named { @recent.has(other) }
+  prove every other in named { lines.has(other) or others.has(other) }
+  prove if target is :line(at) and others.is_empty() {
+    every other in named { other == at }
+  }
+
+  prove every name in request.purposes {
+    if target is :line(at) and others.is_empty() {
+      landing.is_not_for_another(self, landing.item_called(self, name, request), at)
+    }
+  } by {
+    prove every other in @lines_called(name, request.quote) { named.has(other) }
+  }
+
   if others.is_empty() { target } else { :unsure(lines + others) }
 }
 
 // "The onions" may be the red ones, but "the onion soup" isn't any of them.
 fn Context.lines_called(self, name: Name, quote: Quote) -> List<Size> {
+  claim every at in result { at < @lines.size }
+  claim every at in 0..@lines.size {
+    if result.all(it => it == at) {
+      landing.is_not_for_another(self, Item { name, found: @catalog.find(name), quote }, at)
+    }
+  }
+
   item = Item { name, found: @catalog.find(name), quote }
   same = @same_lines(item)
   if not same.is_empty() { return same }
@@ -39,6 +79,11 @@ fn Context.lines_called(self, name: Name, quote: Quote) -> List<Size> {
 }
 
 fn Context.plain_target(self, request: Request, item: Item?) -> Target {
+  claim if result is :line(at) { at < @lines.size and landing.fits(self, request, item, at) }
+  claim every at in 0..@lines.size {
+    if landing.must_land_on(self, request, item, at) { result == :line(at) }
+  }
+
   if request.intent is :keep | :as_is { return @kept_line(request, item) }
 
   named = item else return @target_of_unnamed(request)
@@ -67,6 +112,20 @@ fn Context.topic_within(self, message: Int) -> Size? {
 
 // The lines for just this item. A canceled one only counts if there's no other.
 fn Context.same_lines(self, item: Item) -> List<Size> {
+  claim every at in result {
+    at < @lines.size and landing.is_same_item(@lines[at].item, item)
+  }
+
+  claim every at, line in @lines {
+    if landing.is_same_item(line.item, item) {
+      not result.is_empty() and (line.is_canceled or result.has(at))
+    }
+  }
+
+  claim every at in 0..@lines.size {
+    if landing.is_only_match(self, item, at) { result == [at] }
+  }
+
   same = @recent.filter(at => are_same(@lines[at].item, item))
   standing = same.filter(at => not @lines[at].is_canceled)
   if standing.is_empty() { same[..min(same.size, 1)] } else { standing }
@@ -78,6 +137,8 @@ fn only(positions: [Size]) -> Target {
 
 // A plain request is new, unless it repeats an item or says which kind was meant.
 fn Context.repeated_line(self, item: Item, request: Request) -> Target {
+  claim if result is :line(at) { landing.is_best_match(self, item, at) }
+
   same = @same_lines(item)
 
   // Limes that stand in for lemons come on top of the limes that were ordered anyway.
@@ -109,11 +170,27 @@ fn Context.is_reply(self, later: Item, earlier: Item) -> Bool {
 }
 
 fn Context.corrected_line(self, item: Item, request: Request) -> Target {
+  claim if result is :line(at) { landing.is_best_match(self, item, at) }
+  claim every at in 0..@lines.size {
+    if request.intent != :keep and landing.is_only_match(self, item, at) { result == :line(at) }
+  }
+
   same = @same_lines(item)
   among = @recent.filter(at => request.intent == :keep or not @lines[at].is_canceled)
 
   // "The onions" may be a nickname of the yellow ones, but not if red ones were ordered too.
   fuller = among.filter(at => item.name.is_within(@lines[at].item.name))
+  prove every later in 0..among.size {
+    every earlier in 0..later { among[earlier] != among[later] }
+  }
+
+  prove if fuller.size > 1 { fuller[0] != fuller[1] }
+  prove every at in fuller {
+    at < @lines.size
+      and landing.has_words(@lines[at].item.name, item.name)
+      and (request.intent == :keep or not @lines[at].is_canceled)
+  }
+
   if fuller.size > 1 and not same.any(at => @lines[at].item.name.is_same(item.name)) {
     return :unsure(fuller)
   }
@@ -195,8 +272,21 @@ fn Context.line_lacking_amount(self, request: Request) -> Target {
 // "Make that three pounds" reaches back to the last thing that was asked for by weight, past any
 // milk. If it passes something that could be weighed too, it may mean either.
 fn Context.line_for_amount(self, amount: Amount) -> Target {
+  claim if result is :line(at) { landing.is_latest_to_suit(self, amount, at) }
+  claim every at in 0..@lines.size {
+    if landing.is_latest_alike(self, amount, at) { result == :line(at) }
+  }
+
   var suited = List<Size>()
-  for at in @recent {
+  for rank, at in @recent {
+    invariant every done in @recent[..rank] {
+      not (landing.suits(self, amount, done) and landing.is_asked_alike(@lines[done], amount))
+    }
+
+    invariant suited.is_empty()
+      == every done in @recent[..rank] { not landing.suits(self, amount, done) }
+    invariant if suited.first() is some(first) { landing.is_latest_to_suit(self, amount, first) }
+
     if @lines[at].is_canceled and @topic != at { continue }
     is_alike = are_same_kind(@lines[at].latest_amount(), amount)
     if is_alike or @could_take(@lines[at], amount) { suited.push(at) }
@@ -219,12 +309,16 @@ fn are_same_kind(earlier: Amount, later: Amount) -> Bool {
 }
 
 fn Context.could_take(self, line: Line, amount: Amount) -> Bool {
+  claim result == not landing.is_ruled_out(self, line, amount)
+
   products = line.item.found.candidates().filter_map(id => @catalog.product(id))
   products.is_empty() or products.any(product => could_be_asked_as(product, amount))
 }
 
 // Nobody asks for milk by the pound or onions by the gallon.
 fn could_be_asked_as(product: Product, amount: Amount) -> Bool {
+  claim result == not landing.never_comes_as(product, amount)
+
   match amount {
     :measured(asked) =>
       (asked.unit.dimension == :volume) == (bulk(product, product.size).dimension == :volume)
@@ -234,6 +328,8 @@ fn could_be_asked_as(product: Product, amount: Amount) -> Bool {
 }
 
 fn are_same(first: Item, second: Item) -> Bool {
+  claim result == landing.is_same_item(first, second)
+
   first.name.is_same(second.name) or (first.found is :certain(_) and first.found == second.found)
 }
 

@@ -1,0 +1,173 @@
+// Which line a request may change, and which it has to. This is only for proofs. It uses none of
+// the helpers in targets.stet, so that a slip in one of those can't hide.
+import ./amount { Amount }
+import ./line { Item, Line }
+import ./matching { Match }
+import ./names { Name }
+import ./product { Product }
+import ./request { Request }
+import ./rounding { need }
+import ./targets { Context }
+
+// `recent` has each line's position once, and the topic is the first of them.
+pub spec fn ranks_every_line(recent: [Size], topic: Size?, size: Int) -> Bool {
+  (every at in recent { at < size })
+    and (every at in 0..size { recent.has(at) })
+    and (every later in 0..recent.size {
+      every earlier in 0..later { recent[earlier] != recent[later] }
+    })
+    and (topic is none or topic == recent.first())
+}
+
+// Without the shopper's answer, a request changes no line but one of these.
+pub spec fn may_land_on(context: Context, request: Request, item: Item?, at: Int) -> Bool {
+  fits(context, request, item, at) and every name in request.purposes {
+    is_not_for_another(context, item_called(context, name, request), at)
+  }
+}
+
+pub spec fn fits(context: Context, request: Request, item: Item?, at: Int) -> Bool {
+  if item is some(named) {
+    return is_best_match(context, named, at)
+      or (request.intent is :swap(former)
+        and is_best_match(context, item_called(context, former, request), at))
+      or (request.intent == :redo and context.topic == at)
+  }
+
+  match request.intent {
+    :cancel | :keep | :as_is => context.topic == at
+    :want | :also => context.topic == at or lacks_amount(context, at)
+    else => is_latest_to_suit(context, request.amount, at)
+  }
+}
+
+// A correction that's this plain is applied, and isn't put in doubt.
+pub spec fn must_land_on(context: Context, request: Request, item: Item?, at: Int) -> Bool {
+  if not request.purposes.is_empty() { return false }
+  match (request.intent, item) {
+    (:swap(former), some(_)) => is_only_match(context, item_called(context, former, request), at)
+    (:change | :redo | :more | :cancel, some(named)) => is_only_match(context, named, at)
+    (:change | :redo | :more, none) => is_latest_alike(context, request.amount, at)
+    (:cancel, none) => context.topic == at
+    else => false
+  }
+}
+
+pub spec fn item_called(context: Context, name: Name, request: Request) -> Item {
+  Item { name, found: context.catalog.find(name), quote: request.quote }
+}
+
+// The line has that name or could be that product, and no other that stands is the very item.
+pub spec fn is_best_match(context: Context, named: Item, at: Int) -> Bool {
+  line = context.lines.get(at) else return false
+  (is_same_item(line.item, named)
+      or any id in products_for(line.item.found) { products_for(named.found).has(id) })
+    and has_no_rival(context, named, at)
+}
+
+// The line stands and is the very item. A nickname such as "onions" is only enough if it isn't
+// also part of another line's name.
+pub spec fn is_only_match(context: Context, named: Item, at: Int) -> Bool {
+  line = context.lines.get(at) else return false
+  not line.is_canceled
+    and is_same_item(line.item, named)
+    and has_no_rival(context, named, at)
+    and (is_same_name(line.item.name, named.name) or every position, other in context.lines {
+      position == at or other.is_canceled or not has_words(other.item.name, named.name)
+    })
+}
+
+pub spec fn has_no_rival(context: Context, named: Item, at: Int) -> Bool {
+  every position, other in context.lines {
+    position == at or other.is_canceled or not is_same_item(other.item, named)
+  }
+}
+
+// A line that was taken off counts too, unless the one that's changed is that item again.
+pub spec fn is_not_for_another(context: Context, purpose: Item, at: Int) -> Bool {
+  line = context.lines.get(at) else return false
+  every position, other in context.lines {
+    position == at
+      or not is_same_item(other.item, purpose)
+      or (other.is_canceled and is_same_item(line.item, purpose))
+  }
+}
+
+pub spec fn is_same_item(first: Item, second: Item) -> Bool {
+  is_same_name(first.name, second.name)
+    or (first.found is :certain(id) and second.found == :certain(id))
+}
+
+pub spec fn is_same_name(first: Name, second: Name) -> Bool {
+  has_words(first, second) and has_words(second, first) and first.is_canned == second.is_canned
+}
+
+pub spec fn has_words(whole: Name, part: Name) -> Bool {
+  every stem in part.stems { whole.stems.has(stem) }
+}
+
+spec fn products_for(found: Match) -> [Int] {
+  match found {
+    :certain(id) => [id]
+    :one_of(ids) => ids
+    :unknown(_) => []
+  }
+}
+
+spec fn lacks_amount(context: Context, at: Int) -> Bool {
+  line = context.lines.get(at) else return false
+  not line.is_canceled and line.wants.last()?.amount is none | some(:unstated | :vague)
+}
+
+// The amount suits the line, and doesn't suit any that was mentioned since.
+pub spec fn is_latest_to_suit(context: Context, amount: Amount, at: Int) -> Bool {
+  any rank, position in context.recent {
+    position == at
+      and suits(context, amount, position)
+      and every since in context.recent[..rank] { not suits(context, amount, since) }
+  }
+}
+
+// The same, and the line was asked for in the same way. A lone number has to follow its item.
+pub spec fn is_latest_alike(context: Context, amount: Amount, at: Int) -> Bool {
+  line = context.lines.get(at) else return false
+  is_latest_to_suit(context, amount, at)
+    and is_asked_alike(line, amount)
+    and (amount is not :bare(_) or context.topic is not none)
+}
+
+pub spec fn suits(context: Context, amount: Amount, at: Int) -> Bool {
+  line = context.lines.get(at) else return false
+  (not line.is_canceled or context.topic == at)
+    and (is_asked_alike(line, amount) or not is_ruled_out(context, line, amount))
+}
+
+pub spec fn is_asked_alike(line: Line, amount: Amount) -> Bool {
+  want = line.wants.last() else return false
+  match amount {
+    :measured(later) => (want.amount is :measured(earlier)
+        and earlier.unit.dimension == later.unit.dimension)
+      or (want.amount is :bare(_) and later.unit.dimension == :count)
+    :packed(_, later) => want.amount is :packed(_, earlier) and earlier == later
+    :bare(_) => want.amount is not (:unstated | :vague)
+    else => false
+  }
+}
+
+// The line's products are known, and none of them comes in such an amount.
+pub spec fn is_ruled_out(context: Context, line: Line, amount: Amount) -> Bool {
+  ids = products_for(line.item.found)
+  (any id in ids { context.catalog.product(id) is not none }) and every id in ids {
+    if context.catalog.product(id) is some(product) { never_comes_as(product, amount) }
+  }
+}
+
+pub spec fn never_comes_as(product: Product, amount: Amount) -> Bool {
+  sold_by = product.size.unit.dimension
+  is_liquid = sold_by == :volume or (sold_by == :count and product.piece?.unit.dimension == :volume)
+  match amount {
+    :measured(asked) => is_liquid != (asked.unit.dimension == :volume)
+    :packed(_, _) => product.container is not none and need(product, amount) is none
+    else => false
+  }
+}
