@@ -53,6 +53,19 @@ pub spec fn must_land_on(context: Context, request: Request, item: Item?, at: In
   }
 }
 
+// A plain request for something that isn't on the list has to begin a line.
+pub spec fn is_new(context: Context, request: Request, item: Item?) -> Bool {
+  named = item else return false
+  request.intent is :want | :also and every line in context.lines { not could_be(line.item, named) }
+}
+
+// Only a request to skip or keep something that was never ordered may come to nothing.
+pub spec fn is_about_nothing(context: Context, request: Request, item: Item?) -> Bool {
+  named = item else return request.intent is :keep | :as_is
+  request.intent is :cancel | :keep | :as_is
+    and every line in context.lines { not is_same_item(line.item, named) }
+}
+
 pub spec fn item_called(context: Context, name: Name, request: Request) -> Item {
   Item { name, found: context.catalog.find(name), quote: request.quote }
 }
@@ -60,9 +73,12 @@ pub spec fn item_called(context: Context, name: Name, request: Request) -> Item 
 // The line has that name or could be that product, and no other that stands is the very item.
 pub spec fn is_best_match(context: Context, named: Item, at: Int) -> Bool {
   line = context.lines.get(at) else return false
-  (is_same_item(line.item, named)
-      or any id in products_for(line.item.found) { products_for(named.found).has(id) })
-    and has_no_rival(context, named, at)
+  could_be(line.item, named) and has_no_rival(context, named, at)
+}
+
+pub spec fn could_be(first: Item, second: Item) -> Bool {
+  is_same_item(first, second)
+    or any id in products_for(first.found) { products_for(second.found).has(id) }
 }
 
 // The line stands and is the very item. A nickname such as "onions" is only enough if it isn't

@@ -2,7 +2,7 @@
 import ../reading/requests { read_requests }
 import ./corrections { change_for, is_reading_of }
 import ./customer { Answer, Customer }
-import ./landing { may_land_on, must_land_on, ranks_every_line }
+import ./landing { is_about_nothing, is_new, may_land_on, must_land_on, ranks_every_line }
 import ./line { Item, Line, Want }
 import ./matching { Catalog }
 import ./request { Quote, Request }
@@ -25,15 +25,55 @@ pub type Order {
 }
   claim ranks_every_line(@recent, @topic, @lines.size)
 
+// Whether some words are kept beside an item, as a doubt or as a note.
+spec fn has_heard(order: Order, quote: Quote) -> Bool {
+  (any line in order.lines {
+    any mention in line.history { mention.quote == quote }
+  })
+    or (any doubt in order.doubts { doubt.request.quote == quote })
+    or order.notes.has(quote)
+}
+
+spec fn has_heard_all(order: Order, requests: [Request]) -> Bool {
+  every request in requests { request.intent == :chat or has_heard(order, request.quote) }
+}
+
 pub fn order_of(customer: Customer, catalog: Catalog) -> Order {
+  // Only chat is dropped.
+  claim every message in customer.messages {
+    has_heard_all(result, read_requests(message.id, message.text, customer.name, catalog))
+  }
+
   var order = Order {}
-  for message in customer.messages {
-    for request in read_requests(message.id, message.text, customer.name, catalog) {
-      order.hear(request, customer.answer_to(request.quote), catalog)
+  for at, message in customer.messages {
+    invariant every done in customer.messages[..at] {
+      has_heard_all(order, read_requests(done.id, done.text, customer.name, catalog))
     }
+
+    order.hear_all(
+      read_requests(message.id, message.text, customer.name, catalog),
+      customer,
+      catalog,
+    )
   }
 
   order
+}
+
+fn Order.hear_all(edit self, requests: [Request], customer: Customer, catalog: Catalog) {
+  claim has_heard_all(self, requests)
+  claim every quote: Quote {
+    if has_heard(old self, quote) { has_heard(self, quote) }
+  }
+
+  for at, request in requests {
+    invariant has_heard_all(self, requests[..at])
+    invariant every quote: Quote {
+      if has_heard(old self, quote) { has_heard(self, quote) }
+    }
+
+    @hear(request, customer.answer_to(request.quote), catalog)
+  }
 }
 
 // Whether the shopper has said what some words are about, and that's still in the order.
@@ -69,6 +109,41 @@ fn Order.hear(edit self, take request: Request, take answer: Answer, catalog: Ca
   spec is_unanswered = not is_placed(old self, old answer) and not old answer.is_left_off
   spec before = Context(old @lines, old @recent, old @topic, catalog)
   spec named = item_of(said, old answer, catalog)
+
+  // These words are kept, and so are all the earlier ones. A doubt stays one until it's answered.
+  claim said.intent == :chat or has_heard(self, said.quote)
+  claim every quote: Quote {
+    if has_heard(old self, quote) { has_heard(self, quote) }
+  }
+
+  claim every doubt in old @doubts { @doubts.has(doubt) }
+  claim every repeat in old @repeats { @repeats.has(repeat) }
+
+  // No request is passed off as a note, and one for something new is put on the list.
+  claim if is_unanswered and @notes != old @notes {
+    said.intent == :note or is_about_nothing(before, said, named)
+  }
+
+  claim if is_unanswered and is_new(before, said, named) {
+    @lines.last() is some(line)
+      and @lines == old @lines + [line]
+      and line.item == named
+      and not line.is_canceled
+      and line.wants == [Want { amount: said.amount, quote: said.quote }]
+  }
+
+  // A plain request that replaces a definite amount is marked to be asked about.
+  claim if is_unanswered
+      and said.intent is :want | :also
+      and said.amount is not (:unstated | :vague) {
+    every at, line in old @lines {
+      if @lines[at] != line
+          and not line.is_canceled
+          and line.wants.last()?.amount is not (none | some(:unstated | :vague)) {
+        @repeats.last()?.quote == said.quote
+      }
+    }
+  }
 
   // The words change no line but one that they may be about.
   claim if not is_placed(old self, old answer) {
@@ -138,7 +213,7 @@ fn Order.line_begun_by(self, quote: Quote) -> Size? {
 }
 
 fn item_of(request: Request, answer: Answer, catalog: Catalog) -> Item? {
-  claim result?.name == request.name
+  claim result?.name == request.name and (result is none or result?.quote == request.quote)
   claim if result is some(item) and answer.product is none { item.found == catalog.find(item.name) }
   claim if result is some(item) and answer.product is some(id) and catalog.product(id) is not none {
     item.found == :certain(id)
@@ -192,6 +267,8 @@ spec fn phrases_in(order: Order) -> Int {
 
 // These claims hold whichever target is chosen.
 fn Order.apply(edit self, request: Request, item: Item?, target: Target) {
+  proved require item is none or item?.quote == request.quote
+
   // No line is lost, and only the one that the request is about can change.
   claim @lines.size >= old @lines.size
   claim every at in 0..old @lines.size { target == :line(at) or @lines[at] == old @lines[at] }
@@ -230,6 +307,16 @@ fn Order.apply(edit self, request: Request, item: Item?, target: Target) {
       and request.is_conditional {
     @lines[at].wants == old @lines[at].wants and @lines[at].condition?.quote == request.quote
   }
+
+  claim every at, line in old @lines {
+    every mention in line.history { @lines[at].history.has(mention) }
+  }
+
+  claim every quote: Quote {
+    if has_heard(old self, quote) { has_heard(self, quote) }
+  }
+
+  claim has_heard(self, request.quote)
 
   // The words aren't dropped.
   claim phrases_in(self) == phrases_in(old self) + 1

@@ -31,6 +31,9 @@ pub fn Context.new(lines: [Line], recent: [Size], topic: Size?, catalog: read Ca
 // "Make it 3 lb for the spaghetti" may be about the spaghetti, or about the beef that goes with it.
 pub fn Context.target_of(self, request: Request, item: Item?) -> Target {
   claim if result is :line(at) { landing.may_land_on(self, request, item, at) }
+  claim if result == :nothing { landing.is_about_nothing(self, request, item) }
+  claim if result == :new_line { item is not none }
+  claim if landing.is_new(self, request, item) { result == :new_line }
   claim every at in 0..@lines.size {
     if landing.must_land_on(self, request, item, at) { result == :line(at) }
   }
@@ -80,6 +83,9 @@ fn Context.lines_called(self, name: Name, quote: Quote) -> List<Size> {
 
 fn Context.plain_target(self, request: Request, item: Item?) -> Target {
   claim if result is :line(at) { at < @lines.size and landing.fits(self, request, item, at) }
+  claim if result == :nothing { landing.is_about_nothing(self, request, item) }
+  claim if result == :new_line { item is not none }
+  claim if landing.is_new(self, request, item) { result == :new_line }
   claim every at in 0..@lines.size {
     if landing.must_land_on(self, request, item, at) { result == :line(at) }
   }
@@ -138,6 +144,8 @@ fn only(positions: [Size]) -> Target {
 // A plain request is new, unless it repeats an item or says which kind was meant.
 fn Context.repeated_line(self, item: Item, request: Request) -> Target {
   claim if result is :line(at) { landing.is_best_match(self, item, at) }
+  claim result != :nothing
+  claim if every line in @lines { not landing.could_be(line.item, item) } { result == :new_line }
 
   same = @same_lines(item)
 
