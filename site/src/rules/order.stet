@@ -1,8 +1,10 @@
 // The second stage, which hears one customer's requests in turn and applies their corrections.
 import ../reading/requests { read_requests }
 import ./corrections { change_for, is_reading_of }
-import ./customer { Answer, Customer }
-import ./landing { is_about_nothing, is_new, may_land_on, must_land_on, ranks_every_line }
+import ./customer { Answer, Customer, Placement }
+import ./landing {
+  could_be, is_about_nothing, is_new, is_same_name, may_land_on, must_land_on, ranks_every_line,
+}
 import ./line { Item, Line, Want }
 import ./matching { Catalog }
 import ./request { Quote, Request }
@@ -34,6 +36,14 @@ spec fn has_heard(order: Order, quote: Quote) -> Bool {
     or order.notes.has(quote)
 }
 
+spec fn keeps_all(before: Order, after: Order) -> Bool {
+  (every quote: Quote {
+    if has_heard(before, quote) { has_heard(after, quote) }
+  })
+    and (every doubt in before.doubts { after.doubts.has(doubt) })
+    and every repeat in before.repeats { after.repeats.has(repeat) }
+}
+
 spec fn has_heard_all(order: Order, requests: [Request]) -> Bool {
   every request in requests { request.intent == :chat or has_heard(order, request.quote) }
 }
@@ -62,15 +72,11 @@ pub fn order_of(customer: Customer, catalog: Catalog) -> Order {
 
 fn Order.hear_all(edit self, requests: [Request], customer: Customer, catalog: Catalog) {
   claim has_heard_all(self, requests)
-  claim every quote: Quote {
-    if has_heard(old self, quote) { has_heard(self, quote) }
-  }
+  claim keeps_all(old self, self)
 
   for at, request in requests {
     invariant has_heard_all(self, requests[..at])
-    invariant every quote: Quote {
-      if has_heard(old self, quote) { has_heard(self, quote) }
-    }
+    invariant keeps_all(old self, self)
 
     @hear(request, customer.answer_to(request.quote), catalog)
   }
@@ -87,12 +93,108 @@ spec fn is_placed(order: Order, answer: Answer) -> Bool {
   }
 }
 
+spec fn is_left_off(line: Line, answer: Answer) -> Bool {
+  answer.is_left_off
+    and (answer.left_off_names.is_empty() or answer.left_off_names.has(line.item.name.label))
+}
+
+// A claim can't call a method that edits, so it calls this.
+fn interpreted(take order: Order, request: Request, item: Item?, catalog: Catalog) -> Order {
+  proved require item is none or item?.quote == request.quote
+
+  order.interpret(request, item, catalog)
+  order
+}
+
+fn Order.hear(edit self, request: Request, answer: Answer, catalog: Catalog) {
+  // These words are kept, and so are all the earlier ones. A doubt stays one until it's answered.
+  claim request.intent == :chat or has_heard(self, request.quote)
+  claim keeps_all(old self, self)
+
+  // With no answer to go by, all that `interpret` claims holds, but for an item that's left off.
+  claim if request.intent != :chat and not is_placed(old self, answer) {
+    ruled = interpreted(old self, request, item_of(request, answer, catalog), catalog)
+    @doubts == ruled.doubts
+      and @repeats == ruled.repeats
+      and @notes == ruled.notes
+      and @recent == ruled.recent
+      and @topic == ruled.topic
+      and @lines.size == ruled.lines.size
+      and every at, line in ruled.lines {
+        @lines[at] == line or (@topic == at and is_left_off(line, answer))
+      }
+  }
+
+  // An answer about one line changes no other.
+  claim if is_placed(old self, answer)
+      and answer.placement is some(:about(first) | :cancels(first) | :keeps(first)) {
+    every at, line in old @lines { @lines[at] == line or line.history[0].quote == first }
+  }
+
+  if request.intent == :chat { return }
+
+  item = item_of(request, answer, catalog)
+  if answer.placement is some(placement) and @is_current(placement) {
+    @place(request, item, placement, catalog)
+  } else {
+    @interpret(request, item, catalog)
+  }
+
+  if @topic is some(at) and answer.leaves_off(@lines[at].item.name.label) {
+    @lines[at].is_canceled = true
+    @lines[at].condition = none
+  }
+}
+
+// An answer goes with its line, whose message may have been reworded or deleted since.
+fn Order.is_current(self, placement: Placement) -> Bool {
+  first = placement.line() else return true
+  @line_begun_by(first) is not none
+}
+
+// Takes some words as the shopper has said to.
+fn Order.place(
+  edit self,
+  take request: Request,
+  item: Item?,
+  placement: Placement,
+  catalog: Catalog,
+) {
+  proved require item is none or item?.quote == request.quote
+  claim has_heard(self, old request.quote) and keeps_all(old self, self)
+  claim if placement is :about(first) | :cancels(first) | :keeps(first)
+      and (any line in old @lines { line.history[0].quote == first }) {
+    (every at, line in old @lines { @lines[at] == line or line.history[0].quote == first })
+      and if @topic is some(at) {
+        at < old @lines.size and old @lines[at].history[0].quote == first
+      }
+  }
+
+  request.is_conditional = false
+  if placement == :on_top { request.intent = :more }
+  if placement is :cancels(_) { request.intent = :cancel }
+  if placement is :keeps(_) { request.intent = :keep }
+
+  target: Target = if request.intent == :note or placement == :just_a_note {
+    :nothing
+  } else if placement == :new_item {
+    :new_line
+  } else if placement.line() is some(first) and @line_begun_by(first) is some(at) {
+    :line(at)
+  } else {
+    @target_of(request, item, catalog)
+  }
+
+  @apply(request, item, target)
+}
+
 spec fn has_taken_effect(said: Request, before: Line, after: Line) -> Bool {
   match said.intent {
     :cancel if said.is_conditional => not after.is_canceled and after.condition?.quote == said.quote
     :cancel => after.is_canceled
     _ if after.is_canceled => false
-    _ if said.amount == :unstated => true
+    :more if said.amount == :unstated => true
+    _ if said.amount == :unstated => after.wants == before.wants
     :more if not before.is_canceled => after.wants.last() is some(want)
       and is_from(want, said)
       and after.wants == before.wants + [want]
@@ -104,108 +206,97 @@ spec fn is_from(want: Want, said: Request) -> Bool {
   want.quote == said.quote and is_reading_of(want.amount, said.amount)
 }
 
-fn Order.hear(edit self, take request: Request, take answer: Answer, catalog: Catalog) {
-  spec said = old request
-  spec is_unanswered = not is_placed(old self, old answer) and not old answer.is_left_off
+// Takes some words by the page's own rules.
+fn Order.interpret(edit self, request: Request, item: Item?, catalog: Catalog) {
+  proved require item is none or item?.quote == request.quote
   spec before = Context(old @lines, old @recent, old @topic, catalog)
-  spec named = item_of(said, old answer, catalog)
 
-  // These words are kept, and so are all the earlier ones. A doubt stays one until it's answered.
-  claim said.intent == :chat or has_heard(self, said.quote)
-  claim every quote: Quote {
-    if has_heard(old self, quote) { has_heard(self, quote) }
+  claim has_heard(self, request.quote) and keeps_all(old self, self)
+
+  // The words change no line but one that they may be about.
+  claim every at, line in old @lines {
+    @lines[at] == line or may_land_on(before, request, item, at)
   }
 
-  claim every doubt in old @doubts { @doubts.has(doubt) }
-  claim every repeat in old @repeats { @repeats.has(repeat) }
+  // If they're plain, they take effect there and nothing is put in doubt.
+  claim if request.intent == :cancel or not request.is_conditional {
+    every at, line in old @lines {
+      if must_land_on(before, request, item, at) {
+        has_taken_effect(request, line, @lines[at]) and @doubts == old @doubts
+      }
+    }
+  }
+
+  // Any correction's amount either takes effect or is put in doubt.
+  claim if request.intent is :change | :redo | :swap(_) and request.amount != :unstated {
+    (@topic is some(at)
+        and not @lines[at].is_canceled
+        and @lines[at].wants is [want]
+        and is_from(want, request))
+      or @doubts.last()?.request == request
+  }
+
+  // After a swap, the line is for the new item.
+  claim if request.intent is :swap(_) | :redo and item is some(named) and @topic is some(at) {
+    could_be(@lines[at].item, named)
+  }
 
   // No request is passed off as a note, and one for something new is put on the list.
-  claim if is_unanswered and @notes != old @notes {
-    said.intent == :note or is_about_nothing(before, said, named)
-  }
-
-  claim if is_unanswered and is_new(before, said, named) {
+  claim @notes == old @notes or request.intent == :note or is_about_nothing(before, request, item)
+  claim if is_new(before, request, item) {
     @lines.last() is some(line)
       and @lines == old @lines + [line]
-      and line.item == named
+      and line.item == item
       and not line.is_canceled
-      and line.wants == [Want { amount: said.amount, quote: said.quote }]
+      and line.wants == [Want { amount: request.amount, quote: request.quote }]
   }
 
   // A plain request that replaces a definite amount is marked to be asked about.
-  claim if is_unanswered
-      and said.intent is :want | :also
-      and said.amount is not (:unstated | :vague) {
+  claim if request.intent is :want | :also and request.amount is not (:unstated | :vague) {
     every at, line in old @lines {
       if @lines[at] != line
           and not line.is_canceled
           and line.wants.last()?.amount is not (none | some(:unstated | :vague)) {
-        @repeats.last()?.quote == said.quote
+        @repeats.last()?.quote == request.quote
       }
     }
   }
 
-  // The words change no line but one that they may be about.
-  claim if not is_placed(old self, old answer) {
-    every at in 0..old @lines.size {
-      @lines[at] == old @lines[at] or may_land_on(before, said, named, at)
-    }
+  // Only an outright cancellation takes an item off.
+  claim if request.is_conditional or request.intent is not (:cancel | :cancel_if_listed) {
+    every at, line in old @lines { line.is_canceled or not @lines[at].is_canceled }
   }
 
-  // If they're plain, they take effect there and nothing is put in doubt.
-  claim if is_unanswered and (said.intent == :cancel or not said.is_conditional) {
-    every at in 0..old @lines.size {
-      if must_land_on(before, said, named, at) {
-        has_taken_effect(said, old @lines[at], @lines[at]) and @doubts == old @doubts
-      }
-    }
+  // Nor is an item swapped for another on a condition. That's only put in doubt.
+  claim if request.is_conditional {
+    every at, line in old @lines { @lines[at].item == line.item }
   }
 
-  // A correction's amount either takes effect or is put in doubt.
-  claim if is_unanswered
-      and said.intent is :change | :redo | :swap(_)
-      and said.amount != :unstated {
-    (@topic is some(at)
-        and not @lines[at].is_canceled
-        and @lines[at].wants is [want]
-        and is_from(want, said))
-      or @doubts.last()?.request == said
+  claim if request.is_conditional
+      and request.intent is :swap(former)
+      and item is some(latter)
+      and not is_same_name(former, latter.name) {
+    @lines == old @lines and @doubts.last()?.request == request
   }
 
-  // Unless the shopper says so, only an outright cancellation takes an item off.
-  claim if is_unanswered
-      and (said.is_conditional or said.intent is not (:cancel | :cancel_if_listed)) {
-    every at in 0..old @lines.size { old @lines[at].is_canceled or not @lines[at].is_canceled }
+  // A skip on a condition is marked on its line or put in doubt, if there's anything to skip.
+  claim if request.is_conditional and request.intent == :cancel {
+    (@topic is some(at) and has_taken_effect(request, old @lines[at], @lines[at]))
+      or @doubts.last()?.request == request
+      or is_about_nothing(before, request, item)
   }
 
-  // Nor is an item swapped for another on a condition.
-  claim if is_unanswered and said.is_conditional {
-    every at in 0..old @lines.size { @lines[at].item == old @lines[at].item }
+  // The mark stays until the customer says outright whether to keep the item.
+  claim if request.is_conditional or request.intent is not (:cancel | :cancel_if_listed | :keep) {
+    every at, line in old @lines { line.condition is none or @lines[at].condition is not none }
   }
 
-  if request.intent == :chat { return }
-
-  // An answer goes with its line, whose message may have been reworded or deleted since.
-  if answer.placement?.line() is some(first) and @line_begun_by(first) is none {
-    answer.placement = none
-  }
-
-  if answer.placement == :on_top { request.intent = :more }
-  if answer.placement is some(:cancels(_)) { request.intent = :cancel }
-  if answer.placement is some(:keeps(_)) { request.intent = :keep }
-  if answer.placement is not none { request.is_conditional = false }
-
-  item = item_of(request, answer, catalog)
-  target = @target_of(request, item, answer, catalog)
-  if target is :line(at) and answer.placement is none and is_repeat(@lines[at], request) {
+  target = @target_of(request, item, catalog)
+  if target is :line(at) and is_repeat(@lines[at], request) {
     @repeats.push(Repeat { quote: request.quote, earlier: @lines[at].amount_label() })
   }
 
   @apply(request, item, target)
-  if @topic is some(at) and answer.leaves_off(@lines[at].item.name.label) {
-    @lines[at].is_canceled = true
-    @lines[at].condition = none
-  }
 }
 
 fn Order.line_begun_by(self, quote: Quote) -> Size? {
@@ -227,18 +318,8 @@ fn item_of(request: Request, answer: Answer, catalog: Catalog) -> Item? {
   Item { name, found: catalog.find(name), quote: request.quote }
 }
 
-fn Order.target_of(
-  self,
-  request: Request,
-  item: Item?,
-  answer: Answer,
-  catalog: Catalog,
-) -> Target {
-  if request.intent == :note or answer.placement == :just_a_note { return :nothing }
-  if answer.placement == :new_item { return :new_line }
-  if answer.placement?.line() is some(first) and @line_begun_by(first) is some(at) {
-    return :line(at)
-  }
+fn Order.target_of(self, request: Request, item: Item?, catalog: Catalog) -> Target {
+  if request.intent == :note { return :nothing }
 
   target = Context(@lines, @recent, @topic, catalog).target_of(request, item)
   named = item else return target
@@ -284,6 +365,10 @@ fn Order.apply(edit self, request: Request, item: Item?, target: Target) {
     has_taken_effect(request, old @lines[at], @lines[at]) and @doubts == old @doubts
   }
 
+  claim if request.intent is :swap(_) | :redo and item is some(named) and @topic is some(at) {
+    could_be(@lines[at].item, named)
+  }
+
   // The line that was changed or begun is now the latest to be mentioned.
   claim match (target, item) {
     (:line(at), _) => @topic == at
@@ -312,9 +397,7 @@ fn Order.apply(edit self, request: Request, item: Item?, target: Target) {
     every mention in line.history { @lines[at].history.has(mention) }
   }
 
-  claim every quote: Quote {
-    if has_heard(old self, quote) { has_heard(self, quote) }
-  }
+  claim keeps_all(old self, self)
 
   claim has_heard(self, request.quote)
 
@@ -348,6 +431,8 @@ fn Order.apply(edit self, request: Request, item: Item?, target: Target) {
 
 // A line takes a later name if that says something new. "The bread" doesn't, after "sourdough".
 fn renames(earlier: Item, later: Item, request: Request) -> Bool {
+  claim if request.intent is :swap(_) | :redo { result or could_be(earlier, later) }
+
   if request.intent is :cancel | :cancel_if_listed | :keep | :as_is | :mention { return false }
   if later.name.is_same(earlier.name) { return false }
   if later.name.is_within(earlier.name) and request.intent is not (:redo | :swap(_)) {
