@@ -10,7 +10,7 @@ pub fn sample_store() -> Store {
 }
 
 pub fn sample_trip() -> Trip {
-  var trip = Trip { store: sample_store() }
+  var trip = Trip(sample_store())
 
   ana = trip.add_customer("Ana")
   trip.add_message(ana, "Hi Dana! Two pounds of onions, some milk, actually make that three pounds")

@@ -4,7 +4,7 @@ import storage
 import extra/undo { History }
 import ./reading/spreadsheet
 import ./rules/checklist { Checklist }
-import ./rules/customer { Customer, Decision }
+import ./rules/customer { Decision }
 import ./rules/matching { Catalog }
 import ./rules/product { Product }
 import ./rules/questions { questions_for }
@@ -62,38 +62,32 @@ pub fn redo_change() {
   if @history.redo(edit value) { @saved.set(value) }
 }
 
-fn change_customer(id: Int, make_change: pure fn(edit Customer)) {
-  change(it => it.trip.change_customer(id, make_change))
-}
-
 pub fn add_customer(name: Str) { change(it => _ = it.trip.add_customer(name)) }
 
-pub fn rename_customer(id: Int, name: Str) { change_customer(id, it => it.name = name) }
+pub fn rename_customer(id: Int, name: Str) { change(it => it.trip.rename_customer(id, name)) }
 
-pub fn remove_customer(id: Int) {
-  change(it => it.trip.customers.retain(other => other.id != id))
-}
+pub fn remove_customer(id: Int) { change(it => it.trip.remove_customer(id)) }
 
 pub fn add_message(sender: Int, text: Str) { change(it => it.trip.add_message(sender, text)) }
 
 pub fn reword_message(sender: Int, id: Int, text: Str) {
-  change_customer(sender, it => it.reword(id, text))
+  change(it => it.trip.reword_message(sender, id, text))
 }
 
-pub fn remove_message(sender: Int, id: Int) { change_customer(sender, it => it.remove_message(id)) }
+pub fn remove_message(sender: Int, id: Int) { change(it => it.trip.remove_message(sender, id)) }
 
 pub fn decide(sender: Int, quotes: [Quote], decision: Decision) {
-  change_customer(sender, it => for quote in quotes { it.decide(quote, decision) })
+  change(it => for quote in quotes { it.trip.decide(sender, quote, decision) })
 }
 
 pub fn forget_answers(sender: Int, quotes: [Quote]) {
-  change_customer(sender, it => it.forget_answers(quotes))
+  change(it => it.trip.forget_answers(sender, quotes))
 }
 
 // A nickname lets the same words find the product by themselves from now on.
 pub fn choose_product(sender: Int, quote: Quote, id: Int, nickname: Text?) {
   change(it => {
-    it.trip.change_customer(sender, customer => customer.decide(quote, :product(id)))
+    it.trip.decide(sender, quote, :product(id))
     if nickname is some(name) and it.trip.store.product(id) is some(product) {
       it.trip.store.save(Product { ..product, nicknames: product.nicknames + [name] })
     }
@@ -128,7 +122,4 @@ pub fn move_aisle(aisle: Text, before: Text?) {
   change(it => it.trip.store.move_aisle(aisle, before))
 }
 
-// The store is kept from one trip to the next.
-pub fn start_new_trip() {
-  change(it => it = Saved { trip: Trip { store: it.trip.store, next_id: it.trip.next_id } })
-}
+pub fn start_new_trip() { change(it => it = Saved { trip: it.trip.next() }) }

@@ -70,7 +70,28 @@ pub type Decision =
   | placement(Placement)
   | leave_off(names: List<Text>)
 
+// The decision is now the answer to those words, and nothing else about the customer has changed.
+pub spec fn has_decided(
+  before: Customer,
+  after: Customer,
+  quote: Quote,
+  decision: Decision,
+) -> Bool {
+  was = before.answer_to(quote)
+  now = match decision {
+    :product(id) => Answer { ..was, product: id }
+    :packages(packages) => Answer { ..was, packages }
+    :placement(placement) => Answer { ..was, placement }
+    :leave_off(names) => Answer { ..was, is_left_off: true, left_off_names: names }
+  }
+
+  after == Customer { ..before, answers: after.answers }
+    and after.answers == before.answers.filter(it => it.quote != quote) + [now]
+}
+
 pub fn Customer.decide(edit self, quote: Quote, decision: Decision) {
+  claim has_decided(old self, self, quote, decision)
+
   var answer = @answer_to(quote)
   match decision {
     :product(id) => answer.product = id
@@ -90,14 +111,32 @@ pub fn Customer.forget_answers(edit self, quotes: [Quote]) {
   @answers.retain(it => not quotes.has(it.quote))
 }
 
-// The answers about a message go with its old words, since they may not suit the new ones.
+// The message has the new words, in its old place. The answers about it go with its old words,
+// since they may not suit the new ones.
+pub spec fn is_reworded(before: Customer, after: Customer, id: Int, text: Str) -> Bool {
+  at = before.messages.find_where(it => it.id == id and it.text != text) else return after == before
+  after == Customer { ..before, messages: after.messages, answers: after.answers }
+    and after.messages == before.messages[..at] + [Message { id, text }] + before.messages[at + 1..]
+    and after.answers == before.answers.filter(it => it.quote.message != id)
+}
+
 pub fn Customer.reword(edit self, id: Int, text: Str) {
+  claim is_reworded(old self, self, id, text)
+
   at = @messages.find_where(it => it.id == id and it.text != text) else return
   @messages[at].text = text
   @answers.retain(it => it.quote.message != id)
 }
 
+pub spec fn is_removed(before: Customer, after: Customer, id: Int) -> Bool {
+  after == Customer { ..before, messages: after.messages, answers: after.answers }
+    and after.messages == before.messages.filter(it => it.id != id)
+    and after.answers == before.answers.filter(it => it.quote.message != id)
+}
+
 pub fn Customer.remove_message(edit self, id: Int) {
+  claim is_removed(old self, self, id)
+
   @messages.retain(it => it.id != id)
   @answers.retain(it => it.quote.message != id)
 }

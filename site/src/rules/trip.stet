@@ -1,17 +1,39 @@
 // One shopping trip: the store, the customers, and what turned out to be sold out.
 import json { Json }
 import ./bag { Bag, bag_of }
-import ./customer { Customer, Message }
+import ./customer { Customer, Decision, Message, has_decided, is_removed, is_reworded }
 import ./matching { Catalog }
+import ./request { Quote }
 import ./store { Store }
 
 // Customers and messages both take their ids from `next_id`.
-pub data Trip is Json {
-  store: Store,
-  customers: List<Customer> = [],
-  sold_out: List<Int> = [],
+pub type Trip {
+  pub store: Store,
+  pub readonly customers: List<Customer> = [],
+  pub sold_out: List<Int> = [],
   next_id: Int = 1,
 }
+  // No two customers have the same id, or what's meant for one could go to the other.
+  claim every customer in @customers { customer.id < @next_id }
+  // allow(slow-guard): One person shops for a handful of customers.
+  claim every later in 0..@customers.size {
+    every earlier in 0..later { @customers[earlier].id != @customers[later].id }
+  }
+  // Nothing that's done to a trip changes two customers.
+  claim every pub method {
+    every first in old @customers {
+      every second in old @customers {
+        first.id == second.id or @customers.has(first) or @customers.has(second)
+      }
+    }
+  }
+
+pub Trip is Json
+
+pub fn Trip.new(take store: Store) -> Trip { Trip { store } }
+
+// The store is kept from one trip to the next.
+pub fn Trip.next(take self) -> Trip { Trip { store: @store, next_id: @next_id } }
 
 pub fn Trip.bags(self) -> List<Bag> {
   claim result.size == @customers.size
@@ -26,24 +48,91 @@ spec fn bag_at(trip: Trip, at: Int) -> Bag? {
 }
 
 pub fn Trip.add_customer(edit self, name: Str) -> Int {
+  claim @customers == old @customers + [Customer { id: result, name }]
+  claim @store == old @store and @sold_out == old @sold_out
+
   @customers.push(Customer { id: @next_id, name })
   @next_id += 1
   @next_id - 1
 }
 
-pub fn Trip.add_message(edit self, sender: Int, text: Str) {
-  // Whatever one customer says, every other bag stays just as it was.
-  claim @customers.size == old @customers.size
-  claim every at in 0..@customers.size {
-    @customers[at].id == sender or bag_at(self, at) == bag_at(old self, at)
+pub fn Trip.remove_customer(edit self, id: Int) {
+  claim @customers == (old @customers).filter(it => it.id != id)
+  claim @store == old @store and @sold_out == old @sold_out
+
+  @customers.retain(it => it.id != id)
+}
+
+// Whatever is done for one customer, every other bag stays just as it was.
+spec fn spares_others(before: Trip, after: Trip, id: Int) -> Bool {
+  after.customers.size == before.customers.size and every at, customer in before.customers {
+    customer.id == id or bag_at(after, at) == bag_at(before, at)
+  }
+}
+
+pub fn Trip.rename_customer(edit self, id: Int, name: Str) {
+  claim spares_others(old self, self, id)
+  claim every at, was in old @customers {
+    was.id != id or @customers[at] == Customer { ..was, name }
   }
 
-  at = @customers.find_where(it => it.id == sender) else return
+  at = @position_of(id) else return
+  @customers[at].name = name
+}
+
+pub fn Trip.add_message(edit self, sender: Int, text: Str) {
+  claim spares_others(old self, self, sender)
+  claim every at, was in old @customers {
+    was.id != sender
+      or (@next_id > old @next_id
+        and @customers[at]
+          == Customer { ..was, messages: was.messages + [Message { id: old @next_id, text }] })
+  }
+
+  at = @position_of(sender) else return
   @customers[at].messages.push(Message { id: @next_id, text })
   @next_id += 1
 }
 
-// Does nothing if the customer has gone, as they may have in another tab.
-pub fn Trip.change_customer(edit self, id: Int, change: fn(edit Customer)) {
-  if edit @customers.first_where(it => it.id == id) is some(customer) { change(edit customer) }
+pub fn Trip.reword_message(edit self, sender: Int, id: Int, text: Str) {
+  claim spares_others(old self, self, sender)
+  claim every at, was in old @customers {
+    was.id != sender or is_reworded(was, @customers[at], id, text)
+  }
+
+  at = @position_of(sender) else return
+  @customers[at].reword(id, text)
 }
+
+pub fn Trip.remove_message(edit self, sender: Int, id: Int) {
+  claim spares_others(old self, self, sender)
+  claim every at, was in old @customers { was.id != sender or is_removed(was, @customers[at], id) }
+
+  at = @position_of(sender) else return
+  @customers[at].remove_message(id)
+}
+
+pub fn Trip.decide(edit self, sender: Int, quote: Quote, decision: Decision) {
+  claim spares_others(old self, self, sender)
+  claim every at, was in old @customers {
+    was.id != sender or has_decided(was, @customers[at], quote, decision)
+  }
+
+  at = @position_of(sender) else return
+  @customers[at].decide(quote, decision)
+}
+
+pub fn Trip.forget_answers(edit self, sender: Int, quotes: [Quote]) {
+  claim spares_others(old self, self, sender)
+  claim every at, was in old @customers {
+    was.id != sender
+      or @customers[at]
+        == Customer { ..was, answers: was.answers.filter(it => not quotes.has(it.quote)) }
+  }
+
+  at = @position_of(sender) else return
+  @customers[at].forget_answers(quotes)
+}
+
+// This is none if the customer has gone, as they may have in another tab.
+fn Trip.position_of(self, id: Int) -> Size? { @customers.find_where(it => it.id == id) }

@@ -51,6 +51,14 @@ test "a chosen product is remembered only if the shopper says so" {
   expect packages(tab) == [if remembers { "1 × 5 lb bag" } else { "Which product?" }]
 }
 
+test "an answer is only for the customer whose question it is" {
+  tab = after_message("2 lb of peaches", "Messages")
+  add_customer(tab, "Di", "2 lb of peaches")
+  go_to(tab, "Questions")
+  tab.click(css("section:nth-of-type(2) button", text: "Leave it off"))
+  expect tab.texts(css("section h3")) == ["Cy"]
+}
+
 test "a double click answers only one question" {
   tab = after_message("saffron, sumac", "Questions")
   tab.double_click(css("li:first-child button", text: "Leave it off"))

@@ -1,5 +1,5 @@
 import test_tabs { css, open_tab, role }
-import ../steps { add_customer, add_message, empty_trip }
+import ../steps { add_customer, add_message, empty_trip, packages }
 
 with test_tabs
 
@@ -18,6 +18,25 @@ test "messages can be added, edited and deleted" {
   tab.click("Save")
   tab.click("Delete message 2")
   expect tab.texts(css(".bubble")) == ["3 limes"]
+}
+
+test "an edit, a deletion and an answer each go to their own customer" {
+  tab = empty_trip()
+  for name in ["Cy", "Di"] {
+    add_customer(tab, name, "2 limes")
+    add_message(tab, "3 lemons")
+    add_message(tab, "some rice")
+  }
+
+  tab.click("Edit message 1")
+  tab.type("Message 1", "9 limes")
+  tab.click("Save")
+  tab.click("Delete message 2")
+  tab.click("Change rice")
+  tab.click("Leave it off")
+  expect packages(tab) == ["9 loose", "Taken off"]
+  tab.click(role(:tab, "Cy"))
+  expect packages(tab) == ["2 loose", "3 loose", "1 × 2 lb bag"]
 }
 
 test "Enter adds a message once, and never a blank one" {
