@@ -10,6 +10,8 @@ pub type Store {
   next_id: Int = 1,
 }
   claim every product in @products { product.id < @next_id }
+  // allow(slow-guard): A store has tens of aisles.
+  claim every product in @products { @aisles.has(product.aisle) }
   // allow(slow-guard): A table that's kept by hand has hundreds of rows, and not millions.
   claim every later in 0..@products.size {
     every earlier in 0..later { @products[earlier].id != @products[later].id }

@@ -1,4 +1,5 @@
 import ./helpers { shop }
+import ./product { Product }
 import ./trace { pieces_of }
 import ./walk { by_aisle, walk_of }
 
@@ -30,6 +31,13 @@ test "the walk follows the order of the aisles" {
     == ["Produce: 1 Carrots, 2 Limes", "Dairy: 1 Whole milk, 1 Large eggs", "Frozen: 1 Frozen peas"]
   trip.store.move_aisle("Produce", none)
   expect walked(trip).last() == "Produce: 1 Carrots, 2 Limes"
+}
+
+test "an aisle has one heading, though its products were added far apart" {
+  var trip = trip_of(["2 limes, 1 lb beef, 3 lemons", "peas, 4 limes"])
+  peas = trip.store.product_named("Frozen peas") else panic("the sample has peas")
+  trip.store.save(Product { ..peas, aisle: "PRODUCE" })
+  expect walked(trip) == ["Produce: 3 Lemons, 6 Limes, 1 Frozen peas", "Meat & fish: 1 Ground beef"]
 }
 
 // The package sizes are copied by hand from the sample store.

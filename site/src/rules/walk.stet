@@ -7,7 +7,11 @@ import ./store { Store }
 pub data Stop { product: Product, picks: List<Pick> }
 
 // Each customer's packages were rounded already, so nobody has to share one.
-pub fn Stop.total(self) -> i128 { @picks.sum(it => it.purchase.count) }
+pub fn Stop.total(self) -> i128 {
+  claim result == @picks.sum(it => it.purchase.count)
+
+  @picks.sum(it => it.purchase.count)
+}
 
 pub fn walk_of(picks: [Pick], store: Store) -> List<Stop> {
   // Every pick has a stop, and a stop has all of its product's picks and no others.
@@ -17,6 +21,19 @@ pub fn walk_of(picks: [Pick], store: Store) -> List<Stop> {
 
   claim every stop in result {
     stop.picks == picks.filter(it => it.purchase.product.id == stop.product.id)
+  }
+
+  // Every stop is for something that was bought, and its total is what's bought of that in all.
+  claim every stop in result {
+    any pick in picks { pick.purchase.product == stop.product }
+  }
+
+  claim every stop in result {
+    stop.total() == picks.sum(it => if it.purchase.product.id == stop.product.id {
+      it.purchase.count
+    } else {
+      0
+    })
   }
 
   // No product comes up twice, and the walk never goes back to an earlier aisle.
@@ -41,6 +58,10 @@ fn products_in(picks: [Pick]) -> List<Product> {
     any product in result { product.id == pick.purchase.product.id }
   }
 
+  claim every product in result {
+    any pick in picks { pick.purchase.product == product }
+  }
+
   claim every later in 0..result.size {
     every earlier in 0..later { result[earlier].id != result[later].id }
   }
@@ -57,10 +78,60 @@ fn products_in(picks: [Pick]) -> List<Product> {
 
 pub data Aisle { key name: Text, stops: List<Stop> }
 
+spec fn first_in(stops: [Stop], aisle: Text) -> Int {
+  stops.find_where(it => it.product.aisle == aisle) else stops.size
+}
+
 pub fn by_aisle(stops: [Stop]) -> List<Aisle> {
+  // Each stop is under its own aisle's heading, once and in its turn, and no heading is empty.
+  claim every stop in stops {
+    any aisle in result { aisle.name == stop.product.aisle }
+  }
+
+  claim every aisle in result {
+    aisle.stops == stops.filter(it => it.product.aisle == aisle.name) and aisle.stops.size > 0
+  }
+
+  // No heading comes twice, and they're in the order in which the stops reach them.
+  claim every later in 0..result.size {
+    every earlier in 0..later {
+      first_in(stops, result[earlier].name) < first_in(stops, result[later].name)
+    }
+  }
+
   var aisles = Map<Text, List<Stop>>()
   for stop in stops { aisles.get_or_insert(stop.product.aisle, []).push(stop) }
   aisles.map((name, within) => Aisle { name, stops: within })
+}
+
+// The headings that are shown follow the shopper's route, and never turn back.
+pub proof fn headings_follow_the_route(picks: [Pick], store: Store) {
+  require every pick in picks { store.products.has(pick.purchase.product) }
+
+  spec stops = walk_of(picks, store)
+  spec aisles = by_aisle(stops)
+  claim every later in 0..aisles.size {
+    every earlier in 0..later {
+      store.aisles.find(aisles[earlier].name) is some(first)
+        and store.aisles.find(aisles[later].name) is some(second)
+        and first < second
+    }
+  }
+
+  prove every stop in stops { store.aisles.has(stop.product.aisle) }
+  prove every aisle in aisles {
+    stops.get(first_in(stops, aisle.name))?.product.aisle == aisle.name
+  }
+
+  prove every aisle in aisles {
+    store.aisles.find(aisle.name) is some(at) and at == store.position_of(aisle.name)
+  }
+
+  prove every later in 0..aisles.size {
+    every earlier in 0..later {
+      store.position_of(aisles[earlier].name) <= store.position_of(aisles[later].name)
+    }
+  }
 }
 
 // The walk as plain text, to paste into a note or a chat.
