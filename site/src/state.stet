@@ -3,6 +3,7 @@ import json { Json }
 import storage
 import extra/undo { History }
 import ./reading/spreadsheet
+import ./rules/bag { picks_of }
 import ./rules/checklist { Checklist }
 import ./rules/customer { Decision }
 import ./rules/matching { Catalog }
@@ -38,7 +39,7 @@ pub live questions =
   Map.of(@bags, bag => (bag.customer.id, questions_for(bag, @catalog, @trip.sold_out)))
 
 pub live question_count = @questions.values().sum(it => it.size)
-pub live picks = @bags.flat_map(bag => bag.picks())
+pub live picks = picks_of(@bags)
 pub live stops = walk_of(@picks, @trip.store)
 pub live cart = @saved.value.cart
 pub live packed = @saved.value.packed

@@ -15,6 +15,7 @@ pub type Purchase {
   pub readonly count: i128,
 }
   claim packages_for(@product, @amounts) == @count
+  claim @count > 0
 
 pub type Outcome =
   | buy(Purchase)
@@ -111,7 +112,7 @@ spec fn has_its_lines(entry: Entry, lines: [Line]) -> Bool {
 }
 
 // No line is lost, and none is made up or counted twice.
-pub spec fn accounts_for(entries: [Entry], lines: [Line]) -> Bool {
+spec fn accounts_for(entries: [Entry], lines: [Line]) -> Bool {
   (every line in lines {
     any entry in entries { entry.line == line or entry.twins.has(line) }
   })
@@ -129,10 +130,14 @@ spec fn has_each_product_once(entries: [Entry]) -> Bool {
   }
 }
 
+pub spec fn is_filled(bag: Bag, catalog: Catalog, sold_out: [Int]) -> Bool {
+  accounts_for(bag.entries, bag.order.lines)
+    and every entry in bag.entries { is_explained(entry, catalog, sold_out) }
+}
+
 pub fn bag_of(customer: Customer, catalog: Catalog, sold_out: [Int]) -> Bag {
   claim result.customer == customer and result.order == order_of(customer, catalog)
-  claim accounts_for(result.entries, result.order.lines)
-  claim every entry in result.entries { is_explained(entry, catalog, sold_out) }
+  claim is_filled(result, catalog, sold_out)
   claim every entry in result.entries { is_covered(entry) }
   claim every entry in result.entries { is_rounded(entry, customer) }
 
@@ -190,6 +195,16 @@ fn entry_at(
   Entry { line, twins, outcome }
 }
 
+// A line that's still wanted is bought as its own product, or else its entry is held back.
+pub proof fn is_bought_or_held(bag: Bag, catalog: Catalog, sold_out: [Int], line: Line) {
+  require is_filled(bag, catalog, sold_out) and bag.order.lines.has(line) and not line.is_canceled
+  claim any entry in bag.entries {
+    (entry.line == line or entry.twins.has(line))
+      and entry.outcome != :canceled
+      and if entry.outcome is :buy(bought) { is_for(line, bought.product.id) }
+  }
+}
+
 fn product_of(line: Line, catalog: Catalog) -> Product? {
   if line.item.found is :certain(id) { catalog.product(id) } else { none }
 }
@@ -200,6 +215,8 @@ fn are_twins(first: Line, second: Line) -> Bool {
 }
 
 fn round_up(product: Product, wants: [Want], customer: Customer) -> Outcome {
+  proved require wants.size > 0
+
   // Whatever the shopper has answered, the packages cover all that the customer spelled out.
   claim if result is :buy(bought) {
     bought.product == product
@@ -230,6 +247,7 @@ fn round_up(product: Product, wants: [Want], customer: Customer) -> Outcome {
 
   var amounts = List<Amount>()
   for at, want in wants {
+    invariant amounts.size == at
     invariant amounts.sum(it => need(product, it) else 0)
       == wants[..at].sum(it => wanted(product, it, customer) else 0)
 
@@ -280,6 +298,27 @@ pub fn Bag.picks(self) -> List<Pick> {
     :buy(purchase) = entry.outcome else return none
     some(Pick { customer: @customer.id, name: @customer.name, purchase, history: entry.history() })
   })
+}
+
+// Everyone's picks together.
+pub fn picks_of(bags: [Bag]) -> List<Pick> {
+  claim result == bags.flat_map(bag => bag.picks())
+  claim every bag in bags {
+    every entry in bag.entries {
+      if entry.outcome is :buy(bought) {
+        any pick in result { pick.customer == bag.customer.id and pick.purchase == bought }
+      }
+    }
+  }
+
+  claim every pick in result {
+    any bag in bags {
+      pick.customer == bag.customer.id
+        and any entry in bag.entries { entry.outcome == :buy(pick.purchase) }
+    }
+  }
+
+  bags.flat_map(bag => bag.picks())
 }
 
 // The items that are wanted, but that have to wait for an answer.

@@ -25,7 +25,7 @@ pub data Line {
   is_canceled: Bool = false,
   condition: Mention? = none,
   history: List<Mention>,
-} where history.size > 0
+} where history.size > 0 and wants.size > 0
 
 pub fn Line.new(take item: Item, amount: Amount) -> Line {
   first = Mention { quote: item.quote, change: :set(amount), label: item.name.label }

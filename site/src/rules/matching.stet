@@ -31,6 +31,10 @@ const preferences = Name("fresh ripe nice good big large medium small firm soft 
 const preserved = Name("frozen canned dried")
 
 pub fn Catalog.new(products: [Product]) -> Catalog {
+  claim every id: Int {
+    result.product(id) == products.first_where(it => it.id == id)
+  }
+
   entries = products.map(product => {
     names = [Name(product.name)] + product.nicknames.map(it => Name(it))
     Entry {

@@ -1,10 +1,13 @@
 // One shopping trip: the store, the customers, and what turned out to be sold out.
 import json { Json }
-import ./bag { Bag, bag_of }
+import ./bag { Bag, Pick, bag_of, is_bought_or_held, is_filled, is_for, picks_of }
 import ./customer { Customer, Decision, Message, has_decided, is_removed, is_reworded }
+import ./line { Line }
 import ./matching { Catalog }
+import ./questions { Question, asks_about, questions_for }
 import ./request { Quote }
 import ./store { Store }
+import ./walk { Stop, walk_of }
 
 // Customers and messages both take their ids from `next_id`.
 pub type Trip {
@@ -38,6 +41,7 @@ pub fn Trip.next(take self) -> Trip { Trip { store: @store, next_id: @next_id } 
 pub fn Trip.bags(self) -> List<Bag> {
   claim result.size == @customers.size
   claim every at in 0..result.size { result[at] == bag_at(self, at) }
+  claim every bag in result { is_filled(bag, Catalog(@store.products), @sold_out) }
 
   catalog = Catalog(@store.products)
   @customers.map(customer => bag_of(customer, catalog, @sold_out))
@@ -136,3 +140,78 @@ pub fn Trip.forget_answers(edit self, sender: Int, quotes: [Quote]) {
 
 // This is none if the customer has gone, as they may have in another tab.
 fn Trip.position_of(self, id: Int) -> Size? { @customers.find_where(it => it.id == id) }
+
+spec fn is_on_walk(line: Line, customer: Int, stops: [Stop]) -> Bool {
+  any stop in stops {
+    is_for(line, stop.product.id) and any pick in stop.picks { pick.customer == customer }
+  }
+}
+
+spec fn is_asked_about(line: Line, bag: Bag, questions: [Question]) -> Bool {
+  any entry in bag.entries {
+    (entry.line == line or entry.twins.has(line))
+      and entry.outcome is :unmatched | :sold_out(_) | :unmeasured(_, _)
+      and asks_about(questions, entry, bag.customer)
+  }
+}
+
+// The harm to rule out is an item that's neither bought nor asked about. This follows any line of
+// any order all the way to the walk and the questions.
+pub proof fn nothing_is_forgotten(trip: Trip, bag: Bag, line: Line) {
+  require Catalog(trip.store.products) returns _ and trip.bags() returns _
+
+  spec (catalog, bags) = (Catalog(trip.store.products), trip.bags())
+
+  require picks_of(bags) returns _ and walk_of(picks_of(bags), trip.store) returns _
+  require questions_for(bag, catalog, trip.sold_out) returns _
+  require bags.has(bag) and bag.order.lines.has(line) and not line.is_canceled
+
+  spec picks = picks_of(bags)
+  spec stops = walk_of(picks, trip.store)
+  spec asked = questions_for(bag, catalog, trip.sold_out)
+  claim is_on_walk(line, bag.customer.id, stops) or is_asked_about(line, bag, asked)
+
+  is_bought_or_held(bag, catalog, trip.sold_out, line)
+  prove every entry in bag.entries { asks_about(asked, entry, bag.customer) }
+  prove every entry in bag.entries {
+    if entry.outcome is :buy(bought) and is_for(line, bought.product.id) {
+      any pick in picks {
+        pick.customer == bag.customer.id and is_for(line, pick.purchase.product.id)
+      }
+    }
+  }
+
+  prove every pick in picks {
+    any stop in stops {
+      stop.product.id == pick.purchase.product.id and stop.picks.has(pick)
+    }
+  }
+
+  prove every pick in picks {
+    if is_for(line, pick.purchase.product.id) { is_on_walk(line, pick.customer, stops) }
+  }
+}
+
+// Nothing is picked but the store's own products, for a customer who still wants them.
+pub proof fn nothing_is_made_up(trip: Trip, pick: Pick) {
+  require picks_of(trip.bags()).has(pick)
+
+  spec product = pick.purchase.product
+  claim trip.store.products.has(product) and not trip.sold_out.has(product.id)
+  claim any bag in trip.bags() {
+    bag.customer.id == pick.customer and any line in bag.order.lines { is_for(line, product.id) }
+  }
+
+  spec catalog = Catalog(trip.store.products)
+  prove every bag in trip.bags() {
+    every entry in bag.entries {
+      if entry.outcome == :buy(pick.purchase) {
+        catalog.product(product.id) == product
+          and is_for(entry.line, product.id)
+          and bag.order.lines.has(entry.line)
+      }
+    }
+  }
+
+  prove catalog.product(product.id) == product
+}
