@@ -1,4 +1,4 @@
-import ./helpers { shop }
+import ./helpers { catalog, shop }
 import ./product { Product }
 import ./trace { pieces_of }
 import ./walk { by_aisle, walk_of }
@@ -86,6 +86,105 @@ test "interleaved conversations come to what a plain tally does" (conversation: 
   }
 }
 
+type Edit = say(Said) | reword(at: u8, Said) | delete(is_second: Bool, at: u8)
+data Sent { id: Int, said: Said }
+
+test "after edits and deletions, the walk is what the remaining messages come to" (
+  edits: List<Edit>,
+) {
+  var trip = Trip(shop), sent = List<Sent>()
+  ids = [trip.add_customer("Ana"), trip.add_customer("Ben")]
+  for step in edits {
+    match step {
+      :say(said) => {
+        sent.push(Sent { id: trip.next_id, said })
+        trip.add_message(ids[Int(said.is_second)], said.text())
+      }
+      // A message's id is sometimes given with the wrong customer, which has to change nothing.
+      :reword(at, said) => if not sent.is_empty() {
+        edit message = sent[Int(at) % sent.size]
+        trip.reword_message(ids[Int(said.is_second)], message.id, said.text())
+        if message.said.is_second == said.is_second { message.said = said }
+      }
+      :delete(is_second, at) => if not sent.is_empty() {
+        id = sent[Int(at) % sent.size].id
+        trip.remove_message(ids[Int(is_second)], id)
+        sent.retain(it => it.id != id or it.said.is_second != is_second)
+      }
+    }
+  }
+
+  stops = walk_of(picks_of(trip.bags()), trip.store)
+  for food in Food.all {
+    shares = [false, true].map(is_second => {
+      ounces =
+        tally(sent.map(it => it.said).filter(it => it.is_second == is_second and it.food == food))
+      ounces.ceil_div(food.package_ounces)
+    })
+
+    expect stops.filter(it => it.product.name == food.product).sum(it => it.total()) == shares.sum()
+  }
+}
+
+fn tally(conversation: [Said]) -> Int {
+  var ounces = 0
+  for said in conversation {
+    asked = said.count * (if said.is_pounds { 16 } else { 1 })
+    ounces = match said.verb {
+      :more => ounces + asked
+      :skip => 0
+      else => asked
+    }
+  }
+
+  ounces
+}
+
+// None of these takes an item off by itself. The store has no mangoes.
+const remarks: List<Text> = [
+  "3 limes", "4 lemons", "2 mangoes", "2 lb peaches", "make that 5", "2 more", "double that",
+  "cancel my order", "skip them if they're hard",
+]
+
+type Deed = send(u8) | rewrite(at: u8, u8) | erase(at: u8) | choose(u8)
+
+test "whatever is answered, edited or deleted, an item is only off if the shopper took it off" (
+  deeds: [Deed; 12],
+  opening: [u8; 4],
+) {
+  var trip = Trip(shop), taken_off = Set<Text>()
+  id = trip.add_customer("Ana")
+  for choice in opening { trip.add_message(id, remarks[Int(choice) % remarks.size]) }
+  for deed in deeds {
+    messages = trip.customers[0].messages.map(it => it.id)
+    match deed {
+      :send(choice) => trip.add_message(id, remarks[Int(choice) % remarks.size])
+      :rewrite(at, choice) => if pick_from(messages, at) is some(message) {
+        trip.reword_message(id, message, remarks[Int(choice) % remarks.size])
+      }
+      :erase(at) => if pick_from(messages, at) is some(message) { trip.remove_message(id, message) }
+      :choose(at) => {
+        choices = questions_for(trip.bags()[0], catalog, []).flat_map(it => it.choices)
+        choice = pick_from(choices, at) else continue
+        before = trip.bags()[0].order.lines
+        for quote in choice.quotes { trip.decide(id, quote, choice.decision) }
+        if choice.label.strip_prefix("Take off the ") is some(name) { taken_off.add(name) }
+        if choice.label == "Leave it off" {
+          for line in before.filter(it => choice.quotes.has(it.latest().quote)) {
+            taken_off.add(line.item.name.label)
+          }
+        }
+      }
+    }
+
+    for line in trip.bags()[0].order.lines {
+      expect not line.is_canceled or taken_off.has(line.item.name.label)
+    }
+  }
+}
+
+fn pick_from<T: Copy>(options: [T], at: u8) -> T? { options.get(Int(at) % max(options.size, 1)) }
+
 const jumble_words = "2 half a lb dozen cans of x , . and or no not actually make that instead swap for more the skip if unless don't off change drop from to by they have you take onions red milk bread saffron some few é 🥑 1/0 -"
 
 test "no jumble of words makes a stage panic, or is shown with any of it missing" (
@@ -95,4 +194,7 @@ test "no jumble of words makes a stage panic, or is shown with any of it missing
   text = choices.map(it => words[Int(it) % words.size]).join(" ")
   filled = trip_of([text]).bags()[0]
   expect pieces_of(filled.customer.messages[0], filled).map(it => it.text).join("") == text
+
+  // Each question quotes the customer's own words.
+  for question in questions_for(filled, catalog, []) { expect text.contains(question.quote.words) }
 }
