@@ -11,6 +11,11 @@ pub type Progress = not_yet | done | short(i128) | over(i128)
 
 pub fn Checklist.progress(self, product: Int, needed: i128) -> Progress {
   claim (result == :done) == (@counts.get(product) == needed)
+  claim (result == :not_yet) == not @counts.has(product)
+
+  // Adding or taking out what it says leaves just what's needed.
+  claim if result is :short(more) { more > 0 and @counts.get(product) == needed - more }
+  claim if result is :over(extra) { extra > 0 and @counts.get(product) == needed + extra }
 
   have = @counts.get(product) else return :not_yet
   if have == needed {
@@ -39,6 +44,10 @@ pub fn Checklist.set(edit self, product: Int, count: i128?) {
 
 // What's been ticked off that none of these picks wants any more, as products and counts.
 pub fn Checklist.strays(self, picks: [Pick]) -> List<(Int, i128)> {
+  claim every id, count in @counts {
+    result.has((id, count)) == every pick in picks { pick.purchase.product.id != id }
+  }
+
   @counts
     .map((id, count) => (id, count))
     .filter(((id, _)) => not picks.any(it => it.purchase.product.id == id))

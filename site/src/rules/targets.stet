@@ -24,6 +24,8 @@ pub type Context {
 
 pub fn Context.new(lines: [Line], recent: [Size], topic: Size?, catalog: read Catalog) -> Context {
   proved require landing.ranks_every_line(recent, topic, lines.size)
+  claim result.lines == lines and result.recent == recent and result.topic == topic
+  claim result.catalog == catalog
 
   Context { lines, recent, topic, catalog }
 }
