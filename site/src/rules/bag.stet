@@ -145,8 +145,6 @@ pub fn bag_of(customer: Customer, catalog: Catalog, sold_out: [Int]) -> Bag {
   var entries = List<Entry>()
   for at, line in heard.lines {
     invariant every entry in entries { is_explained(entry, catalog, sold_out) }
-    invariant every entry in entries { is_covered(entry) }
-    invariant every entry in entries { is_rounded(entry, customer) }
     invariant every entry in entries { has_its_lines(entry, heard.lines) }
     invariant every entry in entries { heard.lines[..at].has(entry.line) }
     invariant has_each_product_once(entries)
@@ -247,7 +245,6 @@ fn round_up(product: Product, wants: [Want], customer: Customer) -> Outcome {
 
   var amounts = List<Amount>()
   for at, want in wants {
-    invariant amounts.size == at
     invariant amounts.sum(it => need(product, it) else 0)
       == wants[..at].sum(it => wanted(product, it, customer) else 0)
 

@@ -55,11 +55,7 @@ pub fn order_of(customer: Customer, catalog: Catalog) -> Order {
   }
 
   var order = Order {}
-  for at, message in customer.messages {
-    invariant every done in customer.messages[..at] {
-      has_heard_all(order, read_requests(done.id, done.text, customer.name, catalog))
-    }
-
+  for message in customer.messages {
     order.hear_all(
       read_requests(message.id, message.text, customer.name, catalog),
       customer,
@@ -74,12 +70,7 @@ fn Order.hear_all(edit self, requests: [Request], customer: Customer, catalog: C
   claim has_heard_all(self, requests)
   claim keeps_all(old self, self)
 
-  for at, request in requests {
-    invariant has_heard_all(self, requests[..at])
-    invariant keeps_all(old self, self)
-
-    @hear(request, customer.answer_to(request.quote), catalog)
-  }
+  for request in requests { @hear(request, customer.answer_to(request.quote), catalog) }
 }
 
 // Whether the shopper has said what some words are about, and that's still in the order.

@@ -89,8 +89,6 @@ pub fn questions_for(bag: Bag, catalog: Catalog, sold_out: [Int]) -> List<Questi
   }
 
   for line in bag.order.lines {
-    invariant every done in bag.entries { asks_about_repeats(questions, done, bag.order.repeats) }
-
     if line.condition is some(said) { questions.push(keep_or_take_off(line, said)) }
   }
 

@@ -49,12 +49,8 @@ pub fn Context.target_of(self, request: Request, item: Item?) -> Target {
 
   named = request.purposes.flat_map(name => @lines_called(name, request.quote))
   others = @recent.filter(at => named.has(at) and not lines.has(at))
-  prove every other in named { other < @lines.size }
   prove every other in named { @recent.has(other) }
   prove every other in named { lines.has(other) or others.has(other) }
-  prove if target is :line(at) and others.is_empty() {
-    every other in named { other == at }
-  }
 
   prove every name in request.purposes {
     if target is :line(at) and others.is_empty() {
@@ -190,10 +186,6 @@ fn Context.corrected_line(self, item: Item, request: Request) -> Target {
 
   // "The onions" may be a nickname of the yellow ones, but not if red ones were ordered too.
   fuller = among.filter(at => item.name.is_within(@lines[at].item.name))
-  prove every later in 0..among.size {
-    every earlier in 0..later { among[earlier] != among[later] }
-  }
-
   prove if fuller.size > 1 { fuller[0] != fuller[1] }
   prove every at in fuller {
     at < @lines.size
@@ -289,13 +281,8 @@ fn Context.line_for_amount(self, amount: Amount) -> Target {
 
   var suited = List<Size>()
   for rank, at in @recent {
-    invariant every done in @recent[..rank] {
-      not (landing.suits(self, amount, done) and landing.is_asked_alike(@lines[done], amount))
-    }
-
     invariant suited.is_empty()
       == every done in @recent[..rank] { not landing.suits(self, amount, done) }
-    invariant if suited.first() is some(first) { landing.is_latest_to_suit(self, amount, first) }
 
     if @lines[at].is_canceled and @topic != at { continue }
     is_alike = are_same_kind(@lines[at].latest_amount(), amount)

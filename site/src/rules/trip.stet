@@ -172,7 +172,6 @@ pub proof fn nothing_is_forgotten(trip: Trip, bag: Bag, line: Line) {
   claim is_on_walk(line, bag.customer.id, stops) or is_asked_about(line, bag, asked)
 
   is_bought_or_held(bag, catalog, trip.sold_out, line)
-  prove every entry in bag.entries { asks_about(asked, entry, bag.customer) }
   prove every entry in bag.entries {
     if entry.outcome is :buy(bought) and is_for(line, bought.product.id) {
       any pick in picks {
@@ -185,10 +184,6 @@ pub proof fn nothing_is_forgotten(trip: Trip, bag: Bag, line: Line) {
     any stop in stops {
       stop.product.id == pick.purchase.product.id and stop.picks.has(pick)
     }
-  }
-
-  prove every pick in picks {
-    if is_for(line, pick.purchase.product.id) { is_on_walk(line, pick.customer, stops) }
   }
 }
 

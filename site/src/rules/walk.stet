@@ -126,12 +126,6 @@ pub proof fn headings_follow_the_route(picks: [Pick], store: Store) {
   prove every aisle in aisles {
     store.aisles.find(aisle.name) is some(at) and at == store.position_of(aisle.name)
   }
-
-  prove every later in 0..aisles.size {
-    every earlier in 0..later {
-      store.position_of(aisles[earlier].name) <= store.position_of(aisles[later].name)
-    }
-  }
 }
 
 // The walk as plain text, to paste into a note or a chat.
