@@ -277,6 +277,7 @@ spec fn purchase_in(entry: Entry) -> Purchase? {
 
 pub fn Bag.picks(self) -> List<Pick> {
   // Each purchase is passed on once, as this customer's and with its words, and nothing else is.
+  claim result.size == @entries.count(it => it.outcome is :buy(_))
   claim result.map(it => it.purchase) == @entries.filter_map(purchase_in)
   claim every pick in result {
     pick.customer == @customer.id and pick.name == @customer.name
@@ -299,7 +300,8 @@ pub fn Bag.picks(self) -> List<Pick> {
 
 // Everyone's picks together.
 pub fn picks_of(bags: [Bag]) -> List<Pick> {
-  claim result == bags.flat_map(bag => bag.picks())
+  // There's one for each purchase, and it's for the customer whose bag that's in.
+  claim result.size == bags.sum(bag => bag.entries.count(it => it.outcome is :buy(_)))
   claim every bag in bags {
     every entry in bag.entries {
       if entry.outcome is :buy(bought) {

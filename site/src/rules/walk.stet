@@ -7,11 +7,7 @@ import ./store { Store }
 pub data Stop { product: Product, picks: List<Pick> }
 
 // Each customer's packages were rounded already, so nobody has to share one.
-pub fn Stop.total(self) -> i128 {
-  claim result == @picks.sum(it => it.purchase.count)
-
-  @picks.sum(it => it.purchase.count)
-}
+pub fn Stop.total(self) -> i128 { @picks.sum(it => it.purchase.count) }
 
 pub fn walk_of(picks: [Pick], store: Store) -> List<Stop> {
   // Every pick has a stop, and a stop has all of its product's picks and no others.
