@@ -55,15 +55,17 @@ spec fn asks_about_repeats(questions: [Question], entry: Entry, repeats: [Repeat
 
 spec fn is_clear(bag: Bag) -> Bool {
   bag.order.doubts.is_empty()
-    and bag.order.repeats.is_empty()
     and (every line in bag.order.lines { line.condition is none })
-    and every entry in bag.entries {
-      entry.outcome == :canceled
-        or (entry.outcome is :buy(_)
-          and every want in entry.line.wants + entry.twins.flat_map(it => it.wants) {
-            want.amount != :unstated
-          })
-    }
+    and every entry in bag.entries { is_settled(entry, bag) }
+}
+
+spec fn is_settled(entry: Entry, bag: Bag) -> Bool {
+  :buy(bought) = entry.outcome else return entry.outcome == :canceled
+  every want in entry.line.wants + entry.twins.flat_map(it => it.wants) {
+    (want.amount != :unstated
+        or bag.customer.answer_to(want.quote).packages?.product == bought.product.id)
+      and every repeat in bag.order.repeats { repeat.quote != want.quote }
+  }
 }
 
 pub fn questions_for(bag: Bag, catalog: Catalog, sold_out: [Int]) -> List<Question> {
@@ -98,7 +100,7 @@ pub fn questions_for(bag: Bag, catalog: Catalog, sold_out: [Int]) -> List<Questi
 fn questions_about(entry: Entry, bag: Bag, catalog: Catalog, sold_out: [Int]) -> List<Question> {
   claim asks_about(result, entry, bag.customer)
   claim asks_about_repeats(result, entry, bag.order.repeats)
-  claim if is_clear(bag) and bag.entries.has(entry) { result.is_empty() }
+  claim if is_settled(entry, bag) { result.is_empty() }
 
   var questions: List<Question> = match entry.outcome {
     :canceled => return []
