@@ -1,23 +1,9 @@
 // Whole conversations, from a customer's words to what's bought and what's asked.
 import ./bag { bag_of }
-import ./customer { Customer }
-import ./helpers { catalog, id_of, saying }
-import ./questions { Question, questions_for }
-
-fn open_for(customer: Customer) -> List<Question> {
-  questions_for(bag_of(customer, catalog, []), catalog, [])
+import ./helpers {
+  Few, Manner, answering, asked, catalog, id_of, offered, one_of, open_for, outcome, outcome_for,
+  saying,
 }
-
-// Lists the packages that are bought, and then a "?" for each question.
-fn outcome_for(customer: Customer) -> Text {
-  picks = bag_of(customer, catalog, []).picks()
-  bought = picks.map(it => "{it.purchase.count} {it.purchase.product.name}")
-  (bought + open_for(customer).map(_ => "?")).join(", ")
-}
-
-fn outcome(texts: Str) -> Text { outcome_for(saying(texts)) }
-
-fn asked(texts: Str) -> Text { open_for(saying(texts)).map(it => it.text).join(" ") }
 
 test "the amount after 'to' replaces the earlier one" {
   expect outcome("6 apples, 3 limes | change the apples from 6 to 10")
@@ -31,21 +17,6 @@ test "an increase by some amount adds, and a reduction is asked about" {
   expect outcome("6 apples | increase the apples by 2") == "8 Honeycrisp apples"
   expect asked("6 apples | reduce the apples by 2") == "How many honeycrisp apples would you like?"
 }
-
-fn one_of(options: Str, choice: u8) -> Text {
-  parts = options.split('|').list()
-  parts[Int(choice) % parts.size]
-}
-
-// The chat that comes around a request, and makes no difference to it.
-data Manner { opening: u8, closing: u8 }
-
-fn Manner.around(self, request: Str) -> Text {
-  opening = one_of("|please |actually |Sorry, |Hi Dana! |oh and ", @opening)
-  "{opening}{request}{one_of("| please|, thanks!|. Thank you", @closing)}"
-}
-
-type Few = Int where 1 <= it <= 12
 
 test "a new amount takes effect, whatever is said of the old one" (
   manner: Manner,
@@ -273,14 +244,6 @@ test "a new amount isn't a swap, though it names its item twice" {
   expect outcome("3 limes | 5 limes instead of 3 limes if they're good") == "5 Limes"
 }
 
-fn answering(texts: Str, label: Str) -> Customer {
-  var customer = saying(texts)
-  choice = open_for(customer).flat_map(it => it.choices).first_where(it => it.label == label)
-    else panic("no such choice")
-  for quote in choice.quotes { customer.decide(quote, choice.decision) }
-  customer
-}
-
 test "items that share a condition are each asked about, and settled apart" {
   said = each(
     "skip the lemons and limes if they're hard",
@@ -307,10 +270,6 @@ test "a condition outlasts a new amount, but not an outright answer" {
   expect outcome("{texts} | skip the limes") == ""
   expect outcome("{texts} | skip the limes | 2 limes") == "2 Limes"
   expect outcome("{texts} | don't skip the limes") == "3 Limes"
-}
-
-fn offered(texts: Str) -> List<Text> {
-  open_for(saying(texts)).flat_map(it => it.choices).map(it => it.label)
 }
 
 test "a correction 'for' another item on the list changes neither, and offers both" {

@@ -1,6 +1,8 @@
 import ../sample { sample_store }
+import ./bag { bag_of }
 import ./customer { Customer, Message }
 import ./matching { Catalog }
+import ./questions { Question, questions_for }
 
 pub const shop = sample_store()
 pub const catalog = Catalog(shop.products)
@@ -13,3 +15,47 @@ pub fn saying(texts: Str, id: Int = 1) -> Customer {
 }
 
 pub fn id_of(name: Str) -> Int { shop.product_named(name)?.id else panic("no such product") }
+
+pub fn open_for(customer: Customer) -> List<Question> {
+  questions_for(bag_of(customer, catalog, []), catalog, [])
+}
+
+// Lists the packages that are bought, and then a "?" for each question.
+pub fn outcome_for(customer: Customer) -> Text {
+  picks = bag_of(customer, catalog, []).picks()
+  bought = picks.map(it => "{it.purchase.count} {it.purchase.product.name}")
+  (bought + open_for(customer).map(_ => "?")).join(", ")
+}
+
+pub fn outcome(texts: Str) -> Text { outcome_for(saying(texts)) }
+
+pub fn asked(texts: Str) -> Text { open_for(saying(texts)).map(it => it.text).join(" ") }
+
+pub fn one_of(options: Str, choice: u8) -> Text {
+  parts = options.split('|').list()
+  parts[Int(choice) % parts.size]
+}
+
+// The chat that comes around a request, and makes no difference to it.
+pub data Manner { opening: u8, closing: u8 }
+
+pub fn Manner.around(self, request: Str) -> Text {
+  opening = one_of("|please |actually |Sorry, |Hi Dana! |oh and ", @opening)
+  "{opening}{request}{one_of("| please|, thanks!|. Thank you", @closing)}"
+}
+
+pub type Few = Int where 1 <= it <= 12
+
+pub fn answering(texts: Str, label: Str) -> Customer { choosing(saying(texts), label) }
+
+// Presses the first button that has this label.
+pub fn choosing(take customer: Customer, label: Str) -> Customer {
+  choice = open_for(customer).flat_map(it => it.choices).first_where(it => it.label == label)
+    else panic("no such choice")
+  for quote in choice.quotes { customer.decide(quote, choice.decision) }
+  customer
+}
+
+pub fn offered(texts: Str) -> List<Text> {
+  open_for(saying(texts)).flat_map(it => it.choices).map(it => it.label)
+}
