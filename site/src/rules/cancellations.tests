@@ -1,5 +1,5 @@
 // Words that take something off, but perhaps not one whole item.
-import ./helpers { outcome }
+import ./helpers { Few, Manner, one_of, outcome }
 
 test "words about only some of an item leave it on the list, with a question" {
   expect outcome("4 avocados, no soft avocados") == "4 Avocados, ?"
@@ -13,4 +13,43 @@ test "some words only look like a cancellation" {
   expect outcome("a dozen eggs | drop the eggs off at the back door") == "1 Large eggs, ?"
   expect outcome("3 limes | Oh good, you found the limes") == "3 Limes, ?"
   expect outcome("3 limes | I do not have any limes") == "3 Limes"
+}
+
+const removals = "skip _|cancel _|don't get _|I don't need _|take _ off|leave out _|never mind _"
+const swaps = "swap _ for lemons|replace _ with 2 lemons|lemons instead of _|change _ to lemons"
+
+test "an item comes off unasked if all of it is meant, and never if only some is" (
+  manner: Manner,
+  count: Few,
+  is_swap: Bool,
+  choices: [u8; 3],
+) {
+  total = count + 1
+  request = manner.around(one_of(if is_swap { swaps } else { removals }, choices[0]))
+  whole = one_of("the limes|limes|my limes|the {total} limes|the ripe limes", choices[1])
+  part = one_of(
+    "a lime|the {count} limes|{count} of the limes|some of the limes|half the limes"
+      + "|the extra limes|soft limes|the small limes",
+    choices[2],
+  )
+
+  after_whole = outcome("{total} ripe limes | {request.replace("_", whole)}")
+  expect not after_whole.contains("Limes") and not after_whole.contains("?")
+
+  // "Skip 2 of the limes" is held back until the customer has said how many are left.
+  after_part = outcome("{total} ripe limes | {request.replace("_", part)}")
+  expect after_part == "{total} Limes, ?" or (after_part == "?" and not is_swap)
+}
+
+test "an item stays if it's only to be skipped in some cases" (manner: Manner, choices: [u8; 2]) {
+  request = one_of(removals, choices[0]).replace("_", "the limes")
+  limit = one_of("when they're hard|in the net bag|at that price|without stickers", choices[1])
+  expect outcome("3 limes | {manner.around("{request} {limit}")}") == "3 Limes, ?"
+}
+
+test "taking back a correction changes nothing until it's been asked about" {
+  change = each("make it 8", "2 more limes", "lemons instead of limes", "skip the limes")
+  retraction = each("scratch that", "never mind", "oh, forget it", "cancel that please")
+  before = outcome("1 lb beef, 6 limes | {change}")
+  expect outcome("1 lb beef, 6 limes | {change} | {retraction}") == "{before}, ?"
 }
