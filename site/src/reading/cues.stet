@@ -34,7 +34,7 @@ fn idioms_of(cue: Cue) -> Str {
       would like | id love | would love | dont forget | do not forget | remember | forgot | out of |
       ran out of | low on | running low on | have no | dont have | if they have | if you see |
       ill take | ill have | can i have | could i have | can we have | lets do | lets go with |
-      make sure | meant to | i have no | we have no | may i have | could we have
+      make sure | meant to | i have no | we have no | may i have | could we have | do not have
       """
     :also => "also | plus | too | as well"
     :more => "more | extra | additional"

@@ -118,6 +118,7 @@ fn begins_phrase(term: Term, so_far: [Term], ahead: [Term]) -> Bool {
   is_in_aside = has_cue(so_far, :aside) and not has_cue(so_far, :swap)
   match term.kind {
     :cue(:fallback) => true
+    :cue(:more) if so_far.last()?.text == "the" => false
     :cue(:swap) if ahead.any(it => it.text == "by") => is_in_aside or is_complete(so_far, term)
     :cue(:ask | :also | :more | :change | :redo | :swap | :cancel | :keep | :as_is | :no) =>
       has_content(before_aside(ahead)) and (is_in_aside or is_complete(so_far, term))

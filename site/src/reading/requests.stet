@@ -5,6 +5,7 @@ import ../rules/measure { one }
 import ../rules/names { Name }
 import ../rules/request { Intent, Quote, Request }
 import ./conditions { Part, with_conditions }
+import ./extents { extent_of }
 import ./phrases { Phrase, before_aside, changes_named_item, split_phrases }
 import ./purposes { add_purposes }
 import ./terms { Term, after_fillers, has_condition, has_content, has_cue, read_terms, refers_back }
@@ -28,6 +29,8 @@ pub fn read_requests(id: Int, message: Str, sender: Str, catalog: Catalog) -> Li
         if not has_condition(previous.phrase.terms) { _ = parts.pop() }
       }
     }
+
+    if next.is_cancellation() { next.extent = extent_of(phrase.terms, next.name) }
 
     // "Not the limes, skip the apples" has its exception first.
     if next.intent == :cancel
@@ -149,7 +152,7 @@ fn read_phrase(all: [Term], quote: Quote, follows_change: Bool) -> Request {
   if not has_content(terms) { return read_without_item(all, quote) }
 
   if is_greeting(terms) { return Request { quote, intent: :chat } }
-  if has_cue(terms, :remark) { return read_remark(terms, quote) }
+  if has_cue(terms, :remark) or only_seems_to_cancel(terms) { return read_remark(terms, quote) }
 
   item = read_item(terms, quote)
   if item.amount != :unstated { return item }
@@ -161,6 +164,16 @@ fn read_phrase(all: [Term], quote: Quote, follows_change: Bool) -> Request {
   }
 
   item
+}
+
+// "Drop the eggs off" is about delivery, and "you found the eggs" is only thanks.
+fn only_seems_to_cancel(terms: [Term]) -> Bool {
+  at = terms.find_where(it => it.is_cue(:cancel)) else return false
+  match terms[at].text {
+    "drop" => terms[at..].any(it => it.text == "off")
+    "found" => terms[..at].any(it => it.text is "you" | "u")
+    else => false
+  }
 }
 
 fn may_correct(item: Request, terms: [Term], follows_change: Bool) -> Bool {
@@ -317,7 +330,8 @@ fn replacing(former: [Term], latter: [Term], quote: Quote) -> Request? {
     else return Request { ..wanted, intent: if has_content(former) { :change } else { :redo } }
 
   if wanted.name is not none {
-    return Request { ..wanted, intent: :swap(name), refers_back: refers_back(former) }
+    extent = extent_of(former, name)
+    return Request { ..wanted, intent: :swap(name), extent, refers_back: refers_back(former) }
   }
 
   Request { ..wanted, intent: :change, name, refers_back: refers_back(former) }

@@ -1,5 +1,5 @@
 // Words that take something off, but perhaps not one whole item.
-import ./helpers { Few, Manner, one_of, outcome }
+import ./helpers { Few, Manner, answering, asked, offered, one_of, outcome, outcome_for }
 
 test "words about only some of an item leave it on the list, with a question" {
   expect outcome("4 avocados, no soft avocados") == "4 Avocados, ?"
@@ -51,5 +51,28 @@ test "taking back a correction changes nothing until it's been asked about" {
   change = each("make it 8", "2 more limes", "lemons instead of limes", "skip the limes")
   retraction = each("scratch that", "never mind", "oh, forget it", "cancel that please")
   before = outcome("1 lb beef, 6 limes | {change}")
-  expect outcome("1 lb beef, 6 limes | {change} | {retraction}") == "{before}, ?"
+  texts = "1 lb beef, 6 limes | {change} | {retraction}"
+  expect outcome(texts) == "{before}, ?"
+  expect outcome_for(answering(texts, "Undo “{change}”")) == "1 Ground beef, 6 Limes"
+}
+
+test "the question about part of an item asks what's left" {
+  texts = "6 apples | swap 2 of the apples for limes"
+  expect asked(texts)
+    == "You said “swap 2 of the apples for limes”. What should I still get of the apples?"
+  expect offered(texts) == ["Swap all the apples", "Add limes", "It's just a note"]
+}
+
+test "small words don't make a cancellation a partial one" {
+  said = each(
+    "no more eggs",
+    "I don't need eggs any more",
+    "skip the large eggs",
+    "no eggs at all",
+    "remove the eggs from my cart",
+    "cancel the dozen eggs",
+    "make it 18 | skip them",
+    "make it 18 | make that 0",
+  )
+  expect outcome("a dozen eggs | {said}") == ""
 }

@@ -1,6 +1,7 @@
 // What a request does to the line that it's about.
 import ./amount { Amount }
 import ./line { Change, Line }
+import ./matching { Catalog }
 import ./measure { Measure, Number, one }
 import ./request { Request }
 
@@ -33,6 +34,20 @@ pub fn change_for(line: Line, request: Request) -> Change {
     :keep | :as_is => :keep
     :more if not line.is_canceled => :add(if amount == :unstated { :vague } else { amount })
     else => if amount == :unstated { :keep } else { :set(amount) }
+  }
+}
+
+// Whether a cancellation or a swap may be meant to leave some of the line.
+pub fn may_leave_some(line: Line, request: Request, catalog: Catalog) -> Bool {
+  // A skip on a condition takes nothing off by itself.
+  if request.is_conditional and request.is_cancellation() { return false }
+
+  match request.extent {
+    :whole => false
+    :part => true
+    :amount(amount) => not (line.wants is [want] and want.amount == amount)
+    :kind(name) => not name.is_within(line.item.name) and not catalog.has_spelling(name.spelling())
+    :last_words => line.history.size > 1
   }
 }
 

@@ -1,6 +1,7 @@
 // Which line a request may change, and which it has to. This is only for proofs. It uses none of
 // the helpers in targets.stet, so that a slip in one of those can't hide.
 import ./amount { Amount }
+import ./corrections { may_leave_some }
 import ./line { Item, Line }
 import ./matching { Match }
 import ./names { Name }
@@ -21,9 +22,15 @@ pub spec fn ranks_every_line(recent: [Size], topic: Size?, size: Int) -> Bool {
 
 // Without the shopper's answer, a request changes no line but one of these.
 pub spec fn may_land_on(context: Context, request: Request, item: Item?, at: Int) -> Bool {
-  fits(context, request, item, at) and every name in request.purposes {
-    is_not_for_another(context, item_called(context, name, request), at)
-  }
+  fits(context, request, item, at)
+    and is_about_all_of(context, request, at)
+    and every name in request.purposes {
+      is_not_for_another(context, item_called(context, name, request), at)
+    }
+}
+
+pub spec fn is_about_all_of(context: Context, request: Request, at: Int) -> Bool {
+  context.lines.get(at) is some(line) and not may_leave_some(line, request, context.catalog)
 }
 
 pub spec fn fits(context: Context, request: Request, item: Item?, at: Int) -> Bool {
@@ -43,7 +50,7 @@ pub spec fn fits(context: Context, request: Request, item: Item?, at: Int) -> Bo
 
 // A correction that's this plain is applied, and isn't put in doubt.
 pub spec fn must_land_on(context: Context, request: Request, item: Item?, at: Int) -> Bool {
-  if not request.purposes.is_empty() { return false }
+  if not request.purposes.is_empty() or not is_about_all_of(context, request, at) { return false }
   match (request.intent, item) {
     (:swap(former), some(_)) => is_only_match(context, item_called(context, former, request), at)
     (:change | :redo | :more | :cancel, some(named)) => is_only_match(context, named, at)

@@ -69,6 +69,8 @@ pub fn Catalog.has_spelling(self, stems: [Text]) -> Bool { @spellings.has(stems)
 // Whether a name, such as "nice ripe", has nothing in it that could be bought.
 pub fn is_only_preference(name: Name) -> Bool { name.is_within(preferences) }
 
+pub fn has_preference(name: Name) -> Bool { name.stems.any(it => preferences.stems.has(it)) }
+
 pub fn Catalog.find(self, name: Name) -> Match {
   if not name.is_canned { return @find_by_words(name) }
 

@@ -253,6 +253,7 @@ fn what_is_meant(doubt: Doubt, bag: Bag) -> Question {
   quote = doubt.request.quote
   lines = doubt.lines.sorted().map(at => bag.order.lines[at])
   var choices = lines.map(line => line_choice(doubt.request, line))
+  if doubt.request.extent == :last_words and lines is [line] { choices += take_back(line, quote) }
   if doubt.request.name is some(name) and doubt.request.intent != :cancel {
     choices.push(Choice {
       label: "Add {name.label}",
@@ -268,7 +269,9 @@ fn what_is_meant(doubt: Doubt, bag: Bag) -> Question {
   })
 
   words = doubt.request.lead_in + quote.words
-  text = if 1 <= lines.size <= 3 {
+  text = if doubt.request.extent != :whole and lines is [line] {
+    "You said “{words}”. What should I still get of the {line.item.name.label}?"
+  } else if 1 <= lines.size <= 3 {
     "When you said “{words}”, was that about {either(lines.map(it => "the {it.item.name.label}"))}?"
   } else {
     "You said “{words}”. What should I add or change?"
@@ -277,11 +280,23 @@ fn what_is_meant(doubt: Doubt, bag: Bag) -> Question {
   Question { quote, text, subject: :meaning, choices }
 }
 
+// Offers to set aside both a correction and the "scratch that" which followed it.
+fn take_back(line: Line, retraction: Quote) -> List<Choice> {
+  said = line.history[1..].last_where(it => it.quote.is_before(retraction)) else return []
+  [
+    Choice {
+      label: "Undo “{said.words()}”",
+      quotes: [said.quote, retraction],
+      decision: :placement(:just_a_note),
+    },
+  ]
+}
+
 // A remark with no amount, such as "we have eggs", can only matter by taking something off.
 fn line_choice(request: Request, line: Line) -> Choice {
   name = line.item.name.label
   quotes: List<Quote> = [request.quote]
-  if request.intent == :cancel or (request.intent == :mention and request.amount == :unstated) {
+  if request.is_cancellation() or (request.intent == :mention and request.amount == :unstated) {
     return Choice {
       label: "Take off the {name}",
       quotes,
@@ -289,7 +304,9 @@ fn line_choice(request: Request, line: Line) -> Choice {
     }
   }
 
-  Choice { label: "The {name}", quotes, decision: :placement(:about(line.first_quote())) }
+  is_partial_swap = request.intent is :swap(_) and request.extent != :whole
+  label = if is_partial_swap { "Swap all the {name}" } else { "The {name}" }
+  Choice { label, quotes, decision: :placement(:about(line.first_quote())) }
 }
 
 fn names_of(products: [Product]) -> Text { either(products.map(it => it.name.lower_ascii())) }

@@ -13,6 +13,18 @@ pub fn Quote.through(self, other: Quote, text: Str) -> Quote {
   Quote { message: @message, start, words: text[start..end] }
 }
 
+pub fn Quote.is_before(self, other: Quote) -> Bool {
+  (@message, @start) < (other.message, other.start)
+}
+
+// How much of its item a cancellation or a swap is about.
+pub type Extent =
+  | whole           // "skip the apples"
+  | part            // "skip some of the apples"
+  | amount(Amount)  // "skip the 2 apples", which may be all of them.
+  | kind(Name)      // "no soft apples"
+  | last_words      // "scratch that", which may only take back a correction.
+
 pub type Intent =
   | want              // "two pounds of onions"
   | also              // "also oat milk"
@@ -33,6 +45,7 @@ pub data Request {
   intent: Intent,
   name: Name? = none,
   amount: Amount = :unstated,
+  extent: Extent = :whole,
   // "Three onions" counts onions, but "make the onions three" may mean three pounds.
   is_amount_first: Bool = false,
   // "The bread" is one that's been mentioned already.

@@ -1,6 +1,7 @@
 // Works out which line of an order some words are about. Where a person could take them in two
 // ways, this doesn't choose.
 import ./amount { Amount }
+import ./corrections { may_leave_some }
 import ./landing
 import ./line { Item, Line }
 import ./matching { Catalog }
@@ -60,7 +61,8 @@ pub fn Context.target_of(self, request: Request, item: Item?) -> Target {
     prove every other in @lines_called(name, request.quote) { named.has(other) }
   }
 
-  if others.is_empty() { target } else { :unsure(lines + others) }
+  is_partial = target is :line(at) and may_leave_some(@lines[at], request, @catalog)
+  if others.is_empty() and not is_partial { target } else { :unsure(lines + others) }
 }
 
 // "The onions" may be the red ones, but "the onion soup" isn't any of them.
