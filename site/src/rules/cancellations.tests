@@ -76,3 +76,8 @@ test "small words don't make a cancellation a partial one" {
   )
   expect outcome("a dozen eggs | {said}") == ""
 }
+
+test "a cancellation that fits no item is asked about" {
+  said = each("skip both", "cancel the last one", "skip the citrus")
+  expect outcome("3 limes, 4 lemons | {said}") == "3 Limes, 4 Lemons, ?"
+}
