@@ -81,3 +81,25 @@ test "a cancellation that fits no item is asked about" {
   said = each("skip both", "cancel the last one", "skip the citrus")
   expect outcome("3 limes, 4 lemons | {said}") == "3 Limes, 4 Lemons, ?"
 }
+
+test "a request to take something off is never just ignored" (manner: Manner, choices: [u8; 2]) {
+  item = one_of(
+    "the limes|the last one|the first item|the second|the citrus|the green things|the lms|both"
+      + "|both of them|that last bit|the rest|the fruit and veg",
+    choices[1],
+  )
+  said = manner.around(one_of(removals, choices[0]).replace("_", item))
+  expect outcome("3 limes, 4 lemons | {said}") != "3 Limes, 4 Lemons"
+}
+
+test "a refusal of something that was never an item isn't asked about" {
+  said = each(
+    "skip the milk",
+    "no bags please",
+    "no plastic or paper",
+    "don't rush",
+    "don't knock on the door",
+    "off to work",
+  )
+  expect outcome("3 limes | {said}") == "3 Limes"
+}
