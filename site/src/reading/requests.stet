@@ -30,7 +30,10 @@ pub fn read_requests(id: Int, message: Str, sender: Str, catalog: Catalog) -> Li
       }
     }
 
-    if next.is_cancellation() { next.extent = extent_of(phrase.terms, next.name) }
+    if next.is_cancellation() {
+      next.extent = extent_of(phrase.terms, next.name)
+      next.presumes_item = presumes_item(before_aside(phrase.terms))
+    }
 
     // "Not the limes, skip the apples" has its exception first.
     if next.intent == :cancel
@@ -47,6 +50,17 @@ pub fn read_requests(id: Int, message: Str, sender: Str, catalog: Catalog) -> Li
 
   add_purposes(edit parts, message)
   with_conditions(parts, message, catalog)
+}
+
+// Only some of the words that cancel do so in themselves. The rest are also found in "off to work",
+// "no need to hurry" and "don't knock on the door".
+fn presumes_item(terms: [Term]) -> Bool {
+  points = refers_back(terms) or terms.any(it => it.text is "both" | "that")
+  match terms.first_where(it => it.is_cue(:cancel))?.text {
+    none | some("found" | "off" | "no need") => points
+    some("dont" | "do not") => points and has_cue(terms, :ask)
+    else => true
+  }
 }
 
 fn is_signature(request: Request, terms: [Term], sender: Str) -> Bool {

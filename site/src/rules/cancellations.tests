@@ -99,6 +99,8 @@ test "a refusal of something that was never an item isn't asked about" {
     "no plastic or paper",
     "don't rush",
     "don't knock on the door",
+    "I don't need a receipt",
+    "no need to hurry",
     "off to work",
   )
   expect outcome("3 limes | {said}") == "3 Limes"

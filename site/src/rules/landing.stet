@@ -66,10 +66,12 @@ pub spec fn is_new(context: Context, request: Request, item: Item?) -> Bool {
   request.intent is :want | :also and every line in context.lines { not could_be(line.item, named) }
 }
 
-// Only a request to skip or keep something that was never ordered may come to nothing.
+// Only a request to skip or keep something that was never ordered may come to nothing. If it
+// presumes an item, that has to be one which the store knows, or who can say it wasn't ordered?
 pub spec fn is_about_nothing(context: Context, request: Request, item: Item?) -> Bool {
   named = item else return request.intent is :keep | :as_is
   request.intent is :cancel | :keep | :as_is
+    and not (request.intent == :cancel and request.presumes_item and named.found is :unknown(_))
     and every line in context.lines { not is_same_item(line.item, named) }
 }
 

@@ -50,6 +50,8 @@ pub data Request {
   is_amount_first: Bool = false,
   // "The bread" is one that's been mentioned already.
   refers_back: Bool = false,
+  // "Skip the fruit" takes for granted that there's some on the list, and "no bags" doesn't.
+  presumes_item: Bool = false,
   // What it's said to be "for", if it changes an amount and names no item otherwise.
   purposes: List<Name> = [],
   // It would take an item off, but has its own "if" or "unless".

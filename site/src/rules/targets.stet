@@ -103,6 +103,9 @@ fn Context.plain_target(self, request: Request, item: Item?) -> Target {
     (:want | :also | :cancel_if_listed, _) => @repeated_line(named, request)
     (:mention, _) => :unsure(@active().filter(at => are_related(@lines[at].item, named)))
     (:redo, :nothing | :unsure(_)) => @replaced_line(named)
+    // "The citrus" and "the last one" aren't products, but may well be on the list.
+    (:cancel, :nothing) if request.presumes_item and named.found is :unknown(_) =>
+      :unsure(@active())
     (:cancel, target) => target
     (_, :nothing) => :new_line
     (_, target) => target
