@@ -1,5 +1,7 @@
 // Whether a later amount is instead of the earlier one, or on top of it.
-import ./helpers { answering, outcome, outcome_for }
+import ./helpers {
+  Few, Manner, answering, choosing, one_of, open_for, outcome, outcome_for, saying,
+}
 
 test "an amount that's to be added doesn't quietly replace the earlier one" {
   expect outcome("6 apples | sorry, can you add 2 apples") == "2 Honeycrisp apples, ?"
@@ -12,4 +14,64 @@ test "a new amount isn't quietly added, or ignored" {
   expect outcome("6 apples | actually more like 8") == "8 Honeycrisp apples"
   expect outcome("6 apples | actually at least 8") == "8 Honeycrisp apples"
   expect outcome("6 bananas | actually 4 extra ripe bananas") == "6 Bananas, ?"
+}
+
+// Presses the first of these buttons that's offered, for as long as there are questions.
+fn settled(texts: Str, labels: [Text]) -> Text {
+  var customer = saying(texts)
+  for _ in 0..3 {
+    choices = open_for(customer).flat_map(it => it.choices)
+    label = labels.first_where(wanted => choices.any(it => it.label == wanted)) else break
+    customer = choosing(customer, label)
+  }
+
+  outcome_for(customer)
+}
+
+// The rival's name makes "the onions" a little less sure.
+fn order_of_onions(count: Int, has_rival: Bool) -> Text {
+  "{if has_rival { "1 red onion, " } else { "" }}{count * 2} lb yellow onions"
+}
+
+test "an addition comes to the sum, once any questions are answered" (
+  manner: Manner,
+  first: Few,
+  second: Few,
+  has_rival: Bool,
+  choice: u8,
+) {
+  addition = one_of(
+    "add N onions|add N|can you add N of onions|throw in N|plus N|plus N onions|also N onions"
+      + "|N more|another N of onions|add N more",
+    choice,
+  ).replace("N", "{second * 2} lb")
+  texts = "{order_of_onions(first, has_rival)} | {manner.around(addition)}"
+  expect settled(texts, ["On top", "The yellow onions"])
+    == outcome(order_of_onions(first + second, has_rival))
+}
+
+test "a new amount comes to just that, once any questions are answered" (
+  manner: Manner,
+  first: Few,
+  second: Few,
+  has_rival: Bool,
+  choices: [u8; 2],
+) {
+  amount = one_of(
+    "N|about N|more like N|at least N|at most N|N or so|N more or less|N at least",
+    choices[0],
+  ).replace("N", "{second * 2} lb")
+  said = one_of("make that _|actually _|no wait, _|make the onions _", choices[1])
+  texts = "{order_of_onions(first, has_rival)} | {manner.around(said.replace("_", amount))}"
+  expect settled(texts, ["The yellow onions"]) == outcome(order_of_onions(second, has_rival))
+}
+
+test "a hedged number is still a correction" {
+  amount = each("about 8", "more like 8", "at least 8", "at most 8", "8 more or less")
+  expect outcome("6 limes | {each("make that", "actually")} {amount}") == "8 Limes"
+}
+
+test "an 'extra' that describes the item adds nothing" {
+  kind = each("ripe", "big", "small", "fresh", "large", "firm")
+  expect outcome("6 limes | actually 4 extra {kind} limes") == "6 Limes, ?"
 }
