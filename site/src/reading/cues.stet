@@ -89,10 +89,10 @@ fn idioms_of(cue: Cue) -> Str {
       no rush | no worries | no problem | dont worry | dont mind | dont know | dont think so |
       is fine | are fine | is good | is enough | is plenty | works | will do | would be great |
       would be nice | would be good | have a good day | have a great day | have a nice day |
-      youre the best | how are you | hope youre well | were out of | we are out of | were low on
+      youre the best | how are you | hope youre well | were out of | we are out of | were low on |
+      at least | at most | more or less
       """
-    :literal =>
-      "extra virgin | extra large | extra firm | extra sharp | half and half | mac and cheese"
+    :literal => "extra virgin | extra lean | extra sharp | half and half | mac and cheese"
   }
 }
 

@@ -399,8 +399,16 @@ fn read_intent(terms: [Term]) -> Intent {
   if terms.any(adds_on) { return :more }
   if has_cue(terms, :redo) { return :redo }
   if has_cue(terms, :instead_of) { return :mention }
+  if may_add(terms) { return :also }
   if terms.any(it => it.kind is :cue(:change | :swap | :no)) { return :change }
   if has_cue(terms, :also) { :also } else { :want }
+}
+
+// The "actually" in "actually add 2 apples" doesn't make it a correction.
+fn may_add(terms: [Term]) -> Bool {
+  at = terms.find_where(it => it.is_firm_amount()) else return false
+  terms[..at].any(it => it.text is "add" | "throw in" | "plus" | "also")
+    and not terms.any(it => it.is_cue(:swap) or it.text is "make the" | "make my")
 }
 
 // "No milk" and "not the milk" refuse it, but "no, actually milk" doesn't.

@@ -1,6 +1,6 @@
 // Sorts a message's words into amounts, cues and the words that are left to name items.
 import ../rules/amount { Amount, Container }
-import ../rules/matching { Catalog }
+import ../rules/matching { Catalog, is_preference }
 import ../rules/names { stem }
 import ./amounts { read_amount }
 import ./cues { Cue, read_cue, read_negated }
@@ -117,7 +117,13 @@ fn read_denial(so_far: [Term], words: [Text]) -> (Kind, Size)? {
 
 // The longer reading wins, so "can" is a filler in "can you" but an amount in "can of beans".
 fn read_kind(words: [Text]) -> (Kind, Size)? {
-  if words[0] == "some" { return (:amount(:unstated, none), 1) }
+  match words {
+    ["some", ..] => return (:amount(:unstated, none), 1)
+    // Neither "more like 8" nor "extra ripe" asks for more.
+    ["more", "like", ..] if read_amount(words[2..]) is not none => return (:cue(:change), 2)
+    ["extra", next, ..] if is_preference(next) => return (:word(false), 2)
+    else => {}
+  }
 
   idiom = read_cue(words)
   if read_amount(words) is some(found)

@@ -1,6 +1,6 @@
 // Finds the product that a name means. It's only certain if the name is one of the product's own,
 // since "butter" isn't peanut butter and "almond flour" isn't flour. All else is a suggestion.
-import ./names { Name, are_alike }
+import ./names { Name, are_alike, stem }
 import ./product { Product }
 
 // Each case holds the ids of products.
@@ -68,6 +68,8 @@ pub fn Catalog.has_spelling(self, stems: [Text]) -> Bool { @spellings.has(stems)
 
 // Whether a name, such as "nice ripe", has nothing in it that could be bought.
 pub fn is_only_preference(name: Name) -> Bool { name.is_within(preferences) }
+
+pub fn is_preference(word: Str) -> Bool { preferences.stems.has(stem(word)) }
 
 pub fn has_preference(name: Name) -> Bool { name.stems.any(it => preferences.stems.has(it)) }
 

@@ -162,7 +162,6 @@ fn Order.place(
   }
 
   request.is_conditional = false
-  if placement == :on_top { request.intent = :more }
   if placement is :cancels(_) { request.intent = :cancel }
   if placement is :keeps(_) { request.intent = :keep }
 
@@ -174,6 +173,15 @@ fn Order.place(
     :line(at)
   } else {
     @target_of(request, item, catalog)
+  }
+
+  // This comes last, so that the amount is added to the very line that was asked about.
+  if placement == :on_top
+      or (placement is :about(_)
+        and request.intent == :also
+        and target is :line(at)
+        and is_repeat(@lines[at], request)) {
+    request.intent = :more
   }
 
   @apply(request, item, target)
