@@ -1,7 +1,7 @@
 // What the shopper decides about one item mustn't change how the customer's other words are taken.
 import ./bag { bag_of }
-import ./customer { Customer }
-import ./helpers { catalog, id_of, outcome_for, saying }
+import ./customer { Customer, Message }
+import ./helpers { Few, catalog, id_of, one_of, outcome, outcome_for, saying }
 
 // Chooses another product for the item that's now bought as `former`.
 fn substituting(take customer: Customer, former: Str, latter: Str) -> Customer {
@@ -17,4 +17,37 @@ fn substituting(take customer: Customer, former: Str, latter: Str) -> Customer {
 test "a correction by another name still counts once a substitute is chosen" {
   customer = substituting(saying("6 avocados | make the avos 2"), "Avocados", "Limes")
   expect outcome_for(customer) == "2 Limes"
+}
+
+data Remark { wording: u8, name: u8, count: Few }
+
+fn Remark.text(self) -> Text {
+  one_of(
+    "make the I N|actually N I|N more I|N I|skip the I|don't skip the I|make that N|2 lb rice",
+    @wording,
+  )
+    .replace("N", "{@count}")
+    .replace("I", one_of("avocados|avos|🥑", @name))
+}
+
+test "a substitute changes the product, and nothing else that was or will be said" (
+  earlier: [Remark; 2],
+  later: [Remark; 2],
+) {
+  var plain = saying("6 avocados | {earlier.map(it => it.text()).join(" | ")}")
+  var chosen = substituting(plain, "Avocados", "Limes")
+  if chosen == plain { return }
+
+  for at, remark in later {
+    plain.messages.push(Message { id: 9 + at, text: remark.text() })
+    chosen.messages.push(Message { id: 9 + at, text: remark.text() })
+  }
+
+  expect outcome_for(chosen) == outcome_for(plain).replace("Avocados", "Limes")
+}
+
+test "a looser name still finds an item that has a substitute" {
+  texts = each("1 sourdough bread | make the bread 2", "2 breads | sourdough is fine")
+  expect outcome(texts) == "2 Sourdough bread"
+  expect outcome_for(substituting(saying(texts), "Sourdough bread", "Garlic")) == "2 Garlic"
 }
