@@ -1,3 +1,4 @@
+import ./helpers { catalog }
 import ./line { Item }
 import ./measure { Unit }
 import ./names { Name }
@@ -8,7 +9,7 @@ const quote = Quote { message: 1, start: 0, words: "eggs" }
 fn of(count: Int, unit: Unit) -> Amount { :measured(Measure { number: count * one, unit }) }
 
 fn after(first: Amount, intent: Intent, amount: Amount) -> Text {
-  var line = Line(Item { name: Name("eggs"), found: :unknown([]), quote }, first)
+  var line = Line(Item(Name("eggs"), quote, catalog), first)
   line.revise(change_for(line, Request { quote, intent, amount }), quote)
   if line.is_canceled { "canceled" } else { line.amount_label() }
 }

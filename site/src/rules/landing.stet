@@ -76,7 +76,8 @@ pub spec fn is_about_nothing(context: Context, request: Request, item: Item?) ->
 }
 
 pub spec fn item_called(context: Context, name: Name, request: Request) -> Item {
-  Item { name, found: context.catalog.find(name), quote: request.quote }
+  meant = context.catalog.find(name)
+  Item { name, meant, found: meant, quote: request.quote }
 }
 
 // The line has that name or could be that product, and no other that stands is the very item.
@@ -86,8 +87,9 @@ pub spec fn is_best_match(context: Context, named: Item, at: Int) -> Bool {
 }
 
 pub spec fn could_be(first: Item, second: Item) -> Bool {
-  is_same_item(first, second)
-    or any id in products_for(first.found) { products_for(second.found).has(id) }
+  is_same_item(first, second) or any id in products_for(first.meant) + products_for(first.found) {
+    products_for(second.meant).has(id) or products_for(second.found).has(id)
+  }
 }
 
 // The line stands and is the very item. A nickname such as "onions" is only enough if it isn't
@@ -120,6 +122,7 @@ pub spec fn is_not_for_another(context: Context, purpose: Item, at: Int) -> Bool
 
 pub spec fn is_same_item(first: Item, second: Item) -> Bool {
   is_same_name(first.name, second.name)
+    or (first.meant is :certain(meant) and second.meant == :certain(meant))
     or (first.found is :certain(id) and second.found == :certain(id))
 }
 

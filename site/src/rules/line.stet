@@ -1,11 +1,25 @@
 // One item in a customer's order, and the ways in which later words can change it.
 import ./amount { Amount }
-import ./matching { Match }
+import ./matching { Catalog, Match }
 import ./names { Name }
 import ./request { Quote }
 
-// What's wanted, and the words that named it. It `is_chosen` if the shopper picked the product.
-pub data Item { name: Name, found: Match, quote: Quote, is_chosen: Bool = false }
+// What's wanted, and the words that named it. `meant` is what the name matches, and `found` is the
+// same unless the shopper has picked the product. Later words may refer to either.
+pub data Item { name: Name, meant: Match, found: Match, quote: Quote }
+
+pub fn Item.new(name: Name, quote: Quote, catalog: Catalog) -> Item {
+  meant = catalog.find(name)
+  Item { name, meant, found: meant, quote }
+}
+
+// Whether the customer's own words make these one item, whatever the shopper has picked.
+pub fn Item.is_called_same(self, other: Item) -> Bool {
+  @name.is_same(other.name) or (@meant is :certain(_) and @meant == other.meant)
+}
+
+pub fn Item.candidates(self) -> List<Int> { @meant.candidates() + @found.candidates() }
+pub fn Item.suggestions(self) -> List<Int> { @meant.candidates() + @found.suggestions() }
 
 // How much is wanted, and the words that said so.
 pub data Want { amount: Amount, quote: Quote }

@@ -304,17 +304,15 @@ fn Order.line_begun_by(self, quote: Quote) -> Size? {
 
 fn item_of(request: Request, answer: Answer, catalog: Catalog) -> Item? {
   claim result?.name == request.name and (result is none or result?.quote == request.quote)
-  claim if result is some(item) and answer.product is none { item.found == catalog.find(item.name) }
+  claim if result is some(item) { item.meant == catalog.find(item.name) }
+  claim if result is some(item) and answer.product is none { item.found == item.meant }
   claim if result is some(item) and answer.product is some(id) and catalog.product(id) is not none {
     item.found == :certain(id)
   }
 
-  name = try request.name
-  if answer.product is some(id) and catalog.product(id) is not none {
-    return Item { name, found: :certain(id), quote: request.quote, is_chosen: true }
-  }
-
-  Item { name, found: catalog.find(name), quote: request.quote }
+  var item = Item(try request.name, request.quote, catalog)
+  if answer.product is some(id) and catalog.product(id) is not none { item.found = :certain(id) }
+  item
 }
 
 fn Order.target_of(self, request: Request, item: Item?, catalog: Catalog) -> Target {
@@ -434,7 +432,13 @@ fn renames(earlier: Item, later: Item, request: Request) -> Bool {
 
   if request.intent is :cancel | :cancel_if_listed | :keep | :as_is | :mention { return false }
   if later.name.is_same(earlier.name) { return false }
-  if later.name.is_within(earlier.name) and request.intent is not (:redo | :swap(_)) {
+
+  // Nor does a nickname, after a substitute has been picked. A fuller name may overrule the pick.
+  is_nickname = earlier.meant is :certain(meant)
+    and later.meant.candidates().has(meant)
+    and not earlier.name.is_within(later.name)
+  if (later.name.is_within(earlier.name) or is_nickname)
+      and request.intent is not (:redo | :swap(_)) {
     return false
   }
 

@@ -70,11 +70,11 @@ fn Context.lines_called(self, name: Name, quote: Quote) -> List<Size> {
   claim every at in result { at < @lines.size }
   claim every at in 0..@lines.size {
     if result.all(it => it == at) {
-      landing.is_not_for_another(self, Item { name, found: @catalog.find(name), quote }, at)
+      landing.is_not_for_another(self, Item(name, quote, @catalog), at)
     }
   }
 
-  item = Item { name, found: @catalog.find(name), quote }
+  item = Item(name, quote, @catalog)
   same = @same_lines(item)
   if not same.is_empty() { return same }
 
@@ -94,7 +94,7 @@ fn Context.plain_target(self, request: Request, item: Item?) -> Target {
 
   named = item else return @target_of_unnamed(request)
   if request.intent is :swap(name) {
-    former = Item { name, found: @catalog.find(name), quote: request.quote }
+    former = Item(name, request.quote, @catalog)
     target = @corrected_line(former, request)
     if target != :nothing { return target }
   }
@@ -155,7 +155,7 @@ fn Context.repeated_line(self, item: Item, request: Request) -> Target {
   // Limes that stand in for lemons come on top of the limes that were ordered anyway.
   if request.amount != :unstated
       and not same.is_empty()
-      and same.all(at => is_substitution(@lines[at].item, item)) {
+      and not same.any(at => @lines[at].item.is_called_same(item)) {
     return :new_line
   }
 
@@ -177,7 +177,7 @@ fn Context.is_reply(self, later: Item, earlier: Item) -> Bool {
     return false
   }
 
-  later.found is :certain(id) and @catalog.is_kind_of(id, earlier.name)
+  [later.meant, later.found].any(it => it is :certain(id) and @catalog.is_kind_of(id, earlier.name))
 }
 
 fn Context.corrected_line(self, item: Item, request: Request) -> Target {
@@ -332,20 +332,16 @@ fn could_be_asked_as(product: Product, amount: Amount) -> Bool {
 fn are_same(first: Item, second: Item) -> Bool {
   claim result == landing.is_same_item(first, second)
 
-  first.name.is_same(second.name) or (first.found is :certain(_) and first.found == second.found)
-}
-
-fn is_substitution(first: Item, second: Item) -> Bool {
-  (first.is_chosen or second.is_chosen) and not first.name.is_same(second.name)
+  first.is_called_same(second) or (first.found is :certain(_) and first.found == second.found)
 }
 
 fn could_be_same(first: Item, second: Item) -> Bool {
-  first.found.candidates().any(id => second.found.candidates().has(id))
+  first.candidates().any(id => second.candidates().has(id))
 }
 
 fn are_related(first: Item, second: Item) -> Bool {
   first.name.ends_like(second.name)
     or first.name.is_within(second.name)
     or second.name.is_within(first.name)
-    or first.found.suggestions().any(id => second.found.suggestions().has(id))
+    or first.suggestions().any(id => second.suggestions().has(id))
 }
