@@ -2,6 +2,7 @@
 import ./bag { bag_of }
 import ./customer { Customer, Message }
 import ./helpers { Few, catalog, id_of, one_of, outcome, outcome_for, saying }
+import ./questions { leave_off }
 
 // Chooses another product for the item that's now bought as `former`.
 fn substituting(take customer: Customer, former: Str, latter: Str) -> Customer {
@@ -50,4 +51,24 @@ test "a looser name still finds an item that has a substitute" {
   texts = each("1 sourdough bread | make the bread 2", "2 breads | sourdough is fine")
   expect outcome(texts) == "2 Sourdough bread"
   expect outcome_for(substituting(saying(texts), "Sourdough bread", "Garlic")) == "2 Garlic"
+}
+
+fn leaving_off(take customer: Customer, product: Str) -> Customer {
+  for entry in bag_of(customer, catalog, []).entries {
+    if entry.product()?.name == product {
+      choice = leave_off(entry)
+      for quote in choice.quotes { customer.decide(quote, choice.decision) }
+    }
+  }
+
+  customer
+}
+
+test "leaving one item off doesn't turn words about it onto another" {
+  doubtful = saying("2 lb yellow onions, 1 red onion | skip the onions")
+  expect outcome_for(leaving_off(doubtful, "Red onions")) == "1 Yellow onions, ?"
+
+  var customer = leaving_off(saying("2 lb onions, 1 lb beef, 1 gal milk"), "Ground beef")
+  customer.messages.push(Message { id: 9, text: "make that 5 lb" })
+  expect outcome_for(customer) == "1 Yellow onions, 5 Ground beef, 2 Whole milk"
 }
