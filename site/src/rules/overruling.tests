@@ -72,3 +72,29 @@ test "leaving one item off doesn't turn words about it onto another" {
   customer.messages.push(Message { id: 9, text: "make that 5 lb" })
   expect outcome_for(customer) == "1 Yellow onions, 5 Ground beef, 2 Whole milk"
 }
+
+const loose_words =
+  "skip the onions|make the onions 3|make that 5 lb|another 2 lb|make it 4|scratch that|3 limes"
+    + "|1 gal milk|1 lb beef|2 red onions|2 lb yellow onions|make that peaches|don't skip the onions"
+
+fn bought_besides(customer: Customer, label: Str) -> List<Text> {
+  picks = bag_of(customer, catalog, []).picks().filter(it => it.history[0].label != label)
+  picks.map(it => "{it.purchase.count} {it.purchase.product.name}")
+}
+
+test "whatever was or will be said, leaving an item off changes no other" (
+  earlier: [u8; 2],
+  later: [u8; 2],
+  is_beef: Bool,
+) {
+  (label, product) = if is_beef { ("beef", "Ground beef") } else { ("red onions", "Red onions") }
+  said = earlier.map(it => one_of(loose_words, it)).join(" | ")
+  var plain = saying("2 lb yellow onions, 2 red onions, 1 lb beef, 1 gal milk | {said}")
+  var chosen = leaving_off(plain, product)
+  for at, choice in later {
+    plain.messages.push(Message { id: 9 + at, text: one_of(loose_words, choice) })
+    chosen.messages.push(Message { id: 9 + at, text: one_of(loose_words, choice) })
+  }
+
+  expect bought_besides(chosen, label) == bought_besides(plain, label)
+}
