@@ -33,10 +33,12 @@ pub fn Mention.words(self) -> Text { "{@lead_in}{@quote.words}" }
 
 // `wants` are the amounts that stand now, which add up. `history` is never shortened.
 // `condition` is a request to take it off, if that has an "if" and hasn't been settled.
+// It `is_left_off` if the shopper has taken it off, and the customer hasn't mentioned it since.
 pub data Line {
   item: Item,
   wants: List<Want>,
   is_canceled: Bool = false,
+  is_left_off: Bool = false,
   condition: Mention? = none,
   history: List<Mention>,
 } where history.size > 0 and wants.size > 0
@@ -60,7 +62,7 @@ pub fn Line.revise(edit self, change: Change, quote: Quote, lead_in: Str = "") {
   claim if change is :set(amount) { @wants == [Want { amount, quote }] }
   claim if change is :add(amount) { @wants == old @wants + [Want { amount, quote }] }
   claim if change is :keep | :cancel { @wants == old @wants }
-  claim @is_canceled == (change == :cancel)
+  claim @is_canceled == (change == :cancel) and not @is_left_off
   claim @history == old @history + [Mention { quote, change, label: @item.name.label, lead_in }]
 
   match change {
@@ -70,5 +72,6 @@ pub fn Line.revise(edit self, change: Change, quote: Quote, lead_in: Str = "") {
   }
 
   @is_canceled = change == :cancel
+  @is_left_off = false
   @history.push(Mention { quote, change, label: @item.name.label, lead_in })
 }

@@ -63,7 +63,18 @@ pub fn order_of(customer: Customer, catalog: Catalog) -> Order {
     )
   }
 
+  order.cancel_left_off()
   order
+}
+
+// The customer doesn't know what the shopper has left off, so it's heard as if it still stood.
+fn Order.cancel_left_off(edit self) {
+  claim keeps_all(old self, self)
+  claim @lines.size == old @lines.size and every at, line in old @lines {
+    @lines[at] == Line { ..line, is_canceled: line.is_canceled or line.is_left_off }
+  }
+
+  @lines = @lines.map(line => Line { ..line, is_canceled: line.is_canceled or line.is_left_off })
 }
 
 fn Order.hear_all(edit self, requests: [Request], customer: Customer, catalog: Catalog) {
@@ -112,7 +123,12 @@ fn Order.hear(edit self, request: Request, answer: Answer, catalog: Catalog) {
       and @topic == ruled.topic
       and @lines.size == ruled.lines.size
       and every at, line in ruled.lines {
-        @lines[at] == line or (@topic == at and is_left_off(line, answer))
+        @lines[at]
+          == if @topic == at and is_left_off(line, answer) {
+            Line { ..line, is_left_off: true, condition: none }
+          } else {
+            line
+          }
       }
   }
 
@@ -132,7 +148,7 @@ fn Order.hear(edit self, request: Request, answer: Answer, catalog: Catalog) {
   }
 
   if @topic is some(at) and answer.leaves_off(@lines[at].item.name.label) {
-    @lines[at].is_canceled = true
+    @lines[at].is_left_off = true
     @lines[at].condition = none
   }
 }
