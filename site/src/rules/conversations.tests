@@ -368,3 +368,12 @@ test "leaving off a product takes off each item that came to it" {
   for quote in choice.quotes { customer.decide(quote, choice.decision) }
   expect choice.quotes.size == 2 and outcome_for(customer) == ""
 }
+
+test "an item that another was swapped for is corrected as a whole" {
+  texts = "3 lemons, 2 limes | limes instead of lemons"
+  expect outcome(texts) == "5 Limes"
+  expect outcome("{texts} | make the limes 4") == "4 Limes"
+  expect outcome("{texts} | skip the limes") == ""
+  expect outcome("{texts} | skip the limes | don't skip the limes") == "5 Limes"
+  expect outcome("{texts} | peaches instead of limes") == "5 Peaches"
+}
