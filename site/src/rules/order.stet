@@ -48,7 +48,25 @@ spec fn has_heard_all(order: Order, requests: [Request]) -> Bool {
   every request in requests { request.intent == :chat or has_heard(order, request.quote) }
 }
 
+// A correction replaces the amounts of one line, so an item's amounts all have to be on the same.
+spec fn has_each_item_once(lines: [Line]) -> Bool {
+  every first in 0..lines.size {
+    every second in 0..lines.size {
+      first == second or not stand_for_one_item(lines[first], lines[second])
+    }
+  }
+}
+
+spec fn stand_for_one_item(first: Line, second: Line) -> Bool {
+  not first.is_canceled
+    and not second.is_canceled
+    and (is_same_name(first.item.name, second.item.name)
+      or (first.item.meant is :certain(id) and second.item.meant == :certain(id)))
+}
+
 pub fn order_of(customer: Customer, catalog: Catalog) -> Order {
+  claim has_each_item_once(result.lines)
+
   // Only chat is dropped.
   claim every message in customer.messages {
     has_heard_all(result, read_requests(message.id, message.text, customer.name, catalog))
