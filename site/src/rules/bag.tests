@@ -28,6 +28,8 @@ test "each item is bought, or has a reason why not" {
 
 test "two lines that come to one product are rounded together" {
   expect contents(saying("1 lb onions, 1 lb carrots | swap the carrots for onions"))
+    == "1 Yellow onions, canceled"
+  expect contents(deciding("1 lb carrots, 1 lb onions", :product(id_of("Yellow onions"))))
     == "1 Yellow onions"
 }
 

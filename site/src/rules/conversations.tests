@@ -1,5 +1,6 @@
 // Whole conversations, from a customer's words to what's bought and what's asked.
 import ./bag { bag_of }
+import ./customer { Message }
 import ./helpers {
   Few, Manner, answering, asked, catalog, id_of, offered, one_of, open_for, outcome, outcome_for,
   saying,
@@ -376,4 +377,11 @@ test "an item that another was swapped for is corrected as a whole" {
   expect outcome("{texts} | skip the limes") == ""
   expect outcome("{texts} | skip the limes | don't skip the limes") == "5 Limes"
   expect outcome("{texts} | peaches instead of limes") == "5 Peaches"
+}
+
+test "an item that's added from a question joins the one on the list" {
+  var customer = answering("3 limes | the 2 limes are for Sam", "Add limes")
+  expect outcome_for(customer) == "5 Limes"
+  customer.messages.push(Message { id: 9, text: "make the limes 4" })
+  expect outcome_for(customer) == "4 Limes"
 }

@@ -75,3 +75,24 @@ pub fn Line.revise(edit self, change: Change, quote: Quote, lead_in: Str = "") {
   @is_left_off = false
   @history.push(Mention { quote, change, label: @item.name.label, lead_in })
 }
+
+// Takes over the amounts of another line, whose latest words have made it this same item.
+pub fn Line.absorb(edit self, other: Line) {
+  claim @wants == old @wants + other.wants and @history == old @history + [other.latest()]
+  claim @item == old @item and @is_canceled == old @is_canceled
+
+  @wants += other.wants
+  @history.push(other.latest())
+  @is_left_off = false
+  if @condition is none { @condition = other.condition }
+}
+
+// Shows a line that has been absorbed as what it was before, and as taken off by its latest words.
+pub fn Line.give_up(edit self, former: Item) {
+  claim @is_canceled
+
+  @item = former
+  @is_canceled = true
+  @condition = none
+  @history[@history.size - 1].change = :cancel
+}

@@ -96,6 +96,8 @@ fn Order.cancel_left_off(edit self) {
 }
 
 fn Order.hear_all(edit self, requests: [Request], customer: Customer, catalog: Catalog) {
+  proved require has_each_item_once(@lines)
+  claim has_each_item_once(@lines)
   claim has_heard_all(self, requests)
   claim keeps_all(old self, self)
 
@@ -122,16 +124,24 @@ spec fn is_left_off(line: Line, answer: Answer) -> Bool {
 fn interpreted(take order: Order, request: Request, item: Item?, catalog: Catalog) -> Order {
   proved require item is none or item?.quote == request.quote
 
+  items = order.items()
   order.interpret(request, item, catalog)
+  order.join_topic(items)
   order
 }
 
+fn Order.items(self) -> List<Item> { @lines.map(it => it.item) }
+
 fn Order.hear(edit self, request: Request, answer: Answer, catalog: Catalog) {
+  proved require has_each_item_once(@lines)
+  claim has_each_item_once(@lines)
+
   // These words are kept, and so are all the earlier ones. A doubt stays one until it's answered.
   claim request.intent == :chat or has_heard(self, request.quote)
   claim keeps_all(old self, self)
 
-  // With no answer to go by, all that `interpret` claims holds, but for an item that's left off.
+  // With no answer to go by, the order is what `interpret` and `join_topic` make of it, but for an
+  // item that's left off.
   claim if request.intent != :chat and not is_placed(old self, answer) {
     ruled = interpreted(old self, request, item_of(request, answer, catalog), catalog)
     @doubts == ruled.doubts
@@ -150,14 +160,24 @@ fn Order.hear(edit self, request: Request, answer: Answer, catalog: Catalog) {
       }
   }
 
-  // An answer about one line changes no other.
+  // An answer about one line changes no other, except to move its amounts to the same item's line.
   claim if is_placed(old self, answer)
       and answer.placement is some(:about(first) | :cancels(first) | :keeps(first)) {
-    every at, line in old @lines { @lines[at] == line or line.history[0].quote == first }
+    every at, line in old @lines {
+      @lines[at] == line
+        or line.history[0].quote == first
+        or (@topic == at and any from, other in old @lines {
+          other.history[0].quote == first
+            and @lines[from].is_canceled
+            and @lines[at].item == line.item
+            and @lines[at].wants == line.wants + @lines[from].wants
+        })
+    }
   }
 
   if request.intent == :chat { return }
 
+  items = @items()
   item = item_of(request, answer, catalog)
   if answer.placement is some(placement) and @is_current(placement) {
     @place(request, item, placement, catalog)
@@ -165,10 +185,53 @@ fn Order.hear(edit self, request: Request, answer: Answer, catalog: Catalog) {
     @interpret(request, item, catalog)
   }
 
+  @join_topic(items)
   if @topic is some(at) and answer.leaves_off(@lines[at].item.name.label) {
     @lines[at].is_left_off = true
     @lines[at].condition = none
   }
+}
+
+// After "limes instead of lemons", the lemons' amount joins any limes that were ordered anyway.
+// `former` has each line's item from before the latest words.
+fn Order.join_topic(edit self, former: [Item]) {
+  claim keeps_all(old self, self)
+  claim @doubts == old @doubts and @repeats == old @repeats and @notes == old @notes
+  claim @lines.size == old @lines.size
+
+  // Either nothing needs joining, or the amounts move to the item's other line and that's all.
+  claim if @topic == old @topic {
+    self == old self
+      and if @topic is some(at) {
+        every position, line in @lines {
+          position == at or not stand_for_one_item(line, @lines[at])
+        }
+      }
+  } else {
+    old @topic is some(from)
+      and @topic is some(to)
+      and stand_for_one_item(old @lines[to], old @lines[from])
+      and @lines[from].is_canceled
+      and @lines[from].wants == old @lines[from].wants
+      and not @lines[to].is_canceled
+      and @lines[to].item == old @lines[to].item
+      and @lines[to].wants == old @lines[to].wants + old @lines[from].wants
+      and every at, line in old @lines { at == from or at == to or @lines[at] == line }
+  }
+
+  from = @topic else return
+  if @lines[from].is_canceled { return }
+
+  to = @recent.first_where(
+    at => at != from
+      and not @lines[at].is_canceled
+      and @lines[at].item.is_called_same(@lines[from].item)
+  ) else return
+  line = copy @lines[from]
+  @lines[to].absorb(line)
+  @lines[from].give_up(former.get(from) else line.item)
+  @topic = to
+  @recent = [to] + @recent.filter(it => it != to)
 }
 
 // An answer goes with its line, whose message may have been reworded or deleted since.
