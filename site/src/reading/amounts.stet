@@ -5,7 +5,7 @@ import ./numbers { Numeral, add, multiply, read_fraction, read_number, read_whol
 import ./tokens { tokenize }
 
 // `size` is how many words the amount takes up. "Two 14 oz cans" is an amount of 28 oz, so
-// `container` keeps the "can", which helps to find the product.
+// `container` keeps the "can", which helps to find the product. "2 x 500 g" counts as packs.
 pub data AmountWords { amount: Amount, size: Size, container: Container? = none }
 
 table unit_named(word: Str) -> Unit? {
@@ -81,8 +81,12 @@ fn read_multiple(words: [Text]) -> AmountWords? {
     return none
   }
 
-  each = read_after_number(words[from..], try read_number(words[from..]))
+  var each = read_after_number(words[from..], try read_number(words[from..]))
   size = from + each.size
+  if each.container is none and words[0] != "another" and words[from] != "couple" {
+    each.container = :pack
+  }
+
   if has_article(words) { return AmountWords { ..each, size } }
   :measured(single) = each.amount else return none
   AmountWords { ..each, amount: measured(multiply(times.number, single.number), single.unit), size }

@@ -361,8 +361,9 @@ fn name_after_from(terms: [Term]) -> Name? {
 fn read_item(terms: [Term], quote: Quote) -> Request {
   name = read_name(terms)
   var item = Request { quote, intent: read_intent(terms), name, refers_back: refers_back(terms) }
-  if amount_position(terms, name) is some(at) and terms[at].kind is :amount(amount, _) {
+  if amount_position(terms, name) is some(at) and terms[at].kind is :amount(amount, container) {
     item.amount = amount
+    item.is_in_packages = container is not none
     item.is_amount_first = terms[at..].any(it => it.is_word())
   }
 

@@ -60,16 +60,30 @@ pub fn amount_in_context(line: Line, request: Request) -> Amount {
   if request.is_amount_first or is_reply { return request.amount }
 
   match line.latest_amount() {
+    // After a 5 lb bag, "make that ten" may be bags or pounds.
+    :measured(_) if line.is_in_packages => :vague
+    :measured(earlier) if earlier.unit == :dozen => after_dozens(earlier.number, number, request)
     :measured(earlier) => in_unit_of(earlier, number)
     :packed(_, container) => :packed(number, container)
     else => request.amount
   }
 }
 
+// After a dozen eggs, "make that two" is two dozen and "make that six" is six eggs, since those
+// are near what was asked for. "Make that four" and "two more" could be either.
+fn after_dozens(dozens: Number, number: Number, request: Request) -> Amount {
+  if request.intent == :more {
+    return if number >= 6 * one { :bare(number) } else { :vague }
+  }
+
+  if number >= dozens * 6 { return :bare(number) }
+
+  is_near = dozens <= number * 2 and number <= dozens * 2
+  if is_near { :measured(Measure { number, unit: :dozen }) } else { :vague }
+}
+
 fn in_unit_of(earlier: Measure, number: Number) -> Amount {
   match earlier.unit {
-    // After a dozen eggs, "make that two" is two dozen, but "make that six" is six eggs.
-    :dozen if number >= 6 * one => :bare(number)
     // After an 8 oz block, "make that two" is hardly two ounces, so it has to be asked about.
     :gram | :ounce | :milliliter | :fluid_ounce | :piece if number * 2 < earlier.number => :vague
     else => :measured(Measure { number, unit: earlier.unit })

@@ -39,6 +39,8 @@ pub data Line {
   wants: List<Want>,
   is_canceled: Bool = false,
   is_left_off: Bool = false,
+  // Whether the latest amount spoke of packages.
+  is_in_packages: Bool = false,
   condition: Mention? = none,
   history: List<Mention>,
 } where history.size > 0 and wants.size > 0
@@ -83,6 +85,7 @@ pub fn Line.absorb(edit self, other: Line) {
 
   @wants += other.wants
   @history.push(other.latest())
+  @is_in_packages = other.is_in_packages
   @is_left_off = false
   if @condition is none { @condition = other.condition }
 }

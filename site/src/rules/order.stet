@@ -506,6 +506,10 @@ fn Order.apply(edit self, request: Request, item: Item?, target: Target) {
       }
 
       @lines[at].revise(change_for(@lines[at], request), request.quote, request.lead_in)
+      if @lines[at].latest().change is :set(_) | :add(_) {
+        @lines[at].is_in_packages = request.is_in_packages
+      }
+
       if request.is_cancellation() or request.intent == :keep {
         @lines[at].condition = if request.is_conditional { @lines[at].latest() } else { none }
       }
@@ -513,7 +517,7 @@ fn Order.apply(edit self, request: Request, item: Item?, target: Target) {
       @topic = at
     }
     (:new_line, some(named)) => {
-      @lines.push(Line(named, request.amount))
+      @lines.push(Line { ..Line(named, request.amount), is_in_packages: request.is_in_packages })
       @topic = @lines.size - 1
     }
     (:unsure(lines), _) => @doubts.push(Doubt { request, lines })

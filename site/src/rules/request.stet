@@ -45,6 +45,8 @@ pub data Request {
   intent: Intent,
   name: Name? = none,
   amount: Amount = :unstated,
+  // The amount speaks of packages, as "a 5 lb bag" does, though it may be only their weight.
+  is_in_packages: Bool = false,
   extent: Extent = :whole,
   // "Three onions" counts onions, but "make the onions three" may mean three pounds.
   is_amount_first: Bool = false,

@@ -4,7 +4,7 @@ import ./helpers { Few, one_of, outcome }
 test "a bare number doesn't take a unit that the customer can't have meant" {
   expect outcome("a 5 lb bag of potatoes, make that two") == "?"
   expect outcome("a half gallon of milk, make that two") == "?"
-  expect outcome("half a dozen limes, actually 4") == "?"
+  expect outcome("half a dozen limes, actually 4") == "4 Limes"
   expect outcome("a dozen limes | 2 more") == "?"
 }
 
