@@ -95,3 +95,16 @@ test "an item that's skipped on a condition stays on the walk until it's taken o
   go_to(tab, "Walk")
   expect tab.is_visible("Nothing to pick up yet")
 }
+
+test "a count that's added to other amounts says so" {
+  tab = after_message("6 apples, a few more apples", "Questions")
+  tab.type("How many of Honeycrisp apples", "2")
+  tab.click("Get 2 loose, on top of the 6")
+  expect packages(tab) == ["8 loose"]
+}
+
+test "a reply that could answer either of two questions is asked about" {
+  tab = after_message("milk, 2 lb peaches", "Messages")
+  add_message(tab, "6")
+  expect packages(tab) == ["1 × ½ gal jug", "How many?"]
+}
