@@ -108,3 +108,13 @@ test "a reply that could answer either of two questions is asked about" {
   add_message(tab, "6")
   expect packages(tab) == ["1 × ½ gal jug", "How many?"]
 }
+
+test "the button for a count gives the whole of what's bought, or names the rest" {
+  (message, product, rest) = each(
+    ("2 lb peaches, 3 more peaches", "Peaches", "3"),
+    ("milk, another gallon", "Whole milk", "1 gal"),
+  )
+  tab = after_message(message, "Questions")
+  tab.type("How many of {product}", "2")
+  expect tab.texts(css(".answers form button")) is [label] and label.ends_with("of the {rest}")
+}
