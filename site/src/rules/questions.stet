@@ -1,4 +1,5 @@
 // The questions to send back to a customer, and the answers that the shopper can give to each.
+import ./amount { Amount }
 import ./bag { Bag, Entry, Purchase }
 import ./customer { Customer, Decision, Packages }
 import ./line { Item, Line, Mention, Want }
@@ -21,7 +22,14 @@ pub type Subject =
   | condition
   | meaning
 
-pub data Question { quote: Quote, text: Text, subject: Subject, choices: List<Choice> }
+// A count stands in for just the quoted words, and `rest` has the amounts that it's added to.
+pub data Question {
+  quote: Quote,
+  text: Text,
+  subject: Subject,
+  choices: List<Choice>,
+  rest: List<Amount> = [],
+}
 
 // Whether one of the questions is about these words, in this way, and can be answered.
 pub spec fn asks(questions: [Question], quote: Quote, subject: Subject) -> Bool {
@@ -189,7 +197,17 @@ fn how_much(entry: Entry, product: Product, want: Want) -> Question {
     "{how_many} would you like?"
   }
 
-  Question { quote: want.quote, text, subject: :amount(product), choices: [leave_off(entry)] }
+  Question {
+    quote: want.quote,
+    text,
+    subject: :amount(product),
+    choices: [leave_off(entry)],
+    rest: amounts_besides(entry, want),
+  }
+}
+
+fn amounts_besides(entry: Entry, want: Want) -> List<Amount> {
+  entry.wants().filter(it => it.quote != want.quote).map(it => it.amount)
 }
 
 fn assumptions(entry: Entry, purchase: Purchase, bag: Bag) -> List<Question> {
@@ -204,6 +222,7 @@ fn assumptions(entry: Entry, purchase: Purchase, bag: Bag) -> List<Question> {
     quote: want.quote,
     text,
     subject: :assumption(product),
+    rest: amounts_besides(entry, want),
     choices: [
       Choice {
         label: "One is enough",

@@ -269,11 +269,21 @@ fn Context.line_lacking_amount(self, request: Request) -> Target {
 
   suited = @active().filter(at => @could_take(@lines[at], request.amount))
   lacking = suited.filter(at => not @lines[at].latest_amount().is_definite())
-  if lacking is [at] and @topic is not none and @topic_within(request.quote.message) is none {
+  if lacking is [at]
+      and @topic is not none
+      and @topic_within(request.quote.message) is none
+      and not suited.any(other => other != at and @needs_count(@lines[other])) {
     :line(at)
   } else {
     :unsure(suited)
   }
+}
+
+// "2 lb of peaches" gets a "how many?" too, so a reply may be meant for that.
+fn Context.needs_count(self, line: Line) -> Bool {
+  :certain(id) = line.item.found else return false
+  product = @catalog.product(id) else return false
+  line.wants.any(it => need(product, it.amount) is none)
 }
 
 // "Make that three pounds" reaches back to the last thing that was asked for by weight, past any

@@ -5,7 +5,6 @@ import ../rules/customer { Customer, PackageCount, Packages }
 import ../rules/line { Item }
 import ../rules/product { Product }
 import ../rules/questions { Question, reply_to }
-import ../rules/request { Quote }
 import ../state
 import ./clipboard
 import ./person { Initials }
@@ -71,7 +70,7 @@ view QuestionCard(customer: Int, question: Question) {
       <p class="question">{question.text}</p>
       <div class="answers">
         if question.subject is :amount(product) | :assumption(product) {
-          <CountForm customer={customer} quote={question.quote} product={product}/>
+          <CountForm customer={customer} question={question} product={product}/>
         }
         for at, choice in question.choices key at {
           <button on.click={state.decide(customer, choice.quotes, choice.decision)}>
@@ -84,11 +83,12 @@ view QuestionCard(customer: Int, question: Question) {
   </li>
 }
 
-view CountForm(customer: Int, quote: Quote, product: Product) {
+view CountForm(customer: Int, question: Question, product: Product) {
   var count: PackageCount? = none
+  live rest = question.rest.map(it => it.label()).join(" + ")
 
   fn save() {
-    state.decide(customer, [quote], :packages(Packages {
+    state.decide(customer, [question.quote], :packages(Packages {
       product: product.id,
       count: @count else return,
     }))
@@ -103,6 +103,7 @@ view CountForm(customer: Int, quote: Quote, product: Product) {
     />
     <button disabled={@count is none}>
       if @count is some(typed) { "Get {product.packages_label(typed)}" } else { "Get" }
+      if not @rest.is_empty() { ", on top of the {@rest}" }
     </button>
   </form>
 }
