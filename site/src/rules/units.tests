@@ -48,3 +48,11 @@ test "a plain unit still carries over" {
   expect outcome("a dozen limes | make that 8") == "8 Limes"
   expect outcome("a dozen limes | 6 more") == "18 Limes"
 }
+
+test "an amount is read as what it says" {
+  expect outcome("one hundred fifty grams of beef") == "1 Ground beef"
+  expect outcome("beef (.5 lb)") == "1 Ground beef"
+  expect outcome("3# peaches") == "?"
+  expect outcome("half a dozen cases of seltzer") == "6 Sparkling water"
+  expect outcome("a 3 pack of paper towels") == "1 Paper towels"
+}
