@@ -62,3 +62,44 @@ test "a size has to be one exact measure" {
 }
 
 test "a size reads back from its label" (size: Measure) { expect read_size(size.label()) == size }
+
+const small_numbers =
+  "one two three four five six seven eight nine ten eleven twelve thirteen fourteen fifteen"
+    + " sixteen seventeen eighteen nineteen"
+
+fn spelled(number: Int, has_and: Bool) -> Text {
+  if number < 20 { return small_numbers.words().list()[number - 1] }
+  if number < 100 {
+    tens = "twenty thirty forty fifty sixty seventy eighty ninety".words().list()[number / 10 - 2]
+    return if number % 10 == 0 { tens } else { "{tens}-{spelled(number % 10, has_and)}" }
+  }
+
+  hundreds = "{spelled(number / 100, has_and)} hundred"
+  if number % 100 == 0 { return hundreds }
+  "{hundreds} {if has_and { "and " } else { "" }}{spelled(number % 100, has_and)}"
+}
+
+test "every number below a thousand reads back from its words" {
+  (number, has_and) = (each(1..1000), each(true, false))
+  words = spelled(number, has_and)
+  expect split("{words} grams") == "{number} g |"
+  expect split("{words.replace_first("one hundred", "a hundred")} grams") == "{number} g |"
+}
+
+test "a weight in digits is the same whatever sign comes before it" {
+  sign = each("", "(", "~", "-", ":", "•", "*", ",")
+  (written, label) = each((".5 lb", "½ lb"), ("1.5lb", "1½ lb"), ("2#", "2 lb"), (".25#", "¼ lb"))
+  words = tokenize("beef {sign}{written}").map(token => token.text).filter(it => it != ",")
+  expect read_amount(words[1..])?.amount.label() == label
+}
+
+test "dozens of containers are that many containers" {
+  (dozens, count) = each(("a dozen", 12), ("half a dozen", 6), ("2 dozen", 24))
+  container = each(Container.all)
+  expect split("{dozens} {container.plural}") == split("{count} {container.plural}")
+}
+
+test "one pack of some number is that many pieces" {
+  count = each(2..30)
+  expect split("a {count} pack") == "{count} ct |"
+}
