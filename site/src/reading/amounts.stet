@@ -87,7 +87,15 @@ fn read_multiple(words: [Text]) -> AmountWords? {
     each.container = :pack
   }
 
-  if has_article(words) { return AmountWords { ..each, size } }
+  if has_article(words) {
+    // "A 3 pack" is three pieces, though "3 pack" may be a terse way to ask for three packs.
+    if each.amount is :packed(number, :pack) and words[size - 1] == "pack" and number > one {
+      each.amount = measured(number, :piece)
+    }
+
+    return AmountWords { ..each, size }
+  }
+
   :measured(single) = each.amount else return none
   AmountWords { ..each, amount: measured(multiply(times.number, single.number), single.unit), size }
 }
@@ -132,7 +140,14 @@ fn read_after_unit(words: [Text], number: Number?, unit: Unit, size: Size) -> Am
   }
 
   if rest.first() is some(word) and container_named(word) is some(container) {
-    return AmountWords { amount: measured(number, unit), size: size + 1, container }
+    // "A dozen cartons" are twelve of them, where "a dozen carton" has twelve eggs.
+    amount: Amount = if unit == :dozen and word.ends_with("s") {
+      multiply(number, 12 * one).map(it => Amount.packed(it, container)) else :vague
+    } else {
+      measured(number, unit)
+    }
+
+    return AmountWords { amount, size: size + 1, container }
   }
 
   AmountWords { amount: measured(number, unit), size }

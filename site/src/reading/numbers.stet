@@ -10,7 +10,9 @@ const number_words: List<Text> = [
   "thirteen", "fourteen", "fifteen", "sixteen", "seventeen", "eighteen", "nineteen",
 ]
 
-const tens_words: List<Text> = ["twenty", "thirty", "forty", "fifty", "sixty"]
+const tens_words: List<Text> = [
+  "twenty", "thirty", "forty", "fifty", "sixty", "seventy", "eighty", "ninety",
+]
 
 // Reads the number that the words begin with. A range counts as its top, which covers all of it.
 pub fn read_number(words: [Text]) -> Numeral? {
@@ -72,23 +74,35 @@ pub fn read_whole(words: [Text]) -> Numeral? {
 
   word = try words.first()
   if word == "couple" { return Numeral { number: 2 * one, size: 1 } }
-  if number_words.find(word) is some(at) {
-    if words.get(1) == "hundred" { return Numeral { number: (at + 1) * 100 * one, size: 2 } }
-    return Numeral { number: (at + 1) * one, size: 1 }
-  }
-
-  if tens_words.find(word) is some(at) {
-    tens = (at + 2) * 10
-    if words.get(1) is some(next) and number_words[..9].find(next) is some(ones) {
-      return Numeral { number: (tens + ones + 1) * one, size: 2 }
-    }
-
-    return Numeral { number: tens * one, size: 1 }
+  if read_spelled(words) is some((number, size)) {
+    return Numeral { number: Number.of(number * one), size }
   }
 
   if not word.bytes.any(byte => byte.is_digit()) { return none }
   if not word.bytes.all(byte => byte is '0'..='9' | '.' | ',') { return none }
   Numeral { number: read_digits(word), size: 1 }
+}
+
+// Returns a number such as "two hundred and fifty", and how many words it takes up.
+fn read_spelled(words: [Text]) -> (Int, Size)? {
+  (first, size) = if words is ["a", "hundred", ..] { (1, 1) } else { try read_below_hundred(words) }
+  if words.get(size) != "hundred" { return (first, size) }
+
+  from = if words.get(size + 1) == "and" { size + 2 } else { size + 1 }
+  (rest, rest_size) = read_below_hundred(words[from..]) else return (first * 100, size + 1)
+  (first * 100 + rest, from + rest_size)
+}
+
+fn read_below_hundred(words: [Text]) -> (Int, Size)? {
+  word = try words.first()
+  if number_words.find(word) is some(at) { return (at + 1, 1) }
+
+  tens = (try tens_words.find(word) + 2) * 10
+  if words.get(1) is some(next) and number_words[..9].find(next) is some(ones) {
+    return (tens + ones + 1, 2)
+  }
+
+  (tens, 1)
 }
 
 // A comma marks thousands in "1,000", and decimals in "1,5" and "0,750".

@@ -45,7 +45,7 @@ fn without_list_number(line: Str) -> Str {
 fn next_token(before: Str, rest: Str) -> (Text, Size) {
   first = first_char(rest)
   (previous, next) = (last_char(before), first_char(rest[first.utf8_size()..]))
-  if first.is_digit() or (first == '.' and next.is_digit() and previous.is_space()) {
+  if first.is_digit() or (first == '.' and next.is_digit() and may_precede_decimal(previous)) {
     size = number_size(rest)
     return (rest[..size], size)
   }
@@ -60,11 +60,17 @@ fn next_token(before: Str, rest: Str) -> (Text, Size) {
       if last_char(before.trim()).is_digit()
         and first_char(rest[first.utf8_size()..].trim()).is_digit() => "to"
     '-' if not previous.is_space() and is_letter(next) => ""
+    '#' if previous.is_digit() => "lb"
     '.' if ends_abbreviation(before, rest[1..]) => ""
     else => sign_text(first)
   }
 
   (text, first.utf8_size())
+}
+
+// The point in "(.5 lb)" begins a number, but the one in "limes.5 lemons" ends a sentence.
+fn may_precede_decimal(char: Char) -> Bool {
+  char.is_space() or char is '(' | '~' | '-' | ':' | ',' | '•' | '*'
 }
 
 fn sign_text(sign: Char) -> Text {
