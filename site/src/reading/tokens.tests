@@ -16,3 +16,7 @@ test "tokens are pieces of the message, in order" (message: Text) {
     done = token.end
   }
 }
+
+test "a line with a time but no sender keeps its words" {
+  expect cut("[10:32] 3 limes, and one more thing: rice") == "3 limes , and one more thing , rice"
+}
