@@ -29,8 +29,18 @@ pub fn tokenize(message: Str) -> List<Token> {
 // Chat apps begin each copied line with something like "[10:32, 1/8/2027] Ana:".
 fn without_sender(line: Str) -> Str {
   (stamp, some(rest)) = line.cut(']') else return line
-  if not stamp.starts_with("[") or not stamp.has(':') { return line }
-  rest.cut(':').1 else rest
+  has_time = stamp.cut(':').1 is some(minutes) and first_char(minutes).is_digit()
+  if not stamp.starts_with("[") or not has_time { return line }
+
+  (sender, some(said)) = rest.cut(':') else return rest
+  if is_name(sender) and first_char(said).is_space() { said } else { rest }
+}
+
+// "Mom" and "Maria de la Cruz" are names, but "skip the limes" isn't.
+fn is_name(text: Str) -> Bool {
+  if text.has(',') { return false }
+  last = text.trim().cut_last(' ').1 else return true
+  first_char(last) is not 'a'..='z'
 }
 
 // The "2." in "2. lemons" isn't an amount.
