@@ -56,3 +56,8 @@ test "an amount is read as what it says" {
   expect outcome("half a dozen cases of seltzer") == "6 Sparkling water"
   expect outcome("a 3 pack of paper towels") == "1 Paper towels"
 }
+
+test "a can of something isn't quietly bought fresh or frozen" {
+  expect outcome("a 14 oz can of salmon") == "?"
+  expect outcome("a 15 oz can of peas") == "?"
+}
