@@ -1,5 +1,5 @@
 // What a number counts, when the customer doesn't quite say.
-import ./helpers { Few, one_of, outcome }
+import ./helpers { Few, one_of, outcome, shop }
 
 test "a bare number doesn't take a unit that the customer can't have meant" {
   expect outcome("a 5 lb bag of potatoes, make that two") == "?"
@@ -60,4 +60,17 @@ test "an amount is read as what it says" {
 test "a can of something isn't quietly bought fresh or frozen" {
   expect outcome("a 14 oz can of salmon") == "?"
   expect outcome("a 15 oz can of peas") == "?"
+}
+
+test "a can of a given size is bought unasked only if the product comes in cans" {
+  product = each(shop.products)
+  unit = if product.size.unit.dimension == :volume or product.name == "Sparkling water" {
+    "fl oz"
+  } else {
+    "oz"
+  }
+
+  comes_in_cans = product.name is "Black beans" | "Diced tomatoes" | "Sparkling water"
+  expected = if comes_in_cans { "1 {product.name}" } else { "?" }
+  expect outcome("a 12 {unit} can of {product.name}") == expected
 }
