@@ -76,8 +76,15 @@ pub fn has_preference(name: Name) -> Bool { name.stems.any(it => preferences.ste
 pub fn Catalog.find(self, name: Name) -> Match {
   if not name.is_canned { return @find_by_words(name) }
 
-  canned = @find_by_words(Name("canned {name.label}"))
-  if canned is :unknown(_) { @find_by_words(Name(name.label)) } else { canned }
+  canned = @find_by_words(Name(name.full_label()))
+  if canned is not :unknown(_) { return canned }
+
+  plain = @find_by_words(Name(name.label))
+  if plain is :certain(id) and @product(id) is some(product) and not product.may_come_in_cans() {
+    :one_of([id])
+  } else {
+    plain
+  }
 }
 
 fn Catalog.find_by_words(self, name: Name) -> Match {

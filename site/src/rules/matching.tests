@@ -34,6 +34,16 @@ test "a word that the product lacks makes it only a suggestion" {
   expect found("saffron") == "is like"
 }
 
+test "a remembered can is told from the fresh product" {
+  name = Name { ..Name("salmon"), is_canned: true }
+  var store = sample_store()
+  fillets = store.product_named("Salmon fillets") else panic("the sample has salmon")
+  tinned = store.save(Product { ..fillets, id: 0, name: "Sockeye", nicknames: [name.full_label()] })
+  catalog = Catalog(store.products)
+  expect catalog.find(name) == :certain(tinned)
+  expect catalog.find(Name("salmon")) == :certain(fillets.id)
+}
+
 test "every sample product is found by each of its names" {
   for product in sample_store().products {
     for label in [product.name] + product.nicknames { expect found(label) == "is {product.name}" }

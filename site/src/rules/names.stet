@@ -10,6 +10,11 @@ pub fn Name.new(label: Str) -> Name {
   Name { label, stems: words.map(token => stem(token.text)) }
 }
 
+// The words that tell it from other products.
+pub fn Name.full_label(self) -> Text {
+  if @is_canned { "canned {@label}" } else { @label }
+}
+
 pub fn Name.title(self) -> Text {
   initial = @label.first_chars(1)
   "{initial.upper_ascii()}{@label[initial.size..]}"

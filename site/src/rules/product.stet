@@ -23,6 +23,16 @@ pub data Product is Json {
 
 pub fn Product.is_sold_singly(self) -> Bool { @size == Measure { number: one, unit: :piece } }
 
+// A case may hold cans, and a spreadsheet needn't say what a product comes in.
+pub fn Product.may_come_in_cans(self) -> Bool {
+  match @container {
+    none => not @is_sold_singly()
+    some(:can | :case) => true
+    some(:pack) => @size.unit.dimension == :count
+    else => false
+  }
+}
+
 // Says how it's sold, as in "2 lb bag".
 pub fn Product.package_label(self) -> Text {
   match @container {

@@ -15,7 +15,7 @@ pub view ProductPicker(customer: Int, item: Item, on.close) {
   )
 
   fn pick(id: Int) {
-    state.choose_product(customer, item.quote, id, if @remembers { item.name.label } else { none })
+    state.choose_product(customer, item.quote, id, if @remembers { item.name.full_label() } else { none })
     on.close()
   }
 
@@ -27,7 +27,7 @@ pub view ProductPicker(customer: Int, item: Item, on.close) {
       if state.catalog.find(item.name) is not :certain(_) {
         <label>
           <input type="checkbox" checked={edit @remembers}/>
-          "Remember what “{item.name.label}” means, for every customer"
+          "Remember what “{item.name.full_label()}” means, for every customer"
         </label>
       }
       <combobox.Combobox
