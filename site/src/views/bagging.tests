@@ -43,3 +43,16 @@ test "a packed bag says what to take out after a correction" {
   tab.click("Took out Lemons")
   expect tab.texts(css(".tally")) == ["Ready"]
 }
+
+test "a tick for a product that has since been deleted can still be cleared" {
+  tab = after_message("3 limes, 2 avocados", "Bags")
+  tab.click("Packed Limes for Cy")
+  tab.click("Packed Avocados for Cy")
+  go_to(tab, "Store")
+  tab.click("Delete Avocados")
+  go_to(tab, "Messages")
+  add_message(tab, "skip the avocados")
+  go_to(tab, "Bags")
+  tab.click(css(".stray button"))
+  expect tab.texts(css(".tally")) == ["Ready"]
+}

@@ -80,3 +80,13 @@ test "items that share a condition each show the whole request" {
   tab = after_message("4 lemons, 3 limes, {request}", "Walk")
   expect tab.texts(css(".stop q")) == ["4 lemons", request, "3 limes", request]
 }
+
+test "an item that's only waiting for an answer isn't to be taken out of the cart" {
+  tab = after_message("6 apples", "Walk")
+  tab.click("Picked Honeycrisp apples")
+  go_to(tab, "Messages")
+  add_message(tab, "a few more apples")
+  go_to(tab, "Walk")
+  expect tab.texts(css(".stray")) == []
+  expect tab.is_visible("1 question could still change this list.")
+}
