@@ -40,6 +40,7 @@ pub live questions =
 
 pub live question_count = @questions.values().sum(it => it.size)
 pub live picks = picks_of(@bags)
+pub live held = @bags.flat_map(it => it.held_products())
 pub live stops = walk_of(@picks, @trip.store)
 pub live cart = @saved.value.cart
 pub live packed = @saved.value.packed

@@ -328,3 +328,18 @@ pub fn Bag.waiting(self) -> List<Entry> {
 
   @entries.filter(it => it.outcome is not (:buy(_) | :canceled))
 }
+
+// The products that are wanted, but whose amounts have to wait for an answer.
+pub fn Bag.held_products(self) -> List<Int> {
+  claim every id: Int {
+    result.has(id) == any entry in @entries {
+      entry.outcome is :unmeasured(product, _) and product.id == id
+    }
+  }
+
+  @entries.filter_map(it => if it.outcome is :unmeasured(product, _) {
+    some(product.id)
+  } else {
+    none
+  })
+}

@@ -6,9 +6,10 @@ import ./walk { walk_of }
 fn to_take_out(count: i128, bags: [Bag]) -> i128 {
   (cart, picks) =
     (Checklist { counts: Map.of([count], it => (id_of("Limes"), it)) }, picks_of(bags))
-  strays = cart.strays(picks).sum(it => it.1)
+  held = bags.flat_map(it => it.held_products())
+  strays = cart.strays(picks, held).sum(it => it.1)
   stop = walk_of(picks, shop).first() else return strays
-  strays + if cart.at_stop(stop) is :over(extra) { extra } else { 0 }
+  strays + if cart.at_stop(stop, held) is :over(extra) { extra } else { 0 }
 }
 
 test "limes are taken out of the cart only once it's known that nobody wants them" {

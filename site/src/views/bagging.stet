@@ -33,7 +33,7 @@ view PaperBag(bag: Bag) {
   live picks = bag.picks()
   live packed: Checklist = state.packed.get(bag.customer.id) else Checklist {}
   live done = @picks.count(pick => @packed.of_pick(pick) == :done)
-  live strays = @packed.strays(@picks)
+  live strays = @packed.strays(@picks, bag.held_products())
   live is_waiting = not bag.waiting().is_empty() or not bag.order.doubts.is_empty()
 
   <article class="bag">

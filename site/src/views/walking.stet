@@ -1,12 +1,14 @@
 // The screen that the shopper carries through the store.
 import icons { Icon }
+import ../rules/checklist { Progress }
 import ../rules/walk { Aisle, Stop, by_aisle, walk_text }
 import ../state
 import ./clipboard
 import ./person { Initials }
 import ./ticks { Changed, Quotes, Strays }
 
-fn is_picked(stop: Stop) -> Bool { state.cart.at_stop(stop) == :done }
+fn progress_at(stop: Stop) -> Progress { state.cart.at_stop(stop, state.held) }
+fn is_picked(stop: Stop) -> Bool { progress_at(stop) == :done }
 
 pub view Walk(on.questions) {
   live picked = state.stops.count(stop => is_picked(stop))
@@ -29,7 +31,10 @@ pub view Walk(on.questions) {
         <button class="small no-print" on.click={on.questions()}>"See questions"</button>
       </p>
     }
-    <Strays strays={state.cart.strays(state.picks)} on.remove={state.set_in_cart(value, none)}/>
+    <Strays
+      strays={state.cart.strays(state.picks, state.held)}
+      on.remove={state.set_in_cart(value, none)}
+    />
     <ol class="route">
       for aisle in by_aisle(state.stops) { <AisleStops aisle={aisle}/> }
     </ol>
@@ -80,7 +85,7 @@ view StopRow(stop: Stop) {
         on.change={state.set_in_cart(stop.product.id, if checked { stop.total() } else { none })}
       />
       <span class="name">{stop.product.name}</span>
-      <Changed progress={state.cart.at_stop(stop)}/>
+      <Changed progress={progress_at(stop)}/>
       <b class="total">{stop.product.packages_label(stop.total())}</b>
     </label>
     <div class="shares">
@@ -97,7 +102,7 @@ view StopRow(stop: Stop) {
     <button
       class="ghost small no-print"
       aria-label="{stop.product.name}: sold out"
-      disabled={state.cart.at_stop(stop) != :not_yet}
+      disabled={progress_at(stop) != :not_yet}
       on.click={state.set_sold_out(stop.product.id, true)}
     >
       "Sold out?"
