@@ -33,3 +33,9 @@ test "a sheet that makes no sense is refused" {
   )
   expect with_csv(Store(), text) fails BadSheet { .. }
 }
+
+test "a sheet with only three columns doesn't wipe a product's other details" {
+  after = with_csv(sample_store(), "name,aisle,size\nWhole milk,Dairy,1 gal\n")
+  milk = after.product_named("Whole milk") else panic("it was imported")
+  expect milk.nicknames == ["milk", "regular milk"] and milk.counting == :packages
+}
