@@ -39,3 +39,24 @@ test "a sheet with only three columns doesn't wipe a product's other details" {
   milk = after.product_named("Whole milk") else panic("it was imported")
   expect milk.nicknames == ["milk", "regular milk"] and milk.counting == :packages
 }
+
+test "importing any of a store's own columns changes nothing" (
+  is_kept: [Bool; 4],
+  is_padded: Bool,
+) {
+  var text = ""
+  for at, row in csv.rows(to_csv(sample_store()), ',') {
+    cells = row[..3] + [3, 4, 5, 6].filter(it => is_kept[it - 3]).map(it => row[it])
+
+    // A name that's copied from a web page may end in a no-break space.
+    padding = if is_padded and at > 0 { "\u{a0}" } else { "" }
+    text += "{cells[0]}{padding}\t{cells[1..].join("\t")}\n"
+  }
+
+  expect with_csv(sample_store(), text) == sample_store()
+}
+
+test "a blank cell clears its detail" {
+  after = with_csv(sample_store(), "name,aisle,size,nicknames\nWhole milk,Dairy,1 gal,\n")
+  expect after.product_named("Whole milk")?.nicknames.size == 0
+}
