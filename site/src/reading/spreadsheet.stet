@@ -1,5 +1,6 @@
 // Moves the table of products to and from a spreadsheet.
 import csv
+import unicode
 import ../rules/store { Store }
 import ./product_row { ProductRow }
 
@@ -17,11 +18,13 @@ pub fn to_csv(store: Store) -> Text {
   writer.take_text()
 }
 
-// Returns the store with the sheet's products in it. Each replaces the one of the same name.
+// Returns the store with the sheet's products in it. Each updates the one of the same name.
 pub fn with_csv(take store: Store, text: Str) -> Store {
-  for at, row in read_rows(text) {
-    id = store.product_named(row.name.trim())?.id else 0
-    product = row.to_product(id) catch mistake {
+  (columns, rows) = read_sheet(text)
+  for at, row in rows {
+    former = store.product_named(unicode.trim(row.name))
+    whole = if former is some(known) { filled_in(row, ProductRow.of(known), columns) } else { row }
+    product = whole.to_product(former?.id else 0) catch mistake {
       fail BadSheet { reason: "Product {at + 1} ({row.name}): {mistake.advice}" }
     }
 
@@ -31,10 +34,24 @@ pub fn with_csv(take store: Store, text: Str) -> Store {
   store
 }
 
-fn read_rows(text: Str) -> List<ProductRow> {
+// A column that the sheet lacks keeps what the shopper had entered.
+fn filled_in(take row: ProductRow, former: ProductRow, columns: [Text]) -> ProductRow {
+  if not columns.has("container") { row.container = former.container }
+  if not columns.has("counted_by") { row.counted_by = former.counted_by }
+  if not columns.has("piece_size") { row.piece_size = former.piece_size }
+  if not columns.has("nicknames") { row.nicknames = former.nicknames }
+  row
+}
+
+// Returns the names of the columns, and the rows.
+fn read_sheet(text: Str) -> (List<Text>, List<ProductRow>) {
   optional: [Str] = ["container", "counted_by", "piece_size", "nicknames"]
   options = csv.RecordOptions { allow_missing: optional, unescape_formulas: true }
-  rows = csv.decode<ProductRow>(text, csv.guess_separator(text), options) catch error {
+  separator = csv.guess_separator(text)
+  (columns, rows) = (
+    csv.named_reader(text, separator).names,
+    csv.decode<ProductRow>(text, separator, options),
+  ) catch error {
     fail BadSheet { reason: "That isn't a table of products ({error})." }
   }
 
@@ -42,5 +59,5 @@ fn read_rows(text: Str) -> List<ProductRow> {
     fail BadSheet { reason: "That file has no products under its header." }
   }
 
-  rows
+  (columns, rows)
 }

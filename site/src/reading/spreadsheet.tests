@@ -60,3 +60,9 @@ test "a blank cell clears its detail" {
   after = with_csv(sample_store(), "name,aisle,size,nicknames\nWhole milk,Dairy,1 gal,\n")
   expect after.product_named("Whole milk")?.nicknames.size == 0
 }
+
+test "a spreadsheet's byte order mark doesn't hide its first column" {
+  after =
+    with_csv(sample_store(), "\u{feff}nicknames,name,aisle,size\nmoo,Whole milk,Dairy,1 gal\n")
+  expect after.product_named("Whole milk")?.nicknames.join("") == "moo"
+}
