@@ -25,6 +25,14 @@ test "two tabs keep each other's work, and neither can undo past it" {
   expect second.texts(css(".bubble")) == ["2 limes", "rice", "eggs"]
 }
 
+test "the shopper is told if what she saved can't be read" {
+  tab = open_tab("/")
+  expect tab.count(css(".unreadable")) == 0
+  tab.store(:local, "picklist", "\{\"trip\": 3}")
+  tab.reload()
+  expect tab.count(css(".unreadable")) == 1
+}
+
 test "a new trip keeps the store, and drops the ticks" {
   tab = open_tab("/")
   go_to(tab, "Store")
