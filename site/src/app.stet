@@ -58,6 +58,11 @@ view Page() {
     <div class="tools"><Tools/></div>
   </header>
   <main>
+    if state.is_unreadable {
+      <p class="unreadable danger" role="alert">
+        "What you saved here couldn't be read, so this is the example trip and its store."
+      </p>
+    }
     <tabs.Panel id="screens">
       match @screen.value {
         :messages => <Customers/>

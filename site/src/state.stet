@@ -45,6 +45,7 @@ pub live stops = walk_of(@picks, @trip.store)
 pub live cart = @saved.value.cart
 pub live packed = @saved.value.packed
 pub live is_sample = @saved.value.is_sample
+pub live is_unreadable = @saved.is_unreadable
 pub live can_undo = @history.can_undo()
 pub live can_redo = @history.can_redo()
 
