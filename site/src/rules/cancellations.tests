@@ -56,6 +56,13 @@ test "taking back a correction changes nothing until it's been asked about" {
   expect outcome_for(answering(texts, "Undo “{change}”")) == "1 Ground beef, 6 Limes"
 }
 
+test "'them' may be only what was just added" {
+  retraction = each("cancel those", "don't get them", "skip these", "take them off")
+  texts = "6 limes | {each("2 more limes", "another 2")} | {retraction}"
+  expect outcome(texts) == "8 Limes, ?"
+  expect offered(texts).any(it => it.starts_with("Undo"))
+}
+
 test "the question about part of an item asks what's left" {
   texts = "6 apples | swap 2 of the apples for limes"
   expect asked(texts)
