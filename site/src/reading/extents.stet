@@ -20,9 +20,9 @@ pub fn extent_of(all: [Term], name: Name?) -> Extent {
     return if has_preference(named) { :kind(named) } else { :whole }
   }
 
-  // "Skip them" and "make that 0" can only be about the item.
-  is_about_item = terms.any(it => it.text is "them" | "those" | "these" or it.is_cue(:no))
-  if is_about_item { :whole } else { :last_words }
+  // "Make that 0" can only be about the item.
+  if has_cue(terms, :no) { return :whole }
+  if terms.any(it => it.text is "them" | "those" | "these") { :last_amount } else { :last_words }
 }
 
 // "When they're hard" leaves the rest to be bought, but "for the party" is only a reason.

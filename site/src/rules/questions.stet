@@ -272,7 +272,10 @@ fn what_is_meant(doubt: Doubt, bag: Bag) -> Question {
   quote = doubt.request.quote
   lines = doubt.lines.sorted().map(at => bag.order.lines[at])
   var choices = lines.map(line => line_choice(doubt.request, line))
-  if doubt.request.extent == :last_words and lines is [line] { choices += take_back(line, quote) }
+  if doubt.request.extent is :last_amount | :last_words and lines is [line] {
+    choices += take_back(line, quote)
+  }
+
   if doubt.request.name is some(name) and doubt.request.intent != :cancel {
     choices.push(Choice {
       label: "Add {name.label}",

@@ -23,6 +23,7 @@ pub type Extent =
   | part            // "skip some of the apples"
   | amount(Amount)  // "skip the 2 apples", which may be all of them.
   | kind(Name)      // "no soft apples"
+  | last_amount     // "cancel those", which may only take back an addition.
   | last_words      // "scratch that", which may only take back a correction.
 
 pub type Intent =
