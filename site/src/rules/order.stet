@@ -64,6 +64,22 @@ spec fn stand_for_one_item(first: Line, second: Line) -> Bool {
       or (first.item.meant is :certain(id) and second.item.meant == :certain(id)))
 }
 
+spec fn has_only_topic_twice(order: Order) -> Bool {
+  every first, earlier in order.lines {
+    every second, later in order.lines {
+      first == second
+        or order.topic == first
+        or order.topic == second
+        or not stand_for_one_item(earlier, later)
+    }
+  }
+}
+
+// Only the line that's now the topic is new or changed.
+spec fn changes_only_topic(before: Order, after: Order) -> Bool {
+  every at, line in after.lines { after.topic == at or before.lines.get(at) == line }
+}
+
 pub fn order_of(customer: Customer, catalog: Catalog) -> Order {
   claim has_each_item_once(result.lines)
 
@@ -185,6 +201,7 @@ fn Order.hear(edit self, request: Request, answer: Answer, catalog: Catalog) {
     @interpret(request, item, catalog)
   }
 
+  prove has_only_topic_twice(self)
   @join_topic(items)
   if @topic is some(at) and answer.leaves_off(@lines[at].item.name.label) {
     @lines[at].is_left_off = true
@@ -195,6 +212,7 @@ fn Order.hear(edit self, request: Request, answer: Answer, catalog: Catalog) {
 // After "limes instead of lemons", the lemons' amount joins any limes that were ordered anyway.
 // `former` has each line's item from before the latest words.
 fn Order.join_topic(edit self, former: [Item]) {
+  claim if has_only_topic_twice(old self) { has_each_item_once(@lines) }
   claim keeps_all(old self, self)
   claim @doubts == old @doubts and @repeats == old @repeats and @notes == old @notes
   claim @lines.size == old @lines.size
@@ -250,6 +268,7 @@ fn Order.place(
 ) {
   proved require item is none or item?.quote == request.quote
   claim has_heard(self, old request.quote) and keeps_all(old self, self)
+  claim changes_only_topic(old self, self)
   claim if placement is :about(first) | :cancels(first) | :keeps(first)
       and (any line in old @lines { line.history[0].quote == first }) {
     (every at, line in old @lines { @lines[at] == line or line.history[0].quote == first })
@@ -308,6 +327,7 @@ fn Order.interpret(edit self, request: Request, item: Item?, catalog: Catalog) {
   spec before = Context(old @lines, old @recent, old @topic, catalog)
 
   claim has_heard(self, request.quote) and keeps_all(old self, self)
+  claim changes_only_topic(old self, self)
 
   // The words change no line but one that they may be about.
   claim every at, line in old @lines {

@@ -15,7 +15,12 @@ pub view ProductPicker(customer: Int, item: Item, on.close) {
   )
 
   fn pick(id: Int) {
-    state.choose_product(customer, item.quote, id, if @remembers { item.name.full_label() } else { none })
+    state.choose_product(
+      customer,
+      item.quote,
+      id,
+      if @remembers { item.name.full_label() } else { none },
+    )
     on.close()
   }
 

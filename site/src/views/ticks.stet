@@ -35,9 +35,7 @@ pub view Strays(strays: [(Int, i128)], on.remove: Int) {
           "You ticked off {count} of {name}. Check that it's still wanted."
         }
       </span>
-      <button class="small" aria-label="Took out {name}" on.click={on.remove(id)}>
-        "Done"
-      </button>
+      <button class="small" aria-label="Took out {name}" on.click={on.remove(id)}>"Done"</button>
     </div>
   }
 }
