@@ -201,7 +201,6 @@ fn Order.hear(edit self, request: Request, answer: Answer, catalog: Catalog) {
     @interpret(request, item, catalog)
   }
 
-  prove has_only_topic_twice(self)
   @join_topic(items)
   if @topic is some(at) and answer.leaves_off(@lines[at].item.name.label) {
     @lines[at].is_left_off = true

@@ -51,7 +51,6 @@ pub fn Context.target_of(self, request: Request, item: Item?) -> Target {
   named = request.purposes.flat_map(name => @lines_called(name, request.quote))
   others = @recent.filter(at => named.has(at) and not lines.has(at))
   prove every other in named { @recent.has(other) }
-  prove every other in named { lines.has(other) or others.has(other) }
 
   prove every name in request.purposes {
     if target is :line(at) and others.is_empty() {

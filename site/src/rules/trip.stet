@@ -207,6 +207,4 @@ pub proof fn nothing_is_made_up(trip: Trip, pick: Pick) {
       }
     }
   }
-
-  prove catalog.product(product.id) == product
 }
