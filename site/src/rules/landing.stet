@@ -1,5 +1,6 @@
 // Which line a request may change, and which it has to. This is only for proofs. It uses none of
-// the helpers in targets.stet, so that a slip in one of those can't hide.
+// the helpers in targets.stet, so that a slip in one of those can't hide. It does share
+// `may_leave_some`, which is only tested.
 import ./amount { Amount }
 import ./corrections { may_leave_some }
 import ./line { Item, Line }
