@@ -1,5 +1,5 @@
 // Words that cancel the whole order, or several of its items at once.
-import ./helpers { answering, outcome, outcome_for }
+import ./helpers { Manner, answering, one_of, outcome, outcome_for }
 
 const three_items = "6 Honeycrisp apples, 3 Limes, 1 Large eggs"
 
@@ -13,4 +13,36 @@ test "a canceled order changes nothing until one answer takes it all off" {
 test "'those' may be any of the items that came together" {
   expect outcome("6 apples | 3 limes, 4 lemons | skip those")
     == "6 Honeycrisp apples, 3 Limes, 4 Lemons, ?"
+}
+
+const goods = "6 apples|3 limes|a dozen eggs|2 lb rice|4 lemons|1 lb beef"
+
+test "however an order is canceled, it's asked about once, and only what came later is left" (
+  manner: Manner,
+  first: u8,
+  later: u8,
+  choices: [u8; 3],
+) {
+  verb = one_of(
+    "cancel _|scrap _|forget about _|skip _|I need to cancel _|I have to cancel _|take _ off"
+      + "|I don't need _|never mind _|can you cancel _",
+    choices[0],
+  )
+  object = one_of(
+    "my order|the whole order|the entire order|everything|it all|all of it|the whole thing"
+      + "|today's order|the whole list|both|both of them|them all|those|these",
+    choices[1],
+  )
+  said = one_of(
+    "_|never mind, _|Never mind. _|scratch that, _|_, never mind|_ for today|_ because I'm sick"
+      + "|_ if it's not too late|_, I don't need anything",
+    choices[2],
+  ).replace("_", verb.replace("_", object))
+
+  before = "2 peaches | {one_of(goods, first % 6)}, {one_of(goods, first % 6 + 1)}"
+  after = one_of(goods, later)
+  expect outcome("{before} | {manner.around(said)}") == "{outcome(before)}, ?"
+
+  customer = answering("{before} | {manner.around(said)} | {after}", "Take them all off")
+  expect outcome_for(customer) == outcome(after)
 }
