@@ -42,7 +42,9 @@ pub fn with_conditions(parts: [Part], message: Str, catalog: Catalog) -> List<Re
         request.lead_in = message[parts[head].request.quote.start..request.quote.start]
       }
 
-      if request.name is none and (owner > first or parts[..owner].all(it => it.is_talk())) {
+      if request.name is none
+          and request.extent != :several
+          and (owner > first or parts[..owner].all(it => it.is_talk())) {
         request.name = condition.subject(parts, catalog)
       }
     }

@@ -9,6 +9,7 @@ import ./extents { extent_of }
 import ./phrases { Phrase, before_aside, changes_named_item, split_phrases }
 import ./purposes { add_purposes }
 import ./terms { Term, after_fillers, has_condition, has_content, has_cue, read_terms, refers_back }
+import ./whole_orders { cancels_several, join_cancellations }
 
 // `sender` is the customer's name, so that a signature isn't taken for an item.
 pub fn read_requests(id: Int, message: Str, sender: Str, catalog: Catalog) -> List<Request> {
@@ -30,7 +31,7 @@ pub fn read_requests(id: Int, message: Str, sender: Str, catalog: Catalog) -> Li
       }
     }
 
-    if next.is_cancellation() {
+    if next.is_cancellation() and next.extent != :several {
       next.extent = extent_of(phrase.terms, next.name)
       next.presumes_item = presumes_item(before_aside(phrase.terms))
     }
@@ -48,6 +49,7 @@ pub fn read_requests(id: Int, message: Str, sender: Str, catalog: Catalog) -> Li
     parts.push(Part { phrase, request: next })
   }
 
+  join_cancellations(edit parts, message)
   add_purposes(edit parts, message)
   with_conditions(parts, message, catalog)
 }
@@ -156,6 +158,10 @@ fn read_phrase(all: [Term], quote: Quote, follows_change: Bool) -> Request {
     if request.may_take_off() { return request }
   }
 
+  if cancels_several(all) and not only_seems_to_cancel(all) {
+    return Request { quote, intent: :cancel, extent: :several }
+  }
+
   correction = read_keep(all, quote)
     else read_resize(all, quote)
     else read_step(all, quote, follows_change)
@@ -217,7 +223,7 @@ fn read_without_item(all: [Term], quote: Quote) -> Request {
     return Request { quote, intent: :note }
   }
 
-  // "Double that" and "cancel my order" have to be asked about.
+  // "Double that" and "don't leave it" have to be asked about.
   if has_cue(all, :adjust) or has_cue(all, :more) {
     return Request { quote, intent: :mention, amount: :vague }
   }

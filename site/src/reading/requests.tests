@@ -83,8 +83,8 @@ test "only a clear 'scratch that' cancels the last item" {
   expect heard("scratch that") == "cancel _"
   expect heard("make that 0") == "cancel _"
   expect heard("can you drop them off") == "note"
-  expect heard("cancel my order") == "mention some _"
-  expect heard("cancel everything") == "mention some _"
+  expect requests_in("cancel my order").map(it => it.extent) == [:several]
+  expect requests_in("cancel everything").map(it => it.extent) == [:several]
 }
 
 test "a product that may not be wanted is asked about" {

@@ -44,7 +44,7 @@ pub fn may_leave_some(line: Line, request: Request, catalog: Catalog) -> Bool {
 
   match request.extent {
     :whole => false
-    :part => true
+    :part | :several => true
     :amount(amount) => not (line.wants is [want] and want.amount == amount)
     :kind(name) => not name.is_within(line.item.name) and not catalog.has_spelling(name.spelling())
     :last_amount => line.wants.size > 1 and not line.is_canceled

@@ -20,6 +20,7 @@ pub type Placement =
   | in_all
   | on_top
   | keeps(line: Quote)
+  | cancels_each(lines: List<Quote>)
 
 pub Placement is Json
 

@@ -43,7 +43,8 @@ pub spec fn fits(context: Context, request: Request, item: Item?, at: Int) -> Bo
   }
 
   match request.intent {
-    :cancel | :keep | :as_is => context.topic == at
+    :cancel => context.topic == at and not may_cancel_several(context, request, at)
+    :keep | :as_is => context.topic == at
     :want | :also => context.topic == at or lacks_amount(context, at)
     else => is_latest_to_suit(context, request.amount, at)
   }
@@ -56,9 +57,24 @@ pub spec fn must_land_on(context: Context, request: Request, item: Item?, at: In
     (:swap(former), some(_)) => is_only_match(context, item_called(context, former, request), at)
     (:change | :redo | :more | :cancel, some(named)) => is_only_match(context, named, at)
     (:change | :redo | :more, none) => is_latest_alike(context, request.amount, at)
-    (:cancel, none) => context.topic == at
+    (:cancel, none) => context.topic == at and not may_cancel_several(context, request, at)
     else => false
   }
+}
+
+// The words cancel the order, or are "skip those" after a message that had another item too.
+pub spec fn may_cancel_several(context: Context, request: Request, at: Int) -> Bool {
+  line = context.lines.get(at) else return false
+  message = line.history[line.history.size - 1].quote.message
+  request.extent == :several
+    or (request.extent == :last_amount
+      and not line.is_canceled
+      and not (request.is_conditional and request.quote.message == message)
+      and any position, other in context.lines {
+        position != at
+          and not other.is_canceled
+          and any mention in other.history { mention.quote.message == message }
+      })
 }
 
 // A plain request for something that isn't on the list has to begin a line.

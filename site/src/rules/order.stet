@@ -127,6 +127,9 @@ spec fn is_placed(order: Order, answer: Answer) -> Bool {
     some(:about(first) | :cancels(first) | :keeps(first)) => any line in order.lines {
       line.history[0].quote == first
     }
+    some(:cancels_each(firsts)) => firsts.size > 0 and every first in firsts {
+      any line in order.lines { line.history[0].quote == first }
+    }
     else => true
   }
 }
@@ -191,11 +194,19 @@ fn Order.hear(edit self, request: Request, answer: Answer, catalog: Catalog) {
     }
   }
 
+  // An answer that takes several lines off takes off just those, and changes nothing else.
+  claim if request.intent != :chat
+      and is_placed(old self, answer)
+      and answer.placement is some(:cancels_each(firsts)) {
+    takes_off_just(old self, self, firsts)
+  }
+
   if request.intent == :chat { return }
 
   items = @items()
   item = item_of(request, answer, catalog)
   if answer.placement is some(placement) and @is_current(placement) {
+    if placement is :cancels_each(firsts) { return @take_off(firsts, request) }
     @place(request, item, placement, catalog)
   } else {
     @interpret(request, item, catalog)
@@ -253,8 +264,40 @@ fn Order.join_topic(edit self, former: [Item]) {
 
 // An answer goes with its line, whose message may have been reworded or deleted since.
 fn Order.is_current(self, placement: Placement) -> Bool {
+  if placement is :cancels_each(firsts) {
+    return not firsts.is_empty() and firsts.all(it => @line_begun_by(it) is not none)
+  }
+
   first = placement.line() else return true
   @line_begun_by(first) is not none
+}
+
+spec fn takes_off_just(before: Order, after: Order, firsts: [Quote]) -> Bool {
+  after.doubts == before.doubts
+    and after.lines.size == before.lines.size
+    and every at, line in before.lines {
+      if firsts.has(line.history[0].quote) {
+        after.lines[at].is_canceled
+      } else {
+        after.lines[at] == line
+      }
+    }
+}
+
+// Takes off the lines that these words began. As after a doubt, none of them is the topic.
+fn Order.take_off(edit self, firsts: [Quote], request: Request) {
+  claim takes_off_just(old self, self, firsts) and keeps_all(old self, self)
+  claim if any line in old @lines { firsts.has(line.history[0].quote) } {
+    has_heard(self, request.quote)
+  }
+
+  @topic = none
+  for edit line in @lines {
+    if not firsts.has(line.first_quote()) { continue }
+
+    line.revise(:cancel, request.quote, request.lead_in)
+    line.condition = none
+  }
 }
 
 // Takes some words as the shopper has said to.

@@ -22,13 +22,19 @@ pub type Subject =
   | condition
   | meaning
 
-// A count stands in for just the quoted words, and `rest` has the amounts that it's added to.
+// A count stands in for just the quoted words, and `rest` has the amounts that it's added to. Any
+// of the `removable` lines can be taken off together.
 pub data Question {
   quote: Quote,
   text: Text,
   subject: Subject,
   choices: List<Choice>,
   rest: List<Amount> = [],
+  removable: List<Line> = [],
+}
+
+pub fn taking_off(lines: [Line]) -> Decision {
+  :placement(:cancels_each(lines.map(it => it.first_quote())))
 }
 
 // Whether one of the questions is about these words, in this way, and can be answered.
@@ -136,17 +142,11 @@ fn which_product(entry: Entry, catalog: Catalog) -> Question {
     else => "I couldn't find “{item.name.label}”. {offer(products)}"
   }
 
-  not_an_item = Choice {
-    label: "It's just a note",
-    quotes: [item.quote],
-    decision: :placement(:just_a_note),
-  }
-
   Question {
     quote: item.quote,
     text,
     subject: :product(entry.line.item),
-    choices: product_choices(entry, products) + [not_an_item],
+    choices: product_choices(entry, products) + [just_a_note(item.quote)],
   }
 }
 
@@ -271,6 +271,10 @@ fn keep_or_take_off(line: Line, said: Mention) -> Question {
 fn what_is_meant(doubt: Doubt, bag: Bag) -> Question {
   quote = doubt.request.quote
   lines = doubt.lines.sorted().map(at => bag.order.lines[at])
+  if lines.size > 1 and doubt.request.is_about_several() {
+    return which_to_take_off(doubt, lines, bag)
+  }
+
   var choices = lines.map(line => line_choice(doubt.request, line))
   if doubt.request.extent is :last_amount | :last_words and lines is [line] {
     choices += take_back(line, quote)
@@ -284,11 +288,7 @@ fn what_is_meant(doubt: Doubt, bag: Bag) -> Question {
     })
   }
 
-  choices.push(Choice {
-    label: "It's just a note",
-    quotes: [quote],
-    decision: :placement(:just_a_note),
-  })
+  choices.push(just_a_note(quote))
 
   words = doubt.request.lead_in + quote.words
   text = if doubt.request.extent != :whole and lines is [line] {
@@ -300,6 +300,35 @@ fn what_is_meant(doubt: Doubt, bag: Bag) -> Question {
   }
 
   Question { quote, text, subject: :meaning, choices }
+}
+
+fn just_a_note(quote: Quote) -> Choice {
+  Choice { label: "It's just a note", quotes: [quote], decision: :placement(:just_a_note) }
+}
+
+fn which_to_take_off(doubt: Doubt, lines: [Line], bag: Bag) -> Question {
+  quote = doubt.request.quote
+  var choices: List<Choice> = [
+    Choice { label: "Take them all off", quotes: [quote], decision: taking_off(lines) },
+  ]
+
+  // "Those" may be only what was just added.
+  latest = bag.order.lines[doubt.lines[0]]
+  if doubt.request.extent == :last_amount { choices += take_back(latest, quote) }
+
+  question = if lines.size <= 3 {
+    "Should I still get {either(lines.map(it => "the {it.item.name.label}"))}?"
+  } else {
+    "Should I still get anything that you'd ordered before that?"
+  }
+
+  Question {
+    quote,
+    text: "You said “{doubt.request.lead_in}{quote.words}”. {question}",
+    subject: :meaning,
+    choices: choices + [just_a_note(quote)],
+    removable: lines,
+  }
 }
 
 // Offers to set aside both a correction and the "scratch that" which followed it.

@@ -25,6 +25,7 @@ pub type Extent =
   | kind(Name)      // "no soft apples"
   | last_amount     // "cancel those", which may only take back an addition.
   | last_words      // "scratch that", which may only take back a correction.
+  | several         // "cancel my order" or "skip both"
 
 pub type Intent =
   | want              // "two pounds of onions"
@@ -70,4 +71,8 @@ pub fn Request.is_cancellation(self) -> Bool { @intent is :cancel | :cancel_if_l
 // "Limes instead" takes off whatever the limes replace.
 pub fn Request.may_take_off(self) -> Bool {
   @is_cancellation() or (@intent is :swap(_) | :redo and @name is not none)
+}
+
+pub fn Request.is_about_several(self) -> Bool {
+  @extent == :several or (@extent == :last_amount and @intent == :cancel)
 }

@@ -248,7 +248,8 @@ fn Context.replaced_line(self, item: Item) -> Target {
 fn Context.target_of_unnamed(self, request: Request) -> Target {
   if request.intent == :mention { return :unsure(@active()) }
   if request.intent == :cancel {
-    return if @topic is some(at) { :line(at) } else { :unsure(@active()) }
+    if @topic is some(at) and not @may_mean_others(request, at) { return :line(at) }
+    return :unsure(@active())
   }
 
   if request.intent is :want | :also {
@@ -256,6 +257,18 @@ fn Context.target_of_unnamed(self, request: Request) -> Target {
   } else {
     @line_for_amount(request.amount)
   }
+}
+
+// "Skip those" may be about everything in the message that the last item came in.
+fn Context.may_mean_others(self, request: Request, at: Size) -> Bool {
+  if request.extent != :last_amount { return request.extent == :several }
+
+  // The condition in "4 lemons, 3 limes, skip them if they're hard" goes with the limes.
+  message = @lines[at].latest().quote.message
+  if request.is_conditional and request.quote.message == message { return false }
+  not @lines[at].is_canceled and @active().any(
+    other => other != at and @lines[other].history.any(it => it.quote.message == message)
+  )
 }
 
 // An amount by itself fills a gap, as in "milk, two gallons" or in a reply to a question.

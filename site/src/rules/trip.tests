@@ -164,11 +164,17 @@ test "whatever is answered, edited or deleted, an item is only off if the shoppe
       }
       :erase(at) => if pick_from(messages, at) is some(message) { trip.remove_message(id, message) }
       :choose(at) => {
-        choices = questions_for(trip.bags()[0], catalog, []).flat_map(it => it.choices)
-        choice = pick_from(choices, at) else continue
+        questions = questions_for(trip.bags()[0], catalog, [])
+        choice = pick_from(questions.flat_map(it => it.choices), at) else continue
         before = trip.bags()[0].order.lines
         for quote in choice.quotes { trip.decide(id, quote, choice.decision) }
         if choice.label.strip_prefix("Take off the ") is some(name) { taken_off.add(name) }
+        if choice.label == "Take them all off" {
+          for line in questions.filter(it => it.choices.has(choice)).flat_map(it => it.removable) {
+            taken_off.add(line.item.name.label)
+          }
+        }
+
         if choice.label == "Leave it off" {
           for line in before.filter(it => choice.quotes.has(it.latest().quote)) {
             taken_off.add(line.item.name.label)

@@ -1,5 +1,6 @@
 // Words that cancel the whole order, or several of its items at once.
-import ./helpers { Manner, answering, one_of, outcome, outcome_for }
+import ./helpers { Manner, answering, offered, one_of, open_for, outcome, outcome_for, saying }
+import ./questions { taking_off }
 
 const three_items = "6 Honeycrisp apples, 3 Limes, 1 Large eggs"
 
@@ -45,4 +46,40 @@ test "however an order is canceled, it's asked about once, and only what came la
 
   customer = answering("{before} | {manner.around(said)} | {after}", "Take them all off")
   expect outcome_for(customer) == outcome(after)
+}
+
+test "an answer takes off just the items that were ticked" (is_ticked: [Bool; 6], said: u8) {
+  items = goods.split('|').list()
+  var customer =
+    saying("{items.join(", ")} | {one_of("cancel my order|skip both|skip those", said)}")
+  [question] = open_for(customer) else panic("there's one question")
+  ticked = question.removable.filter(line => is_ticked[question.removable.find(line) else 0])
+  if ticked.is_empty() { return }
+
+  customer.decide(question.quote, taking_off(ticked))
+  left = items.filter(item => not is_ticked[items.find(item) else 0])
+  expect outcome_for(customer) == outcome(left.join(", "))
+}
+
+test "'those' is the last item if that came by itself" {
+  expect outcome("6 apples, 3 limes | 4 lemons | skip those") == "6 Honeycrisp apples, 3 Limes"
+  expect outcome("4 lemons, 3 limes | never mind") == "4 Lemons"
+  expect offered("4 lemons, 3 limes, 2 more limes | skip those")
+    == ["Take them all off", "Undo “2 more limes”", "It's just a note"]
+}
+
+test "some words only look as if they cancel the order" {
+  (said, expected) = each(
+    ("cancel all the limes", "4 Lemons"),
+    ("cancel my order of limes", "4 Lemons"),
+    ("take the limes off the list", "4 Lemons"),
+    ("I don't need anything else", "4 Lemons, 3 Limes"),
+    ("don't rush the order", "4 Lemons, 3 Limes"),
+    ("don't leave the order outside", "4 Lemons, 3 Limes"),
+    ("drop the order off at the door", "4 Lemons, 3 Limes"),
+    ("don't get anything too ripe", "4 Lemons, 3 Limes"),
+    ("don't bring it all at once", "4 Lemons, 3 Limes"),
+    ("no that's all", "4 Lemons, 3 Limes"),
+  )
+  expect outcome("4 lemons, 3 limes | {said}") == expected
 }

@@ -15,7 +15,10 @@ li {
 .said, .asked { display: grid; align-content: start; justify-items: start; gap: 0.6rem }
 .question { padding: 0.55rem 0.9rem; border-radius: 1.1rem 1.1rem 0.25rem; background: var(--selected); overflow-wrap: anywhere }
 .answers, form { display: flex; flex-flow: row wrap; align-items: center; gap: 0.4rem; margin: 0 }
-input { width: 6.5rem }
+input[inputmode] { width: 6.5rem }
+form:has(.removable) { display: contents }
+.removable { display: flex; flex: 1 1 100%; flex-wrap: wrap; gap: 0.5rem 1.25rem; margin-bottom: 0.4rem }
+.removable label { width: auto; margin: 0 }
 
 @media (width < 44rem) {
   li { grid-template-columns: minmax(0, 1fr) }

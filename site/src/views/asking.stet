@@ -4,7 +4,8 @@ import ../reading/product_row { ProductRow }
 import ../rules/customer { Customer, PackageCount, Packages }
 import ../rules/line { Item }
 import ../rules/product { Product }
-import ../rules/questions { Question, reply_to }
+import ../rules/questions { Question, reply_to, taking_off }
+import ../rules/request { Quote }
 import ../state
 import ./clipboard
 import ./person { Initials }
@@ -72,6 +73,9 @@ view QuestionCard(customer: Int, question: Question) {
         if question.subject is :amount(product) | :assumption(product) {
           <CountForm customer={customer} question={question} product={product}/>
         }
+        if not question.removable.is_empty() {
+          <RemovalForm customer={customer} question={question}/>
+        }
         for at, choice in question.choices key at {
           <button on.click={state.decide(customer, choice.quotes, choice.decision)}>
             {choice.label}
@@ -105,6 +109,32 @@ view CountForm(customer: Int, question: Question, product: Product) {
       if @count is some(typed) { "Get {product.packages_label(typed)}" } else { "Get" }
       if not @rest.is_empty() { ", on top of the {@rest}" }
     </button>
+  </form>
+}
+
+view RemovalForm(customer: Int, question: Question) {
+  var ticked = List<Quote>()
+  live chosen = question.removable.filter(it => @ticked.has(it.first_quote()))
+
+  fn tick(first: Quote, is_ticked: Bool) {
+    @ticked.retain(it => it != first)
+    if is_ticked { @ticked.push(first) }
+  }
+
+  <form on.submit={state.decide(customer, [question.quote], taking_off(@chosen))}>
+    <div class="removable" role="group" aria-label="Items to take off">
+      for at, line in question.removable key at {
+        <label>
+          <input
+            type="checkbox"
+            checked={@ticked.has(line.first_quote())}
+            on.change={tick(line.first_quote(), checked)}
+          />
+          {line.item.name.title()}
+        </label>
+      }
+    </div>
+    <button disabled={@chosen.is_empty()}>"Take off what's ticked"</button>
   </form>
 }
 

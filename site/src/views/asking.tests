@@ -118,3 +118,35 @@ test "the button for a count gives the whole of what's bought, or names the rest
   tab.type("How many of {product}", "2")
   expect tab.texts(css(".answers form button")) is [label] and label.ends_with("of the {rest}")
 }
+
+test "a canceled order comes off with one answer, and no other customer's does" {
+  tab = after_message("6 apples, 3 limes, a dozen eggs", "Messages")
+  add_message(tab, "never mind, cancel the whole order")
+  add_message(tab, "2 lemons")
+  add_customer(tab, "Di", "4 apples")
+  go_to(tab, "Walk")
+  expect tab.texts(css(".total")) == ["10 loose", "2 loose", "3 loose", "1 × 12 ct carton"]
+  expect tab.is_visible("1 question could still change this list.")
+
+  tab.click("See questions")
+  expect tab.texts(css("section h3")) == ["Cy"]
+  expect tab.texts(css(".removable label")) == ["Apples", "Limes", "Eggs"]
+  tab.click("Take them all off")
+  expect tab.is_visible("Nothing to ask")
+  go_to(tab, "Walk")
+  expect tab.texts(css(".name")) == ["Honeycrisp apples", "Lemons"]
+  expect tab.texts(css(".share")) == ["4 for Di", "2 for Cy"]
+}
+
+test "the items that are ticked come off together" {
+  tab = after_message("6 apples", "Messages")
+  add_message(tab, "3 limes, 4 lemons")
+  add_message(tab, "skip those")
+  go_to(tab, "Questions")
+  expect tab.is_disabled("Take off what's ticked")
+  for label in ["Apples", "Limes", "Lemons", "Apples"] { tab.click(label) }
+  tab.click("Take off what's ticked")
+  tab.reload()
+  expect tab.is_visible("Nothing to ask")
+  expect packages(tab) == ["6 loose", "Taken off", "Taken off"]
+}
