@@ -1,6 +1,6 @@
-// Works out which requests to take an item off have an "if" or an "unless" of their own. Where a
-// condition could belong to either of two requests, it's given to both, so that they're asked
-// about.
+// Works out which requests to take an item off, or to give it an amount, have an "if" or an "unless"
+// of their own. Where a condition could belong to either of two requests, it's given to both, so
+// that they're asked about.
 import ../rules/matching { Catalog }
 import ../rules/names { Name }
 import ../rules/request { Request }
@@ -25,28 +25,37 @@ pub fn with_conditions(parts: [Part], message: Str, catalog: Catalog) -> List<Re
 
     condition = Condition { first, mark, last }
     earlier = condition.earlier_owners(parts)
-    for owner in earlier + condition.later_owners(parts) {
+    for owner in earlier + condition.later_owners(parts) + condition.inner_owners(parts) {
       // One condition is enough, and a second could give two requests the same quote.
-      if requests[owner].is_conditional { continue }
+      if requests[owner].is_conditional or requests[owner].intent == :chat { continue }
 
-      for at in first..=max(last, owner) {
-        if condition.takes_in(parts, at) { requests[at].intent = :chat }
-      }
-
-      edit request = requests[owner]
-      request.is_conditional = true
-      request.quote = request.quote
+      var request = copy requests[owner]
+      quote = request.quote
         .through(part.request.quote, message)
         .through(parts[last].request.quote, message)
-      if owner <= first and earlier.min() is some(head) {
-        request.lead_in = message[parts[head].request.quote.start..request.quote.start]
+      head = if owner <= first { earlier.min() else owner } else { owner }
+      request.is_conditional = true
+      request.full_words = quote.through(parts[head].request.quote, message).words
+
+      // A plain request is most often a new item, which its condition makes no difference to.
+      if not request.is_plain() {
+        request.quote = quote
+        for at in first..=max(last, owner) {
+          if condition.takes_in(parts, at) { requests[at].intent = :chat }
+        }
       }
 
-      if request.name is none
-          and request.extent != :several
-          and (owner > first or parts[..owner].all(it => it.is_talk())) {
-        request.name = condition.subject(parts, catalog)
+      // The limes may be meant by "2 more if they have limes", or may only be the reason for it.
+      if request.name is none and condition.subject(parts, catalog) is some(name) {
+        if request.gives_amount() {
+          request.purposes.push(name)
+        } else if request.extent != :several
+            and (owner > first or parts[..owner].all(it => it.is_talk())) {
+          request.name = name
+        }
       }
+
+      requests[owner] = request
     }
   }
 
@@ -76,6 +85,15 @@ fn Part.goes_on_with_list(self) -> Bool {
   @phrase.link != :new_sentence
     and @request.intent is :cancel | :cancel_if_listed | :keep | :chat
     and not before_aside(@phrase.terms).any(it => it.kind is :cue(:cancel | :no | :keep))
+}
+
+// Whether this shares the verb of the amount before it, as in "make the apples 8 and the limes 5".
+fn Part.goes_on_with_amount(self, earlier: Part) -> Bool {
+  @phrase.link == :joined
+    and not @phrase.is_set_off()
+    and not @phrase.terms.any(it => it.kind is :cue(:ask | :redo | :swap | :change) and not it.is_condition())
+    and not earlier.request.may_take_off()
+    and [@request, earlier.request].all(it => it.changes_amount() and it.name is not none)
 }
 
 // "If you | get limes" and "if they're hard | or brown" were cut as though they were two requests.
@@ -114,12 +132,38 @@ fn Condition.earlier_owners(self, parts: [Part]) -> List<Size> {
   }
 
   var owners: List<Size> = [at]
-  while at > 0 and parts[at].goes_on_with_list() {
+  while at > 0
+      and (parts[at].goes_on_with_list()
+        or parts[at].goes_on_with_amount(parts[at - 1])
+        or (at < @first and parts[at].is_only_aside())) {
     at -= 1
     owners.push(at)
   }
 
-  owners.filter(it => parts[it].request.may_take_off())
+  owners.filter(
+    it => parts[it].request.may_take_off()
+      or (parts[it].request.gives_amount() and not @offers_second_choice(parts))
+  )
+}
+
+// "For the party" doesn't part a request from the condition that follows.
+fn Part.is_only_aside(self) -> Bool {
+  @request.intent == :note and @phrase.link == :pause and @phrase.terms[0].is_cue(:aside)
+}
+
+// "Make it 5, if they're out get lemons" asks for five outright.
+fn Condition.offers_second_choice(self, parts: [Part]) -> Bool {
+  phrase = parts[@first].phrase
+  if not has_cue(phrase.terms, :fallback) or phrase.runs_on() { return false }
+  has_cue(phrase.terms, :ask)
+    or (parts.get(@first + 1) is some(next)
+      and next.phrase.link != :new_sentence
+      and next.request.intent is :mention | :cancel)
+}
+
+// Finds the amount in "if they're cheap 2 more", which could be more of the condition.
+fn Condition.inner_owners(self, parts: [Part]) -> List<Size> {
+  List.filled_by(@last + 1 - @first, it => Size(@first + it)).filter(it => parts[it].request.gives_amount())
 }
 
 // Whether a free condition may be about what came before it.
@@ -170,9 +214,8 @@ fn Condition.later_owners(self, parts: [Part]) -> List<Size> {
       break
     }
 
-    if request.may_take_off() {
-      owners.push(at)
-    } else if not parts[at].is_talk() and not is_only_name(phrase.terms) {
+    if request.may_take_off() or request.gives_amount() { owners.push(at) }
+    if not request.may_take_off() and not parts[at].is_talk() and not is_only_name(phrase.terms) {
       is_spent = true
     }
   }

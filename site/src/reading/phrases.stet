@@ -169,8 +169,12 @@ fn is_complete(so_far: [Term], next: Term) -> Bool {
 fn begins_next_item(amount: Term, so_far: [Term], ahead: [Term]) -> Bool {
   if so_far.any(it => it.kind is :cue(:swap | :instead_of | :remark | :fallback)) { return false }
   if not so_far.any(it => it.is_word()) { return false }
-  before_aside(ahead).any(it => it.is_word())
+  before_aside(before_condition(ahead)).any(it => it.is_word())
     or (amount.is_firm_amount() and so_far.any(it => it.is_firm_amount()))
+}
+
+fn before_condition(terms: [Term]) -> [Term] {
+  terms[..terms.find_where(it => it.is_condition()) else terms.size]
 }
 
 // Leaves out "for the soup", which says why and not what.

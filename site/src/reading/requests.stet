@@ -23,6 +23,8 @@ pub fn read_requests(id: Int, message: Str, sender: Str, catalog: Catalog) -> Li
     if is_signature(next, phrase.terms, sender) { next.intent = :chat }
     if parts.last() is some(previous) {
       next.intent = intent_after(previous.phrase, previous.request, phrase, next)
+      next.is_second_choice =
+        phrase.link != :new_sentence and has_cue(previous.phrase.terms, :fallback)
 
       // "No wait, 8" is quoted whole, since "8" says little by itself.
       if next.is_correction() and is_retraction(previous.phrase, previous.request) {
@@ -77,12 +79,9 @@ fn intent_after(earlier: Phrase, previous: Request, phrase: Phrase, request: Req
 
   is_same_sentence = phrase.link != :new_sentence
   if is_same_sentence and has_cue(earlier.terms, :fallback) {
-    // "If not ripe, skip them" is left for `with_conditions`.
-    return if request.intent == :cancel and earlier.terms[0].is_condition() {
-      :cancel
-    } else {
-      :mention
-    }
+    // "If not ripe, skip them" and "if not too dear, make it 8" are left for `with_conditions`.
+    is_own = request.intent == :cancel or request.changes_amount()
+    return if is_own and earlier.terms[0].is_condition() { request.intent } else { :mention }
   }
 
   if is_spared(earlier, previous, phrase, request) {
@@ -152,10 +151,11 @@ fn is_retraction(phrase: Phrase, request: Request) -> Bool {
 fn read_phrase(all: [Term], quote: Quote, follows_change: Bool) -> Request {
   if has_cue(all, :fallback) { return Request { quote, intent: :note } }
 
-  // Nothing in a condition changes what's to be taken off.
+  // Nothing in a condition changes what's to be taken off, or corrected.
   if all.find_where(it => it.is_condition()) is some(at) {
     request = read_phrase(all[..at], quote, follows_change)
-    if request.may_take_off() { return request }
+    if request.may_take_off() or request.changes_amount() { return request }
+    if request.intent == :mention and request.amount == :vague { return request }
   }
 
   if cancels_several(all) and not only_seems_to_cancel(all) {

@@ -1,6 +1,8 @@
 // Amounts that are given on a condition, and conditions that come late or have no "if".
 import ./bag { bag_of }
-import ./helpers { Few, Manner, answering, catalog, one_of, outcome, outcome_for, saying }
+import ./helpers {
+  Few, Manner, answering, catalog, choosing, offered, one_of, outcome, outcome_for, saying,
+}
 
 test "an amount on a condition waits until the shopper applies it" {
   (said, applied) = each(
@@ -40,4 +42,71 @@ test "no amount changes on a condition, and applying it does what the plain word
   expect shown.contains(change) and shown.contains(condition)
   expect outcome_for(answering(texts, "Apply it")) == outcome("{order} | {change}")
   expect outcome_for(answering(texts, "Keep things as they are")) == outcome(order)
+}
+
+test "a new item is listed, whatever its condition" {
+  said = each(
+    "3 peaches if they look good",
+    "if they look good, get 3 peaches",
+    "actually 3 peaches, if they look good",
+    "peaches, 3 if they look good",
+  )
+  expect outcome("2 limes | {said}") == "2 Limes, 3 Peaches"
+}
+
+test "another request's condition doesn't hold an amount back" {
+  said = each(
+    "make it 4 lb and get 3 peaches if they look good",
+    "make it 4 lb, and 3 peaches if they look good",
+    "3 peaches if they look good, and make the beef 4 lb",
+    "make it 4 lb, if they have peaches get 3",
+    "make it 4 lb. If I'm out leave it by the door. 3 peaches",
+  )
+  expect outcome("2 lb beef | {said}") == "4 Ground beef, 3 Peaches"
+  expect outcome("3 limes | make it 5, if they're out get lemons") == "5 Limes"
+  expect outcome("4 lemons, if they're out, get 3 extra limes") == "4 Lemons, ?"
+}
+
+test "an item that's asked for again on a condition may be instead or on top" {
+  texts = "6 limes | {each("8 limes if they're on sale", "if they're on sale, also 8 limes")}"
+  expect outcome(texts) == "6 Limes, ?"
+  expect outcome_for(answering(texts, "Apply it instead")) == "8 Limes"
+  expect outcome_for(answering(texts, "Apply it on top")) == "14 Limes"
+}
+
+test "saying which item an amount is for doesn't settle its condition" {
+  (said, applied) = each(("make it 8 if the lemons look good", 8), ("add 2 if they're on sale", 6))
+  customer = answering("4 lemons, 3 limes | {said}", "The lemons")
+  expect outcome_for(customer) == "4 Lemons, 3 Limes, ?"
+  expect outcome_for(choosing(customer, "Apply it")) == "{applied} Lemons, 3 Limes"
+}
+
+test "each condition is settled by itself" {
+  both = "4 lemons, 3 limes | make the lemons 8 and the limes 5 if they're on sale"
+  expect outcome(both) == "4 Lemons, 3 Limes, ?, ?"
+  expect outcome_for(answering(both, "Apply it")) == "8 Lemons, 3 Limes, ?"
+
+  texts = "3 limes | skip them if they're hard | 2 more if they're small | 4 more if they're cheap"
+  expect outcome(texts) == "3 Limes, ?, ?, ?"
+  expect outcome_for(answering(texts, "Keep things as they are")) == "3 Limes, ?, ?"
+  expect outcome_for(answering(texts, "Keep the limes")) == "3 Limes, ?, ?"
+  expect outcome_for(answering(texts, "Take off the limes")) == ""
+}
+
+test "an amount waits until the customer gives one outright" {
+  texts = "3 limes | 2 more if they're small"
+  expect outcome("{texts} | make it 6") == "6 Limes"
+  expect outcome("{texts} | 1 more") == "4 Limes, ?"
+  expect outcome("{texts} | skip the limes") == ""
+  expect outcome("{texts} | skip the limes | don't skip the limes") == "3 Limes, ?"
+  expect offered("{texts} | cancel those").has("Undo “2 more if they're small”")
+
+  swapped = "4 lemons, {texts} | lemons instead of limes"
+  expect outcome(swapped) == "7 Lemons, ?"
+  expect outcome_for(answering(swapped, "Apply it")) == "9 Lemons"
+}
+
+test "an addition that gives no amount is asked about on a condition too" {
+  expect outcome("3 limes | {each("get more", "double it", "more limes")} if they're small")
+    == "3 Limes, ?"
 }

@@ -2,8 +2,8 @@
 import ./bag { bag_of }
 import ./customer { Message }
 import ./helpers {
-  Few, Manner, answering, asked, catalog, id_of, offered, one_of, open_for, outcome, outcome_for,
-  saying,
+  Few, Manner, answering, asked, catalog, choosing, id_of, offered, one_of, open_for, outcome,
+  outcome_for, saying,
 }
 
 test "the amount after 'to' replaces the earlier one" {
@@ -33,7 +33,9 @@ test "a new amount takes effect, whatever is said of the old one" (
   to = one_of("to|up to|down to|to just|to about", choices[2])
   why = one_of("| for the party| if they're good", choices[3])
   said = manner.around("{verb} the limes{from} {to} {after}{why}")
-  expect outcome("{before} limes, 1 lb beef | {said}") == "{after} Limes, 1 Ground beef"
+  var customer = saying("{before} limes, 1 lb beef | {said}")
+  if why.starts_with(" if") { customer = choosing(customer, "Apply it") }
+  expect outcome_for(customer) == "{after} Limes, 1 Ground beef"
 }
 
 test "a step up is like asking for more, and a step down is like taking some off" (
@@ -242,7 +244,8 @@ test "a swap on a condition waits even if what it replaces isn't on the list" {
 }
 
 test "a new amount isn't a swap, though it names its item twice" {
-  expect outcome("3 limes | 5 limes instead of 3 limes if they're good") == "5 Limes"
+  expect outcome_for(answering("3 limes | 5 limes instead of 3 limes if they're good", "Apply it"))
+    == "5 Limes"
 }
 
 test "items that share a condition are each asked about, and settled apart" {

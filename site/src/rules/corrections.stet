@@ -18,7 +18,9 @@ pub spec fn is_reading_of(amount: Amount, said: Amount) -> Bool {
 
 pub fn change_for(line: Line, request: Request) -> Change {
   // A correction's amount replaces the earlier one.
-  claim if request.is_correction() and request.amount != :unstated {
+  claim if request.is_correction()
+      and request.amount != :unstated
+      and not must_wait(line, request) {
     result is :set(amount) and is_reading_of(amount, request.amount)
   }
 
@@ -28,6 +30,8 @@ pub fn change_for(line: Line, request: Request) -> Change {
     == (request.intent is :cancel | :cancel_if_listed and not request.is_conditional)
   claim if request.intent is :keep | :as_is { result == :keep }
 
+  if must_wait(line, request) { return :keep }
+
   amount = amount_in_context(line, request)
   match request.intent {
     :cancel | :cancel_if_listed => if request.is_conditional { :keep } else { :cancel }
@@ -35,6 +39,17 @@ pub fn change_for(line: Line, request: Request) -> Change {
     :more if not line.is_canceled => :add(if amount == :unstated { :vague } else { amount })
     else => if amount == :unstated { :keep } else { :set(amount) }
   }
+}
+
+// Whether the words would change an amount that's already ordered, on a condition.
+pub fn must_wait(line: Line, request: Request) -> Bool {
+  // "Peaches, 3 if they look good" is a new item.
+  is_first_amount = request.intent == :want
+    and request.name is none
+    and not line.latest_amount().is_definite()
+    and line.history.size == 1
+    and line.first_quote().message == request.quote.message
+  request.is_conditional and request.gives_amount() and not line.is_canceled and not is_first_amount
 }
 
 // Whether a cancellation or a swap may be meant to leave some of the line.
@@ -47,7 +62,7 @@ pub fn may_leave_some(line: Line, request: Request, catalog: Catalog) -> Bool {
     :part | :several => true
     :amount(amount) => not (line.wants is [want] and want.amount == amount)
     :kind(name) => not name.is_within(line.item.name) and not catalog.has_spelling(name.spelling())
-    :last_amount => line.wants.size > 1 and not line.is_canceled
+    :last_amount => line.wants.size + line.proposals.size > 1 and not line.is_canceled
     :last_words => line.history.size > 1
   }
 }

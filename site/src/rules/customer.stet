@@ -21,12 +21,15 @@ pub type Placement =
   | on_top
   | keeps(line: Quote)
   | cancels_each(lines: List<Quote>)
+  // These two apply an amount that has a condition.
+  | sets(line: Quote)
+  | adds(line: Quote)
 
 pub Placement is Json
 
 // The words that began the line which the answer is about, if it's about one.
 pub fn Placement.line(self) -> Quote? {
-  if self is :about(line) | :cancels(line) | :keeps(line) { line } else { none }
+  if self is :about(line) | :cancels(line) | :keeps(line) | :sets(line) | :adds(line) { line } else { none }
 }
 
 // What the shopper has settled about some words.

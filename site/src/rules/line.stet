@@ -27,12 +27,19 @@ pub data Want { amount: Amount, quote: Quote }
 pub type Change = set(Amount) | add(Amount) | keep | cancel
 
 // One thing that the customer said about an item. `label` is what the item was called after it.
-pub data Mention { quote: Quote, change: Change, label: Text, lead_in: Text = "" }
+pub data Mention { quote: Quote, change: Change, label: Text, full_words: Text? = none }
 
-pub fn Mention.words(self) -> Text { "{@lead_in}{@quote.words}" }
+pub fn Mention.words(self) -> Text { @full_words else @quote.words }
+
+// An item that's only asked for again may be meant either way.
+pub type Effect = sets | adds | either
+
+// An amount that has an "if", and waits for the shopper. `line` began the line that it was said of.
+pub data Proposal { said: Mention, line: Quote, effect: Effect }
 
 // `wants` are the amounts that stand now, which add up. `history` is never shortened.
 // `condition` is a request to take it off, if that has an "if" and hasn't been settled.
+// `proposals` are those that haven't been settled, or overtaken by an outright amount.
 // It `is_left_off` if the shopper has taken it off, and the customer hasn't mentioned it since.
 pub data Line {
   item: Item,
@@ -42,6 +49,7 @@ pub data Line {
   // Whether the latest amount spoke of packages.
   is_in_packages: Bool = false,
   condition: Mention? = none,
+  proposals: List<Proposal> = [],
   history: List<Mention>,
 } where history.size > 0 and wants.size > 0
 
@@ -59,13 +67,13 @@ pub fn Line.latest_amount(self) -> Amount { @wants.last()?.amount else :unstated
 
 pub fn Line.amount_label(self) -> Text { @wants.map(it => it.amount.label()).join(" + ") }
 
-pub fn Line.revise(edit self, change: Change, quote: Quote, lead_in: Str = "") {
+pub fn Line.revise(edit self, change: Change, quote: Quote, full_words: Text? = none) {
   // Nothing is left of the earlier amounts.
   claim if change is :set(amount) { @wants == [Want { amount, quote }] }
   claim if change is :add(amount) { @wants == old @wants + [Want { amount, quote }] }
   claim if change is :keep | :cancel { @wants == old @wants }
   claim @is_canceled == (change == :cancel) and not @is_left_off
-  claim @history == old @history + [Mention { quote, change, label: @item.name.label, lead_in }]
+  claim @history == old @history + [Mention { quote, change, label: @item.name.label, full_words }]
 
   match change {
     :set(amount) => @wants = [Want { amount, quote }]
@@ -73,9 +81,10 @@ pub fn Line.revise(edit self, change: Change, quote: Quote, lead_in: Str = "") {
     :keep | :cancel => {}
   }
 
+  if change is :set(_) { @proposals.clear() }
   @is_canceled = change == :cancel
   @is_left_off = false
-  @history.push(Mention { quote, change, label: @item.name.label, lead_in })
+  @history.push(Mention { quote, change, label: @item.name.label, full_words })
 }
 
 // Takes over the amounts of another line, whose latest words have made it this same item.
@@ -84,6 +93,7 @@ pub fn Line.absorb(edit self, other: Line) {
   claim @item == old @item and @is_canceled == old @is_canceled
 
   @wants += other.wants
+  @proposals += other.proposals
   @history.push(other.latest())
   @is_in_packages = other.is_in_packages
   @is_left_off = false
@@ -97,5 +107,6 @@ pub fn Line.give_up(edit self, former: Item) {
   @item = former
   @is_canceled = true
   @condition = none
+  @proposals.clear()
   @history[@history.size - 1].change = :cancel
 }

@@ -1,11 +1,11 @@
 // The second stage, which hears one customer's requests in turn and applies their corrections.
 import ../reading/requests { read_requests }
-import ./corrections { change_for, is_reading_of }
+import ./corrections { change_for, is_reading_of, must_wait }
 import ./customer { Answer, Customer, Placement }
 import ./landing {
   could_be, is_about_nothing, is_new, is_same_name, may_land_on, must_land_on, ranks_every_line,
 }
-import ./line { Item, Line, Want }
+import ./line { Effect, Item, Line, Proposal, Want }
 import ./matching { Catalog }
 import ./request { Quote, Request }
 import ./targets { Context, Target }
@@ -124,14 +124,14 @@ fn Order.hear_all(edit self, requests: [Request], customer: Customer, catalog: C
 spec fn is_placed(order: Order, answer: Answer) -> Bool {
   match answer.placement {
     none => false
-    some(:about(first) | :cancels(first) | :keeps(first)) => any line in order.lines {
-      line.history[0].quote == first
-    }
-    some(:cancels_each(firsts)) => firsts.size > 0 and every first in firsts {
-      any line in order.lines { line.history[0].quote == first }
-    }
-    else => true
+    some(:cancels_each(firsts)) => firsts.size > 0
+      and every first in firsts { has_line(order, first) }
+    some(placement) => if placement.line() is some(first) { has_line(order, first) } else { true }
   }
+}
+
+spec fn has_line(order: Order, first: Quote) -> Bool {
+  any line in order.lines { line.history[0].quote == first }
 }
 
 spec fn is_left_off(line: Line, answer: Answer) -> Bool {
@@ -181,7 +181,8 @@ fn Order.hear(edit self, request: Request, answer: Answer, catalog: Catalog) {
 
   // An answer about one line changes no other, except to move its amounts to the same item's line.
   claim if is_placed(old self, answer)
-      and answer.placement is some(:about(first) | :cancels(first) | :keeps(first)) {
+      and answer.placement is some(placement)
+      and placement.line() is some(first) {
     every at, line in old @lines {
       @lines[at] == line
         or line.history[0].quote == first
@@ -295,7 +296,7 @@ fn Order.take_off(edit self, firsts: [Quote], request: Request) {
   for edit line in @lines {
     if not firsts.has(line.first_quote()) { continue }
 
-    line.revise(:cancel, request.quote, request.lead_in)
+    line.revise(:cancel, request.quote, request.full_words)
     line.condition = none
   }
 }
@@ -311,17 +312,22 @@ fn Order.place(
   proved require item is none or item?.quote == request.quote
   claim has_heard(self, old request.quote) and keeps_all(old self, self)
   claim changes_only_topic(old self, self)
-  claim if placement is :about(first) | :cancels(first) | :keeps(first)
-      and (any line in old @lines { line.history[0].quote == first }) {
+  claim if placement.line() is some(first) and has_line(old self, first) {
     (every at, line in old @lines { @lines[at] == line or line.history[0].quote == first })
       and if @topic is some(at) {
         at < old @lines.size and old @lines[at].history[0].quote == first
       }
   }
 
-  request.is_conditional = false
+  // To say which item an amount is for doesn't settle its condition.
+  if request.may_take_off() or placement is not (:about(_) | :in_all | :on_top) {
+    request.is_conditional = false
+  }
+
   if placement is :cancels(_) { request.intent = :cancel }
-  if placement is :keeps(_) { request.intent = :keep }
+  if placement is :keeps(_) {
+    request.intent = if request.is_cancellation() { :keep } else { :as_is }
+  }
 
   target: Target = if request.intent == :note or placement == :just_a_note {
     :nothing
@@ -334,7 +340,7 @@ fn Order.place(
   }
 
   // This comes last, so that the amount is added to the very line that was asked about.
-  if placement == :on_top
+  if placement is :on_top | :adds(_)
       or (placement is :about(_)
         and request.intent == :also
         and target is :line(at)
@@ -363,6 +369,10 @@ spec fn is_from(want: Want, said: Request) -> Bool {
   want.quote == said.quote and is_reading_of(want.amount, said.amount)
 }
 
+spec fn waits_on(line: Line, said: Request) -> Bool {
+  not line.is_canceled and line.proposals.last()?.said.quote == said.quote
+}
+
 // Takes some words by the page's own rules.
 fn Order.interpret(edit self, request: Request, item: Item?, catalog: Catalog) {
   proved require item is none or item?.quote == request.quote
@@ -385,12 +395,13 @@ fn Order.interpret(edit self, request: Request, item: Item?, catalog: Catalog) {
     }
   }
 
-  // Any correction's amount either takes effect or is put in doubt.
+  // Any correction's amount takes effect, waits on its condition, or is put in doubt.
   claim if request.intent is :change | :redo | :swap(_) and request.amount != :unstated {
     (@topic is some(at)
         and not @lines[at].is_canceled
         and @lines[at].wants is [want]
         and is_from(want, request))
+      or (request.is_conditional and @topic is some(at) and waits_on(@lines[at], request))
       or @doubts.last()?.request == request
   }
 
@@ -483,9 +494,11 @@ fn Order.target_of(self, request: Request, item: Item?, catalog: Catalog) -> Tar
 
   // A swap waits for an answer even if what it would replace isn't on the list.
   is_swap = request.intent is :swap(former) and not former.is_same(named.name)
+  is_spare = request.is_second_choice and request.changes_amount()
   match target {
     :line(at) if is_swap or renames(@lines[at].item, named, request) => :unsure([at])
-    :new_line if is_swap => :unsure([])
+    :line(at) if is_spare and @lines[at].is_canceled => :unsure([at])
+    :new_line if is_swap or is_spare => :unsure([])
     else => target
   }
 }
@@ -513,11 +526,14 @@ fn Order.apply(edit self, request: Request, item: Item?, target: Target) {
   // After a correction, its own amount is the only one that stands.
   claim if target is :line(at)
       and request.intent is :change | :redo | :swap(_)
-      and request.amount != :unstated {
+      and request.amount != :unstated
+      and not must_wait(old @lines[at], request) {
     @lines[at].wants is [want] and is_from(want, request)
   }
 
-  claim if target is :line(at) and request.intent is :change | :redo | :swap(_) | :more | :cancel {
+  claim if target is :line(at) and must_wait(old @lines[at], request) {
+    @lines[at].wants == old @lines[at].wants and waits_on(@lines[at], request)
+  } else if target is :line(at) and request.intent is :change | :redo | :swap(_) | :more | :cancel {
     has_taken_effect(request, old @lines[at], @lines[at]) and @doubts == old @doubts
   }
 
@@ -567,10 +583,13 @@ fn Order.apply(edit self, request: Request, item: Item?, target: Target) {
         @lines[at].item = named
       }
 
-      @lines[at].revise(change_for(@lines[at], request), request.quote, request.lead_in)
+      is_waiting = must_wait(@lines[at], request)
+      @lines[at].revise(change_for(@lines[at], request), request.quote, request.full_words)
       if @lines[at].latest().change is :set(_) | :add(_) {
         @lines[at].is_in_packages = request.is_in_packages
       }
+
+      if is_waiting { @lines[at].proposals.push(proposal_for(@lines[at], request)) }
 
       if request.is_cancellation() or request.intent == :keep {
         @lines[at].condition = if request.is_conditional { @lines[at].latest() } else { none }
@@ -589,11 +608,25 @@ fn Order.apply(edit self, request: Request, item: Item?, target: Target) {
   if @topic is some(at) { @recent = [at] + @recent.filter(it => it != at) }
 }
 
+// The request has to be the line's latest mention.
+fn proposal_for(line: Line, request: Request) -> Proposal {
+  effect: Effect = if request.intent == :more {
+    :adds
+  } else if is_repeat(line, request) {
+    :either
+  } else {
+    :sets
+  }
+
+  Proposal { said: line.latest(), line: line.first_quote(), effect }
+}
+
 // A line takes a later name if that says something new. "The bread" doesn't, after "sourdough".
 fn renames(earlier: Item, later: Item, request: Request) -> Bool {
   claim if request.intent is :swap(_) | :redo { result or could_be(earlier, later) }
 
   if request.intent is :cancel | :cancel_if_listed | :keep | :as_is | :mention { return false }
+  if request.is_conditional and request.intent is not (:redo | :swap(_)) { return false }
   if later.name.is_same(earlier.name) { return false }
 
   // Nor does a nickname, after a substitute has been picked. A fuller name may overrule the pick.

@@ -1,8 +1,8 @@
 // The questions to send back to a customer, and the answers that the shopper can give to each.
 import ./amount { Amount }
 import ./bag { Bag, Entry, Purchase }
-import ./customer { Customer, Decision, Packages }
-import ./line { Item, Line, Mention, Want }
+import ./customer { Customer, Decision, Packages, Placement }
+import ./line { Item, Line, Mention, Proposal, Want }
 import ./matching { Catalog }
 import ./names { Name }
 import ./order { Doubt, Repeat }
@@ -20,6 +20,7 @@ pub type Subject =
   | assumption(Product)
   | repeat
   | condition
+  | proposal
   | meaning
 
 // A count stands in for just the quoted words, and `rest` has the amounts that it's added to. Any
@@ -69,7 +70,9 @@ spec fn asks_about_repeats(questions: [Question], entry: Entry, repeats: [Repeat
 
 spec fn is_clear(bag: Bag) -> Bool {
   bag.order.doubts.is_empty()
-    and (every line in bag.order.lines { line.condition is none })
+    and (every line in bag.order.lines {
+      line.condition is none and (line.is_canceled or line.proposals.is_empty())
+    })
     and every entry in bag.entries { is_settled(entry, bag) }
 }
 
@@ -89,6 +92,11 @@ pub fn questions_for(bag: Bag, catalog: Catalog, sold_out: [Int]) -> List<Questi
     if line.condition is some(said) { asks(result, said.quote, :condition) }
   }
 
+  claim every line in bag.order.lines {
+    line.is_canceled
+      or every proposal in line.proposals { asks(result, proposal.said.quote, :proposal) }
+  }
+
   claim every entry in bag.entries { asks_about(result, entry, bag.customer) }
   claim every entry in bag.entries { asks_about_repeats(result, entry, bag.order.repeats) }
 
@@ -106,6 +114,9 @@ pub fn questions_for(bag: Bag, catalog: Catalog, sold_out: [Int]) -> List<Questi
 
   for line in bag.order.lines {
     if line.condition is some(said) { questions.push(keep_or_take_off(line, said)) }
+    if not line.is_canceled {
+      questions += line.proposals.map(it => apply_or_keep(line, it))
+    }
   }
 
   questions.sorted_by(it => (it.subject is :assumption(_), it.quote.message, it.quote.start))
@@ -268,6 +279,28 @@ fn keep_or_take_off(line: Line, said: Mention) -> Question {
   }
 }
 
+fn apply_or_keep(line: Line, proposal: Proposal) -> Question {
+  Proposal { said, line: first, effect } = proposal
+  ways: List<(Text, Placement)> = match effect {
+    :sets => [("Apply it", :sets(first))]
+    :adds => [("Apply it", :adds(first))]
+    :either => [("Apply it instead", :sets(first)), ("Apply it on top", :adds(first))]
+  }
+
+  Question {
+    quote: said.quote,
+    text: "You said “{said.words()}”. Should I make that change to the {line.item.name.label}?",
+    subject: :proposal,
+    choices: (ways + [("Keep things as they are", :keeps(first))]).map(
+      ((label, placement)) => Choice {
+        label,
+        quotes: [said.quote],
+        decision: :placement(placement),
+      }
+    ),
+  }
+}
+
 fn what_is_meant(doubt: Doubt, bag: Bag) -> Question {
   quote = doubt.request.quote
   lines = doubt.lines.sorted().map(at => bag.order.lines[at])
@@ -290,7 +323,7 @@ fn what_is_meant(doubt: Doubt, bag: Bag) -> Question {
 
   choices.push(just_a_note(quote))
 
-  words = doubt.request.lead_in + quote.words
+  words = doubt.request.words()
   text = if doubt.request.extent != :whole and lines is [line] {
     "You said “{words}”. What should I still get of the {line.item.name.label}?"
   } else if 1 <= lines.size <= 3 {
@@ -324,7 +357,7 @@ fn which_to_take_off(doubt: Doubt, lines: [Line], bag: Bag) -> Question {
 
   Question {
     quote,
-    text: "You said “{doubt.request.lead_in}{quote.words}”. {question}",
+    text: "You said “{doubt.request.words()}”. {question}",
     subject: :meaning,
     choices: choices + [just_a_note(quote)],
     removable: lines,

@@ -58,15 +58,26 @@ pub data Request {
   presumes_item: Bool = false,
   // What it's said to be "for", if it changes an amount and names no item otherwise.
   purposes: List<Name> = [],
-  // It would take an item off, but has its own "if" or "unless".
+  // It would take an item off or give it an amount, but has its own "if" or "unless".
   is_conditional: Bool = false,
-  // Earlier words that the quote would mislead without, as "limes if they're hard" would without
+  // It follows "if they're out" or the like, so it mustn't put anything on the list by itself.
+  is_second_choice: Bool = false,
+  // The quote with any words that it would mislead without, as "limes if they're hard" would without
   // "skip the lemons and". They aren't part of it, since answers are found by their quotes.
-  lead_in: Text = "",
+  full_words: Text? = none,
 }
 
+pub fn Request.words(self) -> Text { @full_words else @quote.words }
+
+pub fn Request.is_plain(self) -> Bool { @intent is :want | :also }
 pub fn Request.is_correction(self) -> Bool { @intent is :change | :redo | :swap(_) }
 pub fn Request.is_cancellation(self) -> Bool { @intent is :cancel | :cancel_if_listed }
+
+pub fn Request.gives_amount(self) -> Bool {
+  @intent == :more or (@amount != :unstated and (@is_correction() or @is_plain()))
+}
+
+pub fn Request.changes_amount(self) -> Bool { @gives_amount() and not @is_plain() }
 
 // "Limes instead" takes off whatever the limes replace.
 pub fn Request.may_take_off(self) -> Bool {

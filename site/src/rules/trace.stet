@@ -22,9 +22,9 @@ pub fn fate_of(mention: Mention, entry: Entry) -> Fate {
     return :superseded
   }
 
-  if entry.outcome is not :buy(_) or entry.line.condition?.quote == mention.quote {
-    return :unclear
-  }
+  is_waiting = entry.line.condition?.quote == mention.quote
+    or entry.lines().any(line => line.proposals.any(it => it.said.quote == mention.quote))
+  if entry.outcome is not :buy(_) or is_waiting { return :unclear }
 
   if is_first { :stands } else { :correction }
 }

@@ -64,6 +64,7 @@ view QuestionCard(customer: Int, question: Question) {
         :meaning => <span class="badge warning">"Not applied yet"</span>
         :assumption(_) => <span class="badge">"One package for now"</span>
         :condition => <span class="badge">"On the list for now"</span>
+        :proposal => <span class="badge">"The earlier amount for now"</span>
         :repeat => <span class="badge">"The later amount for now"</span>
       }
     </div>

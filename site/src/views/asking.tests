@@ -150,3 +150,17 @@ test "the items that are ticked come off together" {
   expect tab.is_visible("Nothing to ask")
   expect packages(tab) == ["6 loose", "Taken off", "Taken off"]
 }
+
+test "an amount on a condition shows on the walk, and waits until it's applied" {
+  tab = after_message("2 lb ground beef", "Messages")
+  add_message(tab, "make it 4 lb if it's on sale")
+  go_to(tab, "Walk")
+  expect tab.texts(css(".total")) == ["2 × 1 lb pack"]
+  expect tab.texts(css(".stop q")) == ["2 lb ground beef", "make it 4 lb if it's on sale"]
+
+  tab.click("See questions")
+  expect tab.is_visible("The earlier amount for now")
+  tab.click("Apply it")
+  expect tab.is_visible("Nothing to ask")
+  expect packages(tab) == ["4 × 1 lb pack"]
+}
