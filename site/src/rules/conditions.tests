@@ -110,3 +110,14 @@ test "an addition that gives no amount is asked about on a condition too" {
   expect outcome("3 limes | {each("get more", "double it", "more limes")} if they're small")
     == "3 Limes, ?"
 }
+
+test "a skip is on a condition if that comes in the next message, or if it's only a maybe" {
+  said = each(
+    "skip the avocados | unless they're ripe",
+    "maybe skip the avocados",
+    "I might skip the avocados",
+    "should I skip the avocados?",
+  )
+  expect outcome("4 avocados | {said}") == "4 Avocados, ?"
+  expect outcome("4 avocados | can you skip the avocados?") == ""
+}
