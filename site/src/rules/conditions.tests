@@ -121,3 +121,45 @@ test "a skip is on a condition if that comes in the next message, or if it's onl
   expect outcome("4 avocados | {said}") == "4 Avocados, ?"
   expect outcome("4 avocados | can you skip the avocados?") == ""
 }
+
+// What's bought, and the buttons that are offered.
+fn state_after(texts: Str) -> Text { "{outcome(texts)}: {offered(texts).join(", ")}" }
+
+test "an afterthought counts as it would in the same breath" (manner: Manner, choices: [u8; 3]) {
+  request = one_of(
+    "skip the limes|no limes|skip the limes and lemons|make it 8|2 more limes|8 limes"
+      + "|peaches instead of limes|cancel the whole order",
+    choices[0],
+  )
+  condition = one_of(
+    "unless they're ripe|if they're on sale|only if they're small|if you can"
+      + "|unless the limes look good|unless they're big or ripe",
+    choices[1],
+  )
+  afterthought =
+    one_of("_|Oh, _|but _|(_)|_, thanks!|Sorry, _.", choices[2]).replace("_", condition)
+
+  order = "4 lemons, 3 limes"
+  texts = "{order} | {manner.around(request)} | {afterthought}"
+  expect outcome(texts).starts_with("4 Lemons, 3 Limes, ?")
+  expect state_after(texts) == state_after("{order} | {request}, {condition}")
+}
+
+test "a maybe is like an 'if', and holds back no other request" (manner: Manner, choices: [u8; 3]) {
+  request = one_of(
+    "skip the limes|cancel the limes|take the limes off|drop the limes|leave out the limes"
+      + "|skip the limes and lemons|skip 2 of the limes",
+    choices[0],
+  )
+  hedged = one_of(
+    "maybe _|I might _|should I _?|should we just _?|we might have to _|maybe, _|_, maybe"
+      + "|I think maybe we should _|perhaps _",
+    choices[1],
+  ).replace("_", request)
+  said = one_of("_. No rice|No rice. _|skip the rice, and _", choices[2])
+
+  order = "2 lb rice, 4 lemons, 3 limes"
+  texts = "{order} | {manner.around(said.replace("_", hedged))}"
+  expect outcome(texts).starts_with("4 Lemons, 3 Limes, ?")
+  expect state_after(texts) == state_after("{order} | No rice | {request} if they're hard")
+}
