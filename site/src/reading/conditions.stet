@@ -3,9 +3,9 @@
 // that they're asked about.
 import ../rules/matching { Catalog }
 import ../rules/names { Name }
-import ../rules/request { Request }
+import ../rules/request { Quote, Request }
 import ./phrases { Phrase, before_aside, is_only_name }
-import ./terms { has_cue }
+import ./terms { Term, after_fillers, has_condition, has_cue, since }
 
 // A phrase, and what it has been read as.
 pub data Part { phrase: Phrase, request: Request }
@@ -19,11 +19,8 @@ const longest_afterthought = 5
 pub fn with_conditions(parts: [Part], message: Str, catalog: Catalog) -> List<Request> {
   var requests = parts.map(it => it.request)
   for first, part in parts {
-    mark = part.phrase.terms.find_where(it => it.is_condition()) else continue
-    var last = first
-    while last + 1 < parts.size and extends_condition(parts[last], parts[last + 1]) { last += 1 }
-
-    condition = Condition { first, mark, last }
+    condition = condition_at(parts, first) else continue
+    last = condition.last
     earlier = condition.earlier_owners(parts)
     for owner in earlier + condition.later_owners(parts) + condition.inner_owners(parts) {
       // One condition is enough, and a second could give two requests the same quote.
@@ -59,7 +56,65 @@ pub fn with_conditions(parts: [Part], message: Str, catalog: Catalog) -> List<Re
     }
   }
 
+  mark_hedges(edit requests, parts, message)
   requests
+}
+
+fn condition_at(parts: [Part], first: Size) -> Condition? {
+  mark = try parts[first].phrase.terms.find_where(it => it.is_condition())
+  var last = first
+  while last + 1 < parts.size and extends_condition(parts[last], parts[last + 1]) { last += 1 }
+  Condition { first, mark, last }
+}
+
+// Whether a message has nothing in it but a condition, as "unless they're ripe" has.
+pub fn is_afterthought(parts: [Part]) -> Bool {
+  first = parts.find_where(it => it.request.intent != :chat or has_condition(it.phrase.terms)) else return false
+  condition = condition_at(parts, first) else return false
+
+  // "If you see mangoes" is an order.
+  condition.is_free(parts)
+    and parts[first].request.intent != :want
+    and not condition.offers_second_choice(parts)
+    and parts[condition.last + 1..].all(it => it.is_talk())
+}
+
+// "Maybe skip the apples" is a skip on a condition, though it doesn't say what that is.
+fn mark_hedges(edit requests: List<Request>, parts: [Part], message: Str) {
+  var hedged: Quote? = none
+  for at, part in parts {
+    if not part.goes_on_with_list() or hedged is none { hedged = hedge_for(parts, at, message) }
+
+    edit request = requests[at]
+    skips = request.is_cancellation() or (request.changes_amount() and has_cue(part.phrase.terms, :cancel))
+    if skips and not request.is_conditional and hedged is some(quote) {
+      request.is_conditional = true
+      request.full_words = request.quote.through(quote, message).words
+    }
+  }
+}
+
+// The words of a cancellation together with its "maybe", which may be just before or after it.
+fn hedge_for(parts: [Part], at: Size, message: Str) -> Quote? {
+  Part { phrase, request } = parts[at]
+  if not request.is_cancellation() and not has_cue(phrase.terms, :cancel) { return none }
+  if before_aside(phrase.terms).any(it => it.is_hedge()) { return request.quote }
+
+  // "3 limes maybe skip the apples" was cut after the "maybe".
+  if phrase.link != :new_sentence and parts[..at].last() is some(before) {
+    ending = since(before.phrase.terms, it => it.kind is not :cue(:filler | :ask))
+    if ending.any(it => it.is_hedge()) and (phrase.runs_on() or before.request.intent == :chat) {
+      return request.quote.through(before.request.quote, message)
+    }
+  }
+
+  // In "skip the apples and limes, maybe" it's about both.
+  after = try parts[at + 1..].first_where(it => it.request.intent == :chat or not it.goes_on_with_list())
+  if after.phrase.link == :pause and after.request.intent == :chat and after.phrase.terms[0].is_hedge() {
+    request.quote.through(after.request.quote, message)
+  } else {
+    none
+  }
 }
 
 // Whether these words ask for nothing that the page can make out.
@@ -127,8 +182,8 @@ fn Condition.takes_in(self, parts: [Part], at: Size) -> Bool {
 fn Condition.earlier_owners(self, parts: [Part]) -> List<Size> {
   var at = @first
   if @is_free(parts) {
-    if at == 0 or not @looks_back(parts) { return [] }
-    at -= 1
+    at = parts[..at].find_last_where(it => it.request.intent != :chat) else return []
+    if not @looks_back(parts, at) { return [] }
   }
 
   var owners: List<Size> = [at]
@@ -166,10 +221,12 @@ fn Condition.inner_owners(self, parts: [Part]) -> List<Size> {
   List.filled_by(@last + 1 - @first, it => Size(@first + it)).filter(it => parts[it].request.gives_amount())
 }
 
-// Whether a free condition may be about what came before it.
-fn Condition.looks_back(self, parts: [Part]) -> Bool {
+// Whether a free condition may be about an earlier part, with only chat in between.
+fn Condition.looks_back(self, parts: [Part], earlier: Size) -> Bool {
   phrase = parts[@first].phrase
-  if phrase.runs_on() { return true }
+  is_same_sentence = parts[earlier + 1..=@first].all(it => it.phrase.link != :new_sentence)
+  follows_pause = is_same_sentence and phrase.link == :pause
+  if is_same_sentence and phrase.runs_on() { return true }
 
   rest = parts[@last + 1..]
   sentence = rest[..rest.find_where(it => it.phrase.link == :new_sentence) else rest.size]
@@ -177,15 +234,22 @@ fn Condition.looks_back(self, parts: [Part]) -> Bool {
     // "If they have mangoes, get 2" is whole by itself.
     needs_condition =
       next.phrase.runs_on() or (next.request.intent == :want and next.request.name is none)
-    return phrase.link == :pause and not phrase.is_led_by("but") and not needs_condition
+    return follows_pause and not phrase.is_led_by("but") and not needs_condition
   }
 
   // "If it's not too late." is an afterthought, but "If I'm out leave it by the door." isn't.
-  phrase.link == :pause
+  follows_pause
     or phrase.terms[..=@mark].any(it => it.text is "only" | "unless" | "except if")
     or (parts[@first..=@last].all(it => it.is_talk())
       and sentence.all(it => it.request.intent == :chat)
-      and phrase.terms.size <= longest_afterthought)
+      and (phrase.terms.size <= longest_afterthought or describes_item(phrase.terms[@mark..])))
+}
+
+// "If they are on sale this week" does, and "if it's raining leave it inside" doesn't.
+fn describes_item(terms: [Term]) -> Bool {
+  (terms.get(1)?.text is some("they" | "theyre" | "it" | "its")
+      or after_fillers(terms[1..]).first()?.kind == :word(true))
+    and not terms.any(it => it.is_cue(:ask) or it.text is "leave" | "call" | "text" | "ring" | "let me know")
 }
 
 // Finds the requests in "if they're soft, skip the apples and limes".

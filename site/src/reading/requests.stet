@@ -1,10 +1,11 @@
 // The first stage, which turns a message into a list of requests.
 import ../rules/amount { Amount }
+import ../rules/customer { Message }
 import ../rules/matching { Catalog, is_only_preference }
 import ../rules/measure { one }
 import ../rules/names { Name }
 import ../rules/request { Intent, Quote, Request }
-import ./conditions { Part, with_conditions }
+import ./conditions { Part, is_afterthought, with_conditions }
 import ./extents { extent_of }
 import ./phrases { Phrase, before_aside, changes_named_item, split_phrases }
 import ./purposes { add_purposes }
@@ -12,7 +13,42 @@ import ./terms { Term, after_fillers, has_condition, has_content, has_cue, read_
 import ./whole_orders { cancels_several, join_cancellations }
 
 // `sender` is the customer's name, so that a signature isn't taken for an item.
-pub fn read_requests(id: Int, message: Str, sender: Str, catalog: Catalog) -> List<Request> {
+pub fn read_messages(messages: [Message], sender: Str, catalog: Catalog) -> List<Request> {
+  parts = messages.map(it => read_parts(it.id, it.text, sender, catalog))
+  var requests = List<Request>(), at = 0
+  while messages.get(at) is some(message) {
+    if messages.get(at + 1) is some(next) and is_afterthought(parts[at + 1]) {
+      requests += read_together(message, next, sender, catalog)
+      at += 2
+    } else {
+      requests += with_conditions(parts[at], message.text, catalog)
+      at += 1
+    }
+  }
+
+  requests
+}
+
+// Reads an afterthought as the last line of the message before it. A quote that takes it in runs on
+// past its own message's end, so an answer to those words lasts only as long as both do.
+fn read_together(first: Message, second: Message, sender: Str, catalog: Catalog) -> List<Request> {
+  (text, offset) = ("{first.text}\n{second.text}", first.text.size + 1)
+  var requests = with_conditions(read_parts(first.id, text, sender, catalog), text, catalog)
+  for edit request in requests {
+    request.full_words = request.full_words?.replace("\n", " … ")
+    if request.quote.start >= offset {
+      request.quote = Quote {
+        ..request.quote,
+        message: second.id,
+        start: request.quote.start - offset,
+      }
+    }
+  }
+
+  requests
+}
+
+fn read_parts(id: Int, message: Str, sender: Str, catalog: Catalog) -> List<Part> {
   var parts = List<Part>()
   for phrase in split_phrases(read_terms(message, catalog)) {
     (start, end) = (phrase.terms[0].start, phrase.terms[phrase.terms.size - 1].end)
@@ -29,7 +65,9 @@ pub fn read_requests(id: Int, message: Str, sender: Str, catalog: Catalog) -> Li
       // "No wait, 8" is quoted whole, since "8" says little by itself.
       if next.is_correction() and is_retraction(previous.phrase, previous.request) {
         next.quote = next.quote.through(previous.request.quote, message)
-        if not has_condition(previous.phrase.terms) { _ = parts.pop() }
+        if not previous.phrase.terms.any(it => it.is_condition() or it.is_hedge()) {
+          _ = parts.pop()
+        }
       }
     }
 
@@ -53,7 +91,7 @@ pub fn read_requests(id: Int, message: Str, sender: Str, catalog: Catalog) -> Li
 
   join_cancellations(edit parts, message)
   add_purposes(edit parts, message)
-  with_conditions(parts, message, catalog)
+  parts
 }
 
 // Only some of the words that cancel do so in themselves. The rest are also found in "off to work",

@@ -2,7 +2,9 @@ import ../sample { sample_store }
 
 const catalog = Catalog(sample_store().products)
 
-fn requests_in(message: Str) -> List<Request> { read_requests(1, message, "Ana Ruiz", catalog) }
+fn requests_in(message: Str) -> List<Request> {
+  read_messages([Message { id: 1, text: message }], "Ana Ruiz", catalog)
+}
 
 fn heard(message: Str) -> Text { requests_in(message).map(describe).join("; ") }
 

@@ -32,6 +32,10 @@ pub fn Term.is_condition(self) -> Bool {
   @kind is :cue(_) and @text.words().any(it => it is "if" | "unless")
 }
 
+pub fn Term.is_hedge(self) -> Bool {
+  @is_cue(:filler) and @text is "maybe" | "perhaps" | "might" | "should i" | "should we"
+}
+
 pub fn Term.is_break(self) -> Bool { @kind is :cue(:stop | :pause | :join) }
 
 pub fn has_cue(terms: [Term], cue: Cue) -> Bool { terms.any(it => it.is_cue(cue)) }
@@ -55,6 +59,7 @@ pub fn read_terms(message: Str, catalog: Catalog) -> List<Term> {
     old_amount = if has_to { read_old_amount(terms, found[at..], masked[at..]) } else { none }
     (kind, size) = old_amount
       else read_denial(terms, masked[at..])
+      else read_hedge(terms, masked[at..])
       else read_kind(masked[at..])
       else (Kind.word(catalog.knows_word(stem(words[at]))), 1)
     text = words[at..at + size].join(" ")
@@ -105,7 +110,7 @@ fn read_old_amount(so_far: [Term], tokens: [Token], words: [Text]) -> (Kind, Siz
   if is_correcting and not has_cue(clause, :remark) { (:cue(:filler), size) } else { none }
 }
 
-fn since(terms: [Term], is_mark: fn(Term) -> Bool) -> [Term] {
+pub fn since(terms: [Term], is_mark: fn(Term) -> Bool) -> [Term] {
   if terms.find_last_where(is_mark) is some(at) { terms[at + 1..] } else { terms }
 }
 
@@ -113,6 +118,26 @@ fn since(terms: [Term], is_mark: fn(Term) -> Bool) -> [Term] {
 fn read_denial(so_far: [Term], words: [Text]) -> (Kind, Size)? {
   (cue, size) = try read_negated(words)
   if so_far.last()?.text == "why" { none } else { (:cue(cue), size) }
+}
+
+// The "might" in "I might skip the milk" isn't an item.
+fn read_hedge(so_far: [Term], words: [Text]) -> (Kind, Size)? {
+  size: Size = match words {
+    ["might" | "perhaps", ..] => 1
+    ["should", "i" | "we", ..] => 2
+    ["should", ..] if since(so_far, it => not it.is_cue(:filler)).any(it => it.is_hedge()) => 1
+    else => return none
+  }
+
+  for at in size..words.size {
+    match read_cue(words[at..])?.0 {
+      some(:cancel) => return (:cue(:filler), size)
+      some(:stop | :pause) => break
+      else => {}
+    }
+  }
+
+  none
 }
 
 // The longer reading wins, so "can" is a filler in "can you" but an amount in "can of beans".

@@ -1,8 +1,10 @@
 // Amounts that are given on a condition, and conditions that come late or have no "if".
 import ./bag { bag_of }
+import ./customer { Message }
 import ./helpers {
   Few, Manner, answering, catalog, choosing, offered, one_of, outcome, outcome_for, saying,
 }
+import ./trace { pieces_of }
 
 test "an amount on a condition waits until the shopper applies it" {
   (said, applied) = each(
@@ -133,7 +135,7 @@ test "an afterthought counts as it would in the same breath" (manner: Manner, ch
   )
   condition = one_of(
     "unless they're ripe|if they're on sale|only if they're small|if you can"
-      + "|unless the limes look good|unless they're big or ripe",
+      + "|unless the limes look good|unless they're big or ripe|if they are on sale this week",
     choices[1],
   )
   afterthought =
@@ -142,7 +144,7 @@ test "an afterthought counts as it would in the same breath" (manner: Manner, ch
   order = "4 lemons, 3 limes"
   texts = "{order} | {manner.around(request)} | {afterthought}"
   expect outcome(texts).starts_with("4 Lemons, 3 Limes, ?")
-  expect state_after(texts) == state_after("{order} | {request}, {condition}")
+  expect state_after(texts) == state_after("{order} | {manner.around("{request}, {condition}")}")
 }
 
 test "a maybe is like an 'if', and holds back no other request" (manner: Manner, choices: [u8; 3]) {
@@ -162,4 +164,40 @@ test "a maybe is like an 'if', and holds back no other request" (manner: Manner,
   texts = "{order} | {manner.around(said.replace("_", hedged))}"
   expect outcome(texts).starts_with("4 Lemons, 3 Limes, ?")
   expect state_after(texts) == state_after("{order} | No rice | {request} if they're hard")
+}
+
+test "an afterthought shows beside its item, and its answer goes when it does" {
+  (request, keeping, outright) = each(
+    ("skip the limes", "Keep the limes", ""),
+    ("make it 8", "Keep things as they are", "8 Limes"),
+    ("8 limes", "Keep things as they are", "8 Limes, ?"),
+  )
+  var customer = answering("3 limes | {request} | only if they're small", keeping)
+  expect outcome_for(customer) == "3 Limes"
+  bag = bag_of(customer, catalog, [])
+  expect bag.picks()[0].history[1].words() == "{request} … only if they're small"
+  for message in customer.messages {
+    expect pieces_of(message, bag).map(it => it.text).join("") == message.text
+  }
+
+  customer.remove_message(2)
+  expect outcome_for(customer) == outright
+}
+
+test "an earlier answer doesn't settle a condition that comes after it" {
+  var customer = answering("3 limes | 8 limes", "8 in all")
+  customer.messages.push(Message { id: 9, text: "if they're on sale" })
+  expect outcome_for(customer) == "3 Limes, ?"
+}
+
+test "a next message that says more than a condition stands by itself" {
+  (next, expected) = each(
+    ("if they look good, get 3 peaches", "3 Peaches"),
+    ("if I'm out leave it by the door", ""),
+    ("if it's raining leave it by the door", ""),
+    ("if they're out get lemons", ""),
+    ("if you see mangoes", "?"),
+    ("maybe 3 peaches", "3 Peaches"),
+  )
+  expect outcome("3 limes | skip the limes | {next}") == expected
 }

@@ -1,5 +1,5 @@
 // The second stage, which hears one customer's requests in turn and applies their corrections.
-import ../reading/requests { read_requests }
+import ../reading/requests { read_messages }
 import ./corrections { change_for, is_reading_of, must_wait }
 import ./customer { Answer, Customer, Placement }
 import ./landing {
@@ -84,19 +84,10 @@ pub fn order_of(customer: Customer, catalog: Catalog) -> Order {
   claim has_each_item_once(result.lines)
 
   // Only chat is dropped.
-  claim every message in customer.messages {
-    has_heard_all(result, read_requests(message.id, message.text, customer.name, catalog))
-  }
+  claim has_heard_all(result, read_messages(customer.messages, customer.name, catalog))
 
   var order = Order {}
-  for message in customer.messages {
-    order.hear_all(
-      read_requests(message.id, message.text, customer.name, catalog),
-      customer,
-      catalog,
-    )
-  }
-
+  order.hear_all(read_messages(customer.messages, customer.name, catalog), customer, catalog)
   order.cancel_left_off()
   order
 }
@@ -121,9 +112,10 @@ fn Order.hear_all(edit self, requests: [Request], customer: Customer, catalog: C
 }
 
 // Whether the shopper has said what some words are about, and that's still in the order.
-spec fn is_placed(order: Order, answer: Answer) -> Bool {
+spec fn is_placed(order: Order, request: Request, answer: Answer) -> Bool {
   match answer.placement {
     none => false
+    some(:keeps(first)) => request.is_conditional and has_line(order, first)
     some(:cancels_each(firsts)) => firsts.size > 0
       and every first in firsts { has_line(order, first) }
     some(placement) => if placement.line() is some(first) { has_line(order, first) } else { true }
@@ -161,7 +153,7 @@ fn Order.hear(edit self, request: Request, answer: Answer, catalog: Catalog) {
 
   // With no answer to go by, the order is what `interpret` and `join_topic` make of it, but for an
   // item that's left off.
-  claim if request.intent != :chat and not is_placed(old self, answer) {
+  claim if request.intent != :chat and not is_placed(old self, request, answer) {
     ruled = interpreted(old self, request, item_of(request, answer, catalog), catalog)
     @doubts == ruled.doubts
       and @repeats == ruled.repeats
@@ -180,7 +172,7 @@ fn Order.hear(edit self, request: Request, answer: Answer, catalog: Catalog) {
   }
 
   // An answer about one line changes no other, except to move its amounts to the same item's line.
-  claim if is_placed(old self, answer)
+  claim if is_placed(old self, request, answer)
       and answer.placement is some(placement)
       and placement.line() is some(first) {
     every at, line in old @lines {
@@ -197,7 +189,7 @@ fn Order.hear(edit self, request: Request, answer: Answer, catalog: Catalog) {
 
   // An answer that takes several lines off takes off just those, and changes nothing else.
   claim if request.intent != :chat
-      and is_placed(old self, answer)
+      and is_placed(old self, request, answer)
       and answer.placement is some(:cancels_each(firsts)) {
     takes_off_just(old self, self, firsts)
   }
@@ -206,7 +198,7 @@ fn Order.hear(edit self, request: Request, answer: Answer, catalog: Catalog) {
 
   items = @items()
   item = item_of(request, answer, catalog)
-  if answer.placement is some(placement) and @is_current(placement) {
+  if answer.placement is some(placement) and @is_current(placement, request) {
     if placement is :cancels_each(firsts) { return @take_off(firsts, request) }
     @place(request, item, placement, catalog)
   } else {
@@ -264,7 +256,9 @@ fn Order.join_topic(edit self, former: [Item]) {
 }
 
 // An answer goes with its line, whose message may have been reworded or deleted since.
-fn Order.is_current(self, placement: Placement) -> Bool {
+fn Order.is_current(self, placement: Placement, request: Request) -> Bool {
+  // The condition may have been in a message of its own.
+  if placement is :keeps(_) and not request.is_conditional { return false }
   if placement is :cancels_each(firsts) {
     return not firsts.is_empty() and firsts.all(it => @line_begun_by(it) is not none)
   }

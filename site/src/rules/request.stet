@@ -3,7 +3,8 @@ import json { Json }
 import ./amount { Amount }
 import ./names { Name }
 
-// A customer's own words, with the id of their message and the byte that they start at.
+// A customer's own words, with the id of their message and the byte that they start at. They
+// may run on into the next message, if that's only an afterthought.
 pub data Quote is Json { message: Int, start: Size, words: Text }
 
 // One quote that takes in both of these, and whatever the message has between them.

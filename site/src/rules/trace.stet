@@ -43,8 +43,8 @@ pub fn pieces_of(message: Message, bag: Bag) -> List<Piece> {
   for (quote, fate, entry) in marks
       .filter(it => it.0.message == message.id)
       .sorted_by(it => it.0.start) {
-    // Quotes overlap if they share a condition.
-    (start, end) = (max(done, quote.start), quote.start + quote.words.size)
+    // Quotes overlap if they share a condition, and run on if that's in the next message.
+    (start, end) = (max(done, quote.start), min(quote.start + quote.words.size, message.text.size))
     if end <= start { continue }
 
     pieces.push(Piece { text: message.text[done..start] })
