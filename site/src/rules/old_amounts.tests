@@ -1,5 +1,5 @@
 // Corrections that name no item, but quote the amount that they replace.
-import ./helpers { answering, offered, outcome, outcome_for }
+import ./helpers { Manner, answering, offered, one_of, outcome, outcome_for }
 
 test "a correction that quotes another item's amount changes nothing, and offers both" {
   said = each("I meant 10 not 6", "change it from 6 to 10", "make that 10 instead of 6")
@@ -8,4 +8,36 @@ test "a correction that quotes another item's amount changes nothing, and offers
   expect offered(texts) == ["The apples", "The limes", "It's just a note"]
   expect outcome_for(answering(texts, "The apples")) == "10 Honeycrisp apples, 3 Limes"
   expect outcome("6 apples, 3 limes | I meant 5 not 3") == "6 Honeycrisp apples, 5 Limes"
+}
+
+type Small = Int where 2 <= it <= 5
+
+test "a correction is asked about just if its old amount is another item's and not its own" (
+  manner: Manner,
+  counts: [Small; 3],
+  quoted: Small,
+  choices: [u8; 2],
+) {
+  unit = one_of("| lb", choices[0])
+  said = one_of(
+    "I meant # not O|#, not O|change it from O to #|make that # instead of O|change the O to #"
+      + "|# rather than O|make it # (not O)|swap the O for #|change it to # from O"
+      + "|I meant #. Not O|not O, make it #|actually, from O to #",
+    choices[1],
+  )
+    .replace("#", "9{unit}")
+    .replace("O", "{quoted}{unit}")
+
+  [beef, pasta, berries] = counts
+  order = "{beef}{unit} beef, {pasta}{unit} spaghetti, {berries}{unit} strawberries"
+  texts = "{order} | {manner.around(said)}"
+  if quoted == berries or (quoted != beef and quoted != pasta) {
+    expect outcome(texts) == "{beef} Ground beef, {pasta} Spaghetti, 9 Strawberries"
+    return
+  }
+
+  expect outcome(texts) == "{outcome(order)}, ?"
+  expect offered(texts).has("The strawberries")
+  expect offered(texts).has("The beef") == (quoted == beef)
+  expect offered(texts).has("The spaghetti") == (quoted == pasta)
 }
