@@ -173,7 +173,7 @@ fn begins_next_item(amount: Term, so_far: [Term], ahead: [Term]) -> Bool {
     or (amount.is_firm_amount() and so_far.any(it => it.is_firm_amount()))
 }
 
-fn before_condition(terms: [Term]) -> [Term] {
+pub fn before_condition(terms: [Term]) -> [Term] {
   terms[..terms.find_where(it => it.is_condition()) else terms.size]
 }
 

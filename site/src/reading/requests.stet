@@ -7,6 +7,7 @@ import ../rules/names { Name }
 import ../rules/request { Intent, Quote, Request }
 import ./conditions { Part, is_afterthought, with_conditions }
 import ./extents { extent_of }
+import ./old_amounts { add_old_amounts }
 import ./phrases { Phrase, before_aside, changes_named_item, split_phrases }
 import ./purposes { add_purposes }
 import ./terms { Term, after_fillers, has_condition, has_content, has_cue, read_terms, refers_back }
@@ -91,6 +92,7 @@ fn read_parts(id: Int, message: Str, sender: Str, catalog: Catalog) -> List<Part
 
   join_cancellations(edit parts, message)
   add_purposes(edit parts, message)
+  add_old_amounts(edit parts, message)
   parts
 }
 

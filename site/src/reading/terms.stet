@@ -2,15 +2,15 @@
 import ../rules/amount { Amount, Container }
 import ../rules/matching { Catalog, is_preference }
 import ../rules/names { stem }
-import ./amounts { read_amount }
+import ./amounts { AmountWords, read_amount }
 import ./cues { Cue, read_cue, read_negated }
 import ./tokens { Token, tokenize }
 
 // A word `is_known` if it's part of some product's name.
 pub type Kind = word(is_known: Bool) | amount(Amount, Container?) | cue(Cue)
 
-// One or more tokens that mean one thing.
-pub data Term { kind: Kind, text: Text, start: Size, end: Size }
+// One or more tokens that mean one thing. The "from 6" in "from 6 to 10" `recalls` an amount.
+pub data Term { kind: Kind, text: Text, start: Size, end: Size, recalls: Amount? = none }
 
 const longest_name = 6
 
@@ -57,13 +57,14 @@ pub fn read_terms(message: Str, catalog: Catalog) -> List<Term> {
   var terms = List<Term>(), at = 0
   while at < found.size {
     old_amount = if has_to { read_old_amount(terms, found[at..], masked[at..]) } else { none }
-    (kind, size) = old_amount
+    (kind, size) = old_amount.map(it => (Kind.cue(:filler), it.size))
       else read_denial(terms, masked[at..])
       else read_hedge(terms, masked[at..])
       else read_kind(masked[at..])
       else (Kind.word(catalog.knows_word(stem(words[at]))), 1)
     text = words[at..at + size].join(" ")
-    terms.push(Term { kind, text, start: found[at].start, end: found[at + size - 1].end })
+    (start, end) = (found[at].start, found[at + size - 1].end)
+    terms.push(Term { kind, text, start, end, recalls: old_amount?.amount })
     at += size
   }
 
@@ -88,7 +89,7 @@ fn without_product_names(words: [Text], catalog: Catalog) -> List<Text> {
 
 // "Change the apples from 6 to 10" has no range in it. The "from 6" only recalls the old amount,
 // so it's a filler.
-fn read_old_amount(so_far: [Term], tokens: [Token], words: [Text]) -> (Kind, Size)? {
+fn read_old_amount(so_far: [Term], tokens: [Token], words: [Text]) -> AmountWords? {
   from = if words[0] == "from" { 1 } else { 0 }
   longest = from + (try read_amount(words[from..])).size
 
@@ -107,7 +108,8 @@ fn read_old_amount(so_far: [Term], tokens: [Token], words: [Text]) -> (Kind, Siz
       or since(so_far, it => it.is_cue(:stop)).any(it => it.kind is :cue(:swap | :change | :redo))
   }
 
-  if is_correcting and not has_cue(clause, :remark) { (:cue(:filler), size) } else { none }
+  if not is_correcting or has_cue(clause, :remark) { return none }
+  AmountWords { amount: read_amount(words[from..max(from, size)])?.amount else :vague, size }
 }
 
 pub fn since(terms: [Term], is_mark: fn(Term) -> Bool) -> [Term] {

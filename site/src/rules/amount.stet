@@ -42,6 +42,14 @@ pub type Amount =
 
 pub fn Amount.is_definite(self) -> Bool { self is not (:unstated | :vague) }
 
+pub fn Amount.number(self) -> Number? {
+  match self {
+    :measured(asked) => asked.number
+    :packed(number, _) | :bare(number) | :packages(number) => number
+    :unstated | :vague => none
+  }
+}
+
 pub fn Amount.container(self) -> Container? {
   if self is :packed(_, container) { container } else { none }
 }

@@ -67,6 +67,28 @@ pub fn may_leave_some(line: Line, request: Request, catalog: Catalog) -> Bool {
   }
 }
 
+// Whether "not 6" could be said of a line. It may quote one of the amounts, or what they come to.
+pub fn has_amount(line: Line, quoted: Amount) -> Bool {
+  claim if line.wants is [want] and want.amount is :bare(number) and quoted is :bare(said) {
+    result == (number == said)
+  }
+
+  line.wants.any(it => could_be_quoted(it.amount, quoted))
+    or (line.wants.size > 1 and line.wants.sum(it => it.amount.number() else 0) == quoted.number())
+}
+
+fn could_be_quoted(amount: Amount, quoted: Amount) -> Bool {
+  match (amount, quoted) {
+    (:measured(asked), :measured(said)) =>
+      asked.unit.dimension == said.unit.dimension and asked.size() == said.size()
+    // A dozen eggs are 12.
+    (:measured(measure), :bare(number)) | (:bare(number), :measured(measure))
+      if measure.unit.dimension == :count and measure.size() == number => true
+    (_, :measured(_)) | (:measured(_), :packed(_, _)) => false
+    else => quoted.is_definite() and amount.number() == quoted.number()
+  }
+}
+
 // After "two pounds", "make that three" means three pounds.
 pub fn amount_in_context(line: Line, request: Request) -> Amount {
   :bare(number) = request.amount else return request.amount

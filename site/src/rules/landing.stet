@@ -1,8 +1,8 @@
 // Which line a request may change, and which it has to. This is only for proofs. It uses none of
 // the helpers in targets.stet, so that a slip in one of those can't hide. It does share
-// `may_leave_some`, which is only tested.
+// `may_leave_some` and `has_amount`, which are mostly only tested.
 import ./amount { Amount }
-import ./corrections { may_leave_some }
+import ./corrections { has_amount, may_leave_some }
 import ./line { Item, Line }
 import ./matching { Match }
 import ./names { Name }
@@ -25,6 +25,7 @@ pub spec fn ranks_every_line(recent: [Size], topic: Size?, size: Int) -> Bool {
 pub spec fn may_land_on(context: Context, request: Request, item: Item?, at: Int) -> Bool {
   fits(context, request, item, at)
     and is_about_all_of(context, request, at)
+    and not quotes_another(context, request, at)
     and every name in request.purposes {
       is_not_for_another(context, item_called(context, name, request), at)
     }
@@ -32,6 +33,14 @@ pub spec fn may_land_on(context: Context, request: Request, item: Item?, at: Int
 
 pub spec fn is_about_all_of(context: Context, request: Request, at: Int) -> Bool {
   context.lines.get(at) is some(line) and not may_leave_some(line, request, context.catalog)
+}
+
+// The amount that's said to be replaced is another line's, and isn't this one's.
+pub spec fn quotes_another(context: Context, request: Request, at: Int) -> Bool {
+  quoted = request.old_amount else return false
+  context.lines.get(at) is some(line)
+    and not has_amount(line, quoted)
+    and any other in context.lines { has_amount(other, quoted) }
 }
 
 pub spec fn fits(context: Context, request: Request, item: Item?, at: Int) -> Bool {
@@ -53,6 +62,7 @@ pub spec fn fits(context: Context, request: Request, item: Item?, at: Int) -> Bo
 // A correction that's this plain is applied, and isn't put in doubt.
 pub spec fn must_land_on(context: Context, request: Request, item: Item?, at: Int) -> Bool {
   if not request.purposes.is_empty() or not is_about_all_of(context, request, at) { return false }
+  if quotes_another(context, request, at) { return false }
   match (request.intent, item) {
     (:swap(former), some(_)) => is_only_match(context, item_called(context, former, request), at)
     (:change | :redo | :more | :cancel, some(named)) => is_only_match(context, named, at)

@@ -22,7 +22,7 @@ test "a correction is asked about just if its old amount is another item's and n
   said = one_of(
     "I meant # not O|#, not O|change it from O to #|make that # instead of O|change the O to #"
       + "|# rather than O|make it # (not O)|swap the O for #|change it to # from O"
-      + "|I meant #. Not O|not O, make it #|actually, from O to #",
+      + "|I meant #. Not O|not O, make it #|actually, from O to #|replace O with #|the O should be #",
     choices[1],
   )
     .replace("#", "9{unit}")
@@ -40,4 +40,22 @@ test "a correction is asked about just if its old amount is another item's and n
   expect offered(texts).has("The strawberries")
   expect offered(texts).has("The beef") == (quoted == beef)
   expect offered(texts).has("The spaghetti") == (quoted == pasta)
+}
+
+test "an old amount may be given another way, or be the sum of several" {
+  (order, said) = each(
+    ("a dozen eggs", "18 not 12"),
+    ("12 eggs", "I meant 18, not a dozen"),
+    ("2 lb onions", "make it 5 not 2"),
+    ("1 lb onions", "change it from 16 oz to 2 lb"),
+    ("4 lemons, 2 more", "10 not 6"),
+    ("6 lemons", "change it from 6 to 0"),
+  )
+  expect outcome("{order}, 3 apples | {said}") == "{outcome("{order}, 3 apples")}, ?"
+}
+
+test "a correction goes ahead if it names its item, or if its other number isn't an old amount" {
+  expect outcome("6 lemons, 3 limes | change the limes from 6 to 10") == "6 Lemons, 10 Limes"
+  expect outcome("6 lemons, 3 limes | make it 10 for the 6 kids") == "6 Lemons, 10 Limes"
+  expect outcome("6 lemons, 3 limes | bump it to 6 for 4 people") == "6 Lemons, 6 Limes"
 }

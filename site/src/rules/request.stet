@@ -59,6 +59,8 @@ pub data Request {
   presumes_item: Bool = false,
   // What it's said to be "for", if it changes an amount and names no item otherwise.
   purposes: List<Name> = [],
+  // The amount that it says it replaces, if it names no item.
+  old_amount: Amount? = none,
   // It would take an item off or give it an amount, but has its own "if" or "unless".
   is_conditional: Bool = false,
   // It follows "if they're out" or the like, so it mustn't put anything on the list by itself.

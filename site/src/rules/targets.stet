@@ -1,7 +1,7 @@
 // Works out which line of an order some words are about. Where a person could take them in two
 // ways, this doesn't choose.
 import ./amount { Amount }
-import ./corrections { may_leave_some }
+import ./corrections { has_amount, may_leave_some }
 import ./landing
 import ./line { Item, Line }
 import ./matching { Catalog }
@@ -32,6 +32,7 @@ pub fn Context.new(lines: [Line], recent: [Size], topic: Size?, catalog: read Ca
 }
 
 // "Make it 3 lb for the spaghetti" may be about the spaghetti, or about the beef that goes with it.
+// Nor is "10 not 6" plainly about the last item, if it's another that was 6.
 pub fn Context.target_of(self, request: Request, item: Item?) -> Target {
   claim if result is :line(at) { landing.may_land_on(self, request, item, at) }
   claim if result == :nothing { landing.is_about_nothing(self, request, item) }
@@ -49,7 +50,9 @@ pub fn Context.target_of(self, request: Request, item: Item?) -> Target {
   }
 
   named = request.purposes.flat_map(name => @lines_called(name, request.quote))
-  others = @recent.filter(at => named.has(at) and not lines.has(at))
+  quoted = @recent.filter(at => request.old_amount is some(amount) and has_amount(@lines[at], amount))
+  is_misquoted = not lines.any(at => quoted.has(at))
+  others = @recent.filter(at => (named.has(at) or (is_misquoted and quoted.has(at))) and not lines.has(at))
   prove every other in named { @recent.has(other) }
 
   prove every name in request.purposes {
