@@ -1,6 +1,6 @@
 // "Eggs x2" may be two eggs or two cartons.
 import ./customer { Packages }
-import ./helpers { id_of, open_for, outcome, outcome_for, saying }
+import ./helpers { Few, id_of, one_of, open_for, outcome, outcome_for, saying, shop }
 
 test "'x2' of something that's packed but counted by the piece asks how many packages" {
   var customer = saying("eggs x2, milk x2, limes x3")
@@ -11,4 +11,22 @@ test "'x2' of something that's packed but counted by the piece asks how many pac
   eggs = Packages { product: id_of("Large eggs"), count: 2 }
   customer.decide(open_for(customer)[0].quote, :packages(eggs))
   expect outcome_for(customer) == "2 Large eggs, 2 Whole milk, 3 Limes"
+}
+
+test "a multiple is bought unasked only if pieces and packages can't be confused" (
+  count: Few,
+  choice: u8,
+) {
+  said = one_of("_ xN|_ x N|_ ×N|_ Nx|Nx _|N x _|xN _|_ (xN)|get _ xN please", choice)
+    .replace("N", "{count}")
+  for product in shop.products {
+    plain = outcome("{count} {product.name}")
+    is_unclear = count > 1 and product.counting == :pieces and product.size.label() != "1 ct"
+    var customer = saying(said.replace("_", product.name))
+    expect outcome_for(customer) == (if is_unclear { "?" } else { plain })
+    if not is_unclear { continue }
+
+    customer.decide(open_for(customer)[0].quote, :packages(Packages { product: product.id, count }))
+    expect outcome_for(customer) == "{count} {product.name}"
+  }
 }
