@@ -169,6 +169,7 @@ fn is_complete(so_far: [Term], next: Term) -> Bool {
 fn begins_next_item(amount: Term, so_far: [Term], ahead: [Term]) -> Bool {
   if so_far.any(it => it.kind is :cue(:swap | :instead_of | :remark | :fallback)) { return false }
   if not so_far.any(it => it.is_word()) { return false }
+  if so_far.last()?.text == "x" and ahead.first()?.kind == :cue(:instead_of) { return false }
   before_aside(before_condition(ahead)).any(it => it.is_word())
     or (amount.is_firm_amount() and so_far.any(it => it.is_firm_amount()))
 }

@@ -57,6 +57,10 @@ fn read_parts(id: Int, message: Str, sender: Str, catalog: Catalog) -> List<Part
     follows_change =
       phrase.link != :new_sentence and parts.last()?.request.intent is some(:change | :redo | :more)
     var next = read_phrase(phrase.terms, quote, follows_change)
+    if next.amount is :times(number) and is_plain_multiple(next, catalog) {
+      next.amount = :bare(number)
+    }
+
     if is_signature(next, phrase.terms, sender) { next.intent = :chat }
     if parts.last() is some(previous) {
       next.intent = intent_after(previous.phrase, previous.request, phrase, next)
@@ -94,6 +98,13 @@ fn read_parts(id: Int, message: Str, sender: Str, catalog: Catalog) -> List<Part
   add_purposes(edit parts, message)
   add_old_amounts(edit parts, message)
   parts
+}
+
+// "Limes x3" and "milk x2" are like any other number, even if a substitute is chosen later.
+fn is_plain_multiple(request: Request, catalog: Catalog) -> Bool {
+  name = request.name else return false
+  products = catalog.find(name).candidates().filter_map(id => catalog.product(id))
+  not products.is_empty() and not products.any(it => it.packs_pieces())
 }
 
 // Only some of the words that cancel do so in themselves. The rest are also found in "off to work",

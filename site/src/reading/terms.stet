@@ -68,7 +68,18 @@ pub fn read_terms(message: Str, catalog: Catalog) -> List<Term> {
     at += size
   }
 
+  mark_multiples(edit terms)
   terms
+}
+
+// The "x" of "x2" or "2x" is a filler, so the number itself has to say that it was there.
+fn mark_multiples(edit terms: List<Term>) {
+  for at in 0..terms.size {
+    is_beside_x = terms[..at].last()?.text == "x" or terms.get(at + 1)?.text == "x"
+    if is_beside_x and terms[at].kind is :amount(:bare(number), container) {
+      terms[at].kind = :amount(:times(number), container)
+    }
+  }
 }
 
 // Blanks out the store's own names, so that "pound cake" isn't read as a pound of cake.

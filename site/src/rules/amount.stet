@@ -36,6 +36,7 @@ pub type Amount =
   | measured(Measure)          // "two pounds"
   | packed(Number, Container)  // "two cans"
   | bare(Number)               // "two"
+  | times(Number)              // "x2", which may be pieces or packages.
   | packages(Number)           // Of whatever the store sells. Only the shopper speaks of these.
   | unstated                   // "some", or nothing at all
   | vague                      // "a few", or a number that can't be right
@@ -45,9 +46,13 @@ pub fn Amount.is_definite(self) -> Bool { self is not (:unstated | :vague) }
 pub fn Amount.number(self) -> Number? {
   match self {
     :measured(asked) => asked.number
-    :packed(number, _) | :bare(number) | :packages(number) => number
+    :packed(number, _) | :bare(number) | :times(number) | :packages(number) => number
     :unstated | :vague => none
   }
+}
+
+pub fn Amount.without_times(self) -> Amount {
+  if self is :times(number) { :bare(number) } else { self }
 }
 
 pub fn Amount.container(self) -> Container? {
@@ -60,6 +65,7 @@ pub fn Amount.label(self) -> Text {
     :packed(number, container) if number > one => "{number_label(number)} {container.plural}"
     :packed(number, container) => "{number_label(number)} {container.name}"
     :bare(number) => number_label(number)
+    :times(number) => "×{number_label(number)}"
     :packages(number) =>
       "{number_label(number)} {if number > one { "packages" } else { "package" }}"
     :unstated => "some"

@@ -8,9 +8,9 @@ import ./request { Request }
 // A bare number may take on a unit, or be left unclear and asked about, but is never another
 // number.
 pub spec fn is_reading_of(amount: Amount, said: Amount) -> Bool {
-  :bare(number) = said else return amount == said
+  (:bare(number) | :times(number)) = said else return amount == said
   match amount {
-    :bare(kept) | :packed(kept, _) => kept == number
+    :bare(kept) | :times(kept) | :packed(kept, _) => kept == number
     :measured(kept) => kept.number == number
     else => amount == :vague
   }
@@ -60,7 +60,8 @@ pub fn may_leave_some(line: Line, request: Request, catalog: Catalog) -> Bool {
   match request.extent {
     :whole => false
     :part | :several => true
-    :amount(amount) => not (line.wants is [want] and want.amount == amount)
+    :amount(amount) =>
+      not (line.wants is [want] and want.amount.without_times() == amount.without_times())
     :kind(name) => not name.is_within(line.item.name) and not catalog.has_spelling(name.spelling())
     :last_amount => line.wants.size + line.proposals.size > 1 and not line.is_canceled
     :last_words => line.history.size > 1
@@ -91,7 +92,12 @@ fn could_be_quoted(amount: Amount, quoted: Amount) -> Bool {
 
 // After "two pounds", "make that three" means three pounds.
 pub fn amount_in_context(line: Line, request: Request) -> Amount {
-  :bare(number) = request.amount else return request.amount
+  // "Onions x2" takes no unit, but "make that x2" does.
+  if request.amount is :times(_) and request.name is not none { return request.amount }
+  :bare(number) = request.amount.without_times() else return request.amount
+
+  // After "eggs x2", another number is no clearer.
+  if line.latest_amount() is :times(_) and not request.is_amount_first { return :times(number) }
 
   // A lone "6" is more likely the reply to "how many?" than six pounds.
   is_reply = request.intent == :want and request.name is none and line.latest().change != :keep

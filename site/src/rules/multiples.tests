@@ -1,6 +1,8 @@
 // "Eggs x2" may be two eggs or two cartons.
 import ./customer { Packages }
-import ./helpers { Few, id_of, one_of, open_for, outcome, outcome_for, saying, shop }
+import ./helpers {
+  Few, answering, asked, id_of, one_of, open_for, outcome, outcome_for, saying, shop,
+}
 
 test "'x2' of something that's packed but counted by the piece asks how many packages" {
   var customer = saying("eggs x2, milk x2, limes x3")
@@ -29,4 +31,25 @@ test "a multiple is bought unasked only if pieces and packages can't be confused
     customer.decide(open_for(customer)[0].quote, :packages(Packages { product: product.id, count }))
     expect outcome_for(customer) == "{count} {product.name}"
   }
+}
+
+test "the question says what's unclear" {
+  expect asked("eggs x2")
+    == "You asked for large eggs ×2, which could be pieces or packages. How many 12 ct cartons of large eggs should I get?"
+}
+
+test "a multiple stays unclear through corrections, until there's a plain amount" {
+  expect outcome("a dozen eggs | actually eggs x2") == "?"
+  expect outcome("3 limes | eggs x2 instead of limes") == "?"
+  expect outcome("eggs x2 | make that 3") == "?"
+  expect outcome_for(answering("eggs x2 | 2", "The eggs")) == "?"
+  expect outcome_for(answering("bagles x2", "Plain bagels")) == "?"
+  expect outcome("eggs x2 | make that 2 dozen") == "2 Large eggs"
+  expect outcome("eggs x2 | actually 18 eggs") == "2 Large eggs"
+  expect outcome("eggs x2 | skip the eggs x2") == ""
+}
+
+test "any other multiple is corrected as a plain number is" {
+  expect outcome("1 gal milk | actually milk x2") == "4 Whole milk"
+  expect outcome("limes x3, milk x2 | make that x4") == "3 Limes, 4 Whole milk"
 }

@@ -23,6 +23,9 @@ pub data Product is Json {
 
 pub fn Product.is_sold_singly(self) -> Bool { @size == Measure { number: one, unit: :piece } }
 
+// "Eggs x2" may be two eggs or two cartons.
+pub fn Product.packs_pieces(self) -> Bool { @counting == :pieces and not @is_sold_singly() }
+
 // A case may hold cans, and a spreadsheet needn't say what a product comes in.
 pub fn Product.may_come_in_cans(self) -> Bool {
   match @container {

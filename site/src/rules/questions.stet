@@ -202,7 +202,9 @@ fn how_much(entry: Entry, product: Product, want: Want) -> Question {
     some(container) => "How many {product.size.label()} {container.plural} of {name}"
   }
 
-  text = if want.amount.is_definite() {
+  text = if want.amount is :times(_) {
+    "You asked for {name} {want.amount.label()}, which could be pieces or packages. {how_many} should I get?"
+  } else if want.amount.is_definite() {
     "You asked for {want.amount.label()}, but the store doesn't sell {name} that way. {how_many} should I get?"
   } else {
     "{how_many} would you like?"

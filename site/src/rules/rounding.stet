@@ -46,7 +46,8 @@ pub fn need(product: Product, asked: Amount) -> i128? {
 
   match asked {
     :measured(wanted) => measured(product, wanted)
-    :bare(number) => counted(product, number, product.counting)
+    :times(number) if number > one and product.packs_pieces() => none
+    :bare(number) | :times(number) => counted(product, number, product.counting)
     :packed(number, container) => counted(product, number, try meaning(product, container))
     :packages(number) => counted(product, number, :packages)
     :unstated | :vague => none
@@ -138,5 +139,18 @@ pub proof fn a_count_is_never_short(product: Product, number: Number) {
     bought is some(count) and (count - 1) * one < number <= count * one
   } else {
     bought == packages_for(product, [:measured(Measure { number, unit: :piece })])
+  }
+}
+
+// "X2" is bought only if it comes to that many packages, and is otherwise left for the shopper.
+pub proof fn a_multiple_is_never_short(product: Product, number: Number) {
+  require number > one
+
+  spec bought = packages_for(product, [:times(number)])
+  spec is_one_piece = product.size.number == one and product.size.unit == :piece
+  claim if product.counting == :pieces and not is_one_piece {
+    bought is none
+  } else {
+    bought is some(count) and (count - 1) * one < number <= count * one
   }
 }
