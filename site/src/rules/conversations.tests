@@ -389,3 +389,7 @@ test "an item that's added from a question joins the one on the list" {
   customer.messages.push(Message { id: 9, text: "make the limes 4" })
   expect outcome_for(customer) == "4 Limes"
 }
+
+test "an unknown item is asked about, though it follows what it's for" {
+  expect asked("For the party 3 mangoes") == asked("3 mangoes")
+}
