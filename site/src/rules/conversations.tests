@@ -393,3 +393,20 @@ test "an item that's added from a question joins the one on the list" {
 test "an unknown item is asked about, though it follows what it's for" {
   expect asked("For the party 3 mangoes") == asked("3 mangoes")
 }
+
+test "an item counts the same with or without a comma after its purpose" (
+  manner: Manner,
+  choices: [u8; 4],
+) {
+  before = one_of("|2 lemons |2 lemons, ", choices[0])
+  purpose = one_of(
+    "for the party|for Sam|for tonight|for me|for the 2 kids|to make salsa|from the deli",
+    choices[1],
+  )
+  amount = one_of("3 _|three ripe _|a couple of _|some _|2x _|2 lb _|a few _", choices[2])
+  item = amount.replace("_", one_of("mangoes|limes|dragon fruit", choices[3]))
+
+  (run_on, set_off) = ("{before}{purpose} {item}", "{before}{purpose}, {item}")
+  expect outcome(manner.around(run_on)) == outcome(manner.around(set_off))
+  expect asked(manner.around(run_on)) == asked(manner.around(set_off))
+}
