@@ -1,4 +1,5 @@
 // Splits a message into phrases, each of which is about one item at most.
+import ../rules/names { Name, stem }
 import ./terms { Term, has_condition, has_content, has_cue, refers_back }
 
 // How a phrase follows the one before it.
@@ -124,12 +125,31 @@ fn begins_phrase(term: Term, so_far: [Term], ahead: [Term]) -> Bool {
       has_content(before_aside(ahead)) and (is_in_aside or is_complete(so_far, term))
     :amount(_, _) if awaits_amount(so_far) => false
     :amount(:measured(_) | :packed(_, _), _) if is_in_aside => true
-    :amount(_, _) if is_in_aside =>
-      term.text is not ("a" | "an") and ahead.first()?.kind == :word(true)
+    :amount(_, _) if is_in_aside => (term.text is not ("a" | "an")
+        and ahead.first()?.kind == :word(true))
+      or follows_purpose(term, so_far, ahead)
     :amount(_, _) => begins_next_item(term, so_far, ahead)
     else => false
   }
 }
+
+// An item begins in "for the party 3 mangoes", but not in "for my 3 kids" or "for Friday 5 pm".
+fn follows_purpose(amount: Term, so_far: [Term], ahead: [Term]) -> Bool {
+  opening = so_far.last_where(it => it.is_cue(:aside)) else return false
+  last = so_far[so_far.size - 1]
+  next = ahead.first_where(it => it.text is not ("of" | "x")) else return false
+  opening.text is "for" | "to make" | "to go with" | "from" | "in the"
+    and (last.is_word() or last.text is "me" | "us" | "them" | "today" | "this week")
+    and last.text is not ("baking" | "cooking" | "feeding" | "serving")
+    and (amount.text is not ("a" | "an") or not has_content(before_aside(so_far)))
+    and next.is_word()
+    and not counted_otherwise.stems.has(stem(next.text))
+}
+
+const counted_otherwise = Name(
+  "am pm oclock minutes hours days nights weeks months years people persons guests adults kids"
+    + " children servings times dollars bucks"
+)
 
 // Says whether a cancellation begins here, if it's next to a condition. One does in "if they're
 // hard skip them" and in "4 limes skip if hard", but not in "if the limes don't look good".

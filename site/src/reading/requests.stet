@@ -268,8 +268,11 @@ fn read_without_item(all: [Term], quote: Quote) -> Request {
     return Request { quote, intent: :cancel }
   }
 
-  // "For breakfast bagels" may be an order that's missing its comma.
-  if all.last()?.kind == :word(true) { return read_remark(all, quote) }
+  // "For breakfast bagels" and "for the party mangoes x3" may be orders that are missing a comma.
+  if all.last()?.kind is some(:word(true) | :amount(:times(_), _)) {
+    return read_remark(all, quote)
+  }
+
   if has_content(all) or has_cue(all, :remark) and not has_cue(all, :cancel) {
     return Request { quote, intent: :note }
   }

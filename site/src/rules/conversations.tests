@@ -392,6 +392,8 @@ test "an item that's added from a question joins the one on the list" {
 
 test "an unknown item is asked about, though it follows what it's for" {
   expect asked("For the party 3 mangoes") == asked("3 mangoes")
+  expect asked("For the party a mango") == asked("a mango")
+  expect outcome("For the party mangoes x3") == "?"
 }
 
 test "an item counts the same with or without a comma after its purpose" (
@@ -409,4 +411,17 @@ test "an item counts the same with or without a comma after its purpose" (
   (run_on, set_off) = ("{before}{purpose} {item}", "{before}{purpose}, {item}")
   expect outcome(manner.around(run_on)) == outcome(manner.around(set_off))
   expect asked(manner.around(run_on)) == asked(manner.around(set_off))
+}
+
+test "a number in a purpose isn't an item" {
+  purpose = each(
+    "for my 3 boys",
+    "for 4 people",
+    "for the next 2 weeks",
+    "for Friday 5 pm",
+    "for baking 2 pies",
+    "for the party at 5 sharp",
+    "for the party a week from now",
+  )
+  expect outcome("3 limes{each(" ", ", ")}{purpose}") == "3 Limes"
 }
