@@ -65,6 +65,11 @@ pub fn Line.latest(self) -> Mention { @history[@history.size - 1] }
 
 pub fn Line.latest_amount(self) -> Amount { @wants.last()?.amount else :unstated }
 
+// Whether these words have a condition that hasn't been settled.
+pub fn Line.is_waiting_on(self, quote: Quote) -> Bool {
+  @condition?.quote == quote or @proposals.any(it => it.said.quote == quote)
+}
+
 pub fn Line.amount_label(self) -> Text { @wants.map(it => it.amount.label()).join(" + ") }
 
 pub fn Line.revise(edit self, change: Change, quote: Quote, full_words: Text? = none) {

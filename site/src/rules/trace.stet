@@ -22,8 +22,8 @@ pub fn fate_of(mention: Mention, entry: Entry) -> Fate {
     return :superseded
   }
 
-  is_waiting = entry.line.condition?.quote == mention.quote
-    or entry.lines().any(line => line.proposals.any(it => it.said.quote == mention.quote))
+  is_waiting = entry.line.is_waiting_on(mention.quote)
+    or entry.twins.any(it => it.is_waiting_on(mention.quote))
   if entry.outcome is not :buy(_) or is_waiting { return :unclear }
 
   if is_first { :stands } else { :correction }
