@@ -1,7 +1,7 @@
 // What the shopper decides about one item mustn't change how the customer's other words are taken.
 import ./bag { bag_of }
 import ./customer { Customer, Message }
-import ./helpers { Few, catalog, id_of, one_of, outcome, outcome_for, saying }
+import ./helpers { Few, answering, catalog, id_of, one_of, outcome, outcome_for, saying }
 import ./questions { leave_off }
 
 // Chooses another product for the item that's now bought as `former`.
@@ -97,4 +97,11 @@ test "whatever was or will be said, leaving an item off changes no other" (
   }
 
   expect bought_besides(chosen, label) == bought_besides(plain, label)
+}
+
+test "an old answer doesn't bring back an item that has been swapped" {
+  var customer = answering("3 lemons, 2 limes | thanks | make it 4 for the lemons", "The lemons")
+  expect outcome_for(customer) == "4 Lemons, 2 Limes"
+  customer.reword(1, "limes instead of lemons")
+  expect outcome_for(customer) == "5 Limes, ?"
 }
