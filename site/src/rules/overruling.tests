@@ -1,7 +1,7 @@
 // What the shopper decides about one item mustn't change how the customer's other words are taken.
 import ./bag { bag_of }
 import ./customer { Customer, Message }
-import ./helpers { Few, answering, catalog, id_of, one_of, outcome, outcome_for, saying }
+import ./helpers { Few, answering, catalog, id_of, one_of, open_for, outcome, outcome_for, saying }
 import ./questions { leave_off }
 
 // Chooses another product for the item that's now bought as `former`.
@@ -104,4 +104,40 @@ test "an old answer doesn't bring back an item that has been swapped" {
   expect outcome_for(customer) == "4 Lemons, 2 Limes"
   customer.reword(1, "limes instead of lemons")
   expect outcome_for(customer) == "5 Limes, ?"
+}
+
+test "once an amount has moved, no answer brings its row back, and each that's offered counts" {
+  said = each(
+    "make it 4 for the lemons",
+    "another 2 for the lemons",
+    "I meant 8 not 3",
+    "double that",
+    "skip the citrus",
+    "cancel my order",
+    "peaches instead if possible",
+    "skip the lemons if they're hard",
+  )
+  swap = each("limes instead of lemons", "swap the lemons for 4 limes")
+  before = saying("3 lemons, 2 limes | thanks | {said}")
+  fresh = saying("3 lemons, 2 limes | {swap} | {said}")
+  lemons = bag_of(before, catalog, []).order.lines[0].first_quote()
+
+  for choice in open_for(before).flat_map(it => it.choices) {
+    var customer = copy before
+    for quote in choice.quotes { customer.decide(quote, choice.decision) }
+    customer.reword(1, swap)
+    expect not outcome_for(customer).contains("Lemons")
+    if choice.decision is :placement(placement)
+        and (placement.line() == lemons or placement is :cancels_each(_)) {
+      expect outcome_for(customer) == outcome_for(fresh) and not open_for(customer).is_empty()
+    }
+  }
+
+  for question in open_for(fresh) {
+    for choice in question.choices {
+      var customer = copy fresh
+      for quote in choice.quotes { customer.decide(quote, choice.decision) }
+      expect not open_for(customer).has(question)
+    }
+  }
 }
