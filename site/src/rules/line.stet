@@ -46,6 +46,8 @@ pub data Line {
   wants: List<Want>,
   is_canceled: Bool = false,
   is_left_off: Bool = false,
+  // Its amounts have gone to another line, and the customer hasn't asked for it again.
+  has_moved: Bool = false,
   // Whether the latest amount spoke of packages.
   is_in_packages: Bool = false,
   condition: Mention? = none,
@@ -89,6 +91,7 @@ pub fn Line.revise(edit self, change: Change, quote: Quote, full_words: Text? = 
   if change is :set(_) { @proposals.clear() }
   @is_canceled = change == :cancel
   @is_left_off = false
+  @has_moved = @has_moved and @is_canceled
   @history.push(Mention { quote, change, label: @item.name.label, full_words })
 }
 
@@ -107,10 +110,11 @@ pub fn Line.absorb(edit self, other: Line) {
 
 // Shows a line that has been absorbed as what it was before, and as taken off by its latest words.
 pub fn Line.give_up(edit self, former: Item) {
-  claim @is_canceled
+  claim @is_canceled and @has_moved
 
   @item = former
   @is_canceled = true
+  @has_moved = true
   @condition = none
   @proposals.clear()
   @history[@history.size - 1].change = :cancel

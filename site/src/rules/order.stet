@@ -123,7 +123,7 @@ spec fn is_placed(order: Order, request: Request, answer: Answer) -> Bool {
 }
 
 spec fn has_line(order: Order, first: Quote) -> Bool {
-  any line in order.lines { line.history[0].quote == first }
+  any line in order.lines { line.history[0].quote == first and not line.has_moved }
 }
 
 spec fn is_left_off(line: Line, answer: Answer) -> Bool {
@@ -233,6 +233,7 @@ fn Order.join_topic(edit self, former: [Item]) {
       and @topic is some(to)
       and stand_for_one_item(old @lines[to], old @lines[from])
       and @lines[from].is_canceled
+      and @lines[from].has_moved
       and @lines[from].wants == old @lines[from].wants
       and not @lines[to].is_canceled
       and @lines[to].item == old @lines[to].item
@@ -255,7 +256,8 @@ fn Order.join_topic(edit self, former: [Item]) {
   @recent = [to] + @recent.filter(it => it != to)
 }
 
-// An answer goes with its line, whose message may have been reworded or deleted since.
+// An answer goes with its line, whose message may have been reworded or deleted since, or whose
+// amount may now move to another line before these words come.
 fn Order.is_current(self, placement: Placement, request: Request) -> Bool {
   // The condition may have been in a message of its own.
   if placement is :keeps(_) and not request.is_conditional { return false }
@@ -463,7 +465,7 @@ fn Order.interpret(edit self, request: Request, item: Item?, catalog: Catalog) {
 }
 
 fn Order.line_begun_by(self, quote: Quote) -> Size? {
-  @lines.find_where(it => it.first_quote() == quote)
+  @lines.find_where(it => it.first_quote() == quote and not it.has_moved)
 }
 
 fn item_of(request: Request, answer: Answer, catalog: Catalog) -> Item? {
@@ -491,6 +493,7 @@ fn Order.target_of(self, request: Request, item: Item?, catalog: Catalog) -> Tar
   is_spare = request.is_second_choice and request.changes_amount()
   match target {
     :line(at) if is_swap or renames(@lines[at].item, named, request) => :unsure([at])
+    :line(at) if @lines[at].has_moved and not request.is_plain() => :unsure([at])
     :line(at) if is_spare and @lines[at].is_canceled => :unsure([at])
     :new_line if is_swap or is_spare => :unsure([])
     else => target
@@ -595,7 +598,9 @@ fn Order.apply(edit self, request: Request, item: Item?, target: Target) {
       @lines.push(Line { ..Line(named, request.amount), is_in_packages: request.is_in_packages })
       @topic = @lines.size - 1
     }
-    (:unsure(lines), _) => @doubts.push(Doubt { request, lines })
+    // An answer that chose a line which has moved would count for nothing.
+    (:unsure(lines), _) =>
+      @doubts.push(Doubt { request, lines: lines.filter(it => not @lines[it].has_moved) })
     else => @notes.push(request.quote)
   }
 

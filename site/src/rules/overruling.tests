@@ -116,6 +116,7 @@ test "once an amount has moved, no answer brings its row back, and each that's o
     "cancel my order",
     "peaches instead if possible",
     "skip the lemons if they're hard",
+    "make the lemons 5 if they're cheap",
   )
   swap = each("limes instead of lemons", "swap the lemons for 4 limes")
   before = saying("3 lemons, 2 limes | thanks | {said}")
@@ -129,7 +130,10 @@ test "once an amount has moved, no answer brings its row back, and each that's o
     expect not outcome_for(customer).contains("Lemons")
     if choice.decision is :placement(placement)
         and (placement.line() == lemons or placement is :cancels_each(_)) {
-      expect outcome_for(customer) == outcome_for(fresh) and not open_for(customer).is_empty()
+      expect outcome_for(customer) == outcome_for(fresh)
+
+      // No other item is 3 after the swap, so that correction is no longer in doubt.
+      expect open_for(customer).is_empty() == (said == "I meant 8 not 3")
     }
   }
 
@@ -140,4 +144,18 @@ test "once an amount has moved, no answer brings its row back, and each that's o
       expect not open_for(customer).has(question)
     }
   }
+}
+
+test "an answer still counts if the amount moves only after its words" {
+  texts = "3 lemons, 2 limes | make it 4 for the lemons | limes instead of lemons"
+  expect outcome_for(answering(texts, "The lemons")) == "6 Limes"
+
+  skipped = "3 lemons | skip them if they're hard | 2 limes | limes instead of lemons"
+  expect outcome_for(answering(skipped, "Keep the limes")) == "5 Limes"
+}
+
+test "an item that the customer orders again can be chosen again" {
+  texts =
+    "3 lemons | 2 limes | limes instead of lemons | 1 lemon, 1 peach | make it 4 for the lemons"
+  expect outcome_for(answering(texts, "The lemons")) == "4 Lemons, 5 Limes, 1 Peaches"
 }

@@ -113,7 +113,7 @@ pub fn questions_for(bag: Bag, catalog: Catalog, sold_out: [Int]) -> List<Questi
   }
 
   for line in bag.order.lines {
-    if line.condition is some(said) { questions.push(keep_or_take_off(line, said)) }
+    if line.condition is some(said) { questions.push(keep_or_take_off(line, said, bag)) }
     if not line.is_canceled {
       questions += line.proposals.map(it => apply_or_keep(line, it))
     }
@@ -260,8 +260,11 @@ fn in_all_or_on_top(entry: Entry, want: Want, repeat: Repeat) -> Question {
 }
 
 // The item is taken off as of its latest words, or else those would bring it back.
-fn keep_or_take_off(line: Line, said: Mention) -> Question {
+fn keep_or_take_off(line: Line, said: Mention, bag: Bag) -> Question {
   (name, quote) = (line.item.name.label, said.quote)
+
+  // The words may have been said of a line whose amount has moved to this one since.
+  said_of = bag.order.lines.first_where(it => it.has_moved and it.history.has(said)) else line
   Question {
     quote,
     text: "You said “{said.words()}”. Should I still get the {name}?",
@@ -275,7 +278,7 @@ fn keep_or_take_off(line: Line, said: Mention) -> Question {
       Choice {
         label: "Keep the {name}",
         quotes: [quote],
-        decision: :placement(:keeps(line.first_quote())),
+        decision: :placement(:keeps(said_of.first_quote())),
       },
     ],
   }
