@@ -90,3 +90,28 @@ test "an item that's only waiting for an answer isn't to be taken out of the car
   expect tab.texts(css(".stray")) == []
   expect tab.is_visible("1 question could still change this list.")
 }
+
+test "notes show beside their item, or else above the aisles" {
+  tab = after_message("6 bananas, not too ripe. 3 limes", "Messages")
+  add_message(tab, "My son is allergic to nuts")
+  add_message(tab, "for the party 3 mangoes")
+  go_to(tab, "Walk")
+  expect tab.texts(css(".stop:first-child q")) == ["6 bananas", "not too ripe"]
+  expect tab.texts(css(".stop:last-child q")) == ["3 limes"]
+  expect tab.texts(css(".notes h4")) == ["Cy"]
+  expect tab.texts(css(".notes q")) == ["My son is allergic to nuts", "for the party"]
+  expect tab.is_visible("1 question could still change this list.")
+
+  tab.click("Copy")
+  expect tab.copied() == """
+    Notes from Cy
+    - “My son is allergic to nuts”
+    - “for the party”
+
+    Produce
+    - Bananas: 6 loose
+      Cy 6: “6 bananas” (note: “not too ripe”)
+    - Limes: 3 loose
+      Cy 3: “3 limes”
+    """
+}
