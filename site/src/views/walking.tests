@@ -115,3 +115,23 @@ test "notes show beside their item, or else above the aisles" {
       Cy 3: “3 limes”
     """
 }
+
+test "a note is on the walk once, with its customer's name, whatever becomes of its item" {
+  (order, is_sold_out) = each(
+    ("3 limes, not too ripe", false),
+    ("3 limes, not too ripe", true),
+    ("3 limes. Not too ripe", false),
+    ("3 limes, not too ripe. Skip the limes", false),
+    ("a few limes, not too ripe", false),
+    ("3 mangoes, not too ripe", false),
+    ("not too ripe", false),
+  )
+  tab = after_message(order, "Walk")
+  if is_sold_out { tab.click("Limes: sold out") }
+  [shown] = tab.texts(css(".shares p, .notes section")).filter(it => it.contains("ot too ripe"))
+    else panic("the note isn't there once")
+  expect shown.contains("Cy")
+
+  tab.click("Copy")
+  expect tab.copied() is some(text) and text.count("ot too ripe") == 1 and text.contains("Cy")
+}
