@@ -4,6 +4,7 @@ import ./bag { Bag, Pick, bag_of, is_bought_or_held, is_filled, is_for, picks_of
 import ./customer { Customer, Decision, Message, has_decided, is_removed, is_reworded }
 import ./line { Line }
 import ./matching { Catalog }
+import ./notes { Note, notes_beside, notes_in, notices_of }
 import ./questions { Question, asks_about, questions_for }
 import ./request { Quote }
 import ./store { Store }
@@ -207,4 +208,26 @@ pub proof fn nothing_is_made_up(trip: Trip, pick: Pick) {
       }
     }
   }
+}
+
+spec fn is_shown(bag: Bag, quote: Quote, notes: [Note], stops: [Stop]) -> Bool {
+  (any notice in notices_of(notes) {
+    notice.name == bag.customer.name and notice.quotes.has(quote)
+  })
+    or any stop in stops {
+      any pick in stop.picks {
+        pick.name == bag.customer.name
+          and any note in notes_beside(notes, pick) { note.quote == quote }
+      }
+    }
+}
+
+// The harm to rule out is a note that the shopper never sees at the shelf. Each is above the aisles
+// or beside a share that's on the walk, and is under its customer's name either way.
+pub proof fn every_note_is_shown(bags: [Bag], store: Store, bag: Bag, quote: Quote) {
+  require bags.has(bag) and bag.order.notes.has(quote)
+
+  spec notes = bags.flat_map(it => notes_in(it))
+  spec stops = walk_of(picks_of(bags), store)
+  claim is_shown(bag, quote, notes, stops)
 }

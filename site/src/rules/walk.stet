@@ -1,5 +1,6 @@
 // The single list that the shopper walks through the store with.
 import ./bag { Pick }
+import ./notes { Note, Notice, notes_beside, notices_of }
 import ./product { Product }
 import ./store { Store }
 
@@ -125,13 +126,22 @@ pub proof fn headings_follow_the_route(picks: [Pick], store: Store) {
 }
 
 // The walk as plain text, to paste into a note or a chat.
-pub fn walk_text(stops: [Stop]) -> Text {
-  by_aisle(stops).map(aisle => "{aisle.name}\n{aisle.stops.map(stop_text).join("\n")}").join("\n\n")
+pub fn walk_text(stops: [Stop], notes: [Note]) -> Text {
+  aisles = by_aisle(stops).map(
+    aisle => "{aisle.name}\n{aisle.stops.map(it => stop_text(it, notes)).join("\n")}"
+  )
+  (notices_of(notes).map(notice_text) + aisles).join("\n\n")
 }
 
-fn stop_text(stop: Stop) -> Text {
-  shares = stop.picks.map(
-    pick => "\n  {pick.name} {pick.purchase.count}: {pick.history.map(it => "“{it.words()}”").join(" → ")}"
-  )
+fn notice_text(notice: Notice) -> Text {
+  "Notes from {notice.name}{notice.quotes.map(it => "\n- “{it.words}”").join("")}"
+}
+
+fn stop_text(stop: Stop, notes: [Note]) -> Text {
+  shares = stop.picks.map(pick => {
+    said = pick.history.map(it => "“{it.words()}”").join(" → ")
+    noted = notes_beside(notes, pick).map(it => " (note: “{it.quote.words}”)").join("")
+    "\n  {pick.name} {pick.purchase.count}: {said}{noted}"
+  })
   "- {stop.product.name}: {stop.product.packages_label(stop.total())}{shares.join("")}"
 }

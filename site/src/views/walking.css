@@ -12,6 +12,12 @@ ol, ul, li { margin: 0; padding: 0; list-style: none }
   background: color-mix(in srgb, var(--marker) 45%, transparent);
 }
 
+.notes { display: grid; gap: 0.75rem; padding: 0.8rem 1rem }
+.notes section { display: grid; grid-template-columns: auto minmax(0, 1fr); align-items: center; gap: 0.2rem 0.7rem; break-inside: avoid }
+.notes h4 { margin: 0; font-size: 0.95rem }
+.notes q { grid-column: 2 }
+.note { padding: 0.05em 0.35em; border-radius: 0.3em; background: color-mix(in srgb, var(--marker) 60%, transparent); box-decoration-break: clone }
+
 /* The aisles are drawn as stations on a line, which fills in as they're passed. */
 .aisle { --track: var(--input); position: relative; padding: 0 0 1.4rem 1.75rem }
 .passed { --track: var(--primary-text) }
@@ -51,4 +57,5 @@ h3 {
 
 @media print {
   h3 { padding-inline: 0; background: none; color: inherit }
+  .note { font-weight: 600 }
 }

@@ -1,6 +1,7 @@
 // The screen that the shopper carries through the store.
 import icons { Icon }
 import ../rules/checklist { Progress }
+import ../rules/notes { notes_beside, notices_of }
 import ../rules/walk { Aisle, Stop, by_aisle, walk_text }
 import ../state
 import ./clipboard
@@ -14,14 +15,14 @@ pub view Walk(on.questions) {
   live picked = state.stops.count(stop => is_picked(stop))
 
   <div class="screen">
+    if not state.stops.is_empty() or not state.notes.is_empty() { <Heading picked={@picked}/> }
+    <Notices/>
     if state.stops.is_empty() {
       <div class="empty panel">
         <Icon name={icons.footprints}/>
         <h2>"Nothing to pick up yet"</h2>
         <p>"Once there are messages, everything in them is listed here, aisle by aisle."</p>
       </div>
-    } else {
-      <Heading picked={@picked}/>
     }
     if state.question_count > 0 {
       <p class="pending">
@@ -53,7 +54,7 @@ view Heading(picked: Int) {
       <h2>"One walk for everyone"</h2>
       <p class="tally">"{picked} of {state.stops.size} in the cart"</p>
     </hgroup>
-    <button class="no-print" on.click={clipboard.copy_text(walk_text(state.stops))}>
+    <button class="no-print" on.click={clipboard.copy_text(walk_text(state.stops, state.notes))}>
       <Icon name={icons.copy_icon}/>"Copy"
     </button>
     <button class="no-print" on.click={Window.print()}><Icon name={icons.printer}/>"Print"</button>
@@ -64,6 +65,22 @@ view Heading(picked: Int) {
     value={picked}
     max={state.stops.size}
   ></progress>
+}
+
+view Notices() {
+  live notices = notices_of(state.notes)
+
+  if not @notices.is_empty() {
+    <aside class="notes panel" aria-label="Notes">
+      for notice in @notices {
+        <section>
+          <Initials id={notice.customer} is_small={true}/>
+          <h4>{notice.name}</h4>
+          for at, quote in notice.quotes key at { <q>{quote.words}</q> }
+        </section>
+      }
+    </aside>
+  }
 }
 
 view AisleStops(aisle: Aisle) {
@@ -95,6 +112,9 @@ view StopRow(stop: Stop) {
           <span>
             <span class="share">"{pick.purchase.count} for {pick.name}"</span>" "
             <Quotes history={pick.history}/>
+            for index, note in notes_beside(state.notes, pick) key index {
+              " " <q class="note">{note.quote.words}</q>
+            }
           </span>
         </p>
       }
