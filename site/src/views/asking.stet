@@ -3,6 +3,7 @@ import icons { Icon }
 import ../reading/product_row { ProductRow }
 import ../rules/customer { Customer, PackageCount, Packages }
 import ../rules/line { Item }
+import ../rules/names { Name }
 import ../rules/product { Product }
 import ../rules/questions { Question, reply_to, taking_off }
 import ../rules/request { Quote }
@@ -131,7 +132,7 @@ view RemovalForm(customer: Int, question: Question) {
             checked={@ticked.has(line.first_quote())}
             on.change={tick(line.first_quote(), checked)}
           />
-          {line.item.name.title()}
+          {Name(line.item.name.full_label()).title()}
         </label>
       }
     </div>
