@@ -7,7 +7,7 @@ import ./rules/bag { picks_of }
 import ./rules/checklist { Checklist }
 import ./rules/customer { Decision }
 import ./rules/matching { Catalog }
-import ./rules/notes { notes_in }
+import ./rules/notes { notes_of }
 import ./rules/product { Product }
 import ./rules/questions { questions_for }
 import ./rules/request { Quote }
@@ -43,7 +43,7 @@ pub live question_count = @questions.values().sum(it => it.size)
 pub live picks = picks_of(@bags)
 pub live held = @bags.flat_map(it => it.held_products())
 pub live stops = walk_of(@picks, @trip.store)
-pub live notes = @bags.flat_map(it => notes_in(it))
+pub live notes = notes_of(@bags)
 pub live cart = @saved.value.cart
 pub live packed = @saved.value.packed
 pub live is_sample = @saved.value.is_sample

@@ -1,6 +1,6 @@
-// Works out which requests to take an item off, or to give it an amount, have an "if" or an "unless"
-// of their own. Where a condition could belong to either of two requests, it's given to both, so
-// that they're asked about.
+// Works out which requests to take an item off, or to give it an amount, have an "if" or an
+// "unless" of their own. Where a condition could belong to either of two requests, it's given to
+// both, so that they're asked about.
 import ../rules/matching { Catalog }
 import ../rules/names { Name }
 import ../rules/request { Quote, Request }
@@ -69,7 +69,8 @@ fn condition_at(parts: [Part], first: Size) -> Condition? {
 
 // Whether a message has nothing in it but a condition, as "unless they're ripe" has.
 pub fn is_afterthought(parts: [Part]) -> Bool {
-  first = parts.find_where(it => it.request.intent != :chat or has_condition(it.phrase.terms)) else return false
+  first = parts.find_where(it => it.request.intent != :chat or has_condition(it.phrase.terms))
+    else return false
   condition = condition_at(parts, first) else return false
 
   // "If you see mangoes" is an order.
@@ -86,7 +87,8 @@ fn mark_hedges(edit requests: List<Request>, parts: [Part], message: Str) {
     if not part.goes_on_with_list() or hedged is none { hedged = hedge_for(parts, at, message) }
 
     edit request = requests[at]
-    skips = request.is_cancellation() or (request.changes_amount() and has_cue(part.phrase.terms, :cancel))
+    skips = request.is_cancellation()
+      or (request.changes_amount() and has_cue(part.phrase.terms, :cancel))
     if skips and not request.is_conditional and hedged is some(quote) {
       request.is_conditional = true
       request.full_words = request.quote.through(quote, message).words
@@ -109,8 +111,11 @@ fn hedge_for(parts: [Part], at: Size, message: Str) -> Quote? {
   }
 
   // In "skip the apples and limes, maybe" it's about both.
-  after = try parts[at + 1..].first_where(it => it.request.intent == :chat or not it.goes_on_with_list())
-  if after.phrase.link == :pause and after.request.intent == :chat and after.phrase.terms[0].is_hedge() {
+  after =
+    try parts[at + 1..].first_where(it => it.request.intent == :chat or not it.goes_on_with_list())
+  if after.phrase.link == :pause
+      and after.request.intent == :chat
+      and after.phrase.terms[0].is_hedge() {
     request.quote.through(after.request.quote, message)
   } else {
     none
@@ -146,7 +151,9 @@ fn Part.goes_on_with_list(self) -> Bool {
 fn Part.goes_on_with_amount(self, earlier: Part) -> Bool {
   @phrase.link == :joined
     and not @phrase.is_set_off()
-    and not @phrase.terms.any(it => it.kind is :cue(:ask | :redo | :swap | :change) and not it.is_condition())
+    and not @phrase.terms.any(
+      it => it.kind is :cue(:ask | :redo | :swap | :change) and not it.is_condition()
+    )
     and not earlier.request.may_take_off()
     and [@request, earlier.request].all(it => it.changes_amount() and it.name is not none)
 }
@@ -218,7 +225,9 @@ fn Condition.offers_second_choice(self, parts: [Part]) -> Bool {
 
 // Finds the amount in "if they're cheap 2 more", which could be more of the condition.
 fn Condition.inner_owners(self, parts: [Part]) -> List<Size> {
-  List.filled_by(@last + 1 - @first, it => Size(@first + it)).filter(it => parts[it].request.gives_amount())
+  List
+    .filled_by(@last + 1 - @first, it => Size(@first + it))
+    .filter(it => parts[it].request.gives_amount())
 }
 
 // Whether a free condition may be about an earlier part, with only chat in between.
@@ -249,7 +258,9 @@ fn Condition.looks_back(self, parts: [Part], earlier: Size) -> Bool {
 fn describes_item(terms: [Term]) -> Bool {
   (terms.get(1)?.text is some("they" | "theyre" | "it" | "its")
       or after_fillers(terms[1..]).first()?.kind == :word(true))
-    and not terms.any(it => it.is_cue(:ask) or it.text is "leave" | "call" | "text" | "ring" | "let me know")
+    and not terms.any(
+      it => it.is_cue(:ask) or it.text is "leave" | "call" | "text" | "ring" | "let me know"
+    )
 }
 
 // Finds the requests in "if they're soft, skip the apples and limes".

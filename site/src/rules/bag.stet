@@ -305,7 +305,11 @@ pub fn picks_of(bags: [Bag]) -> List<Pick> {
   claim every bag in bags {
     every entry in bag.entries {
       if entry.outcome is :buy(bought) {
-        any pick in result { pick.customer == bag.customer.id and pick.purchase == bought }
+        any pick in result {
+          pick.customer == bag.customer.id
+            and pick.name == bag.customer.name
+            and pick.purchase == bought
+        }
       }
     }
   }

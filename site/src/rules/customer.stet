@@ -29,7 +29,11 @@ pub Placement is Json
 
 // The words that began the line which the answer is about, if it's about one.
 pub fn Placement.line(self) -> Quote? {
-  if self is :about(line) | :cancels(line) | :keeps(line) | :sets(line) | :adds(line) { line } else { none }
+  if self is :about(line) | :cancels(line) | :keeps(line) | :sets(line) | :adds(line) {
+    line
+  } else {
+    none
+  }
 }
 
 // What the shopper has settled about some words.

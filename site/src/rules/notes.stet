@@ -15,14 +15,28 @@ pub spec fn buys(bag: Bag, product: Int) -> Bool {
   }
 }
 
-pub fn notes_in(bag: Bag) -> List<Note> {
-  // Each note is passed on once, as this customer's, and only goes beside something that's bought.
-  claim result.map(it => it.quote) == bag.order.notes
-  claim every note in result {
-    note.customer == bag.customer.id
-      and note.name == bag.customer.name
-      and if note.product is some(id) { buys(bag, id) }
+// Everyone's notes together.
+pub fn notes_of(bags: [Bag]) -> List<Note> {
+  claim every bag in bags {
+    every quote in bag.order.notes {
+      any note in result { is_note_of(bag, quote, note) }
+    }
   }
+
+  bags.flat_map(bag => notes_in(bag))
+}
+
+pub spec fn is_note_of(bag: Bag, quote: Quote, note: Note) -> Bool {
+  note.quote == quote
+    and note.customer == bag.customer.id
+    and note.name == bag.customer.name
+    and if note.product is some(id) { buys(bag, id) }
+}
+
+fn notes_in(bag: Bag) -> List<Note> {
+  // Each note is passed on once, as this customer's, and only goes beside something that's bought.
+  claim result.size == bag.order.notes.size
+  claim every at, quote in bag.order.notes { is_note_of(bag, quote, result[at]) }
 
   marks = marks_in(bag)
   noted =
@@ -66,6 +80,11 @@ fn product_before(note: Quote, marks: [Mark], sentence_ends: [Size]) -> Int? {
 }
 
 pub fn notes_beside(notes: [Note], pick: Pick) -> List<Note> {
+  claim every note in notes {
+    result.has(note)
+      == (note.customer == pick.customer and note.product == pick.purchase.product.id)
+  }
+
   notes.filter(it => it.customer == pick.customer and it.product == pick.purchase.product.id)
 }
 

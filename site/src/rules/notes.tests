@@ -34,7 +34,7 @@ test "a note is only for its own customer's share" {
   bags = [("3 limes, big ones. Call me", 1), ("2 limes. Ring twice", 2)].map(
     ((text, id)) => bag_of(saying(text, id), catalog, [])
   )
-  notes = bags.flat_map(it => notes_in(it))
+  notes = notes_of(bags)
   expect bags.map(bag => notes_beside(notes, bag.picks()[0]).map(it => it.quote.words).join(""))
     == ["big ones", ""]
   expect notices_of(notes).map(it => "{it.name}: {it.quotes.map(quote => quote.words).join(", ")}")

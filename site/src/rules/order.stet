@@ -315,7 +315,17 @@ fn Order.place(
       }
   }
 
-  // To say which item an amount is for doesn't settle its condition.
+  // To say which item an amount is for doesn't settle its condition, and to keep it changes
+  // nothing.
+  spec said = old request
+  claim if placement is :keeps(_)
+      or (placement is :about(_) | :in_all | :on_top
+        and said.is_conditional
+        and said.gives_amount()
+        and not said.may_take_off()) {
+    keeps_amounts(old @lines, @lines, said)
+  }
+
   if request.may_take_off() or placement is not (:about(_) | :in_all | :on_top) {
     request.is_conditional = false
   }
@@ -363,6 +373,20 @@ spec fn has_taken_effect(said: Request, before: Line, after: Line) -> Bool {
 
 spec fn is_from(want: Want, said: Request) -> Bool {
   want.quote == said.quote and is_reading_of(want.amount, said.amount)
+}
+
+// Each line that stood still does, at its amounts. "Peaches, 3 if they look good" gives a new item
+// its first amount.
+spec fn keeps_amounts(before: [Line], after: [Line], said: Request) -> Bool {
+  after.size >= before.size and every at, line in before {
+    line.is_canceled
+      or (not after[at].is_canceled and after[at].wants == line.wants)
+      or (said.intent == :want
+        and said.name is none
+        and line.history is [first]
+        and first.quote.message == said.quote.message
+        and line.wants.last()?.amount is some(:unstated | :vague))
+  }
 }
 
 spec fn waits_on(line: Line, said: Request) -> Bool {
@@ -432,7 +456,12 @@ fn Order.interpret(edit self, request: Request, item: Item?, catalog: Catalog) {
     every at, line in old @lines { line.is_canceled or not @lines[at].is_canceled }
   }
 
-  // Nor is an item swapped for another on a condition. That's only put in doubt.
+  // No amount that's already ordered changes on a condition.
+  claim if request.is_conditional and request.intent != :chat {
+    keeps_amounts(old @lines, @lines, request)
+  }
+
+  // No item is swapped for another on a condition either. That's only put in doubt.
   claim if request.is_conditional {
     every at, line in old @lines { @lines[at].item == line.item }
   }
@@ -451,12 +480,33 @@ fn Order.interpret(edit self, request: Request, item: Item?, catalog: Catalog) {
       or is_about_nothing(before, request, item)
   }
 
-  // The mark stays until the customer says outright whether to keep the item.
+  // An amount on a condition isn't dropped. It waits on its line, is put in doubt, or begins an
+  // item.
+  claim if request.is_conditional and request.gives_amount() and request.amount != :unstated {
+    @doubts.last()?.request == request
+      or (@topic is some(at)
+        and (waits_on(@lines[at], request) or @lines[at].wants.last()?.quote == request.quote))
+  }
+
+  // It goes on waiting until the customer gives an amount outright.
+  claim every at, line in old @lines {
+    every proposal in line.proposals {
+      @lines[at].proposals.has(proposal)
+        or (@lines[at].wants is [want] and want.quote == request.quote)
+    }
+  }
+
+  // The mark of a skip stays until the customer says outright whether to keep the item.
   claim if request.is_conditional or request.intent is not (:cancel | :cancel_if_listed | :keep) {
     every at, line in old @lines { line.condition is none or @lines[at].condition is not none }
   }
 
   target = @target_of(request, item, catalog)
+  prove if request.gives_amount() {
+    target != :nothing and (target != :new_line or item is not none)
+  }
+
+  prove if request.intent is :mention | :note { target is not :line(_) }
   if target is :line(at) and is_repeat(@lines[at], request) {
     @repeats.push(Repeat { quote: request.quote, earlier: @lines[at].amount_label() })
   }
@@ -493,8 +543,10 @@ fn Order.target_of(self, request: Request, item: Item?, catalog: Catalog) -> Tar
   is_spare = request.is_second_choice and request.changes_amount()
   match target {
     :line(at) if is_swap or renames(@lines[at].item, named, request) => :unsure([at])
-    :line(at) if @lines[at].has_moved and not request.is_plain() => :unsure([at])
-    :line(at) if is_spare and @lines[at].is_canceled => :unsure([at])
+    // Nor does a condition bring back an item that was swapped away, unless it's ordered afresh.
+    :line(at)
+      if @lines[at].is_canceled
+        and (is_spare or (@lines[at].has_moved and not request.is_plain())) => :unsure([at])
     :new_line if is_swap or is_spare => :unsure([])
     else => target
   }
@@ -534,6 +586,15 @@ fn Order.apply(edit self, request: Request, item: Item?, target: Target) {
     has_taken_effect(request, old @lines[at], @lines[at]) and @doubts == old @doubts
   }
 
+  claim if request.is_conditional
+      and (target is not :line(_) or request.intent is not (:mention | :note | :chat)) {
+    keeps_amounts(old @lines, @lines, request)
+  }
+
+  claim if request.gives_amount() and request.amount != :unstated and @topic is some(at) {
+    waits_on(@lines[at], request) or @lines[at].wants.last()?.quote == request.quote
+  }
+
   claim if request.intent is :swap(_) | :redo and item is some(named) and @topic is some(at) {
     could_be(@lines[at].item, named)
   }
@@ -564,6 +625,13 @@ fn Order.apply(edit self, request: Request, item: Item?, target: Target) {
 
   claim every at, line in old @lines {
     every mention in line.history { @lines[at].history.has(mention) }
+  }
+
+  claim every at, line in old @lines {
+    every proposal in line.proposals {
+      @lines[at].proposals.has(proposal)
+        or (@lines[at].wants is [want] and want.quote == request.quote)
+    }
   }
 
   claim keeps_all(old self, self)

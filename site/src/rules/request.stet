@@ -65,8 +65,8 @@ pub data Request {
   is_conditional: Bool = false,
   // It follows "if they're out" or the like, so it mustn't put anything on the list by itself.
   is_second_choice: Bool = false,
-  // The quote with any words that it would mislead without, as "limes if they're hard" would without
-  // "skip the lemons and". They aren't part of it, since answers are found by their quotes.
+  // The quote with any words that it would mislead without, as "limes if they're hard" would
+  // without "skip the lemons and". They aren't part of it, since answers are found by their quotes.
   full_words: Text? = none,
 }
 

@@ -50,9 +50,11 @@ pub fn Context.target_of(self, request: Request, item: Item?) -> Target {
   }
 
   named = request.purposes.flat_map(name => @lines_called(name, request.quote))
-  quoted = @recent.filter(at => request.old_amount is some(amount) and has_amount(@lines[at], amount))
+  quoted =
+    @recent.filter(at => request.old_amount is some(amount) and has_amount(@lines[at], amount))
   is_misquoted = not lines.any(at => quoted.has(at))
-  others = @recent.filter(at => (named.has(at) or (is_misquoted and quoted.has(at))) and not lines.has(at))
+  others =
+    @recent.filter(at => (named.has(at) or (is_misquoted and quoted.has(at))) and not lines.has(at))
   prove every other in named { @recent.has(other) }
 
   prove every name in request.purposes {
@@ -269,9 +271,9 @@ fn Context.may_mean_others(self, request: Request, at: Size) -> Bool {
   // The condition in "4 lemons, 3 limes, skip them if they're hard" goes with the limes.
   message = @lines[at].latest().quote.message
   if request.is_conditional and request.quote.message == message { return false }
-  not @lines[at].is_canceled and @active().any(
-    other => other != at and @lines[other].history.any(it => it.quote.message == message)
-  )
+  not @lines[at].is_canceled
+    and @active()
+      .any(other => other != at and @lines[other].history.any(it => it.quote.message == message))
 }
 
 // An amount by itself fills a gap, as in "milk, two gallons" or in a reply to a question.

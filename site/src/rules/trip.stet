@@ -4,7 +4,7 @@ import ./bag { Bag, Pick, bag_of, is_bought_or_held, is_filled, is_for, picks_of
 import ./customer { Customer, Decision, Message, has_decided, is_removed, is_reworded }
 import ./line { Line }
 import ./matching { Catalog }
-import ./notes { Note, notes_beside, notes_in, notices_of }
+import ./notes { Note, is_note_of, notes_beside, notes_of, notices_of }
 import ./questions { Question, asks_about, questions_for }
 import ./request { Quote }
 import ./store { Store }
@@ -225,9 +225,31 @@ spec fn is_shown(bag: Bag, quote: Quote, notes: [Note], stops: [Stop]) -> Bool {
 // The harm to rule out is a note that the shopper never sees at the shelf. Each is above the aisles
 // or beside a share that's on the walk, and is under its customer's name either way.
 pub proof fn every_note_is_shown(bags: [Bag], store: Store, bag: Bag, quote: Quote) {
+  require notes_of(bags) returns _ and notices_of(notes_of(bags)) returns _
+  require picks_of(bags) returns _ and walk_of(picks_of(bags), store) returns _
   require bags.has(bag) and bag.order.notes.has(quote)
 
-  spec notes = bags.flat_map(it => notes_in(it))
+  spec notes = notes_of(bags)
   spec stops = walk_of(picks_of(bags), store)
   claim is_shown(bag, quote, notes, stops)
+
+  spec picks = picks_of(bags)
+  prove every note in notes {
+    if is_note_of(bag, quote, note) and note.product is some(id) {
+      any pick in picks {
+        pick.customer == note.customer and pick.name == note.name and pick.purchase.product.id == id
+      }
+    }
+  }
+
+  prove every pick in picks {
+    any stop in stops { stop.picks.has(pick) }
+  }
+
+  prove any note in notes { is_note_of(bag, quote, note) }
+  prove every note in notes {
+    if is_note_of(bag, quote, note) and note.product is not none {
+      any pick in picks { pick.name == bag.customer.name and notes_beside(notes, pick).has(note) }
+    }
+  }
 }

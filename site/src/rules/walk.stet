@@ -127,9 +127,8 @@ pub proof fn headings_follow_the_route(picks: [Pick], store: Store) {
 
 // The walk as plain text, to paste into a note or a chat.
 pub fn walk_text(stops: [Stop], notes: [Note]) -> Text {
-  aisles = by_aisle(stops).map(
-    aisle => "{aisle.name}\n{aisle.stops.map(it => stop_text(it, notes)).join("\n")}"
-  )
+  aisles = by_aisle(stops)
+    .map(aisle => "{aisle.name}\n{aisle.stops.map(it => stop_text(it, notes)).join("\n")}")
   (notices_of(notes).map(notice_text) + aisles).join("\n\n")
 }
 
@@ -143,5 +142,6 @@ fn stop_text(stop: Stop, notes: [Note]) -> Text {
     noted = notes_beside(notes, pick).map(it => " (note: “{it.quote.words}”)").join("")
     "\n  {pick.name} {pick.purchase.count}: {said}{noted}"
   })
+
   "- {stop.product.name}: {stop.product.packages_label(stop.total())}{shares.join("")}"
 }
