@@ -285,9 +285,9 @@ fn Condition.later_owners(self, parts: [Part]) -> List<Size> {
       phrase.is_set_off() and (is_spent or phrase.link == :joined)
     }
 
-    if is_new_clause and not parts[at].goes_on_with_list() and not parts[at].is_about(host) {
-      break
-    }
+    // A "make it 5" that comes after another item is about that one.
+    refers_to_host = parts[at].is_about(host) and (request.may_take_off() or not is_spent)
+    if is_new_clause and not parts[at].goes_on_with_list() and not refers_to_host { break }
 
     if request.may_take_off() or request.gives_amount() { owners.push(at) }
     if not request.may_take_off() and not parts[at].is_talk() and not is_only_name(phrase.terms) {

@@ -62,9 +62,11 @@ test "another request's condition doesn't hold an amount back" {
     "make it 4 lb, and 3 peaches if they look good",
     "3 peaches if they look good, and make the beef 4 lb",
     "make it 4 lb, if they have peaches get 3",
+    "if they look good, get 3 peaches, make the beef 3 lb, make that 4 lb",
     "make it 4 lb. If I'm out leave it by the door. 3 peaches",
   )
   expect outcome("2 lb beef | {said}") == "4 Ground beef, 3 Peaches"
+  expect outcome("2 limes, if they have them, 3 lemons, make it 5") == "2 Limes, 5 Lemons"
   expect outcome("3 limes | make it 5, if they're out get lemons") == "5 Limes"
   expect outcome("4 lemons, if they're out, get 3 extra limes") == "4 Lemons, ?"
 }

@@ -249,7 +249,9 @@ pub proof fn every_note_is_shown(bags: [Bag], store: Store, bag: Bag, quote: Quo
   prove any note in notes { is_note_of(bag, quote, note) }
   prove every note in notes {
     if is_note_of(bag, quote, note) and note.product is not none {
-      any pick in picks { pick.name == bag.customer.name and notes_beside(notes, pick).has(note) }
+      any pick in picks {
+        pick.name == bag.customer.name and notes_beside(notes, pick).has(note)
+      }
     }
   }
 }
