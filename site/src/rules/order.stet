@@ -502,10 +502,6 @@ fn Order.interpret(edit self, request: Request, item: Item?, catalog: Catalog) {
   }
 
   target = @target_of(request, item, catalog)
-  prove if request.gives_amount() {
-    target != :nothing and (target != :new_line or item is not none)
-  }
-
   prove if request.intent is :mention | :note { target is not :line(_) }
   if target is :line(at) and is_repeat(@lines[at], request) {
     @repeats.push(Repeat { quote: request.quote, earlier: @lines[at].amount_label() })
