@@ -36,7 +36,11 @@ pub fn with_conditions(parts: [Part], message: Str, catalog: Catalog) -> List<Re
 
       // A plain request is most often a new item, which its condition makes no difference to.
       if not request.is_plain() {
-        request.quote = quote
+        // An amount inside another's condition would get the same quote, and so the same answer.
+        if not requests.any(it => it.intent != :chat and it.quote == quote) {
+          request.quote = quote
+        }
+
         for at in first..=max(last, owner) {
           if condition.takes_in(parts, at) { requests[at].intent = :chat }
         }

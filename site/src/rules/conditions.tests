@@ -1,8 +1,10 @@
 // Amounts that are given on a condition, and conditions that come late or have no "if".
+import ../reading/requests { read_messages }
 import ./bag { bag_of }
 import ./customer { Message }
 import ./helpers {
-  Few, Manner, answering, catalog, choosing, offered, one_of, outcome, outcome_for, saying,
+  Few, Manner, answering, catalog, choosing, offered, one_of, open_for, outcome, outcome_for,
+  saying,
 }
 import ./trace { pieces_of }
 
@@ -202,4 +204,32 @@ test "a next message that says more than a condition stands by itself" {
     ("maybe 3 peaches", "3 Peaches"),
   )
   expect outcome("3 limes | skip the limes | {next}") == expected
+}
+
+const pieces =
+  "make it 8|2 more|get 2 more lemons|5 limes|skip the limes|maybe|if|unless|you can|they're"
+    + "|on sale|if not|only|not 3|never mind|cancel the order|those|limes instead of lemons|x2|eggs"
+    + "|for the party|and|,|,|.| \\ | \\ "
+
+test "however requests and conditions run together, each answer settles its own question" (
+  choices: [u8; 7],
+) {
+  said = choices.map(it => one_of(pieces, it)).join(" ").replace("\\", "|")
+  customer = saying("4 lemons, 3 limes | {said}")
+  requests =
+    read_messages(customer.messages, customer.name, catalog).filter(it => it.intent != :chat)
+  expect Set.of(requests.map(it => it.quote)).size == requests.size
+
+  for question in open_for(customer) {
+    for choice in question.choices {
+      var answered = copy customer
+      for quote in choice.quotes { answered.decide(quote, choice.decision) }
+      expect not open_for(answered).has(question)
+    }
+  }
+}
+
+test "an amount inside another's condition is answered by itself" {
+  texts = "4 lemons, 3 limes | make the limes 8 if you can get 2 more lemons"
+  expect outcome_for(answering(texts, "Apply it")) == "4 Lemons, 8 Limes, ?"
 }
