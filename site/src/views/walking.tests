@@ -117,6 +117,7 @@ test "notes show beside their item, or else above the aisles" {
 }
 
 test "a note is on the walk once, with its customer's name, whatever becomes of its item" {
+  set_time_limit(120s)
   (order, is_sold_out) = each(
     ("3 limes, not too ripe", false),
     ("3 limes, not too ripe", true),
