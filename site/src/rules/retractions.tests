@@ -1,7 +1,30 @@
 // Words such as "never mind", which name no item, and what comes after them.
-import ./helpers { outcome }
+import ./helpers { Few, Manner, offered, one_of, outcome }
 
 test "an amount after 'scratch that' is the last item's new amount" {
   expect outcome("6 apples, 3 limes, scratch that, 5") == "6 Honeycrisp apples, 5 Limes"
   expect outcome("2 lb onions, 1 lb carrots | scratch that, 3 lb") == "1 Yellow onions, 3 Carrots"
+}
+
+const retractions =
+  "never mind|nvm|forget it|scratch that|skip that|nevermind|cancel that|take it off|make that 0"
+
+test "an amount after such words does just what it does with 'make it'" (
+  manner: Manner,
+  count: Few,
+  choices: [u8; 5],
+) {
+  order = one_of(
+    "6 apples, 3 limes|2 lb onions, 1 lb carrots|2 lb onions, a gallon of milk|2 lb rice, 4 apples"
+      + "|3 limes, a dozen eggs|4 lemons, 2 cans of beans|3 limes|6 apples, 3 limes, make it 4",
+    choices[0],
+  )
+  amount = one_of("N|N lb|N cans|N gallons|just N|a few|N for the apples|N if you can", choices[1])
+    .replace("N", "{count}")
+  link = one_of(", |. | - | |, um, | \\ ", choices[2]).replace("\\", "|")
+  said = manner.around("{one_of(retractions, choices[3])}{link}_")
+  texts = "{order}{one_of(", | \\ ", choices[4]).replace("\\", "|")}{said}"
+
+  (bare, full) = (texts.replace("_", amount), texts.replace("_", "make it {amount}"))
+  expect outcome(bare) == outcome(full) and offered(bare) == offered(full)
 }
