@@ -10,7 +10,7 @@ pub data Token { text: Text, start: Size, end: Size }
 pub fn tokenize(message: Str) -> List<Token> {
   var tokens = List<Token>(), offset = 0
   for line in message.split_inclusive('\n') {
-    var at = line.size - without_list_number(without_sender(line)).size
+    var at = line.size - without_list_number(without_sender(line), is_first: offset == 0).size
     while at < line.size {
       (text, size) = next_token(line[..at], line[at..])
       if not text.is_empty() {
@@ -43,11 +43,14 @@ fn is_name(text: Str) -> Bool {
   first_char(last) is not 'a'..='z'
 }
 
-// The "2." in "2. lemons" isn't an amount.
-fn without_list_number(line: Str) -> Str {
+// The "2." in "2. lemons" isn't an amount. It is in "2. Thanks!", since no list begins that way.
+fn without_list_number(line: Str, is_first: Bool) -> Str {
   (marker, some(rest)) = line.trim_start().cut(' ') else return line
   digits = marker.strip_suffix(".") else marker.strip_suffix(")") else return line
-  if digits.parse_digits(10) is none { line } else { rest }
+  if digits.parse_digits(10) is none { return line }
+
+  next = rest[..word_size(rest)].lower_ascii()
+  if is_first and next is "thanks" | "thank" | "thx" | "ty" | "cheers" { line } else { rest }
 }
 
 // Returns the text of the token that `rest` begins with, which is empty for a space or the like,
