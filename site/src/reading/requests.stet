@@ -15,11 +15,18 @@ import ./whole_orders { cancels_several, join_cancellations }
 
 // `sender` is the customer's name, so that a signature isn't taken for an item.
 pub fn read_messages(messages: [Message], sender: Str, catalog: Catalog) -> List<Request> {
-  parts = messages.map(it => read_parts(it.id, it.text, sender, catalog))
+  var parts = List<List<Part>>(), is_retracted = false
+  for message in messages {
+    own = read_parts(message.id, message.text, is_retracted, sender, catalog)
+    is_retracted = ends_in_retraction(own) else is_retracted
+    parts.push(own)
+  }
+
   var requests = List<Request>(), at = 0
   while messages.get(at) is some(message) {
     if messages.get(at + 1) is some(next) and is_afterthought(parts[at + 1]) {
-      requests += read_together(message, next, sender, catalog)
+      follows_retraction = parts[at].any(it => it.request.may_be_reply)
+      requests += read_together(message, next, follows_retraction, sender, catalog)
       at += 2
     } else {
       requests += with_conditions(parts[at], message.text, catalog)
@@ -32,9 +39,16 @@ pub fn read_messages(messages: [Message], sender: Str, catalog: Catalog) -> List
 
 // Reads an afterthought as the last line of the message before it. A quote that takes it in runs on
 // past its own message's end, so an answer to those words lasts only as long as both do.
-fn read_together(first: Message, second: Message, sender: Str, catalog: Catalog) -> List<Request> {
+fn read_together(
+  first: Message,
+  second: Message,
+  follows_retraction: Bool,
+  sender: Str,
+  catalog: Catalog,
+) -> List<Request> {
   (text, offset) = ("{first.text}\n{second.text}", first.text.size + 1)
-  var requests = with_conditions(read_parts(first.id, text, sender, catalog), text, catalog)
+  parts = read_parts(first.id, text, follows_retraction, sender, catalog)
+  var requests = with_conditions(parts, text, catalog)
   for edit request in requests {
     request.full_words = request.full_words?.replace("\n", " … ")
     if request.quote.start >= offset {
@@ -49,7 +63,14 @@ fn read_together(first: Message, second: Message, sender: Str, catalog: Catalog)
   requests
 }
 
-fn read_parts(id: Int, message: Str, sender: Str, catalog: Catalog) -> List<Part> {
+// A message `follows_retraction` if the customer's last words were "scratch that" or the like.
+fn read_parts(
+  id: Int,
+  message: Str,
+  follows_retraction: Bool,
+  sender: Str,
+  catalog: Catalog,
+) -> List<Part> {
   var parts = List<Part>()
   for phrase in split_phrases(read_terms(message, catalog)) {
     (start, end) = (phrase.terms[0].start, phrase.terms[phrase.terms.size - 1].end)
@@ -68,12 +89,19 @@ fn read_parts(id: Int, message: Str, sender: Str, catalog: Catalog) -> List<Part
         phrase.link != :new_sentence and has_cue(previous.phrase.terms, :fallback)
 
       // "No wait, 8" is quoted whole, since "8" says little by itself.
-      if next.is_correction() and is_retraction(previous.phrase, previous.request) {
+      if next.is_correction() and warns_of_correction(previous.phrase, previous.request) {
         next.quote = next.quote.through(previous.request.quote, message)
         if not previous.phrase.terms.any(it => it.is_condition() or it.is_hedge()) {
           _ = parts.pop()
         }
       }
+    }
+
+    // "Scratch that, 5" is short for "scratch that, make it 5".
+    if next.intent == :want and next.name is none and next.amount != :unstated {
+      is_retracted = ends_in_retraction(parts)
+      next.may_be_reply = is_retracted is none and follows_retraction
+      if is_retracted else follows_retraction { next.intent = :redo }
     }
 
     if next.is_cancellation() and next.extent != :several {
@@ -98,6 +126,13 @@ fn read_parts(id: Int, message: Str, sender: Str, catalog: Catalog) -> List<Part
   add_purposes(edit parts, message)
   add_old_amounts(edit parts, message)
   parts
+}
+
+// This is none if there's only chat. The amount in "skip them if they're under 2 lb" is part of the
+// condition.
+fn ends_in_retraction(parts: [Part]) -> Bool? {
+  last = try parts.last_where(it => it.request.intent != :chat or has_condition(it.phrase.terms))
+  last.request.is_retraction() and not has_condition(last.phrase.terms)
 }
 
 // "Limes x3" and "milk x2" are like any other number, even if a substitute is chosen later.
@@ -166,7 +201,7 @@ fn intent_after(earlier: Phrase, previous: Request, phrase: Phrase, request: Req
 
   goes_on_correcting =
     phrase.link == :joined and previous.intent == :change and request.name is not none
-  if goes_on_correcting or is_retraction(earlier, previous) { :change } else { :want }
+  if goes_on_correcting or warns_of_correction(earlier, previous) { :change } else { :want }
 }
 
 // The limes stay in "skip the apples, not the limes" and "don't skip the apples or drop the limes".
@@ -193,7 +228,7 @@ fn is_exception(phrase: Phrase) -> Bool {
 }
 
 // Whether a phrase only warns that a correction is coming, as "no wait" does.
-fn is_retraction(phrase: Phrase, request: Request) -> Bool {
+fn warns_of_correction(phrase: Phrase, request: Request) -> Bool {
   request.intent == :chat and phrase.terms.any(it => it.kind is :cue(:change | :redo | :no))
 }
 

@@ -108,7 +108,20 @@ fn Order.hear_all(edit self, requests: [Request], customer: Customer, catalog: C
   claim has_heard_all(self, requests)
   claim keeps_all(old self, self)
 
-  for request in requests { @hear(request, customer.answer_to(request.quote), catalog) }
+  for request in requests { @hear_in_turn(request, customer, catalog) }
+}
+
+// Settles what the words around a request make of it, and then hears it.
+fn Order.hear_in_turn(edit self, take request: Request, customer: Customer, catalog: Catalog) {
+  proved require has_each_item_once(@lines)
+  claim has_each_item_once(@lines) and keeps_all(old self, self)
+  claim old request.intent == :chat or has_heard(self, old request.quote)
+
+  if request.may_be_reply and Context(@lines, @recent, @topic, catalog).awaits(request.amount) {
+    request.intent = :want
+  }
+
+  @hear(request, customer.answer_to(request.quote), catalog)
 }
 
 // Whether the shopper has said what some words are about, and that's still in the order.

@@ -65,6 +65,9 @@ pub data Request {
   is_conditional: Bool = false,
   // It follows "if they're out" or the like, so it mustn't put anything on the list by itself.
   is_second_choice: Bool = false,
+  // It's a lone amount that was taken for a correction, since an earlier message ended in "scratch
+  // that". But it may be the reply to a "how many?".
+  may_be_reply: Bool = false,
   // The quote with any words that it would mislead without, as "limes if they're hard" would
   // without "skip the lemons and". They aren't part of it, since answers are found by their quotes.
   full_words: Text? = none,
@@ -75,6 +78,11 @@ pub fn Request.words(self) -> Text { @full_words else @quote.words }
 pub fn Request.is_plain(self) -> Bool { @intent is :want | :also }
 pub fn Request.is_correction(self) -> Bool { @intent is :change | :redo | :swap(_) }
 pub fn Request.is_cancellation(self) -> Bool { @intent is :cancel | :cancel_if_listed }
+
+// "Never mind" and "skip it" name no item, and aren't about the whole order.
+pub fn Request.is_retraction(self) -> Bool {
+  @intent == :cancel and @name is none and @extent != :several
+}
 
 pub fn Request.gives_amount(self) -> Bool {
   @intent == :more or (@amount != :unstated and (@is_correction() or @is_plain()))

@@ -21,10 +21,28 @@ test "an amount after such words does just what it does with 'make it'" (
   )
   amount = one_of("N|N lb|N cans|N gallons|just N|a few|N for the apples|N if you can", choices[1])
     .replace("N", "{count}")
-  link = one_of(", |. | - | |, um, | \\ ", choices[2]).replace("\\", "|")
-  said = manner.around("{one_of(retractions, choices[3])}{link}_")
+  link = one_of(", |. | — | |, um, | \\ ", choices[2]).replace("\\", "|")
+  opening = "{one_of(retractions, choices[3])}{link}"
+
+  // Two numbers that run together, as in "make that 0 1 lb", are one unclear amount.
+  if opening.ends_with("0 ") { return }
+
+  said = manner.around("{opening}_")
   texts = "{order}{one_of(", | \\ ", choices[4]).replace("\\", "|")}{said}"
 
   (bare, full) = (texts.replace("_", amount), texts.replace("_", "make it {amount}"))
   expect outcome(bare) == outcome(full) and offered(bare) == offered(full)
+}
+
+test "an amount that begins a later message may be the reply to a question" {
+  expect outcome("a few lemons, 3 limes | scratch that | 5") == "5 Lemons"
+  expect outcome("a few lemons, 3 limes | scratch that, 5") == "5 Limes, ?"
+  expect outcome("milk, 2 lb rice | scratch that | thanks | 6 lb")
+    == "1 Whole milk, 3 Jasmine rice, ?"
+}
+
+test "an amount in a condition isn't a correction" {
+  said = each("skip it if it's under 2 lb", "skip it, if it's under 2 lb")
+  expect outcome("3 lb beef | {said}").starts_with("3 Ground beef, ?")
+  expect not offered("3 lb beef | {said}").has("Apply it")
 }

@@ -296,6 +296,15 @@ fn Context.line_lacking_amount(self, request: Request) -> Target {
   }
 }
 
+// Whether an amount could be the reply to a question about how much of some item is wanted.
+pub fn Context.awaits(self, amount: Amount) -> Bool {
+  @lines.any(
+    line => not line.is_canceled
+      and @could_take(line, amount)
+      and (not line.latest_amount().is_definite() or @needs_count(line))
+  )
+}
+
 // "2 lb of peaches" gets a "how many?" too, so a reply may be meant for that.
 fn Context.needs_count(self, line: Line) -> Bool {
   :certain(id) = line.item.found else return false
