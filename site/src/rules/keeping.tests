@@ -1,8 +1,56 @@
 // "Keep the apples", and the words that only look like it.
-import ./helpers { outcome }
+import ./helpers { Manner, asked, one_of, outcome }
 
 test "'keep the apples' keeps them, or brings them back" {
   expect outcome("6 apples, 3 limes | skip the apples | actually keep the apples")
     == "6 Honeycrisp apples, 3 Limes"
   expect outcome("6 apples, 3 limes | skip the limes but keep the apples") == "6 Honeycrisp apples"
+}
+
+const order = "6 apples, 2 lb red onions, a dozen eggs, 1 apple cider, 1 bag of peas, 3 limes"
+
+test "with nothing more said of an item, 'keep' does just what 'don't skip' does" (
+  manner: Manner,
+  choices: [u8; 3],
+) {
+  earlier = one_of(
+    "thanks|skip the apples|no apples or eggs|scratch that|skip the onions and peas|no apple cider"
+      + "|skip the apples if they're soft",
+    choices[0],
+  )
+  item = one_of(
+    "the apples|apples|my red onions|the onions|the dozen eggs|those 6 apples|the ripe apples"
+      + "|the apple cider|the frozen peas|the apples and the eggs|the milk|the mangoes|them|it",
+    choices[1],
+  )
+  said = one_of(
+    "_|let's _|can you _?|_ after all|_ too|_ on the list|skip the limes but _|_ and get 2 lemons"
+      + "|_, the limes were great|no wait, _|_. Cold ones|_ for the pie|_, I made a mistake",
+    choices[2],
+  )
+
+  texts = "{order} | {earlier} | {manner.around(said)}"
+  (kept, spared) = (texts.replace("_", "keep {item}"), texts.replace("_", "don't skip {item}"))
+  expect outcome(kept) == outcome(spared)
+  expect asked(kept) == asked(spared).replace("don't skip", "keep")
+}
+
+test "words about how to keep an item don't bring it back" (manner: Manner, choices: [u8; 2]) {
+  item = one_of(
+    "the apples|the eggs|the peas|the apples and eggs|the apples, the peas and the eggs|them|those",
+    choices[0],
+  )
+  how = one_of(
+    "cold|fresh|frozen|crisp|separate|off|off the list|out|out of the sun|on top|in the fridge|up"
+      + "|away from the onions|with the limes|from getting warm|nice and cool",
+    choices[1],
+  )
+  texts = "{order} | no apples, no peas, no eggs | {manner.around("keep {item} {how}")}"
+  expect ["apples", "peas", "eggs"].all(it => not outcome(texts).contains(it))
+}
+
+test "some words only look like a request to keep an item" {
+  said = each("don't keep", "no need to keep", "I don't want to keep", "we can't keep")
+  expect not outcome("6 apples | skip the apples | {said} the apples").contains("apples")
+  expect outcome("6 apples | skip the apples | keep 2 of the apples") == "2 Honeycrisp apples, ?"
 }
