@@ -54,7 +54,7 @@ fn idioms_of(cue: Cue) -> Str {
       never mind | nevermind | nvm | dont | do not | wont need | no need | no need for | no longer |
       leave out | take out | dont worry about | dont bother with | already have | already got | found
       """
-    // Most of these two are found by `read_negated`.
+    // Most of these two are found by `read_negated`, or by `mark_keeps`.
     :keep => "uncancel"
     :as_is => "no changes"
     :no => "no | nope | none | zero | 0"

@@ -4,6 +4,7 @@ import ../rules/matching { Catalog, is_preference }
 import ../rules/names { stem }
 import ./amounts { AmountWords, read_amount }
 import ./cues { Cue, read_cue, read_negated }
+import ./keeping { mark_keeps }
 import ./tokens { Token, tokenize }
 
 // A word `is_known` if it's part of some product's name.
@@ -69,6 +70,7 @@ pub fn read_terms(message: Str, catalog: Catalog) -> List<Term> {
   }
 
   mark_multiples(edit terms)
+  mark_keeps(edit terms, catalog)
   terms
 }
 
