@@ -164,3 +164,16 @@ test "an amount on a condition shows on the walk, and waits until it's applied" 
   expect tab.is_visible("Nothing to ask")
   expect packages(tab) == ["4 × 1 lb pack"]
 }
+
+test "'skip the citrus' can take off several items" {
+  tab = after_message("3 lemons, 3 limes, 6 apples", "Messages")
+  add_message(tab, "skip the citrus")
+  expect packages(tab) == ["3 loose", "3 loose", "6 loose"]
+  go_to(tab, "Questions")
+  expect tab.count(css(".question")) == 1 and tab.is_visible("It's just a note")
+  expect tab.texts(css(".removable label")) == ["Lemons", "Limes", "Apples"]
+
+  for label in ["Lemons", "Limes", "Take off what's ticked"] { tab.click(label) }
+  expect tab.is_visible("Nothing to ask")
+  expect packages(tab) == ["Taken off", "Taken off", "6 loose"]
+}
