@@ -83,3 +83,29 @@ test "some words only look as if they cancel the order" {
   )
   expect outcome("4 lemons, 3 limes | {said}") == expected
 }
+
+test "words for a group that the store doesn't know can take off any of the items, or none" (
+  manner: Manner,
+  is_ticked: [Bool; 6],
+  choices: [u8; 3],
+) {
+  items = goods.split('|').list()[..2 + Int(choices[0]) % 5].map(it => "{it}")
+  group = one_of("the citrus|the fruit|all the dairy|my produce|the last ones", choices[1])
+  said = one_of("skip _|cancel _|I don't need _|take _ off|skip _ if it's too much", choices[2])
+  texts = "{items.join(", ")} | {manner.around(said.replace("_", group))} | 2 peaches"
+  whole = outcome("{items.join(", ")}, 2 peaches")
+  expect outcome(texts) == "{whole}, ?"
+  expect outcome_for(answering(texts, "It's just a note")) == whole
+
+  var customer = saying(texts)
+  [question] = open_for(customer) else panic("there's one question")
+  expect question.removable.size == items.size
+  expect outcome_for(answering(texts, "Take them all off")) == "2 Peaches"
+
+  ticked = question.removable.filter(line => is_ticked[question.removable.find(line) else 0])
+  if ticked.is_empty() { return }
+
+  customer.decide(question.quote, taking_off(ticked))
+  left = items.filter(item => not is_ticked[items.find(item) else 0])
+  expect outcome_for(customer) == outcome((left + ["2 peaches"]).join(", "))
+}
