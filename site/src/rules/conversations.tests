@@ -347,7 +347,8 @@ test "a condition that itself reads as a cancellation takes nothing off" {
 
 test "an answer about an item that has gone isn't used for another" {
   (said, label) = each(
-    ("skip the citrus", "Take off the limes"),
+    ("skip the citrus", "Take them all off"),
+    ("don't cancel my order", "Take off the limes"),
     ("cancel my order", "Take them all off"),
     ("double that", "The limes"),
     ("peaches instead if possible", "The limes"),

@@ -103,7 +103,7 @@ pub fn questions_for(bag: Bag, catalog: Catalog, sold_out: [Int]) -> List<Questi
   // A customer who left nothing open isn't bothered.
   claim if is_clear(bag) { result.is_empty() }
 
-  var questions = bag.order.doubts.map(doubt => what_is_meant(doubt, bag))
+  var questions = bag.order.doubts.map(doubt => what_is_meant(doubt, bag, catalog))
   for at, entry in bag.entries {
     invariant every done in bag.entries[..at] {
       asks_about_repeats(questions, done, bag.order.repeats)
@@ -306,10 +306,15 @@ fn apply_or_keep(line: Line, proposal: Proposal) -> Question {
   }
 }
 
-fn what_is_meant(doubt: Doubt, bag: Bag) -> Question {
+// "The citrus" isn't a product, and may be any number of them.
+fn skips_group(request: Request, catalog: Catalog) -> Bool {
+  request.intent == :cancel and request.name is some(name) and catalog.find(name) is :unknown(_)
+}
+
+fn what_is_meant(doubt: Doubt, bag: Bag, catalog: Catalog) -> Question {
   quote = doubt.request.quote
   lines = doubt.lines.sorted().map(at => bag.order.lines[at])
-  if lines.size > 1 and doubt.request.is_about_several() {
+  if lines.size > 1 and (doubt.request.is_about_several() or skips_group(doubt.request, catalog)) {
     return which_to_take_off(doubt, lines, bag)
   }
 
@@ -356,6 +361,8 @@ fn which_to_take_off(doubt: Doubt, lines: [Line], bag: Bag) -> Question {
 
   question = if lines.size <= 3 {
     "Should I still get {either(lines.map(it => "the {it.item.name.label}"))}?"
+  } else if doubt.request.name is not none {
+    "Which items should I take off?"
   } else {
     "Should I still get anything that you'd ordered before that?"
   }

@@ -1,5 +1,7 @@
 // Words that cancel the whole order, or several of its items at once.
-import ./helpers { Manner, answering, offered, one_of, open_for, outcome, outcome_for, saying }
+import ./helpers {
+  Manner, answering, asked, offered, one_of, open_for, outcome, outcome_for, saying,
+}
 import ./questions { taking_off }
 
 const three_items = "6 Honeycrisp apples, 3 Limes, 1 Large eggs"
@@ -108,4 +110,11 @@ test "words for a group that the store doesn't know can take off any of the item
   customer.decide(question.quote, taking_off(ticked))
   left = items.filter(item => not is_ticked[items.find(item) else 0])
   expect outcome_for(customer) == outcome((left + ["2 peaches"]).join(", "))
+}
+
+test "the question about a group names its items, if there are only a few" {
+  expect asked("3 lemons, 3 limes | skip the citrus")
+    == "You said “skip the citrus”. Should I still get the lemons or the limes?"
+  expect asked("{goods.replace("|", ", ")} | skip the citrus")
+    == "You said “skip the citrus”. Which items should I take off?"
 }
