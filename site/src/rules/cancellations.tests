@@ -112,3 +112,8 @@ test "a refusal of something that was never an item isn't asked about" {
   )
   expect outcome("3 limes | {said}") == "3 Limes"
 }
+
+test "'make that 0' takes the item off, however politely it's said" (manner: Manner, choice: u8) {
+  said = manner.around(one_of("make that 0|make it zero|make it none", choice))
+  expect outcome("4 lemons, 3 limes | {said}") == "4 Lemons"
+}
