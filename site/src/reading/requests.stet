@@ -324,7 +324,10 @@ fn read_without_item(all: [Term], quote: Quote) -> Request {
   Request { quote, intent: if is_made_none(all) { :cancel } else { :chat } }
 }
 
-fn is_made_none(terms: [Term]) -> Bool { has_cue(terms, :redo) and terms.last()?.kind == :cue(:no) }
+fn is_made_none(terms: [Term]) -> Bool {
+  last = terms.last_where(it => it.text is not ("please" | "pls" | "plz"))
+  has_cue(terms, :redo) and last?.kind == :cue(:no)
+}
 
 fn is_sweeping(terms: [Term]) -> Bool {
   terms.any(it => it.text is "all" | "order" | "list" or it.is_cue(:remark))
