@@ -1,5 +1,8 @@
 // Words such as "never mind", which name no item, and what comes after them.
-import ./helpers { Few, Manner, answering, asked, offered, one_of, outcome, outcome_for }
+import ./bag { bag_of }
+import ./helpers {
+  Few, Manner, answering, asked, catalog, offered, one_of, outcome, outcome_for, saying,
+}
 
 test "an amount after 'scratch that' is the last item's new amount" {
   expect outcome("6 apples, 3 limes, scratch that, 5") == "6 Honeycrisp apples, 5 Limes"
@@ -74,4 +77,53 @@ test "the last item comes off if no other that's ordered comes next" {
   expect outcome("6 apples, 3 limes | never mind, skip the limes") == "6 Honeycrisp apples"
   expect outcome("6 apples, 3 limes | scratch that, 2 lemons") == "6 Honeycrisp apples, 2 Lemons"
   expect outcome("6 apples, 3 limes | never mind | skip the apples") == ""
+}
+
+// The milk is ordered last, and the peaches have been taken off.
+const other_items = "2 peaches, no peaches, 6 apples, 2 lb onions"
+
+const about_others =
+  "skip the apples|no onions|I don't need the apples|make it 8 apples|change the apples to 4"
+    + "|make it 3 lb|2 more apples|another pound|lemons instead of apples|swap the onions for rice"
+    + "|8 apples|get the apples|don't skip the apples|keep the peaches|don't change the onions"
+    + "|skip the apples if they're soft|no soft apples|we have onions|fewer apples|skip the citrus"
+    + "|make it 4 for the apples|keep the apples cold|2 more apples and 3 lemons"
+
+test "words that lead up to a request about another item add one question, and change nothing" (
+  manner: Manner,
+  choices: [u8; 4],
+) {
+  (words, next) = (one_of(retractions, choices[0]), one_of(about_others, choices[1]))
+  link = one_of(", |. |! Sorry! |, and |\n|, nvm, ", choices[2])
+  before = "{other_items}, a gallon of milk{one_of(", |. | \\ ", choices[3]).replace("\\", "|")}"
+  texts = "{before}{manner.around("{words}{link}{next}")}"
+  usual =
+    outcome("{before}{manner.around(if link.contains("Sorry") { "Sorry! {next}" } else { next })}")
+
+  expect outcome(texts) == "{usual}, ?"
+  expect bag_of(saying(texts), catalog, [])
+    .picks()
+    .any(it => it.purchase.product.name == "Whole milk" and it.history[1].words() == words)
+  expect outcome_for(answering(texts, "Keep the milk")) == usual
+  expect outcome_for(answering(texts, "Take off the milk")) == usual.replace(", 2 Whole milk", "")
+}
+
+test "no talk in between makes such words take the last item off" (choices: [u8; 3]) {
+  talk = one_of("I'm silly|I changed my mind|my bad|no bags|skip the rice|forget it", choices[0])
+  said = "{one_of(retractions, choices[1])}, {talk}, {one_of(about_others, choices[2])}"
+  expect outcome("{other_items}, a gallon of milk | {said}").contains("2 Whole milk")
+}
+
+test "before a new item or the last one, such words do what they do at the end of a message" (
+  manner: Manner,
+  choices: [u8; 3],
+) {
+  next = one_of(
+    "2 lemons|get some rice|actually 3 mangoes|mangoes instead|3 red onions|no milk|2 gallons of milk"
+      + "|make it 2 gallons|another quart|keep the milk|thanks|leave it by the door|skip the rice"
+      + "|2 lemons, and skip the apples|skip the milk and the apples",
+    choices[0],
+  )
+  before = "{other_items}, a gallon of milk | {manner.around(one_of(retractions, choices[1]))}"
+  expect outcome("{before}{one_of(", |. ", choices[2])}{next}") == outcome("{before} | {next}")
 }
