@@ -38,7 +38,7 @@ pub type Effect = sets | adds | either
 pub data Proposal { said: Mention, line: Quote, effect: Effect }
 
 // `wants` are the amounts that stand now, which add up. `history` is never shortened.
-// `condition` is a request to take it off, if that has an "if" and hasn't been settled.
+// `condition` is a request to take it off, if that has to be asked about and hasn't been settled.
 // `proposals` are those that haven't been settled, or overtaken by an outright amount.
 // It `is_left_off` if the shopper has taken it off, and the customer hasn't mentioned it since.
 pub data Line {
@@ -51,6 +51,8 @@ pub data Line {
   // Whether the latest amount spoke of packages.
   is_in_packages: Bool = false,
   condition: Mention? = none,
+  // The "never mind" that was the customer's last word on keeping it, even once that's answered.
+  preface: Quote? = none,
   proposals: List<Proposal> = [],
   history: List<Mention>,
 } where history.size > 0 and wants.size > 0

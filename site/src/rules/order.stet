@@ -108,11 +108,19 @@ fn Order.hear_all(edit self, requests: [Request], customer: Customer, catalog: C
   claim has_heard_all(self, requests)
   claim keeps_all(old self, self)
 
-  for request in requests { @hear_in_turn(request, customer, catalog) }
+  for at, request in requests {
+    @hear_in_turn(request, requests[at + 1..], customer, catalog)
+  }
 }
 
 // Settles what the words around a request make of it, and then hears it.
-fn Order.hear_in_turn(edit self, take request: Request, customer: Customer, catalog: Catalog) {
+fn Order.hear_in_turn(
+  edit self,
+  take request: Request,
+  later: [Request],
+  customer: Customer,
+  catalog: Catalog,
+) {
   proved require has_each_item_once(@lines)
   claim has_each_item_once(@lines) and keeps_all(old self, self)
   claim old request.intent == :chat or has_heard(self, old request.quote)
@@ -121,7 +129,88 @@ fn Order.hear_in_turn(edit self, take request: Request, customer: Customer, cata
     request.intent = :want
   }
 
-  @hear(request, customer.answer_to(request.quote), catalog)
+  var answer = customer.answer_to(request.quote)
+  if @line_to_spare(request, later, customer, catalog) is some(at) {
+    request.is_conditional = true
+    request.may_be_preface = true
+
+    // Such words are no reason to bring back an item that the shopper has left off.
+    if @lines[at].is_left_off {
+      answer.is_left_off = true
+      answer.left_off_names = [@lines[at].item.name.label]
+    }
+  }
+
+  @hear(request, answer, catalog)
+}
+
+// Finds the line that "never mind" would take off, if the words may only lead up to a request about
+// another, as they do in "never mind, I don't need the apples".
+fn Order.line_to_spare(
+  self,
+  request: Request,
+  later: [Request],
+  customer: Customer,
+  catalog: Catalog,
+) -> Size? {
+  proved require has_each_item_once(@lines)
+
+  last = try @topic
+  line = @lines[last]
+  if not request.is_retraction() or request.is_conditional or line.is_canceled { return none }
+
+  // "Never mind, scratch that" needs only one question.
+  message = request.quote.message
+  if line.preface == line.latest().quote and line.latest().quote.message == message { return last }
+  if @target_of(request, none, catalog) != :line(last) { return none }
+
+  // Her answer stands, even if the other item's message has been deleted since.
+  answer = customer.answer_to(request.quote)
+  if answer.placement is some(:keeps(_)) { return last }
+
+  rest = later[..later.find_where(it => it.quote.message != message) else later.size]
+  if rest.all(it => it.intent == :chat) { return none }
+
+  // What the next request is about can depend on whether the line is there, so this tries it.
+  var trial = copy self
+  trial.hear(request, answer, catalog)
+  if trial.turns_from(last, rest, customer, catalog) { last } else { none }
+}
+
+// Whether the first real request among these may be about some other line than `last`.
+fn Order.turns_from(
+  take self,
+  last: Size,
+  requests: [Request],
+  customer: Customer,
+  catalog: Catalog,
+) -> Bool {
+  ordered = @lines.size
+  for request in requests {
+    if request.intent == :chat { continue }
+
+    // Choosing the last line for an amount doesn't settle that amount's condition.
+    answer = customer.answer_to(request.quote)
+    if not request.is_retraction()
+        and answer.placement?.line() is some(first)
+        and @line_begun_by(first) is some(at)
+        and (at != last or not request.is_conditional) {
+      return at != last and at < ordered
+    }
+
+    item = item_of(request, answer, catalog)
+    target = @target_of(request, item, catalog)
+    meant = Context(@lines, @recent, @topic, catalog).lines_meant(request, item, target)
+    if meant.any(it => it != last and it < ordered) { return true }
+
+    // "I changed my mind" is read as an item that the store doesn't know.
+    is_talk =
+      target == :new_line and request.amount == :unstated and item?.meant is some(:unknown(_))
+    if target != :nothing and not request.is_retraction() and not is_talk { return false }
+    @apply(request, item, target)
+  }
+
+  false
 }
 
 // Whether the shopper has said what some words are about, and that's still in the order.
@@ -667,6 +756,7 @@ fn Order.apply(edit self, request: Request, item: Item?, target: Target) {
 
       if request.is_cancellation() or request.intent == :keep {
         @lines[at].condition = if request.is_conditional { @lines[at].latest() } else { none }
+        @lines[at].preface = if request.may_be_preface { request.quote } else { none }
       }
 
       @topic = at

@@ -63,6 +63,8 @@ pub data Request {
   old_amount: Amount? = none,
   // It would take an item off or give it an amount, but has its own "if" or "unless".
   is_conditional: Bool = false,
+  // It's a "never mind" that may only lead up to the next request, so it's heard as conditional.
+  may_be_preface: Bool = false,
   // It follows "if they're out" or the like, so it mustn't put anything on the list by itself.
   is_second_choice: Bool = false,
   // It's a lone amount that was taken for a correction, since an earlier message ended in "scratch

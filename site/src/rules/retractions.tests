@@ -1,5 +1,6 @@
 // Words such as "never mind", which name no item, and what comes after them.
 import ./bag { bag_of }
+import ./customer { Message }
 import ./helpers {
   Few, Manner, answering, asked, catalog, offered, one_of, outcome, outcome_for, saying,
 }
@@ -94,16 +95,15 @@ test "words that lead up to a request about another item add one question, and c
   choices: [u8; 4],
 ) {
   (words, next) = (one_of(retractions, choices[0]), one_of(about_others, choices[1]))
-  link = one_of(", |. |! Sorry! |, and |\n|, nvm, ", choices[2])
+  link = one_of(", |. |! Oh well! |, and |\n|, nvm, ", choices[2])
   before = "{other_items}, a gallon of milk{one_of(", |. | \\ ", choices[3]).replace("\\", "|")}"
   texts = "{before}{manner.around("{words}{link}{next}")}"
-  usual =
-    outcome("{before}{manner.around(if link.contains("Sorry") { "Sorry! {next}" } else { next })}")
+  usual = outcome("{before}{next}")
 
   expect outcome(texts) == "{usual}, ?"
   expect bag_of(saying(texts), catalog, [])
     .picks()
-    .any(it => it.purchase.product.name == "Whole milk" and it.history[1].words() == words)
+    .any(it => it.purchase.product.name == "Whole milk" and it.history[1].words().ends_with(words))
   expect outcome_for(answering(texts, "Keep the milk")) == usual
   expect outcome_for(answering(texts, "Take off the milk")) == usual.replace(", 2 Whole milk", "")
 }
@@ -126,4 +126,35 @@ test "before a new item or the last one, such words do what they do at the end o
   )
   before = "{other_items}, a gallon of milk | {manner.around(one_of(retractions, choices[1]))}"
   expect outcome("{before}{one_of(", |. ", choices[2])}{next}") == outcome("{before} | {next}")
+}
+
+test "if it isn't clear which item comes next, the last one stays until that's been answered" {
+  texts = "2 lb onions, 4 apples | scratch that, make it 3 lb"
+  expect outcome(texts) == "1 Yellow onions, 4 Honeycrisp apples, ?, ?"
+  expect outcome_for(answering(texts, "The onions")) == "2 Yellow onions, 4 Honeycrisp apples, ?"
+  expect outcome_for(answering(texts, "The apples")) == "1 Yellow onions, 7 Honeycrisp apples"
+  expect outcome_for(answering(texts, "It's just a note"))
+    == "1 Yellow onions, 4 Honeycrisp apples, ?"
+  expect outcome_for(answering("{texts} if it's cheap", "The apples"))
+    == "1 Yellow onions, 4 Honeycrisp apples, ?, ?"
+}
+
+test "an answer can show that the next request is about another item" {
+  customer = answering("6 apples, 3 limes | scratch that, mangoes instead", "The apples")
+  expect outcome_for(customer) == "3 Limes, ?, ?"
+}
+
+test "such words don't bring back an item that was taken off or left off" {
+  said = "never mind, skip them, make the apples 8"
+  expect outcome("6 apples | 3 limes | no limes | {said}") == "8 Honeycrisp apples"
+
+  var customer = answering("6 apples, 3 mangoes", "Leave it off")
+  customer.messages.push(Message { id: 9, text: "never mind, make the apples 8" })
+  expect outcome_for(customer) == "8 Honeycrisp apples"
+}
+
+test "an item that the shopper kept stays, though the other's message is deleted" {
+  var customer = answering("6 apples | 3 limes | never mind, actually 8 apples", "Keep the limes")
+  customer.remove_message(0)
+  expect outcome_for(customer) == "3 Limes, 8 Honeycrisp apples"
 }

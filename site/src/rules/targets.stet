@@ -69,6 +69,21 @@ pub fn Context.target_of(self, request: Request, item: Item?) -> Target {
   if others.is_empty() and not is_partial { target } else { :unsure(lines + others) }
 }
 
+// The lines that a request with this target may be about, as far as its words go.
+pub fn Context.lines_meant(self, request: Request, item: Item?, target: Target) -> List<Size> {
+  match (target, item) {
+    (:line(at), _) => [at]
+    // "Mangoes instead" is a new item, though it's in doubt for want of one to replace.
+    (:unsure(lines), some(named)) if request.intent == :redo =>
+      lines.filter(at => are_related(@lines[at].item, named))
+    (:unsure(lines), _) => lines
+    // "Keep the apples cold" is hardly a new item, though it's asked about as one.
+    (:new_line, some(named)) if request.refers_back and named.meant is :unknown(_) =>
+      @recent.filter(at => @lines[at].item.name.is_within(named.name))
+    else => []
+  }
+}
+
 // "The onions" may be the red ones, but "the onion soup" isn't any of them.
 fn Context.lines_called(self, name: Name, quote: Quote) -> List<Size> {
   claim every at in result { at < @lines.size }

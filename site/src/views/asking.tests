@@ -177,3 +177,25 @@ test "'skip the citrus' can take off several items" {
   expect tab.is_visible("Nothing to ask")
   expect packages(tab) == ["Taken off", "Taken off", "6 loose"]
 }
+
+test "a 'never mind' shows beside the item that stayed, and its answer is for one customer" {
+  (label, shares) = each(
+    ("Take off the eggs", "3 for Cy, 3 for Di, 1 for Di"),
+    ("Keep the eggs", "3 for Cy, 3 for Di, 1 for Cy, 1 for Di"),
+  )
+  tab = after_message("6 apples, 3 limes, a dozen eggs", "Messages")
+  add_message(tab, "never mind, I don't need the apples")
+  expect packages(tab) == ["Taken off", "3 loose", "1 × 12 ct carton"]
+  add_customer(tab, "Di", "6 apples, 3 limes, a dozen eggs, never mind, I don't need the apples")
+  go_to(tab, "Walk")
+  expect tab.texts(css(".stop q"))
+    == ["3 limes", "3 limes", "a dozen eggs", "never mind", "a dozen eggs", "never mind"]
+
+  tab.click("See questions")
+  tab.click(css("section:nth-of-type(1) button", text: label))
+  tab.reload()
+  expect tab.texts(css("section h3")) == ["Di"]
+  expect tab.texts(css(".question")) == ["You said “never mind”. Should I still get the eggs?"]
+  go_to(tab, "Walk")
+  expect tab.texts(css(".share")).join(", ") == shares
+}
