@@ -1,9 +1,10 @@
 // Words such as "never mind", which name no item, and what comes after them.
 import ./bag { bag_of }
-import ./customer { Message }
+import ./customer { Customer, Message }
 import ./helpers {
-  Few, Manner, answering, asked, catalog, offered, one_of, outcome, outcome_for, saying,
+  Few, Manner, answering, asked, catalog, choosing, offered, one_of, outcome, outcome_for, saying,
 }
+import ./line { Line }
 
 test "an amount after 'scratch that' is the last item's new amount" {
   expect outcome("6 apples, 3 limes, scratch that, 5") == "6 Honeycrisp apples, 5 Limes"
@@ -157,4 +158,28 @@ test "an item that the shopper kept stays, though the other's message is deleted
   var customer = answering("6 apples | 3 limes | never mind, actually 8 apples", "Keep the limes")
   customer.remove_message(0)
   expect outcome_for(customer) == "3 Limes, 8 Honeycrisp apples"
+}
+
+const later_words =
+  "don't cancel that|keep them|make it 5|5|scratch that|skip those|another pound|2 quarts"
+    + "|skip the onions|keep the apples|2 lemons|never mind, 3 more apples|make that limes"
+    + "|skip the milk|keep the milk|more milk|rice instead of apples"
+
+fn besides_milk(customer: Customer) -> List<Line> {
+  bag_of(customer, catalog, []).order.lines.filter(it => it.history[0].label != "milk")
+}
+
+test "whatever is said later, an answer about the item that stayed changes no other" (
+  choices: [u8; 2],
+  later: [u8; 3],
+  is_kept: Bool,
+) {
+  said = "{one_of(retractions, choices[0])}, {one_of(about_others, choices[1])}"
+  var open = saying("6 apples, 2 lb onions, 2 peaches | a gallon of milk | {said}")
+  var answered = choosing(open, if is_kept { "Keep the milk" } else { "Take off the milk" })
+  for at, choice in later {
+    open.messages.push(Message { id: 9 + at, text: one_of(later_words, choice) })
+    answered.messages = open.messages
+    expect besides_milk(answered) == besides_milk(open)
+  }
 }
