@@ -108,6 +108,7 @@ pub fn Line.absorb(edit self, other: Line) {
   @is_in_packages = other.is_in_packages
   @is_left_off = false
   if @condition is none { @condition = other.condition }
+  if @preface is none { @preface = other.preface }
 }
 
 // Shows a line that has been absorbed as what it was before, and as taken off by its latest words.
