@@ -113,6 +113,25 @@ fn Order.hear_all(edit self, requests: [Request], customer: Customer, catalog: C
   }
 }
 
+// The next request in the same message, apart from chat.
+spec fn next_after(request: Request, later: [Request]) -> Request? {
+  size = later.find_where(it => it.quote.message != request.quote.message) else later.size
+  later[..size].first_where(it => it.intent != :chat)
+}
+
+// With no answer to say otherwise, the request would land on some other line than `last`.
+spec fn lands_besides(
+  order: Order,
+  last: Int,
+  request: Request,
+  answer: Answer,
+  catalog: Catalog,
+) -> Bool {
+  answer.placement is none
+    and order.target_of(request, item_of(request, answer, catalog), catalog) is :line(at)
+    and at != last
+}
+
 // Settles what the words around a request make of it, and then hears it.
 fn Order.hear_in_turn(
   edit self,
@@ -125,7 +144,31 @@ fn Order.hear_in_turn(
   claim has_each_item_once(@lines) and keeps_all(old self, self)
   claim old request.intent == :chat or has_heard(self, old request.quote)
 
-  if request.may_be_reply and Context(@lines, @recent, @topic, catalog).awaits(request.amount) {
+  // Words that name no item never take one off unasked, if the next request is about another.
+  spec said = old request
+  spec names_none = said.intent == :cancel and said.name is none
+  spec placed = customer.answer_to(said.quote).placement
+  claim if names_none and placed is none and next_after(said, later) is some(next) {
+    every at, line in old @lines {
+      line.is_canceled
+        or not @lines[at].is_canceled
+        or not lands_besides(self, at, next, customer.answer_to(next.quote), catalog)
+    }
+  }
+
+  // Whether the last item is then kept, taken off or still asked about, no other changes.
+  claim if names_none
+      and old @topic is some(last)
+      and not old @lines[last].is_canceled
+      and (placed is none
+        or (placed is some(:keeps(first)) and (old self).line_begun_by(first) == last)) {
+    @lines.size == old @lines.size
+      and every at, line in old @lines { at == last or @lines[at] == line }
+  }
+
+  if request.intent == :redo
+      and request.may_be_reply
+      and Context(@lines, @recent, @topic, catalog).awaits(request.amount) {
     request.intent = :want
   }
 
@@ -154,6 +197,17 @@ fn Order.line_to_spare(
   catalog: Catalog,
 ) -> Size? {
   proved require has_each_item_once(@lines)
+  claim if result is some(at) { @topic == at and request.is_retraction() }
+  claim if result is none
+      and request.is_retraction()
+      and not request.is_conditional
+      and @topic is some(at)
+      and not @lines[at].is_canceled
+      and @target_of(request, none, catalog) == :line(at)
+      and next_after(request, later) is some(next) {
+    after = heard(self, request, customer.answer_to(request.quote), catalog)
+    not lands_besides(after, at, next, customer.answer_to(next.quote), catalog)
+  }
 
   last = try @topic
   line = @lines[last]
@@ -172,9 +226,15 @@ fn Order.line_to_spare(
   if rest.all(it => it.intent == :chat) { return none }
 
   // What the next request is about can depend on whether the line is there, so this tries it.
-  var trial = copy self
-  trial.hear(request, answer, catalog)
+  trial = heard(self, request, answer, catalog)
   if trial.turns_from(last, rest, customer, catalog) { last } else { none }
+}
+
+fn heard(take order: Order, request: Request, answer: Answer, catalog: Catalog) -> Order {
+  proved require has_each_item_once(order.lines)
+
+  order.hear(request, answer, catalog)
+  order
 }
 
 // Whether the first real request among these may be about some other line than `last`.
@@ -185,8 +245,18 @@ fn Order.turns_from(
   customer: Customer,
   catalog: Catalog,
 ) -> Bool {
+  claim if requests.first_where(it => it.intent != :chat) is some(next)
+      and lands_besides(old self, last, next, customer.answer_to(next.quote), catalog) {
+    result
+  }
+
   ordered = @lines.size
-  for request in requests {
+  for done, request in requests {
+    invariant if requests.first_where(it => it.intent != :chat) is some(next)
+        and lands_besides(old self, last, next, customer.answer_to(next.quote), catalog) {
+      self == old self and every passed in requests[..done] { passed.intent == :chat }
+    }
+
     if request.intent == :chat { continue }
 
     // Choosing the last line for an amount doesn't settle that amount's condition.
@@ -294,6 +364,28 @@ fn Order.hear(edit self, request: Request, answer: Answer, catalog: Catalog) {
       and is_placed(old self, request, answer)
       and answer.placement is some(:cancels_each(firsts)) {
     takes_off_just(old self, self, firsts)
+  }
+
+  // Words that name no item take off no line but the one that they land on, and only outright.
+  claim if request.intent == :cancel and request.name is none and answer.placement is none {
+    every at, line in old @lines {
+      line.is_canceled
+        or not @lines[at].is_canceled
+        or (request.is_retraction()
+          and not request.is_conditional
+          and old @topic == at
+          and (old self).target_of(request, none, catalog) == :line(at))
+    }
+  }
+
+  claim if request.intent == :cancel
+      and request.name is none
+      and old @topic is some(last)
+      and not old @lines[last].is_canceled
+      and (answer.placement is none
+        or (answer.placement is some(:keeps(first)) and (old self).line_begun_by(first) == last)) {
+    @lines.size == old @lines.size
+      and every at, line in old @lines { at == last or @lines[at] == line }
   }
 
   if request.intent == :chat { return }

@@ -245,7 +245,11 @@ fn Context.kept_line(self, request: Request, item: Item?) -> Target {
 // "Don't cancel that" may be about anything that was taken off. The customer doesn't know what the
 // shopper has made of a "never mind", so that counts whether or not it has been answered.
 fn Context.kept_topic(self, request: Request) -> Target {
-  off = @recent.filter(at => @lines[at].is_canceled or @lines[at].condition is not none or @lines[at].preface is not none)
+  off = @recent.filter(
+    at => @lines[at].is_canceled
+      or @lines[at].condition is not none
+      or @lines[at].preface is not none
+  )
   if request.intent == :keep and off.any(at => @topic != at) { return :unsure(off) }
   if @topic is some(at) { :line(at) } else { :nothing }
 }
