@@ -1,5 +1,5 @@
 // "Keep the apples", and the words that only look like it.
-import ./helpers { Manner, asked, one_of, outcome }
+import ./helpers { Manner, asked, one_of, outcome, shop }
 
 test "'keep the apples' keeps them, or brings them back" {
   expect outcome("6 apples, 3 limes | skip the apples | actually keep the apples")
@@ -53,4 +53,12 @@ test "some words only look like a request to keep an item" {
   said = each("don't keep", "no need to keep", "I don't want to keep", "we can't keep")
   expect not outcome("6 apples | skip the apples | {said} the apples").contains("apples")
   expect outcome("6 apples | skip the apples | keep 2 of the apples") == "2 Honeycrisp apples, ?"
+}
+
+test "every product can be kept, by any of its names" {
+  for product in shop.products {
+    for name in [product.name] + product.nicknames {
+      expect outcome("2 {name} | skip the {name} | keep the {name}") == outcome("2 {name}")
+    }
+  }
 }
