@@ -7,6 +7,7 @@ import ./rules/bag { picks_of }
 import ./rules/checklist { Checklist }
 import ./rules/customer { Decision }
 import ./rules/matching { Catalog }
+import ./rules/money { Tag }
 import ./rules/notes { notes_of }
 import ./rules/product { Product }
 import ./rules/questions { questions_for }
@@ -112,7 +113,12 @@ pub fn set_packed(owner: Int, product: Int, count: i128?) {
   change(it => it.packed.get_or_insert(owner, Checklist {}).set(product, count))
 }
 
-pub fn save_product(product: Product) { change(it => it.trip.store.save(product)) }
+pub fn save_product(product: Product, tag: Tag) {
+  change(it => {
+    id = it.trip.store.save(product)
+    it.trip.store.set_tag(id, tag)
+  })
+}
 
 pub fn remove_product(id: Int) { change(it => it.trip.store.remove(id)) }
 

@@ -2,8 +2,10 @@
 import csv
 import fields
 import unicode
+import ../rules/money { Tag }
 import ../rules/product { Counting, Product }
 import ./amounts { container_named, read_size }
+import ./prices { read_basis, read_price, read_yes_or_no }
 
 pub data ProductRow {
   name: Text = "",
@@ -13,6 +15,9 @@ pub data ProductRow {
   counted_by: Text = "pieces",
   piece_size: Text = "",
   nicknames: Text = "",
+  price: Text = "",
+  priced_by: Text = "package",
+  taxed: Text = "no",
 }
 
 pub ProductRow is csv.Csv
@@ -26,9 +31,12 @@ pub table Mistake | advice: Str {
   bad_counting    | "It has to be counted by packages or by pieces."
   bad_piece_size  | "Write the size of one piece like 6 oz or 330 ml, or leave it blank."
   unlike_sizes    | "A piece and its package can't be one in weight and the other in volume."
+  bad_price       | "Write the price in dollars and whole cents, like 2.99. It can't be negative."
+  bad_basis       | "It has to be priced by the package, the pound or the kilo."
+  bad_tax_mark    | "Say yes or no to whether it's taxed."
 }
 
-pub fn ProductRow.of(product: Product) -> ProductRow {
+pub fn ProductRow.of(product: Product, tag: Tag) -> ProductRow {
   ProductRow {
     name: product.name,
     aisle: product.aisle,
@@ -37,6 +45,9 @@ pub fn ProductRow.of(product: Product) -> ProductRow {
     counted_by: product.counting.name,
     piece_size: product.piece?.label() else "",
     nicknames: product.nicknames.join(", "),
+    price: tag.price?.text() else "",
+    priced_by: tag.per.name,
+    taxed: if tag.is_taxed { "yes" } else { "no" },
   }
 }
 
@@ -72,4 +83,15 @@ pub fn ProductRow.to_product(self, id: Int) -> Product {
   }
 
   product
+}
+
+pub fn ProductRow.to_tag(self) -> Tag {
+  var tag = Tag {}
+  if not unicode.trim(@price).is_empty() {
+    tag.price = read_price(@price) else fail Mistake.bad_price
+  }
+
+  tag.per = read_basis(@priced_by) else fail Mistake.bad_basis
+  tag.is_taxed = read_yes_or_no(@taxed) else fail Mistake.bad_tax_mark
+  tag
 }

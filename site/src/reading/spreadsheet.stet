@@ -12,7 +12,8 @@ pub fn to_csv(store: Store) -> Text {
 
   // Aisles are added as they're met, so this order keeps the route.
   for product in store.products.sorted_by(it => store.position_of(it.aisle)) {
-    writer.write_record(ProductRow.of(product)) catch _ { panic("a row is only text") }
+    row = ProductRow.of(product, store.tag_of(product.id))
+    writer.write_record(row) catch _ { panic("a row is only text") }
   }
 
   writer.take_text()
@@ -23,12 +24,18 @@ pub fn with_csv(take store: Store, text: Str) -> Store {
   (columns, rows) = read_sheet(text)
   for at, row in rows {
     former = store.product_named(unicode.trim(row.name))
-    whole = if former is some(known) { filled_in(row, ProductRow.of(known), columns) } else { row }
-    product = whole.to_product(former?.id else 0) catch mistake {
+    whole = if former is some(known) {
+      filled_in(row, ProductRow.of(known, store.tag_of(known.id)), columns)
+    } else {
+      row
+    }
+
+    (product, tag) = (whole.to_product(former?.id else 0), whole.to_tag()) catch mistake {
       fail BadSheet { reason: "Product {at + 1} ({row.name}): {mistake.advice}" }
     }
 
-    store.save(product)
+    id = store.save(product)
+    store.set_tag(id, tag)
   }
 
   store
@@ -40,12 +47,17 @@ fn filled_in(take row: ProductRow, former: ProductRow, columns: [Text]) -> Produ
   if not columns.has("counted_by") { row.counted_by = former.counted_by }
   if not columns.has("piece_size") { row.piece_size = former.piece_size }
   if not columns.has("nicknames") { row.nicknames = former.nicknames }
+  if not columns.has("price") { row.price = former.price }
+  if not columns.has("priced_by") { row.priced_by = former.priced_by }
+  if not columns.has("taxed") { row.taxed = former.taxed }
   row
 }
 
 // Returns the names of the columns, and the rows.
 fn read_sheet(text: Str) -> (List<Text>, List<ProductRow>) {
-  optional: [Str] = ["container", "counted_by", "piece_size", "nicknames"]
+  optional: [Str] = [
+    "container", "counted_by", "piece_size", "nicknames", "price", "priced_by", "taxed",
+  ]
   options = csv.RecordOptions { allow_missing: optional, unescape_formulas: true }
   separator = csv.guess_separator(text)
   (columns, rows) = (

@@ -1,3 +1,4 @@
+import ../rules/money { Tag }
 import ../sample { sample_store }
 
 test "an exported store reads back the same" {
@@ -30,6 +31,8 @@ test "a sheet that makes no sense is refused" {
     "name,aisle,size,piece_size\nTofu,A,1 lb,1 cup",
     "name,aisle,size,container\nTofu,A,1 lb,barrel",
     "name,aisle,size,counted_by\nTofu,A,1 lb,eye",
+    "name,aisle,size,priced_by\nTofu,A,1 lb,ounce",
+    "name,aisle,size,taxed\nTofu,A,1 lb,maybe",
   )
   expect with_csv(Store(), text) fails BadSheet { .. }
 }
@@ -41,12 +44,12 @@ test "a sheet with only three columns doesn't wipe a product's other details" {
 }
 
 test "importing any of a store's own columns changes nothing" (
-  is_kept: [Bool; 4],
+  is_kept: [Bool; 7],
   is_padded: Bool,
 ) {
   var text = ""
   for at, row in csv.rows(to_csv(sample_store()), ',') {
-    cells = row[..3] + [3, 4, 5, 6].filter(it => is_kept[it - 3]).map(it => row[it])
+    cells = row[..3] + [3, 4, 5, 6, 7, 8, 9].filter(it => is_kept[it - 3]).map(it => row[it])
 
     // A name that's copied from a web page may end in a no-break space.
     padding = if is_padded and at > 0 { "\u{a0}" } else { "" }
@@ -65,4 +68,43 @@ test "a spreadsheet's byte order mark doesn't hide its first column" {
   after =
     with_csv(sample_store(), "\u{feff}nicknames,name,aisle,size\nmoo,Whole milk,Dairy,1 gal\n")
   expect after.product_named("Whole milk")?.nicknames.join("") == "moo"
+}
+
+fn tag_named(store: Store, name: Str) -> Tag {
+  store.tag_of(store.product_named(name)?.id else panic("no such product"))
+}
+
+test "exporting, emptying and importing gives the same prices, units and tax marks" (
+  tags: [Tag; 4],
+) {
+  var store = sample_store()
+  for at, tag in tags { store.set_tag(store.products[at].id, tag) }
+
+  var emptied = store
+  emptied.clear()
+  imported = with_csv(emptied, to_csv(store))
+  for product in store.products {
+    expect tag_named(imported, product.name) == store.tag_of(product.id)
+  }
+}
+
+test "a sheet changes just the parts of a price tag that it has columns for" {
+  (column, cell, tag) = each(
+    ("price", "3", Tag { price: 3, per: :pound }),
+    ("price", "0", Tag { price: 0, per: :pound }),
+    ("price", "", Tag { per: :pound }),
+    ("priced_by", "KG", Tag { price: 2.49, per: :kilo }),
+    ("taxed", "Yes", Tag { price: 2.49, per: :pound, is_taxed: true }),
+    ("nicknames", "", Tag { price: 2.49, per: :pound }),
+  )
+  after =
+    with_csv(sample_store(), "name,aisle,size,{column}\nHoneycrisp apples,Produce,1 ct,{cell}")
+  expect tag_named(after, "Honeycrisp apples") == tag
+}
+
+test "a sheet with a bad price is refused, with the reason" {
+  text = "name,aisle,size,price\nLimes,Produce,1 ct,{each("-1", "1.999", "cheap")}"
+  expect with_csv(sample_store(), text) fails BadSheet {
+    reason: "Product 1 (Limes): Write the price in dollars and whole cents, like 2.99. It can't be negative.",
+  }
 }

@@ -1,11 +1,14 @@
-// The store's products, and the order in which its aisles are walked.
+// The store's products and their prices, and the order in which its aisles are walked.
 import json { Json }
 import text_search
+import ./money { Tag }
 import ./product { Product }
 
 pub type Store {
   pub readonly products: List<Product> = [],
   pub readonly aisles: List<Text> = [],
+  // The prices, by product. A bag is filled from the products alone, so no price can change one.
+  tags: Map<Int, Tag> = Map(),
   // An id is never used twice, so an old answer or tick can't come to mean another product.
   next_id: Int = 1,
 }
@@ -47,15 +50,23 @@ pub fn Store.save(edit self, take product: Product) -> ignorable Int {
   product.id
 }
 
+pub fn Store.tag_of(self, id: Int) -> Tag { @tags.get(id) else Tag {} }
+
+pub fn Store.set_tag(edit self, id: Int, tag: Tag) {
+  if tag == Tag {} { _ = @tags.swap_remove(id) } else { @tags[id] = tag }
+}
+
 pub fn Store.remove(edit self, id: Int) {
   at = @products.find_where(it => it.id == id) else return
   _ = @products.remove(at)
+  _ = @tags.swap_remove(id)
   @drop_empty_aisles()
 }
 
 pub fn Store.clear(edit self) {
   @products.clear()
   @aisles.clear()
+  @tags.clear()
 }
 
 fn Store.drop_empty_aisles(edit self) {

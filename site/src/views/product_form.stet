@@ -2,6 +2,7 @@
 import widgets/dialog
 import ../reading/product_row { ProductRow }
 import ../rules/amount { Container }
+import ../rules/money { Basis }
 import ../state
 
 // `id` is none for a new product.
@@ -10,7 +11,7 @@ pub view ProductForm(id: Int?, first: ProductRow, on.close) {
   var problem = ""
 
   fn save() {
-    product = @row.to_product(id else 0) catch mistake {
+    (product, tag) = (@row.to_product(id else 0), @row.to_tag()) catch mistake {
       @problem = mistake.advice
       return
     }
@@ -20,7 +21,7 @@ pub view ProductForm(id: Int?, first: ProductRow, on.close) {
       return
     }
 
-    state.save_product(product)
+    state.save_product(product, tag)
     on.close()
   }
 
@@ -61,7 +62,25 @@ pub view ProductForm(id: Int?, first: ProductRow, on.close) {
             <option value="packages">"two packages, like milk"</option>
           </select>
         </label>
+        <label>
+          "Price in dollars"
+          <input inputmode="decimal" placeholder="None yet" value={edit @row.price}/>
+        </label>
+        <label>
+          "Priced by the"
+          <select value={edit @row.priced_by}>
+            for basis in Basis.all { <option value={basis.name}>{basis.name}</option> }
+          </select>
+        </label>
       </div>
+      <label>
+        <input
+          type="checkbox"
+          checked={@row.taxed == "yes"}
+          on.change={@row.taxed = if checked { "yes" } else { "no" }}
+        />
+        "Taxed"
+      </label>
       <datalist id="aisles">
         for aisle in state.trip.store.aisles { <option value={aisle}></option> }
       </datalist>

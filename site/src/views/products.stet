@@ -8,21 +8,32 @@ import extra/sortable { Sortable }
 import widgets/toasts
 import ../reading/product_row { ProductRow }
 import ../reading/spreadsheet
+import ../rules/money { Tag }
 import ../rules/product { Product }
 import ../state
 import ./product_form { ProductForm }
 
-data Listing { id: Int, name: Text, aisle: Text, package: Text, piece: Text, nicknames: Text }
+data Listing {
+  id: Int,
+  name: Text,
+  aisle: Text,
+  package: Text,
+  piece: Text,
+  price: Text,
+  nicknames: Text,
+}
+
 Listing is fields.Fields
 
-fn listing_of(product: Product) -> Listing {
-  row = ProductRow.of(product)
+fn listing_of(product: Product, tag: Tag) -> Listing {
+  row = ProductRow.of(product, tag)
   Listing {
     id: product.id,
     name: row.name,
     aisle: row.aisle,
     package: product.package_label(),
     piece: row.piece_size,
+    price: if tag.is_taxed { "{tag.label() else "No price"} + tax" } else { tag.label() else "" },
     nicknames: row.nicknames,
   }
 }
@@ -83,9 +94,11 @@ view ProductTable() {
     data_table.column("aisle", "Aisle", filter: true),
     data_table.column("package", "Sold as", sortable: false),
     data_table.column("piece", "One piece", sortable: false),
+    data_table.column("price", "Price", sortable: false),
     data_table.actions_column("Actions", width: 96),
   ]
-  live listings = state.trip.store.products.map(listing_of)
+  live listings =
+    state.trip.store.products.map(it => listing_of(it, state.trip.store.tag_of(it.id)))
   live table = data_table.table(@listings, it => "{it.id}", @columns, default_sort: "name")
 
   <section class="panel">
@@ -124,7 +137,7 @@ view ProductTable() {
     <ProductForm
       key={edited.id}
       id={edited.id}
-      first={ProductRow.of(edited)}
+      first={ProductRow.of(edited, state.trip.store.tag_of(edited.id))}
       on.close={@editing = none}
     />
   }

@@ -72,3 +72,29 @@ test "the table shows each size, and can be exported and emptied" {
   tab.click("Remove them")
   expect packages(tab) == ["Which product?"]
 }
+
+test "a price is kept in the product's form, and a bad one changes nothing" {
+  set_time_limit(120s)
+  tab = after_message("2 limes", "Store")
+  tab.type(css("input[type=search]"), "limes")
+  tab.click("Edit Limes")
+  expect tab.value("Price in dollars") == "0.35"
+  for price in ["-1", "1.999", "cheap"] {
+    tab.type("Price in dollars", price)
+    tab.click("Save")
+    expect tab.texts(css("dialog .danger"))
+      == ["Write the price in dollars and whole cents, like 2.99. It can't be negative."]
+    expect tab.texts(css("tbody tr > *"))[4] == "$0.35"
+  }
+
+  tab.type("Price in dollars", "4.5")
+  tab.type("Priced by the", "kilo")
+  tab.click("Taxed")
+  tab.click("Save")
+  expect tab.texts(css("tbody tr > *"))[4] == "$4.50/kg + tax"
+
+  tab.click("Edit Limes")
+  tab.type("Price in dollars", "")
+  tab.click("Save")
+  expect tab.texts(css("tbody tr > *"))[4] == "No price + tax"
+}

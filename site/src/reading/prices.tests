@@ -1,0 +1,42 @@
+import ../rules/money { dollars }
+
+test "a price is dollars and cents" {
+  (text, cents) = each(
+    ("2.99", 299),
+    (" $2.99 ", 299),
+    ("0", 0),
+    ("0.00", 0),
+    (".5", 50),
+    ("5", 500),
+    ("1.990", 199),
+    ("$1,041.05", 104105),
+  )
+  expect read_price(text)?.units == cents
+}
+
+test "negative prices, words and fractions of a cent are refused" {
+  text = each(
+    "-1",
+    "$-1",
+    "-$1",
+    "-0",
+    "(1.00)",
+    "cheap",
+    "1e2",
+    "2.99/lb",
+    "1.999",
+    "0.001",
+    "1,999",
+    "2,99",
+    "1,0.50",
+    "1.2.3",
+    ".",
+    "$",
+    "99999999999999999999",
+  )
+  expect read_price(text) is none
+}
+
+test "a price reads back as it's shown, and as it's exported" (price: Dollars) {
+  expect read_price(dollars(price.units)) == price and read_price("{price}") == price
+}
