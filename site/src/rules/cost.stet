@@ -1,0 +1,48 @@
+// What one customer's share of one product costs.
+import json { Json }
+import ./measure { Unit, one }
+import ./money { Dollars, Tag }
+import ./product { Product }
+import ./rounding { bulk }
+
+pub type Thousandths = Decimal(3)
+pub type Weight = Thousandths where it > 0, "Enter a weight above zero, with up to three decimals."
+
+// What some packages weighed. It keeps its own unit, in case the price's is changed.
+pub data Weighing is Json { count: i128, weight: Weight, unit: Unit }
+  where unit.dimension == :weight
+
+// The sums are in cents.
+pub type Cost =
+  | exact(Int)
+  | about(Int)
+  | needs_price
+  | needs_weight
+  | too_large  // It doesn't fit in an Int, which takes a wild price or weight.
+
+pub fn Cost.cents(self) -> Int? {
+  if self is :exact(cents) | :about(cents) { cents } else { none }
+}
+
+// `weighed` is the latest weighing of this product for this customer, at whatever count.
+pub fn cost_of(product: Product, count: i128, tag: Tag, weighed: Weighing?) -> Cost {
+  require count > 0
+
+  price = tag.price else return :needs_price
+  unit = tag.per.unit else return :exact(times(price, count, 1) else return :too_large)
+  if weighed is some(known) and known.count == count {
+    steps = i128(known.weight.units) * known.unit.steps
+    return :exact(times(price, steps, 1000 * unit.steps) else return :too_large)
+  }
+
+  package = bulk(product, product.size)
+  if package.dimension != :weight { return :needs_weight }
+
+  steps = count.checked_mul(package.size) else return :too_large
+  :about(times(price, steps, i128(one * one) * unit.steps) else return :too_large)
+}
+
+// A price times a fraction, in cents.
+fn times(price: Dollars, numerator: i128, denominator: i128) -> Int? {
+  Int.of(try numerator.mul_div(price.units, denominator, :half_up))
+}
