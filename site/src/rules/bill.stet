@@ -1,0 +1,100 @@
+// What one customer owes. All the sums are in cents.
+import json { Json }
+import ./bag { Bag, Entry, Pick }
+import ./cost { Cost, Thousandths, Weighing, cost_of }
+import ./money { Dollars, Tag }
+import ./request { Quote }
+import ./store { Store }
+
+pub type Percent = Thousandths where it >= 0, "Enter a percentage, with up to three decimals."
+
+// The tax and the fee, which are the same for everyone.
+pub data Rates is Json { tax: Percent = 0, flat_fee: Dollars = 0, fee_on_goods: Percent = 0 }
+
+// One line of a bill. `weighed` is the product's weighing, if that's for this many packages.
+pub data Charge { pick: Pick, tag: Tag, weighed: Weighing?, cost: Cost }
+
+pub fn Charge.cents(self) -> i128 { @cost.cents() else 0 }
+
+// `waiting` and `doubts` are what's held back from the bag.
+pub data Bill {
+  key customer: Int,
+  name: Text,
+  charges: List<Charge>,
+  waiting: List<Entry>,
+  doubts: List<Quote>,
+  question_count: Size,
+  goods: i128,
+  tax: i128,
+  fee: i128,
+}
+
+pub fn Bill.total(self) -> i128 { @goods + @tax + @fee }
+
+pub fn Bill.is_final(self) -> Bool {
+  @question_count == 0 and @charges.all(it => it.cost is :exact(_))
+}
+
+// `weights` has this customer's weighings, by product.
+pub fn bill_of(
+  bag: Bag,
+  question_count: Size,
+  store: Store,
+  rates: Rates,
+  weights: Map<Int, Weighing>,
+) -> Bill {
+  charges = bag.picks().map(pick => charge_for(pick, store, weights))
+  goods = charges.sum(it => it.cents())
+  taxed = charges.sum(it => if it.tag.is_taxed { it.cents() } else { 0 })
+  Bill {
+    customer: bag.customer.id,
+    name: bag.customer.name,
+    waiting: bag.waiting(),
+    doubts: bag.order.doubts.map(it => it.request.quote),
+    question_count,
+    goods,
+    tax: percent_of(taxed, rates.tax),
+    fee: if charges.is_empty() {
+      0
+    } else {
+      rates.flat_fee.units + percent_of(goods, rates.fee_on_goods)
+    },
+    charges,
+  }
+}
+
+fn charge_for(pick: Pick, store: Store, weights: Map<Int, Weighing>) -> Charge {
+  (product, count) = (pick.purchase.product, pick.purchase.count)
+  (tag, latest) = (store.tag_of(product.id), weights.get(product.id))
+  Charge {
+    pick,
+    tag,
+    weighed: if latest?.count == count { latest } else { none },
+    cost: cost_of(product, count, tag, latest),
+  }
+}
+
+fn percent_of(cents: i128, rate: Percent) -> i128 {
+  cents.mul_div(rate.units, 100_000, :half_up) else panic("a bill has too few lines to overflow")
+}
+
+// Why the bill isn't final, in phrases that suit both the shopper and her customer.
+pub fn Bill.reasons(self) -> List<Text> {
+  var reasons = @charges.filter_map(it => it.reason())
+  if @question_count > 0 {
+    reasons.push("{@question_count.with_noun("question is", "questions are")} still open")
+  }
+
+  reasons
+}
+
+fn Charge.reason(self) -> Text? {
+  name = @pick.purchase.product.name
+  match @cost {
+    :exact(_) => none
+    :about(_) => "{name}: estimated until weighed"
+    :needs_price => "{name}: needs a price"
+    :needs_weight => "{name}: needs a weight"
+    :too_large => "{name}: the price or weight is too large to work out"
+  }
+}
