@@ -10,6 +10,7 @@ import widgets/tooltips
 import ./state
 import ./views/asking { Questions }
 import ./views/bagging { Bags }
+import ./views/billing { Bills }
 import ./views/customers { Customers }
 import ./views/products { Products }
 import ./views/tools { Tools }
@@ -22,6 +23,7 @@ table Screen | title: Str  | icon: icons.Drawing {
   questions  | "Questions" | icons.circle_question_mark
   walk       | "Walk"      | icons.footprints
   bags       | "Bags"      | icons.shopping_bag
+  bills      | "Bills"     | icons.receipt
   store      | "Store"     | icons.store
 }
 
@@ -69,6 +71,7 @@ view Page() {
         :questions => <Questions/>
         :walk => <Walk on.questions={show(:questions)}/>
         :bags => <Bags/>
+        :bills => <Bills/>
         :store => <Products/>
       }
     </tabs.Panel>

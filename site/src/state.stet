@@ -4,8 +4,10 @@ import storage
 import extra/undo { History }
 import ./reading/spreadsheet
 import ./rules/bag { picks_of }
+import ./rules/bill { Rates }
 import ./rules/checklist { Checklist }
 import ./rules/customer { Decision }
+import ./rules/ledger { Ledger }
 import ./rules/matching { Catalog }
 import ./rules/money { Tag }
 import ./rules/notes { notes_of }
@@ -21,6 +23,7 @@ data Saved is Json {
   trip: Trip,
   cart: Checklist = Checklist {},
   packed: Map<Int, Checklist> = Map(),
+  ledger: Ledger = Ledger(),
   is_sample: Bool = false,
 }
 
@@ -47,6 +50,8 @@ pub live stops = walk_of(@picks, @trip.store)
 pub live notes = notes_of(@bags)
 pub live cart = @saved.value.cart
 pub live packed = @saved.value.packed
+pub live ledger = @saved.value.ledger
+pub live bills = @bags.map(bag => @ledger.bill_for(bag, @trip, @catalog))
 pub live is_sample = @saved.value.is_sample
 pub live is_unreadable = @saved.is_unreadable
 pub live can_undo = @history.can_undo()
@@ -133,4 +138,8 @@ pub fn move_aisle(aisle: Text, before: Text?) {
   change(it => it.trip.store.move_aisle(aisle, before))
 }
 
-pub fn start_new_trip() { change(it => it = Saved { trip: it.trip.next() }) }
+pub fn set_rates(rates: Rates) { change(it => it.ledger.rates = rates) }
+
+pub fn start_new_trip() {
+  change(it => it = Saved { trip: it.trip.next(), ledger: it.ledger.next() })
+}

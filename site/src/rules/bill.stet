@@ -2,7 +2,7 @@
 import json { Json }
 import ./bag { Bag, Entry, Pick }
 import ./cost { Cost, Thousandths, Weighing, cost_of }
-import ./money { Dollars, Tag }
+import ./money { Dollars, Tag, dollars }
 import ./request { Quote }
 import ./store { Store }
 
@@ -78,6 +78,21 @@ fn percent_of(cents: i128, rate: Percent) -> i128 {
   cents.mul_div(rate.units, 100_000, :half_up) else panic("a bill has too few lines to overflow")
 }
 
+// Says what's charged for, as in "6 loose, 2.5 lb at $2.49/lb".
+pub fn Charge.details(self) -> Text {
+  var details = @pick.purchase.product.packages_label(@pick.purchase.count)
+  if @tag.per != :package and @weighed is some(known) { details += ", {known.label()}" }
+  if @tag.label() is some(price) { details += " at {price}" }
+  if @tag.is_taxed { details += ", taxed" }
+  details
+}
+
+pub fn so_far(cents: i128, is_final: Bool) -> Text {
+  if is_final { dollars(cents) } else { "{dollars(cents)} so far" }
+}
+
+pub fn Bill.total_label(self) -> Text { so_far(@total(), @is_final()) }
+
 // Why the bill isn't final, in phrases that suit both the shopper and her customer.
 pub fn Bill.reasons(self) -> List<Text> {
   var reasons = @charges.filter_map(it => it.reason())
@@ -93,8 +108,7 @@ fn Charge.reason(self) -> Text? {
   match @cost {
     :exact(_) => none
     :about(_) => "{name}: estimated until weighed"
-    :needs_price => "{name}: needs a price"
-    :needs_weight => "{name}: needs a weight"
+    :needs_price | :needs_weight => "{name}: {@cost.label()}"
     :too_large => "{name}: the price or weight is too large to work out"
   }
 }

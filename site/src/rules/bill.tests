@@ -2,7 +2,6 @@ import ./bag { bag_of }
 import ./cost { Weight }
 import ./customer { Customer }
 import ./helpers { catalog, choosing, id_of, saying, shop }
-import ./money { dollars }
 import ./questions { questions_for }
 
 // The sample store has the prices that these cases use.

@@ -1,7 +1,7 @@
 // What one customer's share of one product costs.
 import json { Json }
 import ./measure { Unit, one }
-import ./money { Dollars, Tag }
+import ./money { Dollars, Tag, dollars }
 import ./product { Product }
 import ./rounding { bulk }
 
@@ -23,6 +23,18 @@ pub type Cost =
 pub fn Cost.cents(self) -> Int? {
   if self is :exact(cents) | :about(cents) { cents } else { none }
 }
+
+pub fn Cost.label(self) -> Text {
+  match self {
+    :exact(cents) => dollars(cents)
+    :about(cents) => "about {dollars(cents)}"
+    :needs_price => "needs a price"
+    :needs_weight => "needs a weight"
+    :too_large => "too large"
+  }
+}
+
+pub fn Weighing.label(self) -> Text { "{@weight.text().without_trailing_zeros()} {@unit.singular}" }
 
 // `weighed` is the latest weighing of this product for this customer, at whatever count.
 pub fn cost_of(product: Product, count: i128, tag: Tag, weighed: Weighing?) -> Cost {

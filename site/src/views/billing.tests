@@ -1,0 +1,92 @@
+import test_tabs { BrowserTab, css, open_tab }
+import ../steps { add_customer, add_message, after_message, empty_trip, go_to }
+
+with test_tabs
+
+fn enter(tab: BrowserTab, field: Str, text: Str) {
+  tab.type(field, text)
+  tab.press("enter")
+}
+
+// Opens the bills of these customers, with 8.25% tax and a fee of $5 plus 10%.
+fn billing(orders: [(Str, Str)]) -> BrowserTab {
+  tab = empty_trip()
+  for (name, message) in orders { add_customer(tab, name, message) }
+  go_to(tab, "Bills")
+  enter(tab, "Tax rate, %", "8.25")
+  enter(tab, "Flat fee, $", "5")
+  enter(tab, "Plus % of goods", "10")
+  tab
+}
+
+const ana = ("Ana", "3 lb onions, 6 limes, a pack of paper towels")
+const ben = ("Ben", "1 lb onions, 3 lb ground beef, a bottle of dish soap")
+
+fn totals(tab: BrowserTab) -> List<Text> { tab.texts(css(".bill .total dd")) }
+
+test "each bill shows its customer's words, packages, costs and sums" {
+  set_time_limit(120s)
+  tab = billing([ana, ben])
+  expect tab.texts(css(".bill:first-child .name")) == ["Yellow onions", "Limes", "Paper towels"]
+  expect tab.texts(css(".bill:first-child q"))
+    == ["3 lb onions", "6 limes", "a pack of paper towels"]
+  expect tab.texts(css(".bill:first-child .packages"))
+    == ["2 × 2 lb bag at $2.99", "6 loose at $0.35", "1 × 6 ct pack at $8.99, taxed"]
+  expect tab.texts(css(".cost")) == ["$5.98", "$2.10", "$8.99", "$2.99", "$16.47", "$3.49"]
+  expect tab.texts(css(".sums dd"))
+    == ["$17.07", "$0.74", "$6.71", "$24.52", "$22.95", "$0.29", "$7.30", "$30.54"]
+  expect tab.count(css(".reasons")) == 0
+}
+
+test "what's sold out waits, until its substitute is charged for" {
+  set_time_limit(120s)
+  tab = billing([("Ed", "2 lb chicken thighs, 3 limes"), ("Flo", "3 limes")])
+  go_to(tab, "Messages")
+  add_message(tab, "skip the limes")
+  go_to(tab, "Walk")
+  tab.click("Chicken thighs: sold out")
+  go_to(tab, "Bills")
+  expect tab.texts(css(".waiting p")) == ["Chicken thighs, sold out: 2 lb chicken thighs"]
+  expect totals(tab) == ["$6.16 so far", "$0.00"]
+  expect tab.texts(css(".reasons li")) == ["1 question is still open"]
+
+  go_to(tab, "Questions")
+  tab.click("Chicken breasts")
+  go_to(tab, "Bills")
+  expect tab.texts(css(".packages")) == ["1 × 2 lb pack at $7.49", "3 loose at $0.35"]
+  expect totals(tab) == ["$14.39", "$0.00"] and tab.count(css(".waiting")) == 0
+}
+
+test "the tax and the fee start at zero, refuse nonsense, and can be undone" {
+  set_time_limit(120s)
+  tab = after_message("10 packs of paper towels", "Bills")
+  expect totals(tab) == ["$89.90"]
+  enter(tab, "Tax rate, %", "8.875")
+  expect totals(tab) == ["$97.88"]
+  for (field, text) in [
+    ("Tax rate, %", "-1"), ("Tax rate, %", "1.2345"), ("Flat fee, $", "1.999"),
+    ("Plus % of goods", "lots"),
+  ] {
+    enter(tab, field, text)
+    expect totals(tab) == ["$97.88"]
+  }
+
+  enter(tab, "Tax rate, %", "")
+  expect totals(tab) == ["$89.90"]
+  tab.click("Undo")
+  tab.reload()
+  expect totals(tab) == ["$97.88"] and tab.value("Tax rate, %") == "8.875"
+}
+
+// The last release without prices wrote this.
+const earlier_trip = `{"trip":{"store":{"products":[{"id":54,"name":"Limes","nicknames":[],"aisle":"Produce","size":{"number":6000,"unit":"piece"},"counting":"pieces"}],"aisles":["Produce"],"next_id":55},"customers":[{"id":12,"name":"Cy","messages":[{"id":13,"text":"3 limes"}],"answers":[]}],"sold_out":[],"next_id":14},"cart":{"counts":[]},"packed":[[12,{"counts":[[54,"3"]]}]],"is_sample":false}`
+
+test "a trip that was saved before there were prices opens as it was, with none" {
+  tab = open_tab("/")
+  tab.store(:local, "picklist", earlier_trip)
+  tab.reload()
+  go_to(tab, "Bags")
+  expect tab.texts(css(".tally")) == ["Ready"]
+  go_to(tab, "Bills")
+  expect tab.texts(css(".cost")) == ["needs a price"] and totals(tab) == ["$0.00 so far"]
+}
