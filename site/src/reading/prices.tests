@@ -40,3 +40,8 @@ test "negative prices, words and fractions of a cent are refused" {
 test "a price reads back as it's shown, and as it's exported" (price: Dollars) {
   expect read_price(dollars(price.units)) == price and read_price("{price}") == price
 }
+
+test "a percentage has up to three decimals, and may have its sign" {
+  expect read_percent("8.875")?.units == 8875 and read_percent("10 %")?.units == 10_000
+  expect read_percent(each("-1", "8.8755", "$5", "ten", "%")) is none
+}

@@ -6,7 +6,7 @@ import ./money { Dollars, Tag, dollars }
 import ./request { Quote }
 import ./store { Store }
 
-pub type Percent = Thousandths where it >= 0, "Enter a percentage, with up to three decimals."
+pub type Percent = Thousandths where it >= 0
 
 // The tax and the fee, which are the same for everyone.
 pub data Rates is Json { tax: Percent = 0, flat_fee: Dollars = 0, fee_on_goods: Percent = 0 }

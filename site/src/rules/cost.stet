@@ -6,7 +6,7 @@ import ./product { Product }
 import ./rounding { bulk }
 
 pub type Thousandths = Decimal(3)
-pub type Weight = Thousandths where it > 0, "Enter a weight above zero, with up to three decimals."
+pub type Weight = Thousandths where it > 0
 
 // What some packages weighed. It keeps its own unit, in case the price's is changed.
 pub data Weighing is Json { count: i128, weight: Weight, unit: Unit }

@@ -5,7 +5,7 @@ import ./measure { Unit }
 pub type Usd = Decimal(2)
 
 // A sum that the shopper enters.
-pub type Dollars = Usd where it >= 0, "Enter dollars and cents, like 2.99."
+pub type Dollars = Usd where it >= 0
 
 // What a price is for.
 pub table Basis | label: Str | unit: Unit? {

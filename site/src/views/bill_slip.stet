@@ -32,7 +32,7 @@ pub view Slip(bill: Bill) {
 view Lines(bill: Bill) {
   live columns = [
     data_table.column("item", "In the bag", cell_class: "wrap", has_data: false),
-    data_table.column("cost", "Cost", numeric: true, has_data: false),
+    data_table.column("cost", "Cost", width: 120, numeric: true, has_data: false),
   ]
   live rows = List.filled_by(bill.charges.size, at => Row {
     at,

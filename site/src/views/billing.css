@@ -2,7 +2,6 @@
 .panel:not(.empty) { display: grid; grid-template-columns: minmax(0, 1fr); align-content: start; gap: 0.8rem; padding: 1rem }
 
 .fields { display: grid; grid-template-columns: repeat(3, minmax(0, 1fr)); align-items: end; gap: 0.6rem }
-label { margin: 0 }
 
 header { display: flex; align-items: center; gap: 0.5rem }
 header h3 { flex: 1; font-size: 1.5rem; overflow-wrap: anywhere }

@@ -1,9 +1,10 @@
 // The screen that splits the receipt between the customers.
 import icons { Icon }
-import ../rules/bill { Bill, Percent, Rates }
-import ../rules/money { Dollars }
+import ../reading/prices { read_percent, read_price }
+import ../rules/bill { Bill, Rates }
 import ../state
 import ./bill_slip { Slip }
+import ./number_field { NumberField }
 import ./person { Initials }
 
 pub view Bills() {
@@ -28,39 +29,37 @@ pub view Bills() {
   </div>
 }
 
+const sum_advice = "Write dollars and whole cents, like 5.50. It can't be negative."
+
+const percent_advice =
+  "Write a percentage with up to three decimals, like 8.25. It can't be negative."
+
 // A blank field is zero.
 view RatesPanel(rates: Rates) {
-  live tax: Percent? = rates.tax
-  live flat_fee: Dollars? = rates.flat_fee
-  live fee_on_goods: Percent? = rates.fee_on_goods
-
   <section class="panel rates no-print">
     <h3>"Tax and fee, for everyone"</h3>
     <div class="fields">
-      <label>
-        "Tax rate, %"
-        <input
-          inputmode="decimal"
-          value={@tax}
-          on.change={state.set_rates(Rates { ..state.ledger.rates, tax: value else 0 })}
-        />
-      </label>
-      <label>
-        "Flat fee, $"
-        <input
-          inputmode="decimal"
-          value={@flat_fee}
-          on.change={state.set_rates(Rates { ..state.ledger.rates, flat_fee: value else 0 })}
-        />
-      </label>
-      <label>
-        "Plus % of goods"
-        <input
-          inputmode="decimal"
-          value={@fee_on_goods}
-          on.change={state.set_rates(Rates { ..state.ledger.rates, fee_on_goods: value else 0 })}
-        />
-      </label>
+      <NumberField
+        label="Tax rate, %"
+        saved={rates.tax.text().without_trailing_zeros()}
+        read={read_percent}
+        advice={percent_advice}
+        on.enter={state.set_rates(Rates { ..state.ledger.rates, tax: value else 0 })}
+      />
+      <NumberField
+        label="Flat fee, $"
+        saved={rates.flat_fee.text()}
+        read={read_price}
+        advice={sum_advice}
+        on.enter={state.set_rates(Rates { ..state.ledger.rates, flat_fee: value else 0 })}
+      />
+      <NumberField
+        label="+ % of goods"
+        saved={rates.fee_on_goods.text().without_trailing_zeros()}
+        read={read_percent}
+        advice={percent_advice}
+        on.enter={state.set_rates(Rates { ..state.ledger.rates, fee_on_goods: value else 0 })}
+      />
     </div>
   </section>
 }

@@ -15,7 +15,7 @@ fn billing(orders: [(Str, Str)]) -> BrowserTab {
   go_to(tab, "Bills")
   enter(tab, "Tax rate, %", "8.25")
   enter(tab, "Flat fee, $", "5")
-  enter(tab, "Plus % of goods", "10")
+  enter(tab, "+ % of goods", "10")
   tab
 }
 
@@ -65,9 +65,12 @@ test "the tax and the fee start at zero, refuse nonsense, and can be undone" {
   expect totals(tab) == ["$97.88"]
   for (field, text) in [
     ("Tax rate, %", "-1"), ("Tax rate, %", "1.2345"), ("Flat fee, $", "1.999"),
-    ("Plus % of goods", "lots"),
+    ("+ % of goods", "lots"),
   ] {
+    before = tab.value(field)
     enter(tab, field, text)
+    expect tab.texts(css(".refusal")).any(it => it.starts_with("“{text}” wasn't saved. Write "))
+    expect tab.value(field) == before
     expect totals(tab) == ["$97.88"]
   }
 
