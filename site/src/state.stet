@@ -6,6 +6,7 @@ import ./reading/spreadsheet
 import ./rules/bag { picks_of }
 import ./rules/bill { Rates }
 import ./rules/checklist { Checklist }
+import ./rules/cost { Weighing }
 import ./rules/customer { Decision }
 import ./rules/ledger { Ledger }
 import ./rules/matching { Catalog }
@@ -125,6 +126,8 @@ pub fn save_product(product: Product, tag: Tag) {
   })
 }
 
+pub fn set_tag(product: Int, tag: Tag) { change(it => it.trip.store.set_tag(product, tag)) }
+
 pub fn remove_product(id: Int) { change(it => it.trip.store.remove(id)) }
 
 pub fn remove_all_products() { change(it => it.trip.store.clear()) }
@@ -139,6 +142,10 @@ pub fn move_aisle(aisle: Text, before: Text?) {
 }
 
 pub fn set_rates(rates: Rates) { change(it => it.ledger.rates = rates) }
+
+pub fn weigh(customer: Int, product: Int, weighing: Weighing?) {
+  change(it => it.ledger.weigh(customer, product, weighing))
+}
 
 pub fn start_new_trip() {
   change(it => it = Saved { trip: it.trip.next(), ledger: it.ledger.next() })

@@ -1,7 +1,7 @@
 // Reads prices and the other figures for a bill, as they're typed or as a spreadsheet has them.
 import unicode
 import ../rules/bill { Percent }
-import ../rules/cost { Thousandths }
+import ../rules/cost { Thousandths, Weight }
 import ../rules/money { Basis, Dollars, Usd }
 
 // Reads "2.99" or "$1,041.05".
@@ -15,6 +15,8 @@ pub fn read_percent(text: Str) -> Percent? {
   trimmed = unicode.trim(text)
   Percent.of(try read_decimal<Thousandths>(trimmed.strip_suffix("%") else trimmed))
 }
+
+pub fn read_weight(text: Str) -> Weight? { Weight.of(try read_decimal<Thousandths>(text)) }
 
 // A comma with no point is refused, since "1,999" could be either of two numbers.
 fn read_decimal<D: Decimal>(text: Str) -> D? {

@@ -45,3 +45,8 @@ test "a percentage has up to three decimals, and may have its sign" {
   expect read_percent("8.875")?.units == 8875 and read_percent("10 %")?.units == 10_000
   expect read_percent(each("-1", "8.8755", "$5", "ten", "%")) is none
 }
+
+test "a weight is above zero, and has up to three decimals" {
+  expect read_weight("0.001")?.units == 1 and read_weight("2.5")?.units == 2500
+  expect read_weight(each("0", "0.000", "-1", "1.2345", "1,250", "2 kg")) is none
+}

@@ -34,7 +34,14 @@ pub fn Cost.label(self) -> Text {
   }
 }
 
-pub fn Weighing.label(self) -> Text { "{@weight.text().without_trailing_zeros()} {@unit.singular}" }
+pub fn Weighing.label(self) -> Text { "{@number_in(@unit)} {@unit.singular}" }
+
+// This is rounded to three decimals, and is only for showing.
+pub fn Weighing.number_in(self, unit: Unit) -> Text {
+  thousandths = i128(@weight.units).mul_div(@unit.steps, unit.steps, :half_up)
+    else panic("an Int times a unit fits")
+  "{thousandths / 1000}.{Int(thousandths % 1000).zero_pad(3)}".without_trailing_zeros()
+}
 
 // `weighed` is the latest weighing of this product for this customer, at whatever count.
 pub fn cost_of(product: Product, count: i128, tag: Tag, weighed: Weighing?) -> Cost {

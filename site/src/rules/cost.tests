@@ -51,3 +51,8 @@ test "no product, price or weight makes a cost panic" (
     expect (cost_of(product, count, tag, weighed).cents() else 0) >= 0
   }
 }
+
+test "a weight is shown in either unit" {
+  expect six_weighed.label() == "2.5 lb" and six_weighed.number_in(:kilogram) == "1.134"
+  expect Weighing { ..six_weighed, weight: 10 }.label() == "10 lb"
+}

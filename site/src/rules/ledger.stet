@@ -2,11 +2,15 @@
 import json { Json }
 import ./bag { Bag }
 import ./bill { Bill, Rates, bill_of }
+import ./cost { Weighing }
 import ./matching { Catalog }
 import ./questions { questions_for }
 import ./trip { Trip }
 
-pub type Ledger { pub rates: Rates = Rates {} }
+// One customer's part of it. `weights` has the latest weighing of each product.
+pub data Account is Json { weights: Map<Int, Weighing> = Map() }
+
+pub type Ledger { pub rates: Rates = Rates {}, accounts: Map<Int, Account> = Map() }
 
 pub Ledger is Json
 
@@ -15,7 +19,19 @@ pub fn Ledger.new() -> Ledger { Ledger {} }
 // The tax and the fee are kept from one trip to the next.
 pub fn Ledger.next(self) -> Ledger { Ledger { rates: @rates } }
 
+pub fn Ledger.account_of(self, customer: Int) -> Account { @accounts.get(customer) else Account {} }
+
+// Records a weight, or with none forgets it.
+pub fn Ledger.weigh(edit self, customer: Int, product: Int, weighing: Weighing?) {
+  edit account = @accounts.get_or_insert(customer, Account {})
+  if weighing is some(known) {
+    account.weights[product] = known
+  } else {
+    _ = account.weights.swap_remove(product)
+  }
+}
+
 pub fn Ledger.bill_for(self, bag: Bag, trip: Trip, catalog: Catalog) -> Bill {
   questions = questions_for(bag, catalog, trip.sold_out)
-  bill_of(bag, questions.size, trip.store, @rates, Map())
+  bill_of(bag, questions.size, trip.store, @rates, @account_of(bag.customer.id).weights)
 }

@@ -3,6 +3,7 @@ import fields
 import extra/data_table
 import ../rules/bill { Bill, Charge }
 import ../rules/money { dollars }
+import ./charge_fields { ChargeFields }
 import ./ticks { Quotes }
 
 // A row is a line's position in the bill.
@@ -59,6 +60,7 @@ view Item(charge: Charge) {
     <b class="name">{charge.pick.purchase.product.name}</b>
     <span class="packages">{charge.details()}</span>
     <Quotes history={charge.pick.history}/>
+    <ChargeFields charge={charge}/>
   </div>
 }
 

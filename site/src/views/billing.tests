@@ -81,6 +81,55 @@ test "the tax and the fee start at zero, refuse nonsense, and can be undone" {
   expect totals(tab) == ["$97.88"] and tab.value("Tax rate, %") == "8.875"
 }
 
+fn write(tab: BrowserTab, message: Str) {
+  go_to(tab, "Messages")
+  add_message(tab, message)
+  go_to(tab, "Bills")
+}
+
+test "a weight is entered on the bill, and counts for that customer until the count changes" {
+  set_time_limit(120s)
+  tab = billing([("Bo", "6 apples"), ("Cy", "6 apples")])
+  field = "Weight in lb of Honeycrisp apples for Cy"
+  for text in ["0", "-1", "2.5001"] { enter(tab, field, text) }
+  expect tab.texts(css(".cost")) == ["about $6.54", "about $6.54"]
+  expect totals(tab) == ["$12.19 so far", "$12.19 so far"]
+
+  enter(tab, field, "2.5")
+  expect tab.texts(css(".cost")) == ["about $6.54", "$6.23"]
+  expect totals(tab) == ["$12.19 so far", "$11.85"]
+  enter(tab, field, "")
+  expect totals(tab) == ["$12.19 so far", "$12.19 so far"]
+  tab.click("Undo")
+  expect tab.texts(css(".packages")) == ["6 loose at $2.49/lb", "6 loose, 2.5 lb at $2.49/lb"]
+
+  write(tab, "make it 8 apples")
+  expect tab.texts(css(".cost")) == ["about $6.54", "about $8.72"] and tab.value(field) == ""
+  expect totals(tab) == ["$12.19 so far", "$14.59 so far"]
+}
+
+test "a line says whether it needs a price or a weight, and takes it there" {
+  set_time_limit(120s)
+  tab = billing([("Di", "4 peaches, 2 lemons, 3 limes")])
+  expect tab.texts(css(".cost")) == ["needs a weight", "needs a price", "$1.05"]
+  enter(tab, "Price of Lemons for Di", "1.999")
+  expect tab.texts(css("form .danger")).size == 1 and totals(tab) == ["$6.16 so far"]
+
+  enter(tab, "Weight in lb of Peaches for Di", "1.5")
+  enter(tab, "Price of Lemons for Di", "0")
+  tab.reload()
+  expect tab.texts(css(".cost")) == ["$4.49", "$0.00", "$1.05"] and totals(tab) == ["$11.09"]
+}
+
+test "a price by the kilo that's entered on a bill goes on to ask for a weight" {
+  tab = after_message("2 lemons", "Bills")
+  tab.type("Price of Lemons for Cy", "4")
+  tab.type("Unit of Lemons for Cy", "a kilo")
+  tab.click("Save the price of Lemons for Cy")
+  enter(tab, "Weight in kg of Lemons for Cy", ".305")
+  expect totals(tab) == ["$1.22"]
+}
+
 // The last release without prices wrote this.
 const earlier_trip = `{"trip":{"store":{"products":[{"id":54,"name":"Limes","nicknames":[],"aisle":"Produce","size":{"number":6000,"unit":"piece"},"counting":"pieces"}],"aisles":["Produce"],"next_id":55},"customers":[{"id":12,"name":"Cy","messages":[{"id":13,"text":"3 limes"}],"answers":[]}],"sold_out":[],"next_id":14},"cart":{"counts":[]},"packed":[[12,{"counts":[[54,"3"]]}]],"is_sample":false}`
 
