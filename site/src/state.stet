@@ -4,7 +4,7 @@ import storage
 import extra/undo { History }
 import ./reading/spreadsheet
 import ./rules/bag { picks_of }
-import ./rules/bill { Rates }
+import ./rules/bill { Bill, Rates }
 import ./rules/checklist { Checklist }
 import ./rules/cost { Weighing }
 import ./rules/customer { Decision }
@@ -146,6 +146,10 @@ pub fn set_rates(rates: Rates) { change(it => it.ledger.rates = rates) }
 pub fn weigh(customer: Int, product: Int, weighing: Weighing?) {
   change(it => it.ledger.weigh(customer, product, weighing))
 }
+
+pub fn pay(bill: Bill) { change(it => it.ledger.pay(bill)) }
+
+pub fn forget_payment(customer: Int) { change(it => it.ledger.forget_payment(customer)) }
 
 pub fn start_new_trip() {
   change(it => it = Saved { trip: it.trip.next(), ledger: it.ledger.next() })

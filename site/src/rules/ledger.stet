@@ -4,11 +4,12 @@ import ./bag { Bag }
 import ./bill { Bill, Rates, bill_of }
 import ./cost { Weighing }
 import ./matching { Catalog }
+import ./payment { Payment, Standing, standing_of }
 import ./questions { questions_for }
 import ./trip { Trip }
 
 // One customer's part of it. `weights` has the latest weighing of each product.
-pub data Account is Json { weights: Map<Int, Weighing> = Map() }
+pub data Account is Json { weights: Map<Int, Weighing> = Map(), payment: Payment? = none }
 
 pub type Ledger { pub rates: Rates = Rates {}, accounts: Map<Int, Account> = Map() }
 
@@ -29,6 +30,21 @@ pub fn Ledger.weigh(edit self, customer: Int, product: Int, weighing: Weighing?)
   } else {
     _ = account.weights.swap_remove(product)
   }
+}
+
+// Ticks a bill as paid in full, in place of any earlier payment, but only if it's final.
+pub fn Ledger.pay(edit self, bill: Bill) {
+  if bill.is_final() {
+    @accounts.get_or_insert(bill.customer, Account {}).payment = Payment.of(bill)
+  }
+}
+
+pub fn Ledger.forget_payment(edit self, customer: Int) {
+  if edit @accounts.get(customer) is some(account) { account.payment = none }
+}
+
+pub fn Ledger.standing(self, bill: Bill) -> Standing {
+  standing_of(bill, @account_of(bill.customer).payment)
 }
 
 pub fn Ledger.bill_for(self, bag: Bag, trip: Trip, catalog: Catalog) -> Bill {

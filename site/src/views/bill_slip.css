@@ -12,3 +12,6 @@ h4 { margin: 0; font-size: 0.85rem }
 .total { font-size: 1.2rem; font-weight: 700 }
 .reasons { margin: 0; padding-inline-start: 1.2rem; font-size: 0.9rem }
 .reasons li { margin: 0 }
+
+.standing { padding: 0.6rem 0.9rem; border-radius: var(--radius); background: var(--selected); font-weight: 600 }
+.changed-since { background: color-mix(in srgb, var(--marker) 45%, transparent) }

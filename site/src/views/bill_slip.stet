@@ -3,6 +3,7 @@ import fields
 import extra/data_table
 import ../rules/bill { Bill, Charge }
 import ../rules/money { dollars }
+import ../rules/payment { Standing }
 import ./charge_fields { ChargeFields }
 import ./ticks { Quotes }
 
@@ -10,7 +11,7 @@ import ./ticks { Quotes }
 data Row { at: Size, product: Int }
 Row is fields.Fields
 
-pub view Slip(bill: Bill) {
+pub view Slip(bill: Bill, standing: Standing) {
   if bill.charges.is_empty() {
     <p class="muted">"There's nothing in this bag."</p>
   } else {
@@ -27,6 +28,9 @@ pub view Slip(bill: Bill) {
     <ul class="reasons warning" aria-label="Why it isn't final">
       for at, reason in bill.reasons() key at { <li>{reason}</li> }
     </ul>
+  }
+  if standing.label() is some(label) {
+    <p class="standing" class.changed-since={standing is not :paid(_)}>{label}</p>
   }
 }
 

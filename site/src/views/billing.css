@@ -5,3 +5,7 @@
 
 header { display: flex; align-items: center; gap: 0.5rem }
 header h3 { flex: 1; font-size: 1.5rem; overflow-wrap: anywhere }
+
+footer { display: flex; flex-wrap: wrap; align-items: center; justify-content: space-between; gap: 0.5rem }
+footer label { width: auto; margin: 0; padding-block: 0.4rem }
+footer input { width: 1.35rem; height: 1.35rem; margin: 0 }

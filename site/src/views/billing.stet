@@ -2,6 +2,7 @@
 import icons { Icon }
 import ../reading/prices { read_percent, read_price }
 import ../rules/bill { Bill, Rates }
+import ../rules/payment { Standing }
 import ../state
 import ./bill_slip { Slip }
 import ./number_field { NumberField }
@@ -65,11 +66,39 @@ view RatesPanel(rates: Rates) {
 }
 
 view BillCard(bill: Bill) {
+  live standing = state.ledger.standing(bill)
+
   <article class="panel bill">
     <header>
       <Initials id={bill.customer}/>
       <h3>{bill.name}</h3>
     </header>
-    <Slip bill={bill}/>
+    <Slip bill={bill} standing={@standing}/>
+    <PaidTick bill={bill} standing={@standing}/>
   </article>
+}
+
+view PaidTick(bill: Bill, standing: Standing) {
+  <footer class="no-print">
+    <label class.muted={not bill.is_final()}>
+      <input
+        type="checkbox"
+        aria-label="Paid by {bill.name}"
+        checked={standing.is_ticked()}
+        disabled={not bill.is_final()}
+        on.change={if checked { state.pay(bill) } else { state.forget_payment(bill.customer) }}
+      />
+      if bill.is_final() { "Paid in full" } else { "Paid in full (once it's final)" }
+    </label>
+    // There's no tick to take back, once the bill has changed.
+    if standing != :unpaid and not standing.is_ticked() {
+      <button
+        class="ghost small"
+        aria-label="Forget the payment by {bill.name}"
+        on.click={state.forget_payment(bill.customer)}
+      >
+        "Forget the payment"
+      </button>
+    }
+  </footer>
 }

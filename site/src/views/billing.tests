@@ -93,7 +93,7 @@ test "a weight is entered on the bill, and counts for that customer until the co
   field = "Weight in lb of Honeycrisp apples for Cy"
   for text in ["0", "-1", "2.5001"] { enter(tab, field, text) }
   expect tab.texts(css(".cost")) == ["about $6.54", "about $6.54"]
-  expect totals(tab) == ["$12.19 so far", "$12.19 so far"]
+  expect totals(tab) == ["$12.19 so far", "$12.19 so far"] and tab.is_disabled("Paid by Cy")
 
   enter(tab, field, "2.5")
   expect tab.texts(css(".cost")) == ["about $6.54", "$6.23"]
@@ -128,6 +128,53 @@ test "a price by the kilo that's entered on a bill goes on to ask for a weight" 
   tab.click("Save the price of Lemons for Cy")
   enter(tab, "Weight in kg of Lemons for Cy", ".305")
   expect totals(tab) == ["$1.22"]
+}
+
+test "a paid bill that changes shows what to give back, until it's ticked again" {
+  set_time_limit(120s)
+  tab = billing([ben, ana])
+  tab.click("Paid by Ana")
+  tab.click("Paid by Ben")
+  write(tab, "actually 2 lb onions")
+  for _ in 0..2 {
+    expect totals(tab) == ["$30.54", "$21.23"]
+    expect tab.texts(css(".standing")) == ["$30.54 paid.", "$24.52 paid, and $3.29 to give back."]
+    expect tab.is_checked("Paid by Ben") and not tab.is_checked("Paid by Ana")
+    tab.reload()
+  }
+
+  tab.click("Paid by Ana")
+  expect tab.texts(css(".standing")) == ["$30.54 paid.", "$21.23 paid."]
+    and tab.is_checked("Paid by Ana")
+  tab.click("Paid by Ben")
+  expect tab.texts(css(".standing")) == ["$21.23 paid."]
+  tab.click("Undo")
+  expect tab.is_checked("Paid by Ben")
+}
+
+test "a paid bill that's no longer final shows only what was paid, until it is" {
+  set_time_limit(120s)
+  tab = after_message("3 limes", "Bills")
+  tab.click("Paid by Cy")
+  write(tab, "6 apples")
+  expect tab.texts(css(".standing"))
+    == ["$1.05 paid. The bill has changed since, and isn't final yet."]
+  expect tab.is_disabled("Paid by Cy") and not tab.is_checked("Paid by Cy")
+
+  enter(tab, "Weight in lb of Honeycrisp apples for Cy", "2.5")
+  expect tab.texts(css(".standing")) == ["$1.05 paid, and $6.23 still owed."]
+  tab.click("Forget the payment by Cy")
+  expect tab.count(css(".standing")) == 0
+}
+
+test "a payment that's ticked in one tab survives what another tab does next" {
+  set_time_limit(120s)
+  first = after_message("3 limes", "Bills")
+  second = open_tab("/")
+  second.type("New message", "make it 4")
+  first.click("Paid by Cy")
+  second.click("Add message")
+  expect first.texts(css(".standing")) == ["$1.05 paid, and $0.35 still owed."]
 }
 
 // The last release without prices wrote this.

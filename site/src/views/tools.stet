@@ -7,7 +7,7 @@ import ../state
 pub action ask_to_start_over() {
   skip if running
 
-  detail = "This clears the customers, their messages and your ticks. Your store is kept."
+  detail = "This clears the customers, their messages, their bills and your ticks. Your store, prices, tax rate and fee are kept."
   if await dialog.confirm(
     "Start a new trip?",
     detail,
