@@ -10,10 +10,11 @@ import ./rules/cost { Weighing }
 import ./rules/customer { Decision }
 import ./rules/ledger { Ledger }
 import ./rules/matching { Catalog }
-import ./rules/money { Tag }
+import ./rules/money { Dollars, Tag }
 import ./rules/notes { notes_of }
 import ./rules/product { Product }
 import ./rules/questions { questions_for }
+import ./rules/register { register_of }
 import ./rules/request { Quote }
 import ./rules/trip { Trip }
 import ./rules/walk { walk_of }
@@ -53,6 +54,7 @@ pub live cart = @saved.value.cart
 pub live packed = @saved.value.packed
 pub live ledger = @saved.value.ledger
 pub live bills = @bags.map(bag => @ledger.bill_for(bag, @trip, @catalog))
+pub live register = register_of(@bills)
 pub live is_sample = @saved.value.is_sample
 pub live is_unreadable = @saved.is_unreadable
 pub live can_undo = @history.can_undo()
@@ -142,6 +144,8 @@ pub fn move_aisle(aisle: Text, before: Text?) {
 }
 
 pub fn set_rates(rates: Rates) { change(it => it.ledger.rates = rates) }
+
+pub fn set_receipt(total: Dollars?) { change(it => it.ledger.receipt = total) }
 
 pub fn weigh(customer: Int, product: Int, weighing: Weighing?) {
   change(it => it.ledger.weigh(customer, product, weighing))

@@ -4,6 +4,7 @@ import ./bag { Bag }
 import ./bill { Bill, Rates, bill_of }
 import ./cost { Weighing }
 import ./matching { Catalog }
+import ./money { Dollars }
 import ./payment { Payment, Standing, standing_of }
 import ./questions { questions_for }
 import ./trip { Trip }
@@ -11,7 +12,11 @@ import ./trip { Trip }
 // One customer's part of it. `weights` has the latest weighing of each product.
 pub data Account is Json { weights: Map<Int, Weighing> = Map(), payment: Payment? = none }
 
-pub type Ledger { pub rates: Rates = Rates {}, accounts: Map<Int, Account> = Map() }
+pub type Ledger {
+  pub rates: Rates = Rates {},
+  pub receipt: Dollars? = none,
+  accounts: Map<Int, Account> = Map(),
+}
 
 pub Ledger is Json
 

@@ -1,7 +1,7 @@
 // The screen that splits the receipt between the customers.
 import icons { Icon }
 import ../reading/prices { read_percent, read_price }
-import ../rules/bill { Bill, Rates }
+import ../rules/bill { Bill, Rates, so_far }
 import ../rules/payment { Standing }
 import ../state
 import ./bill_slip { Slip }
@@ -16,7 +16,7 @@ pub view Bills() {
         <p>"You pay once for the cart, and each bill charges for just what's in its bag."</p>
       </hgroup>
     </div>
-    <div class="cards"><RatesPanel rates={state.ledger.rates}/></div>
+    <div class="top"><RatesPanel rates={state.ledger.rates}/><ReceiptPanel/></div>
     if state.bills.is_empty() {
       <div class="empty panel">
         <Icon name={icons.receipt}/>
@@ -61,6 +61,31 @@ view RatesPanel(rates: Rates) {
         advice={percent_advice}
         on.enter={state.set_rates(Rates { ..state.ledger.rates, fee_on_goods: value else 0 })}
       />
+    </div>
+  </section>
+}
+
+view ReceiptPanel() {
+  <section class="panel receipt">
+    <h3>"The receipt"</h3>
+    <dl class="figures">
+      <div>
+        <dt>"The register should charge"</dt>
+        <dd>{so_far(state.register.charge, state.register.is_final)}</dd>
+      </div>
+      <div><dt>"Your fees"</dt><dd>{so_far(state.register.fees, state.register.is_final)}</dd></div>
+    </dl>
+    <div class="check">
+      <NumberField
+        label="Receipt's total, $"
+        saved={state.ledger.receipt?.text() else ""}
+        read={read_price}
+        advice={sum_advice}
+        on.enter={state.set_receipt(value)}
+      />
+      <p class="verdict" role="status">
+        if state.ledger.receipt is some(total) { {state.register.compare(total)} }
+      </p>
     </div>
   </section>
 }

@@ -177,6 +177,38 @@ test "a payment that's ticked in one tab survives what another tab does next" {
   expect first.texts(css(".standing")) == ["$1.05 paid, and $0.35 still owed."]
 }
 
+test "the receipt is compared with everyone's goods and tax, and changes no bill" {
+  set_time_limit(120s)
+  tab = billing([ana, ben])
+  expect tab.texts(css(".figures dd")) == ["$41.05", "$14.01"]
+  enter(tab, "Receipt's total, $", "40.05")
+  tab.reload()
+  expect tab.texts(css(".verdict")) == ["The receipt is $1.00 under."]
+  expect totals(tab) == ["$24.52", "$30.54"]
+
+  write(tab, "2 lemons")
+  expect tab.texts(css(".figures dd")) == ["$41.05 so far", "$14.01 so far"]
+  expect tab.texts(css(".verdict")) == ["The receipt is $1.00 under so far."]
+}
+
+test "a new trip keeps the prices, tax and fee, and clears the weights, payments and receipt" {
+  set_time_limit(120s)
+  cy = ("Cy", "6 apples")
+  tab = billing([ana, cy])
+  enter(tab, "Weight in lb of Honeycrisp apples for Cy", "2.5")
+  enter(tab, "Receipt's total, $", "40.05")
+  tab.click("Paid by Ana")
+  tab.click("More")
+  tab.click("Start a new trip")
+  tab.click("Clear this trip")
+  expect tab.is_visible("No bills yet") and tab.value("Receipt's total, $") == ""
+
+  go_to(tab, "Messages")
+  for (name, message) in [ana, cy] { add_customer(tab, name, message) }
+  go_to(tab, "Bills")
+  expect totals(tab) == ["$24.52", "$12.19 so far"] and tab.count(css(".standing")) == 0
+}
+
 // The last release without prices wrote this.
 const earlier_trip = `{"trip":{"store":{"products":[{"id":54,"name":"Limes","nicknames":[],"aisle":"Produce","size":{"number":6000,"unit":"piece"},"counting":"pieces"}],"aisles":["Produce"],"next_id":55},"customers":[{"id":12,"name":"Cy","messages":[{"id":13,"text":"3 limes"}],"answers":[]}],"sold_out":[],"next_id":14},"cart":{"counts":[]},"packed":[[12,{"counts":[[54,"3"]]}]],"is_sample":false}`
 
