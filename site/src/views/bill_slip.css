@@ -1,6 +1,6 @@
 .lines :global(:is(td, th)) { vertical-align: top }
 .item { display: grid; justify-items: start; gap: 0.1rem; padding-block: 0.2rem; font-weight: 400; overflow-wrap: anywhere }
-.cost { display: block; padding-block: 0.2rem }
+.cost { display: block; padding-block: 0.2rem; white-space: normal; overflow-wrap: anywhere }
 
 .waiting { display: grid; gap: 0.2rem }
 h4 { margin: 0; font-size: 0.85rem }

@@ -11,11 +11,11 @@ import ./ticks { Quotes }
 data Row { at: Size, product: Int }
 Row is fields.Fields
 
-pub view Slip(bill: Bill, standing: Standing) {
+pub view Slip(bill: Bill, standing: Standing, has_fields: Bool) {
   if bill.charges.is_empty() {
     <p class="muted">"There's nothing in this bag."</p>
   } else {
-    <Lines bill={bill}/>
+    <Lines bill={bill} has_fields={has_fields}/>
   }
   if not bill.waiting.is_empty() or not bill.doubts.is_empty() { <Waiting bill={bill}/> }
   <dl class="sums">
@@ -34,7 +34,7 @@ pub view Slip(bill: Bill, standing: Standing) {
   }
 }
 
-view Lines(bill: Bill) {
+view Lines(bill: Bill, has_fields: Bool) {
   live columns = [
     data_table.column("item", "In the bag", cell_class: "wrap", has_data: false),
     data_table.column("cost", "Cost", width: 120, numeric: true, has_data: false),
@@ -50,7 +50,7 @@ view Lines(bill: Bill) {
     view cell(row, field) {
       charge = bill.charges.get(row.at) else return
       match field {
-        "item" => <Item charge={charge}/>
+        "item" => <Item charge={charge} has_fields={has_fields}/>
         else => <b class="cost" class.warning={charge.cost is not :exact(_)}>
           {charge.cost.label()}
         </b>
@@ -59,12 +59,12 @@ view Lines(bill: Bill) {
   </data_table.Table>
 }
 
-view Item(charge: Charge) {
+view Item(charge: Charge, has_fields: Bool) {
   <div class="item">
     <b class="name">{charge.pick.purchase.product.name}</b>
     <span class="packages">{charge.details()}</span>
     <Quotes history={charge.pick.history}/>
-    <ChargeFields charge={charge}/>
+    if has_fields { <ChargeFields charge={charge}/> }
   </div>
 }
 

@@ -1,15 +1,22 @@
 // The screen that splits the receipt between the customers.
 import icons { Icon }
+import widgets/dialog
 import ../reading/prices { read_percent, read_price }
 import ../rules/bill { Bill, Rates, so_far }
+import ../rules/bill_text { bill_text }
 import ../rules/payment { Standing }
 import ../state
 import ./bill_slip { Slip }
+import ./clipboard
 import ./number_field { NumberField }
 import ./person { Initials }
 
 pub view Bills() {
-  <div class="screen">
+  var printing: Int? = none
+  live printed = state.bills.first_where(it => it.customer == @printing)
+
+  // No customer's printout may have another's bill behind it.
+  <div class="screen" class.no-print={@printed is not none}>
     <div class="screen-title no-print">
       <hgroup>
         <h2>"What each customer owes"</h2>
@@ -25,9 +32,12 @@ pub view Bills() {
       </div>
     }
     <div class="cards">
-      for bill in state.bills { <BillCard bill={bill}/> }
+      for bill in state.bills {
+        <BillCard bill={bill} on.print={@printing = bill.customer}/>
+      }
     </div>
   </div>
+  if @printed is some(bill) { <Printout bill={bill} on.close={@printing = none}/> }
 }
 
 const sum_advice = "Write dollars and whole cents, like 5.50. It can't be negative."
@@ -90,17 +100,45 @@ view ReceiptPanel() {
   </section>
 }
 
-view BillCard(bill: Bill) {
+view BillCard(bill: Bill, on.print) {
   live standing = state.ledger.standing(bill)
 
   <article class="panel bill">
     <header>
       <Initials id={bill.customer}/>
       <h3>{bill.name}</h3>
+      <button
+        class="no-print"
+        aria-label="Copy {bill.name}'s bill"
+        on.click={clipboard.copy_text(bill_text(bill, @standing))}
+      >
+        <Icon name={icons.copy_icon}/>"Copy"
+      </button>
+      <button class="no-print" aria-label="Print {bill.name}'s bill" on.click={on.print()}>
+        <Icon name={icons.printer}/>"Print"
+      </button>
     </header>
-    <Slip bill={bill} standing={@standing}/>
+    <Slip bill={bill} standing={@standing} has_fields={true}/>
     <PaidTick bill={bill} standing={@standing}/>
   </article>
+}
+
+// This stays until she closes it, since a phone may go on printing after `print` has returned.
+view Printout(bill: Bill, on.close) {
+  task print {
+    await next_draw()
+    Window.print()
+  }
+
+  <dialog.Dialog aria-label="{bill.name}'s printout" on.close={on.close()}>
+    <div class="printout">
+      <header>
+        <h3>"Bill for {bill.name}"</h3>
+        <button class="no-print" on.click={on.close()}>"Close"</button>
+      </header>
+      <Slip bill={bill} standing={state.ledger.standing(bill)} has_fields={false}/>
+    </div>
+  </dialog.Dialog>
 }
 
 view PaidTick(bill: Bill, standing: Standing) {

@@ -209,6 +209,77 @@ test "a new trip keeps the prices, tax and fee, and clears the weights, payments
   expect totals(tab) == ["$24.52", "$12.19 so far"] and tab.count(css(".standing")) == 0
 }
 
+test "a copied bill says that it's only so far, and why" {
+  set_time_limit(120s)
+  tab = billing([("Di", "4 peaches, 2 lemons, 3 limes")])
+  tab.click("Copy Di's bill")
+  expect tab.copied() == """
+    Hi Di! Here's your bill.
+
+    - Peaches (4 loose at $2.99/lb): needs a weight
+      “4 peaches”
+    - Lemons (2 loose): needs a price
+      “2 lemons”
+    - Limes (3 loose at $0.35): $1.05
+      “3 limes”
+
+    Goods: $1.05
+    Tax: $0.00
+    Fee: $5.11
+    Total: $6.16 so far
+
+    It isn't final yet:
+    - Peaches: needs a weight
+    - Lemons: needs a price
+    """
+}
+
+test "a copied bill has what's waiting, and what was paid" {
+  set_time_limit(120s)
+  tab = after_message("2 lb chicken thighs", "Bills")
+  tab.click("Paid by Cy")
+  tab.click("Copy Cy's bill")
+  expect tab.copied() is some(text) and text.ends_with("Total: $11.98\n\n$11.98 paid.")
+
+  go_to(tab, "Walk")
+  tab.click("Chicken thighs: sold out")
+  go_to(tab, "Bills")
+  tab.click("Copy Cy's bill")
+  expect tab.copied() == """
+    Hi Cy! Here's your bill.
+
+    There's nothing in your bag.
+
+    Waiting, and not charged:
+    - Chicken thighs, sold out: “2 lb chicken thighs”
+
+    Goods: $0.00
+    Tax: $0.00
+    Fee: $0.00
+    Total: $0.00 so far
+
+    It isn't final yet:
+    - 1 question is still open
+
+    $11.98 paid. The bill has changed since, and isn't final yet.
+    """
+}
+
+test "a printout has one customer's bill, with its reasons, and nothing of another's" {
+  set_time_limit(120s)
+  tab = billing([ana, ("Cy", "6 apples")])
+  tab.click("Print Cy's bill")
+  tab.set_printing(true)
+  expect tab.texts(css("h3")) == ["Bill for Cy"]
+  expect tab.texts(css(".cost")) == ["about $6.54"]
+  expect tab.texts(css(".total dd")) == ["$12.19 so far"]
+  expect tab.texts(css(".reasons li")) == ["Honeycrisp apples: estimated until weighed"]
+
+  tab.set_printing(false)
+  tab.click("Close")
+  expect totals(tab) == ["$24.52", "$12.19 so far"]
+}
+
 // The last release without prices wrote this.
 const earlier_trip = `{"trip":{"store":{"products":[{"id":54,"name":"Limes","nicknames":[],"aisle":"Produce","size":{"number":6000,"unit":"piece"},"counting":"pieces"}],"aisles":["Produce"],"next_id":55},"customers":[{"id":12,"name":"Cy","messages":[{"id":13,"text":"3 limes"}],"answers":[]}],"sold_out":[],"next_id":14},"cart":{"counts":[]},"packed":[[12,{"counts":[[54,"3"]]}]],"is_sample":false}`
 
