@@ -39,6 +39,6 @@ q { font-family: var(--font-heading); font-size: 1.06em; font-style: italic; ove
   .no-print { display: none !important }
 }
 
-@media (width < 56rem) {
+@media (width < 60rem) {
   .toasts { --toasts-inset: auto 1rem 5rem auto }
 }

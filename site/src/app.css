@@ -50,9 +50,9 @@ main { max-width: 84rem; margin-inline: auto; padding: 2rem 1rem 6rem }
 .count { min-width: 1.3rem; padding-inline: 0.3rem; border-radius: 1rem; background: #ffd75e; color: #3a2c00; font-size: 0.8rem; font-weight: 700; line-height: 1.3rem }
 
 /* On a phone, the tabs go where a thumb can reach them. */
-@media (width < 56rem) {
+@media (width < 60rem) {
   .screens { position: fixed; inset: auto 0 0; gap: 0; padding: 0.4rem; background: var(--awning) }
-  .screens :global([role=tab]) { flex: 1; flex-direction: column; gap: 0.15rem; padding: 0.45rem 0; border-radius: 0.7rem; font-size: 0.75rem }
+  .screens :global([role=tab]) { flex: auto; flex-direction: column; gap: 0.15rem; padding: 0.45rem 0; border-radius: 0.7rem; font-size: 0.75rem }
   .screens :global(svg) { width: 1.25rem; height: 1.25rem }
   .count { position: absolute; inset: 0 0.3rem auto auto }
 }

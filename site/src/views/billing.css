@@ -10,8 +10,8 @@
 .check { display: grid; grid-template-columns: 9rem minmax(0, 1fr); align-items: end; gap: 0.6rem 1rem }
 .verdict { padding-bottom: 0.4rem; font-weight: 600; overflow-wrap: anywhere }
 
-header { display: flex; align-items: center; gap: 0.5rem }
-header h3 { flex: 1; font-size: 1.5rem; overflow-wrap: anywhere }
+header { display: flex; flex-wrap: wrap; align-items: center; gap: 0.5rem }
+header h3 { flex: auto; font-size: 1.5rem; overflow-wrap: anywhere }
 
 footer { display: flex; flex-wrap: wrap; align-items: center; justify-content: space-between; gap: 0.5rem }
 footer label { width: auto; margin: 0; padding-block: 0.4rem }

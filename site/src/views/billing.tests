@@ -1,4 +1,5 @@
 import test_tabs { BrowserTab, css, open_tab }
+import ../sample { sample_store }
 import ../steps { add_customer, add_message, after_message, empty_trip, go_to }
 
 with test_tabs
@@ -278,6 +279,28 @@ test "a printout has one customer's bill, with its reasons, and nothing of anoth
   tab.set_printing(false)
   tab.click("Close")
   expect totals(tab) == ["$24.52", "$12.19 so far"]
+}
+
+test "a bill for the whole store is printed with every line" {
+  set_time_limit(120s)
+  names = sample_store().products.map(it => it.name)
+  tab = after_message(names.map(it => "1 {it}").join("\n"), "Bills")
+  tab.click("Print Cy's bill")
+  tab.set_printing(true)
+  expect tab.texts(css(".name, .waiting p")).size == names.size
+  expect tab.texts(css(".name")).last() == names.last()
+}
+
+test "a bill fits a phone, with its fields and with a wild price" {
+  set_time_limit(120s)
+  tab = billing([("Wilhelmina Featherstonehaugh", "4 peaches, 6 apples, 2 lemons")])
+  tab.resize(360, 740)
+  for price in ["cheap", "999999999999"] {
+    enter(tab, "Price of Lemons for Wilhelmina Featherstonehaugh", price)
+    for part in ["html", ".bill", ".lines", ".receipt", ".screens"] {
+      expect not tab.overflows_horizontally(css(part))
+    }
+  }
 }
 
 // The last release without prices wrote this.
