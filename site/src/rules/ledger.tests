@@ -1,5 +1,6 @@
+import ./cost { Thousandths, Weight }
 import ./helpers { catalog, id_of, shop }
-import ./money { Tag }
+import ./money { Basis, Tag, Usd }
 
 fn first_bill(trip: Trip, ledger: Ledger) -> Bill { ledger.bill_for(trip.bags()[0], trip, catalog) }
 
@@ -41,4 +42,128 @@ test "a later price, fee or empty shelf shows on a paid bill" {
   expect standing(trip, ledger) == :short(299, 1)
   trip.sold_out.push(id_of("Yellow onions"))
   expect standing(trip, ledger) == :pending(299)
+}
+
+// The sizes are copied by hand from the sample store. Nobody knows what a peach weighs.
+table Food | product: Str        | package_ounces: Int? | asked_as: Str {
+  onions   | "Yellow onions"     | 32                   | "bags of onions"
+  apples   | "Honeycrisp apples" | 7                    | "apples"
+  peaches  | "Peaches"           | none                 | "peaches"
+}
+
+type Small = Int where 0 <= it <= 20_000
+type Count = Int where 0 <= it <= 3
+
+type Step =
+  | order(Bool, Food, Count)
+  | weigh(Bool, Food, thousandths: Small)
+  | tick(Bool)
+  | untick(Bool)
+  | price(Food, cents: Small?, Basis, is_taxed: Bool)
+  | rates(tax: Small, flat_cents: Small, on_goods: Small)
+
+// One customer, as the shopper would keep her on paper. A weight is with the count that it was for,
+// in billionths of a gram.
+data Paper {
+  counts: Map<Food, Int> = Map(),
+  weights: Map<Food, (Int, i128)> = Map(),
+  paid: i128? = none,
+}
+
+fn billionths_in(basis: Basis) -> i128 {
+  if basis == :pound { 453_592_370_000 } else { 1_000_000_000_000 }
+}
+
+fn nearest(numerator: i128, denominator: i128) -> i128 {
+  (2 * numerator + denominator) / (2 * denominator)
+}
+
+// Returns the goods, tax and fee, and whether they're final.
+fn by_hand(paper: Paper, tags: Map<Food, Tag>, rates: Rates) -> (i128, i128, i128, Bool) {
+  var goods: i128 = 0, taxed: i128 = 0, is_final = true
+  for food, count in paper.counts {
+    if count == 0 { continue }
+    (tag, price) = (tags[food], i128(tags[food].price?.units else 0))
+    var cents: i128 = 0
+    if tag.price is none {
+      is_final = false
+    } else if tag.per == :package {
+      cents = price * count
+    } else if paper.weights.get(food) is some((weighed, weight)) and weighed == count {
+      cents = nearest(price * weight, billionths_in(tag.per))
+    } else {
+      is_final = false
+      ounces = count * (food.package_ounces else 0)
+      cents = nearest(price * ounces * billionths_in(:pound), 16 * billionths_in(tag.per))
+    }
+
+    goods += cents
+    if tag.is_taxed { taxed += cents }
+  }
+
+  fee = nearest(i128(rates.flat_fee.units) * 100_000 + goods * rates.fee_on_goods.units, 100_000)
+  has_any = paper.counts.any((_, count) => count > 0)
+  (goods, nearest(taxed * rates.tax.units, 100_000), if has_any { fee } else { 0 }, is_final)
+}
+
+test "two customers' bills and ticks come to what the shopper would work out by hand" (
+  steps: [Step; 16],
+) {
+  set_time_limit(120s)
+  var trip = Trip(shop), ledger = Ledger(), papers = [Paper {}, Paper {}]
+  var tags = Map.of(Food.all, food => (food, shop.tag_of(id_of(food.product))))
+  ids = [trip.add_customer("Ana"), trip.add_customer("Ben")]
+  for step in steps {
+    match step {
+      :order(who, food, count) => {
+        if count == 0 and (papers[Int(who)].counts.get(food) else 0) == 0 { continue }
+        trip.add_message(
+          ids[Int(who)],
+          if count == 0 { "skip the {food.name}" } else { "actually {count} {food.asked_as}" },
+        )
+        papers[Int(who)].counts[food] = count
+      }
+      :weigh(who, food, thousandths) => {
+        count = papers[Int(who)].counts.get(food) else continue
+        unit = tags[food].per.unit else continue
+        weight = Weight.of(Thousandths.units(thousandths)) else continue
+        ledger.weigh(ids[Int(who)], id_of(food.product), Weighing { count, weight, unit })
+        papers[Int(who)].weights[food] = (count, thousandths * billionths_in(tags[food].per) / 1000)
+      }
+      :tick(who) => {
+        ledger.pay(ledger.bill_for(trip.bags()[Int(who)], trip, catalog))
+        (goods, tax, fee, is_final) = by_hand(papers[Int(who)], tags, ledger.rates)
+        if is_final { papers[Int(who)].paid = goods + tax + fee }
+      }
+      :untick(who) => {
+        ledger.forget_payment(ids[Int(who)])
+        papers[Int(who)].paid = none
+      }
+      :price(food, cents, per, is_taxed) => {
+        tags[food] = Tag { price: cents.map(it => Dollars(Usd.units(it))), per, is_taxed }
+        trip.store.set_tag(id_of(food.product), tags[food])
+      }
+      :rates(tax, flat, on_goods) => ledger.rates = Rates {
+        tax: Thousandths.units(tax),
+        flat_fee: Usd.units(flat),
+        fee_on_goods: Thousandths.units(on_goods),
+      }
+    }
+
+    for at, bag in trip.bags() {
+      bill = ledger.bill_for(bag, trip, catalog)
+      expect (bill.goods, bill.tax, bill.fee, bill.is_final())
+        == by_hand(papers[at], tags, ledger.rates)
+
+      (paid, total) = (papers[at].paid, bill.total())
+      expect match ledger.standing(bill) {
+        :unpaid => paid is none
+        :pending(sum) => paid == sum and not bill.is_final()
+        :paid(sum) | :even(sum) => paid == sum and bill.is_final() and sum == total
+        :short(sum, owed) => paid == sum and bill.is_final() and sum + owed == total and owed > 0
+        :over(sum, refund) =>
+          paid == sum and bill.is_final() and sum - refund == total and refund > 0
+      }
+    }
+  }
 }
