@@ -1,7 +1,7 @@
 // What one customer owes. All the sums are in cents.
 import json { Json }
 import ./bag { Bag, Entry, Pick }
-import ./cost { Cost, Thousandths, Weighing, cost_of }
+import ./cost { Cost, Thousandths, Weighing, cost_of, is_cost_of, is_nearest }
 import ./money { Dollars, Tag, dollars }
 import ./request { Quote }
 import ./store { Store }
@@ -35,6 +35,25 @@ pub fn Bill.is_final(self) -> Bool {
   @question_count == 0 and @charges.all(it => it.cost is :exact(_))
 }
 
+pub spec fn is_priced(charge: Charge, store: Store, weights: Map<Int, Weighing>) -> Bool {
+  (product, count) = (charge.pick.purchase.product, charge.pick.purchase.count)
+  charge.tag == store.tag_of(product.id)
+    and is_cost_of(charge.cost, product, count, charge.tag, weights.get(product.id))
+}
+
+spec fn charged(charge: Charge) -> Int {
+  if charge.cost is :exact(cents) | :about(cents) { cents } else { 0 }
+}
+
+// The tax and the fee are each rounded once. A rate is in thousandths of a percent.
+pub spec fn adds_up(bill: Bill, rates: Rates) -> Bool {
+  taxed = bill.charges.sum(it => if it.tag.is_taxed { charged(it) } else { 0 })
+  fee = rates.flat_fee.units * 100_000 + bill.goods * rates.fee_on_goods.units
+  bill.goods == bill.charges.sum(charged)
+    and is_nearest(bill.tax, taxed * rates.tax.units, 100_000)
+    and if bill.charges.is_empty() { bill.fee == 0 } else { is_nearest(bill.fee, fee, 100_000) }
+}
+
 // `weights` has this customer's weighings, by product.
 pub fn bill_of(
   bag: Bag,
@@ -43,9 +62,23 @@ pub fn bill_of(
   rates: Rates,
   weights: Map<Int, Weighing>,
 ) -> Bill {
+  claim result.customer == bag.customer.id and result.name == bag.customer.name
+  claim result.question_count == question_count
+
+  // It has a line for each thing in the bag and for nothing else, at that product's own price.
+  claim result.charges.map(it => it.pick) == bag.picks() and result.waiting == bag.waiting()
+  claim every charge in result.charges { is_priced(charge, store, weights) }
+  claim adds_up(result, rates)
+
+  // Nobody pays for an empty bag.
+  claim if every entry in bag.entries { entry.outcome is not :buy(_) } { result.total() == 0 }
+
   charges = bag.picks().map(pick => charge_for(pick, store, weights))
+  prove every charge in charges { charge.cents() == charged(charge) >= 0 }
   goods = charges.sum(it => it.cents())
   taxed = charges.sum(it => if it.tag.is_taxed { it.cents() } else { 0 })
+  prove goods == charges.sum(charged)
+  prove taxed == charges.sum(it => if it.tag.is_taxed { charged(it) } else { 0 })
   Bill {
     customer: bag.customer.id,
     name: bag.customer.name,
@@ -75,6 +108,9 @@ fn charge_for(pick: Pick, store: Store, weights: Map<Int, Weighing>) -> Charge {
 }
 
 fn percent_of(cents: i128, rate: Percent) -> i128 {
+  proved require cents >= 0
+  claim is_nearest(result, cents * rate.units, 100_000)
+
   cents.mul_div(rate.units, 100_000, :half_up) else panic("a bill has too few lines to overflow")
 }
 
@@ -91,10 +127,16 @@ pub fn so_far(cents: i128, is_final: Bool) -> Text {
   if is_final { dollars(cents) } else { "{dollars(cents)} so far" }
 }
 
-pub fn Bill.total_label(self) -> Text { so_far(@total(), @is_final()) }
+pub fn Bill.total_label(self) -> Text {
+  claim @is_final() or result.ends_with(" so far")
+
+  so_far(@total(), @is_final())
+}
 
 // Why the bill isn't final, in phrases that suit both the shopper and her customer.
 pub fn Bill.reasons(self) -> List<Text> {
+  claim result.is_empty() == @is_final()
+
   var reasons = @charges.filter_map(it => it.reason())
   if @question_count > 0 {
     reasons.push("{@question_count.with_noun("question is", "questions are")} still open")

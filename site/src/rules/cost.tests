@@ -1,4 +1,6 @@
+import ./amount { Amount }
 import ./helpers { id_of, shop }
+import ./rounding { packages_for }
 
 fn cost(name: Str, count: i128, tag: Tag, weighed: Weighing? = none) -> Cost {
   cost_of(shop.product(id_of(name)) else panic("it's in the store"), count, tag, weighed)
@@ -43,13 +45,12 @@ test "a cost that can't be held says so" {
 
 test "no product, price or weight makes a cost panic" (
   product: Product,
-  count: i128,
+  amounts: List<Amount>,
   tag: Tag,
   weighed: Weighing?,
 ) {
-  if count > 0 {
-    expect (cost_of(product, count, tag, weighed).cents() else 0) >= 0
-  }
+  count = packages_for(product, amounts + [Amount.measured(product.size)]) else return
+  expect (cost_of(product, count, tag, weighed).cents() else 0) >= 0
 }
 
 test "a weight is shown in either unit" {

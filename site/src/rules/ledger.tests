@@ -1,6 +1,6 @@
 import ./cost { Thousandths, Weight }
 import ./helpers { catalog, id_of, shop }
-import ./money { Basis, Tag, Usd }
+import ./money { Basis, Usd }
 
 fn first_bill(trip: Trip, ledger: Ledger) -> Bill { ledger.bill_for(trip.bags()[0], trip, catalog) }
 

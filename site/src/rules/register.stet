@@ -6,11 +6,26 @@ import ./money { Dollars, dollars }
 pub data Register { charge: i128, fees: i128, is_final: Bool }
 
 pub fn register_of(bills: [Bill]) -> Register {
+  claim if every bill in bills { bill.total() returns _ } {
+    result.charge + result.fees == bills.sum(it => it.total())
+  }
+
+  claim result.fees == bills.sum(it => it.fee)
+  claim result.is_final == every bill in bills { bill.is_final() }
+
+  proof totals_add_up(bills)
   Register {
     charge: bills.sum(it => it.goods + it.tax),
     fees: bills.sum(it => it.fee),
     is_final: bills.all(it => it.is_final()),
   }
+}
+
+proof fn totals_add_up(bills: [Bill]) {
+  claim bills.sum(it => it.goods + it.tax) + bills.sum(it => it.fee)
+    == bills.sum(it => it.goods + it.tax + it.fee)
+
+  if bills.size > 0 { totals_add_up(bills[..bills.size - 1]) }
 }
 
 // Says how far over or under the receipt is.

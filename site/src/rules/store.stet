@@ -53,6 +53,11 @@ pub fn Store.save(edit self, take product: Product) -> ignorable Int {
 pub fn Store.tag_of(self, id: Int) -> Tag { @tags.get(id) else Tag {} }
 
 pub fn Store.set_tag(edit self, id: Int, tag: Tag) {
+  claim @products == old @products and @aisles == old @aisles
+  claim every other: Int {
+    @tag_of(other) == if other == id { tag } else { (old self).tag_of(other) }
+  }
+
   if tag == Tag {} { _ = @tags.swap_remove(id) } else { @tags[id] = tag }
 }
 

@@ -68,11 +68,14 @@ pub fn Trip.remove_customer(edit self, id: Int) {
   @customers.retain(it => it.id != id)
 }
 
-// Whatever is done for one customer, every other bag stays just as it was.
+// Whatever is done for one customer, every other bag stays just as it was, and so do the prices.
 spec fn spares_others(before: Trip, after: Trip, id: Int) -> Bool {
-  after.customers.size == before.customers.size and every at, customer in before.customers {
-    customer.id == id or bag_at(after, at) == bag_at(before, at)
-  }
+  identical(after.store, before.store)
+    and after.sold_out == before.sold_out
+    and after.customers.size == before.customers.size
+    and every at, customer in before.customers {
+      customer.id == id or bag_at(after, at) == bag_at(before, at)
+    }
 }
 
 pub fn Trip.rename_customer(edit self, id: Int, name: Str) {
@@ -137,6 +140,14 @@ pub fn Trip.forget_answers(edit self, sender: Int, quotes: [Quote]) {
 
   at = @position_of(sender) else return
   @customers[at].forget_answers(quotes)
+}
+
+// Whatever the prices are, every bag is the same.
+pub proof fn no_price_changes_a_bag(trip: Trip, repriced: Store) {
+  require repriced.products == trip.store.products
+  claim every at in 0..trip.customers.size {
+    bag_at(Trip { ..trip, store: repriced }, at) == bag_at(trip, at)
+  }
 }
 
 // This is none if the customer has gone, as they may have in another tab.
