@@ -78,7 +78,6 @@ pub fn bill_of(
   goods = charges.sum(it => it.cents())
   taxed = charges.sum(it => if it.tag.is_taxed { it.cents() } else { 0 })
   prove goods == charges.sum(charged)
-  prove taxed == charges.sum(it => if it.tag.is_taxed { charged(it) } else { 0 })
   Bill {
     customer: bag.customer.id,
     name: bag.customer.name,

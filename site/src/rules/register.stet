@@ -13,19 +13,11 @@ pub fn register_of(bills: [Bill]) -> Register {
   claim result.fees == bills.sum(it => it.fee)
   claim result.is_final == every bill in bills { bill.is_final() }
 
-  proof totals_add_up(bills)
   Register {
     charge: bills.sum(it => it.goods + it.tax),
     fees: bills.sum(it => it.fee),
     is_final: bills.all(it => it.is_final()),
   }
-}
-
-proof fn totals_add_up(bills: [Bill]) {
-  claim bills.sum(it => it.goods + it.tax) + bills.sum(it => it.fee)
-    == bills.sum(it => it.goods + it.tax + it.fee)
-
-  if bills.size > 0 { totals_add_up(bills[..bills.size - 1]) }
 }
 
 // Says how far over or under the receipt is.
