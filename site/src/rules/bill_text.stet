@@ -10,7 +10,7 @@ pub fn bill_text(bill: Bill, standing: Standing) -> Text {
   if bill.charges.is_empty() { text += "\nThere's nothing in your bag." }
   for charge in bill.charges { text += "\n{charge_text(charge)}" }
 
-  waiting = bill.waiting.map(waiting_text) + bill.doubts.map(it => "“{it.words}”")
+  waiting = bill.waiting.map(waiting_text) + bill.doubts.map(it => "Not applied yet: “{it.words}”")
   if not waiting.is_empty() { text += "\n\nWaiting, and not charged:{bullets(waiting)}" }
 
   text += "\n\nGoods: {dollars(bill.goods)}\nTax: {dollars(bill.tax)}\nFee: {dollars(bill.fee)}"

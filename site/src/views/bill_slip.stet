@@ -77,6 +77,8 @@ view Waiting(bill: Bill) {
         <Quotes history={entry.history()}/>
       </p>
     }
-    for at, doubt in bill.doubts key at { <p><q class="muted">{doubt.words}</q></p> }
+    for at, doubt in bill.doubts key at {
+      <p>"Not applied yet: " <q class="muted">{doubt.words}</q></p>
+    }
   </div>
 }

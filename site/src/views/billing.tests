@@ -266,6 +266,14 @@ test "a copied bill has what's waiting, and what was paid" {
     """
 }
 
+test "words that haven't been applied wait on the bill, which still charges for the bag" {
+  tab = after_message("3 limes, 2 avocados. Cancel the whole order", "Bills")
+  expect tab.texts(css(".waiting p")) == ["Not applied yet: Cancel the whole order"]
+  expect totals(tab) == ["$3.55 so far"]
+  tab.click("Copy Cy's bill")
+  expect tab.copied() is some(text) and text.contains("- Not applied yet: “Cancel the whole order”")
+}
+
 test "a printout has one customer's bill, with its reasons, and nothing of another's" {
   set_time_limit(120s)
   tab = billing([ana, ("Cy", "6 apples")])
