@@ -7,7 +7,7 @@ import ./product_row { ProductRow }
 pub data BadSheet { reason: Text }
 
 pub fn to_csv(store: Store) -> Text {
-  var writer = csv.Writer.for_people(',')
+  var writer = csv.Writer.for_people(',', csv.column_names<ProductRow>().map(format_of))
   writer.write_header<ProductRow>()
 
   // Aisles are added as they're met, so this order keeps the route.
@@ -17,6 +17,11 @@ pub fn to_csv(store: Store) -> Text {
   }
 
   writer.take_text()
+}
+
+// Words that look like a number get an apostrophe, so that a spreadsheet leaves them alone.
+fn format_of(column: Str) -> csv.ColumnFormat {
+  if column == "price" { :general } else { :words }
 }
 
 // Returns the store with the sheet's products in it. Each updates the one of the same name.

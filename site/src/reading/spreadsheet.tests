@@ -88,6 +88,29 @@ test "exporting, emptying and importing gives the same prices, units and tax mar
   }
 }
 
+test "a price is exported as a plain number" {
+  rows = csv.rows(to_csv(sample_store()), ',')
+  prices = Map.of(rows, row => (row[0], row[7]))
+  expect [prices["name"], prices["Yellow onions"], prices["Limes"], prices["Lemons"]]
+    == ["price", "2.99", "0.35", ""]
+  expect rows.all(row => not row[7].has('\''))
+}
+
+test "a name that a spreadsheet would run or change is still exported as words" {
+  name = each("=1+1", "1.50", "007")
+  store = with_csv(Store(), "name,aisle,size,price\n{name},Produce,1 ct,1.50")
+  row = csv.rows(to_csv(store), ',')[1]
+  expect (row[0], row[7]) == ("'{name}", "1.50")
+  expect with_csv(Store(), to_csv(store)) == store
+}
+
+test "a price that was exported with an apostrophe still imports" {
+  header = "name,aisle,size,container,counted_by,piece_size,nicknames,price,priced_by,taxed"
+  row = `"Limes","Produce","1 ct","","pieces","","","'0.50","package","no"`
+  text = each("{header}\r\n{row}\r\n", "name,aisle,size,price\nLimes,Produce,1 ct,'0.50")
+  expect tag_named(with_csv(sample_store(), text), "Limes") == Tag { price: 0.50 }
+}
+
 test "a sheet changes just the parts of a price tag that it has columns for" {
   (column, cell, tag) = each(
     ("price", "3", Tag { price: 3, per: :pound }),
