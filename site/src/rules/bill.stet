@@ -16,7 +16,7 @@ pub data Charge { pick: Pick, tag: Tag, weighed: Weighing?, cost: Cost }
 
 pub fn Charge.cents(self) -> i128 { @cost.cents() else 0 }
 
-// `waiting` and `doubts` are what's held back from the bag.
+// `waiting` and `doubts` are what's held back from the bag. `coupon` is what comes off this bill.
 pub data Bill {
   key customer: Int,
   name: Text,
@@ -25,11 +25,12 @@ pub data Bill {
   doubts: List<Quote>,
   question_count: Size,
   goods: i128,
+  coupon: i128,
   tax: i128,
   fee: i128,
 }
 
-pub fn Bill.total(self) -> i128 { @goods + @tax + @fee }
+pub fn Bill.total(self) -> i128 { @goods - @coupon + @tax + @fee }
 
 pub fn Bill.is_final(self) -> Bool {
   @question_count == 0 and @charges.all(it => it.cost is :exact(_))
@@ -54,13 +55,14 @@ pub spec fn adds_up(bill: Bill, rates: Rates) -> Bool {
     and if bill.charges.is_empty() { bill.fee == 0 } else { is_nearest(bill.fee, fee, 100_000) }
 }
 
-// `weights` has this customer's weighings, by product.
+// `weights` has this customer's weighings, by product, and `share` is their share of the coupon.
 pub fn bill_of(
   bag: Bag,
   question_count: Size,
   store: Store,
   rates: Rates,
   weights: Map<Int, Weighing>,
+  share: Dollars,
 ) -> Bill {
   claim result.customer == bag.customer.id and result.name == bag.customer.name
   claim result.question_count == question_count
@@ -85,6 +87,7 @@ pub fn bill_of(
     doubts: bag.order.doubts.map(it => it.request.quote),
     question_count,
     goods,
+    coupon: min(share.units, goods),
     tax: percent_of(taxed, rates.tax),
     fee: if charges.is_empty() {
       0
@@ -124,6 +127,11 @@ pub fn Charge.details(self) -> Text {
 
 pub fn so_far(cents: i128, is_final: Bool) -> Text {
   if is_final { dollars(cents) } else { "{dollars(cents)} so far" }
+}
+
+// A bill that has nothing off has no line for the coupon.
+pub fn Bill.coupon_label(self) -> Text? {
+  if @coupon > 0 { "{dollars(@coupon)} off" } else { none }
 }
 
 pub fn Bill.total_label(self) -> Text {

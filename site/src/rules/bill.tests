@@ -13,9 +13,10 @@ fn billed(
   rates: Rates = usual,
   weights: Map<Int, Weighing> = Map(),
   sold_out: [Int] = [],
+  share: Dollars = 0,
 ) -> Bill {
   filled = bag_of(customer, catalog, sold_out)
-  bill_of(filled, questions_for(filled, catalog, sold_out).size, store, rates, weights)
+  bill_of(filled, questions_for(filled, catalog, sold_out).size, store, rates, weights, share)
 }
 
 // The goods, tax, fee and total.
@@ -38,6 +39,19 @@ test "a bill has its lines, and then the goods, tax, fee and total" {
   ben = billed(saying("1 lb onions, 3 lb ground beef, a bottle of dish soap"))
   expect costs(ben) == [:exact(299), :exact(1647), :exact(349)]
   expect sums(ben) == "$22.95 $0.29 $7.30 $30.54"
+}
+
+test "a share of the coupon comes off the total, and leaves the tax and the fee" {
+  ana = billed(saying("3 lb onions, 6 limes, a pack of paper towels"), share: 4.27)
+  expect sums(ana) == "$17.07 $0.74 $6.71 $20.25" and ana.coupon_label() == "$4.27 off"
+}
+
+test "a bill takes off no more than its goods" {
+  towels = billed(saying("a pack of paper towels"), share: 10)
+  expect sums(towels) == "$8.99 $0.74 $5.90 $6.64" and towels.coupon_label() == "$8.99 off"
+
+  empty = billed(saying("3 limes | skip the limes"), share: 10)
+  expect sums(empty) == "$0.00 $0.00 $0.00 $0.00" and empty.coupon_label() is none
 }
 
 test "the tax is rounded once, and not for each line" {

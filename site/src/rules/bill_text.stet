@@ -13,7 +13,9 @@ pub fn bill_text(bill: Bill, standing: Standing) -> Text {
   waiting = bill.waiting.map(waiting_text) + bill.doubts.map(it => "Not applied yet: “{it.words}”")
   if not waiting.is_empty() { text += "\n\nWaiting, and not charged:{bullets(waiting)}" }
 
-  text += "\n\nGoods: {dollars(bill.goods)}\nTax: {dollars(bill.tax)}\nFee: {dollars(bill.fee)}"
+  text += "\n\nGoods: {dollars(bill.goods)}"
+  if bill.coupon_label() is some(label) { text += "\nCoupon: {label}" }
+  text += "\nTax: {dollars(bill.tax)}\nFee: {dollars(bill.fee)}"
   text += "\nTotal: {bill.total_label()}"
   if not bill.is_final() { text += "\n\nIt isn't final yet:{bullets(bill.reasons())}" }
   if standing.label() is some(label) { text += "\n\n{label}" }

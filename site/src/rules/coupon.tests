@@ -8,6 +8,7 @@ fn bills_for(goods: [i128]) -> List<Bill> {
     doubts: [],
     question_count: 0,
     goods: goods[at],
+    coupon: 0,
     tax: 0,
     fee: 0,
   })

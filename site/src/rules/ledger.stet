@@ -3,6 +3,7 @@ import json { Json }
 import ./bag { Bag }
 import ./bill { Bill, Rates, adds_up, bill_of, is_priced }
 import ./cost { Weighing }
+import ./coupon { Coupon }
 import ./matching { Catalog }
 import ./money { Dollars, Tag }
 import ./payment { Payment, Standing, standing_of }
@@ -14,6 +15,7 @@ pub data Account is Json { weights: Map<Int, Weighing> = Map(), payment: Payment
 
 pub type Ledger {
   pub rates: Rates = Rates {},
+  pub coupon: Coupon = Coupon(),
   pub receipt: Dollars? = none,
   accounts: Map<Int, Account> = Map(),
 }
@@ -27,14 +29,16 @@ pub fn Ledger.next(self) -> Ledger {
   claim result.rates == @rates and result.receipt is none
   claim every customer: Int { result.account_of(customer) == Account {} }
 
-  Ledger { rates: @rates }
+  Ledger { rates: @rates, coupon: Coupon() }
 }
 
 pub fn Ledger.account_of(self, customer: Int) -> Account { @accounts.get(customer) else Account {} }
 
 // Whether all that this customer's bill and tick are worked out from is the same in both ledgers.
 spec fn agree_on(first: Ledger, second: Ledger, customer: Int) -> Bool {
-  first.rates == second.rates and identical(first.account_of(customer), second.account_of(customer))
+  first.rates == second.rates
+    and first.coupon.share_of(customer) == second.coupon.share_of(customer)
+    and identical(first.account_of(customer), second.account_of(customer))
 }
 
 // Records a weight, or with none forgets it.
@@ -104,7 +108,8 @@ pub fn Ledger.bill_for(self, bag: Bag, trip: Trip, catalog: Catalog) -> Bill {
   claim if result.is_final() { bag.waiting().is_empty() and bag.order.doubts.is_empty() }
 
   questions = questions_for(bag, catalog, trip.sold_out)
-  bill_of(bag, questions.size, trip.store, @rates, @account_of(bag.customer.id).weights)
+  (account, share) = (@account_of(bag.customer.id), @coupon.share_of(bag.customer.id))
+  bill_of(bag, questions.size, trip.store, @rates, account.weights, share)
 }
 
 // The harm to rule out is a bill that depends on another customer, or on the receipt. A message or

@@ -1,6 +1,8 @@
 import ./cost { Thousandths, Weight }
+import ./coupon { Refusal }
 import ./helpers { catalog, id_of, shop }
 import ./money { Basis, Usd }
+import ./register { register_of }
 
 fn first_bill(trip: Trip, ledger: Ledger) -> Bill { ledger.bill_for(trip.bags()[0], trip, catalog) }
 
@@ -44,6 +46,39 @@ test "a later price, fee or empty shelf shows on a paid bill" {
   expect standing(trip, ledger) == :pending(299)
 }
 
+fn bills_of(trip: Trip, ledger: Ledger) -> List<Bill> {
+  trip.bags().map(bag => ledger.bill_for(bag, trip, catalog))
+}
+
+fn taken_off(trip: Trip, ledger: Ledger) -> List<i128> {
+  bills_of(trip, ledger).map(it => it.coupon)
+}
+
+test "a coupon shows on a paid bill, even if a higher fee makes up for it" {
+  var (trip, ledger) = paid_for("1 lb onions")
+  ledger.coupon = Coupon.shared(1, bills_of(trip, ledger))
+  expect standing(trip, ledger) == :over(299, 100)
+  ledger.rates.flat_fee = 1
+  expect standing(trip, ledger) == :even(299)
+}
+
+test "nothing that one customer does moves another's share of the coupon" {
+  var trip = Trip(shop), ledger = Ledger()
+  (ana, ben) = (trip.add_customer("Ana"), trip.add_customer("Ben"))
+  trip.add_message(ana, "1 lb onions")
+  trip.add_message(ben, "6 apples")
+  ledger.coupon = Coupon.shared(5, bills_of(trip, ledger))
+  ledger.pay(first_bill(trip, ledger))
+  expect taken_off(trip, ledger) == [157, 343]
+  ledger.weigh(ben, id_of("Honeycrisp apples"), Weighing { count: 6, weight: 1, unit: :pound })
+  expect taken_off(trip, ledger) == [157, 249]
+  trip.add_message(ben, "a pack of paper towels")
+  expect taken_off(trip, ledger) == [157, 343]
+  trip.remove_customer(ben)
+  trip.add_message(trip.add_customer("Cy"), "3 limes")
+  expect taken_off(trip, ledger) == [157, 0] and standing(trip, ledger) == :paid(142)
+}
+
 // The sizes are copied by hand from the sample store. Nobody knows what a peach weighs.
 table Food | product: Str        | package_ounces: Int? | asked_as: Str {
   onions   | "Yellow onions"     | 32                   | "bags of onions"
@@ -61,12 +96,14 @@ type Step =
   | untick(Bool)
   | price(Food, cents: Small?, Basis, is_taxed: Bool)
   | rates(tax: Small, flat_cents: Small, on_goods: Small)
+  | coupon(Small)
 
 // One customer, as the shopper would keep her on paper. A weight is with the count that it was for,
 // in billionths of a gram.
 data Paper {
   counts: Map<Food, Int> = Map(),
   weights: Map<Food, (Int, i128)> = Map(),
+  share: i128 = 0,
   paid: i128? = none,
 }
 
@@ -133,7 +170,9 @@ test "two customers' bills and ticks come to what the shopper would work out by 
       :tick(who) => {
         ledger.pay(ledger.bill_for(trip.bags()[Int(who)], trip, catalog))
         (goods, tax, fee, is_final) = by_hand(papers[Int(who)], tags, ledger.rates)
-        if is_final { papers[Int(who)].paid = goods + tax + fee }
+        if is_final {
+          papers[Int(who)].paid = max(goods - papers[Int(who)].share, 0) + tax + fee
+        }
       }
       :untick(who) => {
         ledger.forget_payment(ids[Int(who)])
@@ -148,12 +187,33 @@ test "two customers' bills and ticks come to what the shopper would work out by 
         flat_fee: Usd.units(flat),
         fee_on_goods: Thousandths.units(on_goods),
       }
+      :coupon(number) => {
+        goods = papers.map(it => by_hand(it, tags, ledger.rates).0)
+        whole = goods.sum()
+
+        // This runs from no coupon up to one that's a cent too much.
+        cents = Int(number % (whole + 2))
+        amount = Dollars(Usd.units(cents))
+        if cents > whole {
+          expect Coupon.shared(amount, bills_of(trip, ledger)) fails Refusal.over_goods(_)
+          continue
+        }
+
+        ledger.coupon = Coupon.shared(amount, bills_of(trip, ledger))
+
+        // Of two shares, the first lost at least as much just when it lost half a cent or more.
+        papers[0].share = if cents == 0 { 0 } else { nearest(cents * goods[0], whole) }
+        papers[1].share = cents - papers[0].share
+      }
     }
 
-    for at, bag in trip.bags() {
-      bill = ledger.bill_for(bag, trip, catalog)
+    bills = bills_of(trip, ledger)
+    register = register_of(bills)
+    expect register.charge + register.fees == bills.sum(it => it.total())
+    for at, bill in bills {
       expect (bill.goods, bill.tax, bill.fee, bill.is_final())
         == by_hand(papers[at], tags, ledger.rates)
+      expect bill.total() == max(bill.goods - papers[at].share, 0) + bill.tax + bill.fee
 
       (paid, total) = (papers[at].paid, bill.total())
       expect match ledger.standing(bill) {

@@ -7,7 +7,8 @@ import ./money { dollars }
 pub data PaidLine is Json { name: Text, count: i128, cents: i128 }
 
 // The bill as it was when it was ticked. `amount` is its total, in cents.
-pub data Payment is Json { amount: i128, tax: i128, lines: List<PaidLine> } where amount >= 0
+pub data Payment is Json { amount: i128, coupon: i128 = 0, tax: i128, lines: List<PaidLine> }
+  where amount >= 0
 
 pub fn Payment.of(bill: Bill) -> Payment {
   lines = bill.charges.map(it => PaidLine {
@@ -16,7 +17,7 @@ pub fn Payment.of(bill: Bill) -> Payment {
     cents: it.cents(),
   })
 
-  Payment { amount: bill.total(), tax: bill.tax, lines }
+  Payment { amount: bill.total(), coupon: bill.coupon, tax: bill.tax, lines }
 }
 
 pub type Standing =

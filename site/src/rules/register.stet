@@ -14,7 +14,7 @@ pub fn register_of(bills: [Bill]) -> Register {
   claim result.is_final == every bill in bills { bill.is_final() }
 
   Register {
-    charge: bills.sum(it => it.goods + it.tax),
+    charge: bills.sum(it => it.goods - it.coupon + it.tax),
     fees: bills.sum(it => it.fee),
     is_final: bills.all(it => it.is_final()),
   }

@@ -20,6 +20,7 @@ pub view Slip(bill: Bill, standing: Standing, has_fields: Bool) {
   if not bill.waiting.is_empty() or not bill.doubts.is_empty() { <Waiting bill={bill}/> }
   <dl class="sums">
     <div><dt>"Goods"</dt><dd>{dollars(bill.goods)}</dd></div>
+    if bill.coupon_label() is some(label) { <div><dt>"Coupon"</dt><dd>{label}</dd></div> }
     <div><dt>"Tax"</dt><dd>{dollars(bill.tax)}</dd></div>
     <div><dt>"Fee"</dt><dd>{dollars(bill.fee)}</dd></div>
     <div class="total"><dt>"Total"</dt><dd>{bill.total_label()}</dd></div>
