@@ -7,6 +7,7 @@ import ./rules/bag { picks_of }
 import ./rules/bill { Bill, Rates }
 import ./rules/checklist { Checklist }
 import ./rules/cost { Weighing }
+import ./rules/coupon { Coupon }
 import ./rules/customer { Decision }
 import ./rules/ledger { Ledger }
 import ./rules/matching { Catalog }
@@ -144,6 +145,8 @@ pub fn move_aisle(aisle: Text, before: Text?) {
 }
 
 pub fn set_rates(rates: Rates) { change(it => it.ledger.rates = rates) }
+
+pub fn set_coupon(coupon: Coupon) { change(it => it.ledger.coupon = coupon) }
 
 pub fn set_receipt(total: Dollars?) { change(it => it.ledger.receipt = total) }
 

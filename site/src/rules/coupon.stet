@@ -1,7 +1,7 @@
 // What the store takes off the whole cart, and each customer's share of it.
 import json { Json }
 import ./bill { Bill }
-import ./money { Dollars, Usd }
+import ./money { Dollars, Usd, dollars }
 
 // The shares are settled when the coupon is entered. If they followed the goods, one customer's
 // message or weight would change another's bill. An amount of zero is no coupon.
@@ -13,6 +13,13 @@ pub Coupon is Json
 pub type Refusal =
   | over_goods(i128)
   | too_large  // A bill's goods don't fit in an Int, which takes a wild price or weight.
+
+pub fn Refusal.reason(self) -> Text {
+  match self {
+    :over_goods(goods) => "It's more than everyone's goods together, which come to {dollars(goods)}."
+    :too_large => "A bill's goods are too large to share it by."
+  }
+}
 
 pub fn Coupon.new() -> Coupon { Coupon {} }
 

@@ -7,8 +7,13 @@
 .top { display: grid; grid-template-columns: repeat(auto-fit, minmax(min(25rem, 100%), 1fr)); gap: 1.25rem }
 .figures { display: flex; flex-wrap: wrap; gap: 0.5rem 2rem; margin: 0 }
 .figures dd { margin: 0; font-size: 1.3rem; font-weight: 700; overflow-wrap: anywhere }
-.check { display: grid; grid-template-columns: 9rem minmax(0, 1fr); align-items: end; gap: 0.6rem 1rem }
+.check { display: grid; grid-template-columns: repeat(2, minmax(0, 9rem)) minmax(0, 1fr); align-items: end; gap: 0.6rem 1rem }
 .verdict { padding-bottom: 0.4rem; font-weight: 600; overflow-wrap: anywhere }
+
+@media (width < 75rem) {
+  .check { grid-template-columns: repeat(2, minmax(0, 1fr)) }
+  .verdict { grid-column: 1 / -1; padding-bottom: 0 }
+}
 
 header { display: flex; flex-wrap: wrap; align-items: center; gap: 0.5rem }
 header h3 { flex: auto; font-size: 1.5rem; overflow-wrap: anywhere }

@@ -4,11 +4,12 @@ import widgets/dialog
 import ../reading/prices { read_percent, read_price }
 import ../rules/bill { Bill, Rates, so_far }
 import ../rules/bill_text { bill_text }
+import ../rules/coupon { Coupon }
 import ../rules/payment { Standing }
 import ../state
 import ./bill_slip { Slip }
 import ./clipboard
-import ./number_field { NumberField }
+import ./number_field { NumberField, Objection }
 import ./person { Initials }
 
 pub view Bills() {
@@ -86,6 +87,7 @@ view ReceiptPanel() {
       <div><dt>"Your fees"</dt><dd>{so_far(state.register.fees, state.register.is_final)}</dd></div>
     </dl>
     <div class="check">
+      <CouponField coupon={state.ledger.coupon}/>
       <NumberField
         label="Receipt's total, $"
         saved={state.ledger.receipt?.text() else ""}
@@ -98,6 +100,22 @@ view ReceiptPanel() {
       </p>
     </div>
   </section>
+}
+
+fn read_coupon(text: Str, bills: [Bill]) -> Coupon? {
+  Coupon.shared(try read_price(text), bills) catch refusal {
+    fail Objection { reason: refusal.reason() }
+  }
+}
+
+view CouponField(coupon: Coupon) {
+  <NumberField
+    label="Coupon, $"
+    saved={if coupon.amount == 0 { "" } else { coupon.amount.text() }}
+    read={read_coupon(_, state.bills)}
+    advice={sum_advice}
+    on.enter={state.set_coupon(value else Coupon())}
+  />
 }
 
 view BillCard(bill: Bill, on.print) {

@@ -210,6 +210,131 @@ test "a new trip keeps the prices, tax and fee, and clears the weights, payments
   expect totals(tab) == ["$24.52", "$12.19 so far"] and tab.count(css(".standing")) == 0
 }
 
+const coupon_field = "Coupon, $"
+
+fn with_coupon(amount: Str, orders: [(Str, Str)] = [ana, ben]) -> BrowserTab {
+  tab = billing(orders)
+  enter(tab, coupon_field, amount)
+  tab
+}
+
+// Reads the Coupon line of each bill that has one.
+fn coupon_lines(tab: BrowserTab) -> List<Text> {
+  figures = tab.texts(css(".sums dd"))
+  var lines = List<Text>()
+  for at, title in tab.texts(css(".sums dt")) {
+    if title == "Coupon" { lines.push(figures[at]) }
+  }
+
+  lines
+}
+
+test "a coupon comes off the bills and the register's figure, on screen, copied and printed" {
+  set_time_limit(120s)
+  tab = with_coupon("10")
+  expect tab.texts(css(".bill:first-child .sums dt")) == ["Goods", "Coupon", "Tax", "Fee", "Total"]
+  expect tab.texts(css(".sums dd")) == [
+    "$17.07", "$4.27 off", "$0.74", "$6.71", "$20.25", "$22.95", "$5.73 off", "$0.29", "$7.30",
+    "$24.81",
+  ]
+  expect tab.texts(css(".figures dd")) == ["$31.05", "$14.01"]
+  enter(tab, "Receipt's total, $", "31.05")
+  expect tab.texts(css(".verdict")) == ["The receipt matches."]
+
+  tab.click("Copy Ana's bill")
+  expect tab.copied() is some(text)
+    and text.ends_with("Goods: $17.07\nCoupon: $4.27 off\nTax: $0.74\nFee: $6.71\nTotal: $20.25")
+  tab.click("Print Ana's bill")
+  tab.set_printing(true)
+  expect coupon_lines(tab) == ["$4.27 off"] and tab.texts(css(".total dd")) == ["$20.25"]
+}
+
+test "a new coupon replaces the old one and is saved, and blank or zero is none" {
+  set_time_limit(120s)
+  tab = with_coupon("10")
+  enter(tab, coupon_field, "$5")
+  for _ in 0..2 {
+    expect coupon_lines(tab) == ["$2.13 off", "$2.87 off"] and totals(tab) == ["$22.39", "$27.67"]
+    expect tab.value(coupon_field) == "5.00"
+    tab.reload()
+  }
+
+  for text in ["", "0"] {
+    enter(tab, coupon_field, text)
+    expect coupon_lines(tab).is_empty() and totals(tab) == ["$24.52", "$30.54"]
+    expect tab.value(coupon_field) == ""
+    tab.click("Undo")
+    expect totals(tab) == ["$22.39", "$27.67"]
+  }
+}
+
+test "a coupon on paid bills shows what to give back, until it's undone" {
+  set_time_limit(120s)
+  tab = billing([ana, ben])
+  tab.click("Paid by Ana")
+  tab.click("Paid by Ben")
+  enter(tab, coupon_field, "10")
+  expect tab.texts(css(".standing"))
+    == ["$24.52 paid, and $4.27 to give back.", "$30.54 paid, and $5.73 to give back."]
+  expect not tab.is_checked("Paid by Ana") and not tab.is_checked("Paid by Ben")
+
+  tab.click("Undo")
+  expect tab.value(coupon_field) == "" and coupon_lines(tab).is_empty()
+  expect tab.is_checked("Paid by Ana") and tab.is_checked("Paid by Ben")
+}
+
+test "a coupon can be for all the goods, and more than that or nonsense is refused" {
+  set_time_limit(120s)
+  tab = with_coupon("40.02")
+  for (text, reason) in [
+    ("40.03", "It's more than everyone's goods together, which come to $40.02."),
+    ("-1", sum_advice),
+    ("1.999", sum_advice),
+    ("ten", sum_advice),
+  ] {
+    enter(tab, coupon_field, text)
+    expect tab.texts(css(".refusal")) == ["“{text}” wasn't saved. {reason}"]
+    expect tab.value(coupon_field) == "40.02" and totals(tab) == ["$7.45", "$7.59"]
+    expect tab.texts(css(".figures dd")) == ["$1.03", "$14.01"]
+  }
+}
+
+test "a coupon's spare cent goes to the first customer who has goods" {
+  set_time_limit(120s)
+  tab = billing([("Flo", "3 limes")])
+  write(tab, "skip the limes")
+  go_to(tab, "Messages")
+  for name in ["Zoe", "Max", "Cy"] { add_customer(tab, name, "3 limes") }
+  go_to(tab, "Bills")
+  enter(tab, coupon_field, "1")
+  expect tab.texts(css(".bill h3")) == ["Flo", "Zoe", "Max", "Cy"]
+  expect coupon_lines(tab) == ["$0.34 off", "$0.33 off", "$0.33 off"]
+  expect totals(tab) == ["$0.00", "$5.82", "$5.83", "$5.83"]
+  expect tab.texts(css(".figures dd"))[0] == "$2.15"
+}
+
+test "a new trip has no coupon" {
+  set_time_limit(120s)
+  tab = with_coupon("10")
+  tab.click("More")
+  tab.click("Start a new trip")
+  tab.click("Clear this trip")
+  go_to(tab, "Messages")
+  add_customer(tab, ana.0, ana.1)
+  go_to(tab, "Bills")
+  expect tab.value(coupon_field) == "" and totals(tab) == ["$24.52"]
+}
+
+test "a coupon in one tab and a message in another both count" {
+  set_time_limit(120s)
+  first = after_message("3 limes", "Bills")
+  second = open_tab("/")
+  second.type("New message", "make it 4")
+  enter(first, coupon_field, "1")
+  second.click("Add message")
+  expect coupon_lines(first) == ["$1.00 off"] and totals(first) == ["$0.40"]
+}
+
 test "a copied bill says that it's only so far, and why" {
   set_time_limit(120s)
   tab = billing([("Di", "4 peaches, 2 lemons, 3 limes")])
@@ -322,4 +447,16 @@ test "a trip that was saved before there were prices opens as it was, with none"
   expect tab.texts(css(".tally")) == ["Ready"]
   go_to(tab, "Bills")
   expect tab.texts(css(".cost")) == ["needs a price"] and totals(tab) == ["$0.00 so far"]
+}
+
+// The last release without coupons wrote this.
+const earlier_payment = `{"trip":{"store":{"products":[{"id":54,"name":"Limes","nicknames":[],"aisle":"Produce","size":{"number":6000,"unit":"piece"},"counting":"pieces"}],"aisles":["Produce"],"tags":[[54,{"price":0.35,"per":"package","is_taxed":false}]],"next_id":55},"customers":[{"id":12,"name":"Cy","messages":[{"id":13,"text":"3 limes"}],"answers":[]}],"sold_out":[],"next_id":14},"cart":{"counts":[]},"packed":[],"ledger":{"rates":{"tax":0.000,"flat_fee":5.00,"fee_on_goods":0.000},"accounts":[[12,{"weights":[],"payment":{"amount":"605","tax":"0","lines":[{"name":"Limes","count":"3","cents":"105"}]}}]]},"is_sample":false}`
+
+test "a trip that was saved before there were coupons opens with none, and still paid" {
+  tab = open_tab("/")
+  tab.store(:local, "picklist", earlier_payment)
+  tab.reload()
+  go_to(tab, "Bills")
+  expect tab.value(coupon_field) == "" and coupon_lines(tab).is_empty()
+  expect tab.texts(css(".standing")) == ["$6.05 paid."] and tab.is_checked("Paid by Cy")
 }
