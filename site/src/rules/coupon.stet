@@ -38,3 +38,12 @@ pub fn Coupon.shared(amount: Dollars, bills: [Bill]) -> Coupon {
 }
 
 pub fn Coupon.share_of(self, customer: Int) -> Dollars { @shares.get(customer) else 0 }
+
+// The cents that no bill takes off, since goods or customers have gone.
+pub fn Coupon.unused(self, bills: [Bill]) -> i128 { @amount.units - bills.sum(it => it.coupon) }
+
+// The same amount shared by today's goods, if that's allowed and would change a bill.
+pub fn Coupon.shared_again(self, bills: [Bill]) -> Coupon? {
+  fresh = Coupon.shared(@amount, bills) catch _ { return none }
+  if bills.any(it => fresh.share_of(it.customer).units != it.coupon) { fresh } else { none }
+}

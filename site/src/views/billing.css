@@ -9,6 +9,7 @@
 .figures dd { margin: 0; font-size: 1.3rem; font-weight: 700; overflow-wrap: anywhere }
 .check { display: grid; grid-template-columns: repeat(2, minmax(0, 9rem)) minmax(0, 1fr); align-items: end; gap: 0.6rem 1rem }
 .verdict { padding-bottom: 0.4rem; font-weight: 600; overflow-wrap: anywhere }
+.notice { display: flex; flex-wrap: wrap; align-items: center; gap: 0.4rem 1rem; overflow-wrap: anywhere }
 
 @media (width < 75rem) {
   .check { grid-template-columns: repeat(2, minmax(0, 1fr)) }

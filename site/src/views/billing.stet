@@ -5,6 +5,7 @@ import ../reading/prices { read_percent, read_price }
 import ../rules/bill { Bill, Rates, so_far }
 import ../rules/bill_text { bill_text }
 import ../rules/coupon { Coupon }
+import ../rules/money { dollars }
 import ../rules/payment { Standing }
 import ../state
 import ./bill_slip { Slip }
@@ -99,6 +100,7 @@ view ReceiptPanel() {
         if state.ledger.receipt is some(total) { {state.register.compare(total)} }
       </p>
     </div>
+    <CouponNotice coupon={state.ledger.coupon}/>
   </section>
 }
 
@@ -116,6 +118,24 @@ view CouponField(coupon: Coupon) {
     advice={sum_advice}
     on.enter={state.set_coupon(value else Coupon())}
   />
+}
+
+// The shares don't follow the goods, so it's for the shopper to say when they should.
+view CouponNotice(coupon: Coupon) {
+  live unused = coupon.unused(state.bills)
+  live again = coupon.shared_again(state.bills)
+
+  if @unused > 0 or @again is not none {
+    <div class="notice">
+      <p class="warning">
+        "The goods have changed since the coupon was shared."
+        if @unused > 0 { " {dollars(@unused)} of it comes off no bill." }
+      </p>
+      if @again is some(fresh) {
+        <button class="small no-print" on.click={state.set_coupon(fresh)}>"Share it again"</button>
+      }
+    </div>
+  }
 }
 
 view BillCard(bill: Bill, on.print) {

@@ -313,6 +313,41 @@ test "a coupon's spare cent goes to the first customer who has goods" {
   expect tab.texts(css(".figures dd"))[0] == "$2.15"
 }
 
+test "a later message leaves the shares alone, until the coupon is shared again" {
+  set_time_limit(120s)
+  tab = billing([ana, ben])
+  expect tab.count(css(".notice")) == 0
+  enter(tab, coupon_field, "10")
+  expect tab.count(css(".notice")) == 0
+  tab.click("Paid by Ana")
+  write(tab, "skip the beef")
+  tab.reload()
+  expect coupon_lines(tab) == ["$4.27 off", "$5.73 off"] and totals(tab) == ["$20.25", "$6.69"]
+  expect tab.texts(css(".standing")) == ["$20.25 paid."]
+  expect tab.texts(css(".notice p")) == ["The goods have changed since the coupon was shared."]
+
+  tab.click("Share it again")
+  expect coupon_lines(tab) == ["$7.25 off", "$2.75 off"] and tab.count(css(".notice")) == 0
+  expect tab.texts(css(".standing")) == ["$20.25 paid, and $2.98 to give back."]
+  tab.click("Undo")
+  expect coupon_lines(tab) == ["$4.27 off", "$5.73 off"]
+}
+
+test "what a bill can't take off goes to nobody, and the shopper is told" {
+  set_time_limit(120s)
+  (amount, anas_line, charge, unused, can_share_again) = each(
+    ("10", "$4.27 off", "$13.54", "$2.74", true),
+    ("40.02", "$17.07 off", "$0.74", "$19.96", false),
+  )
+  tab = with_coupon(amount)
+  write(tab, "skip the beef, skip the dish soap")
+  expect coupon_lines(tab) == [anas_line, "$2.99 off"]
+    and tab.texts(css(".figures dd"))[0] == charge
+  expect tab.texts(css(".notice p"))
+    == ["The goods have changed since the coupon was shared. {unused} of it comes off no bill."]
+  expect tab.is_visible("Share it again") == can_share_again
+}
+
 test "a new trip has no coupon" {
   set_time_limit(120s)
   tab = with_coupon("10")
