@@ -71,6 +71,10 @@ pub fn bill_of(
   claim result.charges.map(it => it.pick) == bag.picks() and result.waiting == bag.waiting()
   claim every charge in result.charges { is_priced(charge, store, weights) }
   claim adds_up(result, rates)
+  claim result.coupon == min(share.units, result.goods)
+
+  // The harm to rule out is a coupon that adds to a bill, or eats into its tax or its fee.
+  claim result.tax + result.fee <= result.total() <= result.goods + result.tax + result.fee
 
   // Nobody pays for an empty bag.
   claim if every entry in bag.entries { entry.outcome is not :buy(_) } { result.total() == 0 }

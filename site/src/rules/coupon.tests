@@ -46,6 +46,12 @@ test "wild goods are shared exactly, or else refused" {
   expect split(1, [i128(most) + 1, 1]) fails Refusal.too_large
 }
 
+test "a saved coupon reads back, unless its shares come to more than it" {
+  coupon = Coupon.shared(10, bills_for([1707, 2295]))
+  expect json.try_decode<Coupon>(json.encode(coupon)) == coupon
+  expect json.try_decode<Coupon>(json.encode(coupon).replace("4.27", "4.28")) is none
+}
+
 // Hands out the spare cents one at a time, as the shopper would.
 fn split_by_hand(cents: Int, goods: [Int]) -> List<Int> {
   whole = goods.sum()

@@ -3,7 +3,7 @@ import json { Json }
 import ./bag { Bag }
 import ./bill { Bill, Rates, adds_up, bill_of, is_priced }
 import ./cost { Weighing }
-import ./coupon { Coupon }
+import ./coupon { Coupon, shares_are_within }
 import ./matching { Catalog }
 import ./money { Dollars, Tag }
 import ./payment { Payment, Standing, standing_of }
@@ -26,7 +26,7 @@ pub fn Ledger.new() -> Ledger { Ledger {} }
 
 // The tax and the fee are kept from one trip to the next.
 pub fn Ledger.next(self) -> Ledger {
-  claim result.rates == @rates and result.receipt is none
+  claim result.rates == @rates and result.coupon.amount == 0 and result.receipt is none
   claim every customer: Int { result.account_of(customer) == Account {} }
 
   Ledger { rates: @rates, coupon: Coupon() }
@@ -91,6 +91,7 @@ pub fn Ledger.bill_for(self, bag: Bag, trip: Trip, catalog: Catalog) -> Bill {
   }
 
   claim adds_up(result, @rates)
+  claim result.coupon == min(@coupon.share_of(bag.customer.id).units, result.goods)
   claim result.is_final()
     == (questions_for(bag, catalog, trip.sold_out).is_empty()
       and every charge in result.charges { charge.cost is :exact(_) })
@@ -114,8 +115,8 @@ pub fn Ledger.bill_for(self, bag: Bag, trip: Trip, catalog: Catalog) -> Bill {
 
 // The harm to rule out is a bill that depends on another customer, or on the receipt. A message or
 // an answer leaves the store and every other bag alone, as Trip's methods claim, and a weight or a
-// payment leaves every other account alone. This says that nothing else can reach a bill or its
-// tick.
+// payment leaves every other account and share alone. This says that nothing else can reach a bill
+// or its tick.
 pub proof fn a_bill_is_its_own(
   bag: Bag,
   catalog: Catalog,
@@ -132,4 +133,33 @@ pub proof fn a_bill_is_its_own(
   spec bill = ledger.bill_for(bag, trip, catalog)
   claim later_ledger.bill_for(bag, later_trip, catalog) == bill
   claim if ledger.standing(bill) returns standing { later_ledger.standing(bill) == standing }
+}
+
+// The harm to rule out is giving away more than the store did. The trip is any trip, so this holds
+// whatever has changed since the coupon was shared.
+pub proof fn no_more_comes_off_than_the_coupon(ledger: Ledger, trip: Trip, catalog: Catalog) {
+  require trip.bags() returns _
+  require every bag in trip.bags() { ledger.bill_for(bag, trip, catalog) returns _ }
+
+  spec bills = trip.bags().map(bag => ledger.bill_for(bag, trip, catalog))
+  claim bills.sum(it => it.coupon) <= ledger.coupon.amount.units
+  claim every bill in bills { 0 <= bill.coupon <= bill.goods }
+
+  prove bills.size == trip.customers.size
+  prove every at, bag in trip.bags() { bills[at].customer == bag.customer.id }
+  prove every at in 0..bills.size { bills[at].customer == trip.customers[at].id }
+  shares_are_within(ledger.coupon, bills)
+}
+
+// A coupon changes a bill's total by its own line, and changes nothing else on it.
+pub proof fn a_coupon_is_only_its_line(ledger: Ledger, bag: Bag, trip: Trip, catalog: Catalog) {
+  spec without = Ledger { ..ledger, coupon: Coupon() }
+
+  require ledger.bill_for(bag, trip, catalog) returns _
+    and without.bill_for(bag, trip, catalog) returns _
+
+  spec (bill, plain) = (ledger.bill_for(bag, trip, catalog), without.bill_for(bag, trip, catalog))
+  claim plain == Bill { ..bill, coupon: 0 }
+  claim if bill.total() returns total { total == plain.goods + plain.tax + plain.fee - bill.coupon }
+  claim if ledger.coupon.amount == 0 { bill == plain }
 }

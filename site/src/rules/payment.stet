@@ -75,6 +75,7 @@ pub proof fn a_tick_hides_no_change(ticked: Bill, now: Bill) {
   claim standing.is_ticked() == (now.is_final() and now.total() == ticked.total())
   claim if standing is :paid(_) {
     (now.tax, now.goods + now.fee) == (ticked.tax, ticked.goods + ticked.fee)
+      and now.coupon == ticked.coupon
       and now.charges.size == ticked.charges.size
       and every at, charge in now.charges { is_same_line(charge, ticked.charges[at]) }
   }

@@ -10,6 +10,7 @@ pub fn register_of(bills: [Bill]) -> Register {
     result.charge + result.fees == bills.sum(it => it.total())
   }
 
+  claim result.charge == bills.sum(it => it.goods + it.tax) - bills.sum(it => it.coupon)
   claim result.fees == bills.sum(it => it.fee)
   claim result.is_final == every bill in bills { bill.is_final() }
 

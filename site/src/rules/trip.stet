@@ -42,6 +42,7 @@ pub fn Trip.next(take self) -> Trip { Trip { store: @store, next_id: @next_id } 
 pub fn Trip.bags(self) -> List<Bag> {
   claim result.size == @customers.size
   claim every at in 0..result.size { result[at] == bag_at(self, at) }
+  claim every at in 0..result.size { result[at].customer == @customers[at] }
   claim every bag in result { is_filled(bag, Catalog(@store.products), @sold_out) }
 
   catalog = Catalog(@store.products)
