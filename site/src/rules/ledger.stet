@@ -145,9 +145,6 @@ pub proof fn no_more_comes_off_than_the_coupon(ledger: Ledger, trip: Trip, catal
   claim bills.sum(it => it.coupon) <= ledger.coupon.amount.units
   claim every bill in bills { 0 <= bill.coupon <= bill.goods }
 
-  prove bills.size == trip.customers.size
-  prove every at, bag in trip.bags() { bills[at].customer == bag.customer.id }
-  prove every at in 0..bills.size { bills[at].customer == trip.customers[at].id }
   shares_are_within(ledger.coupon, bills)
 }
 
