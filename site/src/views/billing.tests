@@ -313,6 +313,18 @@ test "a coupon's spare cent goes to the first customer who has goods" {
   expect tab.texts(css(".figures dd"))[0] == "$2.15"
 }
 
+test "a coupon goes by the goods as they show just then, estimated or weighed" {
+  set_time_limit(120s)
+  tab = billing([("Bo", "6 apples"), ("Cy", "6 apples")])
+  enter(tab, "Weight in lb of Honeycrisp apples for Cy", "2.5")
+  enter(tab, coupon_field, "10")
+  expect coupon_lines(tab) == ["$5.12 off", "$4.88 off"]
+  expect totals(tab) == ["$7.07 so far", "$6.97"]
+
+  enter(tab, "Weight in lb of Honeycrisp apples for Bo", "4")
+  expect coupon_lines(tab) == ["$5.12 off", "$4.88 off"] and totals(tab) == ["$10.84", "$6.97"]
+}
+
 test "a later message leaves the shares alone, until the coupon is shared again" {
   set_time_limit(120s)
   tab = billing([ana, ben])
