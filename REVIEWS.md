@@ -61,3 +61,63 @@ README.md doesn't name these, but an owner might accept them.
 - **A tick on the walk remembers the count, and not the size.** One 2 lb bag of onions stays ticked after the product becomes a 5 lb bag.
 - **An unstocked item with the customer's name is dropped.** Ginger's "3 limes, ginger, a dozen eggs" gets no question about ginger.
 - **Typing a coupon and then clicking "Paid in full"**, with no Enter between, misses the box, which moves as the Coupon line appears.
+
+## 2027-01-08, second review, at 1e13943
+
+The code hasn't changed, so the bugs above still stand. I looked elsewhere: ways of writing amounts and lists, pasted chats, the same words sent twice, and replies to the page's questions. I ran about 500 conversations through the rules, and repeated each one below on the page, in Chromium.
+
+I also printed a 30-line bill, the Bills screen, the walk and the bags to PDF, some in dark mode. I saw nothing cut off, and no bill showed on another's printout. In two tabs I mixed edits, weights, a coupon, a payment, Undo and a new trip, and found only the two small things at the end. A message of 200 lines took under a second. I saw no panic and no wrong sum.
+
+### Bugs
+
+Each uses the sample store and one customer, with no tax or fee. A bar separates two messages, and ⏎ is a new line. **Except in bug 4, the page asks no question, and shows the bill as final.**
+
+1. **Repeating or correcting a swap adds its amount again,** if the new item was ordered anyway. SPEC.md says that a correction replaces the earlier amount, and README.md that nothing is bought twice.
+   - "1 pack of bacon, 3 packs of beef | bacon instead of beef" rightly buys 4 packs. A further "yes, bacon instead of beef please" should change nothing, but buys 7, for $41.93.
+   - "3 avocados, 2 limes | swap the avocados for 4 limes" rightly buys 6 limes. Pasting the swap again buys 10. Following it with "sorry, swap the avocados for 5 limes" buys 11, where 7 is the most that was asked for.
+
+2. **A number that isn't an amount becomes the count.** Each of these items should be one package, or the amount that's written beside it, or else be asked about.
+
+   | Message | The page buys |
+   |-|-|
+   | ground beef 80/20 | 4 packs, $21.96 |
+   | 90/10 ground beef | 9 packs, $49.41 |
+   | coffee (8.99) | 9 bags, $80.91 |
+   | 1. bacon 2. coffee 3. 6 limes | 2 bacon, 3 coffee and the limes |
+   | 1 - 2 lb beef ⏎ 2 - 1 bag of coffee ⏎ 3 - 1 box of butter | the beef, 2 coffee and 3 butter |
+   | #1 bacon ⏎ #2 coffee ⏎ #3 butter | 1 bacon, 2 coffee and 3 butter |
+   | 2 % milk | 2 jugs of whole milk, and no 2% |
+
+3. **Correcting the size or the unit loses the count, and "half" is taken for ½.** SPEC.md says that packages always cover the amount requested, and most of these come out short. A question would do in place of the right amount.
+
+   | Messages | Right | The page buys |
+   |-|-|-|
+   | 3 cartons of eggs \| I mean the 12 packs | 3 cartons | 12, $41.88 |
+   | 3 bags of carrots \| make them 1 lb bags | 3 bags | 1 |
+   | 3 cans of beans, only the 15 oz ones | 3 cans | 1 |
+   | 3 kg beef \| sorry, I meant lb not kg | 3 packs | 1 |
+   | 3 lb beef \| I meant kg not lb | 7 packs | 3 |
+   | 3 eggs \| I meant dozen | 3 cartons | 1 |
+   | 6 limes \| actually just half of that | 3 limes | 1 |
+
+4. **A pasted reply to the page's own question changes another item.** The limes should stay at 6, or be asked about. The first question stays open, but nothing asks about the limes, so the bill is final once she answers it.
+   - "some milk, 6 limes" asks whether one jug is enough. The reply "no, 2 please" cuts the limes to 2.
+   - After "2 bacon, 6 limes", mark the bacon sold out, and the page asks whether something else would do. The reply "no, just skip it" takes off the limes. With the bacon then left off, the bag is empty.
+
+5. **A note about delivery takes off the last item.** "3 limes, 2 avocados | drop by when you can" buys no avocados. It should be a note, since README.md says that an item comes off unasked only if the customer said so outright.
+
+6. **Things that the customer doesn't want are bought.** Each should be off the list, or be asked about.
+   - After "3 limes, 2 avocados", both "avocados: 0" and "avocados - none" leave the 2 avocados, though "0 avocados" takes them off. "As for the limes, skip them" leaves the limes.
+   - "3 limes | I still have a dozen eggs" buys a carton of eggs.
+   - "3 milks | change one to oat milk" buys 3 oat milks and no whole milk. README.md says that swapping part of an item gets a question.
+
+### For the owner to decide
+
+- **Everyone in a pasted chat is taken for the customer.** The page drops the sender's name from each line. So the shopper's own "[10:33] Me: do you want 2 avocados too?" orders them, even after "no thanks". In Ana's messages, "[10:33] Ben: skip the limes" takes off Ana's limes.
+- **The copied walk doesn't say that anything is held back.** For "3 limes, 2 lb peaches, a loaf of bread" it has only the limes. The screen does say that questions could still change the list.
+- **A bag can be stamped "Ready" with a question open,** as it is after "3 limes | make the limes 5 if they are on sale".
+- **A large bare number is that many packages,** for a product that's counted that way. "12 seltzers" buys 12 cases ($65.88), and "10 strawberries" 10 boxes, with no question.
+- **An amount after its item can go to the next one.** "limes x6 and 1/2 lb beef" buys 7 packs of beef, and asks only how many limes.
+- **"Found it" leaves a substitute in place.** The customer is still billed for chicken breasts once the thighs turn up, with no reminder.
+- **A product's form that's left open undoes another tab's change.** With Limes open in one tab, import a price of $0.50 in the other. Saving a nickname in the first puts every bill back to $0.35.
+- **An unsent draft can turn up under another customer.** Add Di, type a draft and Undo, and then add Ed in another tab. The first tab has Di's draft in Ed's box.
