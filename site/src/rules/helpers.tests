@@ -1,6 +1,6 @@
 import ../sample { sample_store }
 import ./bag { bag_of }
-import ./customer { Customer, Message }
+import ./customer { Customer, Message, PackageCount, Packages }
 import ./matching { Catalog }
 import ./questions { Question, questions_for }
 
@@ -54,6 +54,28 @@ pub fn choosing(take customer: Customer, label: Str) -> Customer {
     else panic("no such choice")
   for quote in choice.quotes { customer.decide(quote, choice.decision) }
   customer
+}
+
+// Chooses another product for the item that's now bought as `former`.
+pub fn substituting(take customer: Customer, former: Str, latter: Str) -> Customer {
+  for entry in bag_of(customer, catalog, []).entries {
+    if entry.product()?.name == former {
+      customer.decide(entry.line.item.quote, :product(id_of(latter)))
+    }
+  }
+
+  customer
+}
+
+// Enters a count for the first question that takes one.
+pub fn entering(take customer: Customer, count: PackageCount) -> Customer {
+  for question in open_for(customer) {
+    (:amount(product) | :assumption(product)) = question.subject else continue
+    customer.decide(question.quote, :packages(Packages { product: product.id, count }))
+    return customer
+  }
+
+  panic("no question takes a count")
 }
 
 pub fn offered(texts: Str) -> List<Text> {

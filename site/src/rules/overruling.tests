@@ -1,19 +1,10 @@
 // What the shopper decides about one item mustn't change how the customer's other words are taken.
 import ./bag { bag_of }
 import ./customer { Customer, Message }
-import ./helpers { Few, answering, catalog, id_of, one_of, open_for, outcome, outcome_for, saying }
-import ./questions { leave_off }
-
-// Chooses another product for the item that's now bought as `former`.
-fn substituting(take customer: Customer, former: Str, latter: Str) -> Customer {
-  for entry in bag_of(customer, catalog, []).entries {
-    if entry.product()?.name == former {
-      customer.decide(entry.line.item.quote, :product(id_of(latter)))
-    }
-  }
-
-  customer
+import ./helpers {
+  Few, answering, catalog, id_of, one_of, open_for, outcome, outcome_for, saying, substituting,
 }
+import ./questions { leave_off }
 
 test "a correction by another name still counts once a substitute is chosen" {
   customer = substituting(saying("6 avocados | make the avos 2"), "Avocados", "Limes")
