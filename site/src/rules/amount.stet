@@ -51,6 +51,12 @@ pub fn Amount.number(self) -> Number? {
   }
 }
 
+// Whether this counts more than one of something, as "6" and "a dozen" do but "6 lb" doesn't.
+pub fn Amount.is_several(self) -> Bool {
+  if self is :measured(asked) { return asked.unit.dimension == :count and asked.size() > one }
+  @number() is some(number) and number > one
+}
+
 pub fn Amount.without_times(self) -> Amount {
   if self is :times(number) { :bare(number) } else { self }
 }

@@ -44,7 +44,7 @@ pub fn Entry.product(self) -> Product? {
 
 // How much of a product some words stand for, or none if they have to wait for the shopper's count.
 spec fn wanted(product: Product, want: Want, customer: Customer) -> Int? {
-  if need(product, want.amount) is some(size) { return Int(size) }
+  if want.need_of(product) is some(size) { return Int(size) }
   if customer.answer_to(want.quote).packages is some(given) and given.product == product.id {
     return given.count * capacity(product)
   }
@@ -77,7 +77,7 @@ spec fn is_rounded(entry: Entry, customer: Customer) -> Bool {
 spec fn is_covered(entry: Entry) -> Bool {
   :buy(bought) = entry.outcome else return true
   wants = entry.line.wants + entry.twins.flat_map(it => it.wants)
-  bought.count * capacity(bought.product) >= wants.sum(it => need(bought.product, it.amount) else 0)
+  bought.count * capacity(bought.product) >= wants.sum(it => it.need_of(bought.product) else 0)
 }
 
 // Whether a line is still wanted, and is known to be for this product.
@@ -95,7 +95,7 @@ spec fn is_explained(entry: Entry, catalog: Catalog, sold_out: [Int]) -> Bool {
     :sold_out(product) => is_for(line, product.id) and sold_out.has(product.id)
     :unmeasured(product, want) => is_for(line, product.id)
       and (line.wants + entry.twins.flat_map(it => it.wants)).has(want)
-      and need(product, want.amount) is none
+      and want.need_of(product) is none
     :buy(bought) => is_for(line, bought.product.id)
       and catalog.product(bought.product.id) == bought.product
       and not sold_out.has(bought.product.id)
@@ -218,11 +218,11 @@ fn round_up(product: Product, wants: [Want], customer: Customer) -> Outcome {
   // Whatever the shopper has answered, the packages cover all that the customer spelled out.
   claim if result is :buy(bought) {
     bought.product == product
-      and bought.count * capacity(product) >= wants.sum(it => need(product, it.amount) else 0)
+      and bought.count * capacity(product) >= wants.sum(it => it.need_of(product) else 0)
   }
 
   claim if result is :unmeasured(unsold, want) {
-    unsold == product and wants.has(want) and need(product, want.amount) is none
+    unsold == product and wants.has(want) and want.need_of(product) is none
   }
 
   claim match result {
@@ -232,12 +232,12 @@ fn round_up(product: Product, wants: [Want], customer: Customer) -> Outcome {
   }
 
   // Nothing is held back if every amount is clear.
-  claim if every want in wants { need(product, want.amount) is not none } { result is :buy(_) }
+  claim if every want in wants { want.need_of(product) is not none } { result is :buy(_) }
 
   // A measure that can't be converted isn't bought, until the shopper has given a count.
   claim if result is :buy(_) {
     every want in wants {
-      if want.amount is :measured(_) and need(product, want.amount) is none {
+      if want.amount is :measured(_) and want.need_of(product) is none {
         customer.answer_to(want.quote).packages is not none
       }
     }
@@ -248,8 +248,8 @@ fn round_up(product: Product, wants: [Want], customer: Customer) -> Outcome {
     invariant amounts.sum(it => need(product, it) else 0)
       == wants[..at].sum(it => wanted(product, it, customer) else 0)
 
-    amount = amount_to_buy(product, want.amount, customer.answer_to(want.quote))
-    if need(product, amount) is none { return :unmeasured(product, want) }
+    amount = amount_to_buy(product, want, customer.answer_to(want.quote))
+      else return :unmeasured(product, want)
     amounts.push(amount)
   }
 
@@ -259,13 +259,13 @@ fn round_up(product: Product, wants: [Want], customer: Customer) -> Outcome {
 
 // "Some milk" is one package until the customer says otherwise. One loose banana would be a poor
 // guess, so that waits for an answer.
-fn amount_to_buy(product: Product, said: Amount, answer: Answer) -> Amount {
-  if need(product, said) is not none { return said }
+fn amount_to_buy(product: Product, want: Want, answer: Answer) -> Amount? {
+  if want.need_of(product) is not none { return want.amount }
   if answer.packages is some(given) and given.product == product.id {
     return :packages(given.count * one)
   }
 
-  if said == :unstated and product.container is not none { :packages(one) } else { said }
+  if want.amount == :unstated and product.container is not none { :packages(one) } else { none }
 }
 
 // A purchase, with who it's for and the words that asked for it.

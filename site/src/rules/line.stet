@@ -2,7 +2,9 @@
 import ./amount { Amount }
 import ./matching { Catalog, Match }
 import ./names { Name }
+import ./product { Product }
 import ./request { Quote }
+import ./rounding { counting_of, need }
 
 // What's wanted, and the words that named it. `meant` is what the name matches, and `found` is the
 // same unless the shopper has picked the product. Later words may refer to either.
@@ -21,8 +23,16 @@ pub fn Item.is_called_same(self, other: Item) -> Bool {
 pub fn Item.candidates(self) -> List<Int> { @meant.candidates() + @found.candidates() }
 pub fn Item.suggestions(self) -> List<Int> { @meant.candidates() + @found.suggestions() }
 
-// How much is wanted, and the words that said so.
-pub data Want { amount: Amount, quote: Quote }
+// How much is wanted, and the words that said so. It `counts_pieces` if it has been a count of
+// several pieces, of this item or of one that was swapped for it.
+pub data Want { amount: Amount, quote: Quote, counts_pieces: Bool = false }
+
+// How much of the product this is, or none if that would be a guess. Nobody who asks for 18 eggs
+// has asked for 18 packs of bacon.
+pub fn Want.need_of(self, product: Product) -> i128? {
+  if @counts_pieces and counting_of(product, @amount) == :packages { return none }
+  need(product, @amount)
+}
 
 pub type Change = set(Amount) | add(Amount) | keep | cancel
 

@@ -109,6 +109,16 @@ fn Entry.is_described_by(self, name: Name) -> Bool {
     and name.stems.all(it => @stems.has(it) or preferences.stems.has(it))
 }
 
+// The products that a name could stand for, or else those of its kind, as oat milk is of almond
+// milk's.
+pub fn Catalog.kinds_of(self, name: Name) -> List<Int> {
+  found = @find(name)
+  if found is not :unknown(_) { return found.candidates() }
+
+  last = name.stems.last() else return []
+  @ids_where(entry => entry.names.any(it => are_alike(it.stems[it.stems.size - 1], last)))
+}
+
 // The products that have most in common with a name, best first.
 pub fn Catalog.similar_to(self, name: Name) -> List<Int> {
   var scored = @entries.map(entry => (entry.likeness(name), entry.product.id))

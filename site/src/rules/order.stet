@@ -7,6 +7,7 @@ import ./landing {
 }
 import ./line { Effect, Item, Line, Proposal, Want }
 import ./matching { Catalog }
+import ./pieces { mark_pieces }
 import ./request { Quote, Request }
 import ./targets { Context, Target }
 
@@ -110,6 +111,7 @@ fn Order.hear_all(edit self, requests: [Request], customer: Customer, catalog: C
 
   for at, request in requests {
     @hear_in_turn(request, requests[at + 1..], customer, catalog)
+    if @topic is some(topic) { mark_pieces(edit @lines[topic], request, catalog) }
   }
 }
 

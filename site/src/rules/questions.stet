@@ -8,6 +8,7 @@ import ./names { Name }
 import ./order { Doubt, Repeat }
 import ./product { Product }
 import ./request { Quote, Request }
+import ./rounding { need }
 
 // One answer, and the words that it settles.
 pub data Choice { label: Text, quotes: List<Quote>, decision: Decision }
@@ -202,7 +203,9 @@ fn how_much(entry: Entry, product: Product, want: Want) -> Question {
     some(container) => "How many {product.size.label()} {container.plural} of {name}"
   }
 
-  text = if want.amount is :times(_) {
+  text = if need(product, want.amount) is not none {
+    "You asked for {want.amount.label()}, but that was of something else. {how_many} should I get?"
+  } else if want.amount is :times(_) {
     "You asked for {name} {want.amount.label()}, which could be pieces or packages. {how_many} should I get?"
   } else if want.amount.is_definite() {
     "You asked for {want.amount.label()}, but the store doesn't sell {name} that way. {how_many} should I get?"

@@ -75,6 +75,23 @@ fn meaning(product: Product, said: Container) -> Counting? {
   none
 }
 
+// Says whether a count of several is one of the product's packages or of its pieces. "A dozen" are
+// packages if each piece is one, as a loaf is.
+pub fn counting_of(product: Product, asked: Amount) -> Counting? {
+  if not asked.is_several() { return none }
+
+  counting: Counting = match asked {
+    :measured(_) => :pieces
+    :packed(_, container) => try meaning(product, container)
+    :packages(_) => :packages
+    else => product.counting
+  }
+
+  is_piece_a_package =
+    product.counting == :packages and counted(product, one, :pieces) == capacity(product)
+  if is_piece_a_package { :packages } else { counting }
+}
+
 // Adds up the amounts, or returns none if any of them would be a guess.
 pub fn total_need(product: Product, amounts: [Amount]) -> i128? {
   claim (result is none) == any asked in amounts { need(product, asked) is none }

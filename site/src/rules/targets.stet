@@ -329,7 +329,7 @@ pub fn Context.awaits(self, amount: Amount) -> Bool {
 fn Context.needs_count(self, line: Line) -> Bool {
   :certain(id) = line.item.found else return false
   product = @catalog.product(id) else return false
-  line.wants.any(it => need(product, it.amount) is none)
+  line.wants.any(it => it.need_of(product) is none)
 }
 
 // "Make that three pounds" reaches back to the last thing that was asked for by weight, past any
