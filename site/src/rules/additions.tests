@@ -75,3 +75,16 @@ test "an 'extra' that describes the item adds nothing" {
   kind = each("ripe", "big", "small", "fresh", "large", "firm")
   expect outcome("6 limes | actually 4 extra {kind} limes") == "6 Limes, ?"
 }
+
+test "a corrected addition replaces the first one" {
+  (texts, expected) = each(
+    ("6 limes | 2 more limes, no wait, 3 more", "9 Limes"),
+    ("6 limes | 2 more limes | change that to 3 more", "9 Limes"),
+    ("6 limes | change that to 3 more", "9 Limes"),
+    ("6 limes | 3 more | I meant 2 more, not 3", "8 Limes"),
+    ("6 limes | 2 more limes | and 3 more", "11 Limes"),
+    ("6 limes | 2 more limes | actually 10", "10 Limes"),
+    ("2 lb ground beef | 1 more lb | sorry, I meant 2 more lb", "4 Ground beef"),
+  )
+  expect outcome(texts) == expected
+}
