@@ -88,3 +88,74 @@ test "a corrected addition replaces the first one" {
   )
   expect outcome(texts) == expected
 }
+
+const earlier_words =
+  "6 limes|4 lemons|6 limes, 4 lemons|6 limes, 1 more lime|6 limes, skip the limes"
+    + "|3 lemons, limes instead of lemons"
+
+const corrections =
+  "no wait, _|actually _|sorry, _|oops, I meant _|make that _|change that to _|_ instead"
+    + "|I meant _, not OLD|_ instead of OLD more|not OLD more, _|_, I mean|Wait. _"
+
+test "a corrected addition gives the same bag as if it had first been sent right" (
+  counts: [Few; 3],
+  is_corrected_twice: Bool,
+  choices: [u8; 7],
+) {
+  earlier = one_of(earlier_words, choices[0])
+  addition = one_of("N more limes|another N limes|add N more limes|N extra limes", choices[1])
+  link = one_of(", |. | \\ | \\ thanks \\ ", choices[2]).replace("\\", "|")
+  var texts = "{earlier} | {addition.replace("N", "{counts[0]}")}"
+  last = if is_corrected_twice { 2 } else { 1 }
+  for at in 1..=last {
+    amount = one_of("N more|another N|N more limes|another N limes", choices[2 + at])
+    texts += link
+      + one_of(corrections, choices[4 + at])
+        .replace("_", amount.replace("N", "{counts[at]}"))
+        .replace("OLD", "{counts[at - 1]}")
+  }
+
+  expect outcome(texts) == outcome("{earlier} | {addition.replace("N", "{counts[last]}")}")
+}
+
+test "a corrected addition keeps its unit, or is as unclear as it would have been" {
+  order =
+    each("2 lb beef", "2 lb apples", "2 cans of beans", "a 5 lb bag of carrots", "a dozen eggs")
+  (first, second) = (each("a few", "1", "2"), each("3", "6"))
+  expect outcome("{order} | {first} more | no wait, {second} more")
+    == outcome("{order} | {second} more")
+}
+
+test "a correction adds if the item has changed since its addition" {
+  (between, expected) = each(
+    ("make it 10", "13 Limes"),
+    ("lemons instead of limes", "11 Lemons"),
+    ("skip the limes | keep the limes", "11 Limes"),
+    ("1 more if they're cheap", "11 Limes, ?"),
+  )
+  expect outcome("6 limes | 2 more limes | {between} | actually 3 more") == expected
+}
+
+test "a correction replaces its own item's addition, and no other's" {
+  texts = "6 limes, 4 lemons | 2 more limes and 1 more lemon"
+  expect outcome("{texts} | change the limes to 3 more limes") == "9 Limes, 5 Lemons"
+  expect outcome("{texts} | actually 3 more limes and 2 more lemons") == "9 Limes, 6 Lemons"
+  expect outcome("6 limes, 4 lemons | 2 more limes | actually 3 more lemons") == "8 Limes, 7 Lemons"
+}
+
+test "with no correcting words, both additions count" {
+  said = each(
+    "3 more",
+    "oh and another 3",
+    "sorry, and 3 more",
+    "oh wait, also 3 more limes",
+    "increase the limes by 3",
+  )
+  expect outcome("6 limes | 2 more limes | {said}") == "11 Limes"
+}
+
+test "a corrected addition on a condition waits, and then replaces the first" {
+  texts = "6 limes | 2 more limes | make that 3 more if they're cheap"
+  expect outcome(texts) == "8 Limes, ?"
+  expect outcome_for(answering(texts, "Apply it")) == "9 Limes"
+}
