@@ -8,11 +8,12 @@ import ./terms { Term, after_fillers, has_cue }
 pub fn add_old_amounts(edit parts: List<Part>, message: Str) {
   for at in 0..parts.size {
     request = parts[at].request
-    if request.name is not none or not (request.changes_amount() or request.intent == :cancel) {
+    if request.name is none and (request.changes_amount() or request.intent == :cancel) {
+      parts[at].request.old_amount = old_amount_in(before_condition(parts[at].phrase.terms))
+    } else if request.intent != :more {
       continue
     }
 
-    parts[at].request.old_amount = old_amount_in(before_condition(parts[at].phrase.terms))
     if at > 0 { share_old_amount(edit parts, at - 1, at, message) }
     if at + 1 < parts.size { share_old_amount(edit parts, at + 1, at, message) }
   }
@@ -26,9 +27,14 @@ fn share_old_amount(edit parts: List<Part>, from: Size, to: Size, message: Str) 
   if not only_recalls or phrase.terms.count(it => it.is_content()) != 1 { return }
 
   edit correction = parts[to].request
-  if not correction.is_correction() or correction.old_amount is not none { return }
+  is_addition = correction.intent == :more
+  if not (correction.is_correction() or is_addition) or correction.old_amount is not none { return }
 
-  correction.old_amount = old_amount_in(phrase.terms) else return
+  // "Not 2 more, 3 more limes" corrects an addition, and needs nothing to show which item is meant.
+  old_amount = old_amount_in(phrase.terms) else return
+  if is_addition and not old_amount.is_definite() { return }
+  if correction.name is none { correction.old_amount = old_amount }
+  correction.corrects_addition = is_addition
   correction.quote = correction.quote.through(request.quote, message)
   parts[from].request.intent = :chat
 }

@@ -1,5 +1,6 @@
 // Splits a message into phrases, each of which is about one item at most.
 import ../rules/names { Name, stem }
+import ../rules/request { Request }
 import ./terms { Term, has_condition, has_content, has_cue, refers_back }
 
 // How a phrase follows the one before it.
@@ -112,6 +113,11 @@ fn cancels(terms: [Term]) -> Bool {
   not (starts_over and has_content(terms[at + 1..]))
 }
 
+// Whether a phrase only warns that a correction is coming, as "no wait" does.
+pub fn warns_of_correction(phrase: Phrase, request: Request) -> Bool {
+  request.intent == :chat and phrase.terms.any(it => it.kind is :cue(:change | :redo | :no))
+}
+
 pub fn is_only_name(terms: [Term]) -> Bool { terms.all(it => it.is_word() or it.is_cue(:filler)) }
 
 // People often leave out the commas, as in "2 lb onions 3 lemons actually 4".
@@ -120,6 +126,8 @@ fn begins_phrase(term: Term, so_far: [Term], ahead: [Term]) -> Bool {
   match term.kind {
     :cue(:fallback) => true
     :cue(:more) if so_far.last()?.text == "the" => false
+    // "Change the limes to 3 more limes" is one request.
+    :cue(:more) if so_far.last()?.kind is some(:amount(_, _)) and has_cue(so_far, :swap) => false
     :cue(:swap) if ahead.any(it => it.text == "by") => is_in_aside or is_complete(so_far, term)
     :cue(:ask | :also | :more | :change | :redo | :swap | :cancel | :keep | :as_is | :no) =>
       has_content(before_aside(ahead)) and (is_in_aside or is_complete(so_far, term))

@@ -5,10 +5,11 @@ import ../rules/matching { Catalog, is_only_preference }
 import ../rules/measure { one }
 import ../rules/names { Name }
 import ../rules/request { Intent, Quote, Request }
+import ./additions { mark_corrected_additions }
 import ./conditions { Part, is_afterthought, with_conditions }
 import ./extents { extent_of }
 import ./old_amounts { add_old_amounts }
-import ./phrases { Phrase, before_aside, changes_named_item, split_phrases }
+import ./phrases { Phrase, before_aside, changes_named_item, split_phrases, warns_of_correction }
 import ./purposes { add_purposes }
 import ./terms { Term, after_fillers, has_condition, has_content, has_cue, read_terms, refers_back }
 import ./whole_orders { cancels_several, join_cancellations }
@@ -123,6 +124,7 @@ fn read_parts(
   }
 
   join_cancellations(edit parts, message)
+  mark_corrected_additions(edit parts)
   add_purposes(edit parts, message)
   add_old_amounts(edit parts, message)
   parts
@@ -225,11 +227,6 @@ fn is_spared(earlier: Phrase, previous: Request, phrase: Phrase, request: Reques
 fn is_exception(phrase: Phrase) -> Bool {
   after_fillers(phrase.terms).first()?.kind == :cue(:instead_of)
     and not phrase.terms.any(it => it.text == "either")
-}
-
-// Whether a phrase only warns that a correction is coming, as "no wait" does.
-fn warns_of_correction(phrase: Phrase, request: Request) -> Bool {
-  request.intent == :chat and phrase.terms.any(it => it.kind is :cue(:change | :redo | :no))
 }
 
 // A phrase that `follows_change` may carry it on with no verb of its own, as "and the limes by 1"
@@ -437,8 +434,15 @@ fn replacing(former: [Term], latter: [Term], quote: Quote) -> Request? {
     return Request { ..wanted, intent: :mention }
   }
 
-  name = read_name(before_aside(former))
-    else name_after_from(former)
+  named = read_name(before_aside(former)) else name_after_from(former)
+
+  // "Change that to 3 more" is still an addition, unless it's of another item.
+  is_other = named is some(first) and wanted.name is some(second) and not first.is_same(second)
+  if wanted.intent == :more and not is_other {
+    return Request { ..wanted, name: wanted.name else named, refers_back: refers_back(former) }
+  }
+
+  name = named
     else return Request { ..wanted, intent: if has_content(former) { :change } else { :redo } }
 
   if wanted.name is not none {
@@ -495,7 +499,10 @@ fn read_name(terms: [Term]) -> Name? {
 
 fn read_intent(terms: [Term]) -> Intent {
   if has_cue(terms, :cancel) or is_refusal(terms) or is_made_zero(terms) { return :cancel }
-  if terms.any(adds_on) { return :more }
+  if terms.any(adds_on) {
+    return if has_cue(terms, :instead_of) { :mention } else { :more }
+  }
+
   if has_cue(terms, :redo) { return :redo }
   if has_cue(terms, :instead_of) { return :mention }
   if may_add(terms) { return :also }

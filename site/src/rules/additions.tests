@@ -95,7 +95,7 @@ const earlier_words =
 
 const corrections =
   "no wait, _|actually _|sorry, _|oops, I meant _|make that _|change that to _|_ instead"
-    + "|I meant _, not OLD|_ instead of OLD more|not OLD more, _|_, I mean|Wait. _"
+    + "|I meant _, not OLD|_ instead of OLD more|wait, not OLD more, _|_, I mean.|Wait. _"
 
 test "a corrected addition gives the same bag as if it had first been sent right" (
   counts: [Few; 3],
@@ -152,6 +152,7 @@ test "with no correcting words, both additions count" {
     "increase the limes by 3",
   )
   expect outcome("6 limes | 2 more limes | {said}") == "11 Limes"
+  expect outcome("6 limes | 2 more limes | not enough, 3 more limes") == "11 Limes, ?"
 }
 
 test "a corrected addition on a condition waits, and then replaces the first" {

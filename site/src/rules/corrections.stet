@@ -25,7 +25,7 @@ pub fn change_for(line: Line, request: Request) -> Change {
   }
 
   // Nobody gets two amounts added together unless they asked for more.
-  claim if result is :add(_) { request.intent == :more }
+  claim if result is :add(_) | :amend(_) { request.intent == :more }
   claim (result == :cancel)
     == (request.intent is :cancel | :cancel_if_listed and not request.is_conditional)
   claim if request.intent is :keep | :as_is { result == :keep }
@@ -36,9 +36,16 @@ pub fn change_for(line: Line, request: Request) -> Change {
   match request.intent {
     :cancel | :cancel_if_listed => if request.is_conditional { :keep } else { :cancel }
     :keep | :as_is => :keep
-    :more if not line.is_canceled => :add(if amount == :unstated { :vague } else { amount })
+    :more if not line.is_canceled => {
+      added: Amount = if amount == :unstated { :vague } else { amount }
+      if amends(line, request) { :amend(added) } else { :add(added) }
+    }
     else => if amount == :unstated { :keep } else { :set(amount) }
   }
+}
+
+fn amends(line: Line, request: Request) -> Bool {
+  request.corrects_addition and line.ends_in_addition
 }
 
 // Whether the words would change an amount that's already ordered, on a condition.
@@ -96,14 +103,20 @@ pub fn amount_in_context(line: Line, request: Request) -> Amount {
   if request.amount is :times(_) and request.name is not none { return request.amount }
   :bare(number) = request.amount.without_times() else return request.amount
 
+  // An addition that was unclear has no unit to pass on to the one that replaces it.
+  latest = match line.wants {
+    [.., before, last] if amends(line, request) and not last.amount.is_definite() => before.amount
+    else => line.latest_amount()
+  }
+
   // After "eggs x2", another number is no clearer.
-  if line.latest_amount() is :times(_) and not request.is_amount_first { return :times(number) }
+  if latest is :times(_) and not request.is_amount_first { return :times(number) }
 
   // A lone "6" is more likely the reply to "how many?" than six pounds.
   is_reply = request.intent == :want and request.name is none and line.latest().change != :keep
   if request.is_amount_first or is_reply { return request.amount }
 
-  match line.latest_amount() {
+  match latest {
     // After a 5 lb bag, "make that ten" may be bags or pounds.
     :measured(_) if line.is_in_packages => :vague
     :measured(earlier) if earlier.unit == :dozen => after_dozens(earlier.number, number, request)

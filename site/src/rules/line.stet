@@ -34,7 +34,8 @@ pub fn Want.need_of(self, product: Product) -> i128? {
   need(product, @amount)
 }
 
-pub type Change = set(Amount) | add(Amount) | keep | cancel
+// To `amend` is to put one addition in place of the last.
+pub type Change = set(Amount) | add(Amount) | amend(Amount) | keep | cancel
 
 // One thing that the customer said about an item. `label` is what the item was called after it.
 pub data Mention { quote: Quote, change: Change, label: Text, full_words: Text? = none }
@@ -60,6 +61,8 @@ pub data Line {
   has_moved: Bool = false,
   // Whether the latest amount spoke of packages.
   is_in_packages: Bool = false,
+  // Whether its last change was a request for more, which its latest amount came from.
+  ends_in_addition: Bool = false,
   condition: Mention? = none,
   // The "never mind" that was the customer's last word on keeping it, even once that's answered.
   preface: Quote? = none,
@@ -90,6 +93,10 @@ pub fn Line.revise(edit self, change: Change, quote: Quote, full_words: Text? = 
   // Nothing is left of the earlier amounts.
   claim if change is :set(amount) { @wants == [Want { amount, quote }] }
   claim if change is :add(amount) { @wants == old @wants + [Want { amount, quote }] }
+  claim if change is :amend(amount) {
+    @wants == (old @wants)[..old @wants.size - 1] + [Want { amount, quote }]
+  }
+
   claim if change is :keep | :cancel { @wants == old @wants }
   claim @is_canceled == (change == :cancel) and not @is_left_off
   claim @history == old @history + [Mention { quote, change, label: @item.name.label, full_words }]
@@ -97,6 +104,7 @@ pub fn Line.revise(edit self, change: Change, quote: Quote, full_words: Text? = 
   match change {
     :set(amount) => @wants = [Want { amount, quote }]
     :add(amount) => @wants.push(Want { amount, quote })
+    :amend(amount) => @wants[@wants.size - 1] = Want { amount, quote }
     :keep | :cancel => {}
   }
 
@@ -116,6 +124,7 @@ pub fn Line.absorb(edit self, other: Line) {
   @proposals += other.proposals
   @history.push(other.latest())
   @is_in_packages = other.is_in_packages
+  @ends_in_addition = false
   @is_left_off = false
   if @condition is none { @condition = other.condition }
   if @preface is none { @preface = other.preface }

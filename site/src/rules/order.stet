@@ -489,6 +489,7 @@ fn Order.take_off(edit self, firsts: [Quote], request: Request) {
     if not firsts.has(line.first_quote()) { continue }
 
     line.revise(:cancel, request.quote, request.full_words)
+    line.ends_in_addition = false
     line.condition = none
   }
 }
@@ -562,8 +563,17 @@ spec fn has_taken_effect(said: Request, before: Line, after: Line) -> Bool {
     _ if said.amount == :unstated => after.wants == before.wants
     :more if not before.is_canceled => after.wants.last() is some(want)
       and is_from(want, said)
-      and after.wants == before.wants + [want]
+      and after.wants == standing_beside(said, before) + [want]
     else => after.wants is [want] and is_from(want, said)
+  }
+}
+
+// A corrected addition takes the place of the one before it, if that was the line's last change.
+spec fn standing_beside(addition: Request, line: Line) -> [Want] {
+  if addition.corrects_addition and line.ends_in_addition {
+    line.wants[..line.wants.size - 1]
+  } else {
+    line.wants
   }
 }
 
@@ -838,12 +848,18 @@ fn Order.apply(edit self, request: Request, item: Item?, target: Target) {
     (:line(at), _) => {
       if item is some(named) and renames(@lines[at].item, named, request) {
         @lines[at].item = named
+        if request.intent != :more { @lines[at].ends_in_addition = false }
       }
 
       is_waiting = must_wait(@lines[at], request)
-      @lines[at].revise(change_for(@lines[at], request), request.quote, request.full_words)
-      if @lines[at].latest().change is :set(_) | :add(_) {
+      change = change_for(@lines[at], request)
+      @lines[at].revise(change, request.quote, request.full_words)
+      if change is :set(amount) | :add(amount) | :amend(amount) and amount.is_definite() {
         @lines[at].is_in_packages = request.is_in_packages
+      }
+
+      if change != :keep or is_waiting {
+        @lines[at].ends_in_addition = request.intent == :more and not is_waiting
       }
 
       if is_waiting { @lines[at].proposals.push(proposal_for(@lines[at], request)) }
@@ -856,7 +872,12 @@ fn Order.apply(edit self, request: Request, item: Item?, target: Target) {
       @topic = at
     }
     (:new_line, some(named)) => {
-      @lines.push(Line { ..Line(named, request.amount), is_in_packages: request.is_in_packages })
+      @lines.push(Line {
+        ..Line(named, request.amount),
+        is_in_packages: request.is_in_packages,
+        ends_in_addition: request.intent == :more,
+      })
+
       @topic = @lines.size - 1
     }
     // An answer that chose a line which has moved would count for nothing.

@@ -61,6 +61,8 @@ pub data Request {
   purposes: List<Name> = [],
   // The amount that it says it replaces, if it names no item.
   old_amount: Amount? = none,
+  // It asks for more in words that correct, as "no wait, 3 more" does.
+  corrects_addition: Bool = false,
   // It would take an item off or give it an amount, but has its own "if" or "unless".
   is_conditional: Bool = false,
   // It's a "never mind" that may only lead up to the next request, so it's heard as conditional.

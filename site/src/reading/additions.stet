@@ -1,0 +1,48 @@
+// Tells "no wait, 3 more", which corrects an addition, from "and 3 more", which makes another.
+import ./conditions { Part }
+import ./phrases { before_aside, warns_of_correction }
+import ./terms { Term, after_fillers, has_cue }
+
+pub fn mark_corrected_additions(edit parts: List<Part>) {
+  for at in 0..parts.size {
+    Part { phrase, request } = copy parts[at]
+    if request.intent != :more or has_cue(phrase.terms, :also) { continue }
+
+    // "Sorry, and 3 more" only adds, but "actually 3 more limes and 2 more lemons" corrects both.
+    follows_correction = parts[..at].last() is some(before) and if phrase.link == :joined {
+      before.request.corrects_addition and request.name is not none
+    } else {
+      warns_of_correction(before.phrase, before.request) and not phrase.is_led_by("and")
+    }
+
+    if follows_correction or has_correcting_words(phrase.terms) or closes_correction(parts[at + 1..]) {
+      parts[at].request.corrects_addition = true
+    }
+  }
+}
+
+// The verb in "increase it by 3" corrects nothing, and nor does "3 more only if they're ripe".
+fn has_correcting_words(all: [Term]) -> Bool {
+  terms = before_aside(all)
+  for at, term in terms {
+    rest = all[at + 1..]
+    is_correcting = match term.kind {
+      :cue(:change | :redo | :no) => term.text != "only" or rest.first()?.text != "if"
+      :cue(:swap) => rest.any(it => it.text is "to" | "for" | "with")
+        and not rest.any(it => it.text == "by")
+      :cue(:instead_of) => after_fillers(rest).first()?.is_firm_amount() else false
+      else => false
+    }
+
+    if is_correcting { return true }
+  }
+
+  false
+}
+
+// Whether the sentence only goes on as "3 more, I mean" does.
+fn closes_correction(later: [Part]) -> Bool {
+  rest = later[..later.find_where(it => it.phrase.link == :new_sentence) else later.size]
+  rest.all(it => it.request.intent == :chat)
+    and rest.any(it => it.phrase.terms.any(term => term.is_cue(:redo) or term.text == "actually"))
+}
