@@ -16,15 +16,15 @@ pub fn saying(texts: Str, id: Int = 1) -> Customer {
 
 pub fn id_of(name: Str) -> Int { shop.product_named(name)?.id else panic("no such product") }
 
-pub fn open_for(customer: Customer) -> List<Question> {
-  questions_for(bag_of(customer, catalog, []), catalog, [])
+pub fn open_for(customer: Customer, sold_out: [Int] = []) -> List<Question> {
+  questions_for(bag_of(customer, catalog, sold_out), catalog, sold_out)
 }
 
 // Lists the packages that are bought, and then a "?" for each question.
-pub fn outcome_for(customer: Customer) -> Text {
-  picks = bag_of(customer, catalog, []).picks()
+pub fn outcome_for(customer: Customer, sold_out: [Int] = []) -> Text {
+  picks = bag_of(customer, catalog, sold_out).picks()
   bought = picks.map(it => "{it.purchase.count} {it.purchase.product.name}")
-  (bought + open_for(customer).map(_ => "?")).join(", ")
+  (bought + open_for(customer, sold_out).map(_ => "?")).join(", ")
 }
 
 pub fn outcome(texts: Str) -> Text { outcome_for(saying(texts)) }
