@@ -38,3 +38,51 @@ test "other replies and corrections go ahead" {
   expect outcome("6 apples, 3 limes | no wait, make it 5") == "6 Honeycrisp apples, 5 Limes"
   expect outcome("3 limes | no, 5") == "5 Limes"
 }
+
+const orders =
+  "some milk, 6 limes|2 bacon, 6 limes|2 lb beef, 1 gal milk|2 lb peaches, 3 lemons, 2 lb rice"
+    + "|3 mangoes, 1 lb beef|3 lemons, 6 limes, 2 more limes|3 lemons, 6 limes, no limes"
+
+const changes =
+  "N|N please|make it N|just N lb|actually N|N more|another N|just skip it|never mind|skip them"
+    + "|take it off|make that 0|I meant N, not 6|change it to N|scratch that, N|N, no wait, 7"
+    + "|make it N for the party|N if you can|increase it by N|double that|N gallons|keep it"
+
+fn bought(texts: Str) -> Text { outcome(texts).replace(", ?", "") }
+
+test "a message that opens with 'no' and names no item leaves several as they were" (
+  count: Few,
+  choices: [u8; 4],
+) {
+  order = one_of(orders, choices[0])
+  stamp = one_of("|[10:32] Ana: |1. ", choices[1])
+  opening =
+    one_of("no, |No. |nope, |NO! |no |no thanks, |no worries, |No, sorry, |no\n", choices[2])
+  change = one_of(changes, choices[3]).replace("N", "{count}")
+  texts = "{order} | {stamp}{opening}{change}"
+
+  expect bought(texts) == bought(order)
+  if change != "keep it" {
+    expect open_for(saying(texts)).any(it => it.subject == :meaning)
+  }
+}
+
+test "'no wait' is a correction, and so is a 'no' that can only be about one item" (
+  count: Few,
+  choices: [u8; 3],
+) {
+  change =
+    one_of("make it N|N more|just skip it|change it to N lb", choices[0]).replace("N", "{count}")
+  order = one_of(orders, choices[1])
+  opening = one_of("no wait, |No, wait! |nope wait ", choices[2])
+  expect outcome("{order} | {opening}{change}") == outcome("{order} | {change}")
+  expect outcome("{order}, no, {change}") == outcome("{order}, {change}")
+  expect outcome("2 lb beef | no, {change}") == outcome("2 lb beef | {change}")
+}
+
+test "words after a 'no' go ahead once they have named their item" {
+  said = each("no, make the limes 2", "no, 3 limes, sorry, 2", "no, make it 2 for the limes")
+  expect outcome("3 lemons, 6 limes | {said}") == "3 Lemons, 2 Limes"
+  expect outcome("3 lemons, 6 limes | no, 2 please. And 1 lb beef")
+    == "3 Lemons, 6 Limes, 1 Ground beef, ?"
+}
