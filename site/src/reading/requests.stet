@@ -11,6 +11,7 @@ import ./extents { extent_of }
 import ./old_amounts { add_old_amounts }
 import ./phrases { Phrase, before_aside, changes_named_item, split_phrases, warns_of_correction }
 import ./purposes { add_purposes }
+import ./replies { mark_reply }
 import ./terms { Term, after_fillers, has_condition, has_content, has_cue, read_terms, refers_back }
 import ./whole_orders { cancels_several, join_cancellations }
 
@@ -25,14 +26,17 @@ pub fn read_messages(messages: [Message], sender: Str, catalog: Catalog) -> List
 
   var requests = List<Request>(), at = 0
   while messages.get(at) is some(message) {
-    if messages.get(at + 1) is some(next) and is_afterthought(parts[at + 1]) {
+    has_afterthought = at + 1 < messages.size and is_afterthought(parts[at + 1])
+    var own = if has_afterthought {
       follows_retraction = parts[at].any(it => it.request.may_be_reply)
-      requests += read_together(message, next, follows_retraction, sender, catalog)
-      at += 2
+      read_together(message, messages[at + 1], follows_retraction, sender, catalog)
     } else {
-      requests += with_conditions(parts[at], message.text, catalog)
-      at += 1
+      with_conditions(parts[at], message.text, catalog)
     }
+
+    if at > 0 { mark_reply(edit own, message.text, catalog) }
+    requests += own
+    at += if has_afterthought { 2 } else { 1 }
   }
 
   requests

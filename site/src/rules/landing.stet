@@ -26,6 +26,8 @@ pub spec fn may_land_on(context: Context, request: Request, item: Item?, at: Int
   fits(context, request, item, at)
     and is_about_all_of(context, request, at)
     and not quotes_another(context, request, at)
+    and (not may_answer_about_another(context, request, item, at)
+      or any name in request.purposes { is_called(context, name, request, at) })
     and every name in request.purposes {
       is_not_for_another(context, item_called(context, name, request), at)
     }
@@ -41,6 +43,22 @@ pub spec fn quotes_another(context: Context, request: Request, at: Int) -> Bool 
   context.lines.get(at) is some(line)
     and not has_amount(line, quoted)
     and any other in context.lines { has_amount(other, quoted) }
+}
+
+// The words follow an opening "no" and name no item, and another item stands. To keep a line that's
+// on the list changes nothing.
+pub spec fn may_answer_about_another(context: Context, request: Request, item: Item?, at: Int) -> Bool {
+  line = context.lines.get(at) else return false
+  request.follows_no
+    and item is none
+    and (request.intent is not (:keep | :as_is) or line.is_canceled or line.is_left_off)
+    and any position, other in context.lines { position != at and not other.is_canceled }
+}
+
+pub spec fn is_called(context: Context, name: Name, request: Request, at: Int) -> Bool {
+  line = context.lines.get(at) else return false
+  could_be(line.item, item_called(context, name, request))
+    or line.item.name.stems.last() == name.stems.last()
 }
 
 pub spec fn fits(context: Context, request: Request, item: Item?, at: Int) -> Bool {
@@ -63,6 +81,7 @@ pub spec fn fits(context: Context, request: Request, item: Item?, at: Int) -> Bo
 pub spec fn must_land_on(context: Context, request: Request, item: Item?, at: Int) -> Bool {
   if not request.purposes.is_empty() or not is_about_all_of(context, request, at) { return false }
   if quotes_another(context, request, at) { return false }
+  if may_answer_about_another(context, request, item, at) { return false }
   match (request.intent, item) {
     (:swap(former), some(_)) => is_only_match(context, item_called(context, former, request), at)
     (:change | :redo | :more | :cancel, some(named)) => is_only_match(context, named, at)

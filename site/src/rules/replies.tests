@@ -75,8 +75,8 @@ test "'no wait' is a correction, and so is a 'no' that can only be about one ite
     one_of("make it N|N more|just skip it|change it to N lb", choices[0]).replace("N", "{count}")
   order = one_of(orders, choices[1])
   opening = one_of("no wait, |No, wait! |nope wait ", choices[2])
-  expect outcome("{order} | {opening}{change}") == outcome("{order} | {change}")
-  expect outcome("{order}, no, {change}") == outcome("{order}, {change}")
+  expect outcome("{order} | {opening}{change}") == outcome("{order} | actually, {change}")
+  expect outcome("{order}, no, {change}") == outcome("{order}, actually, {change}")
   expect outcome("2 lb beef | no, {change}") == outcome("2 lb beef | {change}")
 }
 

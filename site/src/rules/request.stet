@@ -72,6 +72,8 @@ pub data Request {
   // It's a lone amount that was taken for a correction, since an earlier message ended in "scratch
   // that". But it may be the reply to a "how many?".
   may_be_reply: Bool = false,
+  // It's in a later message that opens with "no", and that hasn't named an item so far.
+  follows_no: Bool = false,
   // The quote with any words that it would mislead without, as "limes if they're hard" would
   // without "skip the lemons and". They aren't part of it, since answers are found by their quotes.
   full_words: Text? = none,

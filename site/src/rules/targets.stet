@@ -50,6 +50,10 @@ pub fn Context.target_of(self, request: Request, item: Item?) -> Target {
   }
 
   named = request.purposes.flat_map(name => @lines_called(name, request.quote))
+  if target is :line(at) and item is none and not named.has(at) and @may_answer(request, at) {
+    return :unsure([at] + @active().filter(it => it != at))
+  }
+
   quoted =
     @recent.filter(at => request.old_amount is some(amount) and has_amount(@lines[at], amount))
   is_misquoted = not lines.any(at => quoted.has(at))
@@ -67,6 +71,13 @@ pub fn Context.target_of(self, request: Request, item: Item?) -> Target {
 
   is_partial = target is :line(at) and may_leave_some(@lines[at], request, @catalog)
   if others.is_empty() and not is_partial { target } else { :unsure(lines + others) }
+}
+
+// "No, 2 please" may be the answer about any of several items, whichever was mentioned last.
+fn Context.may_answer(self, request: Request, at: Size) -> Bool {
+  is_already_so =
+    request.intent is :keep | :as_is and not @lines[at].is_canceled and not @lines[at].is_left_off
+  request.follows_no and not is_already_so and @active().any(it => it != at)
 }
 
 // The lines that a request with this target may be about, as far as its words go.
