@@ -20,8 +20,8 @@ pub fn extent_of(all: [Term], name: Name?) -> Extent {
     return if has_preference(named) { :kind(named) } else { :whole }
   }
 
-  // "Make that 0" can only be about the item.
-  if has_cue(terms, :no) { return :whole }
+  // "Make that 0" can only be about the item, but "no wait scratch that" needn't be.
+  if has_cue(terms, :no) and not has_cue(terms, :cancel) { return :whole }
   if terms.any(it => it.text is "them" | "those" | "these") { :last_amount } else { :last_words }
 }
 

@@ -49,7 +49,13 @@ test "an item stays if it's only to be skipped in some cases" (manner: Manner, c
 
 test "taking back a correction changes nothing until it's been asked about" {
   change = each("make it 8", "2 more limes", "lemons instead of limes", "skip the limes")
-  retraction = each("scratch that", "never mind", "oh, forget it", "cancel that please")
+  retraction = each(
+    "scratch that",
+    "never mind",
+    "oh, forget it",
+    "cancel that please",
+    "no wait scratch that",
+  )
   before = outcome("1 lb beef, 6 limes | {change}")
   texts = "1 lb beef, 6 limes | {change} | {retraction}"
   expect outcome(texts) == "{before}, ?"
