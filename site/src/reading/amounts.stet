@@ -66,7 +66,8 @@ fn vague_size(words: [Text]) -> Size? {
   }
 }
 
-fn noun_size(words: [Text]) -> Size {
+// How many words the unit or container that these begin with takes up.
+pub fn noun_size(words: [Text]) -> Size {
   if words is [word, ..] and container_named(word) is not none { return 1 }
   read_unit(words)?.1 else 0
 }

@@ -48,6 +48,14 @@ fn up_to_break(terms: [Term]) -> [Term] {
 // The comma doesn't end "limes, not lemons" or "increase the limes, by 2".
 fn is_one_thought(so_far: [Term], ahead: [Term]) -> Bool {
   first = ahead.first() else return false
+
+  // Nor do the brackets end "2 lb (80/20) beef".
+  if so_far.any(it => it.is_firm_amount()) and not so_far.any(it => it.is_word()) {
+    if ahead.all(it => it.is_figure) or (so_far[so_far.size - 1].is_figure and first.is_word()) {
+      return true
+    }
+  }
+
   gives_amount = ahead.first_where(it => it.is_content())?.kind is some(:amount(_, _))
   if gives_amount and first.text.cut(' ').0 is "by" | "from" | "to" {
     is_about_item = so_far.any(it => it.is_word())

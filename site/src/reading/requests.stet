@@ -8,6 +8,7 @@ import ../rules/request { Intent, Quote, Request }
 import ./additions { mark_corrected_additions }
 import ./conditions { Part, is_afterthought, with_conditions }
 import ./extents { extent_of }
+import ./figures { has_two_decimals }
 import ./old_amounts { add_old_amounts }
 import ./phrases { Phrase, before_aside, changes_named_item, split_phrases, warns_of_correction }
 import ./purposes { add_purposes }
@@ -88,6 +89,21 @@ fn read_parts(
     }
 
     if is_signature(next, phrase.terms, sender) { next.intent = :chat }
+    if corrects_to_figure(phrase, next, parts) {
+      next = Request { ..next, intent: :mention, amount: :vague }
+    } else if next.intent is not (:note | :mention) {
+      next.figures = phrase.terms
+        .filter(it => it.is_figure)
+        .map(it => Quote { message: id, start: it.start, words: message[it.start..it.end] })
+    }
+
+    // The price doesn't part the items in "skip the coffee (8.99) and the bacon".
+    is_only_figure = next.intent == :chat and phrase.terms.all(it => it.is_figure)
+    if is_only_figure and phrase.link == :pause and edit parts.last() is some(before) {
+      before.request.figures += next.figures
+      continue
+    }
+
     if parts.last() is some(previous) {
       next.intent = intent_after(previous.phrase, previous.request, phrase, next)
       next.is_second_choice =
@@ -132,6 +148,21 @@ fn read_parts(
   add_purposes(edit parts, message)
   add_old_amounts(edit parts, message)
   parts
+}
+
+// "Make that 2.75" gives no amount, but is hardly only a note.
+fn corrects_to_figure(phrase: Phrase, request: Request, earlier: [Part]) -> Bool {
+  last = phrase.terms.last_where(it => it.text != "please") else return false
+  if not last.is_figure or not has_two_decimals(last.text) { return false }
+  if request.name is none and request.intent == :more { return true }
+  if request.amount != :unstated { return false }
+
+  (request.intent is :chat | :change
+      and phrase.terms.any(it => it.is_cue(:swap) or it.text is "make the" | "make my"))
+    or warns_of_correction(phrase, request)
+    or (request.intent == :chat
+      and earlier.last() is some(before)
+      and warns_of_correction(before.phrase, before.request))
 }
 
 // This is none if there's only chat. The amount in "skip them if they're under 2 lb" is part of the
@@ -309,7 +340,8 @@ fn read_without_item(all: [Term], quote: Quote) -> Request {
     return read_remark(all, quote)
   }
 
-  if has_content(all) or has_cue(all, :remark) and not has_cue(all, :cancel) {
+  has_aside = has_content(all) or all[terms.size..].any(it => it.is_figure)
+  if has_aside or has_cue(all, :remark) and not has_cue(all, :cancel) {
     return Request { quote, intent: :note }
   }
 

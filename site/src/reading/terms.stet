@@ -4,14 +4,16 @@ import ../rules/matching { Catalog, is_preference }
 import ../rules/names { stem }
 import ./amounts { AmountWords, read_amount }
 import ./cues { Cue, read_cue, read_negated }
+import ./figures { figure_size }
 import ./keeping { mark_keeps }
 import ./tokens { Token, tokenize }
 
 // A word `is_known` if it's part of some product's name.
 pub type Kind = word(is_known: Bool) | amount(Amount, Container?) | cue(Cue)
 
-// One or more tokens that mean one thing. The "from 6" in "from 6 to 10" `recalls` an amount.
-pub data Term { kind: Kind, text: Text, start: Size, end: Size, recalls: Amount? = none }
+// One or more tokens that mean one thing. The "from 6" in "from 6 to 10" `recalls` an amount. A
+// ratio or a price `is_figure`, and is a filler.
+pub data Term { kind: Kind, text: Text, start: Size, end: Size, recalls: Amount? = none, is_figure: Bool = false }
 
 const longest_name = 6
 
@@ -52,20 +54,22 @@ pub fn after_fillers(terms: [Term]) -> [Term] {
 pub fn read_terms(message: Str, catalog: Catalog) -> List<Term> {
   found = tokenize(message)
   words = found.map(token => token.text)
-  masked = without_product_names(words, catalog)
+  var masked = without_product_names(words, catalog)
+  figures = mask_figures(edit masked, message, found, catalog)
   has_to = words.has("to")
 
   var terms = List<Term>(), at = 0
   while at < found.size {
     old_amount = if has_to { read_old_amount(terms, found[at..], masked[at..]) } else { none }
     (kind, size) = old_amount.map(it => (Kind.cue(:filler), it.size))
+      else figures.get(at).map(it => (Kind.cue(:filler), it))
       else read_denial(terms, masked[at..])
       else read_hedge(terms, masked[at..])
       else read_kind(masked[at..])
       else (Kind.word(catalog.knows_word(stem(words[at]))), 1)
     text = words[at..at + size].join(" ")
     (start, end) = (found[at].start, found[at + size - 1].end)
-    terms.push(Term { kind, text, start, end, recalls: old_amount?.amount })
+    terms.push(Term { kind, text, start, end, recalls: old_amount?.amount, is_figure: figures.has(at) })
     at += size
   }
 
@@ -98,6 +102,27 @@ fn without_product_names(words: [Text], catalog: Catalog) -> List<Text> {
   }
 
   masked
+}
+
+// Blanks out each ratio and price, and returns their sizes by where they begin. One that's part of
+// a product's name is left to be a word.
+fn mask_figures(
+  edit words: List<Text>,
+  message: Str,
+  tokens: [Token],
+  catalog: Catalog,
+) -> Map<Size, Size> {
+  var sizes = Map<Size, Size>()
+  for at in 0..words.size {
+    // The price in "$10.00 of beef" goes with its sign.
+    if words[..at].last() == "$" { continue }
+
+    size = figure_size(message, tokens, words, at) else continue
+    if not catalog.knows_word(words[at]) { sizes[at] = size }
+    words[at..at + size].fill("")
+  }
+
+  sizes
 }
 
 // "Change the apples from 6 to 10" has no range in it. The "from 6" only recalls the old amount,

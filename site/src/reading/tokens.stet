@@ -60,6 +60,10 @@ fn next_token(before: Str, rest: Str) -> (Text, Size) {
   (previous, next) = (last_char(before), first_char(rest[first.utf8_size()..]))
   if first.is_digit() or (first == '.' and next.is_digit() and may_precede_decimal(previous)) {
     size = number_size(rest)
+    if rest[size..].trim_start().trim_prefix("\u{a0}").strip_prefix("%") is some(after) {
+      return ("{rest[..size]}%", rest.size - after.size)
+    }
+
     return (rest[..size], size)
   }
 
@@ -105,7 +109,7 @@ fn ends_abbreviation(before: Str, after: Str) -> Bool {
     and first_char(after.trim_start()) is not 'A'..='Z'
 }
 
-// A number may look like "1.5", "1/2", "1,000", "2%" or "10:30".
+// A number may look like "1.5", "1/2", "1,000" or "10:30".
 fn number_size(text: Str) -> Size {
   var size = 1
   while text.get(size) is some(byte) {
@@ -114,7 +118,7 @@ fn number_size(text: Str) -> Size {
     size += 1
   }
 
-  if text.get(size) == '%' { size + 1 } else { size }
+  size
 }
 
 fn word_size(text: Str) -> Size {

@@ -73,7 +73,7 @@ fn product_before(note: Quote, marks: [Mark], sentence_ends: [Size]) -> Int? {
   claim result is none or any mark in marks { mark.product == result }
 
   // A swap is quoted both on the line that's bought and on the one whose amount moved there.
-  earlier = marks.filter(it => it.quote.message == note.message and it.quote.start < note.start)
+  earlier = marks.filter(it => it.quote.message == note.message and it.quote.start <= note.start)
   mark = try earlier.max_by(it => (it.quote.start, it.quote.words.size, it.product is not none))
   end = mark.quote.start + mark.quote.words.size
   if sentence_ends.any(it => end <= it < note.start) { none } else { mark.product }

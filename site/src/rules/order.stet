@@ -112,6 +112,7 @@ fn Order.hear_all(edit self, requests: [Request], customer: Customer, catalog: C
   for at, request in requests {
     @hear_in_turn(request, requests[at + 1..], customer, catalog)
     if @topic is some(topic) { mark_pieces(edit @lines[topic], request, catalog) }
+    @notes += request.figures
   }
 }
 

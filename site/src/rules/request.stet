@@ -74,6 +74,8 @@ pub data Request {
   may_be_reply: Bool = false,
   // It's in a later message that opens with "no", and that hasn't named an item so far.
   follows_no: Bool = false,
+  // The ratios and prices in its words or just after them, which are kept as notes.
+  figures: List<Quote> = [],
   // The quote with any words that it would mislead without, as "limes if they're hard" would
   // without "skip the lemons and". They aren't part of it, since answers are found by their quotes.
   full_words: Text? = none,
