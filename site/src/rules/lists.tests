@@ -1,5 +1,5 @@
 // The ways of laying out a list, and which of its numbers go with which items.
-import ./helpers { asked, outcome }
+import ./helpers { asked, one_of, outcome }
 
 test "a list's numbering isn't its amounts" {
   said = each("#1 bacon\n#2 coffee\n#3 6 limes", "1. bacon 2. coffee 3. 6 limes")
@@ -11,4 +11,38 @@ test "a list's numbering isn't its amounts" {
 
 test "amounts that happen to count up are still amounts" {
   expect outcome("1 bacon\n2 coffee\n3 butter") == "1 Bacon, 2 Ground coffee, 3 Butter"
+}
+
+const entries =
+  "bacon|coffee|6 limes|2 lb beef|1 box of butter|a dozen eggs|1/2 lb carrots|lemons x3|milk"
+    + "|2-3 peaches|avocados: 4"
+
+test "a numbered list comes to what it does with no numbers" (size: u8, choices: [u8; 4]) {
+  items = List.filled_by(2 + Int(size) % 10, at => one_of(entries, choices[0] % 11 + u8(at)))
+  style = one_of("#N |#N. |#N: |# N |N. |N) |(N) |[N] |N] |N - |N – |N- |N.) ", choices[1])
+  opening = one_of("|Hi!\n|Hi Dana |This week: |I need ", choices[2])
+  link = one_of("\n| |, |\n\n", choices[3])
+  numbered = List.filled_by(items.size, at => style.replace("N", "{at + 1}") + items[at])
+
+  (texts, plain) = (opening + numbered.join(link), items.join("\n"))
+  expect outcome(texts) == outcome(plain) and asked(texts) == asked(plain)
+}
+
+test "a number after '#' is never an amount" {
+  said = each("#2 coffee", "2 lb beef | #2 coffee", "get #10 coffee")
+  expect outcome(said).ends_with("1 Ground coffee, ?")
+}
+
+test "numbers that only look like a list's are amounts" {
+  (said, expected) = each(
+    ("1-1/2 lb beef\n2-3 limes", "2 Ground beef, 3 Limes"),
+    ("1-lb bag of carrots, 2-lb bag of onions", "1 Carrots, 1 Yellow onions"),
+    ("Bacon 1. Coffee 2. Butter 5.", "1 Bacon, 2 Ground coffee, 5 Butter"),
+    ("bacon (1), coffee (2), butter (3)", "1 Bacon, 2 Ground coffee, 3 Butter"),
+    ("bacon x1. coffee x2. butter x3", "1 Bacon, 2 Ground coffee, 3 Butter"),
+    ("6 limes, make it 1. Sorry, 2. And 3 lemons", "2 Limes, 3 Lemons"),
+    ("1# beef\n2# onions", "1 Ground beef, 1 Yellow onions"),
+    ("1. limes 2. Ripe ones\n2. lemons 3", "2 Limes, 3 Lemons"),
+  )
+  expect outcome(said) == expected
 }
