@@ -1,9 +1,12 @@
-// Finds the numbers that are never amounts: a ratio such as "80/20", and a price such as "8.99".
+// Finds the numbers that are never amounts: a ratio such as "80/20", a price such as "8.99", and
+// a "#10" that isn't part of a list.
 import ./amounts { container_named, noun_size }
 import ./tokens { Token }
 
 // Returns how many tokens the figure at `at` takes up. `words` are those that may be numbers.
 pub fn figure_size(message: Str, tokens: [Token], words: [Text], at: Size) -> Size? {
+  if words[at].starts_with("#") { return 1 }
+
   signs = tokens[at..min(at + 4, tokens.size)].map(it => message[it.start..it.end])
   follows_the = words[..at].last() == "the"
   size = try (ratio_size(words[at..], signs) else price_size(words[at..], signs, follows_the))

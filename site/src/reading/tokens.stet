@@ -2,6 +2,7 @@
 // the customer's own words can be shown beside whatever is made of them.
 import text_search
 import ../rules/measure { fraction_signs }
+import ./numbering { without_numbering }
 
 // `text` is in lower case, with no accents or apostrophes. It's "." for whatever ends a sentence,
 // and "," for any shorter pause. `start` and `end` count the message's bytes.
@@ -10,7 +11,7 @@ pub data Token { text: Text, start: Size, end: Size }
 pub fn tokenize(message: Str) -> List<Token> {
   var tokens = List<Token>(), offset = 0
   for line in message.split_inclusive('\n') {
-    var at = line.size - without_list_number(without_sender(line), is_first: offset == 0).size
+    var at = line.size - without_sender(line).size
     while at < line.size {
       (text, size) = next_token(line[..at], line[at..])
       if not text.is_empty() {
@@ -23,7 +24,7 @@ pub fn tokenize(message: Str) -> List<Token> {
     offset += line.size
   }
 
-  tokens
+  without_numbering(tokens, message)
 }
 
 // Chat apps begin each copied line with something like "[10:32, 1/8/2027] Ana:".
@@ -43,16 +44,6 @@ fn is_name(text: Str) -> Bool {
   first_char(last) is not 'a'..='z'
 }
 
-// The "2." in "2. lemons" isn't an amount. It is in "2. Thanks!", since no list begins that way.
-fn without_list_number(line: Str, is_first: Bool) -> Str {
-  (marker, some(rest)) = line.trim_start().cut(' ') else return line
-  digits = marker.strip_suffix(".") else marker.strip_suffix(")") else return line
-  if digits.parse_digits(10) is none { return line }
-
-  next = rest[..word_size(rest)].lower_ascii()
-  if is_first and next is "thanks" | "thank" | "thx" | "ty" | "cheers" { line } else { rest }
-}
-
 // Returns the text of the token that `rest` begins with, which is empty for a space or the like,
 // and how many bytes it takes up.
 fn next_token(before: Str, rest: Str) -> (Text, Size) {
@@ -65,6 +56,15 @@ fn next_token(before: Str, rest: Str) -> (Text, Size) {
     }
 
     return (rest[..size], size)
+  }
+
+  // "#2" is never an amount, but "2#" is two pounds.
+  if first == '#' and not previous.is_digit() {
+    digits = rest[1..].trim_prefix(" ")
+    if first_char(digits).is_digit() {
+      size = number_size(digits)
+      return ("#{digits[..size]}", rest.size - digits.size + size)
+    }
   }
 
   if is_letter(first) {
