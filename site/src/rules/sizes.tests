@@ -1,5 +1,5 @@
 // Corrections that give only a unit, a package's size or a share, and so don't say how many.
-import ./helpers { outcome }
+import ./helpers { Few, Manner, answering, asked, entering, one_of, outcome, outcome_for, saying }
 
 test "a correction with no count leaves the amount, and asks" {
   (texts, kept) = each(
@@ -25,4 +25,56 @@ test "a correction that has a count goes ahead" {
     ("3 lb beef | oh wait, dozen eggs", "3 Ground beef, 1 Large eggs"),
   )
   expect outcome(texts) == expected
+}
+
+const sizes =
+  "lb|pounds|kg|oz|lb not kg|in pounds|dozen|dozens|packs|bags not packs|the 12 packs|12-packs"
+    + "|12 pack|1 lb packs|2 lb bags|the 15 oz ones|the 15 oz one|the 2 lb size|the 2 lb|8 oz ones"
+    + "|half|half of that|a third of those|3/4 of it|just half of that|half that"
+
+test "a unit, a size or a share never changes the amount, until a count is entered" (
+  manner: Manner,
+  counts: [Few; 2],
+  choices: [u8; 4],
+) {
+  order = one_of("N kg beef|N packs of beef|N beef|N lb beef, 1 more lb", choices[0])
+    .replace("N", "{counts[0]}")
+  said = one_of("I meant _|make them _|actually _|no wait, _|change it to _|only _", choices[1])
+    .replace("_", one_of(sizes, choices[2]))
+  texts = "{order}{one_of(", |. | \\ ", choices[3]).replace("\\", "|")}{manner.around(said)}"
+
+  expect outcome(texts) == "{outcome(order)}, ?"
+  expect asked(texts).ends_with("How many 1 lb packs of ground beef should I get?")
+  expect outcome_for(entering(saying(texts), counts[1])) == "{counts[1]} Ground beef"
+  expect outcome_for(answering(texts, "Keep things as they are")) == outcome(order)
+  expect outcome("{texts} | make it {counts[1]} lb") == "{counts[1]} Ground beef"
+}
+
+test "such a correction may name its item" {
+  said = each(
+    "I meant lb of carrots",
+    "make the carrots 1 lb bags",
+    "change the carrots from kg to lb",
+    "actually the 2 lb bags of carrots",
+    "just half of the carrots",
+    "halve the carrots",
+  )
+  texts = "3 kg carrots, 2 lb beef | {said}"
+  expect outcome(texts) == "7 Carrots, 2 Ground beef, ?"
+  expect outcome_for(entering(saying(texts), 3)) == "3 Carrots, 2 Ground beef"
+}
+
+test "if it isn't clear which item such a correction is about, choosing one gives it no count" {
+  texts = each("2 lb beef, 3 limes | I meant kg", "3 limes, 2 lb beef, scratch that, I meant kg")
+  customer = answering(texts, "The beef")
+  expect not outcome_for(customer).contains("3 Ground beef")
+    and outcome_for(customer).ends_with("?")
+  expect outcome_for(entering(customer, 5)).contains("5 Ground beef")
+}
+
+test "a later number doesn't take the unit that was corrected, or go to another item" {
+  expect outcome("3 kg beef | I meant lb | make it 4") == "?"
+  expect outcome("3 eggs | I meant dozen | make it 2") == "?"
+  expect outcome("6 limes | actually half of that | make it 3") == "3 Limes"
+  expect outcome("milk, 3 kg beef | I meant lb | 3") == "1 Whole milk, 7 Ground beef, ?, ?, ?"
 }
