@@ -13,6 +13,7 @@ import ./old_amounts { add_old_amounts }
 import ./phrases { Phrase, before_aside, changes_named_item, split_phrases, warns_of_correction }
 import ./purposes { add_purposes }
 import ./replies { mark_reply }
+import ./sizes { as_hint }
 import ./terms { Term, after_fillers, has_condition, has_content, has_cue, read_terms, refers_back }
 import ./whole_orders { cancels_several, join_cancellations }
 
@@ -124,6 +125,8 @@ fn read_parts(
       next.may_be_reply = is_retracted is none and follows_retraction
       if is_retracted else follows_retraction { next.intent = :redo }
     }
+
+    if as_hint(next, phrase.terms, message) is some(hinting) { next = hinting }
 
     if next.is_cancellation() and next.extent != :several {
       next.extent = extent_of(phrase.terms, next.name)

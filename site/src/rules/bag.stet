@@ -203,7 +203,7 @@ pub proof fn is_bought_or_held(bag: Bag, catalog: Catalog, sold_out: [Int], line
   }
 }
 
-fn product_of(line: Line, catalog: Catalog) -> Product? {
+pub fn product_of(line: Line, catalog: Catalog) -> Product? {
   if line.item.found is :certain(id) { catalog.product(id) } else { none }
 }
 

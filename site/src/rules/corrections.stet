@@ -103,6 +103,9 @@ pub fn amount_in_context(line: Line, request: Request) -> Amount {
   if request.amount is :times(_) and request.name is not none { return request.amount }
   :bare(number) = request.amount.without_times() else return request.amount
 
+  // After "I meant lb", the earlier unit is the one thing that's known to be wrong.
+  if line.proposals.any(it => it.effect is :needs_count(:size | :each)) { return :vague }
+
   // An addition that was unclear has no unit to pass on to the one that replaces it.
   latest = match line.wants {
     [.., before, last] if amends(line, request) and not last.amount.is_definite() => before.amount

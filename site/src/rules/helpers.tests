@@ -70,7 +70,7 @@ pub fn substituting(take customer: Customer, former: Str, latter: Str) -> Custom
 // Enters a count for the first question that takes one.
 pub fn entering(take customer: Customer, count: PackageCount) -> Customer {
   for question in open_for(customer) {
-    (:amount(product) | :assumption(product)) = question.subject else continue
+    product = question.counted else continue
     customer.decide(question.quote, :packages(Packages { product: product.id, count }))
     return customer
   }

@@ -3,7 +3,7 @@ import ./amount { Amount }
 import ./matching { Catalog, Match }
 import ./names { Name }
 import ./product { Product }
-import ./request { Quote }
+import ./request { Hint, Quote }
 import ./rounding { counting_of, need }
 
 // What's wanted, and the words that named it. `meant` is what the name matches, and `found` is the
@@ -43,9 +43,10 @@ pub data Mention { quote: Quote, change: Change, label: Text, full_words: Text? 
 pub fn Mention.words(self) -> Text { @full_words else @quote.words }
 
 // An item that's only asked for again may be meant either way.
-pub type Effect = sets | adds | either
+pub type Effect = sets | adds | either | needs_count(Hint)
 
-// An amount that has an "if", and waits for the shopper. `line` began the line that it was said of.
+// An amount that has an "if" or lacks a count, and waits for the shopper. `line` began the line that
+// it was said of.
 pub data Proposal { said: Mention, line: Quote, effect: Effect }
 
 // `wants` are the amounts that stand now, which add up. `history` is never shortened.
@@ -86,6 +87,9 @@ pub fn Line.latest_amount(self) -> Amount { @wants.last()?.amount else :unstated
 pub fn Line.is_waiting_on(self, quote: Quote) -> Bool {
   @condition?.quote == quote or @proposals.any(it => it.said.quote == quote)
 }
+
+// Whether a correction such as "I meant lb" is waiting for its count.
+pub fn Line.awaits_count(self) -> Bool { @proposals.any(it => it.effect is :needs_count(_)) }
 
 pub fn Line.amount_label(self) -> Text { @wants.map(it => it.amount.label()).join(" + ") }
 

@@ -110,9 +110,42 @@ fn Order.hear_all(edit self, requests: [Request], customer: Customer, catalog: C
   claim keeps_all(old self, self)
 
   for at, request in requests {
-    @hear_in_turn(request, requests[at + 1..], customer, catalog)
+    meant = @with_hint_settled(request, customer.answer_to(request.quote), catalog)
+    @hear_in_turn(meant, requests[at + 1..], customer, catalog)
     if @topic is some(topic) { mark_pieces(edit @lines[topic], request, catalog) }
     @notes += request.figures
+  }
+}
+
+// A hint leaves its line's amount as it is, until the shopper's count takes its place. With no
+// amount to correct, as in "oh wait, dozen eggs", the words are an amount after all.
+fn Order.with_hint_settled(self, request: Request, answer: Answer, catalog: Catalog) -> Request {
+  claim result.quote == request.quote and (result.intent == :chat) == (request.intent == :chat)
+
+  hint = request.hint else return request
+  plain = Request { ..request, hint: none }
+  if request.intent == :chat { return plain }
+
+  item = item_of(request, answer, catalog)
+  chosen = if answer.placement?.line() is some(first) { @line_begun_by(first) } else { none }
+  at = chosen
+    else if @target_of(plain, item, catalog) is :line(found) { found } else { return plain }
+  line = @lines[at]
+  is_about_amount = match hint {
+    :each => line.latest_amount() is :packed(_, _) or line.is_in_packages
+    :size | :share => request.is_correction() or line.latest_amount().is_definite()
+  }
+
+  if not is_about_amount or (item is some(named) and renames(line.item, named, request)) {
+    return plain
+  }
+
+  is_answered = answer.packages is not none or chosen is not none
+  Request {
+    ..request,
+    intent: :change,
+    amount: if is_answered { :vague } else { request.amount },
+    is_conditional: answer.packages is none,
   }
 }
 
@@ -738,8 +771,14 @@ fn Order.target_of(self, request: Request, item: Item?, catalog: Catalog) -> Tar
   if request.intent == :note { return :nothing }
 
   target = Context(@lines, @recent, @topic, catalog).target_of(request, item)
-  named = item else return target
   if not request.is_conditional { return target }
+
+  // An item that's off has no amount to stand while a hint waits for its count.
+  if request.hint is not none and target is :line(at) and @lines[at].is_canceled {
+    return :unsure([at])
+  }
+
+  named = item else return target
 
   // A swap waits for an answer even if what it would replace isn't on the list.
   is_swap = request.intent is :swap(former) and not former.is_same(named.name)
@@ -892,7 +931,9 @@ fn Order.apply(edit self, request: Request, item: Item?, target: Target) {
 
 // The request has to be the line's latest mention.
 fn proposal_for(line: Line, request: Request) -> Proposal {
-  effect: Effect = if request.intent == :more {
+  effect: Effect = if request.hint is some(hint) {
+    :needs_count(hint)
+  } else if request.intent == :more {
     :adds
   } else if is_repeat(line, request) {
     :either

@@ -1,6 +1,6 @@
 // The questions to send back to a customer, and the answers that the shopper can give to each.
 import ./amount { Amount }
-import ./bag { Bag, Entry, Purchase }
+import ./bag { Bag, Entry, Purchase, product_of }
 import ./customer { Customer, Decision, Packages, Placement }
 import ./line { Item, Line, Mention, Proposal, Want }
 import ./matching { Catalog }
@@ -13,8 +13,7 @@ import ./rounding { need }
 // One answer, and the words that it settles.
 pub data Choice { label: Text, quotes: List<Quote>, decision: Decision }
 
-// Besides its choices, a question about a product takes any product as its answer, and one about an
-// amount or an assumption takes any count.
+// Besides its choices, a question about a product takes any product as its answer.
 pub type Subject =
   | product(Item)
   | amount(Product)
@@ -24,13 +23,15 @@ pub type Subject =
   | proposal
   | meaning
 
-// A count stands in for just the quoted words, and `rest` has the amounts that it's added to. Any
-// of the `removable` lines can be taken off together.
+// It takes any count of the `counted` product as its answer. That stands in for just the quoted
+// words, and `rest` has the amounts that it's added to. Any of the `removable` lines can be taken
+// off together.
 pub data Question {
   quote: Quote,
   text: Text,
   subject: Subject,
   choices: List<Choice>,
+  counted: Product? = none,
   rest: List<Amount> = [],
   removable: List<Line> = [],
 }
@@ -116,7 +117,7 @@ pub fn questions_for(bag: Bag, catalog: Catalog, sold_out: [Int]) -> List<Questi
   for line in bag.order.lines {
     if line.condition is some(said) { questions.push(keep_or_take_off(line, said, bag)) }
     if not line.is_canceled {
-      questions += line.proposals.map(it => apply_or_keep(line, it))
+      questions += line.proposals.map(it => apply_or_keep(line, it, catalog))
     }
   }
 
@@ -194,15 +195,18 @@ pub fn leave_off(entry: Entry) -> Choice {
   }
 }
 
-fn how_much(entry: Entry, product: Product, want: Want) -> Question {
+fn how_many_of(product: Product) -> Text {
   name = names_of([product])
-  how_many = match product.container {
+  match product.container {
     none if product.is_sold_singly() => "How many {name}"
     none => "How much {name}"
     some(container) if product.is_sold_singly() => "How many {container.plural} of {name}"
     some(container) => "How many {product.size.label()} {container.plural} of {name}"
   }
+}
 
+fn how_much(entry: Entry, product: Product, want: Want) -> Question {
+  (name, how_many) = (names_of([product]), how_many_of(product))
   text = if need(product, want.amount) is not none {
     "You asked for {want.amount.label()}, but that was of something else. {how_many} should I get?"
   } else if want.amount is :times(_) {
@@ -217,6 +221,7 @@ fn how_much(entry: Entry, product: Product, want: Want) -> Question {
     quote: want.quote,
     text,
     subject: :amount(product),
+    counted: product,
     choices: [leave_off(entry)],
     rest: amounts_besides(entry, want),
   }
@@ -238,6 +243,7 @@ fn assumptions(entry: Entry, purchase: Purchase, bag: Bag) -> List<Question> {
     quote: want.quote,
     text,
     subject: :assumption(product),
+    counted: product,
     rest: amounts_besides(entry, want),
     choices: [
       Choice {
@@ -287,18 +293,29 @@ fn keep_or_take_off(line: Line, said: Mention, bag: Bag) -> Question {
   }
 }
 
-fn apply_or_keep(line: Line, proposal: Proposal) -> Question {
+fn apply_or_keep(line: Line, proposal: Proposal, catalog: Catalog) -> Question {
   Proposal { said, line: first, effect } = proposal
   ways: List<(Text, Placement)> = match effect {
     :sets => [("Apply it", :sets(first))]
     :adds => [("Apply it", :adds(first))]
     :either => [("Apply it instead", :sets(first)), ("Apply it on top", :adds(first))]
+    :needs_count(_) => []
+  }
+
+  needs_count = effect is :needs_count(_)
+  counted = if needs_count { product_of(line, catalog) } else { none }
+  question = match counted {
+    some(product) => "{how_many_of(product)} should I get?"
+    none if needs_count => "How much of the {line.item.name.label} should I get?"
+    none => "Should I make that change to the {line.item.name.label}?"
   }
 
   Question {
     quote: said.quote,
-    text: "You said “{said.words()}”. Should I make that change to the {line.item.name.label}?",
+    text: "You said “{said.words()}”. {question}",
     subject: :proposal,
+    counted,
+    rest: line.wants.filter(it => said.quote.is_before(it.quote)).map(it => it.amount),
     choices: (ways + [("Keep things as they are", :keeps(first))]).map(
       ((label, placement)) => Choice {
         label,

@@ -43,6 +43,12 @@ pub type Intent =
   | note              // "leave it on the porch"
   | chat              // "thanks!"
 
+// What a correction gives in place of a new amount.
+pub type Hint =
+  | size   // "I meant lb" or "the 15 oz ones"
+  | each   // "make them 15 oz", which is a size if they're packages.
+  | share  // "half of that"
+
 pub data Request {
   quote: Quote,
   intent: Intent,
@@ -63,6 +69,8 @@ pub data Request {
   old_amount: Amount? = none,
   // It asks for more in words that correct, as "no wait, 3 more" does.
   corrects_addition: Bool = false,
+  // It may be a correction that doesn't say how many, which is heard as conditional.
+  hint: Hint? = none,
   // It would take an item off or give it an amount, but has its own "if" or "unless".
   is_conditional: Bool = false,
   // It's a "never mind" that may only lead up to the next request, so it's heard as conditional.

@@ -37,7 +37,7 @@ test "a unit, a size or a share never changes the amount, until a count is enter
   counts: [Few; 2],
   choices: [u8; 4],
 ) {
-  order = one_of("N kg beef|N packs of beef|N beef|N lb beef, 1 more lb", choices[0])
+  order = one_of("N kg beef|N packs of beef|N beef|N lb beef, 1 more pound", choices[0])
     .replace("N", "{counts[0]}")
   said = one_of("I meant _|make them _|actually _|no wait, _|change it to _|only _", choices[1])
     .replace("_", one_of(sizes, choices[2]))
@@ -70,6 +70,18 @@ test "if it isn't clear which item such a correction is about, choosing one give
   expect not outcome_for(customer).contains("3 Ground beef")
     and outcome_for(customer).ends_with("?")
   expect outcome_for(entering(customer, 5)).contains("5 Ground beef")
+}
+
+test "a size is asked about after packages, even with few words to show that it's one" {
+  expect outcome("3 cans of beans | make them 15 oz") == "3 Black beans, ?"
+  expect outcome("3 cartons of eggs | I meant 18 count") == "3 Large eggs, ?"
+  expect outcome("2 lb carrots | make them 3 lb") == "3 Carrots"
+  expect outcome("3 limes, make that dozen eggs") == "1 Large eggs"
+
+  texts = each("3 lb beef, the 1 lb packs", "3 lb beef | just half", "3 lb beef no wait, kg")
+  customer = answering(texts, "The beef")
+  expect outcome_for(customer) == "3 Ground beef, ?"
+  expect outcome_for(entering(customer, 2)) == "2 Ground beef"
 }
 
 test "a later number doesn't take the unit that was corrected, or go to another item" {

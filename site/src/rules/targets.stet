@@ -338,6 +338,8 @@ pub fn Context.awaits(self, amount: Amount) -> Bool {
 
 // "2 lb of peaches" gets a "how many?" too, so a reply may be meant for that.
 fn Context.needs_count(self, line: Line) -> Bool {
+  if line.awaits_count() { return true }
+
   :certain(id) = line.item.found else return false
   product = @catalog.product(id) else return false
   line.wants.any(it => it.need_of(product) is none)

@@ -72,7 +72,7 @@ view QuestionCard(customer: Int, question: Question) {
     <div class="asked">
       <p class="question">{question.text}</p>
       <div class="answers">
-        if question.subject is :amount(product) | :assumption(product) {
+        if question.counted is some(product) {
           <CountForm customer={customer} question={question} product={product}/>
         }
         if not question.removable.is_empty() {
