@@ -126,6 +126,11 @@ test "a corrected addition keeps its unit, or is as unclear as it would have bee
     == outcome("{order} | {second} more")
 }
 
+test "correcting words with no comma before them still go with what follows" {
+  link = each(" no wait, ", " sorry, ", " I mean, ", " no wait ")
+  expect outcome("6 limes | 1 more lime | 2 more limes{link}3 more") == "10 Limes"
+}
+
 test "a correction adds if the item has changed since its addition" {
   (between, expected) = each(
     ("make it 10", "13 Limes"),
