@@ -1,7 +1,7 @@
 // Tells "no wait, 3 more", which corrects an addition, from "and 3 more", which makes another.
 import ./conditions { Part }
 import ./phrases { before_aside, warns_of_correction }
-import ./terms { Term, after_fillers, has_cue }
+import ./terms { Term, after_fillers, has_cue, since }
 
 pub fn mark_corrected_additions(edit parts: List<Part>) {
   for at in 0..parts.size {
@@ -12,13 +12,22 @@ pub fn mark_corrected_additions(edit parts: List<Part>) {
     follows_correction = parts[..at].last() is some(before) and if phrase.link == :joined {
       before.request.corrects_addition and request.name is not none
     } else {
-      warns_of_correction(before.phrase, before.request) and not phrase.is_led_by("and")
+      (warns_of_correction(before.phrase, before.request) and not phrase.is_led_by("and"))
+        or has_correcting_words(warning_in(before, parts[at..]))
     }
 
-    if follows_correction or has_correcting_words(phrase.terms) or closes_correction(parts[at + 1..]) {
+    own = phrase.terms[..phrase.terms.size - warning_in(parts[at], parts[at + 1..]).size]
+    if follows_correction or has_correcting_words(own) or closes_correction(parts[at + 1..]) {
       parts[at].request.corrects_addition = true
     }
   }
+}
+
+// The last words of "2 more limes no wait" are about any addition that comes next.
+fn warning_in(part: Part, later: [Part]) -> [Term] {
+  is_followed = later.first() is some(next) and next.request.intent == :more and next.phrase.link == :pause
+  if part.request.intent != :more or not is_followed { return [] }
+  since(part.phrase.terms, it => it.is_content() or it.is_cue(:more))
 }
 
 // The verb in "increase it by 3" corrects nothing, and nor does "3 more only if they're ripe".
