@@ -53,3 +53,8 @@ test "any other multiple is corrected as a plain number is" {
   expect outcome("1 gal milk | actually milk x2") == "4 Whole milk"
   expect outcome("limes x3, milk x2 | make that x4") == "3 Limes, 4 Whole milk"
 }
+
+test "'apples x3' is three apples, though they were ordered by weight" {
+  expect outcome("2 lb apples | actually apples x3") == "3 Honeycrisp apples"
+  expect outcome("7 lb salmon | skip the salmon | salmon x3") == "3 Salmon fillets"
+}
