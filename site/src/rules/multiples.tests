@@ -58,3 +58,16 @@ test "'apples x3' is three apples, though they were ordered by weight" {
   expect outcome("2 lb apples | actually apples x3") == "3 Honeycrisp apples"
   expect outcome("7 lb salmon | skip the salmon | salmon x3") == "3 Salmon fillets"
 }
+
+test "a multiple of a named item is what it would be in a new order" (
+  count: Few,
+  choices: [u8; 3],
+) {
+  earlier = one_of("2 lb|3 kg|500 g|2 gallons|2 dozen|3 packs|two 8 oz bags", choices[0])
+  between = one_of("actually|skip the _, and get|no wait,|make that", choices[1])
+  said = one_of("_ xN|Nx _|_ x N", choices[2]).replace("N", "{count}")
+  for product in shop.products {
+    texts = "{earlier} of _ | {between} {said}".replace("_", product.name)
+    expect outcome(texts) == outcome(said.replace("_", product.name))
+  }
+}
