@@ -87,6 +87,7 @@ fn read_parts(
     var next = read_phrase(phrase.terms, quote, follows_change)
     if next.amount is :times(number) and is_plain_multiple(next, catalog) {
       next.amount = :bare(number)
+      next.is_multiple = true
     }
 
     if is_signature(next, phrase.terms, sender) { next.intent = :chat }

@@ -101,6 +101,7 @@ fn could_be_quoted(amount: Amount, quoted: Amount) -> Bool {
 pub fn amount_in_context(line: Line, request: Request) -> Amount {
   // "Onions x2" takes no unit, but "make that x2" does.
   if request.amount is :times(_) and request.name is not none { return request.amount }
+  if request.is_multiple and not is_one_measure_of_liquid(line) { return request.amount }
   :bare(number) = request.amount.without_times() else return request.amount
 
   // After "I meant lb", the earlier unit is the one thing that's known to be wrong.
@@ -127,6 +128,13 @@ pub fn amount_in_context(line: Line, request: Request) -> Amount {
     :packed(_, container) => :packed(number, container)
     else => request.amount
   }
+}
+
+// After a gallon of milk, "milk x2" is two of those.
+fn is_one_measure_of_liquid(line: Line) -> Bool {
+  line.latest_amount() is :measured(earlier)
+    and earlier.number == one
+    and earlier.unit.dimension == :volume
 }
 
 // After a dozen eggs, "make that two" is two dozen and "make that six" is six eggs, since those
