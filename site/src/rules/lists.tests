@@ -46,3 +46,8 @@ test "numbers that only look like a list's are amounts" {
   )
   expect outcome(said) == expected
 }
+
+test "each item gets its own number, whichever comes first" {
+  expect outcome("Apples 6 lemons 3 limes 2") == "6 Honeycrisp apples, 3 Lemons, 2 Limes"
+  expect outcome("2 - limes\n3 - lemons") == "2 Limes, 3 Lemons"
+}
