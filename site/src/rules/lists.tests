@@ -1,5 +1,5 @@
 // The ways of laying out a list, and which of its numbers go with which items.
-import ./helpers { asked, one_of, outcome }
+import ./helpers { Few, asked, one_of, outcome }
 
 test "a list's numbering isn't its amounts" {
   said = each("#1 bacon\n#2 coffee\n#3 6 limes", "1. bacon 2. coffee 3. 6 limes")
@@ -50,4 +50,37 @@ test "numbers that only look like a list's are amounts" {
 test "each item gets its own number, whichever comes first" {
   expect outcome("Apples 6 lemons 3 limes 2") == "6 Honeycrisp apples, 3 Lemons, 2 Limes"
   expect outcome("2 - limes\n3 - lemons") == "2 Limes, 3 Lemons"
+}
+
+const names = "apples|lemons|red onions|ground beef|bacon|mangoes|ripe avocados"
+
+test "however a list is laid out, it comes to what it does with commas" (
+  counts: [Few; 4],
+  size: u8,
+  choices: [u8; 4],
+) {
+  (layout, link) = [
+    ("I A", " "), ("I: A", " "), ("I - A", " "), ("I A", "\n"), ("I - A", "\n"), ("A I", " "),
+    ("A - I", "\n"), ("A – I", ", "), ("A: I", "\n"), ("(A) I", "\n"), ("- A - I", "\n"),
+  ][Int(choices[0]) % 11]
+  unit = one_of("| lb", choices[1])
+  opening = one_of("|Hi Dana!\n|I need:\n", choices[2])
+
+  // The counts begin at 2, since from 1 they could be a list's numbering.
+  items = List.filled_by(
+    2 + Int(size) % 3,
+    at => ("{counts[at] + 1}{unit}", one_of(names, choices[3] % 7 + u8(at))),
+  )
+  texts = opening
+    + items.map(((amount, name)) => layout.replace("A", amount).replace("I", name)).join(link)
+  plain = items.map(((amount, name)) => "{amount} {name}").join(", ")
+
+  expect outcome(texts) == outcome(plain)
+}
+
+test "a number that's set off from other words still goes to the item before it" {
+  expect outcome("a few limes | 5 - sounds good").starts_with("5 Limes")
+  expect outcome("limes, 5 - ripe ones") == "5 Limes"
+  expect outcome("limes - 2 - lemons - 3") == "2 Limes, 3 Lemons"
+  expect outcome("milk 2 lb onions 3 lemons") == "1 Whole milk, 1 Yellow onions, 3 Lemons, ?"
 }
