@@ -6,6 +6,7 @@ import ./amounts { AmountWords, read_amount }
 import ./cues { Cue, read_cue, read_negated }
 import ./figures { figure_size }
 import ./keeping { mark_keeps }
+import ./layouts { pair_amounts }
 import ./tokens { Token, tokenize }
 
 // A word `is_known` if it's part of some product's name.
@@ -74,6 +75,7 @@ pub fn read_terms(message: Str, catalog: Catalog) -> List<Term> {
   }
 
   mark_multiples(edit terms)
+  pair_amounts(edit terms, message)
   mark_keeps(edit terms, catalog)
   terms
 }
