@@ -27,7 +27,7 @@ pub fn mark_corrected_additions(edit parts: List<Part>) {
 fn warning_in(part: Part, later: [Part]) -> [Term] {
   is_followed = later.first() is some(next) and next.request.intent == :more and next.phrase.link == :pause
   if part.request.intent != :more or not is_followed { return [] }
-  since(part.phrase.terms, it => it.is_content() or it.is_cue(:more))
+  since(part.phrase.terms, it => it.is_content() or it.is_cue(:more) or it.text == "instead")
 }
 
 // The verb in "increase it by 3" corrects nothing, and nor does "3 more only if they're ripe".

@@ -129,6 +129,7 @@ test "a corrected addition keeps its unit, or is as unclear as it would have bee
 test "correcting words with no comma before them still go with what follows" {
   link = each(" no wait, ", " sorry, ", " I mean, ", " no wait ")
   expect outcome("6 limes | 1 more lime | 2 more limes{link}3 more") == "10 Limes"
+  expect outcome("6 limes | 1 more lime, 2 more instead, make that 3 more") == "9 Limes"
 }
 
 test "a correction adds if the item has changed since its addition" {
