@@ -1,7 +1,30 @@
 // Words that take off more items than one, or than they name.
-import ./helpers { outcome }
+import ./helpers { Manner, one_of, outcome }
 
 test "what's spared at the end of a list of skips isn't swapped" {
   expect outcome("6 apples, 3 lemons, 2 limes | skip the apples, lemons, not the limes")
     == "2 Limes"
+}
+
+test "however skips are listed, just they come off" (manner: Manner, choices: [u8; 4]) {
+  verb = one_of("skip the|cancel the|I don't need the|skip|no", choices[0])
+  (items, left) = [
+    ("apples, lemons", "4 Peaches, 2 Limes"),
+    ("apples, the lemons", "4 Peaches, 2 Limes"),
+    ("apples and lemons", "4 Peaches, 2 Limes"),
+    ("apples, lemons, peaches", "2 Limes"),
+    ("apples, lemons and peaches", "2 Limes"),
+    ("apples, lemons, and the peaches", "2 Limes"),
+  ][Int(choices[1]) % 6]
+  spared = one_of(
+    ", not the limes| not the limes| but not the limes|, but not my limes|. Not the limes|, not limes",
+    choices[2],
+  )
+  said = manner.around("{verb} {items}{spared}")
+  expect outcome("6 apples, 3 lemons, 4 peaches, 2 limes | {said}") == left
+}
+
+test "a swap may still follow a skip" {
+  said = each("lemons instead of the limes", "get lemons, not the limes", "3 lemons not the limes")
+  expect outcome("6 apples, 3 limes | skip the apples, {said}") == "3 Lemons"
 }
