@@ -17,7 +17,8 @@ pub fn split_phrases(terms: [Term]) -> List<Phrase> {
   var phrases = List<Phrase>(), current = Phrase { link: :new_sentence }, is_in_condition = false
   for at, term in terms {
     ahead = up_to_break(terms[at + 1..])
-    if term.is_cue(:pause) and is_one_thought(current.terms, ahead) { continue }
+    ends_skips = ahead.first()?.text == "not" and lists_skips(current, phrases)
+    if term.is_cue(:pause) and not ends_skips and is_one_thought(current.terms, ahead) { continue }
 
     separator = link_made_by(term, current.terms)
     if separator is not none
@@ -88,13 +89,22 @@ fn begins_exception(term: Term, current: Phrase, earlier: [Phrase], ahead: [Term
   if takes_exception(current.terms, ahead) { return not has_condition(current.terms) }
 
   // The same goes for "skip the apples and lemons, not the limes".
-  current.link == :joined
-    and (term.text == "not" or not current.is_led_by(","))
+  lists_skips(current, earlier)
+    and (term.text == "not" or (current.link == :joined and not current.is_led_by(",")))
     and refers_back(ahead)
+}
+
+// Whether this is a later item in a list of those to skip, as the lemons are in "no apples,
+// lemons".
+fn lists_skips(current: Phrase, earlier: [Phrase]) -> Bool {
+  current.link != :new_sentence
     and is_only_name(current.terms)
+    and has_content(current.terms)
+    and current.terms[0].text != "just"
     and earlier.last_where(it => it.link == :new_sentence or not is_only_name(it.terms))
       is some(first)
-    and cancels(first.terms)
+    and (cancels(first.terms)
+      or first.terms is [.., no, item] and no.is_cue(:no) and item.is_word())
 }
 
 // A "not" can't make a swap of "skip the apples", or of "make the apples 10".
