@@ -1,5 +1,5 @@
 // Words that take off more items than one, or than they name.
-import ./helpers { Manner, one_of, outcome }
+import ./helpers { Manner, answering, one_of, outcome, outcome_for }
 
 test "what's spared at the end of a list of skips isn't swapped" {
   expect outcome("6 apples, 3 lemons, 2 limes | skip the apples, lemons, not the limes")
@@ -27,4 +27,10 @@ test "however skips are listed, just they come off" (manner: Manner, choices: [u
 test "a swap may still follow a skip" {
   said = each("lemons instead of the limes", "get lemons, not the limes", "3 lemons not the limes")
   expect outcome("6 apples, 3 limes | skip the apples, {said}") == "3 Lemons"
+}
+
+test "'and the apples' after 'scratch that' takes them off too" {
+  texts = "6 apples, 3 limes | scratch that and the apples"
+  expect outcome(texts) == "3 Limes, ?"
+  expect outcome_for(answering(texts, "Take off the limes")) == ""
 }
