@@ -34,3 +34,30 @@ test "'and the apples' after 'scratch that' takes them off too" {
   expect outcome(texts) == "3 Limes, ?"
   expect outcome_for(answering(texts, "Take off the limes")) == ""
 }
+
+test "an item that's joined to a cancellation is taken as if it had the verb too" (
+  manner: Manner,
+  choices: [u8; 2],
+) {
+  first = one_of("scratch that|cancel that|forget it|skip the limes|no lemons", choices[0])
+  more = one_of(
+    " and the apples|, and my apples| and apples| and the apples too|, the apples as well"
+      + "| and also the apples| plus the apples",
+    choices[1],
+  )
+  order = "6 apples, 4 lemons, 3 limes"
+  expect outcome("{order} | {manner.around(first + more)}")
+    == outcome("{order} | {first}, skip the apples")
+}
+
+test "an item that's only wanted, or fine, isn't taken off with it" {
+  said = each(
+    "scratch that and get the apples",
+    "scratch that and the apples are fine",
+    "scratch that, the apples are fine",
+    "skip the limes and also get the apples",
+  )
+  expect outcome("6 apples, 3 limes | {said}").starts_with("6 Honeycrisp apples")
+  expect outcome("6 apples, 3 limes | scratch that and milk too")
+    == "6 Honeycrisp apples, 1 Whole milk, ?"
+}
