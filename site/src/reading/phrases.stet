@@ -146,6 +146,12 @@ fn begins_phrase(term: Term, so_far: [Term], ahead: [Term]) -> Bool {
     :cue(:more) if so_far.last()?.text == "the" => false
     // "Change the limes to 3 more limes" is one request.
     :cue(:more) if so_far.last()?.kind is some(:amount(_, _)) and has_cue(so_far, :swap) => false
+    // "Scratch that plus the apples" is about two items.
+    :cue(:also)
+      if so_far is [.., verb, last]
+        and verb.is_cue(:cancel)
+        and last.text is "that" | "it"
+        and refers_back(ahead) => true
     :cue(:swap) if ahead.any(it => it.text == "by") => is_in_aside or is_complete(so_far, term)
     :cue(:ask | :also | :more | :change | :redo | :swap | :cancel | :keep | :as_is | :no) =>
       has_content(before_aside(ahead)) and (is_in_aside or is_complete(so_far, term))

@@ -215,6 +215,15 @@ fn intent_after(earlier: Phrase, previous: Request, phrase: Phrase, request: Req
     return if previous.is_correction() { :as_is } else { :keep }
   }
 
+  // The "brown" in "skip the limes if they're hard or brown" isn't a second item.
+  ends_condition =
+    has_condition(earlier.terms) and not phrase.is_set_off() and not request.refers_back
+  if previous.is_cancellation()
+      and not ends_condition
+      and is_skipped_too(previous, phrase, request) {
+    return :cancel_if_listed
+  }
+
   if request.intent != :want { return request.intent }
 
   is_bare_name = request.amount == :unstated and not has_cue(phrase.terms, :ask)
@@ -224,9 +233,6 @@ fn intent_after(earlier: Phrase, previous: Request, phrase: Phrase, request: Req
     if phrase.link == :joined and request.refers_back { return previous.intent }
   }
 
-  // The "brown" in "skip the limes if they're hard or brown" isn't a second item.
-  ends_condition =
-    has_condition(earlier.terms) and not phrase.is_set_off() and not request.refers_back
   if is_same_sentence
       and is_bare_name
       and not ends_condition
@@ -243,6 +249,16 @@ fn intent_after(earlier: Phrase, previous: Request, phrase: Phrase, request: Req
   goes_on_correcting =
     phrase.link == :joined and previous.intent == :change and request.name is not none
   if goes_on_correcting or warns_of_correction(earlier, previous) { :change } else { :want }
+}
+
+// The apples go as well in "scratch that and the apples" and "skip the limes, the apples too".
+fn is_skipped_too(previous: Request, phrase: Phrase, request: Request) -> Bool {
+  is_only_item = phrase.terms.all(
+    it => it.is_word() or it.is_cue(:also) or it.text is "the" | "my" | "those" | "please"
+  )
+  if phrase.link == :new_sentence or request.name is none or not is_only_item { return false }
+  if request.intent == :also { return request.refers_back }
+  phrase.link == :joined and previous.name is none
 }
 
 // The limes stay in "skip the apples, not the limes" and "don't skip the apples or drop the limes".
