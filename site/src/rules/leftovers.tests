@@ -61,3 +61,9 @@ test "an item that's only wanted, or fine, isn't taken off with it" {
   expect outcome("6 apples, 3 limes | scratch that and milk too")
     == "6 Honeycrisp apples, 1 Whole milk, ?"
 }
+
+test "'just the apples' asks about the other items" {
+  texts = "6 apples, 3 limes | just the apples"
+  expect outcome(texts) == "6 Honeycrisp apples, 3 Limes, ?"
+  expect outcome_for(answering(texts, "Take off the limes")) == "6 Honeycrisp apples"
+}
