@@ -67,3 +67,36 @@ test "'just the apples' asks about the other items" {
   expect outcome(texts) == "6 Honeycrisp apples, 3 Limes, ?"
   expect outcome_for(answering(texts, "Take off the limes")) == "6 Honeycrisp apples"
 }
+
+test "words for only some items offer to take off all the others, and no more" (
+  manner: Manner,
+  choices: [u8; 3],
+) {
+  (kept, left) = [
+    ("the apples", "6 Honeycrisp apples"),
+    ("apples", "6 Honeycrisp apples"),
+    ("the 6 apples", "6 Honeycrisp apples"),
+    ("my beef", "2 Ground beef"),
+    ("the apples and the beef", "6 Honeycrisp apples, 2 Ground beef"),
+    ("the beef, apples", "6 Honeycrisp apples, 2 Ground beef"),
+  ][Int(choices[0]) % 6]
+  said = one_of("just _|only _|I just need _|just get _|I only want _|_ only", choices[1])
+  order = "6 apples, 3 limes, 2 lb beef, 4 lemons"
+  link = one_of(". | \\ ", choices[2]).replace("\\", "|")
+  texts = "{order}{link}{manner.around(said.replace("_", kept))} | 2 peaches"
+
+  expect outcome(texts) == "{outcome("{order}, 2 peaches")}, ?"
+  expect outcome_for(answering(texts, "Take them all off")) == "{left}, 2 Peaches"
+}
+
+test "some words only look as if they leave the rest out" {
+  (texts, expected) = each(
+    ("6 apples | just the apples", "6 Honeycrisp apples"),
+    ("6 apples, 3 limes | only 4 apples", "4 Honeycrisp apples, 3 Limes"),
+    ("6 apples, 3 limes | only ripe apples", "6 Honeycrisp apples, 3 Limes"),
+    ("6 apples, 3 limes | the apples only if they're ripe", "6 Honeycrisp apples, 3 Limes"),
+    ("6 apples, 3 limes | just skip the apples", "3 Limes"),
+    ("2 breads, 3 limes | just the sourdough", "2 Sourdough bread, 3 Limes"),
+  )
+  expect outcome(texts) == expected
+}
