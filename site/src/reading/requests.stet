@@ -7,6 +7,7 @@ import ../rules/names { Name }
 import ../rules/request { Intent, Quote, Request }
 import ./additions { mark_corrected_additions }
 import ./conditions { Part, is_afterthought, with_conditions }
+import ./exclusions { mark_exclusions }
 import ./extents { extent_of }
 import ./figures { has_two_decimals }
 import ./old_amounts { add_old_amounts }
@@ -149,6 +150,7 @@ fn read_parts(
 
   join_cancellations(edit parts, message)
   mark_corrected_additions(edit parts)
+  mark_exclusions(edit parts, message)
   add_purposes(edit parts, message)
   add_old_amounts(edit parts, message)
   parts

@@ -1,6 +1,6 @@
 // The second stage, which hears one customer's requests in turn and applies their corrections.
 import ../reading/requests { read_messages }
-import ./corrections { change_for, is_reading_of, must_wait }
+import ./corrections { change_for, has_amount, is_reading_of, must_wait }
 import ./customer { Answer, Customer, Placement }
 import ./landing {
   could_be, is_about_nothing, is_new, is_same_name, may_land_on, must_land_on, ranks_every_line,
@@ -110,10 +110,36 @@ fn Order.hear_all(edit self, requests: [Request], customer: Customer, catalog: C
   claim keeps_all(old self, self)
 
   for at, request in requests {
-    meant = @with_hint_settled(request, customer.answer_to(request.quote), catalog)
+    answer = customer.answer_to(request.quote)
+    meant =
+      @as_exclusion(request, answer, catalog) else @with_hint_settled(request, answer, catalog)
     @hear_in_turn(meant, requests[at + 1..], customer, catalog)
     if @topic is some(topic) { mark_pieces(edit @lines[topic], request, catalog) }
     @notes += request.figures
+  }
+}
+
+// If "just the apples" says nothing new about them, it's about taking the other items off.
+fn Order.as_exclusion(self, request: Request, answer: Answer, catalog: Catalog) -> Request? {
+  claim if result is some(other) { other.quote == request.quote and other.intent == :cancel }
+
+  if request.spared.is_empty() or request.intent == :chat { return none }
+
+  item = item_of(request, answer, catalog)
+  context = Context(@lines, @recent, @topic, catalog)
+  :line(at) = context.target_of(request, item) else return none
+  line = @lines[at]
+  is_news = line.is_canceled
+    or (item is some(named) and renames(line.item, named, request))
+    or (request.amount != :unstated and not has_amount(line, request.amount))
+  if is_news or context.unspared(request).is_empty() { return none }
+
+  Request {
+    quote: request.quote,
+    intent: :cancel,
+    extent: :several,
+    spared: request.spared,
+    full_words: request.full_words,
   }
 }
 

@@ -67,6 +67,8 @@ pub data Request {
   presumes_item: Bool = false,
   // What it's said to be "for", if it changes an amount and names no item otherwise.
   purposes: List<Name> = [],
+  // The only items that it may want to keep, as "just the apples" does.
+  spared: List<Name> = [],
   // The amount that it says it replaces, if it names no item.
   old_amount: Amount? = none,
   // It asks for more in words that correct, as "no wait, 3 more" does.

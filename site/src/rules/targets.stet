@@ -285,7 +285,7 @@ fn Context.target_of_unnamed(self, request: Request) -> Target {
   if request.intent == :mention { return :unsure(@active()) }
   if request.intent == :cancel {
     if @topic is some(at) and not @may_mean_others(request, at) { return :line(at) }
-    return :unsure(@active())
+    return :unsure(@unspared(request))
   }
 
   if request.intent is :want | :also {
@@ -293,6 +293,12 @@ fn Context.target_of_unnamed(self, request: Request) -> Target {
   } else {
     @line_for_amount(request.amount)
   }
+}
+
+// The lines that stand, apart from any that the request asks to keep.
+pub fn Context.unspared(self, request: Request) -> List<Size> {
+  spared = request.spared.flat_map(name => @lines_called(name, request.quote))
+  @active().filter(at => not spared.has(at))
 }
 
 // "Skip those" may be about everything in the message that the last item came in.
