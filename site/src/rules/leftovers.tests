@@ -100,3 +100,9 @@ test "some words only look as if they leave the rest out" {
   )
   expect outcome(texts) == expected
 }
+
+test "'cancel that' after a remark about an item asks about that item" {
+  texts = "6 apples, 3 limes | my husband bought apples. Cancel that"
+  expect outcome(texts).starts_with("6 Honeycrisp apples, 3 Limes, ?")
+  expect outcome_for(answering(texts, "Take off the apples")).starts_with("3 Limes")
+}
