@@ -1,5 +1,6 @@
 // Words that take off more items than one, or than they name.
-import ./helpers { Manner, answering, one_of, outcome, outcome_for }
+import ./helpers { Manner, answering, catalog, one_of, open_for, outcome, outcome_for, saying }
+import ./order { order_of }
 
 test "what's spared at the end of a list of skips isn't swapped" {
   expect outcome("6 apples, 3 lemons, 2 limes | skip the apples, lemons, not the limes")
@@ -105,4 +106,33 @@ test "'cancel that' after a remark about an item asks about that item" {
   texts = "6 apples, 3 limes | my husband bought apples. Cancel that"
   expect outcome(texts).starts_with("6 Honeycrisp apples, 3 Limes, ?")
   expect outcome_for(answering(texts, "Take off the apples")).starts_with("3 Limes")
+}
+
+test "whatever is said of an item, a cancellation after it offers to take that item off" (
+  choices: [u8; 4],
+) {
+  subject = one_of("my husband|I|we|Tom|the neighbor|someone", choices[0])
+  verb =
+    one_of("bought|got|picked up|brought home|grabbed some|has|gave us|already bought", choices[1])
+  (item, label) = [
+    ("apples", "apples"), ("the apples", "apples"), ("beef", "ground beef"), ("mangoes", "mangoes"),
+  ][Int(choices[2]) % 4]
+  retraction =
+    one_of(". Cancel that|, never mind| yesterday, so skip them| \\ scratch that", choices[3])
+  order = "6 apples, 2 lb ground beef, 2 mangoes, 3 limes"
+  texts = "{order} | {subject} {verb} {item}{retraction.replace("\\", "|")}"
+
+  questions = open_for(saying(texts))
+  is_offered = questions.any(
+    it => it.choices.any(choice => choice.label == "Take off the {label}")
+      or it.removable.any(line => line.item.name.label == label)
+  )
+  is_off =
+    order_of(saying(texts), catalog).lines.any(it => it.item.name.label == label and it.is_canceled)
+  expect (is_offered or is_off) and outcome(texts).contains("3 Limes")
+}
+
+test "an unknown item that's no remark on another still comes off" {
+  said = each("mangoes", "2 candy apples", "kiwi fruit")
+  expect outcome("6 apples | {said}, scratch that") == "6 Honeycrisp apples"
 }
