@@ -55,6 +55,18 @@ pub spec fn may_answer_about_another(context: Context, request: Request, item: I
     and any position, other in context.lines { position != at and not other.is_canceled }
 }
 
+// The line is an unknown item with no amount, and has a word of the name of another that stands.
+pub spec fn may_be_remark(context: Context, at: Int) -> Bool {
+  line = context.lines.get(at) else return false
+  line.item.meant is :unknown(_)
+    and line.wants.last()?.amount is none | some(:unstated)
+    and any position, other in context.lines {
+      position != at
+        and not other.is_canceled
+        and any stem in other.item.name.stems { line.item.name.stems.has(stem) }
+    }
+}
+
 pub spec fn is_called(context: Context, name: Name, request: Request, at: Int) -> Bool {
   line = context.lines.get(at) else return false
   could_be(line.item, item_called(context, name, request))
@@ -82,6 +94,7 @@ pub spec fn must_land_on(context: Context, request: Request, item: Item?, at: In
   if not request.purposes.is_empty() or not is_about_all_of(context, request, at) { return false }
   if quotes_another(context, request, at) { return false }
   if may_answer_about_another(context, request, item, at) { return false }
+  if request.is_retraction() and may_be_remark(context, at) { return false }
   match (request.intent, item) {
     (:swap(former), some(_)) => is_only_match(context, item_called(context, former, request), at)
     (:change | :redo | :more | :cancel, some(named)) => is_only_match(context, named, at)

@@ -33,6 +33,8 @@ pub fn Name.is_same(self, other: Name) -> Bool {
 // The last word usually says what a thing is, so red onions and yellow onions end alike.
 pub fn Name.ends_like(self, other: Name) -> Bool { @stems.last() == other.stems.last() }
 
+pub fn Name.mentions(self, other: Name) -> Bool { other.stems.any(it => @stems.has(it)) }
+
 // A word and its plural have the same stem, though that needn't be a word itself.
 pub fn stem(word: Str) -> Text {
   if word.size <= 2 or word.ends_with("ss") { return word }

@@ -56,9 +56,10 @@ pub fn Context.target_of(self, request: Request, item: Item?) -> Target {
 
   quoted =
     @recent.filter(at => request.old_amount is some(amount) and has_amount(@lines[at], amount))
+  remarked = if target is :line(at) and request.is_retraction() { @remarked_on(at) } else { [] }
   is_misquoted = not lines.any(at => quoted.has(at))
   others =
-    @recent.filter(at => (named.has(at) or (is_misquoted and quoted.has(at))) and not lines.has(at))
+    @recent.filter(at => (named.has(at) or remarked.has(at) or (is_misquoted and quoted.has(at))) and not lines.has(at))
   prove every other in named { @recent.has(other) }
 
   prove every name in request.purposes {
@@ -71,6 +72,14 @@ pub fn Context.target_of(self, request: Request, item: Item?) -> Target {
 
   is_partial = target is :line(at) and may_leave_some(@lines[at], request, @catalog)
   if others.is_empty() and not is_partial { target } else { :unsure(lines + others) }
+}
+
+// "My husband bought apples" is read as an item that the store doesn't have, so a "cancel that" after
+// it may be about the apples.
+fn Context.remarked_on(self, remark: Size) -> List<Size> {
+  line = @lines[remark]
+  if line.item.meant is not :unknown(_) or line.latest_amount() != :unstated { return [] }
+  @active().filter(at => at != remark and line.item.name.mentions(@lines[at].item.name))
 }
 
 // "No, 2 please" may be the answer about any of several items, whichever was mentioned last.
