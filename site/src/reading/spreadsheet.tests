@@ -131,3 +131,12 @@ test "a sheet with a bad price is refused, with the reason" {
     reason: "Product 1 (Limes): Write the price in dollars and whole cents, like 2.99. It can't be negative.",
   }
 }
+
+test "a column headed 'Price' or 'priced by' counts" {
+  limes = with_csv(sample_store(), "name,aisle,size,Price\nLimes,Produce,1 ct,0.50")
+  expect tag_named(limes, "Limes") == Tag { price: 0.50 }
+
+  carrots =
+    with_csv(sample_store(), "name,aisle,size,price,priced by\nCarrots,Produce,1 lb,2.50,pound")
+  expect tag_named(carrots, "Carrots") == Tag { price: 2.50, per: :pound }
+}
