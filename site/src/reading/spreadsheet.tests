@@ -140,3 +140,15 @@ test "a column headed 'Price' or 'priced by' counts" {
     with_csv(sample_store(), "name,aisle,size,price,priced by\nCarrots,Produce,1 lb,2.50,pound")
   expect tag_named(carrots, "Carrots") == Tag { price: 2.50, per: :pound }
 }
+
+test "however its headings are spelled, a sheet brings in every detail" (spellings: [u8; 10]) {
+  (header, some(rows)) = to_csv(sample_store()).cut('\n') else panic("it has rows")
+  var headings = List<Text>()
+  for at, name in csv.rows(header.trim(), ',')[0] {
+    spaced = name.replace("_", " ")
+    title = spaced[..1].upper_ascii() + spaced[1..]
+    headings.push([name, spaced, title, name.upper_ascii(), " {title} "][Int(spellings[at]) % 5])
+  }
+
+  expect with_csv(Store(), "{headings.join(",")}\r\n{rows}") == sample_store()
+}
