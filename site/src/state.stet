@@ -135,9 +135,11 @@ pub fn remove_product(id: Int) { change(it => it.trip.store.remove(id)) }
 
 pub fn remove_all_products() { change(it => it.trip.store.clear()) }
 
-pub fn import_products(csv: Str) {
-  store = spreadsheet.with_csv(@trip.store, csv)
+// Returns the headings of any columns that were ignored.
+pub fn import_products(csv: Str) -> List<Text> {
+  (store, ignored) = (spreadsheet.with_csv(@trip.store, csv), spreadsheet.ignored_columns(csv))
   change(it => it.trip.store = store)
+  ignored
 }
 
 pub fn move_aisle(aisle: Text, before: Text?) {

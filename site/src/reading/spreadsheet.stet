@@ -58,17 +58,34 @@ fn filled_in(take row: ProductRow, former: ProductRow, columns: [Text]) -> Produ
   row
 }
 
+// The headings of the columns that an import makes no use of.
+pub fn ignored_columns(text: Str) -> List<Text> {
+  known = csv.column_names<ProductRow>()
+  read_sheet(text).0
+    .filter(it => not known.has(it))
+    .map(it => if it.is_blank() { "(no heading)" } else { it })
+}
+
+// "Priced By" is the column priced_by, unless the sheet has that one too.
+fn column_under(heading: Str, headings: [Text]) -> Text {
+  name = unicode.trim(heading).lower_ascii().replace(" ", "_")
+  if csv.column_names<ProductRow>().has(name) and not headings.has(name) { name } else { heading }
+}
+
 // Returns the names of the columns, and the rows.
 fn read_sheet(text: Str) -> (List<Text>, List<ProductRow>) {
   optional: [Str] = [
     "container", "counted_by", "piece_size", "nicknames", "price", "priced_by", "taxed",
   ]
   options = csv.RecordOptions { allow_missing: optional, unescape_formulas: true }
-  separator = csv.guess_separator(text)
-  (columns, rows) = (
-    csv.named_reader(text, separator).names,
-    csv.decode<ProductRow>(text, separator, options),
-  ) catch error {
+  var rows = List<ProductRow>()
+  columns = {
+    var reader = csv.named_reader(text, csv.guess_separator(text))
+    headings = copy reader.names
+    reader.rename_columns(heading => column_under(heading, headings))
+    while reader.next() { rows.push(reader.decode<ProductRow>(options)) }
+    copy reader.names
+  } catch error {
     fail BadSheet { reason: "That isn't a table of products ({error})." }
   }
 

@@ -152,3 +152,15 @@ test "however its headings are spelled, a sheet brings in every detail" (spellin
 
   expect with_csv(Store(), "{headings.join(",")}\r\n{rows}") == sample_store()
 }
+
+test "each column that's ignored is named" {
+  (extra, ignored) = each(
+    ("Price,Taxed", ""),
+    ("Price,SKU", "SKU"),
+    ("prise,cost", "prise/cost"),
+    ("price,Price", "Price"),
+    ("SKU,sku", "SKU/sku"),
+    ("price,", "(no heading)"),
+  )
+  expect ignored_columns("Name,Aisle,Size,{extra}\nLimes,Produce,1 ct,,").join("/") == ignored
+}

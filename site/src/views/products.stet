@@ -46,12 +46,16 @@ action import_file(file: File) {
     return
   }
 
-  state.import_products(text) catch sheet {
+  ignored = state.import_products(text) catch sheet {
     toasts.show("Nothing was imported. {sheet.reason}", kind: :error, duration: 0s)
     return
   }
 
-  toasts.show("The products were imported.", kind: :success)
+  if ignored.is_empty() { return toasts.show("The products were imported.", kind: :success) }
+
+  names = ignored.map(it => "“{it}”").join(", ")
+  columns = if ignored.size == 1 { "The column {names} was" } else { "The columns {names} were" }
+  toasts.show("The products were imported. {columns} ignored.", kind: :warning, duration: 0s)
 }
 
 fn export_file() {
