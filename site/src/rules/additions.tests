@@ -132,6 +132,27 @@ test "correcting words with no comma before them still go with what follows" {
   expect outcome("6 limes | 1 more lime, 2 more instead, make that 3 more") == "9 Limes"
 }
 
+test "an addition may be corrected by taking it back, or by quoting it" {
+  said = each(
+    "scratch that, 3 more",
+    "never mind, make it another 3 limes",
+    "3 more limes instead of 2 more limes",
+    "I meant 3 not 2",
+    "change the 2 to 3",
+  )
+  expect outcome("4 lemons, 6 limes | 2 more limes | {said}") == "4 Lemons, 9 Limes"
+}
+
+test "words that take back or quote something else don't correct an addition" {
+  (said, expected) = each(
+    ("I meant 10 not 8", "4 Lemons, 10 Limes"),
+    ("I meant 10 not 6", "4 Lemons, 10 Limes"),
+    ("1 bacon, scratch that, 3 more limes", "4 Lemons, 11 Limes, 1 Bacon, ?"),
+    ("scratch that, 3 more lemons", "7 Lemons, 8 Limes, ?"),
+  )
+  expect outcome("4 lemons, 6 limes | 2 more limes | {said}") == expected
+}
+
 test "a correction adds if the item has changed since its addition" {
   (between, expected) = each(
     ("make it 10", "13 Limes"),
