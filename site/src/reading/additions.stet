@@ -1,4 +1,5 @@
 // Tells "no wait, 3 more", which corrects an addition, from "and 3 more", which makes another.
+import ../rules/request { Request }
 import ./conditions { Part }
 import ./phrases { before_aside, warns_of_correction }
 import ./terms { Term, after_fillers, has_cue, since }
@@ -19,6 +20,25 @@ pub fn mark_corrected_additions(edit parts: List<Part>) {
     own = phrase.terms[..phrase.terms.size - warning_in(parts[at], parts[at + 1..]).size]
     if follows_correction or has_correcting_words(own) or closes_correction(parts[at + 1..]) {
       parts[at].request.corrects_addition = true
+    }
+  }
+}
+
+// Between two additions to one item, "scratch that" only says that the second corrects the first.
+pub fn join_retracted_additions(edit requests: List<Request>) {
+  for at in 0..requests.size {
+    retraction = copy requests[at]
+    if not retraction.is_retraction() or retraction.is_conditional { continue }
+
+    first = copy (requests[..at].last_where(it => it.intent != :chat) else continue)
+    next = at + 1 + (requests[at + 1..].find_where(it => it.intent != :chat) else continue)
+    second = copy requests[next]
+    if [first, second].all(it => it.intent == :more and not it.is_conditional)
+        and second.quote.message == retraction.quote.message
+        and (second.name is none or second.name?.stems == first.name?.stems) {
+      requests[at].intent = :chat
+      requests[next].corrects_addition = true
+      requests[next].full_words = "{retraction.words()} … {second.words()}"
     }
   }
 }

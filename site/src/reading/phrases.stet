@@ -145,7 +145,9 @@ fn begins_phrase(term: Term, so_far: [Term], ahead: [Term]) -> Bool {
     :cue(:fallback) => true
     :cue(:more) if so_far.last()?.text == "the" => false
     // "Change the limes to 3 more limes" is one request.
-    :cue(:more) if so_far.last()?.kind is some(:amount(_, _)) and has_cue(so_far, :swap) => false
+    :cue(:more)
+      if so_far.last()?.kind is some(:amount(_, _))
+        and so_far.any(it => it.kind is :cue(:swap | :instead_of)) => false
     // "Scratch that plus the apples" is about two items.
     :cue(:also)
       if so_far is [.., verb, last]

@@ -5,7 +5,7 @@ import ../rules/matching { Catalog, is_only_preference }
 import ../rules/measure { one }
 import ../rules/names { Name }
 import ../rules/request { Intent, Quote, Request }
-import ./additions { mark_corrected_additions }
+import ./additions { join_retracted_additions, mark_corrected_additions }
 import ./conditions { Part, is_afterthought, with_conditions }
 import ./exclusions { mark_exclusions }
 import ./extents { extent_of }
@@ -42,6 +42,7 @@ pub fn read_messages(messages: [Message], sender: Str, catalog: Catalog) -> List
     at += if has_afterthought { 2 } else { 1 }
   }
 
+  join_retracted_additions(edit requests)
   requests
 }
 

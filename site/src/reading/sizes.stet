@@ -15,7 +15,7 @@ pub fn as_hint(request: Request, all: [Term], message: Str) -> Request? {
   name = without_size_words(request.name, all)
   (intent, item) = match request.intent {
     :change | :redo => (request.intent, name)
-    :swap(former) if name is none => (Intent.change, without_size_words(former, all))
+    :swap(former) if name is none => (Intent.change, without_size_words(copy former, all))
     // "Just half of that" needs no word of correction.
     :want | :mention if hint == :share and points_back(terms) => (Intent.change, name)
     :want if name is none => (Intent.want, name)

@@ -85,6 +85,13 @@ pub fn has_amount(line: Line, quoted: Amount) -> Bool {
     or (line.wants.size > 1 and line.wants.sum(it => it.amount.number() else 0) == quoted.number())
 }
 
+// After 6 limes and "2 more", "I meant 3 not 2" can only be about the addition.
+pub fn quotes_only_addition(line: Line, quoted: Amount) -> Bool {
+  line.ends_in_addition
+    and line.wants.size > 1
+    and line.wants.find_where(it => could_be_quoted(it.amount, quoted)) == line.wants.size - 1
+}
+
 fn could_be_quoted(amount: Amount, quoted: Amount) -> Bool {
   match (amount, quoted) {
     (:measured(asked), :measured(said)) =>

@@ -1,6 +1,6 @@
 // The second stage, which hears one customer's requests in turn and applies their corrections.
 import ../reading/requests { read_messages }
-import ./corrections { change_for, has_amount, is_reading_of, must_wait }
+import ./corrections { change_for, has_amount, is_reading_of, must_wait, quotes_only_addition }
 import ./customer { Answer, Customer, Placement }
 import ./landing {
   could_be, is_about_nothing, is_new, is_same_name, may_land_on, must_land_on, ranks_every_line,
@@ -111,8 +111,9 @@ fn Order.hear_all(edit self, requests: [Request], customer: Customer, catalog: C
 
   for at, request in requests {
     answer = customer.answer_to(request.quote)
-    meant =
-      @as_exclusion(request, answer, catalog) else @with_hint_settled(request, answer, catalog)
+    meant = @as_exclusion(request, answer, catalog)
+      else @as_corrected_addition(request, catalog)
+      else @with_hint_settled(request, answer, catalog)
     @hear_in_turn(meant, requests[at + 1..], customer, catalog)
     if @topic is some(topic) { mark_pieces(edit @lines[topic], request, catalog) }
     @notes += request.figures
@@ -141,6 +142,17 @@ fn Order.as_exclusion(self, request: Request, answer: Answer, catalog: Catalog) 
     spared: request.spared,
     full_words: request.full_words,
   }
+}
+
+fn Order.as_corrected_addition(self, request: Request, catalog: Catalog) -> Request? {
+  claim if result is some(other) { other.quote == request.quote and other.intent == :more }
+
+  quoted = try request.old_amount
+  if not request.is_correction() or request.hint is not none { return none }
+
+  :line(at) = @target_of(request, none, catalog) else return none
+  if not quotes_only_addition(@lines[at], quoted) { return none }
+  Request { ..request, intent: :more, corrects_addition: true }
 }
 
 // A hint leaves its line's amount as it is, until the shopper's count takes its place. With no
