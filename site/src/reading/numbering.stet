@@ -75,7 +75,7 @@ fn marker_at(tokens: [Token], at: Size, message: Str) -> Marker? {
   after = message[token.end..]
   is_hash = token.text.starts_with("#")
   (style, size): (Style, Size) = if is_hash {
-    (:hash, if after.starts_with(":") { 1 } else { sign_after(after)?.1 else 0 })
+    (:hash, sign_after(after)?.1 else 0)
   } else {
     try sign_after(after)
   }
@@ -109,10 +109,10 @@ fn marker_at(tokens: [Token], at: Size, message: Str) -> Marker? {
   }
 }
 
-// Reads the period, bracket or dash that may follow a list's number, and says how many bytes it is.
+// Reads the period, colon, bracket or dash that may follow a list's number, and says how many bytes it is.
 fn sign_after(text: Str) -> (Style, Size)? {
   if text.starts_with(".)") { return (:bracket, 2) }
-  if text.starts_with(".") { return (:period, 1) }
+  if text.starts_with(".") or text.starts_with(":") { return (:period, 1) }
   if text.starts_with(")") or text.starts_with("]") { return (:bracket, 1) }
 
   dash = try ["-", "–", "—", " -", " –", " —"].first_where(it => text.starts_with(it))

@@ -19,7 +19,7 @@ const entries =
 
 test "a numbered list comes to what it does with no numbers" (size: u8, choices: [u8; 4]) {
   items = List.filled_by(2 + Int(size) % 10, at => one_of(entries, choices[0] % 11 + u8(at)))
-  style = one_of("#N |#N. |#N: |# N |N. |N) |(N) |[N] |N] |N - |N – |N- |N.) ", choices[1])
+  style = one_of("#N |#N. |#N: |# N |N. |N) |(N) |[N] |N] |N - |N – |N- |N.) |N: ", choices[1])
   opening = one_of("|Hi!\n|Hi Dana |This week: |I need ", choices[2])
   link = one_of("\n| |, |\n\n", choices[3])
   numbered = List.filled_by(items.size, at => style.replace("N", "{at + 1}") + items[at])
