@@ -143,6 +143,11 @@ test "an addition may be corrected by taking it back, or by quoting it" {
   expect outcome("4 lemons, 6 limes | 2 more limes | {said}") == "4 Lemons, 9 Limes"
 }
 
+test "a quoted addition is corrected once its item has been chosen" {
+  customer = answering("6 limes | 2 more limes | 4 lemons | I meant 3 not 2", "The limes")
+  expect outcome_for(customer) == "9 Limes, 4 Lemons"
+}
+
 test "words that take back or quote something else don't correct an addition" {
   (said, expected) = each(
     ("I meant 10 not 8", "4 Lemons, 10 Limes"),

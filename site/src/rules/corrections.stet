@@ -6,9 +6,11 @@ import ./measure { Measure, Number, one }
 import ./request { Request }
 
 // A bare number may take on a unit, or be left unclear and asked about, but is never another
-// number.
-pub spec fn is_reading_of(amount: Amount, said: Amount) -> Bool {
-  (:bare(number) | :times(number)) = said else return amount == said
+// number. What's only a hint is always unclear.
+pub spec fn is_reading_of(amount: Amount, said: Request) -> Bool {
+  if said.hint is not none and said.amount.is_definite() { return amount == :vague }
+
+  (:bare(number) | :times(number)) = said.amount else return amount == said.amount
   match amount {
     :bare(kept) | :times(kept) | :packed(kept, _) => kept == number
     :measured(kept) => kept.number == number
@@ -21,7 +23,7 @@ pub fn change_for(line: Line, request: Request) -> Change {
   claim if request.is_correction()
       and request.amount != :unstated
       and not must_wait(line, request) {
-    result is :set(amount) and is_reading_of(amount, request.amount)
+    result is :set(amount) and is_reading_of(amount, request)
   }
 
   // Nobody gets two amounts added together unless they asked for more.
@@ -106,6 +108,9 @@ fn could_be_quoted(amount: Amount, quoted: Amount) -> Bool {
 
 // After "two pounds", "make that three" means three pounds.
 pub fn amount_in_context(line: Line, request: Request) -> Amount {
+  // The pound in "I meant lb" only shows which item is meant.
+  if request.hint is not none and request.amount.is_definite() { return :vague }
+
   // "Onions x2" takes no unit, but "make that x2" does.
   if request.amount is :times(_) and request.name is not none { return request.amount }
   if request.is_multiple and not is_one_measure_of_liquid(line) { return request.amount }

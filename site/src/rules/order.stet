@@ -112,7 +112,7 @@ fn Order.hear_all(edit self, requests: [Request], customer: Customer, catalog: C
   for at, request in requests {
     answer = customer.answer_to(request.quote)
     meant = @as_exclusion(request, answer, catalog)
-      else @as_corrected_addition(request, catalog)
+      else @as_corrected_addition(request, answer, catalog)
       else @with_hint_settled(request, answer, catalog)
     @hear_in_turn(meant, requests[at + 1..], customer, catalog)
     if @topic is some(topic) { mark_pieces(edit @lines[topic], request, catalog) }
@@ -144,13 +144,19 @@ fn Order.as_exclusion(self, request: Request, answer: Answer, catalog: Catalog) 
   }
 }
 
-fn Order.as_corrected_addition(self, request: Request, catalog: Catalog) -> Request? {
+// "I meant 3 not 2" needs no "more" to correct an addition, if only that was 2.
+fn Order.as_corrected_addition(
+  self,
+  request: Request,
+  answer: Answer,
+  catalog: Catalog,
+) -> Request? {
   claim if result is some(other) { other.quote == request.quote and other.intent == :more }
 
   quoted = try request.old_amount
   if not request.is_correction() or request.hint is not none { return none }
 
-  :line(at) = @target_of(request, none, catalog) else return none
+  at = try @line_for(request, answer, catalog)
   if not quotes_only_addition(@lines[at], quoted) { return none }
   Request { ..request, intent: :more, corrects_addition: true }
 }
@@ -164,27 +170,24 @@ fn Order.with_hint_settled(self, request: Request, answer: Answer, catalog: Cata
   plain = Request { ..request, hint: none }
   if request.intent == :chat { return plain }
 
-  item = item_of(request, answer, catalog)
-  chosen = if answer.placement?.line() is some(first) { @line_begun_by(first) } else { none }
-  at = chosen
-    else if @target_of(plain, item, catalog) is :line(found) { found } else { return plain }
-  line = @lines[at]
+  line = @lines[@line_for(request, answer, catalog) else return plain]
   is_about_amount = match hint {
     :each => line.latest_amount() is :packed(_, _) or line.is_in_packages
     :size | :share => request.is_correction() or line.latest_amount().is_definite()
   }
 
-  if not is_about_amount or (item is some(named) and renames(line.item, named, request)) {
-    return plain
-  }
+  is_other_item =
+    item_of(request, answer, catalog) is some(named) and renames(line.item, named, request)
+  if not is_about_amount or is_other_item { return plain }
+  Request { ..request, intent: :change, is_conditional: answer.packages is none }
+}
 
-  is_answered = answer.packages is not none or chosen is not none
-  Request {
-    ..request,
-    intent: :change,
-    amount: if is_answered { :vague } else { request.amount },
-    is_conditional: answer.packages is none,
-  }
+// The line that the shopper has chosen for some words, or else the one that they land on.
+fn Order.line_for(self, request: Request, answer: Answer, catalog: Catalog) -> Size? {
+  if answer.placement?.line() is some(first) and @line_begun_by(first) is some(at) { return at }
+
+  target = @target_of(request, item_of(request, answer, catalog), catalog)
+  if target is :line(at) { at } else { none }
 }
 
 // The next request in the same message, apart from chat.
@@ -650,7 +653,7 @@ spec fn standing_beside(addition: Request, line: Line) -> [Want] {
 }
 
 spec fn is_from(want: Want, said: Request) -> Bool {
-  want.quote == said.quote and is_reading_of(want.amount, said.amount)
+  want.quote == said.quote and is_reading_of(want.amount, said)
 }
 
 // Each line that stood still does, at its amounts. "Peaches, 3 if they look good" gives a new item
@@ -809,14 +812,8 @@ fn Order.target_of(self, request: Request, item: Item?, catalog: Catalog) -> Tar
   if request.intent == :note { return :nothing }
 
   target = Context(@lines, @recent, @topic, catalog).target_of(request, item)
-  if not request.is_conditional { return target }
-
-  // An item that's off has no amount to stand while a hint waits for its count.
-  if request.hint is not none and target is :line(at) and @lines[at].is_canceled {
-    return :unsure([at])
-  }
-
   named = item else return target
+  if not request.is_conditional { return target }
 
   // A swap waits for an answer even if what it would replace isn't on the list.
   is_swap = request.intent is :swap(former) and not former.is_same(named.name)

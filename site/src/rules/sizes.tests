@@ -65,11 +65,21 @@ test "such a correction may name its item" {
 }
 
 test "if it isn't clear which item such a correction is about, choosing one gives it no count" {
-  texts = each("2 lb beef, 3 limes | I meant kg", "3 limes, 2 lb beef, scratch that, I meant kg")
-  customer = answering(texts, "The beef")
-  expect not outcome_for(customer).contains("3 Ground beef")
-    and outcome_for(customer).ends_with("?")
-  expect outcome_for(entering(customer, 5)).contains("5 Ground beef")
+  customer = answering("2 lb beef, 3 limes | I meant kg", "The beef")
+  expect outcome_for(customer) == "2 Ground beef, 3 Limes, ?"
+  expect outcome_for(entering(customer, 5)) == "5 Ground beef, 3 Limes"
+}
+
+test "an item that such a correction brings back waits for its count" {
+  texts = "3 limes, 2 lb beef, scratch that, I meant kg"
+  expect outcome(texts) == "3 Limes, ?"
+  expect outcome_for(entering(saying(texts), 5)) == "3 Limes, 5 Ground beef"
+}
+
+test "a count goes to the item that was asked about, among several" {
+  texts =
+    "6 limes, 3 kg beef, a gallon of milk | {each("I meant lb not kg", "make them 1 lb packs")}"
+  expect outcome_for(entering(saying(texts), 3)) == "6 Limes, 3 Ground beef, 2 Whole milk"
 }
 
 test "a size is asked about after packages, even with few words to show that it's one" {
