@@ -10,12 +10,13 @@ pub fn mark_corrected_additions(edit parts: List<Part>) {
     if request.intent != :more or has_cue(phrase.terms, :also) { continue }
 
     // "Sorry, and 3 more" only adds, but "actually 3 more limes and 2 more lemons" corrects both.
-    follows_correction = parts[..at].last() is some(before) and if phrase.link == :joined {
-      before.request.corrects_addition and request.name is not none
-    } else {
-      (warns_of_correction(before.phrase, before.request) and not phrase.is_led_by("and"))
-        or has_correcting_words(warning_in(before, parts[at..]))
-    }
+    follows_correction = parts[..at].last() is some(before)
+      and if phrase.link == :joined {
+        before.request.corrects_addition and request.name is not none
+      } else {
+        (warns_of_correction(before.phrase, before.request) and not phrase.is_led_by("and"))
+          or has_correcting_words(warning_in(before, parts[at..]))
+      }
 
     own = phrase.terms[..phrase.terms.size - warning_in(parts[at], parts[at + 1..]).size]
     if follows_correction or has_correcting_words(own) or closes_correction(parts[at + 1..]) {
@@ -45,7 +46,8 @@ pub fn join_retracted_additions(edit requests: List<Request>) {
 
 // The last words of "2 more limes no wait" are about any addition that comes next.
 fn warning_in(part: Part, later: [Part]) -> [Term] {
-  is_followed = later.first() is some(next) and next.request.intent == :more and next.phrase.link == :pause
+  is_followed =
+    later.first() is some(next) and next.request.intent == :more and next.phrase.link == :pause
   if part.request.intent != :more or not is_followed { return [] }
   since(part.phrase.terms, it => it.is_content() or it.is_cue(:more) or it.text == "instead")
 }
@@ -57,8 +59,8 @@ fn has_correcting_words(all: [Term]) -> Bool {
     rest = all[at + 1..]
     is_correcting = match term.kind {
       :cue(:change | :redo | :no) => term.text != "only" or rest.first()?.text != "if"
-      :cue(:swap) => rest.any(it => it.text is "to" | "for" | "with")
-        and not rest.any(it => it.text == "by")
+      :cue(:swap) =>
+        rest.any(it => it.text is "to" | "for" | "with") and not rest.any(it => it.text == "by")
       :cue(:instead_of) => after_fillers(rest).first()?.is_firm_amount() else false
       else => false
     }

@@ -20,9 +20,11 @@ pub fn mark_exclusions(edit parts: List<Part>, message: Str) {
     list = copy parts[from..=from + size]
     (first, last) = (list[0], list[size])
     is_hedged = rest.get(size) is some(next) and next.phrase.terms[0].is_condition()
-    if (opens_with_only(first.phrase.terms) or ends_with_only(last.phrase.terms)) and not is_hedged {
+    if (opens_with_only(first.phrase.terms) or ends_with_only(last.phrase.terms))
+        and not is_hedged {
       parts[from].request.spared = list.filter_map(it => it.request.name)
-      parts[from].request.full_words = first.request.quote.through(last.request.quote, message).words
+      parts[from].request.full_words =
+        first.request.quote.through(last.request.quote, message).words
     }
 
     from += list.size

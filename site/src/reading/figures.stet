@@ -54,9 +54,7 @@ fn price_size(words: [Text], signs: [Str], follows_the: Bool) -> Size? {
   if size == 1 and not is_package and has_unit(rest) { none } else { size + noun_size(rest) }
 }
 
-pub fn has_two_decimals(word: Str) -> Bool {
-  word.bytes is [.., '.' | ',', '0'..='9', '0'..='9']
-}
+pub fn has_two_decimals(word: Str) -> Bool { word.bytes is [.., '.' | ',', '0'..='9', '0'..='9'] }
 
 // Whether a unit comes next, as it does after the first number of "1.25 to 1.5 lb" too.
 fn has_unit(words: [Text]) -> Bool {

@@ -9,7 +9,13 @@ pub fn pair_amounts(edit terms: List<Term>, message: Str) {
   while at < terms.size {
     ends = if may_open_list(terms, at) { trailing_amounts(terms, at, message) } else { [] }
     for end in ends.reversed() {
-      pause = Term { kind: :cue(:pause), text: ",", start: terms[end - 1].end, end: terms[end - 1].end }
+      pause = Term {
+        kind: :cue(:pause),
+        text: ",",
+        start: terms[end - 1].end,
+        end: terms[end - 1].end,
+      }
+
       terms.insert(end, pause)
     }
 
@@ -78,7 +84,10 @@ fn trailing_amounts(terms: [Term], from: Size, message: Str) -> List<Size> {
     if at > from { ends.push(at) }
     at += name_size(terms[at..])
     if is_link(terms, at, message) { at += 1 }
-    if not (terms.get(at)?.is_firm_amount() else false) or terms.get(at + 1)?.text == "of" { return [] }
+    if not (terms.get(at)?.is_firm_amount() else false) or terms.get(at + 1)?.text == "of" {
+      return []
+    }
+
     at += 1
   }
 

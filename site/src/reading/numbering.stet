@@ -38,7 +38,9 @@ pub fn without_numbering(take tokens: List<Token>, message: Str) -> List<Token> 
 // 3. But no list begins with "5. Thanks!".
 fn is_numbering_by_itself(marker: Marker, runs: [Marker], message: Str) -> Bool {
   if not marker.opens_line { return false }
-  if marker.style == :hash or runs.any(it => it.style == marker.style) { return not marker.is_range }
+  if marker.style == :hash or runs.any(it => it.style == marker.style) {
+    return not marker.is_range
+  }
 
   signs = message[marker.start..marker.end].trim_prefix("{marker.number}")
   signs is "." | ")"
@@ -105,11 +107,13 @@ fn marker_at(tokens: [Token], at: Size, message: Str) -> Marker? {
     follows_word: previous?.text is not (none | some("," | ".")),
     is_dangling: next is "" | "." | "thanks" | "thank" | "thx" | "ty" | "cheers"
       or (next is "," | "and" | "please" and not opens_line),
-    is_range: style == :dash and if is_tight { goes_up or next.has('/') } else { goes_up and not opens_line },
+    is_range: style == :dash
+      and if is_tight { goes_up or next.has('/') } else { goes_up and not opens_line },
   }
 }
 
-// Reads the period, colon, bracket or dash that may follow a list's number, and says how many bytes it is.
+// Reads the period, colon, bracket or dash that may follow a list's number, and says how many bytes
+// it is.
 fn sign_after(text: Str) -> (Style, Size)? {
   if text.starts_with(".)") { return (:bracket, 2) }
   if text.starts_with(".") or text.starts_with(":") { return (:period, 1) }

@@ -32,7 +32,9 @@ fn new_words(all: [Term]) -> [Term] {
   terms = outright[..outright.find_where(it => it.is_cue(:instead_of)) else outright.size]
   link = terms.find_last_where(it => it.text is "to" | "with")
     else terms.find_where(it => it.text == "for")
-  before_aside(if link is some(at) and has_cue(terms[..at], :swap) { terms[at + 1..] } else { terms })
+  before_aside(
+    if link is some(at) and has_cue(terms[..at], :swap) { terms[at + 1..] } else { terms }
+  )
 }
 
 fn points_back(terms: [Term]) -> Bool {
@@ -72,7 +74,8 @@ fn is_size(before: [Term], term: Term, after: [Term], message: Str) -> Bool {
   if noun_size(words) > 0 { return true }
   if words[0] is "a" | "an" | "another" { return false }
 
-  is_described = before.last()?.text == "the" or after.first()?.text is some("one" | "ones" | "size")
+  is_described =
+    before.last()?.text == "the" or after.first()?.text is some("one" | "ones" | "size")
   match term.kind {
     // "The 12 packs" and "12-packs" have twelve in each, but "12 packs" are twelve of them.
     :amount(:packed(number, :pack), _) => is_described
@@ -102,8 +105,9 @@ fn is_size_word(term: Term) -> Bool {
 
 fn without_size_words(name: Name?, terms: [Term]) -> Name? {
   named = try name
-  words =
-    named.label.words().list().filter(word => not terms.any(it => it.text == word and is_size_word(it)))
+  words = named.label.words()
+    .list()
+    .filter(word => not terms.any(it => it.text == word and is_size_word(it)))
   if words.is_empty() { return none }
   Name { ..Name(words.join(" ")), is_canned: named.is_canned }
 }

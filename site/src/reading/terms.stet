@@ -14,7 +14,14 @@ pub type Kind = word(is_known: Bool) | amount(Amount, Container?) | cue(Cue)
 
 // One or more tokens that mean one thing. The "from 6" in "from 6 to 10" `recalls` an amount. A
 // ratio or a price `is_figure`, and is a filler.
-pub data Term { kind: Kind, text: Text, start: Size, end: Size, recalls: Amount? = none, is_figure: Bool = false }
+pub data Term {
+  kind: Kind,
+  text: Text,
+  start: Size,
+  end: Size,
+  recalls: Amount? = none,
+  is_figure: Bool = false,
+}
 
 const longest_name = 6
 
@@ -70,7 +77,15 @@ pub fn read_terms(message: Str, catalog: Catalog) -> List<Term> {
       else (Kind.word(catalog.knows_word(stem(words[at]))), 1)
     text = words[at..at + size].join(" ")
     (start, end) = (found[at].start, found[at + size - 1].end)
-    terms.push(Term { kind, text, start, end, recalls: old_amount?.amount, is_figure: figures.has(at) })
+    terms.push(Term {
+      kind,
+      text,
+      start,
+      end,
+      recalls: old_amount?.amount,
+      is_figure: figures.has(at),
+    })
+
     at += size
   }
 
