@@ -6,9 +6,9 @@ import ./measure { Measure, Number, one }
 import ./request { Request }
 
 // A bare number may take on a unit, or be left unclear and asked about, but is never another
-// number. What's only a hint is always unclear.
+// number. What's only a hint may be unclear too.
 pub spec fn is_reading_of(amount: Amount, said: Request) -> Bool {
-  if said.hint is not none and said.amount.is_definite() { return amount == :vague }
+  if said.hint is not none and amount == :vague { return true }
 
   (:bare(number) | :times(number)) = said.amount else return amount == said.amount
   match amount {
@@ -25,6 +25,9 @@ pub fn change_for(line: Line, request: Request) -> Change {
       and not must_wait(line, request) {
     result is :set(amount) and is_reading_of(amount, request)
   }
+
+  // A unit, a size or a share never becomes the amount.
+  claim if request.hint is not none and result is :set(amount) { amount == :vague }
 
   // Nobody gets two amounts added together unless they asked for more.
   claim if result is :add(_) | :amend(_) { request.intent == :more }

@@ -7,7 +7,7 @@ import ./line { Item, Line }
 import ./matching { Match }
 import ./names { Name }
 import ./product { Product }
-import ./request { Request }
+import ./request { Quote, Request }
 import ./rounding { need }
 import ./targets { Context }
 
@@ -27,7 +27,7 @@ pub spec fn may_land_on(context: Context, request: Request, item: Item?, at: Int
     and is_about_all_of(context, request, at)
     and not quotes_another(context, request, at)
     and (not may_answer_about_another(context, request, item, at)
-      or any name in request.purposes { is_called(context, name, request, at) })
+      or any name in request.purposes { is_called(context, name, request.quote, at) })
     and every name in request.purposes {
       is_not_for_another(context, item_called(context, name, request), at)
     }
@@ -47,7 +47,12 @@ pub spec fn quotes_another(context: Context, request: Request, at: Int) -> Bool 
 
 // The words follow an opening "no" and name no item, and another item stands. To keep a line that's
 // on the list changes nothing.
-pub spec fn may_answer_about_another(context: Context, request: Request, item: Item?, at: Int) -> Bool {
+pub spec fn may_answer_about_another(
+  context: Context,
+  request: Request,
+  item: Item?,
+  at: Int,
+) -> Bool {
   line = context.lines.get(at) else return false
   request.follows_no
     and item is none
@@ -67,9 +72,10 @@ pub spec fn may_be_remark(context: Context, at: Int) -> Bool {
     }
 }
 
-pub spec fn is_called(context: Context, name: Name, request: Request, at: Int) -> Bool {
+pub spec fn is_called(context: Context, name: Name, quote: Quote, at: Int) -> Bool {
   line = context.lines.get(at) else return false
-  could_be(line.item, item_called(context, name, request))
+  meant = context.catalog.find(name)
+  could_be(line.item, Item { name, meant, found: meant, quote })
     or line.item.name.stems.last() == name.stems.last()
 }
 

@@ -1,6 +1,7 @@
 // One item in a customer's order, and the ways in which later words can change it.
 import ./amount { Amount }
 import ./matching { Catalog, Match }
+import ./measure { one }
 import ./names { Name }
 import ./product { Product }
 import ./request { Hint, Quote }
@@ -30,6 +31,19 @@ pub data Want { amount: Amount, quote: Quote, counts_pieces: Bool = false }
 // How much of the product this is, or none if that would be a guess. Nobody who asks for 18 eggs
 // has asked for 18 packs of bacon.
 pub fn Want.need_of(self, product: Product) -> i128? {
+  claim result is none or result == need(product, @amount)
+  claim if not @counts_pieces { result == need(product, @amount) }
+
+  // Several pieces never become that many packages.
+  claim if @counts_pieces and product.counting == :packages {
+    match @amount {
+      :bare(number) | :times(number) => number <= one or result is none
+      :measured(asked) if asked.unit.dimension == :count and product.is_sold_singly() =>
+        asked.size() <= one or result is none
+      else => true
+    }
+  }
+
   if @counts_pieces and counting_of(product, @amount) == :packages { return none }
   need(product, @amount)
 }
@@ -45,8 +59,8 @@ pub fn Mention.words(self) -> Text { @full_words else @quote.words }
 // An item that's only asked for again may be meant either way.
 pub type Effect = sets | adds | either | needs_count(Hint)
 
-// An amount that has an "if" or lacks a count, and waits for the shopper. `line` began the line that
-// it was said of.
+// An amount that has an "if" or lacks a count, and waits for the shopper. `line` began the line
+// that it was said of.
 pub data Proposal { said: Mention, line: Quote, effect: Effect }
 
 // `wants` are the amounts that stand now, which add up. `history` is never shortened.

@@ -165,6 +165,7 @@ fn Order.as_corrected_addition(
 // amount to correct, as in "oh wait, dozen eggs", the words are an amount after all.
 fn Order.with_hint_settled(self, request: Request, answer: Answer, catalog: Catalog) -> Request {
   claim result.quote == request.quote and (result.intent == :chat) == (request.intent == :chat)
+  claim result.hint is none or result.is_conditional or answer.packages is not none
 
   hint = request.hint else return request
   plain = Request { ..request, hint: none }
@@ -639,6 +640,7 @@ spec fn has_taken_effect(said: Request, before: Line, after: Line) -> Bool {
     :more if not before.is_canceled => after.wants.last() is some(want)
       and is_from(want, said)
       and after.wants == standing_beside(said, before) + [want]
+      and after.ends_in_addition
     else => after.wants is [want] and is_from(want, said)
   }
 }
@@ -670,6 +672,14 @@ spec fn keeps_amounts(before: [Line], after: [Line], said: Request) -> Bool {
   }
 }
 
+spec fn has_several(lines: [Line]) -> Bool {
+  any first, earlier in lines {
+    any second, later in lines {
+      first != second and not earlier.is_canceled and not later.is_canceled
+    }
+  }
+}
+
 spec fn waits_on(line: Line, said: Request) -> Bool {
   not line.is_canceled and line.proposals.last()?.said.quote == said.quote
 }
@@ -685,6 +695,18 @@ fn Order.interpret(edit self, request: Request, item: Item?, catalog: Catalog) {
   // The words change no line but one that they may be about.
   claim every at, line in old @lines {
     @lines[at] == line or may_land_on(before, request, item, at)
+  }
+
+  // After an opening "no", words that name no item leave an order of several as it was.
+  claim if request.follows_no
+      and item is none
+      and request.purposes.is_empty()
+      and has_several(old @lines) {
+    every at, line in old @lines {
+      @lines[at].item == line.item
+        and @lines[at].wants == line.wants
+        and @lines[at].is_canceled == line.is_canceled
+    }
   }
 
   // If they're plain, they take effect there and nothing is put in doubt.
@@ -730,6 +752,16 @@ fn Order.interpret(edit self, request: Request, item: Item?, catalog: Catalog) {
         @repeats.last()?.quote == request.quote
       }
     }
+  }
+
+  // A cancellation that names no item changes just the topic, or nothing.
+  claim if request.intent == :cancel and item is none {
+    @lines.size == old @lines.size
+      and if @topic is some(at) {
+        old @topic == at
+          and request.extent != :several
+          and (old self).target_of(request, none, catalog) == :line(at)
+      }
   }
 
   // Only an outright cancellation takes an item off.

@@ -1,7 +1,7 @@
 // Remembers which amounts are counts of pieces, since a swap or a substitute mustn't make packages
 // of them.
 import ./amount { Amount }
-import ./line { Line }
+import ./line { Line, Want }
 import ./matching { Catalog, Match }
 import ./request { Request }
 import ./rounding { counting_of }
@@ -10,6 +10,11 @@ import ./rounding { counting_of }
 // that it stands in for.
 pub fn mark_pieces(edit line: Line, request: Request, catalog: Catalog) {
   claim line == Line { ..old line, wants: line.wants }
+
+  // No amount changes, and one that has counted pieces always does.
+  claim line.wants.size == old line.wants.size and every at, want in old line.wants {
+    line.wants[at] == want or line.wants[at] == Want { ..want, counts_pieces: true }
+  }
 
   is_swap = request.name is not none and request.intent is :swap(_) | :redo
   name = request.name else copy line.item.name

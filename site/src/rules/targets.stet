@@ -54,12 +54,15 @@ pub fn Context.target_of(self, request: Request, item: Item?) -> Target {
     return :unsure([at] + @active().filter(it => it != at))
   }
 
+  if target is :line(at) and request.is_retraction() and not @remarked_on(at).is_empty() {
+    return :unsure([at] + @remarked_on(at))
+  }
+
   quoted =
     @recent.filter(at => request.old_amount is some(amount) and has_amount(@lines[at], amount))
-  remarked = if target is :line(at) and request.is_retraction() { @remarked_on(at) } else { [] }
   is_misquoted = not lines.any(at => quoted.has(at))
   others =
-    @recent.filter(at => (named.has(at) or remarked.has(at) or (is_misquoted and quoted.has(at))) and not lines.has(at))
+    @recent.filter(at => (named.has(at) or (is_misquoted and quoted.has(at))) and not lines.has(at))
   prove every other in named { @recent.has(other) }
 
   prove every name in request.purposes {
@@ -74,9 +77,11 @@ pub fn Context.target_of(self, request: Request, item: Item?) -> Target {
   if others.is_empty() and not is_partial { target } else { :unsure(lines + others) }
 }
 
-// "My husband bought apples" is read as an item that the store doesn't have, so a "cancel that" after
-// it may be about the apples.
+// "My husband bought apples" is read as an item that the store doesn't have, so a "cancel that"
+// after it may be about the apples.
 fn Context.remarked_on(self, remark: Size) -> List<Size> {
+  claim result.is_empty() or landing.may_be_remark(self, remark)
+
   line = @lines[remark]
   if line.item.meant is not :unknown(_) or line.latest_amount() != :unstated { return [] }
   @active().filter(at => at != remark and line.item.name.mentions(@lines[at].item.name))
@@ -84,6 +89,9 @@ fn Context.remarked_on(self, remark: Size) -> List<Size> {
 
 // "No, 2 please" may be the answer about any of several items, whichever was mentioned last.
 fn Context.may_answer(self, request: Request, at: Size) -> Bool {
+  proved require at < @lines.size
+  claim result == landing.may_answer_about_another(self, request, none, at)
+
   is_already_so =
     request.intent is :keep | :as_is and not @lines[at].is_canceled and not @lines[at].is_left_off
   request.follows_no and not is_already_so and @active().any(it => it != at)
@@ -106,7 +114,10 @@ pub fn Context.lines_meant(self, request: Request, item: Item?, target: Target) 
 
 // "The onions" may be the red ones, but "the onion soup" isn't any of them.
 fn Context.lines_called(self, name: Name, quote: Quote) -> List<Size> {
-  claim every at in result { at < @lines.size }
+  claim every at in result {
+    at < @lines.size and landing.is_called(self, name, quote, at)
+  }
+
   claim every at in 0..@lines.size {
     if result.all(it => it == at) {
       landing.is_not_for_another(self, Item(name, quote, @catalog), at)

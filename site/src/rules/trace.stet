@@ -58,8 +58,8 @@ pub fn pieces_of(message: Message, bag: Bag) -> List<Piece> {
 // The amounts that corrections have replaced, oldest first.
 pub fn replaced_amounts(entry: Entry) -> List<Amount> {
   entry.history().filter_map(mention => match mention.change {
-    :set(amount) | :add(amount) | :amend(amount) if not entry.wants().any(it => it.quote == mention.quote) =>
-      some(amount)
+    :set(amount) | :add(amount) | :amend(amount)
+      if not entry.wants().any(it => it.quote == mention.quote) => some(amount)
     else => none
   })
 }

@@ -51,7 +51,9 @@ action import_file(file: File) {
     return
   }
 
-  if ignored.is_empty() { return toasts.show("The products were imported.", kind: :success) }
+  if ignored.is_empty() {
+    return toasts.show("The products were imported.", kind: :success)
+  }
 
   names = ignored.map(it => "“{it}”").join(", ")
   columns = if ignored.size == 1 { "The column {names} was" } else { "The columns {names} were" }
