@@ -191,7 +191,7 @@ test "whatever is answered, edited or deleted, an item is only off if the shoppe
 
 fn pick_from<T: Copy>(options: [T], at: u8) -> T? { options.get(Int(at) % max(options.size, 1)) }
 
-const jumble_words = "2 half a lb dozen cans of x , . and or no not actually make that instead swap for more the skip if unless don't off change drop from to by they have you take onions red milk bread saffron some few é 🥑 1/0 -"
+const jumble_words = "2 half a lb dozen cans of x , . and or no not actually make that instead swap for more the skip if unless don't off change drop from to by they have you take onions red milk bread saffron some few é 🥑 1/0 - 1. 2) #1 80/20 8.99 % $ : ( just only ones bags them"
 
 test "no jumble of words makes a stage panic, or is shown with any of it missing" (
   choices: List<u8>,

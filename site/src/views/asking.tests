@@ -199,3 +199,14 @@ test "a 'never mind' shows beside the item that stayed, and its answer is for on
   go_to(tab, "Walk")
   expect tab.texts(css(".share")).join(", ") == shares
 }
+
+test "a reply that opens with 'no' goes to the item that's chosen" {
+  tab = after_message("some milk, 6 limes", "Messages")
+  add_message(tab, "no, 2 please")
+  expect packages(tab) == ["1 × ½ gal jug", "6 loose"]
+  go_to(tab, "Questions")
+  expect tab.is_visible("When you said “no, 2 please”, was that about the milk or the limes?")
+  tab.click("The milk")
+  expect tab.is_visible("Nothing to ask")
+  expect packages(tab) == ["2 × ½ gal jug", "6 loose"]
+}

@@ -507,3 +507,55 @@ test "a trip that was saved before there were coupons opens with none, and still
   expect tab.value(coupon_field) == "" and coupon_lines(tab).is_empty()
   expect tab.texts(css(".standing")) == ["$6.05 paid."] and tab.is_checked("Paid by Cy")
 }
+
+test "pieces that would become packages aren't billed until there's a count" {
+  set_time_limit(120s)
+  tab = after_message("18 eggs, 6 bagels", "Messages")
+  add_message(tab, "bacon instead of eggs")
+  go_to(tab, "Walk")
+  tab.click("Plain bagels: sold out")
+  go_to(tab, "Questions")
+  tab.click("Another product")
+  tab.type("Find a product", "sourdough")
+  tab.press("enter")
+  expect tab.texts(css(".question")) == [
+    "You asked for 18, but that was of something else. How many 12 oz packs of bacon should I get?",
+    "You asked for 6, but that was of something else. How many loaves of sourdough bread should I get?",
+  ]
+  go_to(tab, "Bills")
+  expect totals(tab) == ["$0.00 so far"]
+
+  go_to(tab, "Questions")
+  enter(tab, "How many of Bacon", "2")
+  enter(tab, "How many of Sourdough bread", "1")
+  go_to(tab, "Bills")
+  expect tab.texts(css(".cost")) == ["$11.98", "$4.99"] and totals(tab) == ["$16.97"]
+}
+
+test "a corrected unit leaves the bill open, and a corrected addition is billed once" {
+  set_time_limit(120s)
+  tab = after_message("3 kg 80/20 beef", "Bills")
+  write(tab, "sorry, I meant lb not kg")
+  expect totals(tab) == ["$38.43 so far"]
+
+  go_to(tab, "Questions")
+  expect tab.is_visible("The earlier amount for now")
+  enter(tab, "How many of Ground beef", "2")
+  write(tab, "1 more lb")
+  write(tab, "sorry, I meant 2 more lb")
+  tab.reload()
+  expect totals(tab) == ["$21.96"]
+
+  go_to(tab, "Walk")
+  expect tab.texts(css("q.note")) == ["80/20"]
+}
+
+test "a sheet's prices reach the bill under any capitals, and an ignored column is named" {
+  tab = after_message("6 limes", "Store")
+  sheet = "Name,Aisle,Size,Price,SKU\nLimes,Produce,1 ct,0.50,4048"
+  tab.add_file("mine.csv", "text/csv", sheet.bytes)
+  tab.type(css("input[type=file]"), "mine.csv")
+  go_to(tab, "Bills")
+  expect tab.is_visible("The products were imported. The column “SKU” was ignored.")
+  expect totals(tab) == ["$3.00"]
+}
