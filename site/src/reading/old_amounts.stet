@@ -1,5 +1,5 @@
-// Finds the amount that a correction says it replaces, if it names no item. In "I meant 10 not 6",
-// that may be all that shows which item is meant.
+// Finds the amount that a correction says it replaces. In "I meant 10 not 6", that may be all that
+// shows which item is meant.
 import ../rules/amount { Amount }
 import ./conditions { Part }
 import ./phrases { before_aside, before_condition }
@@ -10,6 +10,9 @@ pub fn add_old_amounts(edit parts: List<Part>, message: Str) {
     request = parts[at].request
     if request.name is none and (request.changes_amount() or request.intent == :cancel) {
       parts[at].request.old_amount = old_amount_in(before_condition(parts[at].phrase.terms))
+    } else if request.intent is :change | :redo and request.gives_amount() {
+      parts[at].request.named_old_amount = old_amount_in(before_condition(parts[at].phrase.terms))
+      continue
     } else if request.intent != :more {
       continue
     }

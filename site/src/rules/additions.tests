@@ -139,6 +139,8 @@ test "an addition may be corrected by taking it back, or by quoting it" {
     "3 more limes instead of 2 more limes",
     "I meant 3 not 2",
     "change the 2 to 3",
+    "I meant 3 limes, not 2",
+    "change the limes from 2 to 3",
   )
   expect outcome("4 lemons, 6 limes | 2 more limes | {said}") == "4 Lemons, 9 Limes"
 }
@@ -151,6 +153,7 @@ test "a quoted addition is corrected once its item has been chosen" {
 test "words that take back or quote something else don't correct an addition" {
   (said, expected) = each(
     ("I meant 10 not 8", "4 Lemons, 10 Limes"),
+    ("actually just the 2 limes", "4 Lemons, 8 Limes, ?"),
     ("I meant 10 not 6", "4 Lemons, 10 Limes"),
     ("1 bacon, scratch that, 3 more limes", "4 Lemons, 11 Limes, 1 Bacon, ?"),
     ("scratch that, 3 more lemons", "7 Lemons, 8 Limes, ?"),

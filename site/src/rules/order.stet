@@ -126,12 +126,11 @@ fn Order.as_exclusion(self, request: Request, answer: Answer, catalog: Catalog) 
 
   if request.spared.is_empty() or request.intent == :chat { return none }
 
-  item = item_of(request, answer, catalog)
   context = Context(@lines, @recent, @topic, catalog)
-  :line(at) = context.target_of(request, item) else return none
+  :line(at) = context.target_of(request, item_of(request, answer, catalog)) else return none
   line = @lines[at]
   is_news = line.is_canceled
-    or (item is some(named) and renames(line.item, named, request))
+    or is_of_other_item(line, request, answer, catalog)
     or (request.amount != :unstated and not has_amount(line, request.amount))
   if is_news or context.unspared(request).is_empty() { return none }
 
@@ -153,11 +152,16 @@ fn Order.as_corrected_addition(
 ) -> Request? {
   claim if result is some(other) { other.quote == request.quote and other.intent == :more }
 
-  quoted = try request.old_amount
-  if not request.is_correction() or request.hint is not none { return none }
+  quoted = try (request.old_amount else request.named_old_amount)
+  if not request.is_correction() or request.hint is not none or request.amount == quoted {
+    return none
+  }
 
-  at = try @line_for(request, answer, catalog)
-  if not quotes_only_addition(@lines[at], quoted) { return none }
+  line = @lines[try @line_for(request, answer, catalog)]
+  if is_of_other_item(line, request, answer, catalog) or not quotes_only_addition(line, quoted) {
+    return none
+  }
+
   Request { ..request, intent: :more, corrects_addition: true }
 }
 
@@ -177,10 +181,12 @@ fn Order.with_hint_settled(self, request: Request, answer: Answer, catalog: Cata
     :size | :share => request.is_correction() or line.latest_amount().is_definite()
   }
 
-  is_other_item =
-    item_of(request, answer, catalog) is some(named) and renames(line.item, named, request)
-  if not is_about_amount or is_other_item { return plain }
+  if not is_about_amount or is_of_other_item(line, request, answer, catalog) { return plain }
   Request { ..request, intent: :change, is_conditional: answer.packages is none }
+}
+
+fn is_of_other_item(line: Line, request: Request, answer: Answer, catalog: Catalog) -> Bool {
+  item_of(request, answer, catalog) is some(named) and renames(line.item, named, request)
 }
 
 // The line that the shopper has chosen for some words, or else the one that they land on.

@@ -71,6 +71,8 @@ pub data Request {
   spared: List<Name> = [],
   // The amount that it says it replaces, if it names no item.
   old_amount: Amount? = none,
+  // The same, if it does name one.
+  named_old_amount: Amount? = none,
   // It asks for more in words that correct, as "no wait, 3 more" does.
   corrects_addition: Bool = false,
   // It may be a correction that doesn't say how many, which is heard as conditional.
