@@ -91,7 +91,7 @@ test "after a substitute, a count is of the item that its words name" {
   expect outcome_for(customer) == expected
 }
 
-test "an item that the store doesn't have may be pieces, unless it's a kind that comes in packages" {
+test "an unknown item may be pieces, unless it's of a kind that comes in packages" {
   (order, product, expected) = each(
     ("6 muffins", "Sourdough bread", "?"),
     ("6 bread rolls", "Sourdough bread", "?"),

@@ -206,6 +206,9 @@ fn how_many_of(product: Product) -> Text {
 }
 
 fn how_much(entry: Entry, product: Product, want: Want) -> Question {
+  claim result.quote == want.quote and result.subject == :amount(product)
+  claim result.choices.size > 0
+
   (name, how_many) = (names_of([product]), how_many_of(product))
   text = if need(product, want.amount) is not none {
     "You asked for {want.amount.label()}, but that was of something else. {how_many} should I get?"
