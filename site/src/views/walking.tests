@@ -136,3 +136,14 @@ test "a note is on the walk once, with its customer's name, whatever becomes of 
   tab.click("Copy")
   expect tab.copied() is some(text) and text.count("ot too ripe") == 1 and text.contains("Cy")
 }
+
+test "what an addition rules out shows beside its item, and the bill has both amounts" {
+  tab = after_message("2 bags of coffee", "Messages")
+  add_message(tab, "one more bag of coffee, not decaf")
+  go_to(tab, "Walk")
+  expect tab.texts(css(".total")) == ["3 × 12 oz bag"] and tab.count(css(".pending")) == 0
+  expect tab.texts(css(".stop q")) == ["2 bags of coffee", "one more bag of coffee, not decaf"]
+
+  go_to(tab, "Bills")
+  expect tab.texts(css(".bill .total dd")) == ["$26.97"] and tab.count(css(".reasons")) == 0
+}
