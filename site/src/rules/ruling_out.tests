@@ -1,5 +1,10 @@
 // An addition that says what isn't wanted, as "one more bag of coffee, not decaf" does.
-import ./helpers { answering, asked, outcome, outcome_for }
+import ./bag { bag_of }
+import ./customer { Customer }
+import ./helpers {
+  Few, answering, asked, catalog, choosing, one_of, open_for, outcome, outcome_for, saying,
+}
+import ./notes { notes_of }
 
 test "ruling out a kind doesn't lose what was ordered before" {
   (texts, expected) = each(
@@ -38,4 +43,71 @@ test "a 'not' still makes a swap, quotes an old amount, or goes with a correctio
     ("2 bags of coffee, not decaf", "2 Ground coffee"),
   )
   expect outcome(texts) == expected
+}
+
+// In each of these, N is a number, ITEM is the item, and _ is where something may be ruled out.
+const additions =
+  "N more ITEM_|another N ITEM_|N more_|and N extra ITEM please_|add N ITEM_|add N_|also N ITEM_"
+    + "|N ITEM too_|Also, N ITEM_|add a bacon and N ITEM_|more ITEM_|increase the ITEM by N_"
+    + "|sorry, N more ITEM_|N more ITEM_, thanks!|N more ITEM_ for the party|N more ITEM, fresh_"
+    + "|N more ITEM_, if they're cheap|add N ITEM if they're cheap_|N more ITEM_, and bacon"
+    + "|N more ITEM_ 2 bacon|scratch that, N more ITEM_|N more ITEM_ no wait, 3 more"
+
+const ways_to_rule_out =
+  ", not KIND| not KIND| (not KIND)| - not KIND| but not KIND| and not KIND|, just not KIND"
+    + "| instead of KIND|, rather than KIND|, not KIND and not stale|. Not KIND"
+
+// The customers below order none of these, though some have a word of what they do order.
+const kinds =
+  "organic|the mushy ones|lemons|the lemons|3 lemons|decaf ITEM|the big ITEM|ripe|green or brown"
+    + "|frozen|the red ones|oat milk|the ones that are on sale|a cheap one|the 18 oz kind"
+
+// The bag, and each question with its answers. A question may quote the words that are `left_out`.
+fn heard(customer: Customer, left_out: Str) -> List<Text> {
+  [outcome_for(customer)]
+    + open_for(customer)
+      .map(it => "{it.text} {it.choices.map(choice => choice.label).join(", ")}")
+      .map(it => it.replace(left_out.trim_suffix(")"), "").replace(")", ""))
+}
+
+test "ruling out what was never ordered changes neither the bag nor the questions" (
+  counts: [Few; 2],
+  choices: [u8; 7],
+) {
+  item = one_of("limes|bananas|avocados|bagels|mangoes", choices[0])
+  earlier = one_of(
+    "N ITEM|N ITEM, 1 more|2 red onions, a bag of frozen peas, a gallon of milk, N ITEM"
+      + "|N ITEM, 1 bacon|N ITEM, skip the ITEM|hello",
+    choices[1],
+  ).replace("N", "{counts[0]}")
+  addition = one_of(additions, choices[2]).replace("N", "{counts[1]}")
+  later = one_of("| \\ actually 3 more| \\ make it 5| \\ scratch that, 2 more", choices[3])
+  texts = "{earlier} | {addition}{later.replace("\\", "|")}".replace("ITEM", item)
+  words = one_of(ways_to_rule_out, choices[4])
+    .replace("KIND", one_of(kinds, choices[5]))
+    .replace("ITEM", item)
+
+  var plain = saying(texts.replace("_", "")), fuller = saying(texts.replace("_", words))
+  for _ in 0..2 {
+    expect heard(fuller, words) == heard(plain, words)
+
+    labels = open_for(plain).flat_map(it => it.choices).map(it => it.label)
+    if labels.is_empty() { break }
+
+    at = Int(choices[6]) % labels.size
+    fuller = choosing(fuller, open_for(fuller).flat_map(it => it.choices)[at].label)
+    plain = choosing(plain, labels[at])
+  }
+}
+
+test "what an addition rules out is beside its item" (choices: [u8; 3]) {
+  addition = one_of("2 more limes|2 more|add 2 limes|2 more limes, fresh", choices[0])
+  kind = one_of(kinds, choices[1]).replace("ITEM", "limes")
+  words = one_of(ways_to_rule_out, choices[2]).replace("KIND", kind)
+  bag = bag_of(saying("6 limes | {addition}{words}"), catalog, [])
+  [pick] = bag.picks() else panic("only limes were ordered")
+  notes = notes_of([bag]).filter(it => it.product is not none)
+  expect (pick.history.map(it => it.words()) + notes.map(it => it.quote.words)).any(
+    it => it.contains(kind)
+  )
 }
