@@ -1,6 +1,6 @@
 // The first stage, which turns a message into a list of requests.
 import ../rules/amount { Amount }
-import ../rules/customer { Message }
+import ../rules/customer { Answer, Message }
 import ../rules/matching { Catalog, is_only_preference }
 import ../rules/measure { one }
 import ../rules/names { Name }
@@ -14,15 +14,22 @@ import ./old_amounts { add_old_amounts }
 import ./phrases { Phrase, before_aside, changes_named_item, split_phrases, warns_of_correction }
 import ./purposes { add_purposes }
 import ./replies { mark_reply }
+import ./ruling_out { Earlier, without_ruled_out }
 import ./sizes { as_hint }
 import ./terms { Term, after_fillers, has_condition, has_content, has_cue, read_terms, refers_back }
 import ./whole_orders { cancels_several, join_cancellations }
 
 // `sender` is the customer's name, so that a signature isn't taken for an item.
-pub fn read_messages(messages: [Message], sender: Str, catalog: Catalog) -> List<Request> {
+pub fn read_messages(
+  messages: [Message],
+  sender: Str,
+  catalog: Catalog,
+  answers: [Answer] = [],
+) -> List<Request> {
   var parts = List<List<Part>>(), is_retracted = false
   for message in messages {
-    own = read_parts(message.id, message.text, is_retracted, sender, catalog)
+    earlier = Earlier { messages: parts, answers }
+    own = read_parts(message.id, message.text, is_retracted, earlier, sender, catalog)
     is_retracted = ends_in_retraction(own) else is_retracted
     parts.push(own)
   }
@@ -32,7 +39,8 @@ pub fn read_messages(messages: [Message], sender: Str, catalog: Catalog) -> List
     has_afterthought = at + 1 < messages.size and is_afterthought(parts[at + 1])
     var own = if has_afterthought {
       follows_retraction = parts[at].any(it => it.request.may_be_reply)
-      read_together(message, messages[at + 1], follows_retraction, sender, catalog)
+      earlier = Earlier { messages: parts[..at], answers }
+      read_together(message, messages[at + 1], follows_retraction, earlier, sender, catalog)
     } else {
       with_conditions(parts[at], message.text, catalog)
     }
@@ -52,11 +60,12 @@ fn read_together(
   first: Message,
   second: Message,
   follows_retraction: Bool,
+  earlier: Earlier,
   sender: Str,
   catalog: Catalog,
 ) -> List<Request> {
   (text, offset) = ("{first.text}\n{second.text}", first.text.size + 1)
-  parts = read_parts(first.id, text, follows_retraction, sender, catalog)
+  parts = read_parts(first.id, text, follows_retraction, earlier, sender, catalog)
   var requests = with_conditions(parts, text, catalog)
   for edit request in requests {
     request.full_words = request.full_words?.replace("\n", " … ")
@@ -77,11 +86,13 @@ fn read_parts(
   id: Int,
   message: Str,
   follows_retraction: Bool,
+  earlier: Earlier,
   sender: Str,
   catalog: Catalog,
 ) -> List<Part> {
+  terms = without_ruled_out(read_terms(message, catalog), id, message, earlier, catalog)
   var parts = List<Part>()
-  for phrase in split_phrases(read_terms(message, catalog)) {
+  for phrase in split_phrases(terms) {
     (start, end) = (phrase.terms[0].start, phrase.terms[phrase.terms.size - 1].end)
     quote = Quote { message: id, start, words: message[start..end] }
     follows_change =
@@ -289,7 +300,7 @@ fn is_exception(phrase: Phrase) -> Bool {
 
 // A phrase that `follows_change` may carry it on with no verb of its own, as "and the limes by 1"
 // does.
-fn read_phrase(all: [Term], quote: Quote, follows_change: Bool) -> Request {
+pub fn read_phrase(all: [Term], quote: Quote, follows_change: Bool) -> Request {
   if has_cue(all, :fallback) { return Request { quote, intent: :note } }
 
   // Nothing in a condition changes what's to be taken off, or corrected.
@@ -550,7 +561,7 @@ fn subtracts(terms: [Term]) -> Bool {
   terms.find_where(it => it.is_firm_amount()) is some(at) and not refers_back(terms[..at])
 }
 
-fn read_name(terms: [Term]) -> Name? {
+pub fn read_name(terms: [Term]) -> Name? {
   name = Name(terms.filter(it => it.is_word()).map(it => it.text).join(" "))
   if is_only_preference(name) { return none }
   Name { ..name, is_canned: terms.any(it => it.kind is :amount(_, some(:can))) }

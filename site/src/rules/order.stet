@@ -85,10 +85,17 @@ pub fn order_of(customer: Customer, catalog: Catalog) -> Order {
   claim has_each_item_once(result.lines)
 
   // Only chat is dropped.
-  claim has_heard_all(result, read_messages(customer.messages, customer.name, catalog))
+  claim has_heard_all(
+    result,
+    read_messages(customer.messages, customer.name, catalog, answers: customer.answers),
+  )
 
   var order = Order {}
-  order.hear_all(read_messages(customer.messages, customer.name, catalog), customer, catalog)
+  order.hear_all(
+    read_messages(customer.messages, customer.name, catalog, answers: customer.answers),
+    customer,
+    catalog,
+  )
   order.cancel_left_off()
   order
 }

@@ -3,6 +3,7 @@ import ./bag { bag_of }
 import ./customer { Customer }
 import ./helpers {
   Few, answering, asked, catalog, choosing, one_of, open_for, outcome, outcome_for, saying,
+  substituting,
 }
 import ./notes { notes_of }
 
@@ -56,11 +57,13 @@ const additions =
 const ways_to_rule_out =
   ", not KIND| not KIND| (not KIND)| - not KIND| but not KIND| and not KIND|, just not KIND"
     + "| instead of KIND|, rather than KIND|, not KIND and not stale|. Not KIND"
+    + "|, not KIND nor stale| that are not KIND"
 
 // The customers below order none of these, though some have a word of what they do order.
 const kinds =
   "organic|the mushy ones|lemons|the lemons|3 lemons|decaf ITEM|the big ITEM|ripe|green or brown"
     + "|frozen|the red ones|oat milk|the ones that are on sale|a cheap one|the 18 oz kind"
+    + "|extra strong|2 percent|the one on sale|ones that are too green"
 
 // The bag, and each question with its answers. A question may quote the words that are `left_out`.
 fn heard(customer: Customer, left_out: Str) -> List<Text> {
@@ -83,9 +86,13 @@ test "ruling out what was never ordered changes neither the bag nor the question
   addition = one_of(additions, choices[2]).replace("N", "{counts[1]}")
   later = one_of("| \\ actually 3 more| \\ make it 5| \\ scratch that, 2 more", choices[3])
   texts = "{earlier} | {addition}{later.replace("\\", "|")}".replace("ITEM", item)
-  words = one_of(ways_to_rule_out, choices[4])
-    .replace("KIND", one_of(kinds, choices[5]))
-    .replace("ITEM", item)
+  kind = one_of(kinds, choices[5])
+  words = one_of(ways_to_rule_out, choices[4]).replace("KIND", kind).replace("ITEM", item)
+
+  // These are the ones that were ordered, and show that the addition isn't of bacon.
+  if kind == "the big ITEM" and earlier.ends_with("bacon") and not addition.contains("ITEM") {
+    return
+  }
 
   var plain = saying(texts.replace("_", "")), fuller = saying(texts.replace("_", words))
   for _ in 0..2 {
@@ -110,4 +117,47 @@ test "what an addition rules out is beside its item" (choices: [u8; 3]) {
   expect (pick.history.map(it => it.words()) + notes.map(it => it.quote.words)).any(
     it => it.contains(kind)
   )
+}
+
+test "what's ruled out may come first, or before the item's name" {
+  addition =
+    each("instead of lemons, 2 more", "not organic: 2 more limes", "2 more (not big) limes")
+  expect outcome("6 limes | {addition}") == "8 Limes"
+  expect outcome("6 bananas, 3 limes | 2 more (not green) bananas") == "8 Bananas, 3 Limes"
+}
+
+test "another kind of the same thing hasn't been ordered" {
+  (texts, expected) = each(
+    ("a gallon of milk | another gallon, not 2% milk", "4 Whole milk"),
+    ("1 milk, 1 oat milk | another oat milk, not the almond milk", "1 Whole milk, 2 Oat milk"),
+    ("2 lb onions | 2 more lb, not the red onions", "2 Yellow onions"),
+    ("2 jars of peanut butter | one more jar, not butter", "3 Peanut butter"),
+    ("2 cans of tomatoes | 1 more can, not fresh tomatoes", "3 Diced tomatoes"),
+    ("2 loaves of bread | 1 more loaf of bread, not sourdough", "?"),
+  )
+  expect outcome(texts) == expected
+}
+
+test "an item that's on the list is still swapped or asked about, by any of its names" {
+  (texts, expected) = each(
+    ("6 limes, 3 lemons, 2 more limes, not lemons", "8 Limes"),
+    ("6 limes, 3 lemons | add 2 limes instead of the lemons, not organic", "8 Limes"),
+    ("6 limes, 3 lemons | 2 more limes. Not the lemons", "8 Limes"),
+    ("6 limes, 2 lb beef | 2 more limes instead of hamburger meat", "8 Limes"),
+    ("6 limes, 1 bacon | 2 more, not the big limes", "8 Limes, 1 Bacon"),
+    ("6 limes, 2 mangoes | 2 more limes instead of the mangoes", "8 Limes"),
+    ("2 lb beef, 2 lb chicken thighs | 1 more lb of beef instead of the chicken", "3 Ground beef"),
+    ("2 red onions, 2 lb onions | 2 more lb of onions instead of the red ones", "2 Yellow onions"),
+    ("6 limes, 3 lemons | 2 more limes instead of the lemmons", "6 Limes, 3 Lemons, ?"),
+    ("6 limes, 3 lemons | 2 more limes instead of oranges or lemons", "6 Limes, 3 Lemons, ?"),
+    ("6 limes, 2 red onions | 2 more limes instead of the onions", "6 Limes, 2 Red onions, ?"),
+  )
+  expect outcome(texts) == expected
+}
+
+test "a substitute is on the list too" {
+  customer = saying("6 limes, 2 lb beef | hello")
+  var later = substituting(customer, "Ground beef", "Bacon")
+  later.reword(1, "2 more limes instead of the bacon")
+  expect outcome_for(later) == "8 Limes"
 }

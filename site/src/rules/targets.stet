@@ -430,7 +430,7 @@ fn are_same(first: Item, second: Item) -> Bool {
   first.is_called_same(second) or (first.found is :certain(_) and first.found == second.found)
 }
 
-fn could_be_same(first: Item, second: Item) -> Bool {
+pub fn could_be_same(first: Item, second: Item) -> Bool {
   first.candidates().any(id => second.candidates().has(id))
 }
 
