@@ -161,3 +161,19 @@ test "a substitute is on the list too" {
   later.reword(1, "2 more limes instead of the bacon")
   expect outcome_for(later) == "8 Limes"
 }
+
+test "asking for more doesn't lower the amount when there's nothing left to swap" {
+  (texts, expected) = each(
+    ("3 lemons | limes instead of lemons | 2 more limes, not lemons", "5 Limes"),
+    ("3 lemons | limes instead of lemons | 2 more, not lemons", "5 Limes"),
+    ("3 lemons | limes instead of lemons | 1 more | sorry, 2 more limes, not lemons", "5 Limes"),
+    ("3 lemons | limes instead of lemons | add 2 limes, not lemons", "2 Limes, ?"),
+    ("3 lemons, skip the lemons, 6 limes | 2 more, not lemons", "8 Limes"),
+    ("the last lemons were bad. 6 limes | 2 more limes, not lemons", "8 Limes, ?"),
+    ("6 limes | swap the lemons for 2 more limes", "8 Limes"),
+    ("6 limes | 2 more | 3 more limes, not 2 like I said", "9 Limes"),
+    ("a gallon of milk | another gallon of whole milk, not milk", "4 Whole milk"),
+    ("2 lb beef | add 1 lb of beef, not 80/20", "1 Ground beef, ?"),
+  )
+  expect outcome(texts) == expected
+}
