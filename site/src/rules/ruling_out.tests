@@ -177,3 +177,45 @@ test "asking for more doesn't lower the amount when there's nothing left to swap
   )
   expect outcome(texts) == expected
 }
+
+fn limes_for(customer: Customer) -> i128 {
+  picks = bag_of(customer, catalog, []).picks()
+  picks.filter(it => it.purchase.product.name == "Limes").sum(it => it.purchase.count)
+}
+
+test "asking for more limes adds them or is asked about, whatever has become of the lemons" (
+  counts: [Few; 2],
+  has_substitute: Bool,
+  choices: [u8; 4],
+) {
+  earlier = one_of(
+    "N limes|N limes, 3 lemons|N lemons, limes instead of lemons|3 lemons, skip the lemons, N limes"
+      + "|N limes, 3 lemons, swap the lemons for limes|the lemons were bad. N limes|N lemons"
+      + "|N limes, 3 meyer lemons, 2 key limes|3 lemons, swap them for bacon. N limes",
+    choices[0],
+  )
+  var customer = saying("{earlier.replace("N", "{counts[0]}")} | hello")
+
+  // Once limes stand in for the only lemons, there's nothing else that "more limes" could add to.
+  if has_substitute and earlier == "N lemons" {
+    customer = substituting(customer, "Lemons", "Limes")
+  }
+
+  before = limes_for(customer)
+  said = one_of(
+    "N more limes, not X|another N limes instead of X|N extra limes rather than X"
+      + "|swap X for N more limes|change X to another N limes|actually N more limes (not X)",
+    choices[1],
+  )
+  other = one_of("lemons|the lemons|meyer lemons|the big lemons|key limes|mangoes", choices[2])
+  customer.reword(1, said.replace("N", "{counts[1]}").replace("X", other))
+  expect limes_for(customer) >= before
+
+  if open_for(customer).last_where(it => it.quote.message == 1) is some(question) {
+    choice = question.choices[Int(choices[3]) % question.choices.size]
+    customer.decide(question.quote, choice.decision)
+    expect limes_for(customer) >= before
+  } else {
+    expect limes_for(customer) == before + counts[1]
+  }
+}
