@@ -7,12 +7,14 @@ import ./terms { Term, after_fillers, has_cue, since }
 pub fn mark_corrected_additions(edit parts: List<Part>) {
   for at in 0..parts.size {
     Part { phrase, request } = copy parts[at]
-    if request.intent != :more or has_cue(phrase.terms, :also) { continue }
+    if not request.asks_for_more() or has_cue(phrase.terms, :also) { continue }
 
     // "Sorry, and 3 more" only adds, but "actually 3 more limes and 2 more lemons" corrects both.
     follows_correction = parts[..at].last() is some(before)
       and if phrase.link == :joined {
-        before.request.corrects_addition and request.name is not none
+        before.request.intent == :more
+          and before.request.corrects_addition
+          and request.name is not none
       } else {
         (warns_of_correction(before.phrase, before.request) and not phrase.is_led_by("and"))
           or has_correcting_words(warning_in(before, parts[at..]))

@@ -4,7 +4,7 @@ import ../rules/customer { Answer, Message }
 import ../rules/matching { Catalog, is_only_preference }
 import ../rules/measure { one }
 import ../rules/names { Name }
-import ../rules/request { Intent, Quote, Request }
+import ../rules/request { Addition, Intent, Quote, Request }
 import ./additions { join_retracted_additions, mark_corrected_additions }
 import ./conditions { Part, is_afterthought, with_conditions }
 import ./exclusions { mark_exclusions }
@@ -127,7 +127,10 @@ fn read_parts(
       // "No wait, 8" is quoted whole, since "8" says little by itself.
       if next.is_correction() and warns_of_correction(previous.phrase, previous.request) {
         next.quote = next.quote.through(previous.request.quote, message)
-        if not previous.phrase.terms.any(it => it.is_condition() or it.is_hedge()) {
+
+        // The warning is still needed to tell whether an addition is corrected.
+        if not next.asks_for_more()
+            and not previous.phrase.terms.any(it => it.is_condition() or it.is_hedge()) {
           _ = parts.pop()
         }
       }
@@ -486,12 +489,25 @@ fn read_swap(terms: [Term], quote: Quote) -> Request? {
     rules_out = refers_back(former)
       and latter.any(it => it.is_known_word())
       and read_name(before_aside(latter)) is none
-    return replacing(if rules_out { former[..0] } else { former }, latter, quote)
+    if rules_out { return replacing(former[..0], latter, quote) }
+
+    // "Add 2, not 3" corrects an amount, but "add 2, not those" may only add.
+    request = try replacing(former, latter, quote)
+    if former.any(it => it.is_firm_amount()) { return request }
+    return Request { ..request, addition: addition_in(read_item(before_aside(latter), quote)) }
   }
 
   from = try terms.find_where(it => it.is_cue(:swap))
   at = from + try terms[from..].find_where(it => it.text is "for" | "to" | "with")
   replacing(terms[..at], terms[at + 1..], quote)
+}
+
+fn addition_in(wanted: Request) -> Addition? {
+  if wanted.intent is :more | :also {
+    Addition { intent: wanted.intent, name: wanted.name }
+  } else {
+    none
+  }
 }
 
 fn replacing(former: [Term], latter: [Term], quote: Quote) -> Request? {
@@ -517,7 +533,13 @@ fn replacing(former: [Term], latter: [Term], quote: Quote) -> Request? {
 
   if wanted.name is not none {
     extent = extent_of(former, name)
-    return Request { ..wanted, intent: :swap(name), extent, refers_back: refers_back(former) }
+    return Request {
+      ..wanted,
+      intent: :swap(name),
+      extent,
+      refers_back: refers_back(former),
+      addition: addition_in(wanted),
+    }
   }
 
   Request { ..wanted, intent: :change, name, refers_back: refers_back(former) }

@@ -9,7 +9,7 @@ import ./line { Effect, Item, Line, Proposal, Want }
 import ./matching { Catalog }
 import ./pieces { mark_pieces }
 import ./request { Quote, Request }
-import ./targets { Context, Target }
+import ./targets { Context, Target, are_related }
 
 // Words that haven't been acted on, and the positions of the lines that they may be about.
 pub data Doubt { request: Request, lines: List<Size> }
@@ -117,14 +117,56 @@ fn Order.hear_all(edit self, requests: [Request], customer: Customer, catalog: C
   claim keeps_all(old self, self)
 
   for at, request in requests {
-    answer = customer.answer_to(request.quote)
-    meant = @as_exclusion(request, answer, catalog)
-      else @as_corrected_addition(request, answer, catalog)
-      else @with_hint_settled(request, answer, catalog)
+    meant = @meaning_of(request, customer.answer_to(request.quote), catalog)
     @hear_in_turn(meant, requests[at + 1..], customer, catalog)
     if @topic is some(topic) { mark_pieces(edit @lines[topic], request, catalog) }
     @notes += request.figures
   }
+}
+
+// What some words come to, given the order so far.
+fn Order.meaning_of(self, request: Request, answer: Answer, catalog: Catalog) -> Request {
+  @as_addition(request, answer, catalog)
+    else @as_exclusion(request, answer, catalog)
+    else @as_corrected_addition(request, answer, catalog)
+    else @with_hint_settled(request, answer, catalog)
+}
+
+// With no lemons left to replace, "2 more limes, not lemons" mustn't replace the limes.
+fn Order.as_addition(self, request: Request, answer: Answer, catalog: Catalog) -> Request? {
+  asked = try request.addition
+  if request.hint is not none or not (request.is_correction() or request.intent == :more) {
+    return none
+  }
+
+  plain = Request { ..request, intent: asked.intent, name: asked.name, extent: :whole }
+  outright = Request { ..request, extent: :whole, is_conditional: false }
+  target = @target_of(outright, item_of(request, answer, catalog), catalog)
+  if target == :new_line { return plain }
+
+  // "2 more, not the big limes" names its item only by what it rules out.
+  if asked.name is none and request.name is not none {
+    :line(at) = target else return none
+    return if @lines[at].is_canceled { plain } else { Request { ..plain, name: request.name } }
+  }
+
+  at = try @line_for(outright, answer, catalog)
+  if @gives_way(at, request, answer, catalog) { none } else { plain }
+}
+
+// Whether the line is the item that's ruled out, and the one that's asked for is another. Limes
+// that stand in for lemons are the lemons, as long as the customer's own limes have a line too.
+fn Order.gives_way(self, at: Size, request: Request, answer: Answer, catalog: Catalog) -> Bool {
+  line = @lines[at]
+  named = item_of(request, answer, catalog) else return false
+  if line.item.is_called_same(named) { return false }
+  if request.intent is :swap(former)
+      and not are_related(line.item, Item(former, request.quote, catalog)) {
+    return false
+  }
+
+  renames(line.item, named, request)
+    or @lines.any(it => not it.is_canceled and it.item.is_called_same(named))
 }
 
 // If "just the apples" says nothing new about them, it's about taking the other items off.

@@ -49,6 +49,9 @@ pub type Hint =
   | each   // "make them 15 oz", which is a size if they're packages.
   | share  // "half of that"
 
+// What "2 more limes, not lemons" asks for, apart from what it rules out.
+pub data Addition { intent: Intent, name: Name? }
+
 pub data Request {
   quote: Quote,
   intent: Intent,
@@ -75,6 +78,8 @@ pub data Request {
   named_old_amount: Amount? = none,
   // It asks for more in words that correct, as "no wait, 3 more" does.
   corrects_addition: Bool = false,
+  // What it comes to if it turns out to have nothing to replace.
+  addition: Addition? = none,
   // It may be a correction that doesn't say how many, which is heard as conditional.
   hint: Hint? = none,
   // It would take an item off or give it an amount, but has its own "if" or "unless".
@@ -100,6 +105,10 @@ pub fn Request.words(self) -> Text { @full_words else @quote.words }
 pub fn Request.is_plain(self) -> Bool { @intent is :want | :also }
 pub fn Request.is_correction(self) -> Bool { @intent is :change | :redo | :swap(_) }
 pub fn Request.is_cancellation(self) -> Bool { @intent is :cancel | :cancel_if_listed }
+
+pub fn Request.asks_for_more(self) -> Bool {
+  @intent == :more or (@intent is :swap(_) and @addition?.intent == :more)
+}
 
 // "Never mind" and "skip it" name no item, and aren't about the whole order.
 pub fn Request.is_retraction(self) -> Bool {

@@ -160,6 +160,10 @@ test "a substitute is on the list too" {
   var later = substituting(customer, "Ground beef", "Bacon")
   later.reword(1, "2 more limes instead of the bacon")
   expect outcome_for(later) == "8 Limes"
+
+  var twice = substituting(saying("6 limes, 3 lemons | hello"), "Lemons", "Limes")
+  twice.reword(1, "2 more limes instead of the lemons")
+  expect outcome_for(twice) == "8 Limes"
 }
 
 test "asking for more doesn't lower the amount when there's nothing left to swap" {

@@ -434,7 +434,7 @@ pub fn could_be_same(first: Item, second: Item) -> Bool {
   first.candidates().any(id => second.candidates().has(id))
 }
 
-fn are_related(first: Item, second: Item) -> Bool {
+pub fn are_related(first: Item, second: Item) -> Bool {
   first.name.ends_like(second.name)
     or first.name.is_within(second.name)
     or second.name.is_within(first.name)
