@@ -126,10 +126,72 @@ fn Order.hear_all(edit self, requests: [Request], customer: Customer, catalog: C
 
 // What some words come to, given the order so far.
 fn Order.meaning_of(self, request: Request, answer: Answer, catalog: Catalog) -> Request {
+  claim result.quote == request.quote and (request.intent == :chat or result.intent != :chat)
+
+  // Words that ask for more stay a request for more, or else swap some other line than their own
+  // item's.
+  claim if is_plainly_for_more(request) {
+    result.corrects_addition == request.corrects_addition
+      and result.name == request.name
+      and (result.intent == :more
+        or (result == request and not lands_on_own_item(self, request, answer, catalog)))
+  }
+
   @as_addition(request, answer, catalog)
     else @as_exclusion(request, answer, catalog)
     else @as_corrected_addition(request, answer, catalog)
     else @with_hint_settled(request, answer, catalog)
+}
+
+// It's a request for more, or a swap for more of some item, and isn't read in any other way too.
+spec fn is_plainly_for_more(request: Request) -> Bool {
+  is_swap = request.intent is :swap(_)
+    and request.name is not none
+    and (request.old_amount else request.named_old_amount) is none
+  request.hint is none and request.spared.is_empty() and match request.addition {
+    none => request.intent == :more
+    some(asked) =>
+      asked.intent == :more and asked.name == request.name and (request.intent == :more or is_swap)
+  }
+}
+
+spec fn lands_on_own_item(
+  order: Order,
+  request: Request,
+  answer: Answer,
+  catalog: Catalog,
+) -> Bool {
+  answer.placement is none
+    and item_of(request, answer, catalog) is some(named)
+    and order.target_of(request, named, catalog) is :line(at)
+    and order.lines[at].item.is_called_same(named)
+}
+
+// Asking for more of an item leaves all its amounts, even in words that were read as a swap.
+pub proof fn more_never_lowers(order: Order, request: Request, answer: Answer, catalog: Catalog) {
+  require is_plainly_for_more(request) and answer.placement is none
+
+  claim if order.meaning_of(request, answer, catalog) returns meant {
+    if item_of(request, answer, catalog) returns item {
+      if interpreted(order, meant, item, catalog) returns after {
+        every at, line in order.lines {
+          if item is none or (item is some(named) and line.item.is_called_same(named)) {
+            is_not_lowered(line, after.lines[at], request)
+          }
+        }
+      }
+    }
+  }
+}
+
+// Only a corrected addition may take the place of an amount, and only of the addition before it. A
+// line's amounts move if it turns out to be the same item as another.
+spec fn is_not_lowered(before: Line, after: Line, said: Request) -> Bool {
+  kept = standing_beside(said, before)
+  before.is_canceled
+    or ((not after.is_canceled or after.has_moved)
+      and after.wants.size >= kept.size
+      and every at, want in kept { after.wants[at] == want })
 }
 
 // With no lemons left to replace, "2 more limes, not lemons" mustn't replace the limes.
@@ -150,7 +212,7 @@ fn Order.as_addition(self, request: Request, answer: Answer, catalog: Catalog) -
     return if @lines[at].is_canceled { plain } else { Request { ..plain, name: request.name } }
   }
 
-  at = try @line_for(outright, answer, catalog)
+  at = try (@line_for(request, answer, catalog) else @line_for(outright, answer, catalog))
   if @gives_way(at, request, answer, catalog) { none } else { plain }
 }
 
@@ -439,6 +501,11 @@ spec fn is_left_off(line: Line, answer: Answer) -> Bool {
 // A claim can't call a method that edits, so it calls this.
 fn interpreted(take order: Order, request: Request, item: Item?, catalog: Catalog) -> Order {
   proved require item is none or item?.quote == request.quote
+  claim every at, line in old order.lines {
+    if request.intent == :more or (old order).target_of(request, item, catalog) != :line(at) {
+      is_not_lowered(line, result.lines[at], request)
+    }
+  }
 
   items = order.items()
   order.interpret(request, item, catalog)
@@ -796,6 +863,15 @@ fn Order.interpret(edit self, request: Request, item: Item?, catalog: Catalog) {
       and line.item == item
       and not line.is_canceled
       and line.wants == [Want { amount: request.amount, quote: request.quote }]
+  }
+
+  claim every at, line in old @lines {
+    @lines[at] == line or (old self).target_of(request, item, catalog) == :line(at)
+  }
+
+  // A request for more takes nothing from any line.
+  claim if request.intent == :more {
+    every at, line in old @lines { is_not_lowered(line, @lines[at], request) }
   }
 
   // A plain request that replaces a definite amount is marked to be asked about.

@@ -50,7 +50,7 @@ pub type Hint =
   | share  // "half of that"
 
 // What "2 more limes, not lemons" asks for, apart from what it rules out.
-pub data Addition { intent: Intent, name: Name? }
+pub data Addition { intent: Intent, name: Name? } where intent is :more | :also
 
 pub data Request {
   quote: Quote,
