@@ -174,13 +174,25 @@ fn Clause.is_about_order(
   picked = answers
     .filter(it => it.quote.is_before(addition.quote))
     .filter_map(it => catalog.product(try it.product))
-  ordered = said.filter(it => it.intent is not (:cancel | :keep | :as_is)).filter_map(it => it.name)
-    + picked.map(it => Name(it.name))
+  var names = Set.of(picked.map(it => Name(it.name)))
+  for request in said {
+    if request.intent is not (:cancel | :keep | :as_is)
+        and request.name is some(earlier)
+        and not names.has(earlier) {
+      names.add(earlier)
+    }
+  }
+
   item = Item(added else ruled_out, addition.quote, catalog)
   for label in ruled_out.label.split_text(" or ") {
     other = Item(Name { ..Name(label), is_canned: ruled_out.is_canned }, addition.quote, catalog)
-    if ordered.any(it => may_name(terms, other, Item(it, addition.quote, catalog), item)) {
-      return true
+    for earlier in names {
+      // Looking a name up is slow, and an unknown one can only be matched by its words.
+      if other.meant is :unknown(_) and not other.name.stems.any(it => resembles(earlier, it)) {
+        continue
+      }
+
+      if may_name(terms, other, Item(earlier, addition.quote, catalog), item) { return true }
     }
   }
 
@@ -220,6 +232,8 @@ fn may_name(terms: [Term], ruled_out: Item, ordered: Item, added: Item) -> Bool 
   if ruled_out.meant is not :unknown(_) or name.ends_like(added.name) { return false }
 
   // "The lemmons" and "those lemons from before" may be the lemons, but "meyer lemons" aren't.
-  name.stems.all(stem => ordered.name.stems.any(it => are_alike(it, stem)))
+  name.stems.all(it => resembles(ordered.name, it))
     or (ordered.name.is_within(name) and (refers_back(terms) or not name.ends_like(ordered.name)))
 }
+
+fn resembles(name: Name, stem: Str) -> Bool { name.stems.any(it => are_alike(it, stem)) }
