@@ -202,6 +202,8 @@ fn Order.as_addition(self, request: Request, answer: Answer, catalog: Catalog) -
   }
 
   plain = Request { ..request, intent: asked.intent, name: asked.name, extent: :whole }
+
+  // A swap of a part, or on a condition, is put in doubt. This finds the line that it's about.
   outright = Request { ..request, extent: :whole, is_conditional: false }
   target = @target_of(outright, item_of(request, answer, catalog), catalog)
   if target == :new_line { return plain }
