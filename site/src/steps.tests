@@ -31,6 +31,13 @@ pub fn after_message(message: Str, screen: Str) -> BrowserTab {
   tab
 }
 
+pub fn after_messages(messages: [Str], screen: Str) -> BrowserTab {
+  tab = after_message(messages[0], "Messages")
+  for message in messages[1..] { add_message(tab, message) }
+  go_to(tab, screen)
+  tab
+}
+
 // Reads the last stage of the order that's showing under Messages.
 pub fn packages(tab: BrowserTab) -> List<Text> {
   go_to(tab, "Messages")

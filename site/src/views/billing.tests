@@ -1,6 +1,6 @@
 import test_tabs { BrowserTab, css, open_tab }
 import ../sample { sample_store }
-import ../steps { add_customer, add_message, after_message, empty_trip, go_to }
+import ../steps { add_customer, add_message, after_message, after_messages, empty_trip, go_to }
 
 with test_tabs
 
@@ -166,6 +166,15 @@ test "a paid bill that's no longer final shows only what was paid, until it is" 
   expect tab.texts(css(".standing")) == ["$1.05 paid, and $6.23 still owed."]
   tab.click("Forget the payment by Cy")
   expect tab.count(css(".standing")) == 0
+}
+
+test "a paid bill that changes but comes to the same total stays ticked, and says so" {
+  tab = after_message("1 lb onions", "Bills")
+  tab.click("Paid by Cy")
+  write(tab, "skip the onions, a pack of tortillas")
+  expect tab.is_checked("Paid by Cy")
+  expect tab.texts(css(".standing"))
+    == ["$2.99 paid. The bill has changed since, but its total is the same."]
 }
 
 test "a payment that's ticked in one tab survives what another tab does next" {
@@ -548,6 +557,28 @@ test "a corrected unit leaves the bill open, and a corrected addition is billed 
 
   go_to(tab, "Walk")
   expect tab.texts(css("q.note")) == ["80/20"]
+}
+
+test "an addition on a late condition is billed once it's applied, and after a reload" {
+  set_time_limit(120s)
+  tab = after_messages(["2 bags of coffee", "one more, not decaf", "only if it's on sale"], "Bills")
+  expect totals(tab) == ["$17.98 so far"]
+
+  go_to(tab, "Questions")
+  tab.click("Apply it")
+  tab.reload()
+  go_to(tab, "Bills")
+  expect totals(tab) == ["$26.97"]
+}
+
+test "a corrected addition that's swapped and then added to is billed as one item" {
+  set_time_limit(120s)
+  tab = after_messages(
+    ["6 limes", "2 more", "I meant 3 not 2", "avocados instead of limes", "actually 1 more"],
+    "Bills",
+  )
+  expect tab.texts(css(".name")) == ["Avocados"]
+  expect tab.texts(css(".packages")) == ["10 loose at $1.25"] and totals(tab) == ["$12.50"]
 }
 
 test "a sheet's prices reach the bill under any capitals, and an ignored column is named" {

@@ -1,4 +1,4 @@
-import test_tabs { css, role }
+import test_tabs { BrowserTab, css, role }
 import ../steps { after_message, go_to, packages }
 
 with test_tabs
@@ -59,6 +59,27 @@ test "a spreadsheet is imported whole or not at all" {
   )
   tab.type(css("input[type=file]"), "mine.csv")
   expect packages(tab) == [outcome]
+}
+
+// Imports a file after an order of 6 limes, and goes to the bill.
+fn importing(file: [u8]) -> BrowserTab {
+  tab = after_message("6 limes", "Store")
+  tab.add_file("mine.csv", "text/csv", file)
+  tab.type(css("input[type=file]"), "mine.csv")
+  go_to(tab, "Bills")
+  tab
+}
+
+test "each of a sheet's ignored columns is named" {
+  tab = importing("name,aisle,size,price,SKU,Brand\nLimes,Produce,1 ct,0.50,4048,Sol".bytes)
+  expect tab.is_visible("The products were imported. The columns “SKU”, “Brand” were ignored.")
+  expect tab.texts(css(".bill .total dd")) == ["$3.00"]
+}
+
+test "a file that isn't text changes nothing" {
+  tab = importing([110, 255, 128])
+  expect tab.is_visible("That file isn't text. Save it as CSV in UTF-8.")
+  expect tab.texts(css(".bill .total dd")) == ["$2.10"]
 }
 
 test "the table shows each size, and can be exported and emptied" {

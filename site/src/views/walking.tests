@@ -1,5 +1,5 @@
 import test_tabs { css, open_tab }
-import ../steps { add_message, after_message, empty_trip, go_to }
+import ../steps { add_customer, add_message, after_message, after_messages, empty_trip, go_to }
 
 with test_tabs
 
@@ -47,6 +47,24 @@ test "a correction that comes after the tick isn't missed" {
   expect tab.is_visible(notice) and tab.count(css(".picked")) == 0
 }
 
+test "a tick waits while another customer's amount is unclear, and then says what to add" {
+  tab = after_message("3 limes", "Messages")
+  add_customer(tab, "Di", "2 limes")
+  go_to(tab, "Walk")
+  tab.click("Picked Limes")
+  go_to(tab, "Messages")
+  add_message(tab, "a few more limes")
+  go_to(tab, "Walk")
+  expect tab.texts(css(".changed")) == ["Changed: waiting for an answer"]
+
+  go_to(tab, "Questions")
+  tab.type("How many of Limes", "4")
+  tab.press("enter")
+  go_to(tab, "Walk")
+  expect tab.texts(css(".total")) == ["9 loose"]
+  expect tab.texts(css(".changed")) == ["Changed: 4 more"]
+}
+
 test "a product that's sold out becomes a question, and its substitute is rounded afresh" {
   tab = after_message("3 lb onions", "Walk")
   tab.click("Yellow onions: sold out")
@@ -73,6 +91,14 @@ test "a tick or a 'sold out' can be taken back" {
   tab.click("Picked Limes")
   tab.click("Picked Limes")
   expect tab.texts(css(".tally")) == ["0 of 1 in the cart"]
+}
+
+test "an addition is quoted after a plus on screen, and after an arrow when it's copied" {
+  tab = after_messages(["6 limes", "2 more limes", "no wait, 3 more"], "Walk")
+  expect tab.texts(css(".total")) == ["9 loose"]
+  expect tab.texts(css(".quotes")) == ["6 limes + 2 more limes → 3 more"]
+  tab.click("Copy")
+  expect tab.copied() == "Produce\n- Limes: 9 loose\n  Cy 9: “6 limes” → “2 more limes” → “3 more”"
 }
 
 test "items that share a condition each show the whole request" {
