@@ -43,3 +43,18 @@ pub fn packages(tab: BrowserTab) -> List<Text> {
   go_to(tab, "Messages")
   tab.texts(css(".rounded > :first-child"))
 }
+
+pub fn totals(tab: BrowserTab) -> List<Text> { tab.texts(css(".bill .total dd")) }
+
+pub const coupon_field = "Coupon, $"
+
+// Reads the Coupon line of each bill that has one.
+pub fn coupon_lines(tab: BrowserTab) -> List<Text> {
+  figures = tab.texts(css(".sums dd"))
+  var lines = List<Text>()
+  for at, title in tab.texts(css(".sums dt")) {
+    if title == "Coupon" { lines.push(figures[at]) }
+  }
+
+  lines
+}

@@ -1,6 +1,9 @@
 import test_tabs { BrowserTab, css, open_tab }
 import ../sample { sample_store }
-import ../steps { add_customer, add_message, after_message, after_messages, empty_trip, go_to }
+import ../steps {
+  add_customer, add_message, after_message, after_messages, coupon_field, coupon_lines, empty_trip,
+  go_to, totals,
+}
 
 with test_tabs
 
@@ -22,8 +25,6 @@ fn billing(orders: [(Str, Str)]) -> BrowserTab {
 
 const ana = ("Ana", "3 lb onions, 6 limes, a pack of paper towels")
 const ben = ("Ben", "1 lb onions, 3 lb ground beef, a bottle of dish soap")
-
-fn totals(tab: BrowserTab) -> List<Text> { tab.texts(css(".bill .total dd")) }
 
 test "each bill shows its customer's words, packages, costs and sums" {
   set_time_limit(120s)
@@ -219,23 +220,10 @@ test "a new trip keeps the prices, tax and fee, and clears the weights, payments
   expect totals(tab) == ["$24.52", "$12.19 so far"] and tab.count(css(".standing")) == 0
 }
 
-const coupon_field = "Coupon, $"
-
 fn with_coupon(amount: Str, orders: [(Str, Str)] = [ana, ben]) -> BrowserTab {
   tab = billing(orders)
   enter(tab, coupon_field, amount)
   tab
-}
-
-// Reads the Coupon line of each bill that has one.
-fn coupon_lines(tab: BrowserTab) -> List<Text> {
-  figures = tab.texts(css(".sums dd"))
-  var lines = List<Text>()
-  for at, title in tab.texts(css(".sums dt")) {
-    if title == "Coupon" { lines.push(figures[at]) }
-  }
-
-  lines
 }
 
 test "a coupon comes off the bills and the register's figure, on screen, copied and printed" {
@@ -490,31 +478,6 @@ test "a bill fits a phone, with its fields and with a wild price" {
       expect not tab.overflows_horizontally(css(part))
     }
   }
-}
-
-// The last release without prices wrote this.
-const earlier_trip = `{"trip":{"store":{"products":[{"id":54,"name":"Limes","nicknames":[],"aisle":"Produce","size":{"number":6000,"unit":"piece"},"counting":"pieces"}],"aisles":["Produce"],"next_id":55},"customers":[{"id":12,"name":"Cy","messages":[{"id":13,"text":"3 limes"}],"answers":[]}],"sold_out":[],"next_id":14},"cart":{"counts":[]},"packed":[[12,{"counts":[[54,"3"]]}]],"is_sample":false}`
-
-test "a trip that was saved before there were prices opens as it was, with none" {
-  tab = open_tab("/")
-  tab.store(:local, "picklist", earlier_trip)
-  tab.reload()
-  go_to(tab, "Bags")
-  expect tab.texts(css(".tally")) == ["Ready"]
-  go_to(tab, "Bills")
-  expect tab.texts(css(".cost")) == ["needs a price"] and totals(tab) == ["$0.00 so far"]
-}
-
-// The last release without coupons wrote this.
-const earlier_payment = `{"trip":{"store":{"products":[{"id":54,"name":"Limes","nicknames":[],"aisle":"Produce","size":{"number":6000,"unit":"piece"},"counting":"pieces"}],"aisles":["Produce"],"tags":[[54,{"price":0.35,"per":"package","is_taxed":false}]],"next_id":55},"customers":[{"id":12,"name":"Cy","messages":[{"id":13,"text":"3 limes"}],"answers":[]}],"sold_out":[],"next_id":14},"cart":{"counts":[]},"packed":[],"ledger":{"rates":{"tax":0.000,"flat_fee":5.00,"fee_on_goods":0.000},"accounts":[[12,{"weights":[],"payment":{"amount":"605","tax":"0","lines":[{"name":"Limes","count":"3","cents":"105"}]}}]]},"is_sample":false}`
-
-test "a trip that was saved before there were coupons opens with none, and still paid" {
-  tab = open_tab("/")
-  tab.store(:local, "picklist", earlier_payment)
-  tab.reload()
-  go_to(tab, "Bills")
-  expect tab.value(coupon_field) == "" and coupon_lines(tab).is_empty()
-  expect tab.texts(css(".standing")) == ["$6.05 paid."] and tab.is_checked("Paid by Cy")
 }
 
 test "pieces that would become packages aren't billed until there's a count" {

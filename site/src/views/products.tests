@@ -1,5 +1,5 @@
 import test_tabs { BrowserTab, css, role }
-import ../steps { after_message, go_to, packages }
+import ../steps { after_message, go_to, packages, totals }
 
 with test_tabs
 
@@ -73,13 +73,13 @@ fn importing(file: [u8]) -> BrowserTab {
 test "each of a sheet's ignored columns is named" {
   tab = importing("name,aisle,size,price,SKU,Brand\nLimes,Produce,1 ct,0.50,4048,Sol".bytes)
   expect tab.is_visible("The products were imported. The columns “SKU”, “Brand” were ignored.")
-  expect tab.texts(css(".bill .total dd")) == ["$3.00"]
+  expect totals(tab) == ["$3.00"]
 }
 
 test "a file that isn't text changes nothing" {
   tab = importing([110, 255, 128])
   expect tab.is_visible("That file isn't text. Save it as CSV in UTF-8.")
-  expect tab.texts(css(".bill .total dd")) == ["$2.10"]
+  expect totals(tab) == ["$2.10"]
 }
 
 test "the table shows each size, and can be exported and emptied" {
