@@ -1,6 +1,7 @@
 // What a request does to the line that it's about.
 import ./amount { Amount }
-import ./line { Change, Line }
+import ./landing { could_be }
+import ./line { Change, Effect, Item, Line }
 import ./matching { Catalog }
 import ./measure { Measure, Number, one }
 import ./request { Request }
@@ -18,7 +19,38 @@ pub spec fn is_reading_of(amount: Amount, said: Request) -> Bool {
   }
 }
 
-pub fn change_for(line: Line, request: Request) -> Change {
+// `item` is what the request names, if anything.
+pub fn correct(edit line: Line, request: Request, item: Item?) {
+  if item is some(named) and renames(line.item, named, request) { line.rename(named, request) }
+
+  if must_wait(line, request) {
+    line.propose(effect_of(line, request), request)
+  } else {
+    line.revise(change_for(line, request), request)
+  }
+}
+
+// A line takes a later name if that says something new. "The bread" doesn't, after "sourdough".
+pub fn renames(earlier: Item, later: Item, request: Request) -> Bool {
+  claim if request.intent is :swap(_) | :redo { result or could_be(earlier, later) }
+
+  if request.intent is :cancel | :cancel_if_listed | :keep | :as_is | :mention { return false }
+  if request.is_conditional and request.intent is not (:redo | :swap(_)) { return false }
+  if later.name.is_same(earlier.name) { return false }
+
+  // Nor does a nickname, after a substitute has been picked. A fuller name may overrule the pick.
+  is_nickname = earlier.meant is :certain(meant)
+    and later.meant.candidates().has(meant)
+    and not earlier.name.is_within(later.name)
+  if (later.name.is_within(earlier.name) or is_nickname)
+      and request.intent is not (:redo | :swap(_)) {
+    return false
+  }
+
+  not (earlier.found is :certain(id) and later.found.candidates().has(id))
+}
+
+fn change_for(line: Line, request: Request) -> Change {
   // A correction's amount replaces the earlier one.
   claim if request.is_correction()
       and request.amount != :unstated
@@ -62,6 +94,21 @@ pub fn must_wait(line: Line, request: Request) -> Bool {
     and line.history.size == 1
     and line.first_quote().message == request.quote.message
   request.is_conditional and request.gives_amount() and not line.is_canceled and not is_first_amount
+}
+
+// What an amount that has to wait would do.
+fn effect_of(line: Line, request: Request) -> Effect {
+  if request.hint is some(hint) { return :needs_count(hint) }
+  if request.intent == :more { return :adds }
+  if is_repeat(line, request) { :either } else { :sets }
+}
+
+// Whether the item is asked for again, with no sign of whether that's instead or as well.
+pub fn is_repeat(line: Line, request: Request) -> Bool {
+  request.intent is :want | :also
+    and request.amount.is_definite()
+    and line.latest_amount().is_definite()
+    and not line.is_canceled
 }
 
 // Whether a cancellation or a swap may be meant to leave some of the line.
@@ -110,7 +157,7 @@ fn could_be_quoted(amount: Amount, quoted: Amount) -> Bool {
 }
 
 // After "two pounds", "make that three" means three pounds.
-pub fn amount_in_context(line: Line, request: Request) -> Amount {
+fn amount_in_context(line: Line, request: Request) -> Amount {
   // The pound in "I meant lb" only shows which item is meant.
   if request.hint is not none and request.amount.is_definite() { return :vague }
 

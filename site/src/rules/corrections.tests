@@ -1,5 +1,4 @@
 import ./helpers { catalog }
-import ./line { Item }
 import ./measure { Unit }
 import ./names { Name }
 import ./request { Intent, Quote }
@@ -9,8 +8,9 @@ const quote = Quote { message: 1, start: 0, words: "eggs" }
 fn of(count: Int, unit: Unit) -> Amount { :measured(Measure { number: count * one, unit }) }
 
 fn after(first: Amount, intent: Intent, amount: Amount) -> Text {
-  var line = Line(Item(Name("eggs"), quote, catalog), first)
-  line.revise(change_for(line, Request { quote, intent, amount }), quote)
+  var line =
+    Line(Item(Name("eggs"), quote, catalog), Request { quote, intent: :want, amount: first })
+  correct(edit line, Request { quote, intent, amount }, none)
   if line.is_canceled { "canceled" } else { line.amount_label() }
 }
 

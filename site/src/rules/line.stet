@@ -4,7 +4,7 @@ import ./matching { Catalog, Match }
 import ./measure { one }
 import ./names { Name }
 import ./product { Product }
-import ./request { Hint, Quote }
+import ./request { Hint, Quote, Request }
 import ./rounding { counting_of, need }
 
 // What's wanted, and the words that named it. `meant` is what the name matches, and `found` is the
@@ -85,9 +85,15 @@ pub data Line {
   history: List<Mention>,
 } where history.size > 0 and wants.size > 0
 
-pub fn Line.new(take item: Item, amount: Amount) -> Line {
-  first = Mention { quote: item.quote, change: :set(amount), label: item.name.label }
-  Line { item, wants: [Want { amount, quote: first.quote }], history: [first] }
+pub fn Line.new(take item: Item, request: Request) -> Line {
+  first = Mention { quote: item.quote, change: :set(request.amount), label: item.name.label }
+  Line {
+    item,
+    wants: [Want { amount: request.amount, quote: first.quote }],
+    is_in_packages: request.is_in_packages,
+    ends_in_addition: request.intent == :more,
+    history: [first],
+  }
 }
 
 // A line is known by the words that began it, which later messages can't change.
@@ -107,7 +113,17 @@ pub fn Line.awaits_count(self) -> Bool { @proposals.any(it => it.effect is :need
 
 pub fn Line.amount_label(self) -> Text { @wants.map(it => it.amount.label()).join(" + ") }
 
-pub fn Line.revise(edit self, change: Change, quote: Quote, full_words: Text? = none) {
+// An addition was of the earlier item, so it can't be corrected after a swap.
+pub fn Line.rename(edit self, item: Item, request: Request) {
+  @item = item
+  if request.intent != :more { @ends_in_addition = false }
+}
+
+// Makes the change that a request comes to.
+pub fn Line.revise(edit self, change: Change, request: Request) {
+  spec quote = request.quote
+  spec full_words = request.full_words
+
   // Nothing is left of the earlier amounts.
   claim if change is :set(amount) { @wants == [Want { amount, quote }] }
   claim if change is :add(amount) { @wants == old @wants + [Want { amount, quote }] }
@@ -120,17 +136,55 @@ pub fn Line.revise(edit self, change: Change, quote: Quote, full_words: Text? = 
   claim @history == old @history + [Mention { quote, change, label: @item.name.label, full_words }]
 
   match change {
-    :set(amount) => @wants = [Want { amount, quote }]
-    :add(amount) => @wants.push(Want { amount, quote })
-    :amend(amount) => @wants[@wants.size - 1] = Want { amount, quote }
+    :set(amount) => @wants = [Want { amount, quote: request.quote }]
+    :add(amount) => @wants.push(Want { amount, quote: request.quote })
+    :amend(amount) => @wants[@wants.size - 1] = Want { amount, quote: request.quote }
     :keep | :cancel => {}
   }
 
   if change is :set(_) { @proposals.clear() }
+  if change != :keep { @ends_in_addition = request.intent == :more }
+  if change is :set(amount) | :add(amount) | :amend(amount) and amount.is_definite() {
+    @is_in_packages = request.is_in_packages
+  }
+
+  @record(change, request)
+  if request.is_cancellation() or request.intent == :keep {
+    @condition = if request.is_conditional { @latest() } else { none }
+    @preface = if request.may_be_preface { request.quote } else { none }
+  }
+}
+
+// Leaves the amounts as they are, and has the request's wait for the shopper.
+pub fn Line.propose(edit self, effect: Effect, request: Request) {
+  @record(:keep, request)
+  @ends_in_addition = false
+  @proposals.push(Proposal { said: @latest(), line: @first_quote(), effect })
+}
+
+// The shopper has said that the request takes this line off, among others.
+pub fn Line.take_off(edit self, request: Request) {
+  @record(:cancel, request)
+  @ends_in_addition = false
+  @condition = none
+}
+
+pub fn Line.leave_off(edit self) {
+  @is_left_off = true
+  @condition = none
+}
+
+// Any words about a line but a cancellation put it back on the list.
+fn Line.record(edit self, change: Change, request: Request) {
   @is_canceled = change == :cancel
   @is_left_off = false
   @has_moved = @has_moved and @is_canceled
-  @history.push(Mention { quote, change, label: @item.name.label, full_words })
+  @history.push(Mention {
+    quote: request.quote,
+    change,
+    label: @item.name.label,
+    full_words: request.full_words,
+  })
 }
 
 // Takes over the amounts of another line, whose latest words have made it this same item.

@@ -1,11 +1,13 @@
 // The second stage, which hears one customer's requests in turn and applies their corrections.
 import ../reading/requests { read_messages }
-import ./corrections { change_for, has_amount, is_reading_of, must_wait, quotes_only_addition }
+import ./corrections {
+  correct, has_amount, is_reading_of, is_repeat, must_wait, quotes_only_addition, renames,
+}
 import ./customer { Answer, Customer, Placement }
 import ./landing {
   could_be, is_about_nothing, is_new, is_same_name, may_land_on, must_land_on, ranks_every_line,
 }
-import ./line { Effect, Item, Line, Proposal, Want }
+import ./line { Item, Line, Want }
 import ./matching { Catalog }
 import ./pieces { mark_pieces }
 import ./request { Quote, Request }
@@ -602,10 +604,7 @@ fn Order.hear(edit self, request: Request, answer: Answer, catalog: Catalog) {
   }
 
   @join_topic(items)
-  if @topic is some(at) and answer.leaves_off(@lines[at].item.name.label) {
-    @lines[at].is_left_off = true
-    @lines[at].condition = none
-  }
+  if @topic is some(at) and answer.leaves_off(@lines[at].item.name.label) { @lines[at].leave_off() }
 }
 
 // After "limes instead of lemons", the lemons' amount joins any limes that were ordered anyway.
@@ -686,11 +685,7 @@ fn Order.take_off(edit self, firsts: [Quote], request: Request) {
 
   @topic = none
   for edit line in @lines {
-    if not firsts.has(line.first_quote()) { continue }
-
-    line.revise(:cancel, request.quote, request.full_words)
-    line.ends_in_addition = false
-    line.condition = none
+    if firsts.has(line.first_quote()) { line.take_off(request) }
   }
 }
 
@@ -994,13 +989,6 @@ fn Order.target_of(self, request: Request, item: Item?, catalog: Catalog) -> Tar
   }
 }
 
-fn is_repeat(line: Line, request: Request) -> Bool {
-  request.intent is :want | :also
-    and request.amount.is_definite()
-    and line.latest_amount().is_definite()
-    and not line.is_canceled
-}
-
 // How many of the customer's phrases the order accounts for.
 spec fn phrases_in(order: Order) -> Int {
   order.lines.sum(line => line.history.size) + order.doubts.size + order.notes.size
@@ -1086,38 +1074,11 @@ fn Order.apply(edit self, request: Request, item: Item?, target: Target) {
   @topic = none
   match (target, item) {
     (:line(at), _) => {
-      if item is some(named) and renames(@lines[at].item, named, request) {
-        @lines[at].item = named
-        if request.intent != :more { @lines[at].ends_in_addition = false }
-      }
-
-      is_waiting = must_wait(@lines[at], request)
-      change = change_for(@lines[at], request)
-      @lines[at].revise(change, request.quote, request.full_words)
-      if change is :set(amount) | :add(amount) | :amend(amount) and amount.is_definite() {
-        @lines[at].is_in_packages = request.is_in_packages
-      }
-
-      if change != :keep or is_waiting {
-        @lines[at].ends_in_addition = request.intent == :more and not is_waiting
-      }
-
-      if is_waiting { @lines[at].proposals.push(proposal_for(@lines[at], request)) }
-
-      if request.is_cancellation() or request.intent == :keep {
-        @lines[at].condition = if request.is_conditional { @lines[at].latest() } else { none }
-        @lines[at].preface = if request.may_be_preface { request.quote } else { none }
-      }
-
+      correct(edit @lines[at], request, item)
       @topic = at
     }
     (:new_line, some(named)) => {
-      @lines.push(Line {
-        ..Line(named, request.amount),
-        is_in_packages: request.is_in_packages,
-        ends_in_addition: request.intent == :more,
-      })
-
+      @lines.push(Line(named, request))
       @topic = @lines.size - 1
     }
     // An answer that chose a line which has moved would count for nothing.
@@ -1127,39 +1088,4 @@ fn Order.apply(edit self, request: Request, item: Item?, target: Target) {
   }
 
   if @topic is some(at) { @recent = [at] + @recent.filter(it => it != at) }
-}
-
-// The request has to be the line's latest mention.
-fn proposal_for(line: Line, request: Request) -> Proposal {
-  effect: Effect = if request.hint is some(hint) {
-    :needs_count(hint)
-  } else if request.intent == :more {
-    :adds
-  } else if is_repeat(line, request) {
-    :either
-  } else {
-    :sets
-  }
-
-  Proposal { said: line.latest(), line: line.first_quote(), effect }
-}
-
-// A line takes a later name if that says something new. "The bread" doesn't, after "sourdough".
-fn renames(earlier: Item, later: Item, request: Request) -> Bool {
-  claim if request.intent is :swap(_) | :redo { result or could_be(earlier, later) }
-
-  if request.intent is :cancel | :cancel_if_listed | :keep | :as_is | :mention { return false }
-  if request.is_conditional and request.intent is not (:redo | :swap(_)) { return false }
-  if later.name.is_same(earlier.name) { return false }
-
-  // Nor does a nickname, after a substitute has been picked. A fuller name may overrule the pick.
-  is_nickname = earlier.meant is :certain(meant)
-    and later.meant.candidates().has(meant)
-    and not earlier.name.is_within(later.name)
-  if (later.name.is_within(earlier.name) or is_nickname)
-      and request.intent is not (:redo | :swap(_)) {
-    return false
-  }
-
-  not (earlier.found is :certain(id) and later.found.candidates().has(id))
 }
