@@ -99,6 +99,11 @@ pub fn Line.new(take item: Item, request: Request) -> Line {
 // A line is known by the words that began it, which later messages can't change.
 pub fn Line.first_quote(self) -> Quote { @history[0].quote }
 
+// Finds the line that an answer is about, unless its amounts have moved to another.
+pub fn line_begun_by(lines: [Line], quote: Quote) -> Size? {
+  lines.find_where(it => it.first_quote() == quote and not it.has_moved)
+}
+
 pub fn Line.latest(self) -> Mention { @history[@history.size - 1] }
 
 pub fn Line.latest_amount(self) -> Amount { @wants.last()?.amount else :unstated }

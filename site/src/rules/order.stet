@@ -7,7 +7,7 @@ import ./customer { Answer, Customer, Placement }
 import ./landing {
   could_be, is_about_nothing, is_new, is_same_name, may_land_on, must_land_on, ranks_every_line,
 }
-import ./line { Item, Line, Want }
+import ./line { Item, Line, Want, line_begun_by }
 import ./matching { Catalog }
 import ./pieces { mark_pieces }
 import ./request { Quote, Request }
@@ -29,6 +29,10 @@ pub type Order {
   topic: Size? = none,
 }
   claim ranks_every_line(@recent, @topic, @lines.size)
+
+pub fn Order.context(self, catalog: read Catalog) -> Context {
+  Context(@lines, @recent, @topic, catalog)
+}
 
 // Whether some words are kept beside an item, as a doubt or as a note.
 spec fn has_heard(order: Order, quote: Quote) -> Bool {
@@ -165,7 +169,7 @@ spec fn lands_on_own_item(
 ) -> Bool {
   answer.placement is none
     and item_of(request, answer, catalog) is some(named)
-    and order.target_of(request, named, catalog) is :line(at)
+    and order.context(catalog).target_of(request, named) is :line(at)
     and order.lines[at].item.is_called_same(named)
 }
 
@@ -207,7 +211,7 @@ fn Order.as_addition(self, request: Request, answer: Answer, catalog: Catalog) -
 
   // A swap of a part, or on a condition, is put in doubt. This finds the line that it's about.
   outright = Request { ..request, extent: :whole, is_conditional: false }
-  target = @target_of(outright, item_of(request, answer, catalog), catalog)
+  target = @context(catalog).target_of(outright, item_of(request, answer, catalog))
   if target == :new_line { return plain }
 
   // "2 more, not the big limes" names its item only by what it rules out.
@@ -241,7 +245,7 @@ fn Order.as_exclusion(self, request: Request, answer: Answer, catalog: Catalog) 
 
   if request.spared.is_empty() or request.intent == :chat { return none }
 
-  context = Context(@lines, @recent, @topic, catalog)
+  context = @context(catalog)
   :line(at) = context.target_of(request, item_of(request, answer, catalog)) else return none
   line = @lines[at]
   is_news = line.is_canceled
@@ -306,9 +310,11 @@ fn is_of_other_item(line: Line, request: Request, answer: Answer, catalog: Catal
 
 // The line that the shopper has chosen for some words, or else the one that they land on.
 fn Order.line_for(self, request: Request, answer: Answer, catalog: Catalog) -> Size? {
-  if answer.placement?.line() is some(first) and @line_begun_by(first) is some(at) { return at }
+  if answer.placement?.line() is some(first) and line_begun_by(@lines, first) is some(at) {
+    return at
+  }
 
-  target = @target_of(request, item_of(request, answer, catalog), catalog)
+  target = @context(catalog).target_of(request, item_of(request, answer, catalog))
   if target is :line(at) { at } else { none }
 }
 
@@ -327,7 +333,7 @@ spec fn lands_besides(
   catalog: Catalog,
 ) -> Bool {
   answer.placement is none
-    and order.target_of(request, item_of(request, answer, catalog), catalog) is :line(at)
+    and order.context(catalog).target_of(request, item_of(request, answer, catalog)) is :line(at)
     and at != last
 }
 
@@ -360,14 +366,12 @@ fn Order.hear_in_turn(
       and old @topic is some(last)
       and not old @lines[last].is_canceled
       and (placed is none
-        or (placed is some(:keeps(first)) and (old self).line_begun_by(first) == last)) {
+        or (placed is some(:keeps(first)) and line_begun_by(old @lines, first) == last)) {
     @lines.size == old @lines.size
       and every at, line in old @lines { at == last or @lines[at] == line }
   }
 
-  if request.intent == :redo
-      and request.may_be_reply
-      and Context(@lines, @recent, @topic, catalog).awaits(request.amount) {
+  if request.intent == :redo and request.may_be_reply and @context(catalog).awaits(request.amount) {
     request.intent = :want
   }
 
@@ -402,7 +406,7 @@ fn Order.line_to_spare(
       and not request.is_conditional
       and @topic is some(at)
       and not @lines[at].is_canceled
-      and @target_of(request, none, catalog) == :line(at)
+      and @context(catalog).target_of(request, none) == :line(at)
       and next_after(request, later) is some(next) {
     after = heard(self, request, customer.answer_to(request.quote), catalog)
     not lands_besides(after, at, next, customer.answer_to(next.quote), catalog)
@@ -415,7 +419,7 @@ fn Order.line_to_spare(
   // "Never mind, scratch that" needs only one question.
   message = request.quote.message
   if line.preface == line.latest().quote and line.latest().quote.message == message { return last }
-  if @target_of(request, none, catalog) != :line(last) { return none }
+  if @context(catalog).target_of(request, none) != :line(last) { return none }
 
   // Her answer stands, even if the other item's message has been deleted since.
   answer = customer.answer_to(request.quote)
@@ -462,14 +466,14 @@ fn Order.turns_from(
     answer = customer.answer_to(request.quote)
     if not request.is_retraction()
         and answer.placement?.line() is some(first)
-        and @line_begun_by(first) is some(at)
+        and line_begun_by(@lines, first) is some(at)
         and (at != last or not request.is_conditional) {
       return at != last and at < ordered
     }
 
     item = item_of(request, answer, catalog)
-    target = @target_of(request, item, catalog)
-    meant = Context(@lines, @recent, @topic, catalog).lines_meant(request, item, target)
+    target = @context(catalog).target_of(request, item)
+    meant = @context(catalog).lines_meant(request, item, target)
     if meant.any(it => it != last and it < ordered) { return true }
 
     // "I changed my mind" is read as an item that the store doesn't know.
@@ -506,7 +510,8 @@ spec fn is_left_off(line: Line, answer: Answer) -> Bool {
 fn interpreted(take order: Order, request: Request, item: Item?, catalog: Catalog) -> Order {
   proved require item is none or item?.quote == request.quote
   claim every at, line in old order.lines {
-    if request.intent == :more or (old order).target_of(request, item, catalog) != :line(at) {
+    if request.intent == :more
+        or (old order).context(catalog).target_of(request, item) != :line(at) {
       is_not_lowered(line, result.lines[at], request)
     }
   }
@@ -578,7 +583,7 @@ fn Order.hear(edit self, request: Request, answer: Answer, catalog: Catalog) {
         or (request.is_retraction()
           and not request.is_conditional
           and old @topic == at
-          and (old self).target_of(request, none, catalog) == :line(at))
+          and (old self).context(catalog).target_of(request, none) == :line(at))
     }
   }
 
@@ -587,7 +592,7 @@ fn Order.hear(edit self, request: Request, answer: Answer, catalog: Catalog) {
       and old @topic is some(last)
       and not old @lines[last].is_canceled
       and (answer.placement is none
-        or (answer.placement is some(:keeps(first)) and (old self).line_begun_by(first) == last)) {
+        or (answer.placement is some(:keeps(first)) and line_begun_by(old @lines, first) == last)) {
     @lines.size == old @lines.size
       and every at, line in old @lines { at == last or @lines[at] == line }
   }
@@ -657,11 +662,11 @@ fn Order.is_current(self, placement: Placement, request: Request) -> Bool {
   // The condition may have been in a message of its own.
   if placement is :keeps(_) and not request.is_conditional { return false }
   if placement is :cancels_each(firsts) {
-    return not firsts.is_empty() and firsts.all(it => @line_begun_by(it) is not none)
+    return not firsts.is_empty() and firsts.all(it => line_begun_by(@lines, it) is not none)
   }
 
   first = placement.line() else return true
-  @line_begun_by(first) is not none
+  line_begun_by(@lines, first) is not none
 }
 
 spec fn takes_off_just(before: Order, after: Order, firsts: [Quote]) -> Bool {
@@ -731,10 +736,10 @@ fn Order.place(
     :nothing
   } else if placement == :new_item {
     :new_line
-  } else if placement.line() is some(first) and @line_begun_by(first) is some(at) {
+  } else if placement.line() is some(first) and line_begun_by(@lines, first) is some(at) {
     :line(at)
   } else {
-    @target_of(request, item, catalog)
+    @context(catalog).target_of(request, item)
   }
 
   // This comes last, so that the amount is added to the very line that was asked about.
@@ -806,7 +811,7 @@ spec fn waits_on(line: Line, said: Request) -> Bool {
 // Takes some words by the page's own rules.
 fn Order.interpret(edit self, request: Request, item: Item?, catalog: Catalog) {
   proved require item is none or item?.quote == request.quote
-  spec before = Context(old @lines, old @recent, old @topic, catalog)
+  spec before = (old self).context(catalog)
 
   claim has_heard(self, request.quote) and keeps_all(old self, self)
   claim changes_only_topic(old self, self)
@@ -863,7 +868,7 @@ fn Order.interpret(edit self, request: Request, item: Item?, catalog: Catalog) {
   }
 
   claim every at, line in old @lines {
-    @lines[at] == line or (old self).target_of(request, item, catalog) == :line(at)
+    @lines[at] == line or (old self).context(catalog).target_of(request, item) == :line(at)
   }
 
   // A request for more takes nothing from any line.
@@ -888,7 +893,7 @@ fn Order.interpret(edit self, request: Request, item: Item?, catalog: Catalog) {
       and if @topic is some(at) {
         old @topic == at
           and request.extent != :several
-          and (old self).target_of(request, none, catalog) == :line(at)
+          and (old self).context(catalog).target_of(request, none) == :line(at)
       }
   }
 
@@ -942,17 +947,13 @@ fn Order.interpret(edit self, request: Request, item: Item?, catalog: Catalog) {
     every at, line in old @lines { line.condition is none or @lines[at].condition is not none }
   }
 
-  target = @target_of(request, item, catalog)
+  target = @context(catalog).target_of(request, item)
   prove if request.intent is :mention | :note { target is not :line(_) }
   if target is :line(at) and is_repeat(@lines[at], request) {
     @repeats.push(Repeat { quote: request.quote, earlier: @lines[at].amount_label() })
   }
 
   @apply(request, item, target)
-}
-
-fn Order.line_begun_by(self, quote: Quote) -> Size? {
-  @lines.find_where(it => it.first_quote() == quote and not it.has_moved)
 }
 
 fn item_of(request: Request, answer: Answer, catalog: Catalog) -> Item? {
@@ -966,27 +967,6 @@ fn item_of(request: Request, answer: Answer, catalog: Catalog) -> Item? {
   var item = Item(try request.name, request.quote, catalog)
   if answer.product is some(id) and catalog.product(id) is not none { item.found = :certain(id) }
   item
-}
-
-fn Order.target_of(self, request: Request, item: Item?, catalog: Catalog) -> Target {
-  if request.intent == :note { return :nothing }
-
-  target = Context(@lines, @recent, @topic, catalog).target_of(request, item)
-  named = item else return target
-  if not request.is_conditional { return target }
-
-  // A swap waits for an answer even if what it would replace isn't on the list.
-  is_swap = request.intent is :swap(former) and not former.is_same(named.name)
-  is_spare = request.is_second_choice and request.changes_amount()
-  match target {
-    :line(at) if is_swap or renames(@lines[at].item, named, request) => :unsure([at])
-    // Nor does a condition bring back an item that was swapped away, unless it's ordered afresh.
-    :line(at)
-      if @lines[at].is_canceled
-        and (is_spare or (@lines[at].has_moved and not request.is_plain())) => :unsure([at])
-    :new_line if is_swap or is_spare => :unsure([])
-    else => target
-  }
 }
 
 // How many of the customer's phrases the order accounts for.

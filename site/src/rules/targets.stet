@@ -1,7 +1,7 @@
 // Works out which line of an order some words are about. Where a person could take them in two
 // ways, this doesn't choose.
 import ./amount { Amount }
-import ./corrections { has_amount, may_leave_some }
+import ./corrections { has_amount, may_leave_some, renames }
 import ./landing
 import ./line { Item, Line }
 import ./matching { Catalog }
@@ -31,9 +31,34 @@ pub fn Context.new(lines: [Line], recent: [Size], topic: Size?, catalog: read Ca
   Context { lines, recent, topic, catalog }
 }
 
+// Where a request lands if the shopper hasn't said. `item` is what it names, if anything.
+pub fn Context.target_of(self, request: Request, item: Item?) -> Target {
+  if request.intent == :note { return :nothing }
+
+  target = @outright_target(request, item)
+  named = item else return target
+  if request.is_conditional { @conditional_target(request, named, target) } else { target }
+}
+
+// No item is swapped on a condition, and a second choice adds none by itself.
+fn Context.conditional_target(self, request: Request, named: Item, outright: Target) -> Target {
+  // A swap waits for an answer even if what it would replace isn't on the list.
+  is_swap = request.intent is :swap(former) and not former.is_same(named.name)
+  is_spare = request.is_second_choice and request.changes_amount()
+  match outright {
+    :line(at) if is_swap or renames(@lines[at].item, named, request) => :unsure([at])
+    // Nor does a condition bring back an item that was swapped away, unless it's ordered afresh.
+    :line(at)
+      if @lines[at].is_canceled
+        and (is_spare or (@lines[at].has_moved and not request.is_plain())) => :unsure([at])
+    :new_line if is_swap or is_spare => :unsure([])
+    else => outright
+  }
+}
+
 // "Make it 3 lb for the spaghetti" may be about the spaghetti, or about the beef that goes with it.
 // Nor is "10 not 6" plainly about the last item, if it's another that was 6.
-pub fn Context.target_of(self, request: Request, item: Item?) -> Target {
+fn Context.outright_target(self, request: Request, item: Item?) -> Target {
   claim if result is :line(at) { landing.may_land_on(self, request, item, at) }
   claim if result == :nothing { landing.is_about_nothing(self, request, item) }
   claim if result == :new_line { item is not none }
