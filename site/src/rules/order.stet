@@ -1,14 +1,18 @@
 // The second stage, which hears one customer's requests in turn and applies their corrections.
 import ../reading/requests { read_messages }
-import ./corrections {
-  correct, has_amount, is_reading_of, is_repeat, must_wait, quotes_only_addition, renames,
-}
+import ./corrections { correct, has_amount, is_repeat, must_wait, quotes_only_addition, renames }
 import ./customer { Answer, Customer, Placement }
 import ./landing {
   could_be, is_about_nothing, is_new, is_same_name, may_land_on, must_land_on, ranks_every_line,
 }
 import ./line { Item, Line, Want, line_begun_by }
 import ./matching { Catalog }
+import ./order_specs {
+  changes_only_topic, has_each_item_once, has_heard, has_heard_all, has_line, has_only_topic_twice,
+  has_several, has_taken_effect, is_from, is_left_off, is_not_lowered, is_placed,
+  is_plainly_for_more, keeps_all, keeps_amounts, next_after, phrases_in, stand_for_one_item,
+  takes_off_just, waits_on,
+}
 import ./pieces { mark_pieces }
 import ./request { Quote, Request }
 import ./targets { Context, Target, are_related }
@@ -25,66 +29,13 @@ pub type Order {
   pub readonly notes: List<Quote> = [],
   pub readonly repeats: List<Repeat> = [],
   // These two are explained at `Context`.
-  recent: List<Size> = [],
-  topic: Size? = none,
+  pub readonly recent: List<Size> = [],
+  pub readonly topic: Size? = none,
 }
   claim ranks_every_line(@recent, @topic, @lines.size)
 
 pub fn Order.context(self, catalog: read Catalog) -> Context {
   Context(@lines, @recent, @topic, catalog)
-}
-
-// Whether some words are kept beside an item, as a doubt or as a note.
-spec fn has_heard(order: Order, quote: Quote) -> Bool {
-  (any line in order.lines {
-    any mention in line.history { mention.quote == quote }
-  })
-    or (any doubt in order.doubts { doubt.request.quote == quote })
-    or order.notes.has(quote)
-}
-
-spec fn keeps_all(before: Order, after: Order) -> Bool {
-  (every quote: Quote {
-    if has_heard(before, quote) { has_heard(after, quote) }
-  })
-    and (every doubt in before.doubts { after.doubts.has(doubt) })
-    and every repeat in before.repeats { after.repeats.has(repeat) }
-}
-
-spec fn has_heard_all(order: Order, requests: [Request]) -> Bool {
-  every request in requests { request.intent == :chat or has_heard(order, request.quote) }
-}
-
-// A correction replaces the amounts of one line, so an item's amounts all have to be on the same.
-spec fn has_each_item_once(lines: [Line]) -> Bool {
-  every first in 0..lines.size {
-    every second in 0..lines.size {
-      first == second or not stand_for_one_item(lines[first], lines[second])
-    }
-  }
-}
-
-spec fn stand_for_one_item(first: Line, second: Line) -> Bool {
-  not first.is_canceled
-    and not second.is_canceled
-    and (is_same_name(first.item.name, second.item.name)
-      or (first.item.meant is :certain(id) and second.item.meant == :certain(id)))
-}
-
-spec fn has_only_topic_twice(order: Order) -> Bool {
-  every first, earlier in order.lines {
-    every second, later in order.lines {
-      first == second
-        or order.topic == first
-        or order.topic == second
-        or not stand_for_one_item(earlier, later)
-    }
-  }
-}
-
-// Only the line that's now the topic is new or changed.
-spec fn changes_only_topic(before: Order, after: Order) -> Bool {
-  every at, line in after.lines { after.topic == at or before.lines.get(at) == line }
 }
 
 pub fn order_of(customer: Customer, catalog: Catalog) -> Order {
@@ -149,18 +100,6 @@ fn Order.meaning_of(self, request: Request, answer: Answer, catalog: Catalog) ->
     else @with_hint_settled(request, answer, catalog)
 }
 
-// It's a request for more, or a swap for more of some item, and isn't read in any other way too.
-spec fn is_plainly_for_more(request: Request) -> Bool {
-  is_swap = request.intent is :swap(_)
-    and request.name is not none
-    and (request.old_amount else request.named_old_amount) is none
-  request.hint is none and request.spared.is_empty() and match request.addition {
-    none => request.intent == :more
-    some(asked) =>
-      asked.intent == :more and asked.name == request.name and (request.intent == :more or is_swap)
-  }
-}
-
 spec fn lands_on_own_item(
   order: Order,
   request: Request,
@@ -188,16 +127,6 @@ pub proof fn more_never_lowers(order: Order, request: Request, answer: Answer, c
       }
     }
   }
-}
-
-// Only a corrected addition may take the place of an amount, and only of the addition before it. A
-// line's amounts move if it turns out to be the same item as another.
-spec fn is_not_lowered(before: Line, after: Line, said: Request) -> Bool {
-  kept = standing_beside(said, before)
-  before.is_canceled
-    or ((not after.is_canceled or after.has_moved)
-      and after.wants.size >= kept.size
-      and every at, want in kept { after.wants[at] == want })
 }
 
 // With no lemons left to replace, "2 more limes, not lemons" mustn't replace the limes.
@@ -316,12 +245,6 @@ fn Order.line_for(self, request: Request, answer: Answer, catalog: Catalog) -> S
 
   target = @context(catalog).target_of(request, item_of(request, answer, catalog))
   if target is :line(at) { at } else { none }
-}
-
-// The next request in the same message, apart from chat.
-spec fn next_after(request: Request, later: [Request]) -> Request? {
-  size = later.find_where(it => it.quote.message != request.quote.message) else later.size
-  later[..size].first_where(it => it.intent != :chat)
 }
 
 // With no answer to say otherwise, the request would land on some other line than `last`.
@@ -484,26 +407,6 @@ fn Order.turns_from(
   }
 
   false
-}
-
-// Whether the shopper has said what some words are about, and that's still in the order.
-spec fn is_placed(order: Order, request: Request, answer: Answer) -> Bool {
-  match answer.placement {
-    none => false
-    some(:keeps(first)) => request.is_conditional and has_line(order, first)
-    some(:cancels_each(firsts)) => firsts.size > 0
-      and every first in firsts { has_line(order, first) }
-    some(placement) => if placement.line() is some(first) { has_line(order, first) } else { true }
-  }
-}
-
-spec fn has_line(order: Order, first: Quote) -> Bool {
-  any line in order.lines { line.history[0].quote == first and not line.has_moved }
-}
-
-spec fn is_left_off(line: Line, answer: Answer) -> Bool {
-  answer.is_left_off
-    and (answer.left_off_names.is_empty() or answer.left_off_names.has(line.item.name.label))
 }
 
 // A claim can't call a method that edits, so it calls this.
@@ -669,18 +572,6 @@ fn Order.is_current(self, placement: Placement, request: Request) -> Bool {
   line_begun_by(@lines, first) is not none
 }
 
-spec fn takes_off_just(before: Order, after: Order, firsts: [Quote]) -> Bool {
-  after.doubts == before.doubts
-    and after.lines.size == before.lines.size
-    and every at, line in before.lines {
-      if firsts.has(line.history[0].quote) {
-        after.lines[at].is_canceled
-      } else {
-        after.lines[at] == line
-      }
-    }
-}
-
 // Takes off the lines that these words began. As after a doubt, none of them is the topic.
 fn Order.take_off(edit self, firsts: [Quote], request: Request) {
   claim takes_off_just(old self, self, firsts) and keeps_all(old self, self)
@@ -752,60 +643,6 @@ fn Order.place(
   }
 
   @apply(request, item, target)
-}
-
-spec fn has_taken_effect(said: Request, before: Line, after: Line) -> Bool {
-  match said.intent {
-    :cancel if said.is_conditional => not after.is_canceled and after.condition?.quote == said.quote
-    :cancel => after.is_canceled
-    _ if after.is_canceled => false
-    :more if said.amount == :unstated => true
-    _ if said.amount == :unstated => after.wants == before.wants
-    :more if not before.is_canceled => after.wants.last() is some(want)
-      and is_from(want, said)
-      and after.wants == standing_beside(said, before) + [want]
-      and after.ends_in_addition
-    else => after.wants is [want] and is_from(want, said)
-  }
-}
-
-// A corrected addition takes the place of the one before it, if that was the line's last change.
-spec fn standing_beside(addition: Request, line: Line) -> [Want] {
-  if addition.corrects_addition and line.ends_in_addition {
-    line.wants[..line.wants.size - 1]
-  } else {
-    line.wants
-  }
-}
-
-spec fn is_from(want: Want, said: Request) -> Bool {
-  want.quote == said.quote and is_reading_of(want.amount, said)
-}
-
-// Each line that stood still does, at its amounts. "Peaches, 3 if they look good" gives a new item
-// its first amount.
-spec fn keeps_amounts(before: [Line], after: [Line], said: Request) -> Bool {
-  after.size >= before.size and every at, line in before {
-    line.is_canceled
-      or (not after[at].is_canceled and after[at].wants == line.wants)
-      or (said.intent == :want
-        and said.name is none
-        and line.history is [first]
-        and first.quote.message == said.quote.message
-        and line.wants.last()?.amount is some(:unstated | :vague))
-  }
-}
-
-spec fn has_several(lines: [Line]) -> Bool {
-  any first, earlier in lines {
-    any second, later in lines {
-      first != second and not earlier.is_canceled and not later.is_canceled
-    }
-  }
-}
-
-spec fn waits_on(line: Line, said: Request) -> Bool {
-  not line.is_canceled and line.proposals.last()?.said.quote == said.quote
 }
 
 // Takes some words by the page's own rules.
@@ -967,11 +804,6 @@ fn item_of(request: Request, answer: Answer, catalog: Catalog) -> Item? {
   var item = Item(try request.name, request.quote, catalog)
   if answer.product is some(id) and catalog.product(id) is not none { item.found = :certain(id) }
   item
-}
-
-// How many of the customer's phrases the order accounts for.
-spec fn phrases_in(order: Order) -> Int {
-  order.lines.sum(line => line.history.size) + order.doubts.size + order.notes.size
 }
 
 // These claims hold whichever target is chosen.
