@@ -1,7 +1,7 @@
 // The second stage, which hears one customer's requests in turn and applies their corrections.
 import ../reading/requests { read_messages }
-import ./corrections { correct, has_amount, is_repeat, must_wait, quotes_only_addition, renames }
-import ./customer { Answer, Customer, Placement }
+import ./corrections { correct, is_repeat, must_wait }
+import ./customer { Customer, Placement }
 import ./landing {
   could_be, is_about_nothing, is_new, is_same_name, may_land_on, must_land_on, ranks_every_line,
 }
@@ -10,12 +10,14 @@ import ./matching { Catalog }
 import ./order_specs {
   changes_only_topic, has_each_item_once, has_heard, has_heard_all, has_line, has_only_topic_twice,
   has_several, has_taken_effect, is_from, is_left_off, is_not_lowered, is_placed,
-  is_plainly_for_more, keeps_all, keeps_amounts, next_after, phrases_in, stand_for_one_item,
-  takes_off_just, waits_on,
+  is_plainly_for_more, keeps_all, keeps_amounts, lands_besides, next_after, phrases_in,
+  stand_for_one_item, takes_off_just, waits_on,
 }
 import ./pieces { mark_pieces }
 import ./request { Quote, Request }
-import ./targets { Context, Target, are_related }
+import ./rereading { reread }
+import ./targets { Context, Target }
+import ./turn { Turn }
 
 // Words that haven't been acted on, and the positions of the lines that they may be about.
 pub data Doubt { request: Request, lines: List<Size> }
@@ -73,214 +75,44 @@ fn Order.hear_all(edit self, requests: [Request], customer: Customer, catalog: C
   claim has_heard_all(self, requests)
   claim keeps_all(old self, self)
 
-  for at, request in requests {
-    meant = @meaning_of(request, customer.answer_to(request.quote), catalog)
-    @hear_in_turn(meant, requests[at + 1..], customer, catalog)
-    if @topic is some(topic) { mark_pieces(edit @lines[topic], request, catalog) }
-    @notes += request.figures
+  turns = requests.map(it => Turn(it, customer.answer_to(it.quote), catalog))
+  for at, turn in turns {
+    meant = reread(@context(catalog), turn)
+    @hear_in_turn(meant, turns[at + 1..], catalog)
+    if @topic is some(topic) { mark_pieces(edit @lines[topic], turn.request, catalog) }
+    @notes += turn.request.figures
   }
-}
-
-// What some words come to, given the order so far.
-fn Order.meaning_of(self, request: Request, answer: Answer, catalog: Catalog) -> Request {
-  claim result.quote == request.quote and (request.intent == :chat or result.intent != :chat)
-
-  // Words that ask for more stay a request for more, or else swap some other line than their own
-  // item's.
-  claim if is_plainly_for_more(request) {
-    result.corrects_addition == request.corrects_addition
-      and result.name == request.name
-      and (result.intent == :more
-        or (result == request and not lands_on_own_item(self, request, answer, catalog)))
-  }
-
-  @as_addition(request, answer, catalog)
-    else @as_exclusion(request, answer, catalog)
-    else @as_corrected_addition(request, answer, catalog)
-    else @with_hint_settled(request, answer, catalog)
-}
-
-spec fn lands_on_own_item(
-  order: Order,
-  request: Request,
-  answer: Answer,
-  catalog: Catalog,
-) -> Bool {
-  answer.placement is none
-    and item_of(request, answer, catalog) is some(named)
-    and order.context(catalog).target_of(request, named) is :line(at)
-    and order.lines[at].item.is_called_same(named)
 }
 
 // Asking for more of an item leaves all its amounts, even in words that were read as a swap.
-pub proof fn more_never_lowers(order: Order, request: Request, answer: Answer, catalog: Catalog) {
-  require is_plainly_for_more(request) and answer.placement is none
+pub proof fn more_never_lowers(order: Order, turn: Turn, catalog: Catalog) {
+  require is_plainly_for_more(turn.request) and turn.answer.placement is none
 
-  claim if order.meaning_of(request, answer, catalog) returns meant {
-    if item_of(request, answer, catalog) returns item {
-      if interpreted(order, meant, item, catalog) returns after {
-        every at, line in order.lines {
-          if item is none or (item is some(named) and line.item.is_called_same(named)) {
-            is_not_lowered(line, after.lines[at], request)
-          }
+  claim if reread(order.context(catalog), turn) returns meant {
+    if interpreted(order, meant.request, meant.item, catalog) returns after {
+      every at, line in order.lines {
+        if turn.item is none or (turn.item is some(named) and line.item.is_called_same(named)) {
+          is_not_lowered(line, after.lines[at], turn.request)
         }
       }
     }
   }
 }
 
-// With no lemons left to replace, "2 more limes, not lemons" mustn't replace the limes.
-fn Order.as_addition(self, request: Request, answer: Answer, catalog: Catalog) -> Request? {
-  asked = try request.addition
-  if request.hint is not none or not (request.is_correction() or request.intent == :more) {
-    return none
-  }
-
-  plain = Request { ..request, intent: asked.intent, name: asked.name, extent: :whole }
-
-  // A swap of a part, or on a condition, is put in doubt. This finds the line that it's about.
-  outright = Request { ..request, extent: :whole, is_conditional: false }
-  target = @context(catalog).target_of(outright, item_of(request, answer, catalog))
-  if target == :new_line { return plain }
-
-  // "2 more, not the big limes" names its item only by what it rules out.
-  if asked.name is none and request.name is not none {
-    :line(at) = target else return none
-    return if @lines[at].is_canceled { plain } else { Request { ..plain, name: request.name } }
-  }
-
-  at = try (@line_for(request, answer, catalog) else @line_for(outright, answer, catalog))
-  if @gives_way(at, request, answer, catalog) { none } else { plain }
-}
-
-// Whether the line is the item that's ruled out, and the one that's asked for is another. Limes
-// that stand in for lemons are the lemons, as long as the customer's own limes have a line too.
-fn Order.gives_way(self, at: Size, request: Request, answer: Answer, catalog: Catalog) -> Bool {
-  line = @lines[at]
-  named = item_of(request, answer, catalog) else return false
-  if line.item.is_called_same(named) { return false }
-  if request.intent is :swap(former)
-      and not are_related(line.item, Item(former, request.quote, catalog)) {
-    return false
-  }
-
-  renames(line.item, named, request)
-    or @lines.any(it => not it.is_canceled and it.item.is_called_same(named))
-}
-
-// If "just the apples" says nothing new about them, it's about taking the other items off.
-fn Order.as_exclusion(self, request: Request, answer: Answer, catalog: Catalog) -> Request? {
-  claim if result is some(other) { other.quote == request.quote and other.intent == :cancel }
-
-  if request.spared.is_empty() or request.intent == :chat { return none }
-
-  context = @context(catalog)
-  :line(at) = context.target_of(request, item_of(request, answer, catalog)) else return none
-  line = @lines[at]
-  is_news = line.is_canceled
-    or is_of_other_item(line, request, answer, catalog)
-    or (request.amount != :unstated and not has_amount(line, request.amount))
-  if is_news or context.unspared(request).is_empty() { return none }
-
-  Request {
-    quote: request.quote,
-    intent: :cancel,
-    extent: :several,
-    spared: request.spared,
-    full_words: request.full_words,
-  }
-}
-
-// "I meant 3 not 2" needs no "more" to correct an addition, if only that was 2.
-fn Order.as_corrected_addition(
-  self,
-  request: Request,
-  answer: Answer,
-  catalog: Catalog,
-) -> Request? {
-  claim if result is some(other) { other.quote == request.quote and other.intent == :more }
-
-  quoted = try (request.old_amount else request.named_old_amount)
-  if not request.is_correction() or request.hint is not none or request.amount == quoted {
-    return none
-  }
-
-  line = @lines[try @line_for(request, answer, catalog)]
-  if is_of_other_item(line, request, answer, catalog) or not quotes_only_addition(line, quoted) {
-    return none
-  }
-
-  Request { ..request, intent: :more, corrects_addition: true }
-}
-
-// A hint leaves its line's amount as it is, until the shopper's count takes its place. With no
-// amount to correct, as in "oh wait, dozen eggs", the words are an amount after all.
-fn Order.with_hint_settled(self, request: Request, answer: Answer, catalog: Catalog) -> Request {
-  claim result.quote == request.quote and (result.intent == :chat) == (request.intent == :chat)
-  claim result.hint is none or result.is_conditional or answer.packages is not none
-
-  hint = request.hint else return request
-  plain = Request { ..request, hint: none }
-  if request.intent == :chat { return plain }
-
-  line = @lines[@line_for(request, answer, catalog) else return plain]
-  is_about_amount = match hint {
-    :each => line.latest_amount() is :packed(_, _) or line.is_in_packages
-    :size | :share => request.is_correction() or line.latest_amount().is_definite()
-  }
-
-  if not is_about_amount or is_of_other_item(line, request, answer, catalog) { return plain }
-  Request { ..request, intent: :change, is_conditional: answer.packages is none }
-}
-
-fn is_of_other_item(line: Line, request: Request, answer: Answer, catalog: Catalog) -> Bool {
-  item_of(request, answer, catalog) is some(named) and renames(line.item, named, request)
-}
-
-// The line that the shopper has chosen for some words, or else the one that they land on.
-fn Order.line_for(self, request: Request, answer: Answer, catalog: Catalog) -> Size? {
-  if answer.placement?.line() is some(first) and line_begun_by(@lines, first) is some(at) {
-    return at
-  }
-
-  target = @context(catalog).target_of(request, item_of(request, answer, catalog))
-  if target is :line(at) { at } else { none }
-}
-
-// With no answer to say otherwise, the request would land on some other line than `last`.
-spec fn lands_besides(
-  order: Order,
-  last: Int,
-  request: Request,
-  answer: Answer,
-  catalog: Catalog,
-) -> Bool {
-  answer.placement is none
-    and order.context(catalog).target_of(request, item_of(request, answer, catalog)) is :line(at)
-    and at != last
-}
-
-// Settles what the words around a request make of it, and then hears it.
-fn Order.hear_in_turn(
-  edit self,
-  take request: Request,
-  later: [Request],
-  customer: Customer,
-  catalog: Catalog,
-) {
+// Settles what the words after a request make of it, and then hears it.
+fn Order.hear_in_turn(edit self, turn: Turn, later: [Turn], catalog: Catalog) {
   proved require has_each_item_once(@lines)
   claim has_each_item_once(@lines) and keeps_all(old self, self)
-  claim old request.intent == :chat or has_heard(self, old request.quote)
+  claim turn.request.intent == :chat or has_heard(self, turn.request.quote)
 
   // Words that name no item never take one off unasked, if the next request is about another.
-  spec said = old request
-  spec names_none = said.intent == :cancel and said.name is none
-  spec placed = customer.answer_to(said.quote).placement
-  claim if names_none and placed is none and next_after(said, later) is some(next) {
+  spec names_none = turn.request.intent == :cancel and turn.request.name is none
+  spec placed = turn.answer.placement
+  claim if names_none and placed is none and next_after(turn.request, later) is some(next) {
     every at, line in old @lines {
       line.is_canceled
         or not @lines[at].is_canceled
-        or not lands_besides(self, at, next, customer.answer_to(next.quote), catalog)
+        or not lands_besides(@context(catalog), at, next)
     }
   }
 
@@ -294,47 +126,27 @@ fn Order.hear_in_turn(
       and every at, line in old @lines { at == last or @lines[at] == line }
   }
 
-  if request.intent == :redo and request.may_be_reply and @context(catalog).awaits(request.amount) {
-    request.intent = :want
-  }
-
-  var answer = customer.answer_to(request.quote)
-  if @line_to_spare(request, later, customer, catalog) is some(at) {
-    request.is_conditional = true
-    request.may_be_preface = true
-
-    // Such words are no reason to bring back an item that the shopper has left off.
-    if @lines[at].is_left_off {
-      answer.is_left_off = true
-      answer.left_off_names = [@lines[at].item.name.label]
-    }
-  }
-
-  @hear(request, answer, catalog)
+  at = @line_to_spare(turn, later, catalog) else return @hear(turn, catalog)
+  preface = turn.as_preface(@lines[at])
+  @hear(preface, catalog)
 }
 
 // Finds the line that "never mind" would take off, if the words may only lead up to a request about
 // another, as they do in "never mind, I don't need the apples".
-fn Order.line_to_spare(
-  self,
-  request: Request,
-  later: [Request],
-  customer: Customer,
-  catalog: Catalog,
-) -> Size? {
+fn Order.line_to_spare(self, turn: Turn, later: [Turn], catalog: Catalog) -> Size? {
   proved require has_each_item_once(@lines)
-  claim if result is some(at) { @topic == at and request.is_retraction() }
+  claim if result is some(at) { @topic == at and turn.request.is_retraction() }
   claim if result is none
-      and request.is_retraction()
-      and not request.is_conditional
+      and turn.request.is_retraction()
+      and not turn.request.is_conditional
       and @topic is some(at)
       and not @lines[at].is_canceled
-      and @context(catalog).target_of(request, none) == :line(at)
-      and next_after(request, later) is some(next) {
-    after = heard(self, request, customer.answer_to(request.quote), catalog)
-    not lands_besides(after, at, next, customer.answer_to(next.quote), catalog)
+      and @context(catalog).target_of(turn.request, none) == :line(at)
+      and next_after(turn.request, later) is some(next) {
+    not lands_besides(heard(self, turn, catalog).context(catalog), at, next)
   }
 
+  request = turn.request
   last = try @topic
   line = @lines[last]
   if not request.is_retraction() or request.is_conditional or line.is_canceled { return none }
@@ -345,65 +157,55 @@ fn Order.line_to_spare(
   if @context(catalog).target_of(request, none) != :line(last) { return none }
 
   // Her answer stands, even if the other item's message has been deleted since.
-  answer = customer.answer_to(request.quote)
-  if answer.placement is some(:keeps(_)) { return last }
+  if turn.answer.placement is some(:keeps(_)) { return last }
 
-  rest = later[..later.find_where(it => it.quote.message != message) else later.size]
-  if rest.all(it => it.intent == :chat) { return none }
+  rest = later[..later.find_where(it => it.request.quote.message != message) else later.size]
+  if rest.all(it => it.request.intent == :chat) { return none }
 
   // What the next request is about can depend on whether the line is there, so this tries it.
-  trial = heard(self, request, answer, catalog)
-  if trial.turns_from(last, rest, customer, catalog) { last } else { none }
+  if heard(self, turn, catalog).turns_from(last, rest, catalog) { last } else { none }
 }
 
-fn heard(take order: Order, request: Request, answer: Answer, catalog: Catalog) -> Order {
+fn heard(take order: Order, turn: Turn, catalog: Catalog) -> Order {
   proved require has_each_item_once(order.lines)
 
-  order.hear(request, answer, catalog)
+  order.hear(turn, catalog)
   order
 }
 
 // Whether the first real request among these may be about some other line than `last`.
-fn Order.turns_from(
-  take self,
-  last: Size,
-  requests: [Request],
-  customer: Customer,
-  catalog: Catalog,
-) -> Bool {
-  claim if requests.first_where(it => it.intent != :chat) is some(next)
-      and lands_besides(old self, last, next, customer.answer_to(next.quote), catalog) {
-    result
-  }
+fn Order.turns_from(take self, last: Size, later: [Turn], catalog: Catalog) -> Bool {
+  spec is_about_another = later.first_where(it => it.request.intent != :chat) is some(next)
+    and lands_besides((old self).context(catalog), last, next)
+  claim if is_about_another { result }
 
   ordered = @lines.size
-  for done, request in requests {
-    invariant if requests.first_where(it => it.intent != :chat) is some(next)
-        and lands_besides(old self, last, next, customer.answer_to(next.quote), catalog) {
-      self == old self and every passed in requests[..done] { passed.intent == :chat }
+  for done, turn in later {
+    invariant if is_about_another {
+      self == old self and every passed in later[..done] { passed.request.intent == :chat }
     }
 
+    request = turn.request
     if request.intent == :chat { continue }
 
     // Choosing the last line for an amount doesn't settle that amount's condition.
-    answer = customer.answer_to(request.quote)
     if not request.is_retraction()
-        and answer.placement?.line() is some(first)
-        and line_begun_by(@lines, first) is some(at)
+        and turn.chosen_line(@lines) is some(at)
         and (at != last or not request.is_conditional) {
       return at != last and at < ordered
     }
 
-    item = item_of(request, answer, catalog)
-    target = @context(catalog).target_of(request, item)
-    meant = @context(catalog).lines_meant(request, item, target)
-    if meant.any(it => it != last and it < ordered) { return true }
+    context = @context(catalog)
+    target = context.target_of(request, turn.item)
+    if context.lines_meant(request, turn.item, target).any(it => it != last and it < ordered) {
+      return true
+    }
 
     // "I changed my mind" is read as an item that the store doesn't know.
     is_talk =
-      target == :new_line and request.amount == :unstated and item?.meant is some(:unknown(_))
+      target == :new_line and request.amount == :unstated and turn.item?.meant is some(:unknown(_))
     if target != :nothing and not request.is_retraction() and not is_talk { return false }
-    @apply(request, item, target)
+    @apply(request, turn.item, target)
   }
 
   false
@@ -427,18 +229,18 @@ fn interpreted(take order: Order, request: Request, item: Item?, catalog: Catalo
 
 fn Order.items(self) -> List<Item> { @lines.map(it => it.item) }
 
-fn Order.hear(edit self, request: Request, answer: Answer, catalog: Catalog) {
+fn Order.hear(edit self, turn: Turn, catalog: Catalog) {
   proved require has_each_item_once(@lines)
   claim has_each_item_once(@lines)
 
   // These words are kept, and so are all the earlier ones. A doubt stays one until it's answered.
-  claim request.intent == :chat or has_heard(self, request.quote)
+  claim turn.request.intent == :chat or has_heard(self, turn.request.quote)
   claim keeps_all(old self, self)
 
   // With no answer to go by, the order is what `interpret` and `join_topic` make of it, but for an
   // item that's left off.
-  claim if request.intent != :chat and not is_placed(old self, request, answer) {
-    ruled = interpreted(old self, request, item_of(request, answer, catalog), catalog)
+  claim if turn.request.intent != :chat and not is_placed(old self, turn.request, turn.answer) {
+    ruled = interpreted(old self, turn.request, turn.item, catalog)
     @doubts == ruled.doubts
       and @repeats == ruled.repeats
       and @notes == ruled.notes
@@ -447,7 +249,7 @@ fn Order.hear(edit self, request: Request, answer: Answer, catalog: Catalog) {
       and @lines.size == ruled.lines.size
       and every at, line in ruled.lines {
         @lines[at]
-          == if @topic == at and is_left_off(line, answer) {
+          == if @topic == at and is_left_off(line, turn.answer) {
             Line { ..line, is_left_off: true, condition: none }
           } else {
             line
@@ -456,8 +258,8 @@ fn Order.hear(edit self, request: Request, answer: Answer, catalog: Catalog) {
   }
 
   // An answer about one line changes no other, except to move its amounts to the same item's line.
-  claim if is_placed(old self, request, answer)
-      and answer.placement is some(placement)
+  claim if is_placed(old self, turn.request, turn.answer)
+      and turn.answer.placement is some(placement)
       and placement.line() is some(first) {
     every at, line in old @lines {
       @lines[at] == line
@@ -472,47 +274,51 @@ fn Order.hear(edit self, request: Request, answer: Answer, catalog: Catalog) {
   }
 
   // An answer that takes several lines off takes off just those, and changes nothing else.
-  claim if request.intent != :chat
-      and is_placed(old self, request, answer)
-      and answer.placement is some(:cancels_each(firsts)) {
+  claim if turn.request.intent != :chat
+      and is_placed(old self, turn.request, turn.answer)
+      and turn.answer.placement is some(:cancels_each(firsts)) {
     takes_off_just(old self, self, firsts)
   }
 
   // Words that name no item take off no line but the one that they land on, and only outright.
-  claim if request.intent == :cancel and request.name is none and answer.placement is none {
+  claim if turn.request.intent == :cancel
+      and turn.request.name is none
+      and turn.answer.placement is none {
     every at, line in old @lines {
       line.is_canceled
         or not @lines[at].is_canceled
-        or (request.is_retraction()
-          and not request.is_conditional
+        or (turn.request.is_retraction()
+          and not turn.request.is_conditional
           and old @topic == at
-          and (old self).context(catalog).target_of(request, none) == :line(at))
+          and (old self).context(catalog).target_of(turn.request, none) == :line(at))
     }
   }
 
-  claim if request.intent == :cancel
-      and request.name is none
+  claim if turn.request.intent == :cancel
+      and turn.request.name is none
       and old @topic is some(last)
       and not old @lines[last].is_canceled
-      and (answer.placement is none
-        or (answer.placement is some(:keeps(first)) and line_begun_by(old @lines, first) == last)) {
+      and (turn.answer.placement is none
+        or (turn.answer.placement is some(:keeps(first))
+          and line_begun_by(old @lines, first) == last)) {
     @lines.size == old @lines.size
       and every at, line in old @lines { at == last or @lines[at] == line }
   }
 
-  if request.intent == :chat { return }
+  if turn.request.intent == :chat { return }
 
   items = @items()
-  item = item_of(request, answer, catalog)
-  if answer.placement is some(placement) and @is_current(placement, request) {
-    if placement is :cancels_each(firsts) { return @take_off(firsts, request) }
-    @place(request, item, placement, catalog)
+  if turn.answer.placement is some(placement) and @is_current(placement, turn.request) {
+    if placement is :cancels_each(firsts) { return @take_off(firsts, turn.request) }
+    @place(turn.request, turn.item, placement, catalog)
   } else {
-    @interpret(request, item, catalog)
+    @interpret(turn.request, turn.item, catalog)
   }
 
   @join_topic(items)
-  if @topic is some(at) and answer.leaves_off(@lines[at].item.name.label) { @lines[at].leave_off() }
+  if @topic is some(at) and turn.answer.leaves_off(@lines[at].item.name.label) {
+    @lines[at].leave_off()
+  }
 }
 
 // After "limes instead of lemons", the lemons' amount joins any limes that were ordered anyway.
@@ -791,19 +597,6 @@ fn Order.interpret(edit self, request: Request, item: Item?, catalog: Catalog) {
   }
 
   @apply(request, item, target)
-}
-
-fn item_of(request: Request, answer: Answer, catalog: Catalog) -> Item? {
-  claim result?.name == request.name and (result is none or result?.quote == request.quote)
-  claim if result is some(item) { item.meant == catalog.find(item.name) }
-  claim if result is some(item) and answer.product is none { item.found == item.meant }
-  claim if result is some(item) and answer.product is some(id) and catalog.product(id) is not none {
-    item.found == :certain(id)
-  }
-
-  var item = Item(try request.name, request.quote, catalog)
-  if answer.product is some(id) and catalog.product(id) is not none { item.found = :certain(id) }
-  item
 }
 
 // These claims hold whichever target is chosen.

@@ -6,6 +6,8 @@ import ./landing { is_same_name }
 import ./line { Line, Want }
 import ./order { Order }
 import ./request { Quote, Request }
+import ./targets { Context }
+import ./turn { Turn }
 
 // Whether some words are kept beside an item, as a doubt or as a note.
 pub spec fn has_heard(order: Order, quote: Quote) -> Bool {
@@ -141,10 +143,24 @@ pub spec fn is_plainly_for_more(request: Request) -> Bool {
   }
 }
 
+pub spec fn lands_on_own_item(context: Context, turn: Turn) -> Bool {
+  turn.answer.placement is none
+    and turn.item is some(named)
+    and context.target_of(turn.request, named) is :line(at)
+    and context.lines[at].item.is_called_same(named)
+}
+
 // The next request in the same message, apart from chat.
-pub spec fn next_after(request: Request, later: [Request]) -> Request? {
-  size = later.find_where(it => it.quote.message != request.quote.message) else later.size
-  later[..size].first_where(it => it.intent != :chat)
+pub spec fn next_after(said: Request, later: [Turn]) -> Turn? {
+  size = later.find_where(it => it.request.quote.message != said.quote.message) else later.size
+  later[..size].first_where(it => it.request.intent != :chat)
+}
+
+// With no answer to say otherwise, the request would land on some other line than `last`.
+pub spec fn lands_besides(context: Context, last: Int, turn: Turn) -> Bool {
+  turn.answer.placement is none
+    and context.target_of(turn.request, turn.item) is :line(at)
+    and at != last
 }
 
 // Whether the shopper has said what some words are about, and that's still in the order.

@@ -13,6 +13,10 @@ import ./rounding { bulk, need }
 // Lines are given by their positions.
 pub type Target = line(Size) | new_line | unsure(List<Size>) | nothing
 
+pub fn Target.position(self) -> Size? {
+  if self is :line(at) { at } else { none }
+}
+
 // The order so far. `recent` has the lines' positions, with the one that was last mentioned first.
 // `topic` is that line, unless the customer has gone on to something else since.
 pub type Context {
