@@ -7,10 +7,11 @@ import ./landing {
 }
 import ./line { Item, Line, Want, line_begun_by }
 import ./matching { Catalog }
+import ./meaning { Meaning, settle }
 import ./order_specs {
-  changes_only_topic, has_each_item_once, has_heard, has_heard_all, has_line, has_only_topic_twice,
-  has_several, has_taken_effect, is_from, is_left_off, is_not_lowered, is_placed,
-  is_plainly_for_more, keeps_all, keeps_amounts, lands_besides, next_after, phrases_in,
+  takes_off_nothing, changes_only_topic, has_each_item_once, has_heard, has_heard_all, has_line,
+  has_only_topic_twice, has_several, has_taken_effect, is_from, is_left_off, is_not_lowered,
+  is_placed, is_plainly_for_more, keeps_all, keeps_amounts, lands_besides, next_after, phrases_in,
   stand_for_one_item, takes_off_just, waits_on,
 }
 import ./pieces { mark_pieces }
@@ -84,21 +85,6 @@ fn Order.hear_all(edit self, requests: [Request], customer: Customer, catalog: C
   }
 }
 
-// Asking for more of an item leaves all its amounts, even in words that were read as a swap.
-pub proof fn more_never_lowers(order: Order, turn: Turn, catalog: Catalog) {
-  require is_plainly_for_more(turn.request) and turn.answer.placement is none
-
-  claim if reread(order.context(catalog), turn) returns meant {
-    if interpreted(order, meant.request, meant.item, catalog) returns after {
-      every at, line in order.lines {
-        if turn.item is none or (turn.item is some(named) and line.item.is_called_same(named)) {
-          is_not_lowered(line, after.lines[at], turn.request)
-        }
-      }
-    }
-  }
-}
-
 // Settles what the words after a request make of it, and then hears it.
 fn Order.hear_in_turn(edit self, turn: Turn, later: [Turn], catalog: Catalog) {
   proved require has_each_item_once(@lines)
@@ -126,9 +112,12 @@ fn Order.hear_in_turn(edit self, turn: Turn, later: [Turn], catalog: Catalog) {
       and every at, line in old @lines { at == last or @lines[at] == line }
   }
 
-  at = @line_to_spare(turn, later, catalog) else return @hear(turn, catalog)
-  preface = turn.as_preface(@lines[at])
-  @hear(preface, catalog)
+  if turn.request.intent == :chat { return }
+
+  spared = @line_to_spare(turn, later, catalog)
+  meant = if spared is some(at) { turn.as_preface(@lines[at]) } else { turn }
+  meaning = settle(@context(catalog), meant)
+  @carry_out(meaning)
 }
 
 // Finds the line that "never mind" would take off, if the words may only lead up to a request about
@@ -166,10 +155,10 @@ fn Order.line_to_spare(self, turn: Turn, later: [Turn], catalog: Catalog) -> Siz
   if heard(self, turn, catalog).turns_from(last, rest, catalog) { last } else { none }
 }
 
-fn heard(take order: Order, turn: Turn, catalog: Catalog) -> Order {
-  proved require has_each_item_once(order.lines)
-
-  order.hear(turn, catalog)
+// The order after a request, with no regard to what follows it.
+pub fn heard(take order: Order, turn: Turn, catalog: Catalog) -> Order {
+  meaning = settle(order.context(catalog), turn)
+  order.carry_out(meaning)
   order
 }
 
@@ -211,114 +200,68 @@ fn Order.turns_from(take self, last: Size, later: [Turn], catalog: Catalog) -> B
   false
 }
 
-// A claim can't call a method that edits, so it calls this.
-fn interpreted(take order: Order, request: Request, item: Item?, catalog: Catalog) -> Order {
-  proved require item is none or item?.quote == request.quote
-  claim every at, line in old order.lines {
-    if request.intent == :more
-        or (old order).context(catalog).target_of(request, item) != :line(at) {
-      is_not_lowered(line, result.lines[at], request)
-    }
-  }
+fn Order.items(self) -> List<Item> { @lines.map(it => it.item) }
 
-  items = order.items()
-  order.interpret(request, item, catalog)
-  order.join_topic(items)
+pub fn Order.carry_out(edit self, meaning: Meaning) {
+  spec said = meaning.turn.request.quote
+  claim if has_each_item_once(old @lines) { has_each_item_once(@lines) }
+
+  // These words are kept, and so are all the earlier ones. A doubt stays one until it's answered.
+  claim has_heard(self, said) or takes_off_nothing(old @lines, meaning)
+  claim keeps_all(old self, self)
+
+  // The order is what `act_on` and `join_topic` make of it, but for an item that's left off.
+  spec ruled = joined(old self, meaning)
+  claim @doubts == ruled.doubts
+    and @repeats == ruled.repeats
+    and @notes == ruled.notes
+    and @recent == ruled.recent
+    and @topic == ruled.topic
+    and @lines.size == ruled.lines.size
+    and every at, line in ruled.lines {
+      @lines[at]
+        == if @topic == at and is_left_off(line, meaning.turn.answer) {
+          Line { ..line, is_left_off: true, condition: none }
+        } else {
+          line
+        }
+    }
+
+  items = @items()
+  @act_on(meaning)
+  @join_topic(items)
+  if @topic is some(at) and meaning.turn.answer.leaves_off(@lines[at].item.name.label) {
+    @lines[at].leave_off()
+  }
+}
+
+fn Order.act_on(edit self, meaning: Meaning) {
+  claim has_heard(self, meaning.turn.request.quote) or takes_off_nothing(old @lines, meaning)
+  claim keeps_all(old self, self)
+  claim meaning.action is :take_off(_) or changes_only_topic(old self, self)
+
+  Turn { request, item, .. } = meaning.turn
+  match meaning.action {
+    :apply(target) => @apply(request, item, target)
+    :repeat(at) => {
+      @repeats.push(Repeat { quote: request.quote, earlier: @lines[at].amount_label() })
+      @apply(request, item, :line(at))
+    }
+    :take_off(firsts) => @take_off(firsts, request)
+  }
+}
+
+// A claim can't call a method that edits, so it calls these.
+pub fn acted_on(take order: Order, meaning: Meaning) -> Order {
+  order.act_on(meaning)
   order
 }
 
-fn Order.items(self) -> List<Item> { @lines.map(it => it.item) }
-
-fn Order.hear(edit self, turn: Turn, catalog: Catalog) {
-  proved require has_each_item_once(@lines)
-  claim has_each_item_once(@lines)
-
-  // These words are kept, and so are all the earlier ones. A doubt stays one until it's answered.
-  claim turn.request.intent == :chat or has_heard(self, turn.request.quote)
-  claim keeps_all(old self, self)
-
-  // With no answer to go by, the order is what `interpret` and `join_topic` make of it, but for an
-  // item that's left off.
-  claim if turn.request.intent != :chat and not is_placed(old self, turn.request, turn.answer) {
-    ruled = interpreted(old self, turn.request, turn.item, catalog)
-    @doubts == ruled.doubts
-      and @repeats == ruled.repeats
-      and @notes == ruled.notes
-      and @recent == ruled.recent
-      and @topic == ruled.topic
-      and @lines.size == ruled.lines.size
-      and every at, line in ruled.lines {
-        @lines[at]
-          == if @topic == at and is_left_off(line, turn.answer) {
-            Line { ..line, is_left_off: true, condition: none }
-          } else {
-            line
-          }
-      }
-  }
-
-  // An answer about one line changes no other, except to move its amounts to the same item's line.
-  claim if is_placed(old self, turn.request, turn.answer)
-      and turn.answer.placement is some(placement)
-      and placement.line() is some(first) {
-    every at, line in old @lines {
-      @lines[at] == line
-        or line.history[0].quote == first
-        or (@topic == at and any from, other in old @lines {
-          other.history[0].quote == first
-            and @lines[from].is_canceled
-            and @lines[at].item == line.item
-            and @lines[at].wants == line.wants + @lines[from].wants
-        })
-    }
-  }
-
-  // An answer that takes several lines off takes off just those, and changes nothing else.
-  claim if turn.request.intent != :chat
-      and is_placed(old self, turn.request, turn.answer)
-      and turn.answer.placement is some(:cancels_each(firsts)) {
-    takes_off_just(old self, self, firsts)
-  }
-
-  // Words that name no item take off no line but the one that they land on, and only outright.
-  claim if turn.request.intent == :cancel
-      and turn.request.name is none
-      and turn.answer.placement is none {
-    every at, line in old @lines {
-      line.is_canceled
-        or not @lines[at].is_canceled
-        or (turn.request.is_retraction()
-          and not turn.request.is_conditional
-          and old @topic == at
-          and (old self).context(catalog).target_of(turn.request, none) == :line(at))
-    }
-  }
-
-  claim if turn.request.intent == :cancel
-      and turn.request.name is none
-      and old @topic is some(last)
-      and not old @lines[last].is_canceled
-      and (turn.answer.placement is none
-        or (turn.answer.placement is some(:keeps(first))
-          and line_begun_by(old @lines, first) == last)) {
-    @lines.size == old @lines.size
-      and every at, line in old @lines { at == last or @lines[at] == line }
-  }
-
-  if turn.request.intent == :chat { return }
-
-  items = @items()
-  if turn.answer.placement is some(placement) and @is_current(placement, turn.request) {
-    if placement is :cancels_each(firsts) { return @take_off(firsts, turn.request) }
-    @place(turn.request, turn.item, placement, catalog)
-  } else {
-    @interpret(turn.request, turn.item, catalog)
-  }
-
-  @join_topic(items)
-  if @topic is some(at) and turn.answer.leaves_off(@lines[at].item.name.label) {
-    @lines[at].leave_off()
-  }
+fn joined(take order: Order, meaning: Meaning) -> Order {
+  items = order.items()
+  order.act_on(meaning)
+  order.join_topic(items)
+  order
 }
 
 // After "limes instead of lemons", the lemons' amount joins any limes that were ordered anyway.
@@ -365,19 +308,6 @@ fn Order.join_topic(edit self, former: [Item]) {
   @recent = [to] + @recent.filter(it => it != to)
 }
 
-// An answer goes with its line, whose message may have been reworded or deleted since, or whose
-// amount may now move to another line before these words come.
-fn Order.is_current(self, placement: Placement, request: Request) -> Bool {
-  // The condition may have been in a message of its own.
-  if placement is :keeps(_) and not request.is_conditional { return false }
-  if placement is :cancels_each(firsts) {
-    return not firsts.is_empty() and firsts.all(it => line_begun_by(@lines, it) is not none)
-  }
-
-  first = placement.line() else return true
-  line_begun_by(@lines, first) is not none
-}
-
 // Takes off the lines that these words began. As after a doubt, none of them is the topic.
 fn Order.take_off(edit self, firsts: [Quote], request: Request) {
   claim takes_off_just(old self, self, firsts) and keeps_all(old self, self)
@@ -389,214 +319,6 @@ fn Order.take_off(edit self, firsts: [Quote], request: Request) {
   for edit line in @lines {
     if firsts.has(line.first_quote()) { line.take_off(request) }
   }
-}
-
-// Takes some words as the shopper has said to.
-fn Order.place(
-  edit self,
-  take request: Request,
-  item: Item?,
-  placement: Placement,
-  catalog: Catalog,
-) {
-  proved require item is none or item?.quote == request.quote
-  claim has_heard(self, old request.quote) and keeps_all(old self, self)
-  claim changes_only_topic(old self, self)
-  claim if placement.line() is some(first) and has_line(old self, first) {
-    (every at, line in old @lines { @lines[at] == line or line.history[0].quote == first })
-      and if @topic is some(at) {
-        at < old @lines.size and old @lines[at].history[0].quote == first
-      }
-  }
-
-  // To say which item an amount is for doesn't settle its condition, and to keep it changes
-  // nothing.
-  spec said = old request
-  claim if placement is :keeps(_)
-      or (placement is :about(_) | :in_all | :on_top
-        and said.is_conditional
-        and said.gives_amount()
-        and not said.may_take_off()) {
-    keeps_amounts(old @lines, @lines, said)
-  }
-
-  if request.may_take_off() or placement is not (:about(_) | :in_all | :on_top) {
-    request.is_conditional = false
-  }
-
-  if placement is :cancels(_) { request.intent = :cancel }
-  if placement is :keeps(_) {
-    request.intent = if request.is_cancellation() { :keep } else { :as_is }
-  }
-
-  target: Target = if request.intent == :note or placement == :just_a_note {
-    :nothing
-  } else if placement == :new_item {
-    :new_line
-  } else if placement.line() is some(first) and line_begun_by(@lines, first) is some(at) {
-    :line(at)
-  } else {
-    @context(catalog).target_of(request, item)
-  }
-
-  // This comes last, so that the amount is added to the very line that was asked about.
-  if placement is :on_top | :adds(_)
-      or (placement is :about(_)
-        and request.intent == :also
-        and target is :line(at)
-        and is_repeat(@lines[at], request)) {
-    request.intent = :more
-  }
-
-  @apply(request, item, target)
-}
-
-// Takes some words by the page's own rules.
-fn Order.interpret(edit self, request: Request, item: Item?, catalog: Catalog) {
-  proved require item is none or item?.quote == request.quote
-  spec before = (old self).context(catalog)
-
-  claim has_heard(self, request.quote) and keeps_all(old self, self)
-  claim changes_only_topic(old self, self)
-
-  // The words change no line but one that they may be about.
-  claim every at, line in old @lines {
-    @lines[at] == line or may_land_on(before, request, item, at)
-  }
-
-  // After an opening "no", words that name no item leave an order of several as it was.
-  claim if request.follows_no
-      and item is none
-      and request.purposes.is_empty()
-      and has_several(old @lines) {
-    every at, line in old @lines {
-      @lines[at].item == line.item
-        and @lines[at].wants == line.wants
-        and @lines[at].is_canceled == line.is_canceled
-    }
-  }
-
-  // If they're plain, they take effect there and nothing is put in doubt.
-  claim if request.intent == :cancel or not request.is_conditional {
-    every at, line in old @lines {
-      if must_land_on(before, request, item, at) {
-        has_taken_effect(request, line, @lines[at]) and @doubts == old @doubts
-      }
-    }
-  }
-
-  // Any correction's amount takes effect, waits on its condition, or is put in doubt.
-  claim if request.intent is :change | :redo | :swap(_) and request.amount != :unstated {
-    (@topic is some(at)
-        and not @lines[at].is_canceled
-        and @lines[at].wants is [want]
-        and is_from(want, request))
-      or (request.is_conditional and @topic is some(at) and waits_on(@lines[at], request))
-      or @doubts.last()?.request == request
-  }
-
-  // After a swap, the line is for the new item.
-  claim if request.intent is :swap(_) | :redo and item is some(named) and @topic is some(at) {
-    could_be(@lines[at].item, named)
-  }
-
-  // No request is passed off as a note, and one for something new is put on the list.
-  claim @notes == old @notes or request.intent == :note or is_about_nothing(before, request, item)
-  claim if is_new(before, request, item) {
-    @lines.last() is some(line)
-      and @lines == old @lines + [line]
-      and line.item == item
-      and not line.is_canceled
-      and line.wants == [Want { amount: request.amount, quote: request.quote }]
-  }
-
-  claim every at, line in old @lines {
-    @lines[at] == line or (old self).context(catalog).target_of(request, item) == :line(at)
-  }
-
-  // A request for more takes nothing from any line.
-  claim if request.intent == :more {
-    every at, line in old @lines { is_not_lowered(line, @lines[at], request) }
-  }
-
-  // A plain request that replaces a definite amount is marked to be asked about.
-  claim if request.intent is :want | :also and request.amount is not (:unstated | :vague) {
-    every at, line in old @lines {
-      if @lines[at] != line
-          and not line.is_canceled
-          and line.wants.last()?.amount is not (none | some(:unstated | :vague)) {
-        @repeats.last()?.quote == request.quote
-      }
-    }
-  }
-
-  // A cancellation that names no item changes just the topic, or nothing.
-  claim if request.intent == :cancel and item is none {
-    @lines.size == old @lines.size
-      and if @topic is some(at) {
-        old @topic == at
-          and request.extent != :several
-          and (old self).context(catalog).target_of(request, none) == :line(at)
-      }
-  }
-
-  // Only an outright cancellation takes an item off.
-  claim if request.is_conditional or request.intent is not (:cancel | :cancel_if_listed) {
-    every at, line in old @lines { line.is_canceled or not @lines[at].is_canceled }
-  }
-
-  // No amount that's already ordered changes on a condition.
-  claim if request.is_conditional and request.intent != :chat {
-    keeps_amounts(old @lines, @lines, request)
-  }
-
-  // No item is swapped for another on a condition either. That's only put in doubt.
-  claim if request.is_conditional {
-    every at, line in old @lines { @lines[at].item == line.item }
-  }
-
-  claim if request.is_conditional
-      and request.intent is :swap(former)
-      and item is some(latter)
-      and not is_same_name(former, latter.name) {
-    @lines == old @lines and @doubts.last()?.request == request
-  }
-
-  // A skip on a condition is marked on its line or put in doubt, if there's anything to skip.
-  claim if request.is_conditional and request.intent == :cancel {
-    (@topic is some(at) and has_taken_effect(request, old @lines[at], @lines[at]))
-      or @doubts.last()?.request == request
-      or is_about_nothing(before, request, item)
-  }
-
-  // An amount on a condition isn't dropped. It waits on its line, is put in doubt, or begins an
-  // item.
-  claim if request.is_conditional and request.gives_amount() and request.amount != :unstated {
-    @doubts.last()?.request == request
-      or (@topic is some(at)
-        and (waits_on(@lines[at], request) or @lines[at].wants.last()?.quote == request.quote))
-  }
-
-  // It goes on waiting until the customer gives an amount outright.
-  claim every at, line in old @lines {
-    every proposal in line.proposals {
-      @lines[at].proposals.has(proposal)
-        or (@lines[at].wants is [want] and want.quote == request.quote)
-    }
-  }
-
-  // The mark of a skip stays until the customer says outright whether to keep the item.
-  claim if request.is_conditional or request.intent is not (:cancel | :cancel_if_listed | :keep) {
-    every at, line in old @lines { line.condition is none or @lines[at].condition is not none }
-  }
-
-  target = @context(catalog).target_of(request, item)
-  prove if request.intent is :mention | :note { target is not :line(_) }
-  if target is :line(at) and is_repeat(@lines[at], request) {
-    @repeats.push(Repeat { quote: request.quote, earlier: @lines[at].amount_label() })
-  }
-
-  @apply(request, item, target)
 }
 
 // These claims hold whichever target is chosen.

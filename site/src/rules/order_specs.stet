@@ -4,6 +4,7 @@ import ./corrections { is_reading_of }
 import ./customer { Answer }
 import ./landing { is_same_name }
 import ./line { Line, Want }
+import ./meaning { Meaning }
 import ./order { Order }
 import ./request { Quote, Request }
 import ./targets { Context }
@@ -164,18 +165,18 @@ pub spec fn lands_besides(context: Context, last: Int, turn: Turn) -> Bool {
 }
 
 // Whether the shopper has said what some words are about, and that's still in the order.
-pub spec fn is_placed(order: Order, request: Request, answer: Answer) -> Bool {
-  match answer.placement {
+pub spec fn is_placed(lines: [Line], turn: Turn) -> Bool {
+  match turn.answer.placement {
     none => false
-    some(:keeps(first)) => request.is_conditional and has_line(order, first)
+    some(:keeps(first)) => turn.request.is_conditional and has_line(lines, first)
     some(:cancels_each(firsts)) => firsts.size > 0
-      and every first in firsts { has_line(order, first) }
-    some(placement) => if placement.line() is some(first) { has_line(order, first) } else { true }
+      and every first in firsts { has_line(lines, first) }
+    some(placement) => if placement.line() is some(first) { has_line(lines, first) } else { true }
   }
 }
 
-pub spec fn has_line(order: Order, first: Quote) -> Bool {
-  any line in order.lines { line.history[0].quote == first and not line.has_moved }
+pub spec fn has_line(lines: [Line], first: Quote) -> Bool {
+  any line in lines { line.history[0].quote == first and not line.has_moved }
 }
 
 pub spec fn is_left_off(line: Line, answer: Answer) -> Bool {
@@ -193,4 +194,9 @@ pub spec fn takes_off_just(before: Order, after: Order, firsts: [Quote]) -> Bool
         after.lines[at] == line
       }
     }
+}
+
+pub spec fn takes_off_nothing(lines: [Line], meaning: Meaning) -> Bool {
+  meaning.action is :take_off(firsts)
+    and every line in lines { not firsts.has(line.history[0].quote) }
 }
