@@ -1,10 +1,11 @@
 // The last two stages, which give each item its product and round it to whole packages.
 import ./amount { Amount }
 import ./customer { Answer, Customer }
+import ./hearing { order_of }
 import ./line { Line, Mention, Want }
 import ./matching { Catalog }
 import ./measure { one }
-import ./order { Order, order_of }
+import ./order { Order }
 import ./product { Product }
 import ./rounding { capacity, need, packages_for }
 

@@ -4,11 +4,12 @@ import ./landing { could_be, is_about_nothing, is_new, is_same_name, may_land_on
 import ./line { Want, line_begun_by }
 import ./matching { Catalog }
 import ./meaning { as_placed, by_own_rules }
-import ./order { Order, acted_on, heard }
+import ./order { Order, acted_on }
 import ./order_specs {
   has_each_item_once, has_line, has_several, has_taken_effect, is_from, is_not_lowered, is_placed,
-  is_plainly_for_more, keeps_amounts, takes_off_just, waits_on,
+  is_plainly_for_more, keeps_amounts, lands_besides, next_after, takes_off_just, waits_on,
 }
+import ./prefaces { heard, held_if_preface }
 import ./rereading { reread }
 import ./turn { Turn }
 
@@ -282,6 +283,37 @@ pub proof fn an_unnamed_skip_keeps_to_the_topic(before: Order, turn: Turn, catal
     }
   }
 
+  claim if before.topic is some(last)
+      and not before.lines[last].is_canceled
+      and (placed is none
+        or (placed is some(:keeps(first)) and line_begun_by(before.lines, first) == last)) {
+    after.lines.size == before.lines.size
+      and every at, line in before.lines { at == last or after.lines[at] == line }
+  }
+}
+
+pub proof fn a_preface_takes_nothing_off(
+  before: Order,
+  turn: Turn,
+  later: [Turn],
+  catalog: Catalog,
+) {
+  require has_each_item_once(before.lines)
+  require turn.request.intent == :cancel and turn.request.name is none
+
+  spec placed = turn.answer.placement
+  spec after = heard(before, held_if_preface(before, turn, later, catalog), catalog)
+
+  // Words that name no item never take one off unasked, if the next request is about another.
+  claim if placed is none and next_after(turn.request, later) is some(next) {
+    every at, line in before.lines {
+      line.is_canceled
+        or not after.lines[at].is_canceled
+        or not lands_besides(after.context(catalog), at, next)
+    }
+  }
+
+  // Whether the last item is then kept, taken off or still asked about, no other changes.
   claim if before.topic is some(last)
       and not before.lines[last].is_canceled
       and (placed is none

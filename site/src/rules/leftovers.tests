@@ -1,6 +1,6 @@
 // Words that take off more items than one, or than they name.
+import ./hearing { order_of }
 import ./helpers { Manner, answering, catalog, one_of, open_for, outcome, outcome_for, saying }
-import ./order { order_of }
 
 test "what's spared at the end of a list of skips isn't swapped" {
   expect outcome("6 apples, 3 lemons, 2 limes | skip the apples, lemons, not the limes")
