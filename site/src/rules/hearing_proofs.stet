@@ -3,11 +3,12 @@ import ./customer { Placement }
 import ./landing { could_be, is_about_nothing, is_new, is_same_name, may_land_on, must_land_on }
 import ./line { Want, line_begun_by }
 import ./matching { Catalog }
-import ./meaning { as_placed, by_own_rules }
+import ./meaning { as_placed, by_own_rules, settle }
 import ./order { Order, acted_on }
 import ./order_specs {
-  has_each_item_once, has_line, has_several, has_taken_effect, is_from, is_not_lowered, is_placed,
-  is_plainly_for_more, keeps_amounts, lands_besides, next_after, takes_off_just, waits_on,
+  changes_only, has_each_item_once, has_line, has_several, has_taken_effect, is_from,
+  is_not_lowered, is_placed, is_plainly_for_more, keeps_amounts, lands_besides, next_after,
+  takes_off_just, waits_on,
 }
 import ./prefaces { heard, held_if_preface }
 import ./rereading { reread }
@@ -20,6 +21,8 @@ fn interpreted(order: Order, turn: Turn, catalog: Catalog) -> Order {
 }
 
 pub proof fn words_land_on_their_item(before: Order, turn: Turn, catalog: Catalog) {
+  require interpreted(before, turn, catalog) returns _
+
   spec request = turn.request
   spec item = turn.item
   spec context = before.context(catalog)
@@ -59,6 +62,8 @@ pub proof fn words_land_on_their_item(before: Order, turn: Turn, catalog: Catalo
 }
 
 pub proof fn a_correction_takes_effect(before: Order, turn: Turn, catalog: Catalog) {
+  require interpreted(before, turn, catalog) returns _
+
   spec request = turn.request
   spec item = turn.item
   spec context = before.context(catalog)
@@ -90,6 +95,8 @@ pub proof fn a_correction_takes_effect(before: Order, turn: Turn, catalog: Catal
 }
 
 pub proof fn no_request_is_lost(before: Order, turn: Turn, catalog: Catalog) {
+  require interpreted(before, turn, catalog) returns _
+
   spec request = turn.request
   spec item = turn.item
   spec context = before.context(catalog)
@@ -120,6 +127,8 @@ pub proof fn no_request_is_lost(before: Order, turn: Turn, catalog: Catalog) {
 }
 
 pub proof fn nothing_changes_on_a_condition(before: Order, turn: Turn, catalog: Catalog) {
+  require interpreted(before, turn, catalog) returns _
+
   spec request = turn.request
   spec item = turn.item
   spec after = interpreted(before, turn, catalog)
@@ -148,6 +157,8 @@ pub proof fn nothing_changes_on_a_condition(before: Order, turn: Turn, catalog: 
 }
 
 pub proof fn a_condition_waits_for_its_answer(before: Order, turn: Turn, catalog: Catalog) {
+  require interpreted(before, turn, catalog) returns _
+
   spec request = turn.request
   spec item = turn.item
   spec context = before.context(catalog)
@@ -186,6 +197,8 @@ pub proof fn a_condition_waits_for_its_answer(before: Order, turn: Turn, catalog
 }
 
 pub proof fn an_addition_only_adds(before: Order, turn: Turn, catalog: Catalog) {
+  require interpreted(before, turn, catalog) returns _
+
   spec request = turn.request
   spec after = interpreted(before, turn, catalog)
 
@@ -198,14 +211,15 @@ pub proof fn an_addition_only_adds(before: Order, turn: Turn, catalog: Catalog) 
 // Asking for more of an item leaves all its amounts, even in words that were read as a swap.
 pub proof fn more_never_lowers(before: Order, turn: Turn, catalog: Catalog) {
   require is_plainly_for_more(turn.request) and turn.answer.placement is none
+  require reread(before.context(catalog), turn) returns _
+  require heard(before, reread(before.context(catalog), turn), catalog) returns _
 
-  claim if reread(before.context(catalog), turn) returns meant {
-    if heard(before, meant, catalog) returns after {
-      every at, line in before.lines {
-        if turn.item is none or (turn.item is some(named) and line.item.is_called_same(named)) {
-          is_not_lowered(line, after.lines[at], turn.request)
-        }
-      }
+  spec meant = reread(before.context(catalog), turn)
+  spec after = heard(before, meant, catalog)
+
+  claim every at, line in before.lines {
+    if turn.item is none or (turn.item is some(named) and line.item.is_called_same(named)) {
+      is_not_lowered(line, after.lines[at], turn.request)
     }
   }
 }
@@ -216,6 +230,8 @@ pub proof fn a_placement_does_no_more(
   placement: Placement,
   catalog: Catalog,
 ) {
+  require acted_on(before, as_placed(before.context(catalog), turn, placement)) returns _
+
   spec said = turn.request
   spec after = acted_on(before, as_placed(before.context(catalog), turn, placement))
 
@@ -240,6 +256,8 @@ pub proof fn a_placement_does_no_more(
 
 pub proof fn an_answer_keeps_to_its_lines(before: Order, turn: Turn, catalog: Catalog) {
   require has_each_item_once(before.lines) and is_placed(before.lines, turn)
+
+  require heard(before, turn, catalog) returns _
 
   spec after = heard(before, turn, catalog)
 
@@ -267,6 +285,8 @@ pub proof fn an_unnamed_skip_keeps_to_the_topic(before: Order, turn: Turn, catal
   require has_each_item_once(before.lines)
   require turn.request.intent == :cancel and turn.request.name is none
 
+  require heard(before, turn, catalog) returns _
+
   spec request = turn.request
   spec placed = turn.answer.placement
   spec after = heard(before, turn, catalog)
@@ -287,8 +307,17 @@ pub proof fn an_unnamed_skip_keeps_to_the_topic(before: Order, turn: Turn, catal
       and not before.lines[last].is_canceled
       and (placed is none
         or (placed is some(:keeps(first)) and line_begun_by(before.lines, first) == last)) {
-    after.lines.size == before.lines.size
-      and every at, line in before.lines { at == last or after.lines[at] == line }
+    changes_only(before.lines, after.lines, last)
+  }
+
+  spec meaning = settle(before.context(catalog), turn)
+  prove meaning.turn.item is none
+  prove if placed is none {
+    meaning.action == :apply(before.context(catalog).target_of(request, none))
+  }
+
+  prove if placed is none and meaning.action is :apply(:line(at)) {
+    before.topic == at and request.extent != :several
   }
 }
 
@@ -300,6 +329,8 @@ pub proof fn a_preface_takes_nothing_off(
 ) {
   require has_each_item_once(before.lines)
   require turn.request.intent == :cancel and turn.request.name is none
+
+  require heard(before, held_if_preface(before, turn, later, catalog), catalog) returns _
 
   spec placed = turn.answer.placement
   spec after = heard(before, held_if_preface(before, turn, later, catalog), catalog)
@@ -318,7 +349,8 @@ pub proof fn a_preface_takes_nothing_off(
       and not before.lines[last].is_canceled
       and (placed is none
         or (placed is some(:keeps(first)) and line_begun_by(before.lines, first) == last)) {
-    after.lines.size == before.lines.size
-      and every at, line in before.lines { at == last or after.lines[at] == line }
+    changes_only(before.lines, after.lines, last)
   }
+
+  an_unnamed_skip_keeps_to_the_topic(before, held_if_preface(before, turn, later, catalog), catalog)
 }

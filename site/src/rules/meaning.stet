@@ -2,7 +2,7 @@
 import ./corrections { is_repeat }
 import ./customer { Placement }
 import ./line { Line, line_begun_by }
-import ./order_specs { is_placed }
+import ./order_specs { is_placed, takes_off_nothing }
 import ./request { Quote, Request }
 import ./targets { Context, Target }
 import ./turn { Turn }
@@ -17,6 +17,7 @@ pub data Meaning { turn: Turn, action: Action }
 
 pub fn settle(context: Context, take turn: Turn) -> Meaning {
   claim result.turn.request.quote == old turn.request.quote
+  claim not takes_off_nothing(context.lines, result)
 
   // An answer counts just if what it's about is still in the order.
   claim if is_placed(context.lines, old turn) {
@@ -34,6 +35,8 @@ pub fn settle(context: Context, take turn: Turn) -> Meaning {
 }
 
 pub fn by_own_rules(context: Context, take turn: Turn) -> Meaning {
+  claim result.turn == old turn
+
   target = context.target_of(turn.request, turn.item)
   if target is :line(at) and is_repeat(context.lines[at], turn.request) {
     return Meaning { turn, action: :repeat(at) }

@@ -1,13 +1,14 @@
 // One customer's order so far, and how a request changes it once its meaning is settled.
 import ./corrections { correct, must_wait }
+import ./customer { Answer }
 import ./landing { could_be, ranks_every_line }
 import ./line { Item, Line }
 import ./matching { Catalog }
 import ./meaning { Meaning }
 import ./order_specs {
-  changes_only_topic, has_each_item_once, has_heard, has_only_topic_twice, has_taken_effect,
-  is_from, is_left_off, keeps_all, keeps_amounts, phrases_in, stand_for_one_item, takes_off_just,
-  takes_off_nothing, waits_on,
+  cannot_join, changes_only_topic, has_each_item_once, has_heard, has_only_topic_twice,
+  has_taken_effect, is_from, keeps_all, keeps_amounts, keeps_to_its_line, lowers_only_its_line,
+  only_leaves_off, phrases_in, stand_for_one_item, takes_off_just, takes_off_nothing, waits_on,
 }
 import ./pieces { mark_pieces }
 import ./request { Quote, Request }
@@ -38,42 +39,38 @@ pub fn Order.context(self, catalog: read Catalog) -> Context {
 }
 
 pub fn Order.carry_out(edit self, meaning: Meaning) {
-  spec said = meaning.turn.request.quote
   claim if has_each_item_once(old @lines) { has_each_item_once(@lines) }
 
   // These words are kept, and so are all the earlier ones. A doubt stays one until it's answered.
-  claim has_heard(self, said) or takes_off_nothing(old @lines, meaning)
+  claim has_heard(self, meaning.turn.request.quote) or takes_off_nothing(old @lines, meaning)
   claim keeps_all(old self, self)
+
+  claim if meaning.action is :take_off(firsts) { takes_off_just(old self, self, firsts) }
+  claim lowers_only_its_line(old @lines, @lines, meaning)
+  claim if has_each_item_once(old @lines) { keeps_to_its_line(old @lines, @lines, meaning) }
 
   // The order is what `act_on` and `join_topic` make of it, but for an item that's left off.
   spec ruled = joined(old self, meaning)
-  claim @doubts == ruled.doubts
-    and @repeats == ruled.repeats
-    and @notes == ruled.notes
-    and @recent == ruled.recent
-    and @topic == ruled.topic
-    and @lines.size == ruled.lines.size
-    and every at, line in ruled.lines {
-      @lines[at]
-        == if @topic == at and is_left_off(line, meaning.turn.answer) {
-          Line { ..line, is_left_off: true, condition: none }
-        } else {
-          line
-        }
-    }
+  claim only_leaves_off(ruled, self, meaning.turn.answer)
 
   items = @items()
   @act_on(meaning)
-  @join_topic(items)
-  if @topic is some(at) and meaning.turn.answer.leaves_off(@lines[at].item.name.label) {
-    @lines[at].leave_off()
+  prove if has_each_item_once(old @lines) and cannot_join(old @lines, meaning) {
+    has_each_item_once(@lines)
   }
+
+  @join_topic(items)
+  prove self == ruled
+  prove lowers_only_its_line(old @lines, @lines, meaning)
+  @leave_off_topic(meaning.turn.answer)
 }
 
 fn Order.act_on(edit self, meaning: Meaning) {
   claim has_heard(self, meaning.turn.request.quote) or takes_off_nothing(old @lines, meaning)
   claim keeps_all(old self, self)
   claim meaning.action is :take_off(_) or changes_only_topic(old self, self)
+  claim lowers_only_its_line(old @lines, @lines, meaning)
+  claim keeps_to_its_line(old @lines, @lines, meaning)
 
   turn = meaning.turn
   match meaning.action {
@@ -186,7 +183,7 @@ pub fn Order.apply(edit self, turn: Turn, target: Target) {
 
 // Takes off the lines that these words began. As after a doubt, none of them is the topic.
 fn Order.take_off(edit self, firsts: [Quote], request: Request) {
-  claim takes_off_just(old self, self, firsts) and keeps_all(old self, self)
+  claim takes_off_just(old self, self, firsts) and keeps_all(old self, self) and @topic is none
   claim if any line in old @lines { firsts.has(line.history[0].quote) } {
     has_heard(self, request.quote)
   }
@@ -203,6 +200,7 @@ fn Order.items(self) -> List<Item> { @lines.map(it => it.item) }
 // `former` has each line's item from before the latest words.
 fn Order.join_topic(edit self, former: [Item]) {
   claim if has_only_topic_twice(old self) { has_each_item_once(@lines) }
+  claim if has_each_item_once(old @lines) { self == old self }
   claim keeps_all(old self, self)
   claim @doubts == old @doubts and @repeats == old @repeats and @notes == old @notes
   claim @lines.size == old @lines.size
@@ -241,6 +239,12 @@ fn Order.join_topic(edit self, former: [Item]) {
   @lines[from].give_up(former.get(from) else line.item)
   @topic = to
   @recent = [to] + @recent.filter(it => it != to)
+}
+
+fn Order.leave_off_topic(edit self, answer: Answer) {
+  claim only_leaves_off(old self, self, answer) and keeps_all(old self, self)
+
+  if @topic is some(at) and answer.leaves_off(@lines[at].item.name.label) { @lines[at].leave_off() }
 }
 
 // The customer doesn't know what the shopper has left off, so it's heard as if it still stood.

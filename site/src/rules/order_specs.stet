@@ -68,6 +68,29 @@ pub spec fn changes_only_topic(before: Order, after: Order) -> Bool {
   every at, line in after.lines { after.topic == at or before.lines.get(at) == line }
 }
 
+pub spec fn changes_only(before: [Line], after: [Line], own: Int) -> Bool {
+  after.size == before.size and every at, line in before { at == own or after[at] == line }
+}
+
+// Words that name no item can't make two lines one item, unless they bring a line back.
+pub spec fn cannot_join(lines: [Line], meaning: Meaning) -> Bool {
+  meaning.turn.item is none and match meaning.action {
+    :apply(:line(own)) | :repeat(own) => lines.get(own)?.is_canceled == false
+    :apply(_) => true
+    :take_off(_) => false
+  }
+}
+
+// Such words change no line but their own.
+pub spec fn keeps_to_its_line(before: [Line], after: [Line], meaning: Meaning) -> Bool {
+  if not cannot_join(before, meaning) { return true }
+  if meaning.action is :apply(:line(own)) | :repeat(own) {
+    changes_only(before, after, own) and after[own].item == before[own].item
+  } else {
+    after == before
+  }
+}
+
 pub spec fn has_several(lines: [Line]) -> Bool {
   any first, earlier in lines {
     any second, later in lines {
@@ -112,6 +135,17 @@ pub spec fn is_not_lowered(before: Line, after: Line, said: Request) -> Bool {
     or ((not after.is_canceled or after.has_moved)
       and after.wants.size >= kept.size
       and every at, want in kept { after.wants[at] == want })
+}
+
+// No line loses an amount to a request for more, or to words about another line.
+pub spec fn lowers_only_its_line(before: [Line], after: [Line], meaning: Meaning) -> Bool {
+  said = meaning.turn.request
+  if meaning.action is :take_off(_) { return true }
+
+  after.size >= before.size and every at, line in before {
+    is_own = meaning.action == :apply(:line(at)) or meaning.action == :repeat(at)
+    (is_own and said.intent != :more) or is_not_lowered(line, after[at], said)
+  }
 }
 
 // Each line that stood still does, at its amounts. "Peaches, 3 if they look good" gives a new item
@@ -179,7 +213,25 @@ pub spec fn has_line(lines: [Line], first: Quote) -> Bool {
   any line in lines { line.history[0].quote == first and not line.has_moved }
 }
 
-pub spec fn is_left_off(line: Line, answer: Answer) -> Bool {
+// Nothing changes but that the topic is marked as left off, if the answer says so.
+pub spec fn only_leaves_off(before: Order, after: Order, answer: Answer) -> Bool {
+  after.doubts == before.doubts
+    and after.repeats == before.repeats
+    and after.notes == before.notes
+    and after.recent == before.recent
+    and after.topic == before.topic
+    and after.lines.size == before.lines.size
+    and every at, line in before.lines {
+      after.lines[at]
+        == if before.topic == at and is_left_off(line, answer) {
+          Line { ..line, is_left_off: true, condition: none }
+        } else {
+          line
+        }
+    }
+}
+
+spec fn is_left_off(line: Line, answer: Answer) -> Bool {
   answer.is_left_off
     and (answer.left_off_names.is_empty() or answer.left_off_names.has(line.item.name.label))
 }
