@@ -98,9 +98,8 @@ fn read_parts(
     follows_change =
       phrase.link != :new_sentence and parts.last()?.request.intent is some(:change | :redo | :more)
     var next = read_phrase(phrase.terms, quote, follows_change)
-    if next.amount is :times(number) and is_plain_multiple(next, catalog) {
-      next.amount = :bare(number)
-      next.is_multiple = true
+    if next.amount is :times(number, _) and is_plain_multiple(next, catalog) {
+      next.amount = :times(number, :plain)
     }
 
     if is_signature(next, phrase.terms, sender) { next.intent = :chat }
@@ -193,7 +192,7 @@ fn ends_in_retraction(parts: [Part]) -> Bool? {
   last.request.is_retraction() and not has_condition(last.phrase.terms)
 }
 
-// "Limes x3" and "milk x2" are like any other number, even if a substitute is chosen later.
+// Pieces and packages can't be confused, in any product that the item may be.
 fn is_plain_multiple(request: Request, catalog: Catalog) -> Bool {
   name = request.name else return false
   products = catalog.find(name).candidates().filter_map(id => catalog.product(id))
@@ -373,7 +372,7 @@ fn read_without_item(all: [Term], quote: Quote) -> Request {
   }
 
   // "For breakfast bagels" and "for the party mangoes x3" may be orders that are missing a comma.
-  if all.last()?.kind is some(:word(true) | :amount(:times(_), _)) {
+  if all.last()?.kind is some(:word(true) | :amount(:times(_, _), _)) {
     return read_remark(all, quote)
   }
 

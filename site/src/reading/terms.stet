@@ -100,7 +100,7 @@ fn mark_multiples(edit terms: List<Term>) {
   for at in 0..terms.size {
     is_beside_x = terms[..at].last()?.text == "x" or terms.get(at + 1)?.text == "x"
     if is_beside_x and terms[at].kind is :amount(:bare(number), container) {
-      terms[at].kind = :amount(:times(number), container)
+      terms[at].kind = :amount(:times(number, :unclear), container)
     }
   }
 }

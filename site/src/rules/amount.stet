@@ -32,11 +32,16 @@ pub table Container | plural: Str | role: Role {
   stalk             | "stalks"    | :portion
 }
 
+// What the customer's own item makes of an "x2", whatever is put in its place later.
+pub type Multiple =
+  | plain    // "Limes x3" and "milk x2" are like any other number.
+  | unclear  // "Eggs x2" may be pieces or packages.
+
 pub type Amount =
   | measured(Measure)          // "two pounds"
   | packed(Number, Container)  // "two cans"
   | bare(Number)               // "two"
-  | times(Number)              // "x2", which may be pieces or packages.
+  | times(Number, Multiple)    // "x2"
   | packages(Number)           // Of whatever the store sells. Only the shopper speaks of these.
   | unstated                   // "some", or nothing at all
   | vague                      // "a few", or a number that can't be right
@@ -46,7 +51,7 @@ pub fn Amount.is_definite(self) -> Bool { self is not (:unstated | :vague) }
 pub fn Amount.number(self) -> Number? {
   match self {
     :measured(asked) => asked.number
-    :packed(number, _) | :bare(number) | :times(number) | :packages(number) => number
+    :packed(number, _) | :bare(number) | :times(number, _) | :packages(number) => number
     :unstated | :vague => none
   }
 }
@@ -58,7 +63,12 @@ pub fn Amount.is_several(self) -> Bool {
 }
 
 pub fn Amount.without_times(self) -> Amount {
-  if self is :times(number) { :bare(number) } else { self }
+  if self is :times(number, _) { :bare(number) } else { self }
+}
+
+// A plain multiple is compared as the number that it is.
+pub fn Amount.plainly(self) -> Amount {
+  if self is :times(number, :plain) { :bare(number) } else { self }
 }
 
 pub fn Amount.container(self) -> Container? {
@@ -70,8 +80,8 @@ pub fn Amount.label(self) -> Text {
     :measured(asked) => asked.label()
     :packed(number, container) if number > one => "{number_label(number)} {container.plural}"
     :packed(number, container) => "{number_label(number)} {container.name}"
-    :bare(number) => number_label(number)
-    :times(number) => "×{number_label(number)}"
+    :bare(number) | :times(number, :plain) => number_label(number)
+    :times(number, :unclear) => "×{number_label(number)}"
     :packages(number) =>
       "{number_label(number)} {if number > one { "packages" } else { "package" }}"
     :unstated => "some"

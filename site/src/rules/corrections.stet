@@ -11,9 +11,9 @@ import ./request { Request }
 pub spec fn is_reading_of(amount: Amount, said: Request) -> Bool {
   if said.hint is not none and amount == :vague { return true }
 
-  (:bare(number) | :times(number)) = said.amount else return amount == said.amount
+  (:bare(number) | :times(number, _)) = said.amount else return amount == said.amount
   match amount {
-    :bare(kept) | :times(kept) | :packed(kept, _) => kept == number
+    :bare(kept) | :times(kept, _) | :packed(kept, _) => kept == number
     :measured(kept) => kept.number == number
     else => amount == :vague
   }
@@ -129,7 +129,9 @@ pub fn may_leave_some(line: Line, request: Request, catalog: Catalog) -> Bool {
 
 // Whether "not 6" could be said of a line. It may quote one of the amounts, or what they come to.
 pub fn has_amount(line: Line, quoted: Amount) -> Bool {
-  claim if line.wants is [want] and want.amount is :bare(number) and quoted is :bare(said) {
+  claim if line.wants is [want]
+      and want.amount is :bare(number) | :times(number, :plain)
+      and quoted is :bare(said) | :times(said, :plain) {
     result == (number == said)
   }
 
@@ -145,7 +147,7 @@ pub fn quotes_only_addition(line: Line, quoted: Amount) -> Bool {
 }
 
 fn could_be_quoted(amount: Amount, quoted: Amount) -> Bool {
-  match (amount, quoted) {
+  match (amount.plainly(), quoted.plainly()) {
     (:measured(asked), :measured(said)) =>
       asked.unit.dimension == said.unit.dimension and asked.size() == said.size()
     // A dozen eggs are 12.
@@ -162,8 +164,11 @@ fn amount_in_context(line: Line, request: Request) -> Amount {
   if request.hint is not none and request.amount.is_definite() { return :vague }
 
   // "Onions x2" takes no unit, but "make that x2" does.
-  if request.amount is :times(_) and request.name is not none { return request.amount }
-  if request.is_multiple and not is_one_measure_of_liquid(line) { return request.amount }
+  if request.amount is :times(_, :unclear) and request.name is not none { return request.amount }
+  if request.amount is :times(_, :plain) and not is_one_measure_of_liquid(line) {
+    return request.amount
+  }
+
   :bare(number) = request.amount.without_times() else return request.amount
 
   // After "I meant lb", the earlier unit is the one thing that's known to be wrong.
@@ -176,7 +181,9 @@ fn amount_in_context(line: Line, request: Request) -> Amount {
   }
 
   // After "eggs x2", another number is no clearer.
-  if latest is :times(_) and not request.is_amount_first { return :times(number) }
+  if latest is :times(_, :unclear) and not request.is_amount_first {
+    return :times(number, :unclear)
+  }
 
   // A lone "6" is more likely the reply to "how many?" than six pounds.
   is_reply = request.intent == :want and request.name is none and line.latest().change != :keep

@@ -226,7 +226,7 @@ pub spec fn is_latest_alike(context: Context, amount: Amount, at: Int) -> Bool {
   line = context.lines.get(at) else return false
   is_latest_to_suit(context, amount, at)
     and is_asked_alike(line, amount)
-    and (amount is not (:bare(_) | :times(_)) or context.topic is not none)
+    and (amount is not (:bare(_) | :times(_, _)) or context.topic is not none)
 }
 
 pub spec fn suits(context: Context, amount: Amount, at: Int) -> Bool {
@@ -240,9 +240,9 @@ pub spec fn is_asked_alike(line: Line, amount: Amount) -> Bool {
   match amount {
     :measured(later) => (want.amount is :measured(earlier)
         and earlier.unit.dimension == later.unit.dimension)
-      or (want.amount is :bare(_) | :times(_) and later.unit.dimension == :count)
+      or (want.amount is :bare(_) | :times(_, _) and later.unit.dimension == :count)
     :packed(_, later) => want.amount is :packed(_, earlier) and earlier == later
-    :bare(_) | :times(_) => want.amount is not (:unstated | :vague)
+    :bare(_) | :times(_, _) => want.amount is not (:unstated | :vague)
     else => false
   }
 }

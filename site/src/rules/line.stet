@@ -37,7 +37,7 @@ pub fn Want.need_of(self, product: Product) -> i128? {
   // Several pieces never become that many packages.
   claim if @counts_pieces and product.counting == :packages {
     match @amount {
-      :bare(number) | :times(number) => number <= one or result is none
+      :bare(number) | :times(number, _) => number <= one or result is none
       :measured(asked) if asked.unit.dimension == :count and product.is_sold_singly() =>
         asked.size() <= one or result is none
       else => true

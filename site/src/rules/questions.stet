@@ -212,7 +212,7 @@ fn how_much(entry: Entry, product: Product, want: Want) -> Question {
   (name, how_many) = (names_of([product]), how_many_of(product))
   text = if need(product, want.amount) is not none {
     "You asked for {want.amount.label()}, but that was of something else. {how_many} should I get?"
-  } else if want.amount is :times(_) {
+  } else if want.amount is :times(_, :unclear) {
     "You asked for {name} {want.amount.label()}, which could be pieces or packages. {how_many} should I get?"
   } else if want.amount.is_definite() {
     "You asked for {want.amount.label()}, but the store doesn't sell {name} that way. {how_many} should I get?"

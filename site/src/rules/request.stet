@@ -62,8 +62,6 @@ pub data Request {
   extent: Extent = :whole,
   // "Three onions" counts onions, but "make the onions three" may mean three pounds.
   is_amount_first: Bool = false,
-  // The amount is a bare number that was written as in "limes x3".
-  is_multiple: Bool = false,
   // "The bread" is one that's been mentioned already.
   refers_back: Bool = false,
   // "Skip the fruit" takes for granted that there's some on the list, and "no bags" doesn't.

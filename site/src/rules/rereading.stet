@@ -102,7 +102,7 @@ fn as_corrected_addition(context: Context, turn: Turn) -> Request? {
 
   request = turn.request
   quoted = try (request.old_amount else request.named_old_amount)
-  if not request.is_correction() or request.hint is not none or request.amount == quoted {
+  if not request.is_correction() or request.hint is not none or request.amount.plainly() == quoted {
     return none
   }
 

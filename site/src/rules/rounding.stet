@@ -46,8 +46,8 @@ pub fn need(product: Product, asked: Amount) -> i128? {
 
   match asked {
     :measured(wanted) => measured(product, wanted)
-    :times(number) if number > one and product.packs_pieces() => none
-    :bare(number) | :times(number) => counted(product, number, product.counting)
+    :times(number, :unclear) if number > one and product.packs_pieces() => none
+    :bare(number) | :times(number, _) => counted(product, number, product.counting)
     :packed(number, container) => counted(product, number, try meaning(product, container))
     :packages(number) => counted(product, number, :packages)
     :unstated | :vague => none
@@ -152,6 +152,7 @@ pub proof fn packages_are_never_short(product: Product, number: Number, containe
 // A bare number is that many packages, or else a count of pieces like any other.
 pub proof fn a_count_is_never_short(product: Product, number: Number) {
   spec bought = packages_for(product, [:bare(number)])
+  claim packages_for(product, [:times(number, :plain)]) == bought
   claim if product.counting == :packages {
     bought is some(count) and (count - 1) * one < number <= count * one
   } else {
@@ -163,7 +164,7 @@ pub proof fn a_count_is_never_short(product: Product, number: Number) {
 pub proof fn a_multiple_is_never_short(product: Product, number: Number) {
   require number > one
 
-  spec bought = packages_for(product, [:times(number)])
+  spec bought = packages_for(product, [:times(number, :unclear)])
   spec is_one_piece = product.size.number == one and product.size.unit == :piece
   claim if product.counting == :pieces and not is_one_piece {
     bought is none

@@ -420,16 +420,16 @@ fn Context.line_for_amount(self, amount: Amount) -> Target {
   }
 
   // After "come at five", "make that six" needn't be about the groceries at all.
-  is_adrift = @topic is none and amount is :bare(_) | :times(_) | :vague
+  is_adrift = @topic is none and amount is :bare(_) | :times(_, _) | :vague
   if suited.is_empty() or is_adrift { :unsure(@active()) } else { only(suited) }
 }
 
 fn are_same_kind(earlier: Amount, later: Amount) -> Bool {
   match (earlier, later) {
     (:measured(first), :measured(second)) => first.unit.dimension == second.unit.dimension
-    (:bare(_) | :times(_), :measured(second)) => second.unit.dimension == :count
+    (:bare(_) | :times(_, _), :measured(second)) => second.unit.dimension == :count
     (:packed(_, first), :packed(_, second)) => first == second
-    (_, :bare(_) | :times(_)) => earlier.is_definite()
+    (_, :bare(_) | :times(_, _)) => earlier.is_definite()
     else => false
   }
 }

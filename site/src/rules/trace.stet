@@ -76,7 +76,7 @@ pub fn working(purchase: Purchase) -> Text {
 
   is_converted = purchase.amounts.any(amount => match amount {
     :measured(asked) => asked.unit.dimension != product.size.unit.dimension
-    :bare(_) | :times(_) => product.counting == :pieces and product.size.unit.dimension != :count
+    :bare(_) | :times(_, _) => product.counting == :pieces and product.size.unit.dimension != :count
     else => false
   })
 
