@@ -8,14 +8,13 @@ import ./terms { Term, after_fillers, has_cue }
 pub fn add_old_amounts(edit parts: List<Part>, message: Str) {
   for at in 0..parts.size {
     request = parts[at].request
-    if request.name is none and (request.changes_amount() or request.intent == :cancel) {
+    is_unnamed = request.name is none and (request.changes_amount() or request.intent == :cancel)
+    may_share = is_unnamed or request.intent == :more
+    if is_unnamed or (request.intent is :change | :redo and request.gives_amount()) {
       parts[at].request.old_amount = old_amount_in(before_condition(parts[at].phrase.terms))
-    } else if request.intent is :change | :redo and request.gives_amount() {
-      parts[at].request.named_old_amount = old_amount_in(before_condition(parts[at].phrase.terms))
-      continue
-    } else if request.intent != :more {
-      continue
     }
+
+    if not may_share { continue }
 
     if at > 0 { share_old_amount(edit parts, at - 1, at, message) }
     if at + 1 < parts.size { share_old_amount(edit parts, at + 1, at, message) }

@@ -37,10 +37,12 @@ pub spec fn is_about_all_of(context: Context, request: Request, at: Int) -> Bool
   context.lines.get(at) is some(line) and not may_leave_some(line, request, context.catalog)
 }
 
-// The amount that's said to be replaced is another line's, and isn't this one's.
+// The amount that's said to be replaced is another line's, and isn't this one's. That doesn't count
+// against a correction that names its item.
 pub spec fn quotes_another(context: Context, request: Request, at: Int) -> Bool {
   quoted = request.old_amount else return false
-  context.lines.get(at) is some(line)
+  (request.name is none or request.intent == :cancel)
+    and context.lines.get(at) is some(line)
     and not has_amount(line, quoted)
     and any other in context.lines { has_amount(other, quoted) }
 }

@@ -59,3 +59,13 @@ test "a correction goes ahead if it names its item, or if its other number isn't
   expect outcome("6 lemons, 3 limes | make it 10 for the 6 kids") == "6 Lemons, 10 Limes"
   expect outcome("6 lemons, 3 limes | bump it to 6 for 4 people") == "6 Lemons, 6 Limes"
 }
+
+test "a skip still goes by its old amount, if only its condition names an item" {
+  expect offered("6 apples, 3 lemons | if the lemons are hard, skip the 6")
+    == ["Take off the apples", "Take off the lemons", "It's just a note"]
+}
+
+test "an amount that's said of what's ruled out doesn't point to another item" {
+  expect outcome("2 apples, 3 lemons, skip the lemons, 6 limes | the 2 more, not the lemons")
+    == "2 Honeycrisp apples, 8 Limes"
+}

@@ -70,10 +70,8 @@ pub data Request {
   purposes: List<Name> = [],
   // The only items that it may want to keep, as "just the apples" does.
   spared: List<Name> = [],
-  // The amount that it says it replaces, if it names no item.
+  // The amount that it says it replaces, or takes off.
   old_amount: Amount? = none,
-  // The same, if it does name one.
-  named_old_amount: Amount? = none,
   // It asks for more in words that correct, as "no wait, 3 more" does.
   corrects_addition: Bool = false,
   // What it comes to if it turns out to have nothing to replace.

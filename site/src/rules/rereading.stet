@@ -41,7 +41,10 @@ fn as_addition(context: Context, turn: Turn) -> Request? {
     return none
   }
 
-  plain = Request { ..request, intent: asked.intent, name: asked.name, extent: :whole }
+  var plain = Request { ..request, intent: asked.intent, name: asked.name, extent: :whole }
+
+  // An old amount was said of the item that's named, so it mustn't point to another.
+  if asked.name != request.name { plain.old_amount = none }
 
   // A swap of a part, or on a condition, is put in doubt. This finds the line that it's about.
   outright = Request { ..request, extent: :whole, is_conditional: false }
@@ -101,7 +104,7 @@ fn as_corrected_addition(context: Context, turn: Turn) -> Request? {
   claim if result is some(other) { other.quote == turn.request.quote and other.intent == :more }
 
   request = turn.request
-  quoted = try (request.old_amount else request.named_old_amount)
+  quoted = try request.old_amount
   if not request.is_correction() or request.hint is not none or request.amount.plainly() == quoted {
     return none
   }

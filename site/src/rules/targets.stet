@@ -87,8 +87,7 @@ fn Context.outright_target(self, request: Request, item: Item?) -> Target {
     return :unsure([at] + @remarked_on(at))
   }
 
-  quoted =
-    @recent.filter(at => request.old_amount is some(amount) and has_amount(@lines[at], amount))
+  quoted = @lines_quoted(request)
   is_misquoted = not lines.any(at => quoted.has(at))
   others =
     @recent.filter(at => (named.has(at) or (is_misquoted and quoted.has(at))) and not lines.has(at))
@@ -104,6 +103,13 @@ fn Context.outright_target(self, request: Request, item: Item?) -> Target {
 
   is_partial = target is :line(at) and may_leave_some(@lines[at], request, @catalog)
   if others.is_empty() and not is_partial { target } else { :unsure(lines + others) }
+}
+
+// The lines that have the request's old amount. A correction that names its item doesn't go by
+// that, but "skip the 6" does, even if its condition has lent it a name.
+fn Context.lines_quoted(self, request: Request) -> List<Size> {
+  if request.name is not none and request.intent != :cancel { return [] }
+  @recent.filter(at => request.old_amount is some(amount) and has_amount(@lines[at], amount))
 }
 
 // "My husband bought apples" is read as an item that the store doesn't have, so a "cancel that"
