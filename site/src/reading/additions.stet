@@ -31,12 +31,12 @@ pub fn mark_corrected_additions(edit parts: List<Part>) {
 pub fn join_retracted_additions(edit requests: List<Request>) {
   for at in 0..requests.size {
     retraction = copy requests[at]
-    if not retraction.is_retraction() or retraction.is_conditional { continue }
+    if not retraction.is_retraction() or retraction.is_held() { continue }
 
     first = copy (requests[..at].last_where(it => it.intent != :chat) else continue)
     next = at + 1 + (requests[at + 1..].find_where(it => it.intent != :chat) else continue)
     second = copy requests[next]
-    if [first, second].all(it => it.intent == :more and not it.is_conditional)
+    if [first, second].all(it => it.intent == :more and not it.is_held())
         and second.quote.message == retraction.quote.message
         and (second.name is none or second.name?.stems == first.name?.stems) {
       requests[at].intent = :chat

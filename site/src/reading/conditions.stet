@@ -24,14 +24,14 @@ pub fn with_conditions(parts: [Part], message: Str, catalog: Catalog) -> List<Re
     earlier = condition.earlier_owners(parts)
     for owner in earlier + condition.later_owners(parts) + condition.inner_owners(parts) {
       // One condition is enough, and a second could give two requests the same quote.
-      if requests[owner].is_conditional or requests[owner].intent == :chat { continue }
+      if requests[owner].is_held() or requests[owner].intent == :chat { continue }
 
       var request = copy requests[owner]
       quote = request.quote
         .through(part.request.quote, message)
         .through(parts[last].request.quote, message)
       head = if owner <= first { earlier.min() else owner } else { owner }
-      request.is_conditional = true
+      request.hold = :waiting(:condition)
       request.full_words = quote.through(parts[head].request.quote, message).words
 
       // A plain request is most often a new item, which its condition makes no difference to.
@@ -93,8 +93,8 @@ fn mark_hedges(edit requests: List<Request>, parts: [Part], message: Str) {
     edit request = requests[at]
     skips = request.is_cancellation()
       or (request.changes_amount() and has_cue(part.phrase.terms, :cancel))
-    if skips and not request.is_conditional and hedged is some(quote) {
-      request.is_conditional = true
+    if skips and not request.is_held() and hedged is some(quote) {
+      request.hold = :waiting(:hedge)
       request.full_words = request.quote.through(quote, message).words
     }
   }

@@ -35,7 +35,7 @@ pub fn renames(earlier: Item, later: Item, request: Request) -> Bool {
   claim if request.intent is :swap(_) | :redo { result or could_be(earlier, later) }
 
   if request.intent is :cancel | :cancel_if_listed | :keep | :as_is | :mention { return false }
-  if request.is_conditional and request.intent is not (:redo | :swap(_)) { return false }
+  if request.is_held() and request.intent is not (:redo | :swap(_)) { return false }
   if later.name.is_same(earlier.name) { return false }
 
   // Nor does a nickname, after a substitute has been picked. A fuller name may overrule the pick.
@@ -64,14 +64,14 @@ fn change_for(line: Line, request: Request) -> Change {
   // Nobody gets two amounts added together unless they asked for more.
   claim if result is :add(_) | :amend(_) { request.intent == :more }
   claim (result == :cancel)
-    == (request.intent is :cancel | :cancel_if_listed and not request.is_conditional)
+    == (request.intent is :cancel | :cancel_if_listed and request.hold is not :waiting(_))
   claim if request.intent is :keep | :as_is { result == :keep }
 
   if must_wait(line, request) { return :keep }
 
   amount = amount_in_context(line, request)
   match request.intent {
-    :cancel | :cancel_if_listed => if request.is_conditional { :keep } else { :cancel }
+    :cancel | :cancel_if_listed => if request.is_held() { :keep } else { :cancel }
     :keep | :as_is => :keep
     :more if not line.is_canceled => {
       added: Amount = if amount == :unstated { :vague } else { amount }
@@ -85,7 +85,7 @@ fn amends(line: Line, request: Request) -> Bool {
   request.corrects_addition and line.ends_in_addition
 }
 
-// Whether the words would change an amount that's already ordered, on a condition.
+// Whether the words would change an amount that's already ordered, but are held for the shopper.
 pub fn must_wait(line: Line, request: Request) -> Bool {
   // "Peaches, 3 if they look good" is a new item.
   is_first_amount = request.intent == :want
@@ -93,7 +93,7 @@ pub fn must_wait(line: Line, request: Request) -> Bool {
     and not line.latest_amount().is_definite()
     and line.history.size == 1
     and line.first_quote().message == request.quote.message
-  request.is_conditional and request.gives_amount() and not line.is_canceled and not is_first_amount
+  request.is_held() and request.gives_amount() and not line.is_canceled and not is_first_amount
 }
 
 // What an amount that has to wait would do.
@@ -114,7 +114,7 @@ pub fn is_repeat(line: Line, request: Request) -> Bool {
 // Whether a cancellation or a swap may be meant to leave some of the line.
 pub fn may_leave_some(line: Line, request: Request, catalog: Catalog) -> Bool {
   // A skip on a condition takes nothing off by itself.
-  if request.is_conditional and request.is_cancellation() { return false }
+  if request.is_held() and request.is_cancellation() { return false }
 
   match request.extent {
     :whole => false

@@ -1,4 +1,5 @@
 // What's proved about hearing one request, whatever the order so far. Nothing here runs.
+// "On a condition" covers each reason that a request has to wait for, such as a "maybe".
 import ./customer { Placement }
 import ./landing { could_be, is_about_nothing, is_new, is_same_name, may_land_on, must_land_on }
 import ./line { Want, line_begun_by }
@@ -70,7 +71,7 @@ pub proof fn a_correction_takes_effect(before: Order, turn: Turn, catalog: Catal
   spec after = interpreted(before, turn, catalog)
 
   // If they're plain, they take effect there and nothing is put in doubt.
-  claim if request.intent == :cancel or not request.is_conditional {
+  claim if request.intent == :cancel or request.hold is not :waiting(_) {
     every at, line in before.lines {
       if must_land_on(context, request, item, at) {
         has_taken_effect(request, line, after.lines[at]) and after.doubts == before.doubts
@@ -84,7 +85,9 @@ pub proof fn a_correction_takes_effect(before: Order, turn: Turn, catalog: Catal
         and not after.lines[at].is_canceled
         and after.lines[at].wants is [want]
         and is_from(want, request))
-      or (request.is_conditional and after.topic is some(at) and waits_on(after.lines[at], request))
+      or (request.hold is :waiting(_)
+        and after.topic is some(at)
+        and waits_on(after.lines[at], request))
       or after.doubts.last()?.request == request
   }
 
@@ -134,21 +137,21 @@ pub proof fn nothing_changes_on_a_condition(before: Order, turn: Turn, catalog: 
   spec after = interpreted(before, turn, catalog)
 
   // Only an outright cancellation takes an item off.
-  claim if request.is_conditional or request.intent is not (:cancel | :cancel_if_listed) {
+  claim if request.hold is :waiting(_) or request.intent is not (:cancel | :cancel_if_listed) {
     every at, line in before.lines { line.is_canceled or not after.lines[at].is_canceled }
   }
 
   // No amount that's already ordered changes on a condition.
-  claim if request.is_conditional and request.intent != :chat {
+  claim if request.hold is :waiting(_) and request.intent != :chat {
     keeps_amounts(before.lines, after.lines, request)
   }
 
   // No item is swapped for another on a condition either. That's only put in doubt.
-  claim if request.is_conditional {
+  claim if request.hold is :waiting(_) {
     every at, line in before.lines { after.lines[at].item == line.item }
   }
 
-  claim if request.is_conditional
+  claim if request.hold is :waiting(_)
       and request.intent is :swap(former)
       and item is some(latter)
       and not is_same_name(former, latter.name) {
@@ -165,7 +168,7 @@ pub proof fn a_condition_waits_for_its_answer(before: Order, turn: Turn, catalog
   spec after = interpreted(before, turn, catalog)
 
   // A skip on a condition is marked on its line or put in doubt, if there's anything to skip.
-  claim if request.is_conditional and request.intent == :cancel {
+  claim if request.hold is :waiting(_) and request.intent == :cancel {
     (after.topic is some(at) and has_taken_effect(request, before.lines[at], after.lines[at]))
       or after.doubts.last()?.request == request
       or is_about_nothing(context, request, item)
@@ -173,7 +176,7 @@ pub proof fn a_condition_waits_for_its_answer(before: Order, turn: Turn, catalog
 
   // An amount on a condition isn't dropped. It waits on its line, is put in doubt, or begins an
   // item.
-  claim if request.is_conditional and request.gives_amount() and request.amount != :unstated {
+  claim if request.hold is :waiting(_) and request.gives_amount() and request.amount != :unstated {
     after.doubts.last()?.request == request
       or (after.topic is some(at)
         and (waits_on(after.lines[at], request)
@@ -189,7 +192,8 @@ pub proof fn a_condition_waits_for_its_answer(before: Order, turn: Turn, catalog
   }
 
   // The mark of a skip stays until the customer says outright whether to keep the item.
-  claim if request.is_conditional or request.intent is not (:cancel | :cancel_if_listed | :keep) {
+  claim if request.hold is :waiting(_)
+      or request.intent is not (:cancel | :cancel_if_listed | :keep) {
     every at, line in before.lines {
       line.condition is none or after.lines[at].condition is not none
     }
@@ -247,7 +251,7 @@ pub proof fn a_placement_does_no_more(
   // nothing.
   claim if placement is :keeps(_)
       or (placement is :about(_) | :in_all | :on_top
-        and said.is_conditional
+        and said.hold is :waiting(_)
         and said.gives_amount()
         and not said.may_take_off()) {
     keeps_amounts(before.lines, after.lines, said)
@@ -297,7 +301,7 @@ pub proof fn an_unnamed_skip_keeps_to_the_topic(before: Order, turn: Turn, catal
       line.is_canceled
         or not after.lines[at].is_canceled
         or (request.is_retraction()
-          and not request.is_conditional
+          and request.hold is not :waiting(_)
           and before.topic == at
           and before.context(catalog).target_of(request, none) == :line(at))
     }

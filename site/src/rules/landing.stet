@@ -119,7 +119,7 @@ pub spec fn may_cancel_several(context: Context, request: Request, at: Int) -> B
   request.extent == :several
     or (request.extent == :last_amount
       and not line.is_canceled
-      and not (request.is_conditional and request.quote.message == message)
+      and not (request.hold is :waiting(_) and request.quote.message == message)
       and any position, other in context.lines {
         position != at
           and not other.is_canceled

@@ -155,8 +155,8 @@ pub fn Line.revise(edit self, change: Change, request: Request) {
 
   @record(change, request)
   if request.is_cancellation() or request.intent == :keep {
-    @condition = if request.is_conditional { @latest() } else { none }
-    @preface = if request.may_be_preface { request.quote } else { none }
+    @condition = if request.is_held() { @latest() } else { none }
+    @preface = if request.is_preface() { request.quote } else { none }
   }
 }
 

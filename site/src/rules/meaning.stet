@@ -49,7 +49,7 @@ pub fn by_own_rules(context: Context, take turn: Turn) -> Meaning {
 // amount may now move to another line before these words come.
 fn is_current(lines: [Line], placement: Placement, request: Request) -> Bool {
   // The condition may have been in a message of its own.
-  if placement is :keeps(_) and not request.is_conditional { return false }
+  if placement is :keeps(_) and not request.is_held() { return false }
   if placement is :cancels_each(firsts) {
     return not firsts.is_empty() and firsts.all(it => line_begun_by(lines, it) is not none)
   }
@@ -64,7 +64,7 @@ pub fn as_placed(context: Context, take turn: Turn, placement: Placement) -> Mea
 
   var request = copy turn.request
   if request.may_take_off() or placement is not (:about(_) | :in_all | :on_top) {
-    request.is_conditional = false
+    request.release()
   }
 
   if placement is :cancels(_) { request.intent = :cancel }

@@ -105,7 +105,7 @@ pub fn Order.apply(edit self, turn: Turn, target: Target) {
     has_taken_effect(request, old @lines[at], @lines[at]) and @doubts == old @doubts
   }
 
-  claim if request.is_conditional
+  claim if request.hold is :waiting(_)
       and (target is not :line(_) or request.intent is not (:mention | :note | :chat)) {
     keeps_amounts(old @lines, @lines, request)
   }
@@ -138,7 +138,7 @@ pub fn Order.apply(edit self, turn: Turn, target: Target) {
   // One that's to be skipped on a condition keeps its amount, and is marked to be asked about.
   claim if target is :line(at)
       and request.intent is :cancel | :cancel_if_listed
-      and request.is_conditional {
+      and request.hold is :waiting(_) {
     @lines[at].wants == old @lines[at].wants and @lines[at].condition?.quote == request.quote
   }
 

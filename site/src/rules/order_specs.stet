@@ -101,7 +101,8 @@ pub spec fn has_several(lines: [Line]) -> Bool {
 
 pub spec fn has_taken_effect(said: Request, before: Line, after: Line) -> Bool {
   match said.intent {
-    :cancel if said.is_conditional => not after.is_canceled and after.condition?.quote == said.quote
+    :cancel if said.hold is :waiting(_) =>
+      not after.is_canceled and after.condition?.quote == said.quote
     :cancel => after.is_canceled
     _ if after.is_canceled => false
     :more if said.amount == :unstated => true
@@ -200,7 +201,7 @@ pub spec fn lands_besides(context: Context, last: Int, turn: Turn) -> Bool {
 pub spec fn is_placed(lines: [Line], turn: Turn) -> Bool {
   match turn.answer.placement {
     none => false
-    some(:keeps(first)) => turn.request.is_conditional and has_line(lines, first)
+    some(:keeps(first)) => turn.request.hold is :waiting(_) and has_line(lines, first)
     some(:cancels_each(firsts)) => firsts.size > 0
       and every first in firsts { has_line(lines, first) }
     some(placement) => if placement.line() is some(first) { has_line(lines, first) } else { true }

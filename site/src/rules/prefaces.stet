@@ -19,7 +19,7 @@ fn line_to_spare(order: Order, turn: Turn, later: [Turn], catalog: Catalog) -> S
   claim if result is some(at) { order.topic == at and turn.request.is_retraction() }
   claim if result is none
       and turn.request.is_retraction()
-      and not turn.request.is_conditional
+      and not turn.request.is_held()
       and order.topic is some(at)
       and not order.lines[at].is_canceled
       and order.context(catalog).target_of(turn.request, none) == :line(at)
@@ -30,7 +30,7 @@ fn line_to_spare(order: Order, turn: Turn, later: [Turn], catalog: Catalog) -> S
   request = turn.request
   last = try order.topic
   line = order.lines[last]
-  if not request.is_retraction() or request.is_conditional or line.is_canceled { return none }
+  if not request.is_retraction() or request.is_held() or line.is_canceled { return none }
 
   // "Never mind, scratch that" needs only one question.
   message = request.quote.message
@@ -72,7 +72,7 @@ fn turns_from(take order: Order, last: Size, later: [Turn], catalog: Catalog) ->
     // Choosing the last line for an amount doesn't settle that amount's condition.
     if not request.is_retraction()
         and turn.chosen_line(order.lines) is some(at)
-        and (at != last or not request.is_conditional) {
+        and (at != last or not request.is_held()) {
       return at != last and at < ordered
     }
 

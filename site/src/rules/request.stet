@@ -49,6 +49,18 @@ pub type Hint =
   | each   // "make them 15 oz", which is a size if they're packages.
   | share  // "half of that"
 
+// Why a request may have to wait for the shopper. Reading finds the first two, and hearing the
+// rest.
+pub type Reason =
+  | condition      // It has its own "if" or "unless".
+  | hedge          // "maybe skip the apples"
+  | missing_count  // "I meant lb", of an item that has an amount.
+  | preface        // A "never mind" that may only lead up to the next request.
+
+// While a request is `waiting`, it takes no item off and changes no amount that's already ordered.
+// It's `released` by the shopper's answer.
+pub type Hold = outright | waiting(Reason) | released(Reason)
+
 // What "2 more limes, not lemons" asks for, apart from what it rules out.
 pub data Addition { intent: Intent, name: Name? } where intent is :more | :also
 
@@ -76,12 +88,9 @@ pub data Request {
   corrects_addition: Bool = false,
   // What it comes to if it turns out to have nothing to replace.
   addition: Addition? = none,
-  // It may be a correction that doesn't say how many, which is heard as conditional.
+  // It may be a correction that doesn't say how many.
   hint: Hint? = none,
-  // It would take an item off or give it an amount, but has its own "if" or "unless".
-  is_conditional: Bool = false,
-  // It's a "never mind" that may only lead up to the next request, so it's heard as conditional.
-  may_be_preface: Bool = false,
+  hold: Hold = :outright,
   // It follows "if they're out" or the like, so it mustn't put anything on the list by itself.
   is_second_choice: Bool = false,
   // It's a lone amount that was taken for a correction, since an earlier message ended in "scratch
@@ -97,6 +106,13 @@ pub data Request {
 }
 
 pub fn Request.words(self) -> Text { @full_words else @quote.words }
+
+pub fn Request.is_held(self) -> Bool { @hold is :waiting(_) }
+pub fn Request.is_preface(self) -> Bool { @hold is :waiting(:preface) | :released(:preface) }
+
+pub fn Request.release(edit self) {
+  if @hold is :waiting(reason) { @hold = :released(reason) }
+}
 
 pub fn Request.is_plain(self) -> Bool { @intent is :want | :also }
 pub fn Request.is_correction(self) -> Bool { @intent is :change | :redo | :swap(_) }

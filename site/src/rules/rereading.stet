@@ -47,7 +47,7 @@ fn as_addition(context: Context, turn: Turn) -> Request? {
   if asked.name != request.name { plain.old_amount = none }
 
   // A swap of a part, or on a condition, is put in doubt. This finds the line that it's about.
-  outright = Request { ..request, extent: :whole, is_conditional: false }
+  outright = Request { ..request, extent: :whole, hold: :outright }
   target = context.target_of(outright, turn.item)
   if target == :new_line { return plain }
 
@@ -120,7 +120,7 @@ fn as_corrected_addition(context: Context, turn: Turn) -> Request? {
 fn with_hint_settled(context: Context, turn: Turn) -> Request {
   claim result.quote == turn.request.quote
   claim (result.intent == :chat) == (turn.request.intent == :chat)
-  claim result.hint is none or result.is_conditional or turn.answer.packages is not none
+  claim result.hint is none or result.is_held() or turn.answer.packages is not none
 
   request = turn.request
   hint = request.hint else return request
@@ -134,7 +134,10 @@ fn with_hint_settled(context: Context, turn: Turn) -> Request {
   }
 
   if not is_about_amount or is_of_other_item(line, turn) { return plain }
-  Request { ..request, intent: :change, is_conditional: turn.answer.packages is none }
+
+  var waiting = Request { ..request, intent: :change, hold: :waiting(:missing_count) }
+  if turn.answer.packages is not none { waiting.release() }
+  waiting
 }
 
 fn is_of_other_item(line: Line, turn: Turn) -> Bool {

@@ -41,11 +41,11 @@ pub fn Context.target_of(self, request: Request, item: Item?) -> Target {
 
   target = @outright_target(request, item)
   named = item else return target
-  if request.is_conditional { @conditional_target(request, named, target) } else { target }
+  if request.is_held() { @held_target(request, named, target) } else { target }
 }
 
-// No item is swapped on a condition, and a second choice adds none by itself.
-fn Context.conditional_target(self, request: Request, named: Item, outright: Target) -> Target {
+// No item is swapped by a request that has to wait, and a second choice adds none by itself.
+fn Context.held_target(self, request: Request, named: Item, outright: Target) -> Target {
   // A swap waits for an answer even if what it would replace isn't on the list.
   is_swap = request.intent is :swap(former) and not former.is_same(named.name)
   is_spare = request.is_second_choice and request.changes_amount()
@@ -362,7 +362,7 @@ fn Context.may_mean_others(self, request: Request, at: Size) -> Bool {
 
   // The condition in "4 lemons, 3 limes, skip them if they're hard" goes with the limes.
   message = @lines[at].latest().quote.message
-  if request.is_conditional and request.quote.message == message { return false }
+  if request.is_held() and request.quote.message == message { return false }
   not @lines[at].is_canceled
     and @active()
       .any(other => other != at and @lines[other].history.any(it => it.quote.message == message))

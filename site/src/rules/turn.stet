@@ -33,8 +33,7 @@ pub fn Turn.taken_as(take self, take request: Request, catalog: Catalog) -> Turn
 
 // A "never mind" that may only lead up to the next request, and so leaves this line on the list.
 pub fn Turn.as_preface(take self, line: Line) -> Turn {
-  @request.is_conditional = true
-  @request.may_be_preface = true
+  @request.hold = :waiting(:preface)
 
   // Such words are no reason to bring back an item that the shopper has left off.
   if line.is_left_off {
