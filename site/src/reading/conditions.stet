@@ -49,7 +49,7 @@ pub fn with_conditions(parts: [Part], message: Str, catalog: Catalog) -> List<Re
       // The limes may be meant by "2 more if they have limes", or may only be the reason for it.
       if request.name is none and condition.subject(parts, catalog) is some(name) {
         if request.gives_amount() {
-          request.purposes.push(name)
+          request.clues.purposes.push(name)
         } else if request.extent != :several
             and (owner > first or parts[..owner].all(it => it.is_talk())) {
           request.name = name

@@ -22,7 +22,7 @@ pub fn mark_exclusions(edit parts: List<Part>, message: Str) {
     is_hedged = rest.get(size) is some(next) and next.phrase.terms[0].is_condition()
     if (opens_with_only(first.phrase.terms) or ends_with_only(last.phrase.terms))
         and not is_hedged {
-      parts[from].request.spared = list.filter_map(it => it.request.name)
+      parts[from].request.clues.spared = list.filter_map(it => it.request.name)
       parts[from].request.full_words =
         first.request.quote.through(last.request.quote, message).words
     }
@@ -37,7 +37,7 @@ fn is_listed(part: Part) -> Bool {
   request.intent is :want | :change
     and request.name is some(name)
     and not has_preference(name)
-    and (request.amount == :unstated or request.refers_back)
+    and (request.amount == :unstated or request.clues.refers_back)
     and not has_condition(phrase.terms)
     and not phrase.terms.any(it => it.text is "one" | "ones")
 }

@@ -11,7 +11,7 @@ pub fn add_old_amounts(edit parts: List<Part>, message: Str) {
     is_unnamed = request.name is none and (request.changes_amount() or request.intent == :cancel)
     may_share = is_unnamed or request.intent == :more
     if is_unnamed or (request.intent is :change | :redo and request.gives_amount()) {
-      parts[at].request.old_amount = old_amount_in(before_condition(parts[at].phrase.terms))
+      parts[at].request.clues.old_amount = old_amount_in(before_condition(parts[at].phrase.terms))
     }
 
     if not may_share { continue }
@@ -30,12 +30,14 @@ fn share_old_amount(edit parts: List<Part>, from: Size, to: Size, message: Str) 
 
   edit correction = parts[to].request
   is_addition = correction.intent == :more
-  if not (correction.is_correction() or is_addition) or correction.old_amount is not none { return }
+  if not (correction.is_correction() or is_addition) or correction.clues.old_amount is not none {
+    return
+  }
 
   // "Not 2 more, 3 more limes" corrects an addition, and needs nothing to show which item is meant.
   old_amount = old_amount_in(phrase.terms) else return
   if is_addition and not old_amount.is_definite() { return }
-  if correction.name is none { correction.old_amount = old_amount }
+  if correction.name is none { correction.clues.old_amount = old_amount }
   correction.corrects_addition = is_addition
   correction.quote = correction.quote.through(request.quote, message)
   parts[from].request.intent = :chat

@@ -11,7 +11,7 @@ pub fn add_purposes(edit parts: List<Part>, message: Str) {
     changes_amount = request.is_correction() or request.intent is :more | :cancel
     if not changes_amount or request.name is not none { continue }
 
-    parts[at].request.purposes = purposes_in(parts[at].phrase.terms)
+    parts[at].request.clues.purposes = purposes_in(parts[at].phrase.terms)
     if at > 0 and parts[at].phrase.link == :pause { share_purpose(edit parts, at - 1, at, message) }
     if parts.get(at + 1)?.phrase.link == :pause { share_purpose(edit parts, at + 1, at, message) }
   }
@@ -23,7 +23,7 @@ fn share_purpose(edit parts: List<Part>, from: Size, to: Size, message: Str) {
   purposes = purposes_in(phrase.terms)
   if purposes.is_empty() or has_content(before_aside(phrase.terms)) { return }
 
-  parts[to].request.purposes += purposes
+  parts[to].request.clues.purposes += purposes
 
   // It needs no question of its own, unless it may be an order, as "for breakfast bagels" may.
   if request.intent == :mention and not phrase.terms.any(it => it.kind == :word(false)) {

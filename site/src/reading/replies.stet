@@ -10,7 +10,7 @@ pub fn mark_reply(edit requests: List<Request>, message: Str, catalog: Catalog) 
 
   for edit request in requests {
     match request.name {
-      none => request.follows_no = true
+      none => request.clues.follows_no = true
       some(name) => if request.amount.is_definite() or catalog.find(name) is not :unknown(_) {
         return
       }

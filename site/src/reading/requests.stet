@@ -4,7 +4,7 @@ import ../rules/customer { Answer, Message }
 import ../rules/matching { Catalog, is_only_preference }
 import ../rules/measure { one }
 import ../rules/names { Name }
-import ../rules/request { Addition, Intent, Quote, Request }
+import ../rules/request { Addition, Clues, Intent, Quote, Request }
 import ./additions { join_retracted_additions, mark_corrected_additions }
 import ./conditions { Part, is_afterthought, with_conditions }
 import ./exclusions { mark_exclusions }
@@ -38,7 +38,7 @@ pub fn read_messages(
   while messages.get(at) is some(message) {
     has_afterthought = at + 1 < messages.size and is_afterthought(parts[at + 1])
     var own = if has_afterthought {
-      follows_retraction = parts[at].any(it => it.request.may_be_reply)
+      follows_retraction = parts[at].any(it => it.request.clues.may_be_reply)
       earlier = Earlier { messages: parts[..at], answers }
       read_together(message, messages[at + 1], follows_retraction, earlier, sender, catalog)
     } else {
@@ -120,7 +120,7 @@ fn read_parts(
 
     if parts.last() is some(previous) {
       next.intent = intent_after(previous.phrase, previous.request, phrase, next)
-      next.is_second_choice =
+      next.clues.is_second_choice =
         phrase.link != :new_sentence and has_cue(previous.phrase.terms, :fallback)
 
       // "No wait, 8" is quoted whole, since "8" says little by itself.
@@ -138,7 +138,7 @@ fn read_parts(
     // "Scratch that, 5" is short for "scratch that, make it 5".
     if next.intent == :want and next.name is none and next.amount != :unstated {
       is_retracted = ends_in_retraction(parts)
-      next.may_be_reply = is_retracted is none and follows_retraction
+      next.clues.may_be_reply = is_retracted is none and follows_retraction
       if is_retracted else follows_retraction { next.intent = :redo }
     }
 
@@ -146,7 +146,7 @@ fn read_parts(
 
     if next.is_cancellation() and next.extent != :several {
       next.extent = extent_of(phrase.terms, next.name)
-      next.presumes_item = presumes_item(before_aside(phrase.terms))
+      next.clues.presumes_item = presumes_item(before_aside(phrase.terms))
     }
 
     // "Not the limes, skip the apples" has its exception first.
@@ -233,7 +233,7 @@ fn intent_after(earlier: Phrase, previous: Request, phrase: Phrase, request: Req
 
   // The "brown" in "skip the limes if they're hard or brown" isn't a second item.
   ends_condition =
-    has_condition(earlier.terms) and not phrase.is_set_off() and not request.refers_back
+    has_condition(earlier.terms) and not phrase.is_set_off() and not request.clues.refers_back
   if previous.is_cancellation()
       and not ends_condition
       and is_skipped_too(previous, phrase, request) {
@@ -246,7 +246,7 @@ fn intent_after(earlier: Phrase, previous: Request, phrase: Phrase, request: Req
   if is_same_sentence and is_bare_name and previous.intent is :keep | :as_is {
     // "Don't skip the apples, just the limes" has to be asked about.
     if phrase.terms[0].text == "just" { return :mention }
-    if phrase.link == :joined and request.refers_back { return previous.intent }
+    if phrase.link == :joined and request.clues.refers_back { return previous.intent }
   }
 
   if is_same_sentence
@@ -273,7 +273,7 @@ fn is_skipped_too(previous: Request, phrase: Phrase, request: Request) -> Bool {
     it => it.is_word() or it.is_cue(:also) or it.text is "the" | "my" | "those" | "please"
   )
   if phrase.link == :new_sentence or request.name is none or not is_only_item { return false }
-  if request.intent == :also { return request.refers_back }
+  if request.intent == :also { return request.clues.refers_back }
   phrase.link == :joined and previous.name is none
 }
 
@@ -352,7 +352,10 @@ fn only_seems_to_cancel(terms: [Term]) -> Bool {
 
 fn may_correct(item: Request, terms: [Term], follows_change: Bool) -> Bool {
   item.is_correction()
-    or (follows_change and item.intent == :want and item.refers_back and not has_cue(terms, :ask))
+    or (follows_change
+      and item.intent == :want
+      and item.clues.refers_back
+      and not has_cue(terms, :ask))
 }
 
 // Finds an amount that the aside doesn't explain, as it does "for 4", "at 5" or "the 2 kids".
@@ -466,7 +469,8 @@ fn read_step(terms: [Term], quote: Quote, follows_change: Bool) -> Request? {
   goes_up = subject.any(it => it.text is "increase" | "raise" | "bump" | "up" | "up the")
     and not subject.any(it => it.text == "down")
   if goes_up and plain_step(step) is some(amount) {
-    return Request { ..item, intent: :more, amount, is_amount_first: step.any(it => it.is_word()) }
+    item.clues.is_amount_first = step.any(it => it.is_word())
+    return Request { ..item, intent: :more, amount }
   }
 
   Request { ..item, intent: :change, amount: :vague }
@@ -491,9 +495,12 @@ fn read_swap(terms: [Term], quote: Quote) -> Request? {
     if rules_out { return replacing(former[..0], latter, quote) }
 
     // "Add 2, not 3" corrects an amount, but "add 2, not those" may only add.
-    request = try replacing(former, latter, quote)
-    if former.any(it => it.is_firm_amount()) { return request }
-    return Request { ..request, addition: addition_in(read_item(before_aside(latter), quote)) }
+    var request = try replacing(former, latter, quote)
+    if not former.any(it => it.is_firm_amount()) {
+      request.clues.addition = addition_in(read_item(before_aside(latter), quote))
+    }
+
+    return request
   }
 
   from = try terms.find_where(it => it.is_cue(:swap))
@@ -523,25 +530,21 @@ fn replacing(former: [Term], latter: [Term], quote: Quote) -> Request? {
 
   // "Change that to 3 more" is still an addition, unless it's of another item.
   is_other = named is some(first) and wanted.name is some(second) and not first.is_same(second)
+  clues = Clues { ..wanted.clues, refers_back: refers_back(former) }
   if wanted.intent == :more and not is_other {
-    return Request { ..wanted, name: wanted.name else named, refers_back: refers_back(former) }
+    return Request { ..wanted, name: wanted.name else named, clues }
   }
 
   name = named
     else return Request { ..wanted, intent: if has_content(former) { :change } else { :redo } }
+  if wanted.name is none { return Request { ..wanted, intent: :change, name, clues } }
 
-  if wanted.name is not none {
-    extent = extent_of(former, name)
-    return Request {
-      ..wanted,
-      intent: :swap(name),
-      extent,
-      refers_back: refers_back(former),
-      addition: addition_in(wanted),
-    }
+  Request {
+    ..wanted,
+    intent: :swap(name),
+    extent: extent_of(former, name),
+    clues: Clues { ..clues, addition: addition_in(wanted) },
   }
-
-  Request { ..wanted, intent: :change, name, refers_back: refers_back(former) }
 }
 
 // "Change from 6 apples to 10" names its item nowhere else.
@@ -553,11 +556,12 @@ fn name_after_from(terms: [Term]) -> Name? {
 
 fn read_item(terms: [Term], quote: Quote) -> Request {
   name = read_name(terms)
-  var item = Request { quote, intent: read_intent(terms), name, refers_back: refers_back(terms) }
+  var item = Request { quote, intent: read_intent(terms), name }
+  item.clues.refers_back = refers_back(terms)
   if amount_position(terms, name) is some(at) and terms[at].kind is :amount(amount, container) {
     item.amount = amount
-    item.is_in_packages = container is not none
-    item.is_amount_first = terms[at..].any(it => it.is_word())
+    item.clues.is_in_packages = container is not none
+    item.clues.is_amount_first = terms[at..].any(it => it.is_word())
   }
 
   // "Remove two lemons" and "fewer onions" don't say what's left, so that has to be asked.

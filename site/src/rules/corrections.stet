@@ -181,13 +181,13 @@ fn amount_in_context(line: Line, request: Request) -> Amount {
   }
 
   // After "eggs x2", another number is no clearer.
-  if latest is :times(_, :unclear) and not request.is_amount_first {
+  if latest is :times(_, :unclear) and not request.clues.is_amount_first {
     return :times(number, :unclear)
   }
 
   // A lone "6" is more likely the reply to "how many?" than six pounds.
   is_reply = request.intent == :want and request.name is none and line.latest().change != :keep
-  if request.is_amount_first or is_reply { return request.amount }
+  if request.clues.is_amount_first or is_reply { return request.amount }
 
   match latest {
     // After a 5 lb bag, "make that ten" may be bags or pounds.

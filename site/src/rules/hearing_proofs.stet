@@ -40,9 +40,9 @@ pub proof fn words_land_on_their_item(before: Order, turn: Turn, catalog: Catalo
   }
 
   // After an opening "no", words that name no item leave an order of several as it was.
-  claim if request.follows_no
+  claim if request.clues.follows_no
       and item is none
-      and request.purposes.is_empty()
+      and request.clues.purposes.is_empty()
       and has_several(before.lines) {
     every at, line in before.lines {
       after.lines[at].item == line.item

@@ -27,8 +27,8 @@ pub spec fn may_land_on(context: Context, request: Request, item: Item?, at: Int
     and is_about_all_of(context, request, at)
     and not quotes_another(context, request, at)
     and (not may_answer_about_another(context, request, item, at)
-      or any name in request.purposes { is_called(context, name, request.quote, at) })
-    and every name in request.purposes {
+      or any name in request.clues.purposes { is_called(context, name, request.quote, at) })
+    and every name in request.clues.purposes {
       is_not_for_another(context, item_called(context, name, request), at)
     }
 }
@@ -40,7 +40,7 @@ pub spec fn is_about_all_of(context: Context, request: Request, at: Int) -> Bool
 // The amount that's said to be replaced is another line's, and isn't this one's. That doesn't count
 // against a correction that names its item.
 pub spec fn quotes_another(context: Context, request: Request, at: Int) -> Bool {
-  quoted = request.old_amount else return false
+  quoted = request.clues.old_amount else return false
   (request.name is none or request.intent == :cancel)
     and context.lines.get(at) is some(line)
     and not has_amount(line, quoted)
@@ -56,7 +56,7 @@ pub spec fn may_answer_about_another(
   at: Int,
 ) -> Bool {
   line = context.lines.get(at) else return false
-  request.follows_no
+  request.clues.follows_no
     and item is none
     and (request.intent is not (:keep | :as_is) or line.is_canceled or line.is_left_off)
     and any position, other in context.lines { position != at and not other.is_canceled }
@@ -99,7 +99,10 @@ pub spec fn fits(context: Context, request: Request, item: Item?, at: Int) -> Bo
 
 // A correction that's this plain is applied, and isn't put in doubt.
 pub spec fn must_land_on(context: Context, request: Request, item: Item?, at: Int) -> Bool {
-  if not request.purposes.is_empty() or not is_about_all_of(context, request, at) { return false }
+  if not request.clues.purposes.is_empty() or not is_about_all_of(context, request, at) {
+    return false
+  }
+
   if quotes_another(context, request, at) { return false }
   if may_answer_about_another(context, request, item, at) { return false }
   if request.is_retraction() and may_be_remark(context, at) { return false }
@@ -138,7 +141,9 @@ pub spec fn is_new(context: Context, request: Request, item: Item?) -> Bool {
 pub spec fn is_about_nothing(context: Context, request: Request, item: Item?) -> Bool {
   named = item else return request.intent is :keep | :as_is
   request.intent is :cancel | :keep | :as_is
-    and not (request.intent == :cancel and request.presumes_item and named.found is :unknown(_))
+    and not (request.intent == :cancel
+      and request.clues.presumes_item
+      and named.found is :unknown(_))
     and every line in context.lines { not is_same_item(line.item, named) }
 }
 

@@ -90,7 +90,7 @@ pub fn Line.new(take item: Item, request: Request) -> Line {
   Line {
     item,
     wants: [Want { amount: request.amount, quote: first.quote }],
-    is_in_packages: request.is_in_packages,
+    is_in_packages: request.clues.is_in_packages,
     ends_in_addition: request.intent == :more,
     history: [first],
   }
@@ -150,7 +150,7 @@ pub fn Line.revise(edit self, change: Change, request: Request) {
   if change is :set(_) { @proposals.clear() }
   if change != :keep { @ends_in_addition = request.intent == :more }
   if change is :set(amount) | :add(amount) | :amend(amount) and amount.is_definite() {
-    @is_in_packages = request.is_in_packages
+    @is_in_packages = request.clues.is_in_packages
   }
 
   @record(change, request)

@@ -169,8 +169,9 @@ pub spec fn waits_on(line: Line, said: Request) -> Bool {
 
 // It's a request for more, or a swap for more of some item, and isn't read in any other way too.
 pub spec fn is_plainly_for_more(request: Request) -> Bool {
-  is_swap = request.intent is :swap(_) and request.name is not none and request.old_amount is none
-  request.hint is none and request.spared.is_empty() and match request.addition {
+  is_swap =
+    request.intent is :swap(_) and request.name is not none and request.clues.old_amount is none
+  request.hint is none and request.clues.spared.is_empty() and match request.clues.addition {
     none => request.intent == :more
     some(asked) =>
       asked.intent == :more and asked.name == request.name and (request.intent == :more or is_swap)

@@ -64,14 +64,10 @@ pub type Hold = outright | waiting(Reason) | released(Reason)
 // What "2 more limes, not lemons" asks for, apart from what it rules out.
 pub data Addition { intent: Intent, name: Name? } where intent is :more | :also
 
-pub data Request {
-  quote: Quote,
-  intent: Intent,
-  name: Name? = none,
-  amount: Amount = :unstated,
+// What else the words show about which item or amount is meant. Only reading adds a clue.
+pub data Clues {
   // The amount speaks of packages, as "a 5 lb bag" does, though it may be only their weight.
   is_in_packages: Bool = false,
-  extent: Extent = :whole,
   // "Three onions" counts onions, but "make the onions three" may mean three pounds.
   is_amount_first: Bool = false,
   // "The bread" is one that's been mentioned already.
@@ -84,13 +80,8 @@ pub data Request {
   spared: List<Name> = [],
   // The amount that it says it replaces, or takes off.
   old_amount: Amount? = none,
-  // It asks for more in words that correct, as "no wait, 3 more" does.
-  corrects_addition: Bool = false,
   // What it comes to if it turns out to have nothing to replace.
   addition: Addition? = none,
-  // It may be a correction that doesn't say how many.
-  hint: Hint? = none,
-  hold: Hold = :outright,
   // It follows "if they're out" or the like, so it mustn't put anything on the list by itself.
   is_second_choice: Bool = false,
   // It's a lone amount that was taken for a correction, since an earlier message ended in "scratch
@@ -98,11 +89,29 @@ pub data Request {
   may_be_reply: Bool = false,
   // It's in a later message that opens with "no", and that hasn't named an item so far.
   follows_no: Bool = false,
-  // The ratios and prices in its words or just after them, which are kept as notes.
-  figures: List<Quote> = [],
+}
+
+pub data Request {
+  // These are fixed by reading.
+  quote: Quote,
   // The quote with any words that it would mislead without, as "limes if they're hard" would
   // without "skip the lemons and". They aren't part of it, since answers are found by their quotes.
   full_words: Text? = none,
+  // The ratios and prices in its words or just after them, which are kept as notes.
+  figures: List<Quote> = [],
+  clues: Clues = Clues {},
+
+  // Reading gives the rest as the words alone have them. `meaning_of` in hearing.stet may revise
+  // them by the order so far, by what follows and by the shopper's answer.
+  intent: Intent,
+  name: Name? = none,
+  amount: Amount = :unstated,
+  extent: Extent = :whole,
+  // It asks for more in words that correct, as "no wait, 3 more" does.
+  corrects_addition: Bool = false,
+  // It may be a correction that doesn't say how many.
+  hint: Hint? = none,
+  hold: Hold = :outright,
 }
 
 pub fn Request.words(self) -> Text { @full_words else @quote.words }
@@ -119,7 +128,7 @@ pub fn Request.is_correction(self) -> Bool { @intent is :change | :redo | :swap(
 pub fn Request.is_cancellation(self) -> Bool { @intent is :cancel | :cancel_if_listed }
 
 pub fn Request.asks_for_more(self) -> Bool {
-  @intent == :more or (@intent is :swap(_) and @addition?.intent == :more)
+  @intent == :more or (@intent is :swap(_) and @clues.addition?.intent == :more)
 }
 
 // "Never mind" and "skip it" name no item, and aren't about the whole order.

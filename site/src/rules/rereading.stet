@@ -2,7 +2,7 @@
 import ./corrections { has_amount, quotes_only_addition, renames }
 import ./line { Item, Line }
 import ./order_specs { is_plainly_for_more, lands_on_own_item }
-import ./request { Request }
+import ./request { Clues, Request }
 import ./targets { Context, are_related }
 import ./turn { Turn }
 
@@ -26,7 +26,7 @@ pub fn reread(context: Context, take turn: Turn) -> Turn {
     else with_hint_settled(context, turn)
 
   // After "scratch that", a lone amount is no correction if it could answer a "how many?".
-  if meant.intent == :redo and meant.may_be_reply and context.awaits(meant.amount) {
+  if meant.intent == :redo and meant.clues.may_be_reply and context.awaits(meant.amount) {
     meant.intent = :want
   }
 
@@ -36,7 +36,7 @@ pub fn reread(context: Context, take turn: Turn) -> Turn {
 // With no lemons left to replace, "2 more limes, not lemons" mustn't replace the limes.
 fn as_addition(context: Context, turn: Turn) -> Request? {
   request = turn.request
-  asked = try request.addition
+  asked = try request.clues.addition
   if request.hint is not none or not (request.is_correction() or request.intent == :more) {
     return none
   }
@@ -44,7 +44,7 @@ fn as_addition(context: Context, turn: Turn) -> Request? {
   var plain = Request { ..request, intent: asked.intent, name: asked.name, extent: :whole }
 
   // An old amount was said of the item that's named, so it mustn't point to another.
-  if asked.name != request.name { plain.old_amount = none }
+  if asked.name != request.name { plain.clues.old_amount = none }
 
   // A swap of a part, or on a condition, is put in doubt. This finds the line that it's about.
   outright = Request { ..request, extent: :whole, hold: :outright }
@@ -82,7 +82,7 @@ fn as_exclusion(context: Context, turn: Turn) -> Request? {
   }
 
   request = turn.request
-  if request.spared.is_empty() or request.intent == :chat { return none }
+  if request.clues.spared.is_empty() or request.intent == :chat { return none }
 
   line = context.lines[try context.target_of(request, turn.item).position()]
   is_news = line.is_canceled
@@ -92,10 +92,10 @@ fn as_exclusion(context: Context, turn: Turn) -> Request? {
 
   Request {
     quote: request.quote,
+    full_words: request.full_words,
+    clues: Clues { spared: request.clues.spared },
     intent: :cancel,
     extent: :several,
-    spared: request.spared,
-    full_words: request.full_words,
   }
 }
 
@@ -104,7 +104,7 @@ fn as_corrected_addition(context: Context, turn: Turn) -> Request? {
   claim if result is some(other) { other.quote == turn.request.quote and other.intent == :more }
 
   request = turn.request
-  quoted = try request.old_amount
+  quoted = try request.clues.old_amount
   if not request.is_correction() or request.hint is not none or request.amount.plainly() == quoted {
     return none
   }

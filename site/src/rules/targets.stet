@@ -48,7 +48,7 @@ pub fn Context.target_of(self, request: Request, item: Item?) -> Target {
 fn Context.held_target(self, request: Request, named: Item, outright: Target) -> Target {
   // A swap waits for an answer even if what it would replace isn't on the list.
   is_swap = request.intent is :swap(former) and not former.is_same(named.name)
-  is_spare = request.is_second_choice and request.changes_amount()
+  is_spare = request.clues.is_second_choice and request.changes_amount()
   match outright {
     :line(at) if is_swap or renames(@lines[at].item, named, request) => :unsure([at])
     // Nor does a condition bring back an item that was swapped away, unless it's ordered afresh.
@@ -78,7 +78,7 @@ fn Context.outright_target(self, request: Request, item: Item?) -> Target {
     :new_line | :nothing => return target
   }
 
-  named = request.purposes.flat_map(name => @lines_called(name, request.quote))
+  named = request.clues.purposes.flat_map(name => @lines_called(name, request.quote))
   if target is :line(at) and item is none and not named.has(at) and @may_answer(request, at) {
     return :unsure([at] + @active().filter(it => it != at))
   }
@@ -93,7 +93,7 @@ fn Context.outright_target(self, request: Request, item: Item?) -> Target {
     @recent.filter(at => (named.has(at) or (is_misquoted and quoted.has(at))) and not lines.has(at))
   prove every other in named { @recent.has(other) }
 
-  prove every name in request.purposes {
+  prove every name in request.clues.purposes {
     if target is :line(at) and others.is_empty() {
       landing.is_not_for_another(self, landing.item_called(self, name, request), at)
     }
@@ -109,7 +109,7 @@ fn Context.outright_target(self, request: Request, item: Item?) -> Target {
 // that, but "skip the 6" does, even if its condition has lent it a name.
 fn Context.lines_quoted(self, request: Request) -> List<Size> {
   if request.name is not none and request.intent != :cancel { return [] }
-  @recent.filter(at => request.old_amount is some(amount) and has_amount(@lines[at], amount))
+  @recent.filter(at => request.clues.old_amount is some(amount) and has_amount(@lines[at], amount))
 }
 
 // "My husband bought apples" is read as an item that the store doesn't have, so a "cancel that"
@@ -129,7 +129,7 @@ fn Context.may_answer(self, request: Request, at: Size) -> Bool {
 
   is_already_so =
     request.intent is :keep | :as_is and not @lines[at].is_canceled and not @lines[at].is_left_off
-  request.follows_no and not is_already_so and @active().any(it => it != at)
+  request.clues.follows_no and not is_already_so and @active().any(it => it != at)
 }
 
 // The lines that a request with this target may be about, as far as its words go.
@@ -141,7 +141,7 @@ pub fn Context.lines_meant(self, request: Request, item: Item?, target: Target) 
       lines.filter(at => are_related(@lines[at].item, named))
     (:unsure(lines), _) => lines
     // "Keep the apples cold" is hardly a new item, though it's asked about as one.
-    (:new_line, some(named)) if request.refers_back and named.meant is :unknown(_) =>
+    (:new_line, some(named)) if request.clues.refers_back and named.meant is :unknown(_) =>
       @recent.filter(at => @lines[at].item.name.is_within(named.name))
     else => []
   }
@@ -189,7 +189,7 @@ fn Context.plain_target(self, request: Request, item: Item?) -> Target {
     (:mention, _) => :unsure(@active().filter(at => are_related(@lines[at].item, named)))
     (:redo, :nothing | :unsure(_)) => @replaced_line(named)
     // "The citrus" and "the last one" aren't products, but may well be on the list.
-    (:cancel, :nothing) if request.presumes_item and named.found is :unknown(_) =>
+    (:cancel, :nothing) if request.clues.presumes_item and named.found is :unknown(_) =>
       :unsure(@active())
     (:cancel, target) => target
     (_, :nothing) => :new_line
@@ -248,7 +248,7 @@ fn Context.repeated_line(self, item: Item, request: Request) -> Target {
   if request.intent == :also { return :new_line }
 
   close = @active().filter(at => could_be_same(@lines[at].item, item))
-  if close is [at] and (request.refers_back or @is_reply(item, @lines[at].item)) {
+  if close is [at] and (request.clues.refers_back or @is_reply(item, @lines[at].item)) {
     :line(at)
   } else {
     :new_line
@@ -291,7 +291,7 @@ fn Context.corrected_line(self, item: Item, request: Request) -> Target {
 
   related = among.filter(at => are_related(@lines[at].item, item))
   if related is [at] and could_be_same(@lines[at].item, item) {
-    if request.refers_back or @lines[at].item.name.ends_like(item.name) { return :line(at) }
+    if request.clues.refers_back or @lines[at].item.name.ends_like(item.name) { return :line(at) }
   }
 
   if related.is_empty() { :nothing } else { :unsure(related) }
@@ -352,7 +352,7 @@ fn Context.target_of_unnamed(self, request: Request) -> Target {
 
 // The lines that stand, apart from any that the request asks to keep.
 pub fn Context.unspared(self, request: Request) -> List<Size> {
-  spared = request.spared.flat_map(name => @lines_called(name, request.quote))
+  spared = request.clues.spared.flat_map(name => @lines_called(name, request.quote))
   @active().filter(at => not spared.has(at))
 }
 
