@@ -1,6 +1,6 @@
 // Tells "no wait, 3 more", which corrects an addition, from "and 3 more", which makes another.
 import ../rules/request { Request }
-import ./conditions { Part }
+import ./parts { Part }
 import ./phrases { before_aside, warns_of_correction }
 import ./terms { Term, after_fillers, has_cue, since }
 

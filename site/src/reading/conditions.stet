@@ -4,11 +4,9 @@
 import ../rules/matching { Catalog }
 import ../rules/names { Name }
 import ../rules/request { Quote, Request }
-import ./phrases { Phrase, before_aside, is_only_name }
+import ./parts { Part }
+import ./phrases { before_aside, is_only_name }
 import ./terms { Term, after_fillers, has_condition, has_cue, since }
-
-// A phrase, and what it has been read as.
-pub data Part { phrase: Phrase, request: Request }
 
 // A condition begins at term `mark` of part `first`, and runs to the end of part `last`.
 data Condition { first: Size, mark: Size, last: Size }
@@ -126,42 +124,6 @@ fn hedge_for(parts: [Part], at: Size, message: Str) -> Quote? {
   }
 }
 
-// Whether these words ask for nothing that the page can make out.
-fn Part.is_talk(self) -> Bool {
-  if @request.intent is :chat | :note | :mention { return true }
-  if @request.may_take_off() or (@request.name is not none and @request.amount.is_definite()) {
-    return false
-  }
-
-  not before_aside(@phrase.terms).any(
-    it => it.is_known_word() or (it.kind is :cue(:ask | :redo | :keep) and not it.is_condition())
-  )
-}
-
-// No condition ends as "if you" or "if there are" does.
-fn Part.is_unfinished(self) -> Bool {
-  last = @phrase.terms[@phrase.terms.size - 1].text
-  last is "you" | "they" | "theyre" | "theres" | "is" | "are" | "the" | "to" | "than" | "over"
-}
-
-// Whether this goes on with a list, as "and limes" or "not the limes" does after "skip the apples".
-fn Part.goes_on_with_list(self) -> Bool {
-  @phrase.link != :new_sentence
-    and @request.intent is :cancel | :cancel_if_listed | :keep | :chat
-    and not before_aside(@phrase.terms).any(it => it.kind is :cue(:cancel | :no | :keep))
-}
-
-// Whether this shares the verb of the amount before it, as in "make the apples 8 and the limes 5".
-fn Part.goes_on_with_amount(self, earlier: Part) -> Bool {
-  @phrase.link == :joined
-    and not @phrase.is_set_off()
-    and not @phrase.terms.any(
-      it => it.kind is :cue(:ask | :redo | :swap | :change) and not it.is_condition()
-    )
-    and not earlier.request.may_take_off()
-    and [@request, earlier.request].all(it => it.changes_amount() and it.name is not none)
-}
-
 // "If you | get limes" and "if they're hard | or brown" were cut as though they were two requests.
 fn extends_condition(earlier: Part, part: Part) -> Bool {
   if part.request.may_take_off() { return false }
@@ -210,11 +172,6 @@ fn Condition.earlier_owners(self, parts: [Part]) -> List<Size> {
     it => parts[it].request.may_take_off()
       or (parts[it].request.gives_amount() and not @offers_second_choice(parts))
   )
-}
-
-// "For the party" doesn't part a request from the condition that follows.
-fn Part.is_only_aside(self) -> Bool {
-  @request.intent == :note and @phrase.link == :pause and @phrase.terms[0].is_cue(:aside)
 }
 
 // "Make it 5, if they're out get lemons" asks for five outright.
@@ -300,13 +257,6 @@ fn Condition.later_owners(self, parts: [Part]) -> List<Size> {
   }
 
   owners
-}
-
-// The "skip them" in "4 avocados if they're hard, skip them" is about the same item.
-fn Part.is_about(self, earlier: Part) -> Bool {
-  if @phrase.link == :joined or has_cue(@phrase.terms, :change) { return false }
-  name = @request.name else return true
-  earlier.request.name is some(other) and name.is_within(other)
 }
 
 // "If the bread is stale" says what "skip it" is about, but "if it's frozen" doesn't.

@@ -1,6 +1,6 @@
 // Spots "just the apples", which may take everything else off.
 import ../rules/matching { has_preference }
-import ./conditions { Part }
+import ./parts { Part }
 import ./phrases { before_aside }
 import ./terms { Term, has_condition }
 

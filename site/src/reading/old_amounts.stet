@@ -1,7 +1,7 @@
 // Finds the amount that a correction says it replaces. In "I meant 10 not 6", that may be all that
 // shows which item is meant.
 import ../rules/amount { Amount }
-import ./conditions { Part }
+import ./parts { Part }
 import ./phrases { before_aside, before_condition }
 import ./terms { Term, after_fillers, has_cue }
 

@@ -1,6 +1,7 @@
 // Splits a message into phrases, each of which is about one item at most.
+import ../rules/customer { Message }
 import ../rules/names { Name, stem }
-import ../rules/request { Request }
+import ../rules/request { Quote, Request }
 import ./terms { Term, has_condition, has_content, has_cue, refers_back }
 
 // How a phrase follows the one before it.
@@ -12,6 +13,12 @@ pub data Phrase { terms: List<Term> = [], link: Link, lead: List<Term> = [] }
 pub fn Phrase.runs_on(self) -> Bool { @link != :new_sentence and @lead.is_empty() }
 pub fn Phrase.is_set_off(self) -> Bool { @lead.any(it => it.kind is :cue(:stop | :pause)) }
 pub fn Phrase.is_led_by(self, text: Str) -> Bool { @lead.any(it => it.text == text) }
+
+// The message's own words for a run of its terms.
+pub fn quote_of(terms: [Term], message: Message) -> Quote {
+  (start, end) = (terms[0].start, terms[terms.size - 1].end)
+  Quote { message: message.id, start, words: message.text[start..end] }
+}
 
 pub fn split_phrases(terms: [Term]) -> List<Phrase> {
   var phrases = List<Phrase>(), current = Phrase { link: :new_sentence }, is_in_condition = false

@@ -1,7 +1,7 @@
 // Finds what a correction is said to be "for", if it names no item of its own. In "make it 5 lb for
 // the onions", that may be the item that's meant.
 import ../rules/names { Name }
-import ./conditions { Part }
+import ./parts { Part }
 import ./phrases { before_aside }
 import ./terms { Term, has_content }
 

@@ -1,14 +1,14 @@
 // Sets aside the "not decaf" in "one more bag of coffee, not decaf". Such words swap nothing,
 // unless the customer has ordered what they rule out.
-import ../rules/customer { Answer }
+import ../rules/customer { Answer, Message }
 import ../rules/line { Item }
 import ../rules/matching { Catalog, has_preference, is_preference }
 import ../rules/names { Name, are_alike }
-import ../rules/request { Quote, Request }
+import ../rules/request { Request }
 import ../rules/targets { could_be_same }
-import ./conditions { Part }
-import ./phrases { Phrase, before_aside, split_phrases }
-import ./requests { read_name, read_phrase }
+import ./one_phrase { read_name, read_phrase }
+import ./parts { Part }
+import ./phrases { Phrase, before_aside, quote_of, split_phrases }
 import ./terms { Term, after_fillers, has_content, has_cue, refers_back, since }
 
 // What came before a message. The shopper's `answers` may have put other products on the list.
@@ -28,24 +28,22 @@ const kinds = Name(
 // and is still quoted with it.
 pub fn without_ruled_out(
   terms: [Term],
-  id: Int,
-  message: Str,
+  message: Message,
   earlier: Earlier,
   catalog: Catalog,
 ) -> List<Term> {
-  clauses = if has_cue(terms, :instead_of) { clauses_in(terms, message) } else { [] }
+  clauses = if has_cue(terms, :instead_of) { clauses_in(terms, message.text) } else { [] }
   if clauses.is_empty() { return terms }
 
   var said = earlier.messages.flat_map(parts => parts.map(it => it.request))
   var idle = List<Clause>(), is_adding = false
   for phrase in split_phrases(as_fillers(terms, clauses)) {
-    (start, end) = (phrase.terms[0].start, phrase.terms[phrase.terms.size - 1].end)
-    quote = Quote { message: id, start, words: message[start..end] }
+    quote = quote_of(phrase.terms, message)
     request = read_phrase(phrase.terms, quote, false)
     is_adding = adds(phrase, request, is_adding and phrase.link != :new_sentence)
     if is_adding and request.intent != :chat {
       for clause in clauses {
-        if start <= terms[clause.from].start < end
+        if quote.start <= terms[clause.from].start < quote.start + quote.words.size
             and not clause.is_about_order(request, said, earlier.answers, catalog) {
           idle.push(clause)
         }

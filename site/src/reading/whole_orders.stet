@@ -1,6 +1,6 @@
 // Spots words that cancel the whole order, or several items that they don't name.
 import ../rules/request { Extent, Request }
-import ./conditions { Part }
+import ./parts { Part }
 import ./phrases { before_aside }
 import ./terms { Term, has_content, has_cue }
 
