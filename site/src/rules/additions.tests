@@ -1,6 +1,6 @@
 // Whether a later amount is instead of the earlier one, or on top of it.
 import ./helpers {
-  Few, Manner, answering, choosing, one_of, open_for, outcome, outcome_for, saying,
+  Few, Manner, among, answering, choosing, one_of, open_for, outcome, outcome_for, saying,
 }
 
 test "an amount that's to be added doesn't quietly replace the earlier one" {
@@ -104,7 +104,7 @@ test "a corrected addition gives the same bag as if it had first been sent right
 ) {
   earlier = one_of(earlier_words, choices[0])
   addition = one_of("N more limes|another N limes|add N more limes|N extra limes", choices[1])
-  link = one_of(", |. | \\ | \\ thanks \\ ", choices[2]).replace("\\", "|")
+  link = among([", ", ". ", " | ", " | thanks | "], choices[2])
   var texts = "{earlier} | {addition.replace("N", "{counts[0]}")}"
   last = if is_corrected_twice { 2 } else { 1 }
   for at in 1..=last {

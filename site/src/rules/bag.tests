@@ -1,5 +1,5 @@
-import ./customer { Decision, Message, Packages }
-import ./helpers { catalog, id_of, saying }
+import ./customer { Decision, Packages }
+import ./helpers { catalog, id_of, saying, sending }
 
 fn contents(customer: Customer, sold_out: [Int] = []) -> Text {
   bag_of(customer, catalog, sold_out).entries
@@ -37,7 +37,7 @@ test "the shopper's count stands until the customer corrects the amount" {
   var customer =
     deciding("2 lb peaches", :packages(Packages { product: id_of("Peaches"), count: 6 }))
   expect contents(customer) == "6 Peaches"
-  customer.messages.push(Message { id: 9, text: "make that 4 lb" })
+  customer = sending(customer, "make that 4 lb")
   expect contents(customer) == "unmeasured"
 }
 
@@ -58,7 +58,7 @@ test "a count of one product isn't used for another" {
 test "an item that was left off comes back if it's asked for again" {
   var customer = deciding("2 limes", :leave_off(["limes"]))
   expect contents(customer) == "canceled"
-  customer.messages.push(Message { id: 9, text: "3 limes" })
+  customer = sending(customer, "3 limes")
   expect contents(customer) == "3 Limes"
 }
 

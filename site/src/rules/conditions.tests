@@ -1,10 +1,9 @@
 // Amounts that are given on a condition, and conditions that come late or have no "if".
 import ../reading/requests { read_messages }
 import ./bag { bag_of }
-import ./customer { Message }
 import ./helpers {
-  Few, Manner, answering, catalog, choosing, offered, one_of, open_for, outcome, outcome_for,
-  saying,
+  Few, Manner, among, answering, catalog, choosing, offered, one_of, open_for, outcome, outcome_for,
+  pressing, saying, sending,
 }
 import ./trace { pieces_of }
 
@@ -189,9 +188,8 @@ test "an afterthought shows beside its item, and its answer goes when it does" {
 }
 
 test "an earlier answer doesn't settle a condition that comes after it" {
-  var customer = answering("3 limes | 8 limes", "8 in all")
-  customer.messages.push(Message { id: 9, text: "if they're on sale" })
-  expect outcome_for(customer) == "3 Limes, ?"
+  customer = answering("3 limes | 8 limes", "8 in all")
+  expect outcome_for(sending(customer, "if they're on sale")) == "3 Limes, ?"
 }
 
 test "a next message that says more than a condition stands by itself" {
@@ -206,15 +204,40 @@ test "a next message that says more than a condition stands by itself" {
   expect outcome("3 limes | skip the limes | {next}") == expected
 }
 
-const pieces =
-  "make it 8|2 more|get 2 more lemons|5 limes|skip the limes|maybe|if|unless|you can|they're"
-    + "|on sale|if not|only|not 3|never mind|cancel the order|those|limes instead of lemons|x2|eggs"
-    + "|for the party|and|,|,|.| \\ | \\ "
+const pieces: List<Text> = [
+  "make it 8",
+  "2 more",
+  "get 2 more lemons",
+  "5 limes",
+  "skip the limes",
+  "maybe",
+  "if",
+  "unless",
+  "you can",
+  "they're",
+  "on sale",
+  "if not",
+  "only",
+  "not 3",
+  "never mind",
+  "cancel the order",
+  "those",
+  "limes instead of lemons",
+  "x2",
+  "eggs",
+  "for the party",
+  "and",
+  ",",
+  ",",
+  ".",
+  " | ",
+  " | ",
+]
 
 test "however requests and conditions run together, each answer settles its own question" (
   choices: [u8; 7],
 ) {
-  said = choices.map(it => one_of(pieces, it)).join(" ").replace("\\", "|")
+  said = choices.map(it => among(pieces, it)).join(" ")
   customer = saying("4 lemons, 3 limes | {said}")
   requests =
     read_messages(customer.messages, customer.name, catalog).filter(it => it.intent != :chat)
@@ -222,9 +245,7 @@ test "however requests and conditions run together, each answer settles its own 
 
   for question in open_for(customer) {
     for choice in question.choices {
-      var answered = copy customer
-      for quote in choice.quotes { answered.decide(quote, choice.decision) }
-      expect not open_for(answered).has(question)
+      expect not open_for(pressing(customer, choice)).has(question)
     }
   }
 }

@@ -1,9 +1,8 @@
 // Whole conversations, from a customer's words to what's bought and what's asked.
 import ./bag { bag_of }
-import ./customer { Message }
 import ./helpers {
   Few, Manner, answering, asked, catalog, choosing, id_of, offered, one_of, open_for, outcome,
-  outcome_for, saying,
+  outcome_for, pressing, saying, sending,
 }
 
 test "the amount after 'to' replaces the earlier one" {
@@ -371,8 +370,7 @@ test "leaving off a product takes off each item that came to it" {
   lemons = bag_of(customer, catalog, []).order.lines[1].first_quote()
   customer.decide(lemons, :product(id_of("Peaches")))
   choice = open_for(customer)[0].choices[0]
-  for quote in choice.quotes { customer.decide(quote, choice.decision) }
-  expect choice.quotes.size == 2 and outcome_for(customer) == ""
+  expect choice.quotes.size == 2 and outcome_for(pressing(customer, choice)) == ""
 }
 
 test "an item that another was swapped for is corrected as a whole" {
@@ -387,7 +385,7 @@ test "an item that another was swapped for is corrected as a whole" {
 test "an item that's added from a question joins the one on the list" {
   var customer = answering("3 limes | the 2 limes are for Sam", "Add limes")
   expect outcome_for(customer) == "5 Limes"
-  customer.messages.push(Message { id: 9, text: "make the limes 4" })
+  customer = sending(customer, "make the limes 4")
   expect outcome_for(customer) == "4 Limes"
 }
 

@@ -1,14 +1,5 @@
 // Numbers that aren't amounts: ratios, prices and a list's numbering.
-import ./bag { bag_of }
-import ./helpers { Few, asked, catalog, one_of, outcome, saying }
-import ./notes { notes_of }
-
-// Lists each note, and the product that it's beside.
-fn noted(texts: Str) -> Text {
-  notes_of([bag_of(saying(texts), catalog, [])])
-    .map(note => "{note.quote.words}: {catalog.product(note.product else -1)?.name else "above"}")
-    .join("; ")
-}
+import ./helpers { Few, among, asked, noted, one_of, outcome }
 
 test "a ratio or a price isn't the count" {
   (said, plain, note) = each(
@@ -49,7 +40,7 @@ test "a ratio or a price changes nothing, wherever it stands, and is a note besi
   amount = one_of("|3 |3 lb |a pack of |1/2 lb |1.25 lb ", choices[1])
   said = one_of("A_ beef|Abeef _|Abeef (_)|Abeef, _|Abeef - _|A(_) beef", choices[2])
   before = one_of("|6 limes, |6 limes\n", choices[3])
-  after = one_of("|, 4 lemons| \\ make that 5| \\ scratch that", choices[4]).replace("\\", "|")
+  after = among(["", ", 4 lemons", " | make that 5", " | scratch that"], choices[4])
 
   // By itself in brackets, a figure is about what comes before it.
   if amount.is_empty() and said == "A(_) beef" { return }

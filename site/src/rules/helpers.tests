@@ -2,15 +2,25 @@ import ../sample { sample_store }
 import ./bag { bag_of }
 import ./customer { Customer, Message, PackageCount, Packages }
 import ./matching { Catalog }
-import ./questions { Question, questions_for }
+import ./notes { notes_of }
+import ./questions { Choice, Question, questions_for }
 
 pub const shop = sample_store()
 pub const catalog = Catalog(shop.products)
 
-// A customer who has sent these messages. A bar separates one from the next.
+// A customer who has sent these messages. A bar separates one from the next, and their ids count up
+// from 0.
 pub fn saying(texts: Str, id: Int = 1) -> Customer {
-  var customer = Customer { id, name: "Customer {id}" }
-  for at, text in texts.split_text(" | ") { customer.messages.push(Message { id: at, text }) }
+  sending(Customer { id, name: "Customer {id}" }, texts)
+}
+
+// The same customer, after some more messages.
+pub fn sending(take customer: Customer, texts: Str) -> Customer {
+  for text in texts.split_text(" | ") {
+    id = if customer.messages.last() is some(last) { last.id + 1 } else { 0 }
+    customer.messages.push(Message { id, text })
+  }
+
   customer
 }
 
@@ -29,12 +39,21 @@ pub fn outcome_for(customer: Customer, sold_out: [Int] = []) -> Text {
 
 pub fn outcome(texts: Str) -> Text { outcome_for(saying(texts)) }
 
-pub fn asked(texts: Str) -> Text { open_for(saying(texts)).map(it => it.text).join(" ") }
-
-pub fn one_of(options: Str, choice: u8) -> Text {
-  parts = options.split('|').list()
-  parts[Int(choice) % parts.size]
+pub fn asked(texts: Str, sold_out: [Int] = []) -> Text {
+  open_for(saying(texts), sold_out).map(it => it.text).join(" ")
 }
+
+// Lists each note, and the product that it's beside.
+pub fn noted(texts: Str) -> Text {
+  notes_of([bag_of(saying(texts), catalog, [])])
+    .map(note => "{note.quote.words}: {catalog.product(note.product else -1)?.name else "above"}")
+    .join("; ")
+}
+
+pub fn among<T: Copy>(options: [T], choice: u8) -> T { options[Int(choice) % options.size] }
+
+// Bars separate these options. So if one has a bar of its own, between two messages, use `among`.
+pub fn one_of(options: Str, choice: u8) -> Text { among(options.split('|').list(), choice) }
 
 // The chat that comes around a request, and makes no difference to it.
 pub data Manner { opening: u8, closing: u8 }
@@ -52,6 +71,10 @@ pub fn answering(texts: Str, label: Str) -> Customer { choosing(saying(texts), l
 pub fn choosing(take customer: Customer, label: Str) -> Customer {
   choice = open_for(customer).flat_map(it => it.choices).first_where(it => it.label == label)
     else panic("no such choice")
+  pressing(customer, choice)
+}
+
+pub fn pressing(take customer: Customer, choice: Choice) -> Customer {
   for quote in choice.quotes { customer.decide(quote, choice.decision) }
   customer
 }

@@ -1,6 +1,8 @@
 // Words that take off more items than one, or than they name.
 import ./hearing { order_of }
-import ./helpers { Manner, answering, catalog, one_of, open_for, outcome, outcome_for, saying }
+import ./helpers {
+  Manner, among, answering, catalog, one_of, open_for, outcome, outcome_for, saying,
+}
 
 test "what's spared at the end of a list of skips isn't swapped" {
   expect outcome("6 apples, 3 lemons, 2 limes | skip the apples, lemons, not the limes")
@@ -9,14 +11,17 @@ test "what's spared at the end of a list of skips isn't swapped" {
 
 test "however skips are listed, just they come off" (manner: Manner, choices: [u8; 4]) {
   verb = one_of("skip the|cancel the|I don't need the|skip|no", choices[0])
-  (items, left) = [
-    ("apples, lemons", "4 Peaches, 2 Limes"),
-    ("apples, the lemons", "4 Peaches, 2 Limes"),
-    ("apples and lemons", "4 Peaches, 2 Limes"),
-    ("apples, lemons, peaches", "2 Limes"),
-    ("apples, lemons and peaches", "2 Limes"),
-    ("apples, lemons, and the peaches", "2 Limes"),
-  ][Int(choices[1]) % 6]
+  (items, left) = among(
+    [
+      ("apples, lemons", "4 Peaches, 2 Limes"),
+      ("apples, the lemons", "4 Peaches, 2 Limes"),
+      ("apples and lemons", "4 Peaches, 2 Limes"),
+      ("apples, lemons, peaches", "2 Limes"),
+      ("apples, lemons and peaches", "2 Limes"),
+      ("apples, lemons, and the peaches", "2 Limes"),
+    ],
+    choices[1],
+  )
   spared = one_of(
     ", not the limes| not the limes| but not the limes|, but not my limes|. Not the limes|, not limes",
     choices[2],
@@ -73,17 +78,20 @@ test "words for only some items offer to take off all the others, and no more" (
   manner: Manner,
   choices: [u8; 3],
 ) {
-  (kept, left) = [
-    ("the apples", "6 Honeycrisp apples"),
-    ("apples", "6 Honeycrisp apples"),
-    ("the 6 apples", "6 Honeycrisp apples"),
-    ("my beef", "2 Ground beef"),
-    ("the apples and the beef", "6 Honeycrisp apples, 2 Ground beef"),
-    ("the beef, apples", "6 Honeycrisp apples, 2 Ground beef"),
-  ][Int(choices[0]) % 6]
+  (kept, left) = among(
+    [
+      ("the apples", "6 Honeycrisp apples"),
+      ("apples", "6 Honeycrisp apples"),
+      ("the 6 apples", "6 Honeycrisp apples"),
+      ("my beef", "2 Ground beef"),
+      ("the apples and the beef", "6 Honeycrisp apples, 2 Ground beef"),
+      ("the beef, apples", "6 Honeycrisp apples, 2 Ground beef"),
+    ],
+    choices[0],
+  )
   said = one_of("just _|only _|I just need _|just get _|I only want _|_ only", choices[1])
   order = "6 apples, 3 limes, 2 lb beef, 4 lemons"
-  link = one_of(". | \\ ", choices[2]).replace("\\", "|")
+  link = among([". ", " | "], choices[2])
   texts = "{order}{link}{manner.around(said.replace("_", kept))} | 2 peaches"
 
   expect outcome(texts) == "{outcome("{order}, 2 peaches")}, ?"
@@ -114,13 +122,19 @@ test "whatever is said of an item, a cancellation after it offers to take that i
   subject = one_of("my husband|I|we|Tom|the neighbor|someone", choices[0])
   verb =
     one_of("bought|got|picked up|brought home|grabbed some|has|gave us|already bought", choices[1])
-  (item, label) = [
-    ("apples", "apples"), ("the apples", "apples"), ("beef", "ground beef"), ("mangoes", "mangoes"),
-  ][Int(choices[2]) % 4]
-  retraction =
-    one_of(". Cancel that|, never mind| yesterday, so skip them| \\ scratch that", choices[3])
+  (item, label) = among(
+    [
+      ("apples", "apples"), ("the apples", "apples"), ("beef", "ground beef"),
+      ("mangoes", "mangoes"),
+    ],
+    choices[2],
+  )
+  retraction = among(
+    [". Cancel that", ", never mind", " yesterday, so skip them", " | scratch that"],
+    choices[3],
+  )
   order = "6 apples, 2 lb ground beef, 2 mangoes, 3 limes"
-  texts = "{order} | {subject} {verb} {item}{retraction.replace("\\", "|")}"
+  texts = "{order} | {subject} {verb} {item}{retraction}"
 
   questions = open_for(saying(texts))
   is_offered = questions.any(

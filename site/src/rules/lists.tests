@@ -1,5 +1,5 @@
 // The ways of laying out a list, and which of its numbers go with which items.
-import ./helpers { Few, asked, one_of, outcome }
+import ./helpers { Few, among, asked, one_of, outcome }
 
 test "a list's numbering isn't its amounts" {
   said = each("#1 bacon\n#2 coffee\n#3 6 limes", "1. bacon 2. coffee 3. 6 limes")
@@ -59,10 +59,13 @@ test "however a list is laid out, it comes to what it does with commas" (
   size: u8,
   choices: [u8; 4],
 ) {
-  (layout, link) = [
-    ("I A", " "), ("I: A", " "), ("I - A", " "), ("I A", "\n"), ("I - A", "\n"), ("A I", " "),
-    ("A - I", "\n"), ("A – I", ", "), ("A: I", "\n"), ("(A) I", "\n"), ("- A - I", "\n"),
-  ][Int(choices[0]) % 11]
+  (layout, link) = among(
+    [
+      ("I A", " "), ("I: A", " "), ("I - A", " "), ("I A", "\n"), ("I - A", "\n"), ("A I", " "),
+      ("A - I", "\n"), ("A – I", ", "), ("A: I", "\n"), ("(A) I", "\n"), ("- A - I", "\n"),
+    ],
+    choices[0],
+  )
   unit = one_of("| lb", choices[1])
   opening = one_of("|Hi Dana!\n|I need:\n", choices[2])
 

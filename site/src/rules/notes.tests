@@ -1,20 +1,12 @@
 import ./bag { bag_of }
-import ./helpers { catalog, saying }
-
-// Lists each note, and the product that it's beside.
-fn placed(texts: Str) -> Text {
-  notes = notes_in(bag_of(saying(texts), catalog, []))
-  notes
-    .map(note => "{note.quote.words}: {catalog.product(note.product else -1)?.name else "above"}")
-    .join("; ")
-}
+import ./helpers { catalog, noted, saying }
 
 test "a note goes beside the item that it follows in the same sentence" {
-  expect placed("3 limes, 6 bananas, not too ripe, for the kids, 2 lemons")
+  expect noted("3 limes, 6 bananas, not too ripe, for the kids, 2 lemons")
     == "not too ripe: Bananas; for the kids: Bananas"
-  expect placed("2 lbs. onions (small ones)") == "small ones: Yellow onions"
-  expect placed("6 bananas | make it 8, not too ripe") == "not too ripe: Bananas"
-  expect placed("3 lemons, 2 limes | limes instead of lemons, juicy ones") == "juicy ones: Limes"
+  expect noted("2 lbs. onions (small ones)") == "small ones: Yellow onions"
+  expect noted("6 bananas | make it 8, not too ripe") == "not too ripe: Bananas"
+  expect noted("3 lemons, 2 limes | limes instead of lemons, juicy ones") == "juicy ones: Limes"
 }
 
 test "any other note goes above the aisles" {
@@ -27,7 +19,7 @@ test "any other note goes above the aisles" {
     "3 limes, 6 bananas, _ | skip the bananas",
     "3 limes, the last bananas were green, _",
   )
-  expect placed(texts.replace("_", "for the kids")) == "for the kids: above"
+  expect noted(texts.replace("_", "for the kids")) == "for the kids: above"
 }
 
 test "a note is only for its own customer's share" {

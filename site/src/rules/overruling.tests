@@ -1,8 +1,9 @@
 // What the shopper decides about one item mustn't change how the customer's other words are taken.
 import ./bag { bag_of }
-import ./customer { Customer, Message }
+import ./customer { Customer }
 import ./helpers {
-  Few, answering, catalog, id_of, one_of, open_for, outcome, outcome_for, saying, substituting,
+  Few, answering, catalog, one_of, open_for, outcome, outcome_for, pressing, saying, sending,
+  substituting,
 }
 import ./questions { leave_off }
 
@@ -30,9 +31,9 @@ test "a substitute changes the product, and nothing else that was or will be sai
   var chosen = substituting(plain, "Avocados", "Limes")
   if chosen == plain { return }
 
-  for at, remark in later {
-    plain.messages.push(Message { id: 9 + at, text: remark.text() })
-    chosen.messages.push(Message { id: 9 + at, text: remark.text() })
+  for remark in later {
+    plain = sending(plain, remark.text())
+    chosen = sending(chosen, remark.text())
   }
 
   expect outcome_for(chosen) == outcome_for(plain).replace("Avocados", "Limes")
@@ -46,10 +47,7 @@ test "a looser name still finds an item that has a substitute" {
 
 fn leaving_off(take customer: Customer, product: Str) -> Customer {
   for entry in bag_of(customer, catalog, []).entries {
-    if entry.product()?.name == product {
-      choice = leave_off(entry)
-      for quote in choice.quotes { customer.decide(quote, choice.decision) }
-    }
+    if entry.product()?.name == product { customer = pressing(customer, leave_off(entry)) }
   }
 
   customer
@@ -59,9 +57,9 @@ test "leaving one item off doesn't turn words about it onto another" {
   doubtful = saying("2 lb yellow onions, 1 red onion | skip the onions")
   expect outcome_for(leaving_off(doubtful, "Red onions")) == "1 Yellow onions, ?"
 
-  var customer = leaving_off(saying("2 lb onions, 1 lb beef, 1 gal milk"), "Ground beef")
-  customer.messages.push(Message { id: 9, text: "make that 5 lb" })
-  expect outcome_for(customer) == "1 Yellow onions, 5 Ground beef, 2 Whole milk"
+  customer = leaving_off(saying("2 lb onions, 1 lb beef, 1 gal milk"), "Ground beef")
+  expect outcome_for(sending(customer, "make that 5 lb"))
+    == "1 Yellow onions, 5 Ground beef, 2 Whole milk"
 }
 
 const loose_words =
@@ -82,9 +80,9 @@ test "whatever was or will be said, leaving an item off changes no other" (
   said = earlier.map(it => one_of(loose_words, it)).join(" | ")
   var plain = saying("2 lb yellow onions, 2 red onions, 1 lb beef, 1 gal milk | {said}")
   var chosen = leaving_off(plain, product)
-  for at, choice in later {
-    plain.messages.push(Message { id: 9 + at, text: one_of(loose_words, choice) })
-    chosen.messages.push(Message { id: 9 + at, text: one_of(loose_words, choice) })
+  for choice in later {
+    plain = sending(plain, one_of(loose_words, choice))
+    chosen = sending(chosen, one_of(loose_words, choice))
   }
 
   expect bought_besides(chosen, label) == bought_besides(plain, label)
@@ -115,8 +113,7 @@ test "once an amount has moved, no answer brings its row back, and each that's o
   lemons = bag_of(before, catalog, []).order.lines[0].first_quote()
 
   for choice in open_for(before).flat_map(it => it.choices) {
-    var customer = copy before
-    for quote in choice.quotes { customer.decide(quote, choice.decision) }
+    var customer = pressing(before, choice)
     customer.reword(1, swap)
     expect not outcome_for(customer).contains("Lemons")
     if choice.decision is :placement(placement)
@@ -129,11 +126,7 @@ test "once an amount has moved, no answer brings its row back, and each that's o
   }
 
   for question in open_for(fresh) {
-    for choice in question.choices {
-      var customer = copy fresh
-      for quote in choice.quotes { customer.decide(quote, choice.decision) }
-      expect not open_for(customer).has(question)
-    }
+    for choice in question.choices { expect not open_for(pressing(fresh, choice)).has(question) }
   }
 }
 

@@ -1,7 +1,8 @@
 // A count of pieces, once a swap or a substitute has changed what it's a count of.
 import ./customer { Customer }
 import ./helpers {
-  Few, asked, entering, id_of, one_of, open_for, outcome, outcome_for, saying, shop, substituting,
+  Few, asked, entering, id_of, one_of, open_for, outcome, outcome_for, saying, sending, shop,
+  substituting,
 }
 
 test "18 eggs aren't swapped for 18 packs of bacon" {
@@ -86,9 +87,8 @@ test "after a substitute, a count is of the item that its words name" {
     ("make the bagels 8", "?"),
     ("make it 2 sourdough", "2 Sourdough bread"),
   )
-  var customer = substituting(saying("6 bagels"), "Plain bagels", "Sourdough bread")
-  customer.messages += saying("thanks | {said}").messages[1..]
-  expect outcome_for(customer) == expected
+  customer = substituting(saying("6 bagels"), "Plain bagels", "Sourdough bread")
+  expect outcome_for(sending(customer, said)) == expected
 }
 
 test "an unknown item may be pieces, unless it's of a kind that comes in packages" {

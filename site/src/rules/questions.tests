@@ -1,14 +1,4 @@
-import ./bag { bag_of }
-import ./customer { Customer }
-import ./helpers { catalog, id_of, saying }
-
-fn open_for(customer: Customer, sold_out: [Int] = []) -> List<Question> {
-  questions_for(bag_of(customer, catalog, sold_out), catalog, sold_out)
-}
-
-fn asked(texts: Str, sold_out: [Int] = []) -> Text {
-  open_for(saying(texts), sold_out).map(it => it.text).join(" ")
-}
+import ./helpers { asked, id_of, open_for, pressing, saying }
 
 test "a clear order raises no questions, and nor does a canceled one" {
   expect asked("3 lb onions, a dozen eggs, saffron, skip the saffron") == ""
@@ -45,9 +35,7 @@ test "every choice that's offered settles its question" {
   expect open_for(customer).size == 7
   for question in open_for(customer) {
     for choice in question.choices {
-      var answered = copy customer
-      for quote in choice.quotes { answered.decide(quote, choice.decision) }
-      expect not open_for(answered).any(it => it.text == question.text)
+      expect not open_for(pressing(customer, choice)).any(it => it.text == question.text)
     }
   }
 }

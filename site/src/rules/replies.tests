@@ -1,6 +1,7 @@
 // Answers to "how many?", whether they're entered or pasted as a message.
-import ./customer { Message }
-import ./helpers { Few, answering, id_of, offered, one_of, open_for, outcome, outcome_for, saying }
+import ./helpers {
+  Few, answering, id_of, offered, one_of, open_for, outcome, outcome_for, saying, sending,
+}
 
 const items = "milk|2 lb peaches|a few limes|bananas|3 carrots|3 lemons|1 lb beef"
 
@@ -9,7 +10,7 @@ test "a lone number changes nothing if two questions ask for one" (choices: [u8;
   before = outcome_for(customer)
   if open_for(customer).count(it => it.subject is :amount(_) | :assumption(_)) < 2 { return }
 
-  customer.messages.push(Message { id: 9, text: "{count}" })
+  customer = sending(customer, "{count}")
   expect outcome_for(customer) == "{before}, ?"
 }
 

@@ -1,8 +1,9 @@
 // Words such as "never mind", which name no item, and what comes after them.
 import ./bag { bag_of }
-import ./customer { Customer, Message }
+import ./customer { Customer }
 import ./helpers {
-  Few, Manner, answering, asked, catalog, choosing, offered, one_of, outcome, outcome_for, saying,
+  Few, Manner, among, answering, asked, catalog, choosing, offered, one_of, outcome, outcome_for,
+  saying, sending,
 }
 import ./line { Line }
 
@@ -26,14 +27,14 @@ test "an amount after such words does just what it does with 'make it'" (
   )
   amount = one_of("N|N lb|N cans|N gallons|just N|a few|N for the apples|N if you can", choices[1])
     .replace("N", "{count}")
-  link = one_of(", |. | — | |, um, | \\ ", choices[2]).replace("\\", "|")
+  link = among([", ", ". ", " — ", " ", ", um, ", " | "], choices[2])
   opening = "{one_of(retractions, choices[3])}{link}"
 
   // Two numbers that run together, as in "make that 0 1 lb", are one unclear amount.
   if opening.ends_with("0 ") { return }
 
   said = manner.around("{opening}_")
-  texts = "{order}{one_of(", | \\ ", choices[4]).replace("\\", "|")}{said}"
+  texts = "{order}{among([", ", " | "], choices[4])}{said}"
 
   (bare, full) = (texts.replace("_", amount), texts.replace("_", "make it {amount}"))
   expect outcome(bare) == outcome(full) and offered(bare) == offered(full)
@@ -97,7 +98,7 @@ test "words that lead up to a request about another item add one question, and c
 ) {
   (words, next) = (one_of(retractions, choices[0]), one_of(about_others, choices[1]))
   link = one_of(", |. |! Oh well! |, and |\n|, nvm, ", choices[2])
-  before = "{other_items}, a gallon of milk{one_of(", |. | \\ ", choices[3]).replace("\\", "|")}"
+  before = "{other_items}, a gallon of milk{among([", ", ". ", " | "], choices[3])}"
   texts = "{before}{manner.around("{words}{link}{next}")}"
   usual = outcome("{before}{next}")
 
@@ -149,9 +150,8 @@ test "such words don't bring back an item that was taken off or left off" {
   said = "never mind, skip them, make the apples 8"
   expect outcome("6 apples | 3 limes | no limes | {said}") == "8 Honeycrisp apples"
 
-  var customer = answering("6 apples, 3 mangoes", "Leave it off")
-  customer.messages.push(Message { id: 9, text: "never mind, make the apples 8" })
-  expect outcome_for(customer) == "8 Honeycrisp apples"
+  customer = answering("6 apples, 3 mangoes", "Leave it off")
+  expect outcome_for(sending(customer, "never mind, make the apples 8")) == "8 Honeycrisp apples"
 }
 
 test "an item that the shopper kept stays, though the other's message is deleted" {
@@ -177,8 +177,8 @@ test "whatever is said later, an answer about the item that stayed changes no ot
   said = "{one_of(retractions, choices[0])}, {one_of(about_others, choices[1])}"
   var open = saying("6 apples, 2 lb onions, 2 peaches | a gallon of milk | {said}")
   var answered = choosing(open, if is_kept { "Keep the milk" } else { "Take off the milk" })
-  for at, choice in later {
-    open.messages.push(Message { id: 9 + at, text: one_of(later_words, choice) })
+  for choice in later {
+    open = sending(open, one_of(later_words, choice))
     answered.messages = open.messages
     expect besides_milk(answered) == besides_milk(open)
   }

@@ -2,7 +2,7 @@
 import ./bag { bag_of }
 import ./customer { Customer }
 import ./helpers {
-  Few, answering, asked, catalog, choosing, one_of, open_for, outcome, outcome_for, saying,
+  Few, among, answering, asked, catalog, choosing, one_of, open_for, outcome, outcome_for, saying,
   substituting,
 }
 import ./notes { notes_of }
@@ -84,8 +84,8 @@ test "ruling out what was never ordered changes neither the bag nor the question
     choices[1],
   ).replace("N", "{counts[0]}")
   addition = one_of(additions, choices[2]).replace("N", "{counts[1]}")
-  later = one_of("| \\ actually 3 more| \\ make it 5| \\ scratch that, 2 more", choices[3])
-  texts = "{earlier} | {addition}{later.replace("\\", "|")}".replace("ITEM", item)
+  later = among(["", " | actually 3 more", " | make it 5", " | scratch that, 2 more"], choices[3])
+  texts = "{earlier} | {addition}{later}".replace("ITEM", item)
   kind = one_of(kinds, choices[5])
   words = one_of(ways_to_rule_out, choices[4]).replace("KIND", kind).replace("ITEM", item)
 

@@ -1,5 +1,7 @@
 // Corrections that give only a unit, a package's size or a share, and so don't say how many.
-import ./helpers { Few, Manner, answering, asked, entering, one_of, outcome, outcome_for, saying }
+import ./helpers {
+  Few, Manner, among, answering, asked, entering, one_of, outcome, outcome_for, saying,
+}
 
 test "a correction with no count leaves the amount, and asks" {
   (texts, kept) = each(
@@ -41,7 +43,7 @@ test "a unit, a size or a share never changes the amount, until a count is enter
     .replace("N", "{counts[0]}")
   said = one_of("I meant _|make them _|actually _|no wait, _|change it to _|only _", choices[1])
     .replace("_", one_of(sizes, choices[2]))
-  texts = "{order}{one_of(", |. | \\ ", choices[3]).replace("\\", "|")}{manner.around(said)}"
+  texts = "{order}{among([", ", ". ", " | "], choices[3])}{manner.around(said)}"
 
   expect outcome(texts) == "{outcome(order)}, ?"
   expect asked(texts).ends_with("How many 1 lb packs of ground beef should I get?")

@@ -1,4 +1,4 @@
-import ./helpers { catalog, shop }
+import ./helpers { among, catalog, shop }
 import ./product { Product }
 import ./trace { pieces_of }
 import ./walk { by_aisle, walk_of }
@@ -48,8 +48,10 @@ table Food | product: Str      | package_ounces: Int {
 }
 
 type Verb = order | actually | make | change | more | skip
-type Few = Int where 1 <= it <= 40
-data Said { is_second: Bool, verb: Verb, food: Food, count: Few, is_pounds: Bool }
+
+// This goes past the 32 ounces in a bag of onions.
+type Count = Int where 1 <= it <= 40
+data Said { is_second: Bool, verb: Verb, food: Food, count: Count, is_pounds: Bool }
 
 fn Said.text(self) -> Text {
   (amount, food) = ("{@count} {if @is_pounds { "pounds" } else { "oz" }}", @food.name)
@@ -154,13 +156,13 @@ test "whatever is answered, edited or deleted, an item is only off if the shoppe
 ) {
   var trip = Trip(shop), taken_off = Set<Text>()
   id = trip.add_customer("Ana")
-  for choice in opening { trip.add_message(id, remarks[Int(choice) % remarks.size]) }
+  for choice in opening { trip.add_message(id, among(remarks, choice)) }
   for deed in deeds {
     messages = trip.customers[0].messages.map(it => it.id)
     match deed {
-      :send(choice) => trip.add_message(id, remarks[Int(choice) % remarks.size])
+      :send(choice) => trip.add_message(id, among(remarks, choice))
       :rewrite(at, choice) => if pick_from(messages, at) is some(message) {
-        trip.reword_message(id, message, remarks[Int(choice) % remarks.size])
+        trip.reword_message(id, message, among(remarks, choice))
       }
       :erase(at) => if pick_from(messages, at) is some(message) { trip.remove_message(id, message) }
       :choose(at) => {
