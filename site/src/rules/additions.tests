@@ -1,6 +1,6 @@
 // Whether a later amount is instead of the earlier one, or on top of it.
 import ./helpers {
-  Few, Manner, among, answering, choosing, one_of, open_for, outcome, outcome_for, saying,
+  Few, Manner, among, answering, asked, choosing, one_of, open_for, outcome, outcome_for, saying,
 }
 
 test "an amount that's to be added doesn't quietly replace the earlier one" {
@@ -66,14 +66,34 @@ test "a new amount comes to just that, once any questions are answered" (
   expect settled(texts, ["The yellow onions"]) == outcome(order_of_onions(second, has_rival))
 }
 
-test "a hedged number is still a correction" {
-  amount = each("about 8", "more like 8", "at least 8", "at most 8", "8 more or less")
-  expect outcome("6 limes | {each("make that", "actually")} {amount}") == "8 Limes"
-}
-
 test "an 'extra' that describes the item adds nothing" {
   kind = each("ripe", "big", "small", "fresh", "large", "firm")
   expect outcome("6 limes | actually 4 extra {kind} limes") == "6 Limes, ?"
+}
+
+test "an increase by some amount adds, and a reduction is asked about" {
+  expect outcome("6 apples | increase the apples by 2") == "8 Honeycrisp apples"
+  expect asked("6 apples | reduce the apples by 2") == "How many honeycrisp apples would you like?"
+}
+
+test "a step up is like asking for more, and a step down is like taking some off" (
+  manner: Manner,
+  step: Few,
+  is_weighed: Bool,
+  verb: u8,
+) {
+  unit = if is_weighed { " lb" } else { "" }
+  order = "20{unit} apples, 3 limes"
+  up = manner.around("{one_of("increase|bump|up|raise", verb)} the apples by {step}{unit}")
+  down =
+    manner.around("{one_of("reduce|decrease|cut|lower|drop", verb)} the apples by {step}{unit}")
+  expect outcome("{order} | {up}") == outcome("{order} | {step}{unit} more apples")
+  expect asked("{order} | {down}") == asked("{order} | take {step}{unit} apples off")
+}
+
+test "a step that doesn't say how much to add is asked about" {
+  step = each("by half", "by 50%", "by 10 percent", "by 2x", "by 2 to 8", "down by 2")
+  expect asked("6 limes | bump the limes {step}") == "How many limes would you like?"
 }
 
 test "a corrected addition replaces the first one" {

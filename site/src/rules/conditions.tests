@@ -1,11 +1,119 @@
-// Amounts that are given on a condition, and conditions that come late or have no "if".
+// Skips, swaps and amounts on a condition, and then conditions that come late or have no "if".
 import ../reading/requests { read_messages }
 import ./bag { bag_of }
 import ./helpers {
-  Few, Manner, among, answering, catalog, choosing, offered, one_of, open_for, outcome, outcome_for,
-  pressing, saying, sending,
+  Few, Manner, among, answering, asked, catalog, choosing, offered, one_of, open_for, outcome,
+  outcome_for, pressing, saying, sending,
 }
 import ./trace { pieces_of }
+
+test "an item that's to be skipped on a condition stays, with a question" {
+  said = each(
+    "4 avocados | skip the avocados if they aren't ripe",
+    "4 avocados | don't get avocados unless they're ripe",
+    "4 avocados | if they're hard skip the avocados",
+    "4 avocados, skip if not ripe",
+    "4 avocados | skip the avocados if it's not too late",
+  )
+  expect outcome(said) == "4 Avocados, ?"
+}
+
+test "another item's condition doesn't hold a cancellation back" {
+  said = each(
+    "get 3 peaches if they look good, and skip the eggs",
+    "get 3 peaches if they look good and skip the eggs",
+    "get 3 peaches if they have ripe ones, skip the eggs",
+    "if they look good get 3 peaches, and skip the eggs",
+    "skip the eggs, if they have peaches get 3",
+    "skip the eggs, but if they look good, get 3 peaches",
+    "3 peaches, skip the eggs, call me if there's a problem",
+    "3 peaches, skip the eggs and let me know if there's a problem",
+    "3 peaches, skip the eggs. If I'm out leave it by the door",
+  )
+  expect outcome("a dozen eggs | {said}") == "3 Peaches"
+}
+
+test "nothing comes off on a condition, and the outright cancellation beside it still counts" (
+  manner: Manner,
+  count: Few,
+  choices: [u8; 4],
+) {
+  removal = one_of(
+    "skip the limes|cancel the limes|don't get limes|no limes|take the limes off|drop the limes",
+    choices[0],
+  )
+  condition = one_of(
+    "if they're hard|unless they're ripe|if not ripe|if they don't look good|if they have bruises"
+      + "|if they're more than $2 each|if they're hard or brown|if it's no trouble|if you can"
+      + "|only if they're small|if the limes don't look good|if you can't find ripe ones"
+      + "|if the total goes over 50 dollars|if they only have 2 limes|if the store is out of lemons",
+    choices[1],
+  )
+  request = one_of("R C|R, C|R (C)|C R|C, R|C then R", choices[2])
+    .replace("R", removal)
+    .replace("C", condition)
+  said = one_of("_, and skip the rice|skip the rice, and _|_. No rice|No rice. _", choices[3])
+
+  customer = saying("{count} limes, 2 lb rice | {manner.around(said.replace("_", request))}")
+  expect outcome_for(customer) == "{count} Limes, ?"
+  shown = bag_of(customer, catalog, []).picks()[0].history[1].quote.words
+  expect shown.contains(removal) and shown.contains(condition)
+}
+
+test "items that share a condition are each asked about, and settled apart" {
+  said = each(
+    "skip the lemons and limes if they're hard",
+    "if they're hard, no lemons or limes",
+    "skip the lemons if they're hard and the limes if they're soft",
+  )
+  texts = "4 lemons, 3 limes | {said}"
+  expect outcome(texts) == "4 Lemons, 3 Limes, ?, ?"
+  expect outcome_for(answering(texts, "Take off the lemons")) == "3 Limes, ?"
+  expect outcome_for(answering(texts, "Keep the limes")) == "4 Lemons, 3 Limes, ?"
+}
+
+test "a condition may name the item" {
+  expect asked("4 lemons, 3 limes | if the lemons are hard, skip them")
+    == "You said “if the lemons are hard, skip them”. Should I still get the lemons?"
+  expect asked("4 lemons, 3 limes | if they only have small lemons, skip them").ends_with("lemons?")
+  expect asked("1 bag of peas, 1 lb beef, if it's frozen skip it").ends_with("beef?")
+}
+
+test "a condition outlasts a new amount, but not an outright answer" {
+  texts = "3 limes | skip the limes if they're hard"
+  expect outcome("{texts} | make it 6") == "6 Limes, ?"
+  expect outcome_for(answering("{texts} | make it 6", "Take off the limes")) == ""
+  expect outcome("{texts} | skip the limes") == ""
+  expect outcome("{texts} | skip the limes | 2 limes") == "2 Limes"
+  expect outcome("{texts} | don't skip the limes") == "3 Limes"
+}
+
+test "a condition that itself reads as a cancellation takes nothing off" {
+  expect outcome("3 limes | 2 lemons, if you see no limes") == "3 Limes, 2 Lemons, ?"
+}
+
+test "an item isn't swapped for another on a condition either" {
+  said = each(
+    "swap the limes for lemons if they're hard",
+    "if they're hard, get lemons instead of limes",
+    "lemons instead if possible",
+  )
+  expect outcome("3 limes, {said}") == "3 Limes, ?"
+}
+
+test "a swap on a condition waits even if what it replaces isn't on the list" {
+  said = each(
+    "swap the peaches for 2 lemons if they're hard",
+    "swap the peaches for 2 lb beef if they're hard",
+    "2 lemons instead of peaches if possible",
+  )
+  expect outcome("3 limes, 4 lemons | {said}") == "3 Limes, 4 Lemons, ?"
+}
+
+test "a new amount isn't a swap, though it names its item twice" {
+  expect outcome_for(answering("3 limes | 5 limes instead of 3 limes if they're good", "Apply it"))
+    == "5 Limes"
+}
 
 test "an amount on a condition waits until the shopper applies it" {
   (said, applied) = each(

@@ -1,5 +1,75 @@
-// "Keep the apples", and the words that only look like it.
-import ./helpers { Manner, asked, one_of, outcome, shop }
+// "Don't skip the apples" and "keep the apples", and the words that only look like them.
+import ./helpers { Few, Manner, asked, one_of, outcome, shop }
+
+test "asking not to skip an item keeps it, or brings it back" {
+  for verb in ["skip", "cancel", "drop", "change"] {
+    expect outcome("a dozen eggs | please don't {verb} the eggs") == "1 Large eggs"
+  }
+
+  expect outcome("a dozen eggs | actually don't skip the eggs") == "1 Large eggs"
+  expect outcome("a dozen eggs | skip the eggs | actually don't skip the eggs") == "1 Large eggs"
+}
+
+test "an item that's to be kept ends up at the amount that it had" (
+  manner: Manner,
+  count: Few,
+  was_off: Bool,
+  choices: [u8; 2],
+) {
+  negation = one_of(
+    "don't|do not|never|don't ever|no need to|I don't want you to|I didn't mean to|make sure not to",
+    choices[0],
+  )
+  removal = one_of(
+    "skip _|cancel _|drop _|remove _|scratch _|leave out _|take _ off|take off _|change or cancel _",
+    choices[1],
+  )
+  said = manner.around("{negation} {removal.replace("_", "the limes")}")
+  between = if was_off { "skip the limes" } else { "thanks" }
+  expect outcome("{count} limes, 2 more limes, 4 lemons | {between} | {said}")
+    == "{count + 2} Limes, 4 Lemons"
+}
+
+test "a change that's not to be made isn't made" {
+  change = each(
+    "change the limes",
+    "change them",
+    "change the limes to 9",
+    "reduce the limes by 2",
+    "replace the limes",
+    "swap the limes for peaches",
+  )
+  expect outcome("4 lemons, 3 limes | don't {change}") == "4 Lemons, 3 Limes"
+}
+
+test "an item that's named only to be left alone is left alone" {
+  said = each(
+    "skip the lemons, but please not the limes",
+    "skip the lemons, just the limes please",
+    "not the limes, skip the lemons",
+    "no lemons, not the limes",
+    "don't take the lemons and limes off",
+    "don't you dare skip the limes",
+    "change the lemons from 6 to 10, not the limes",
+    "make the lemons 10, not the limes",
+  )
+  expect outcome("3 limes, 6 lemons | {said}").starts_with("3 Limes")
+}
+
+test "where it isn't clear what's to come back, that's asked" {
+  said = each("don't change the limes", "4 lemons, don't cancel that", "don't skip the milk")
+  expect outcome("3 limes | skip the limes | {said}").trim_prefix("4 Lemons, ") == "?"
+}
+
+test "some words only look like a request to keep" {
+  said = each(
+    "don't get the limes",
+    "no, skip the limes",
+    "don't forget to skip the limes",
+    "skip the limes, not needed",
+  )
+  expect outcome("3 limes | {said}") == ""
+}
 
 test "'keep the apples' keeps them, or brings them back" {
   expect outcome("6 apples, 3 limes | skip the apples | actually keep the apples")

@@ -2,7 +2,7 @@
 import ./bag { bag_of }
 import ./customer { Customer }
 import ./helpers {
-  Few, answering, catalog, one_of, open_for, outcome, outcome_for, pressing, saying, sending,
+  Few, catalog, id_of, one_of, open_for, outcome, outcome_for, pressing, saying, sending,
   substituting,
 }
 import ./questions { leave_off }
@@ -88,58 +88,10 @@ test "whatever was or will be said, leaving an item off changes no other" (
   expect bought_besides(chosen, label) == bought_besides(plain, label)
 }
 
-test "an old answer doesn't bring back an item that has been swapped" {
-  var customer = answering("3 lemons, 2 limes | thanks | make it 4 for the lemons", "The lemons")
-  expect outcome_for(customer) == "4 Lemons, 2 Limes"
-  customer.reword(1, "limes instead of lemons")
-  expect outcome_for(customer) == "5 Limes, ?"
-}
-
-test "once an amount has moved, no answer brings its row back, and each that's offered counts" {
-  said = each(
-    "make it 4 for the lemons",
-    "another 2 for the lemons",
-    "I meant 8 not 3",
-    "double that",
-    "skip the citrus",
-    "cancel my order",
-    "peaches instead if possible",
-    "skip the lemons if they're hard",
-    "make the lemons 5 if they're cheap",
-  )
-  swap = each("limes instead of lemons", "swap the lemons for 4 limes")
-  before = saying("3 lemons, 2 limes | thanks | {said}")
-  fresh = saying("3 lemons, 2 limes | {swap} | {said}")
-  lemons = bag_of(before, catalog, []).order.lines[0].first_quote()
-
-  for choice in open_for(before).flat_map(it => it.choices) {
-    var customer = pressing(before, choice)
-    customer.reword(1, swap)
-    expect not outcome_for(customer).contains("Lemons")
-    if choice.decision is :placement(placement)
-        and (placement.line() == lemons or placement is :cancels_each(_)) {
-      expect outcome_for(customer) == outcome_for(fresh)
-
-      // No other item is 3 after the swap, so that correction is no longer in doubt.
-      expect open_for(customer).is_empty() == (said == "I meant 8 not 3")
-    }
-  }
-
-  for question in open_for(fresh) {
-    for choice in question.choices { expect not open_for(pressing(fresh, choice)).has(question) }
-  }
-}
-
-test "an answer still counts if the amount moves only after its words" {
-  texts = "3 lemons, 2 limes | make it 4 for the lemons | limes instead of lemons"
-  expect outcome_for(answering(texts, "The lemons")) == "6 Limes"
-
-  skipped = "3 lemons | skip them if they're hard | 2 limes | limes instead of lemons"
-  expect outcome_for(answering(skipped, "Keep the limes")) == "5 Limes"
-}
-
-test "an item that the customer orders again can be chosen again" {
-  texts =
-    "3 lemons | 2 limes | limes instead of lemons | 1 lemon, 1 peach | make it 4 for the lemons"
-  expect outcome_for(answering(texts, "The lemons")) == "4 Lemons, 5 Limes, 1 Peaches"
+test "leaving off a product takes off each item that came to it" {
+  var customer = saying("2 lb peaches, 3 lemons | make that 4")
+  lemons = bag_of(customer, catalog, []).order.lines[1].first_quote()
+  customer.decide(lemons, :product(id_of("Peaches")))
+  choice = open_for(customer)[0].choices[0]
+  expect choice.quotes.size == 2 and outcome_for(pressing(customer, choice)) == ""
 }

@@ -1,9 +1,10 @@
-// Words such as "never mind", which name no item, and what comes after them.
+// Words such as "never mind", which name no item, and what comes before and after them.
 import ./bag { bag_of }
 import ./customer { Customer }
+import ./hearing { order_of }
 import ./helpers {
-  Few, Manner, among, answering, asked, catalog, choosing, offered, one_of, outcome, outcome_for,
-  saying, sending,
+  Few, Manner, among, answering, asked, catalog, choosing, offered, one_of, open_for, outcome,
+  outcome_for, saying, sending,
 }
 import ./line { Line }
 
@@ -182,4 +183,45 @@ test "whatever is said later, an answer about the item that stayed changes no ot
     answered.messages = open.messages
     expect besides_milk(answered) == besides_milk(open)
   }
+}
+
+test "'cancel that' after a remark about an item asks about that item" {
+  texts = "6 apples, 3 limes | my husband bought apples. Cancel that"
+  expect outcome(texts).starts_with("6 Honeycrisp apples, 3 Limes, ?")
+  expect outcome_for(answering(texts, "Take off the apples")).starts_with("3 Limes")
+}
+
+test "whatever is said of an item, a cancellation after it offers to take that item off" (
+  choices: [u8; 4],
+) {
+  subject = one_of("my husband|I|we|Tom|the neighbor|someone", choices[0])
+  verb =
+    one_of("bought|got|picked up|brought home|grabbed some|has|gave us|already bought", choices[1])
+  (item, label) = among(
+    [
+      ("apples", "apples"), ("the apples", "apples"), ("beef", "ground beef"),
+      ("mangoes", "mangoes"),
+    ],
+    choices[2],
+  )
+  retraction = among(
+    [". Cancel that", ", never mind", " yesterday, so skip them", " | scratch that"],
+    choices[3],
+  )
+  order = "6 apples, 2 lb ground beef, 2 mangoes, 3 limes"
+  texts = "{order} | {subject} {verb} {item}{retraction}"
+
+  questions = open_for(saying(texts))
+  is_offered = questions.any(
+    it => it.choices.any(choice => choice.label == "Take off the {label}")
+      or it.removable.any(line => line.item.name.label == label)
+  )
+  is_off =
+    order_of(saying(texts), catalog).lines.any(it => it.item.name.label == label and it.is_canceled)
+  expect (is_offered or is_off) and outcome(texts).contains("3 Limes")
+}
+
+test "an unknown item that's no remark on another still comes off" {
+  said = each("mangoes", "2 candy apples", "kiwi fruit")
+  expect outcome("6 apples | {said}, scratch that") == "6 Honeycrisp apples"
 }

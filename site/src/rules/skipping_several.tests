@@ -1,7 +1,25 @@
-// Words that take off more items than one, or than they name.
-import ./hearing { order_of }
-import ./helpers {
-  Manner, among, answering, catalog, one_of, open_for, outcome, outcome_for, saying,
+// Words that take off several items, by listing them or by naming only those that are to stay.
+import ./helpers { Manner, among, answering, one_of, outcome, outcome_for }
+
+test "skipping one item and not another takes off just the first" {
+  expect outcome("6 apples, 3 limes | skip the apples, not the limes") == "3 Limes"
+}
+
+test "what a cancellation spares stays as it was, and the rest comes off" {
+  verb = each("skip", "cancel", "drop", "take off", "don't get", "never mind")
+  (items, left) = each(("the peaches", "4 Lemons, 3 Limes"), ("the peaches and lemons", "3 Limes"))
+  link = each(
+    ", not",
+    " not",
+    " but not",
+    ", but not",
+    ", just not",
+    " but please not",
+    " and not",
+    ". Not",
+    " instead of",
+  )
+  expect outcome("6 peaches, 4 lemons, 3 limes | {verb} {items}{link} the limes") == left
 }
 
 test "what's spared at the end of a list of skips isn't swapped" {
@@ -108,45 +126,4 @@ test "some words only look as if they leave the rest out" {
     ("2 breads, 3 limes | just the sourdough", "2 Sourdough bread, 3 Limes"),
   )
   expect outcome(texts) == expected
-}
-
-test "'cancel that' after a remark about an item asks about that item" {
-  texts = "6 apples, 3 limes | my husband bought apples. Cancel that"
-  expect outcome(texts).starts_with("6 Honeycrisp apples, 3 Limes, ?")
-  expect outcome_for(answering(texts, "Take off the apples")).starts_with("3 Limes")
-}
-
-test "whatever is said of an item, a cancellation after it offers to take that item off" (
-  choices: [u8; 4],
-) {
-  subject = one_of("my husband|I|we|Tom|the neighbor|someone", choices[0])
-  verb =
-    one_of("bought|got|picked up|brought home|grabbed some|has|gave us|already bought", choices[1])
-  (item, label) = among(
-    [
-      ("apples", "apples"), ("the apples", "apples"), ("beef", "ground beef"),
-      ("mangoes", "mangoes"),
-    ],
-    choices[2],
-  )
-  retraction = among(
-    [". Cancel that", ", never mind", " yesterday, so skip them", " | scratch that"],
-    choices[3],
-  )
-  order = "6 apples, 2 lb ground beef, 2 mangoes, 3 limes"
-  texts = "{order} | {subject} {verb} {item}{retraction}"
-
-  questions = open_for(saying(texts))
-  is_offered = questions.any(
-    it => it.choices.any(choice => choice.label == "Take off the {label}")
-      or it.removable.any(line => line.item.name.label == label)
-  )
-  is_off =
-    order_of(saying(texts), catalog).lines.any(it => it.item.name.label == label and it.is_canceled)
-  expect (is_offered or is_off) and outcome(texts).contains("3 Limes")
-}
-
-test "an unknown item that's no remark on another still comes off" {
-  said = each("mangoes", "2 candy apples", "kiwi fruit")
-  expect outcome("6 apples | {said}, scratch that") == "6 Honeycrisp apples"
 }
