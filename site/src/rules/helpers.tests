@@ -1,3 +1,4 @@
+// What the tests here and in ../conversations share. They all shop at the sample store.
 import ../sample { sample_store }
 import ./bag { bag_of }
 import ./customer { Customer, Message, PackageCount, Packages }

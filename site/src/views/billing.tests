@@ -543,13 +543,3 @@ test "a corrected addition that's swapped and then added to is billed as one ite
   expect tab.texts(css(".name")) == ["Avocados"]
   expect tab.texts(css(".packages")) == ["10 loose at $1.25"] and totals(tab) == ["$12.50"]
 }
-
-test "a sheet's prices reach the bill under any capitals, and an ignored column is named" {
-  tab = after_message("6 limes", "Store")
-  sheet = "Name,Aisle,Size,Price,SKU\nLimes,Produce,1 ct,0.50,4048"
-  tab.add_file("mine.csv", "text/csv", sheet.bytes)
-  tab.type(css("input[type=file]"), "mine.csv")
-  go_to(tab, "Bills")
-  expect tab.is_visible("The products were imported. The column “SKU” was ignored.")
-  expect totals(tab) == ["$3.00"]
-}

@@ -70,6 +70,12 @@ fn importing(file: [u8]) -> BrowserTab {
   tab
 }
 
+test "a sheet's prices reach the bill under any capitals, and an ignored column is named" {
+  tab = importing("Name,Aisle,Size,Price,SKU\nLimes,Produce,1 ct,0.50,4048".bytes)
+  expect tab.is_visible("The products were imported. The column “SKU” was ignored.")
+  expect totals(tab) == ["$3.00"]
+}
+
 test "each of a sheet's ignored columns is named" {
   tab = importing("name,aisle,size,price,SKU,Brand\nLimes,Produce,1 ct,0.50,4048,Sol".bytes)
   expect tab.is_visible("The products were imported. The columns “SKU”, “Brand” were ignored.")

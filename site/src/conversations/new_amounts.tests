@@ -1,5 +1,7 @@
 // A correction that gives an item a new amount, as "change the apples from 6 to 10" does.
-import ./helpers { Few, Manner, choosing, offered, one_of, open_for, outcome, outcome_for, saying }
+import ../rules/helpers {
+  Few, Manner, choosing, offered, one_of, open_for, outcome, outcome_for, saying,
+}
 
 test "the amount after 'to' replaces the earlier one" {
   expect outcome("6 apples, 3 limes | change the apples from 6 to 10")

@@ -1,6 +1,6 @@
 // What becomes of an answer once a message is reworded or deleted, or its item is swapped away.
-import ./bag { bag_of }
-import ./helpers { answering, catalog, open_for, outcome_for, pressing, saying }
+import ../rules/bag { bag_of }
+import ../rules/helpers { answering, catalog, open_for, outcome_for, pressing, saying }
 
 test "an answer about an item that has gone isn't used for another" {
   (said, label) = each(

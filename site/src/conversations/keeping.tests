@@ -1,5 +1,5 @@
 // "Don't skip the apples" and "keep the apples", and the words that only look like them.
-import ./helpers { Few, Manner, asked, one_of, outcome, shop }
+import ../rules/helpers { Few, Manner, asked, one_of, outcome, shop }
 
 test "asking not to skip an item keeps it, or brings it back" {
   for verb in ["skip", "cancel", "drop", "change"] {

@@ -1,5 +1,5 @@
 // Words that take something off, but perhaps not one whole item.
-import ./helpers { Few, Manner, answering, asked, offered, one_of, outcome, outcome_for }
+import ../rules/helpers { Few, Manner, answering, asked, offered, one_of, outcome, outcome_for }
 
 test "words about only some of an item leave it on the list, with a question" {
   expect outcome("4 avocados, no soft avocados") == "4 Avocados, ?"

@@ -1,5 +1,5 @@
 // Corrections that name no item, but quote the amount that they replace.
-import ./helpers { Manner, answering, offered, one_of, outcome, outcome_for }
+import ../rules/helpers { Manner, answering, offered, one_of, outcome, outcome_for }
 
 test "a correction that quotes another item's amount changes nothing, and offers both" {
   said = each("I meant 10 not 6", "change it from 6 to 10", "make that 10 instead of 6")

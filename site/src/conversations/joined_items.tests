@@ -1,5 +1,5 @@
 // Two requests that turn out to be for one item, which is then corrected as a whole.
-import ./helpers { answering, outcome, outcome_for, sending }
+import ../rules/helpers { answering, outcome, outcome_for, sending }
 
 test "an item that another was swapped for is corrected as a whole" {
   texts = "3 lemons, 2 limes | limes instead of lemons"

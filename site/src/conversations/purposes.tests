@@ -1,5 +1,5 @@
 // What an item or a correction is said to be "for".
-import ./helpers { Few, Manner, answering, asked, offered, one_of, outcome, outcome_for }
+import ../rules/helpers { Few, Manner, answering, asked, offered, one_of, outcome, outcome_for }
 
 test "a correction 'for' another item on the list changes neither, and offers both" {
   ending = each("", ", not the carrots")

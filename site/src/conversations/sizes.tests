@@ -1,5 +1,5 @@
 // Corrections that give only a unit, a package's size or a share, and so don't say how many.
-import ./helpers {
+import ../rules/helpers {
   Few, Manner, among, answering, asked, entering, one_of, outcome, outcome_for, saying,
 }
 

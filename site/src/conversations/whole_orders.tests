@@ -1,8 +1,8 @@
 // Words that cancel the whole order, or several of its items at once.
-import ./helpers {
+import ../rules/helpers {
   Manner, answering, asked, offered, one_of, open_for, outcome, outcome_for, saying,
 }
-import ./questions { taking_off }
+import ../rules/questions { taking_off }
 
 const three_items = "6 Honeycrisp apples, 3 Limes, 1 Large eggs"
 

@@ -1,6 +1,6 @@
 // "Eggs x2" may be two eggs or two cartons.
-import ./customer { Packages }
-import ./helpers {
+import ../rules/customer { Packages }
+import ../rules/helpers {
   Few, answering, asked, id_of, one_of, open_for, outcome, outcome_for, saying, shop,
 }
 

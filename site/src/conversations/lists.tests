@@ -1,5 +1,5 @@
 // The ways of laying out a list, and which of its numbers go with which items.
-import ./helpers { Few, among, asked, one_of, outcome }
+import ../rules/helpers { Few, among, asked, one_of, outcome }
 
 test "a list's numbering isn't its amounts" {
   said = each("#1 bacon\n#2 coffee\n#3 6 limes", "1. bacon 2. coffee 3. 6 limes")

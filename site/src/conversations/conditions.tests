@@ -1,11 +1,11 @@
 // Skips, swaps and amounts on a condition, and then conditions that come late or have no "if".
 import ../reading/requests { read_messages }
-import ./bag { bag_of }
-import ./helpers {
+import ../rules/bag { bag_of }
+import ../rules/helpers {
   Few, Manner, among, answering, asked, catalog, choosing, offered, one_of, open_for, outcome,
   outcome_for, pressing, saying, sending,
 }
-import ./trace { pieces_of }
+import ../rules/trace { pieces_of }
 
 test "an item that's to be skipped on a condition stays, with a question" {
   said = each(

@@ -1,5 +1,5 @@
 // Numbers that aren't amounts: ratios, prices and a list's numbering.
-import ./helpers { Few, among, asked, noted, one_of, outcome }
+import ../rules/helpers { Few, among, asked, noted, one_of, outcome }
 
 test "a ratio or a price isn't the count" {
   (said, plain, note) = each(

@@ -1,5 +1,5 @@
 // Answers to "how many?", whether they're entered or pasted as a message.
-import ./helpers {
+import ../rules/helpers {
   Few, answering, id_of, offered, one_of, open_for, outcome, outcome_for, saying, sending,
 }
 

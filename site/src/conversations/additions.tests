@@ -1,5 +1,5 @@
 // Whether a later amount is instead of the earlier one, or on top of it.
-import ./helpers {
+import ../rules/helpers {
   Few, Manner, among, answering, asked, choosing, one_of, open_for, outcome, outcome_for, saying,
 }
 

@@ -1,11 +1,11 @@
 // What the shopper decides about one item mustn't change how the customer's other words are taken.
-import ./bag { bag_of }
-import ./customer { Customer }
-import ./helpers {
+import ../rules/bag { bag_of }
+import ../rules/customer { Customer }
+import ../rules/helpers {
   Few, catalog, id_of, one_of, open_for, outcome, outcome_for, pressing, saying, sending,
   substituting,
 }
-import ./questions { leave_off }
+import ../rules/questions { leave_off }
 
 test "a correction by another name still counts once a substitute is chosen" {
   customer = substituting(saying("6 avocados | make the avos 2"), "Avocados", "Limes")

@@ -1,12 +1,12 @@
 // Words such as "never mind", which name no item, and what comes before and after them.
-import ./bag { bag_of }
-import ./customer { Customer }
-import ./hearing { order_of }
-import ./helpers {
+import ../rules/bag { bag_of }
+import ../rules/customer { Customer }
+import ../rules/hearing { order_of }
+import ../rules/helpers {
   Few, Manner, among, answering, asked, catalog, choosing, offered, one_of, open_for, outcome,
   outcome_for, saying, sending,
 }
-import ./line { Line }
+import ../rules/line { Line }
 
 test "an amount after 'scratch that' is the last item's new amount" {
   expect outcome("6 apples, 3 limes, scratch that, 5") == "6 Honeycrisp apples, 5 Limes"

@@ -1,11 +1,11 @@
 // An addition that says what isn't wanted, as "one more bag of coffee, not decaf" does.
-import ./bag { bag_of }
-import ./customer { Customer }
-import ./helpers {
+import ../rules/bag { bag_of }
+import ../rules/customer { Customer }
+import ../rules/helpers {
   Few, among, answering, asked, catalog, choosing, one_of, open_for, outcome, outcome_for, saying,
   substituting,
 }
-import ./notes { notes_of }
+import ../rules/notes { notes_of }
 
 test "ruling out a kind doesn't lose what was ordered before" {
   (texts, expected) = each(

@@ -1,5 +1,5 @@
 // Words that take off several items, by listing them or by naming only those that are to stay.
-import ./helpers { Manner, among, answering, one_of, outcome, outcome_for }
+import ../rules/helpers { Manner, among, answering, one_of, outcome, outcome_for }
 
 test "skipping one item and not another takes off just the first" {
   expect outcome("6 apples, 3 limes | skip the apples, not the limes") == "3 Limes"

@@ -1,5 +1,5 @@
 // What a number counts, when the customer doesn't quite say.
-import ./helpers { Few, one_of, outcome, shop }
+import ../rules/helpers { Few, one_of, outcome, shop }
 
 test "a bare number doesn't take a unit that the customer can't have meant" {
   expect outcome("a 5 lb bag of potatoes, make that two") == "?"
