@@ -1,9 +1,9 @@
 // What one customer owes. All the sums are in cents.
 import json { Json }
-import ./bag { Bag, Entry, Pick }
+import ./bag { Bag, Pick }
 import ./cost { Cost, Thousandths, Weighing, cost_of, is_cost_of, is_nearest }
+import ./held_back { Held, held_back }
 import ./money { Dollars, Tag, dollars }
-import ./request { Quote }
 import ./store { Store }
 
 pub type Percent = Thousandths where it >= 0
@@ -16,13 +16,12 @@ pub data Charge { pick: Pick, tag: Tag, weighed: Weighing?, cost: Cost }
 
 pub fn Charge.cents(self) -> i128 { @cost.cents() else 0 }
 
-// `waiting` and `doubts` are what's held back from the bag. `coupon` is what comes off this bill.
+// `waiting` is what's held back from the bag. `coupon` is what comes off this bill.
 pub data Bill {
   key customer: Int,
   name: Text,
   charges: List<Charge>,
-  waiting: List<Entry>,
-  doubts: List<Quote>,
+  waiting: List<Held>,
   question_count: Size,
   goods: i128,
   coupon: i128,
@@ -68,7 +67,7 @@ pub fn bill_of(
   claim result.question_count == question_count
 
   // It has a line for each thing in the bag and for nothing else, at that product's own price.
-  claim result.charges.map(it => it.pick) == bag.picks() and result.waiting == bag.waiting()
+  claim result.charges.map(it => it.pick) == bag.picks() and result.waiting == held_back(bag)
   claim every charge in result.charges { is_priced(charge, store, weights) }
   claim adds_up(result, rates)
   claim result.coupon == min(share.units, result.goods)
@@ -87,8 +86,7 @@ pub fn bill_of(
   Bill {
     customer: bag.customer.id,
     name: bag.customer.name,
-    waiting: bag.waiting(),
-    doubts: bag.order.doubts.map(it => it.request.quote),
+    waiting: held_back(bag),
     question_count,
     goods,
     coupon: min(share.units, goods),

@@ -98,7 +98,8 @@ test "what's sold out waits, and its substitute costs its own price" {
   expect sums(before) == "$1.05 $0.00 $5.11 $6.16 so far"
   expect before.waiting.size == 1 and before.reasons() == ["1 question is still open"]
 
-  ed.decide(before.waiting[0].line.item.quote, :product(id_of("Chicken breasts")))
+  :item(thighs) = before.waiting[0] else panic("an item is waiting")
+  ed.decide(thighs.line.item.quote, :product(id_of("Chicken breasts")))
   after = billed(ed, sold_out: [id_of("Chicken thighs")])
   expect costs(after) == [:exact(749), :exact(105)] and after.waiting.is_empty()
   expect sums(after) == "$8.54 $0.00 $5.85 $14.39"

@@ -1,7 +1,7 @@
 // A bill as a message, ready to paste into a chat.
-import ./bag { Entry }
 import ./bill { Bill, Charge }
-import ./line { Mention }
+import ./held_back { Held }
+import ./line { words_of }
 import ./money { dollars }
 import ./payment { Standing }
 
@@ -10,7 +10,7 @@ pub fn bill_text(bill: Bill, standing: Standing) -> Text {
   if bill.charges.is_empty() { text += "\nThere's nothing in your bag." }
   for charge in bill.charges { text += "\n{charge_text(charge)}" }
 
-  waiting = bill.waiting.map(waiting_text) + bill.doubts.map(it => "Not applied yet: “{it.words}”")
+  waiting = bill.waiting.map(waiting_text)
   if not waiting.is_empty() { text += "\n\nWaiting, and not charged:{bullets(waiting)}" }
 
   text += "\n\nGoods: {dollars(bill.goods)}"
@@ -27,11 +27,13 @@ fn charge_text(charge: Charge) -> Text {
   "- {name} ({charge.details()}): {charge.cost.label()}\n  {words_of(charge.pick.history)}"
 }
 
-fn waiting_text(entry: Entry) -> Text {
-  words = words_of(entry.history())
-  if entry.outcome is :sold_out(product) { "{product.name}, sold out: {words}" } else { words }
-}
+fn waiting_text(held: Held) -> Text {
+  words = match held {
+    :item(entry) => words_of(entry.history())
+    :words(quote) => "“{quote.words}”"
+  }
 
-fn words_of(history: [Mention]) -> Text { history.map(it => "“{it.words()}”").join(" → ") }
+  if held.label() is some(label) { "{label}: {words}" } else { words }
+}
 
 fn bullets(items: [Text]) -> Text { items.map(it => "\n- {it}").join("") }

@@ -5,7 +5,6 @@ fn bills_for(goods: [i128]) -> List<Bill> {
     name: "Customer {at}",
     charges: [],
     waiting: [],
-    doubts: [],
     question_count: 0,
     goods: goods[at],
     coupon: 0,

@@ -56,6 +56,9 @@ pub data Mention { quote: Quote, change: Change, label: Text, full_words: Text? 
 
 pub fn Mention.words(self) -> Text { @full_words else @quote.words }
 
+// All that was said about an item, as plain text to copy.
+pub fn words_of(history: [Mention]) -> Text { history.map(it => "“{it.words()}”").join(" → ") }
+
 // An item that's only asked for again may be meant either way.
 pub type Effect = sets | adds | either | needs_count(Hint)
 

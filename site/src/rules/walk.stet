@@ -1,5 +1,6 @@
 // The single list that the shopper walks through the store with.
 import ./bag { Pick }
+import ./line { words_of }
 import ./notes { Note, Notice, notes_beside, notices_of }
 import ./product { Product }
 import ./store { Store }
@@ -138,9 +139,8 @@ fn notice_text(notice: Notice) -> Text {
 
 fn stop_text(stop: Stop, notes: [Note]) -> Text {
   shares = stop.picks.map(pick => {
-    said = pick.history.map(it => "“{it.words()}”").join(" → ")
     noted = notes_beside(notes, pick).map(it => " (note: “{it.quote.words}”)").join("")
-    "\n  {pick.name} {pick.purchase.count}: {said}{noted}"
+    "\n  {pick.name} {pick.purchase.count}: {words_of(pick.history)}{noted}"
   })
 
   "- {stop.product.name}: {stop.product.packages_label(stop.total())}{shares.join("")}"

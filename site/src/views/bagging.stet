@@ -2,9 +2,11 @@
 import icons { Icon }
 import ../rules/bag { Bag, Pick }
 import ../rules/checklist { Checklist, Progress }
+import ../rules/held_back { held_back }
 import ../state
 import ./person { Initials }
-import ./ticks { Changed, Quotes, Strays }
+import ./quotes { HeldWords, Quotes }
+import ./ticks { Changed, Strays }
 
 pub view Bags() {
   <div class="screen">
@@ -34,13 +36,13 @@ view PaperBag(bag: Bag) {
   live packed: Checklist = state.packed.get(bag.customer.id) else Checklist {}
   live done = @picks.count(pick => @packed.of_pick(pick) == :done)
   live strays = @packed.strays(@picks, bag.held_products())
-  live is_waiting = not bag.waiting().is_empty() or not bag.order.doubts.is_empty()
+  live waiting = held_back(bag)
 
   <article class="bag">
     <header>
       <Initials id={bag.customer.id}/>
       <h3>{bag.customer.name}</h3>
-      if @done > 0 and @done == @picks.size and @strays.is_empty() and not @is_waiting {
+      if @done > 0 and @done == @picks.size and @strays.is_empty() and @waiting.is_empty() {
         <span class="tally stamp">"Ready"</span>
       } else {
         <span class="tally">"{@done} of {@picks.size} packed"</span>
@@ -52,7 +54,12 @@ view PaperBag(bag: Bag) {
       for pick in @picks key pick.purchase.product.id {
         <PickRow pick={pick} progress={@packed.of_pick(pick)}/>
       }
-      if @is_waiting { <Waiting bag={bag}/> }
+      if not @waiting.is_empty() {
+        <div class="extra waiting">
+          <h4 class="warning">"Waiting for an answer"</h4>
+          for at, held in @waiting key at { <HeldWords held={held}/> }
+        </div>
+      }
       if not bag.order.notes.is_empty() {
         <div class="extra notes">
           <h4>"Also said"</h4>
@@ -81,12 +88,4 @@ view PickRow(pick: Pick, progress: Progress) {
     <b class="total">{@product.packages_label(pick.purchase.count)}</b>
     <span class="words"><Quotes history={pick.history}/><Changed progress={progress}/></span>
   </label>
-}
-
-view Waiting(bag: Bag) {
-  <div class="extra waiting">
-    <h4 class="warning">"Waiting for an answer"</h4>
-    for at, entry in bag.waiting() key at { <Quotes history={entry.history()}/> }
-    for at, doubt in bag.order.doubts key at { <q class="muted">{doubt.request.quote.words}</q> }
-  </div>
 }

@@ -30,6 +30,11 @@ test "a bag is ready only until something else is asked for" {
   expect tab.texts(css(".tally")) == ["1 of 1 packed"]
 }
 
+test "a bag lists the items that are held back, and then the words that aren't applied" {
+  tab = after_message("3 limes, 2 avocados. Cancel the whole order. A few lemons", "Bags")
+  expect tab.texts(css(".waiting q")) == ["A few lemons", "Cancel the whole order"]
+}
+
 test "a packed bag says what to take out after a correction" {
   tab = after_message("3 limes, 2 lemons", "Bags")
   tab.click("Packed Limes for Cy")

@@ -5,7 +5,7 @@ import ../rules/bill { Bill, Charge }
 import ../rules/money { dollars }
 import ../rules/payment { Standing }
 import ./charge_fields { ChargeFields }
-import ./ticks { Quotes }
+import ./quotes { HeldWords, Quotes }
 
 // A row is a line's position in the bill.
 data Row { at: Size, product: Int }
@@ -17,7 +17,7 @@ pub view Slip(bill: Bill, standing: Standing, has_fields: Bool) {
   } else {
     <Lines bill={bill} has_fields={has_fields}/>
   }
-  if not bill.waiting.is_empty() or not bill.doubts.is_empty() { <Waiting bill={bill}/> }
+  if not bill.waiting.is_empty() { <Waiting bill={bill}/> }
   <dl class="sums">
     <div><dt>"Goods"</dt><dd>{dollars(bill.goods)}</dd></div>
     if bill.coupon_label() is some(label) { <div><dt>"Coupon"</dt><dd>{label}</dd></div> }
@@ -72,14 +72,11 @@ view Item(charge: Charge, has_fields: Bool) {
 view Waiting(bill: Bill) {
   <div class="waiting">
     <h4 class="warning">"Waiting, and not charged"</h4>
-    for at, entry in bill.waiting key at {
+    for at, held in bill.waiting key at {
       <p>
-        if entry.outcome is :sold_out(product) { "{product.name}, sold out: " }
-        <Quotes history={entry.history()}/>
+        if held.label() is some(label) { "{label}: " }
+        <HeldWords held={held}/>
       </p>
-    }
-    for at, doubt in bill.doubts key at {
-      <p>"Not applied yet: " <q class="muted">{doubt.words}</q></p>
     }
   </div>
 }

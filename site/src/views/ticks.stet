@@ -1,16 +1,6 @@
-// Parts that the walk and the bags share.
+// What the walk and the bags say when an order has changed since its tick.
 import ../rules/checklist { Progress }
-import ../rules/line { Mention }
 import ../state
-
-pub view Quotes(history: [Mention]) {
-  <span class="muted quotes">
-    for at, mention in history key at {
-      if mention.change is :add(_) { " + " } else if at > 0 { " → " }
-      <q>{mention.words()}</q>
-    }
-  </span>
-}
 
 // Speaks up if the order has changed since the item was ticked off.
 pub view Changed(progress: Progress) {

@@ -6,7 +6,8 @@ import ../rules/walk { Aisle, Stop, by_aisle, walk_text }
 import ../state
 import ./clipboard
 import ./person { Initials }
-import ./ticks { Changed, Quotes, Strays }
+import ./quotes { Quotes }
+import ./ticks { Changed, Strays }
 
 fn progress_at(stop: Stop) -> Progress { state.cart.at_stop(stop, state.held) }
 fn is_picked(stop: Stop) -> Bool { progress_at(stop) == :done }
