@@ -53,13 +53,13 @@ pub fn Order.carry_out(edit self, meaning: Meaning) {
   spec ruled = joined(old self, meaning)
   claim only_leaves_off(ruled, self, meaning.turn.answer)
 
-  items = @items()
+  former = @item_before(meaning)
   @act_on(meaning)
   prove if has_each_item_once(old @lines) and cannot_join(old @lines, meaning) {
     has_each_item_once(@lines)
   }
 
-  @join_topic(items)
+  @join_topic(former)
   prove self == ruled
   prove lowers_only_its_line(old @lines, @lines, meaning)
   @leave_off_topic(meaning.turn.answer)
@@ -194,11 +194,14 @@ fn Order.take_off(edit self, firsts: [Quote], request: Request) {
   }
 }
 
-fn Order.items(self) -> List<Item> { @lines.map(it => it.item) }
+// The item of the line that's about to change.
+fn Order.item_before(self, meaning: Meaning) -> Item? {
+  if meaning.action is :apply(:line(at)) | :repeat(at) { @lines[at].item } else { none }
+}
 
 // After "limes instead of lemons", the lemons' amount joins any limes that were ordered anyway.
-// `former` has each line's item from before the latest words.
-fn Order.join_topic(edit self, former: [Item]) {
+// `former` is the topic's item from before the latest words, unless they began its line.
+fn Order.join_topic(edit self, former: Item?) {
   claim if has_only_topic_twice(old self) { has_each_item_once(@lines) }
   claim if has_each_item_once(old @lines) { self == old self }
   claim keeps_all(old self, self)
@@ -236,7 +239,7 @@ fn Order.join_topic(edit self, former: [Item]) {
   ) else return
   line = copy @lines[from]
   @lines[to].absorb(line)
-  @lines[from].give_up(former.get(from) else line.item)
+  @lines[from].give_up(former else line.item)
   @topic = to
   @recent = [to] + @recent.filter(it => it != to)
 }
@@ -273,8 +276,8 @@ pub fn acted_on(take order: Order, meaning: Meaning) -> Order {
 }
 
 fn joined(take order: Order, meaning: Meaning) -> Order {
-  items = order.items()
+  former = order.item_before(meaning)
   order.act_on(meaning)
-  order.join_topic(items)
+  order.join_topic(former)
   order
 }

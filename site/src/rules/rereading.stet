@@ -6,18 +6,18 @@ import ./request { Clues, Request }
 import ./targets { Context, are_related }
 import ./turn { Turn }
 
-pub fn reread(context: Context, take turn: Turn) -> Turn {
-  spec said = old turn.request
-  claim result.request.quote == said.quote and result.answer == old turn.answer
+pub fn reread(context: Context, turn: Turn) -> Turn {
+  spec said = turn.request
+  claim result.request.quote == said.quote and result.answer == turn.answer
   claim said.intent == :chat or result.request.intent != :chat
 
   // Words that ask for more stay a request for more, or else swap some other line than their own
   // item's.
   claim if is_plainly_for_more(said) {
     result.request.corrects_addition == said.corrects_addition
-      and result.item == old turn.item
+      and result.item == turn.item
       and (result.request.intent == :more
-        or (result.request == said and not lands_on_own_item(context, old turn)))
+        or (result.request == said and not lands_on_own_item(context, turn)))
   }
 
   var meant = as_addition(context, turn)

@@ -22,13 +22,13 @@ pub fn Turn.new(take request: Request, take answer: Answer, catalog: Catalog) ->
 }
 
 // The same words, taken to mean something else.
-pub fn Turn.taken_as(take self, take request: Request, catalog: Catalog) -> Turn {
+pub fn Turn.taken_as(self, take request: Request, catalog: Catalog) -> Turn {
   proved require request.quote == @request.quote
-  claim result.request == old request and result.answer == old @answer
-  claim if old request.name == old @item?.name { result.item == old @item }
+  claim result.request == old request and result.answer == @answer
+  claim if old request.name == @item?.name { result.item == @item }
 
-  if request.name != @item?.name { return Turn(request, take @answer, catalog) }
-  Turn { ..self, request }
+  if request.name != @item?.name { return Turn(request, @answer, catalog) }
+  Turn { request, answer: @answer, item: @item }
 }
 
 // A "never mind" that may only lead up to the next request, and so leaves this line on the list.
