@@ -6,7 +6,7 @@ import ./matching { Catalog }
 import ./meaning { Meaning, settle }
 import ./order { Order }
 import ./order_specs { has_each_item_once, has_heard, has_heard_all, keeps_all }
-import ./prefaces { held_if_preface }
+import ./prefaces { heard, held_if_preface }
 import ./request { Request }
 import ./rereading { reread }
 import ./turn { Turn }
@@ -49,6 +49,14 @@ fn hear(edit order: Order, turn: Turn, later: [Turn], catalog: Catalog) {
   claim has_each_item_once(order.lines) and keeps_all(old order, order)
   claim turn.request.intent == :chat or has_heard(order, turn.request.quote)
 
+  // These are the steps that hearing_proofs.stet is about.
+  claim if turn.request.intent == :chat {
+    order == old order
+  } else {
+    in_context = reread((old order).context(catalog), turn)
+    order == heard(old order, held_if_preface(old order, in_context, later, catalog), catalog)
+  }
+
   if turn.request.intent == :chat { return }
 
   meaning = meaning_of(order, turn, later, catalog)
@@ -56,7 +64,7 @@ fn hear(edit order: Order, turn: Turn, later: [Turn], catalog: Catalog) {
 }
 
 // What a request finally means. It goes by the order so far, then by the requests that follow, and
-// last by the shopper's answer, which has to be about the words as she was shown them.
+// last by where the shopper has placed it.
 fn meaning_of(order: Order, turn: Turn, later: [Turn], catalog: Catalog) -> Meaning {
   context = order.context(catalog)
   in_context = reread(context, turn)

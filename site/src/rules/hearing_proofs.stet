@@ -1,4 +1,5 @@
 // What's proved about hearing one request, whatever the order so far. Nothing here runs.
+// Each lemma supposes that the calls it's about return, as a claim on a function does.
 // "On a condition" covers each reason that a request has to wait for, such as a "maybe".
 import ./customer { Placement }
 import ./landing { could_be, is_about_nothing, is_new, is_same_name, may_land_on, must_land_on }
@@ -34,7 +35,7 @@ pub proof fn words_land_on_their_item(before: Order, turn: Turn, catalog: Catalo
     after.lines[at] == line or may_land_on(context, request, item, at)
   }
 
-  // Nor do they change any but the one that they land on.
+  // Nor do they change any but the one that `target_of` gives.
   claim every at, line in before.lines {
     after.lines[at] == line or context.target_of(request, item) == :line(at)
   }
@@ -70,7 +71,7 @@ pub proof fn a_correction_takes_effect(before: Order, turn: Turn, catalog: Catal
   spec context = before.context(catalog)
   spec after = interpreted(before, turn, catalog)
 
-  // If they're plain, they take effect there and nothing is put in doubt.
+  // Plain words take effect on their item's line, and nothing is put in doubt.
   claim if request.intent == :cancel or request.hold is not :waiting(_) {
     every at, line in before.lines {
       if must_land_on(context, request, item, at) {
@@ -260,7 +261,6 @@ pub proof fn a_placement_does_no_more(
 
 pub proof fn an_answer_keeps_to_its_lines(before: Order, turn: Turn, catalog: Catalog) {
   require has_each_item_once(before.lines) and is_placed(before.lines, turn)
-
   require heard(before, turn, catalog) returns _
 
   spec after = heard(before, turn, catalog)
@@ -288,7 +288,6 @@ pub proof fn an_answer_keeps_to_its_lines(before: Order, turn: Turn, catalog: Ca
 pub proof fn an_unnamed_skip_keeps_to_the_topic(before: Order, turn: Turn, catalog: Catalog) {
   require has_each_item_once(before.lines)
   require turn.request.intent == :cancel and turn.request.name is none
-
   require heard(before, turn, catalog) returns _
 
   spec request = turn.request
@@ -307,6 +306,7 @@ pub proof fn an_unnamed_skip_keeps_to_the_topic(before: Order, turn: Turn, catal
     }
   }
 
+  // They change no line but the last, even if the shopper has said to keep that.
   claim if before.topic is some(last)
       and not before.lines[last].is_canceled
       and (placed is none
@@ -333,7 +333,6 @@ pub proof fn a_preface_takes_nothing_off(
 ) {
   require has_each_item_once(before.lines)
   require turn.request.intent == :cancel and turn.request.name is none
-
   require heard(before, held_if_preface(before, turn, later, catalog), catalog) returns _
 
   spec placed = turn.answer.placement

@@ -1,4 +1,5 @@
 // What a request finally comes to, by the shopper's answer or else by the page's own rules.
+// This is the last step of `meaning_of`, in hearing.stet.
 import ./corrections { is_repeat }
 import ./customer { Placement }
 import ./line { Line, line_begun_by }
