@@ -1,7 +1,31 @@
 import test_tabs { css, open_tab }
-import ./steps { add_customer, add_message, empty_trip, go_to }
+import ./steps { add_customer, add_message, empty_trip, go_to, totals }
 
 with test_tabs
+
+test "the trip in README.md runs as shown" {
+  set_time_limit(120s)
+  tab = empty_trip()
+  add_customer(tab, "Ana", "Two pounds of onions, some milk, actually make that three pounds")
+  add_customer(tab, "Ben", "1 lb onions and 6 limes")
+  add_message(tab, "2 more limes")
+
+  go_to(tab, "Questions")
+  expect tab.texts(css(".question")) == ["For the whole milk, is one ½ gal jug enough?"]
+  tab.click("One is enough")
+
+  go_to(tab, "Walk")
+  expect tab.texts(css(".name")) == ["Yellow onions", "Limes", "Whole milk"]
+  expect tab.texts(css(".total")) == ["3 × 2 lb bag", "8 loose", "1 × ½ gal jug"]
+
+  go_to(tab, "Bags")
+  expect tab.texts(css(".bag:first-child .total")) == ["2 × 2 lb bag", "1 × ½ gal jug"]
+  expect tab.texts(css(".bag:last-child .total")) == ["1 × 2 lb bag", "8 loose"]
+
+  go_to(tab, "Bills")
+  expect totals(tab) == ["$8.67", "$5.79"]
+  expect tab.texts(css(".figures dd")) == ["$14.46", "$0.00"]
+}
 
 test "changes can be undone and redone, and outlast a reload" {
   tab = empty_trip()

@@ -49,8 +49,8 @@ pub type Hint =
   | each   // "make them 15 oz", which is a size if they're packages.
   | share  // "half of that"
 
-// Why a request may have to wait for the shopper. Reading finds the first two, and hearing the
-// rest.
+// Why a request may have to wait for the shopper. Reading finds the first two, and `meaning_of`
+// finds the others.
 pub type Reason =
   | condition      // It has its own "if" or "unless".
   | hedge          // "maybe skip the apples"
