@@ -16,6 +16,7 @@ pub type Turn {
 
 pub fn Turn.new(take request: Request, take answer: Answer, catalog: Catalog) -> Turn {
   claim result.request == old request and result.answer == old answer
+  claim old request.intent == :chat or result.item == item_of(old request, old answer, catalog)
 
   item = if request.intent == :chat { none } else { item_of(request, answer, catalog) }
   Turn { request, answer, item }
